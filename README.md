@@ -1,0 +1,3 @@
+# feel
+
+A simulated bench of vibrating pads and lamps that arranges a tune for touch.
