@@ -1,0 +1,92 @@
+// A fixed-point model of one pad's motor, which advances a millisecond at a time.
+//
+// Speed follows the drive with a first-order lag, and vibration is in proportion to speed. Heat
+// follows the I²t rule: it grows with the square of the drive, and drains at a steady rate.
+import ./pad { Pad, Vibration }
+
+pub const full_drive = 32_767
+
+// A share of the motor's supply, out of full_drive. A negative drive brakes.
+pub type Drive = Int where -full_drive <= it <= full_drive
+
+// A forward drive, or the speed at which that drive would leave the motor.
+pub type Level = Int where 0 <= it <= full_drive
+
+// A Speed is a Level with 16 more bits of fraction.
+const speed_scale = 1 << 16
+const full_speed = full_drive * speed_scale
+type Speed = Int where 0 <= it <= full_speed
+
+// Below this speed, friction stops a motor that isn't driven forward.
+const stall_speed = speed_scale / 2
+
+// The share of the gap between drive and speed that closes in a millisecond.
+const gain_bits = 30
+type Gain = Int where 0 <= it <= 1 << gain_bits
+
+// A millisecond of full drive makes full_drive units of heat.
+pub type Heat = Int where 0 <= it < 1 << 47
+pub type HeatPerMs = Int where 0 <= it <= full_drive
+
+pub type Motor {
+  pub readonly pad: Pad,
+  // The strongest drive, in either direction, that's within the comfort limit.
+  pub readonly ceiling: Level,
+  pub readonly heat_limit: Heat,
+  pub readonly cooling: HeatPerMs,
+  gain: Gain,
+  speed: Speed = 0,
+  pub readonly heat: Heat = 0,
+}
+  claim is_comfortable(@pad, @ceiling) and @speed <= @ceiling * speed_scale
+  claim @heat_limit == @pad.heat_limit_ms * full_drive and @heat <= @heat_limit
+
+// Whether a drive would stay within the pad's comfort limit, however long it were kept up.
+pub spec fn is_comfortable(pad: Pad, drive: Int) -> Bool {
+  drive.abs() * pad.strength <= pad.comfort_limit * full_drive
+}
+
+// Makes a motor that is still and cold.
+pub fn Motor.new(pad: Pad) -> Motor {
+  claim result.pad == pad
+
+  Motor {
+    pad,
+    ceiling: min(pad.comfort_limit * full_drive / pad.strength, full_drive),
+    heat_limit: Int(pad.heat_limit_ms) * full_drive,
+    cooling: pad.cooling_percent * full_drive / 100,
+    gain: (1 << gain_bits) / pad.response_ms,
+  }
+}
+
+// Runs the motor for a millisecond, and returns the drive that it was really given. Every drive
+// passes through here, so the comfort and heat limits hold even if a plan is wrong.
+pub fn Motor.step(edit self, wanted: Drive) -> Drive {
+  claim is_comfortable(@pad, result) and @pad == old @pad
+  claim @heat == max(old @heat + (result * result).ceil_div(full_drive) - @cooling, 0)
+
+  comfortable: Drive = wanted.clamp(-@ceiling, @ceiling)
+  would_overheat = @heat + heating(comfortable) - @cooling > @heat_limit
+  drive: Drive = if would_overheat { 0 } else { comfortable }
+  speed = @speed + (((drive * speed_scale - @speed) * @gain) >> gain_bits)
+  @speed = if drive <= 0 and speed < stall_speed { 0 } else { speed }
+  @heat = max(@heat + heating(drive) - @cooling, 0)
+  drive
+}
+
+// Returns the comfortable drive that gets the motor to a level soonest, without passing it.
+pub fn Motor.drive_toward(self, level: Level) -> Drive {
+  needed = @speed + (level * speed_scale - @speed) * @pad.response_ms
+  needed.floor_div(speed_scale).clamp(-@ceiling, @ceiling)
+}
+
+pub fn Motor.is_still(self) -> Bool { @speed == 0 }
+
+// This is rounded up, so it's 0 only when the motor is still.
+pub fn Motor.vibration(self) -> Vibration {
+  claim result <= @pad.comfort_limit
+
+  (@speed * @pad.strength).ceil_div(full_speed)
+}
+
+pub fn heating(drive: Drive) -> HeatPerMs { (drive * drive).ceil_div(full_drive) }
