@@ -1,0 +1,93 @@
+// A tune as it's written, and the order in which its parts and notes get a chance to be played.
+
+pub type Loudness = u8 where 1 <= it <= 100
+pub type Rate = u16 where it >= 1
+
+pub data Color { red: u8 = 0, green: u8 = 0, blue: u8 = 0 }
+
+pub data Part {
+  // A higher number is more important. Of two equal parts, the one that's listed first wins.
+  importance: Int,
+  // The color of the lamp during this part's loudest notes.
+  color: Color,
+}
+
+pub data Note {
+  // An index into the score's parts.
+  part: Size,
+  // These two are in ticks. A drum hit can have no length.
+  start: u32,
+  length: u32,
+  // A percentage of the strongest note that suits the child who feels it.
+  loudness: Loudness = 100,
+}
+
+// The notes can be in any order, and can overlap.
+pub data Score {
+  beats_per_minute: Rate,
+  ticks_per_beat: Rate,
+  parts: List<Part>,
+  notes: List<Note>,
+}
+
+pub data UnknownPart { note: Size, part: Size }
+
+pub UnknownPart is Shown {
+  fn text(self) -> Text {
+    "note {@note} is in part {@part}, which the score doesn't have"
+  }
+}
+
+// Where a note falls in its beat. A passage is simplified by dropping the later cases first.
+pub type Stress = beat | half_beat | quarter_beat | other
+
+// A note whose times are in milliseconds. `index` is its place in the score's notes.
+pub data TimedNote { index: Size, start: Int, end: Int, loudness: Loudness }
+
+// One part's notes, in a layer for each Stress. Each layer is in order of time, and notes that
+// start together are loudest first.
+pub data Voice { part: Size, layers: List<List<TimedNote>> }
+
+// Returns a voice for each part, the most important first.
+pub fn voices_of(score: Score) -> List<Voice> {
+  claim fails == score.notes.any(note => note.part >= score.parts.size)
+
+  var voices = List.filled_by(score.parts.size, part => Voice {
+    part,
+    layers: List.filled(Stress.all.size, List<TimedNote>()),
+  })
+
+  for index, note in score.notes {
+    if note.part >= score.parts.size { fail UnknownPart { note: index, part: note.part } }
+    voices[note.part].layers[Int(stress_at(note.start, score.ticks_per_beat))].push(TimedNote {
+      index,
+      start: ms_at(score, note.start),
+      end: ms_at(score, Int(note.start) + note.length),
+      loudness: note.loudness,
+    })
+  }
+
+  for edit voice in voices {
+    // A loudness is under 128, so it only breaks ties.
+    for edit layer in voice.layers { layer.sort_by_int(note => note.start * 128 - note.loudness) }
+  }
+
+  // Unlike negating, flipping the bits reverses the order of every Int.
+  voices.sort_by_int(voice => ~score.parts[voice.part].importance)
+  voices
+}
+
+// Each time is worked out from the start of the tune, so rounding never adds up to a drift.
+fn ms_at(score: Score, tick: Int) -> Int {
+  tick * 60_000 / (Int(score.beats_per_minute) * score.ticks_per_beat)
+}
+
+fn stress_at(tick: u32, ticks_per_beat: Rate) -> Stress {
+  quarters = Int(tick) * 4
+  if quarters % ticks_per_beat != 0 { return :other }
+  match quarters / ticks_per_beat % 4 {
+    0 => :beat
+    2 => :half_beat
+    else => :quarter_beat
+  }
+}
