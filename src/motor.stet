@@ -80,6 +80,33 @@ pub fn Motor.drive_toward(self, level: Level) -> Drive {
   needed.floor_div(speed_scale).clamp(-@ceiling, @ceiling)
 }
 
+// Returns how long drive_toward takes to bring this motor from rest to a level. It runs the model,
+// so the answer is exact.
+pub fn Motor.spin_up_ms(self, level: Level) -> Int {
+  require level < @ceiling  // The ceiling itself is only ever approached.
+
+  var motor = @without_heat(), ms = 1
+  while motor.step(motor.drive_toward(level)) == @ceiling { ms += 1 }
+  ms
+}
+
+// Returns how long drive_toward takes to bring this motor from a level to rest.
+pub fn Motor.brake_ms(self, level: Level) -> Int {
+  require level <= @ceiling
+
+  var motor = @without_heat(), ms = 0
+  motor.speed = level * speed_scale
+  while not motor.is_still() {
+    _ = motor.step(motor.drive_toward(0))
+    ms += 1
+  }
+
+  ms
+}
+
+// Returns a still motor that moves as this one does, but never gets warm.
+fn Motor.without_heat(self) -> Motor { Motor { ..self, speed: 0, heat: 0, cooling: full_drive } }
+
 pub fn Motor.is_still(self) -> Bool { @speed == 0 }
 
 // This is rounded up, so it's 0 only when the motor is still.

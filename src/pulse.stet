@@ -1,0 +1,33 @@
+// How a motor plays one note: it's started early, held at the note's level, and then braked.
+//
+//   level           ____________
+//                .-'            \
+//   still  _____/                \_____
+//             start  beat  release stop
+import ./motor { Motor }
+import ./score { Loudness }
+
+// The loudest note uses this share of a motor's comfortable drive. The rest is what lets the motor
+// get there quickly, without ever passing the comfort limit.
+const loudest_percent = 80
+
+// How one motor plays the notes of one loudness.
+pub data Shape { loudness: Loudness, level: u16, spin_up_ms: u16, brake_ms: u16 }
+
+pub fn Shape.new(motor: Motor, loudness: Loudness) -> Shape {
+  require motor.pad.is_on()
+
+  level = (motor.ceiling * loudest_percent * loudness).ceil_div(100 * 100)
+  Shape {
+    loudness,
+    level: u16(level),
+    spin_up_ms: u16(motor.spin_up_ms(level)),
+    brake_ms: u16(motor.brake_ms(level)),
+  }
+}
+
+// `note` and `part` are indexes into the score. Times are in milliseconds from the score's tick 0.
+pub data Pulse { note: Size, part: Size, shape: Shape, beat: Int, release: Int }
+
+pub fn Pulse.start(self) -> Int { @beat - @shape.spin_up_ms }
+pub fn Pulse.stop(self) -> Int { @release + @shape.brake_ms }

@@ -1,0 +1,35 @@
+import ./pad { Pad }
+
+test "the loudest note starts 1.6 response times early, and brakes in 0.6" {
+  pad = Pad {
+    strength: 400,
+    comfort_limit: 100,
+    response_ms: 100,
+    heat_limit_ms: 0,
+    cooling_percent: 0,
+  }
+
+  shape = Shape(Motor(pad), 100)
+  expect shape == Shape { loudness: 100, level: 6553, spin_up_ms: 161, brake_ms: 59 }
+
+  pulse = Pulse { note: 0, part: 0, shape, beat: 0, release: 500 }
+  expect pulse.start() == -161 and pulse.stop() == 559
+}
+
+test "any motor reaches any level in time, and stops in time" (
+  any_pad: Pad,
+  loudness: Loudness,
+  hold_ms: u8,
+) {
+  if not any_pad.is_on() { return }
+  var motor = Motor(Pad { ..any_pad, cooling_percent: 100 })
+  shape = Shape(motor, loudness)
+  for _ in 0..shape.spin_up_ms { _ = motor.step(motor.drive_toward(shape.level)) }
+
+  wanted = 0.008 * F64(min(any_pad.comfort_limit, any_pad.strength) * loudness)
+  expect motor.vibration() > 0 and -0.3 < F64(motor.vibration()) - wanted < 1.2
+
+  for _ in 0..hold_ms { _ = motor.step(shape.level) }
+  for _ in 0..shape.brake_ms { _ = motor.step(motor.drive_toward(0)) }
+  expect motor.is_still()
+}
