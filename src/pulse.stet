@@ -27,7 +27,15 @@ pub fn Shape.new(motor: Motor, loudness: Loudness) -> Shape {
 }
 
 // `note` and `part` are indexes into the score. Times are in milliseconds from the score's tick 0.
-pub data Pulse { note: Size, part: Size, shape: Shape, beat: Int, release: Int }
+pub data Pulse {
+  note: Size,
+  part: Size,
+  shape: Shape,
+  beat: Int,
+  release: Int,
+  // Where the score would have the release.
+  written_end: Int,
+}
 
 pub fn Pulse.start(self) -> Int { @beat - @shape.spin_up_ms }
 pub fn Pulse.stop(self) -> Int { @release + @shape.brake_ms }

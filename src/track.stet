@@ -1,0 +1,107 @@
+// The pulses that one pad plays. Parts are added one at a time, the most important first, and each
+// has to fit around the pulses that are already there.
+import ./motor { Motor }
+import ./pad { Pad }
+import ./pulse { Pulse, Shape }
+import ./score { TimedNote, Voice }
+
+// To be felt as a note of its own, a pulse is held for at least this long, with at least this much
+// stillness on each side.
+const shortest_hold_ms = 20
+const stillness_ms = 20
+
+// Why a note was left out. The first two hold the index of the played note that's in its way.
+pub type Reason =
+  // It's too close to another note of its own part.
+  | blurred(Size)
+  // It's too close to a note of a more important part.
+  | outranked(Size)
+
+pub data Omitted { note: Size, reason: Reason }
+
+pub type Track {
+  // There's one for each loudness, in order.
+  shapes: List<Shape>,
+  // These are in order of time.
+  pub readonly pulses: List<Pulse> = [],
+}
+
+pub fn Track.new(pad: Pad) -> Track {
+  require pad.is_on()
+
+  motor = Motor(pad)
+  Track { shapes: List.filled_by(100, index => Shape(motor, u8(index + 1))) }
+}
+
+// Adds the notes that fit, and returns the rest. Rhythm comes before length, so each note goes in
+// as its shortest pulse, and is lengthened only when all have had their chance.
+pub fn Track.add(edit self, voice: Voice) -> List<Omitted> {
+  var omitted = List<Omitted>()
+  for layer in voice.layers {
+    if not layer.is_empty() { @add_layer(voice.part, layer, edit omitted) }
+  }
+
+  @lengthen(voice.part)
+  omitted
+}
+
+// Merges the notes into the pulses in one pass, since both are in order of time.
+fn Track.add_layer(edit self, part: Size, notes: [TimedNote], edit omitted: List<Omitted>) {
+  var merged = List<Pulse>(), next = 0
+  merged.reserve(@pulses.size + notes.size)
+  for note in notes {
+    while next < @pulses.size and @pulses[next].beat <= note.start {
+      merged.push(@pulses[next])
+      next += 1
+    }
+
+    pulse = @shortest_pulse(part, note)
+    if merged.last() is some(before) and room_between(before, pulse) < 0 {
+      omitted.push(crowded_out(pulse, before))
+    } else if @pulses.get(next) is some(after) and room_between(pulse, after) < 0 {
+      omitted.push(crowded_out(pulse, after))
+    } else {
+      merged.push(pulse)
+    }
+  }
+
+  merged.extend(@pulses[next..])
+  @pulses = merged
+}
+
+// Holds each of a part's pulses for as much of its written length as there's room for.
+fn Track.lengthen(edit self, part: Size) {
+  for at in 0..@pulses.size {
+    pulse = @pulses[at]
+    if pulse.part == part {
+      @pulses[at].release = latest_release(pulse, @pulses.get(at + 1))
+    }
+  }
+}
+
+fn Track.shortest_pulse(self, part: Size, note: TimedNote) -> Pulse {
+  Pulse {
+    note: note.index,
+    part,
+    shape: @shapes[note.loudness - 1],
+    beat: note.start,
+    release: note.start + shortest_hold_ms,
+    written_end: note.end,
+  }
+}
+
+fn latest_release(pulse: Pulse, next: Pulse?) -> Int {
+  wanted = max(pulse.release, pulse.written_end)
+  after = next else return wanted
+  min(wanted, pulse.release + room_between(pulse, after))
+}
+
+// This is negative if the two would blur together.
+fn room_between(first: Pulse, second: Pulse) -> Int { second.start() - first.stop() - stillness_ms }
+
+fn crowded_out(loser: Pulse, winner: Pulse) -> Omitted {
+  Omitted {
+    note: loser.note,
+    reason: if winner.part == loser.part { :blurred(winner.note) } else { :outranked(winner.note) },
+  }
+}

@@ -1,0 +1,49 @@
+import ./score { Color, Note, Part, Score, voices_of }
+
+// Its loudest note takes 80 ms to spin up and 30 ms to brake, so beats have to be 150 ms apart.
+const slow = Pad {
+  strength: 100,
+  comfort_limit: 100,
+  response_ms: 50,
+  heat_limit_ms: 0,
+  cooling_percent: 100,
+}
+
+// Each note is a part, a start and a length. A tick is a millisecond, a beat is 500 of them, and
+// part 0 is the more important.
+fn fit(onto: Pad, written: [(Size, u32, u32)]) -> (List<(Int, Int)>, List<Omitted>) {
+  score = Score {
+    beats_per_minute: 120,
+    ticks_per_beat: 500,
+    parts: List.filled(2, Part { importance: 1, color: Color {} }),
+    notes: written.map(((part, start, length)) => Note { part, start, length }),
+  }
+
+  var track = Track(onto), omitted = List<Omitted>()
+  for voice in voices_of(score) { omitted.append(track.add(voice)) }
+  (track.pulses.map(pulse => (pulse.beat, pulse.release)), omitted)
+}
+
+test "joined notes are cut short, to leave time to brake and start again" {
+  (held, omitted) = fit(slow, [(0, 0, 500), (0, 500, 500)])
+  expect held == [(0, 370), (500, 1000)] and omitted.is_empty()
+}
+
+test "a note that only just fits is played, and one a millisecond closer isn't" {
+  expect fit(slow, [(0, 0, 0), (0, 150, 0)]).0 == [(0, 20), (150, 170)]
+  expect fit(slow, [(0, 0, 0), (0, 149, 0)]).1 == [Omitted { note: 1, reason: :blurred(0) }]
+  expect fit(slow, [(0, 350, 0), (0, 500, 0)]).0 == [(350, 370), (500, 520)]
+  expect fit(slow, [(0, 351, 0), (0, 500, 0)]).1 == [Omitted { note: 0, reason: :blurred(1) }]
+}
+
+test "a run of sixteenths becomes eighths on the beat, even if it starts off the beat" {
+  (held, omitted) = fit(slow, [(0, 125, 125), (0, 250, 125), (0, 375, 125), (0, 500, 125)])
+  expect held == [(250, 370), (500, 625)]
+  expect omitted.map(each => each.note) == [0, 2]
+}
+
+test "a lesser part plays in the rests, and never shortens the greater" {
+  (held, omitted) = fit(slow, [(1, 500, 100), (0, 125, 500), (1, 1000, 900), (0, 1500, 100)])
+  expect held == [(125, 625), (1000, 1370), (1500, 1600)]
+  expect omitted == [Omitted { note: 0, reason: :outranked(1) }]
+}
