@@ -1,5 +1,6 @@
 // The pulses that one pad plays. Parts are added one at a time, the most important first, and each
 // has to fit around the pulses that are already there.
+import ./heat { Allowance, Forecast }
 import ./motor { Motor }
 import ./pad { Pad }
 import ./pulse { Pulse, Shape }
@@ -16,12 +17,15 @@ pub type Reason =
   | blurred(Size)
   // It's too close to a note of a more important part.
   | outranked(Size)
+  // It would overheat the motor, at once or during a later note that was chosen ahead of it.
+  | too_hot
 
 pub data Omitted { note: Size, reason: Reason }
 
 pub type Track {
   // There's one for each loudness, in order.
   shapes: List<Shape>,
+  cold: Forecast,
   // These are in order of time.
   pub readonly pulses: List<Pulse> = [],
 }
@@ -30,7 +34,7 @@ pub fn Track.new(pad: Pad) -> Track {
   require pad.is_on()
 
   motor = Motor(pad)
-  Track { shapes: List.filled_by(100, index => Shape(motor, u8(index + 1))) }
+  Track { shapes: List.filled_by(100, index => Shape(motor, u8(index + 1))), cold: Forecast(motor) }
 }
 
 // Adds the notes that fit, and returns the rest. Rhythm comes before length, so each note goes in
@@ -47,10 +51,12 @@ pub fn Track.add(edit self, voice: Voice) -> List<Omitted> {
 
 // Merges the notes into the pulses in one pass, since both are in order of time.
 fn Track.add_layer(edit self, part: Size, notes: [TimedNote], edit omitted: List<Omitted>) {
-  var merged = List<Pulse>(), next = 0
+  allowances = @cold.allowances(@pulses)
+  var merged = List<Pulse>(), forecast = copy @cold, next = 0
   merged.reserve(@pulses.size + notes.size)
   for note in notes {
     while next < @pulses.size and @pulses[next].beat <= note.start {
+      _ = forecast.play(@pulses[next])
       merged.push(@pulses[next])
       next += 1
     }
@@ -60,7 +66,10 @@ fn Track.add_layer(edit self, part: Size, notes: [TimedNote], edit omitted: List
       omitted.push(crowded_out(pulse, before))
     } else if @pulses.get(next) is some(after) and room_between(pulse, after) < 0 {
       omitted.push(crowded_out(pulse, after))
+    } else if not forecast.can_play(pulse, allowances.get(next)) {
+      omitted.push(Omitted { note: note.index, reason: :too_hot })
     } else {
+      _ = forecast.play(pulse)
       merged.push(pulse)
     }
   }
@@ -69,13 +78,18 @@ fn Track.add_layer(edit self, part: Size, notes: [TimedNote], edit omitted: List
   @pulses = merged
 }
 
-// Holds each of a part's pulses for as much of its written length as there's room for.
+// Holds each of a part's pulses for as much of its written length as time and heat allow.
 fn Track.lengthen(edit self, part: Size) {
+  allowances = @cold.allowances(@pulses)
+  var forecast = copy @cold
   for at in 0..@pulses.size {
     pulse = @pulses[at]
     if pulse.part == part {
-      @pulses[at].release = latest_release(pulse, @pulses.get(at + 1))
+      latest = latest_release(pulse, @pulses.get(at + 1))
+      @pulses[at].release = latest_cool_release(forecast, pulse, latest, allowances.get(at + 1))
     }
+
+    _ = forecast.play(@pulses[at])
   }
 }
 
@@ -94,6 +108,19 @@ fn latest_release(pulse: Pulse, next: Pulse?) -> Int {
   wanted = max(pulse.release, pulse.written_end)
   after = next else return wanted
   min(wanted, pulse.release + room_between(pulse, after))
+}
+
+// The pulse can be played as it is. If one length is too hot then so is every longer one, so this
+// can search by halves.
+fn latest_cool_release(forecast: Forecast, pulse: Pulse, latest: Int, next: Allowance?) -> Int {
+  if forecast.can_play(Pulse { ..pulse, release: latest }, next) { return latest }
+  var cool = pulse.release, hot = latest
+  while hot - cool > 1 {
+    release = (cool + hot) / 2
+    if forecast.can_play(Pulse { ..pulse, release }, next) { cool = release } else { hot = release }
+  }
+
+  cool
 }
 
 // This is negative if the two would blur together.

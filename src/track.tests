@@ -47,3 +47,23 @@ test "a lesser part plays in the rests, and never shortens the greater" {
   expect held == [(125, 625), (1000, 1370), (1500, 1600)]
   expect omitted == [Omitted { note: 0, reason: :outranked(1) }]
 }
+
+// It never cools. A note costs 110 to start and stop, and 0.64 for each millisecond that it's held.
+const fragile = Pad { ..slow, heat_limit_ms: 300, cooling_percent: 0 }
+
+test "a note that's too long for the motor is shortened, and not dropped" {
+  (held, omitted) = fit(fragile, [(0, 0, 9000)])
+  expect held == [(0, 296)] and omitted.is_empty()
+}
+
+test "a long note leaves enough heat for the next to be played" {
+  (held, omitted) = fit(fragile, [(0, 0, 900), (0, 1000, 900), (0, 2000, 900)])
+  expect held == [(0, 104), (1000, 1020)]
+  expect omitted == [Omitted { note: 2, reason: :too_hot }]
+}
+
+test "a lesser part can't use up heat that the greater will need much later" {
+  written: List<(Size, u32, u32)> = [(1, 0, 0), (0, 60_000, 0), (0, 61_000, 0)]
+  expect fit(fragile, written).1 == [Omitted { note: 0, reason: :too_hot }]
+  expect fit(Pad { ..fragile, cooling_percent: 1 }, written).1.is_empty()
+}
