@@ -19,6 +19,8 @@ pub type Reason =
   | outranked(Size)
   // It would overheat the motor, at once or during a later note that was chosen ahead of it.
   | too_hot
+  // No pad is on.
+  | no_pad
 
 pub data Omitted { note: Size, reason: Reason }
 

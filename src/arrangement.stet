@@ -1,0 +1,115 @@
+// Assigns a score's parts to a bench's pads, and accounts for every note.
+import ./pad { Pad }
+import ./pulse { Pulse }
+import ./score { Score, Voice, voices_of }
+import ./track { Omitted, Reason, Track }
+
+pub data Played { note: Size, pad: Size }
+
+pub type Arrangement {
+  pub readonly pads: List<Pad>,
+  // The pad that each part was given, or none if no note of the part is played.
+  pub readonly part_pads: List<Size?>,
+  // Each note of the score is in exactly one of these two, which are in the score's order.
+  pub readonly played: List<Played>,
+  pub readonly omitted: List<Omitted>,
+  // What each pad plays, in order of time.
+  internal readonly pulses: List<List<Pulse>>,
+}
+
+// A pad that's on, and what it has been given so far.
+data Seat { pad: Size, track: Track }
+
+type Outcome = played(Size) | omitted(Reason)
+
+pub fn arrange(score: Score, pads: [Pad]) -> Arrangement {
+  claim fails == score.notes.any(note => note.part >= score.parts.size)
+  claim if succeeds { result.pads == pads }
+  claim if succeeds {
+    lists_each_once(result.played, result.omitted, score.notes.size)
+  }
+
+  voices = voices_of(score)
+  var seats = seats_of(pads)
+  var outcomes = List<Outcome?>.filled(score.notes.size, none)
+  for voice in voices {
+    for each in assign(edit seats, voice) { outcomes[each.note] = :omitted(each.reason) }
+  }
+
+  var part_pads = List<Size?>.filled(score.parts.size, none)
+  for seat in seats {
+    for pulse in seat.track.pulses {
+      outcomes[pulse.note] = :played(seat.pad)
+      part_pads[pulse.part] = seat.pad
+    }
+  }
+
+  var pulses = List.filled(pads.size, List<Pulse>())
+  for seat in take seats { pulses[seat.pad] = seat.track.pulses }
+
+  (played, omitted) = split_outcomes(outcomes)
+  Arrangement { pads, part_pads, played, omitted, pulses }
+}
+
+pub spec fn lists_each_once(played: [Played], omitted: [Omitted], note_count: Int) -> Bool {
+  every note: Int {
+    played.count(each => each.note == note) + omitted.count(each => each.note == note)
+      == if 0 <= note < note_count { 1 } else { 0 }
+  }
+}
+
+// Returns the pads that are on, in the order that they're offered to a part. The slowest is first,
+// to leave the quick ones for parts that need them, and of those the one that's felt most strongly.
+fn seats_of(pads: [Pad]) -> List<Seat> {
+  var seats = List<Seat>()
+  for index, pad in pads {
+    if pad.is_on() { seats.push(Seat { pad: index, track: Track(pad) }) }
+  }
+
+  seats.sort_by(seat => {
+    pad = pads[seat.pad]
+    (-pad.response_ms, -min(pad.strength, pad.comfort_limit))
+  })
+
+  seats
+}
+
+// Gives a part to the pad where it loses the fewest notes, and returns those that it loses. The
+// least busy pad wins a tie, which spreads the parts among the children.
+fn assign(edit seats: [Seat], voice: Voice) -> List<Omitted> {
+  var order = List.filled_by(seats.size, index => index)
+  order.sort_by_int(index => seats[index].track.pulses.size)
+  first = order.first() else return without_a_pad(voice)
+
+  var best = first, best_track = copy seats[first].track
+  var fewest = best_track.add(voice)
+  for index in order[1..] {
+    if fewest.is_empty() { break }
+    var track = copy seats[index].track
+    omitted = track.add(voice)
+    if omitted.size < fewest.size { (best, best_track, fewest) = (index, track, omitted) }
+  }
+
+  seats[best].track = best_track
+  fewest
+}
+
+fn without_a_pad(voice: Voice) -> List<Omitted> {
+  voice.layers.flat_map(layer => layer.map(note => Omitted { note: note.index, reason: :no_pad }))
+}
+
+fn split_outcomes(outcomes: [Outcome?]) -> (List<Played>, List<Omitted>) {
+  claim lists_each_once(result.0, result.1, outcomes.size)
+
+  var played = List<Played>(), omitted = List<Omitted>()
+  for note, outcome in outcomes {
+    invariant lists_each_once(played, omitted, note)
+
+    match outcome else panic("a track either plays a note or reports it") {
+      :played(pad) => played.push(Played { note, pad })
+      :omitted(reason) => omitted.push(Omitted { note, reason })
+    }
+  }
+
+  (played, omitted)
+}

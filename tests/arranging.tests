@@ -1,0 +1,47 @@
+import feel { Omitted, Pad, Played, UnknownPart, arrange }
+import ./samples { hits, off, quick, score_of, slow }
+
+test "the quick pad goes to the part that needs it, whichever is more important" {
+  score = score_of([each(0, 2), 1], hits(0, [0, 4]) + hits(1, [0, 1, 2, 3]))
+  arrangement = arrange(score, [quick, slow])
+  expect arrangement.part_pads == [1, 0] and arrangement.omitted.is_empty()
+}
+
+test "the most important part gets the pad that's felt most strongly" {
+  score = score_of([1, 2], hits(0, [0]) + hits(1, [4]))
+  held_back = Pad { ..quick, strength: 900, comfort_limit: 50 }
+  weak = Pad { ..quick, strength: 50, comfort_limit: 900 }
+  expect arrange(score, [each(held_back, weak), quick]).part_pads == [0, 1]
+}
+
+test "a part avoids a pad that it would overheat" {
+  fragile = Pad { ..slow, heat_limit_ms: 40, cooling_percent: 0 }
+  expect arrange(score_of([1], hits(0, [0])), [fragile, quick]).part_pads == [0]
+  expect arrange(score_of([1], hits(0, [0, 4])), [fragile, quick]).part_pads == [1]
+}
+
+test "on a shared pad the more important part is kept, even off the beat" {
+  arrangement = arrange(score_of([1, 2], hits(0, [0, 4]) + hits(1, [1])), [slow])
+  expect arrangement.played == [Played { note: 1, pad: 0 }, Played { note: 2, pad: 0 }]
+  expect arrangement.omitted == [Omitted { note: 0, reason: :outranked(2) }]
+}
+
+test "a part that has to share joins the part that leaves it room" {
+  score = score_of([3, 2, 1], hits(0, [0]) + hits(1, [2, 6]) + hits(2, [0, 4]))
+  arrangement = arrange(score, [slow, slow])
+  expect arrangement.part_pads == [0, 1, 1] and arrangement.omitted.is_empty()
+}
+
+test "with no pad on, every note is omitted" {
+  arrangement = arrange(score_of([1], hits(0, [0])), List.filled(each(0, 2), off))
+  expect arrangement.omitted == [Omitted { note: 0, reason: :no_pad }]
+  expect arrangement.played.is_empty() and arrangement.part_pads[0] is none
+}
+
+test "a part with no notes takes no pad" {
+  expect arrange(score_of([2, 1], hits(1, [0])), [slow, quick]).part_pads == [none, 0]
+}
+
+test "a note in no part is refused" {
+  expect arrange(score_of([], hits(0, [0])), [quick]) fails UnknownPart { note: 0, part: 0 }
+}
