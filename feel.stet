@@ -3,7 +3,9 @@
 pub module
 
 import ./src/arrangement { lists_each_once }
+import ./src/motor
 import ./src/pad
+import ./src/player
 import ./src/score
 import ./src/track
 
@@ -28,6 +30,12 @@ pub type Played = arrangement.Played
 pub type Omitted = track.Omitted
 pub type Reason = track.Reason
 pub type UnknownPart = score.UnknownPart
+
+// Playback. Make a `Player(arrangement)`, and read its `frames` after each `step()`.
+pub type Player = player.Player
+pub type Frame = player.Frame
+pub type Drive = motor.Drive
+pub const full_drive = motor.full_drive
 
 // Assigns the parts to pads, and decides which notes are played and for how long. It fails only if
 // a note names a part that the score doesn't have.

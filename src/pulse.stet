@@ -4,15 +4,15 @@
 //                .-'            \
 //   still  _____/                \_____
 //             start  beat  release stop
-import ./motor { Motor }
-import ./score { Loudness }
+import ./motor { Level, Motor }
+import ./score { Loudness, Ms }
 
 // The loudest note uses this share of a motor's comfortable drive. The rest is what lets the motor
 // get there quickly, without ever passing the comfort limit.
 const loudest_percent = 80
 
 // How one motor plays the notes of one loudness.
-pub data Shape { loudness: Loudness, level: u16, spin_up_ms: u16, brake_ms: u16 }
+pub data Shape { loudness: Loudness, level: Level, spin_up_ms: u16, brake_ms: u16 }
 
 pub fn Shape.new(motor: Motor, loudness: Loudness) -> Shape {
   require motor.pad.is_on()
@@ -20,21 +20,21 @@ pub fn Shape.new(motor: Motor, loudness: Loudness) -> Shape {
   level = (motor.ceiling * loudest_percent * loudness).ceil_div(100 * 100)
   Shape {
     loudness,
-    level: u16(level),
+    level,
     spin_up_ms: u16(motor.spin_up_ms(level)),
     brake_ms: u16(motor.brake_ms(level)),
   }
 }
 
-// `note` and `part` are indexes into the score. Times are in milliseconds from the score's tick 0.
+// `note` and `part` are indexes into the score.
 pub data Pulse {
   note: Size,
   part: Size,
   shape: Shape,
-  beat: Int,
-  release: Int,
+  beat: Ms,
+  release: Ms,
   // Where the score would have the release.
-  written_end: Int,
+  written_end: Ms,
 }
 
 pub fn Pulse.start(self) -> Int { @beat - @shape.spin_up_ms }

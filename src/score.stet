@@ -3,6 +3,9 @@
 pub type Loudness = u8 where 1 <= it <= 100
 pub type Rate = u16 where it >= 1
 
+// Milliseconds from tick 0. There's room for the end of any note, at the slowest tempo.
+pub type Ms = Int where 0 <= it < 1 << 49
+
 pub data Color { red: u8 = 0, green: u8 = 0, blue: u8 = 0 }
 
 pub data Part {
@@ -42,7 +45,7 @@ pub UnknownPart is Shown {
 pub type Stress = beat | half_beat | quarter_beat | other
 
 // A note whose times are in milliseconds. `index` is its place in the score's notes.
-pub data TimedNote { index: Size, start: Int, end: Int, loudness: Loudness }
+pub data TimedNote { index: Size, start: Ms, end: Ms, loudness: Loudness }
 
 // One part's notes, in a layer for each Stress. Each layer is in order of time, and notes that
 // start together are loudest first.
@@ -78,7 +81,7 @@ pub fn voices_of(score: Score) -> List<Voice> {
 }
 
 // Each time is worked out from the start of the tune, so rounding never adds up to a drift.
-fn ms_at(score: Score, tick: Int) -> Int {
+fn ms_at(score: Score, tick: Int) -> Ms {
   tick * 60_000 / (Int(score.beats_per_minute) * score.ticks_per_beat)
 }
 
