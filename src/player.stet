@@ -1,15 +1,18 @@
 // Plays an arrangement on models of the motors, a millisecond at a time.
 import ./arrangement { Arrangement }
+import ./lamp { lamp_at }
 import ./motor { Drive, Motor, is_comfortable }
 import ./pad { Pad, Vibration }
 import ./pulse { Pulse }
+import ./score { Color }
 
 // What one pad does during one millisecond.
 pub data Frame {
   // What to send to the motor, out of full_drive. A negative drive brakes.
   drive: Drive = 0,
-  // What the child feels by the end of the millisecond, in hundredths of g.
+  // What the child feels by the end of the millisecond, in hundredths of g, rounded up.
   vibration: Vibration = 0,
+  lamp: Color = Color {},
 }
 
 // `next` is the first pulse that hasn't finished.
@@ -77,13 +80,14 @@ pub fn Player.step(edit self) -> Bool {
 
 fn Channel.step(edit self, now: Int) -> Frame {
   if @pulses.get(@next) is some(pulse) and now >= pulse.stop() { @next += 1 }
-  var wanted: Drive = 0
+  var wanted: Drive = 0, color = Color {}
   if @pulses.get(@next) is some(pulse) and now >= pulse.start() {
     wanted = drive_during(pulse, @motor, now)
+    color = lamp_at(pulse, now)
   }
 
   drive = @motor.step(wanted)
-  Frame { drive, vibration: @motor.vibration() }
+  Frame { drive, vibration: @motor.vibration(), lamp: color }
 }
 
 fn drive_during(pulse: Pulse, motor: Motor, now: Int) -> Drive {

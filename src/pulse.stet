@@ -5,7 +5,7 @@
 //   still  _____/                \_____
 //             start  beat  release stop
 import ./motor { Level, Motor }
-import ./score { Loudness, Ms }
+import ./score { Color, Loudness, Ms }
 
 // The loudest note uses this share of a motor's comfortable drive. The rest is what lets the motor
 // get there quickly, without ever passing the comfort limit.
@@ -30,6 +30,7 @@ pub fn Shape.new(motor: Motor, loudness: Loudness) -> Shape {
 pub data Pulse {
   note: Size,
   part: Size,
+  color: Color,
   shape: Shape,
   beat: Ms,
   release: Ms,

@@ -12,7 +12,16 @@ test "the loudest note starts 1.6 response times early, and brakes in 0.6" {
   shape = Shape(Motor(pad), 100)
   expect shape == Shape { loudness: 100, level: 6553, spin_up_ms: 161, brake_ms: 59 }
 
-  pulse = Pulse { note: 0, part: 0, shape, beat: 0, release: 500, written_end: 500 }
+  pulse = Pulse {
+    note: 0,
+    part: 0,
+    color: Color {},
+    shape,
+    beat: 0,
+    release: 500,
+    written_end: 500,
+  }
+
   expect pulse.start() == -161 and pulse.stop() == 559
 }
 

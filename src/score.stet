@@ -49,7 +49,7 @@ pub data TimedNote { index: Size, start: Ms, end: Ms, loudness: Loudness }
 
 // One part's notes, in a layer for each Stress. Each layer is in order of time, and notes that
 // start together are loudest first.
-pub data Voice { part: Size, layers: List<List<TimedNote>> }
+pub data Voice { part: Size, color: Color, layers: List<List<TimedNote>> }
 
 // Returns a voice for each part, the most important first.
 pub fn voices_of(score: Score) -> List<Voice> {
@@ -57,6 +57,7 @@ pub fn voices_of(score: Score) -> List<Voice> {
 
   var voices = List.filled_by(score.parts.size, part => Voice {
     part,
+    color: score.parts[part].color,
     layers: List.filled(Stress.all.size, List<TimedNote>()),
   })
 

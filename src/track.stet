@@ -44,7 +44,7 @@ pub fn Track.new(pad: Pad) -> Track {
 pub fn Track.add(edit self, voice: Voice) -> List<Omitted> {
   var omitted = List<Omitted>()
   for layer in voice.layers {
-    if not layer.is_empty() { @add_layer(voice.part, layer, edit omitted) }
+    if not layer.is_empty() { @add_layer(voice, layer, edit omitted) }
   }
 
   @lengthen(voice.part)
@@ -52,7 +52,7 @@ pub fn Track.add(edit self, voice: Voice) -> List<Omitted> {
 }
 
 // Merges the notes into the pulses in one pass, since both are in order of time.
-fn Track.add_layer(edit self, part: Size, notes: [TimedNote], edit omitted: List<Omitted>) {
+fn Track.add_layer(edit self, voice: Voice, notes: [TimedNote], edit omitted: List<Omitted>) {
   allowances = @cold.allowances(@pulses)
   var merged = List<Pulse>(), forecast = copy @cold, next = 0
   merged.reserve(@pulses.size + notes.size)
@@ -63,7 +63,7 @@ fn Track.add_layer(edit self, part: Size, notes: [TimedNote], edit omitted: List
       next += 1
     }
 
-    pulse = @shortest_pulse(part, note)
+    pulse = @shortest_pulse(voice, note)
     if merged.last() is some(before) and room_between(before, pulse) < 0 {
       omitted.push(crowded_out(pulse, before))
     } else if @pulses.get(next) is some(after) and room_between(pulse, after) < 0 {
@@ -95,10 +95,11 @@ fn Track.lengthen(edit self, part: Size) {
   }
 }
 
-fn Track.shortest_pulse(self, part: Size, note: TimedNote) -> Pulse {
+fn Track.shortest_pulse(self, voice: Voice, note: TimedNote) -> Pulse {
   Pulse {
     note: note.index,
-    part,
+    part: voice.part,
+    color: voice.color,
     shape: @shapes[note.loudness - 1],
     beat: note.start,
     release: note.start + shortest_hold_ms,

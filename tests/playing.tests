@@ -1,4 +1,4 @@
-import feel { Frame, Note, Pad, Player, arrange }
+import feel { Color, Frame, Note, Pad, Player, arrange }
 import ./samples { hits, off, quick, score_of, slow }
 
 fn play_until(edit player: Player, time_ms: Int) {
@@ -39,4 +39,21 @@ test "an empty tune turns everything off, and ends" {
   var player = Player(arrange(score_of([], []), pads))
   expect player.step() and player.frames == List.filled(pads.size, Frame {})
   expect not player.step()
+}
+
+test "a lamp lights on the beat in its part's color, and fades as the motor brakes" {
+  notes = hits(0, [0]) + [Note { part: 1, start: 4, length: 1, loudness: 50 }]
+  var player = Player(arrange(score_of([2, 1], notes), [slow]))
+  for (time_ms, lamp) in [
+    (-1, Color {}),
+    (0, Color { red: 200 }),
+    (20, Color { red: 200 }),
+    (35, Color { red: 100 }),
+    (50, Color {}),
+    (499, Color {}),
+    (500, Color { red: 100, green: 25 }),
+  ] {
+    play_until(edit player, time_ms)
+    expect player.frames[0].lamp == lamp
+  }
 }

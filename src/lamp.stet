@@ -1,0 +1,20 @@
+// The lamp beside each pad. Light has no lag, so it comes on at the beat and not with the motor. It
+// fades while the motor brakes, so that both are off together.
+import ./pulse { Pulse }
+import ./score { Color }
+
+pub fn lamp_at(pulse: Pulse, now: Int) -> Color {
+  if now < pulse.beat or now >= pulse.stop() { return Color {} }
+  lit = dimmed(pulse.color, pulse.shape.loudness, 100)
+  if now < pulse.release { lit } else { dimmed(lit, u16(pulse.stop() - now), pulse.shape.brake_ms) }
+}
+
+fn dimmed(color: Color, share: u16, whole: u16) -> Color {
+  require 0 < whole and share <= whole
+
+  Color {
+    red: u8(u32(color.red) * share / whole),
+    green: u8(u32(color.green) * share / whole),
+    blue: u8(u32(color.blue) * share / whole),
+  }
+}
