@@ -4,6 +4,7 @@ import ./pulse { Pulse }
 import ./score { Score, Voice, voices_of }
 import ./track { Omitted, Reason, Track }
 
+// `pad` is the part's own pad. A spare pad may double the note.
 pub data Played { note: Size, pad: Size }
 
 pub type Arrangement {
@@ -43,6 +44,8 @@ pub fn arrange(score: Score, pads: [Pad]) -> Arrangement {
       part_pads[pulse.part] = seat.pad
     }
   }
+
+  double_parts(edit seats, voices, outcomes)
 
   var pulses = List.filled(pads.size, List<Pulse>())
   for seat in take seats { pulses[seat.pad] = seat.track.pulses }
@@ -96,6 +99,29 @@ fn assign(edit seats: [Seat], voice: Voice) -> List<Omitted> {
 
 fn without_a_pad(voice: Voice) -> List<Omitted> {
   voice.layers.flat_map(layer => layer.map(note => Omitted { note: note.index, reason: :no_pad }))
+}
+
+// Has each spare pad double a part, so that no child is left out. The parts take turns, the most
+// important first, and a pad passes over any that it can't play at all.
+fn double_parts(edit seats: [Seat], voices: [Voice], outcomes: [Outcome?]) {
+  var turn = 0
+  for edit seat in seats {
+    for _ in voices {
+      if not seat.track.pulses.is_empty() { break }
+
+      // Whatever this pad has to leave out is still played on the part's own pad.
+      _ = seat.track.add(only_played(voices[turn], outcomes))
+      turn = (turn + 1) % voices.size
+    }
+  }
+}
+
+fn only_played(take voice: Voice, outcomes: [Outcome?]) -> Voice {
+  for edit layer in voice.layers {
+    layer.retain(note => outcomes[note.index] is some(:played(_)))
+  }
+
+  voice
 }
 
 fn split_outcomes(outcomes: [Outcome?]) -> (List<Played>, List<Omitted>) {

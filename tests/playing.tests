@@ -57,3 +57,24 @@ test "a lamp lights on the beat in its part's color, and fades as the motor brak
     expect player.frames[0].lamp == lamp
   }
 }
+
+test "spare pads double the parts in turn, the most important first" {
+  arrangement = arrange(score_of([1, 2], hits(0, [0]) + hits(1, [0])), List.filled(5, quick))
+  expect arrangement.played.map(note => note.pad) == [1, 0]
+
+  var player = Player(arrangement)
+  play_until(edit player, 0)
+  expect player.frames.map(frame => frame.lamp.green) == [50, 0, 50, 0, 50]
+  expect player.frames.all(frame => frame.vibration == 81)
+}
+
+test "a slow spare pad doubles as much as it can, and nothing counts as omitted" {
+  arrangement = arrange(score_of([1], hits(0, [0, 1, 2])), [slow, quick])
+  expect arrangement.part_pads == [1] and arrangement.omitted.is_empty()
+
+  var player = Player(arrangement)
+  for (time_ms, is_doubled) in [(0, true), (125, false), (250, true)] {
+    play_until(edit player, time_ms)
+    expect player.frames.map(frame => frame.lamp.red == 200) == [is_doubled, true]
+  }
+}
