@@ -109,6 +109,11 @@ fn Motor.without_heat(self) -> Motor { Motor { ..self, speed: 0, heat: 0, coolin
 
 pub fn Motor.is_still(self) -> Bool { @speed == 0 }
 
+// Returns how long the motor has to rest to be cold, or none if it never will be.
+pub fn Motor.cool_down_ms(self) -> Int? {
+  if @heat == 0 { 0 } else if @cooling == 0 { none } else { @heat.ceil_div(@cooling) }
+}
+
 // This is rounded up, so it's 0 only when the motor is still.
 pub fn Motor.vibration(self) -> Vibration {
   claim result <= @pad.comfort_limit

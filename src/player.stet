@@ -78,6 +78,14 @@ pub fn Player.step(edit self) -> Bool {
   true
 }
 
+// Returns how long the bench has to rest from now until every motor is cold, or none if one never
+// cools. Each tune is planned for cold motors, so wait this long before playing another.
+pub fn Player.cool_down_ms(self) -> Int? {
+  var longest = 0
+  for channel in @channels { longest = max(longest, try channel.motor.cool_down_ms()) }
+  longest
+}
+
 fn Channel.step(edit self, now: Int) -> Frame {
   if @pulses.get(@next) is some(pulse) and now >= pulse.stop() { @next += 1 }
   var wanted: Drive = 0, color = Color {}

@@ -78,3 +78,17 @@ test "a slow spare pad doubles as much as it can, and nothing counts as omitted"
     expect player.frames.map(frame => frame.lamp.red == 200) == [is_doubled, true]
   }
 }
+
+fn cool_down_after_a_note(pads: [Pad]) -> Int? {
+  var player = Player(arrange(score_of([1], [Note { part: 0, start: 0, length: 4 }]), pads))
+  play_until(edit player, player.end_ms)
+  player.cool_down_ms()
+}
+
+test "the bench has to rest for as long as its slowest motor takes to cool" {
+  // The note leaves this with 288.9 ms of heat, which takes ten times as long to shed.
+  warm = Pad { ..quick, comfort_limit: 200, heat_limit_ms: 300, cooling_percent: 10 }
+  expect cool_down_after_a_note([quick, warm, Pad { ..warm, cooling_percent: 20 }]) == 2889
+  expect cool_down_after_a_note([quick]) == 0
+  expect cool_down_after_a_note([quick, Pad { ..warm, cooling_percent: 0 }]) is none
+}
