@@ -1,0 +1,126 @@
+// Tries the rules of NOTES.md on random tunes, judging only by what a caller can see.
+import feel { Arrangement, Color, Frame, Note, Pad, Player, Score, arrange }
+import ./samples { random_case }
+
+// One pad's frames, of which the first is at start_ms.
+data Recording { start_ms: Int, frames: List<Frame> }
+
+fn record(arrangement: Arrangement) -> List<Recording> {
+  var player = Player(arrangement)
+  var recordings =
+    player.frames.map(frame => Recording { start_ms: player.time_ms, frames: [frame] })
+  while player.step() {
+    for pad, frame in player.frames { recordings[pad].frames.push(frame) }
+  }
+
+  recordings
+}
+
+fn Recording.at(self, time_ms: Int) -> Frame { @frames[time_ms - @start_ms] }
+
+// The frames on both sides of some time, as far as the pad keeps vibrating.
+fn Recording.burst_at(self, time_ms: Int) -> List<Frame> {
+  var first = time_ms, last = time_ms
+  while @at(first).vibration > 0 { first -= 1 }
+  while @at(last).vibration > 0 { last += 1 }
+  @frames[first - @start_ms..last - @start_ms + 1]
+}
+
+fn beat_ms(score: Score, note: Note) -> Int {
+  Int(note.start) * 60_000 / score.beats_per_minute / score.ticks_per_beat
+}
+
+fn outranks(score: Score, part: Size, other: Size) -> Bool {
+  (score.parts[part].importance, other) > (score.parts[other].importance, part)
+}
+
+test "the drives keep a motor comfortable and cool, and leave it off" (seed: u64) {
+  (score, pads) = random_case(seed)
+  for index, recording in record(arrange(score, pads)) {
+    pad = pads[index]
+    var heat = 0.0
+    for frame in recording.frames {
+      drive = F64(frame.drive) / 32767.0
+      heat = max(heat + drive * drive - F64(pad.cooling_percent) / 100.0, 0.0)
+      expect drive.abs() * F64(pad.strength) <= F64(pad.comfort_limit)
+      expect heat <= F64(pad.heat_limit_ms)
+    }
+
+    expect recording.frames.last() == Frame {}
+  }
+}
+
+test "a played note is at its level on its beat, and its lamp comes on then" (seed: u64) {
+  (score, pads) = random_case(seed)
+  arrangement = arrange(score, pads)
+  recordings = record(arrangement)
+  for played in arrangement.played {
+    (note, pad) = (score.notes[played.note], pads[played.pad])
+    level = 0.008 * F64(min(pad.strength, pad.comfort_limit) * note.loudness)
+    beat = beat_ms(score, note)
+    expect recordings[played.pad].at(beat - 1).lamp == Color {}
+    for time_ms in beat..beat + 20 {
+      frame = recordings[played.pad].at(time_ms)
+      expect frame.vibration > 0 and -0.3 < F64(frame.vibration) - level < 1.2
+      expect frame.lamp.red == 2 * note.loudness
+    }
+  }
+}
+
+test "a pad has one burst for each played note, with stillness between" (seed: u64) {
+  (score, pads) = random_case(seed)
+  arrangement = arrange(score, pads)
+  for pad, recording in record(arrangement) {
+    var bursts = 0, still_ms = 20
+    for frame in recording.frames {
+      if frame.vibration > 0 and still_ms > 0 {
+        expect still_ms >= 20
+        bursts += 1
+      }
+
+      // A motor that's moving and has no drive would mean that its heat cutout had tripped.
+      expect frame.vibration == 0 or frame.drive != 0
+      still_ms = if frame.vibration == 0 { still_ms + 1 } else { 0 }
+    }
+
+    if arrangement.part_pads.has(pad) {
+      expect bursts == arrangement.played.count(played => played.pad == pad)
+    }
+  }
+}
+
+test "taking away the lesser parts changes nothing that's felt of the others" (seed: u64) {
+  (score, pads) = random_case(seed)
+  least = Int(seed % u64(score.parts.size))
+  kept = List
+    .filled_by(score.notes.size, note => note)
+    .filter(note => not outranks(score, least, score.notes[note].part))
+  whole = arrange(score, pads)
+  reduced = arrange(Score { ..score, notes: kept.map(note => score.notes[note]) }, pads)
+
+  played = whole.played.filter(each => kept.has(each.note))
+  expect played.map(each => (Int(each.note), each.pad))
+    == reduced.played.map(each => (kept[each.note], each.pad))
+
+  (with_lesser, without) = (record(whole), record(reduced))
+  for each in played {
+    beat = beat_ms(score, score.notes[each.note])
+    expect with_lesser[each.pad].burst_at(beat) == without[each.pad].burst_at(beat)
+  }
+}
+
+test "a note only gives way to a played note that's at least as important" (seed: u64) {
+  (score, pads) = random_case(seed)
+  arrangement = arrange(score, pads)
+  played = arrangement.played.map(each => each.note)
+  for omitted in arrangement.omitted {
+    part = score.notes[omitted.note].part
+    match omitted.reason {
+      :blurred(winner) => expect played.has(winner) and score.notes[winner].part == part
+      :outranked(winner) =>
+        expect played.has(winner) and outranks(score, score.notes[winner].part, part)
+      :too_hot => expect pads.any(pad => pad.comfort_limit > 0)
+      :no_pad => expect pads.all(pad => pad.comfort_limit == 0)
+    }
+  }
+}
