@@ -40,15 +40,21 @@ pub type Motor {
 }
   claim is_comfortable(@pad, @ceiling) and @speed <= @ceiling * speed_scale
   claim @heat_limit == @pad.heat_limit_ms * full_drive and @heat <= @heat_limit
+  claim @cooling == @pad.cooling_percent * full_drive / 100
 
 // Whether a drive would stay within the pad's comfort limit, however long it were kept up.
 pub spec fn is_comfortable(pad: Pad, drive: Int) -> Bool {
   drive.abs() * pad.strength <= pad.comfort_limit * full_drive
 }
 
+// A pad's heat after a millisecond at some drive.
+pub spec fn heat_after(pad: Pad, heat: Int, drive: Int) -> Int {
+  max(heat + (drive * drive).ceil_div(full_drive) - pad.cooling_percent * full_drive / 100, 0)
+}
+
 // Makes a motor that is still and cold.
 pub fn Motor.new(pad: Pad) -> Motor {
-  claim result.pad == pad
+  claim result.pad == pad and result.heat == 0
 
   Motor {
     pad,
@@ -63,7 +69,7 @@ pub fn Motor.new(pad: Pad) -> Motor {
 // passes through here, so the comfort and heat limits hold even if a plan is wrong.
 pub fn Motor.step(edit self, wanted: Drive) -> Drive {
   claim is_comfortable(@pad, result) and @pad == old @pad
-  claim @heat == max(old @heat + (result * result).ceil_div(full_drive) - @cooling, 0)
+  claim @heat == heat_after(@pad, old @heat, result)
 
   comfortable: Drive = wanted.clamp(-@ceiling, @ceiling)
   would_overheat = @heat + heating(comfortable) - @cooling > @heat_limit
@@ -105,7 +111,7 @@ pub fn Motor.brake_ms(self, level: Level) -> Int {
 }
 
 // Returns a still motor that moves as this one does, but never gets warm.
-fn Motor.without_heat(self) -> Motor { Motor { ..self, speed: 0, heat: 0, cooling: full_drive } }
+fn Motor.without_heat(self) -> Motor { Motor(Pad { ..@pad, cooling_percent: 100 }) }
 
 pub fn Motor.is_still(self) -> Bool { @speed == 0 }
 

@@ -1,7 +1,7 @@
 // Plays an arrangement on models of the motors, a millisecond at a time.
 import ./arrangement { Arrangement }
 import ./lamp { lamp_at }
-import ./motor { Drive, Motor, is_comfortable }
+import ./motor { Drive, Motor, heat_after, is_comfortable }
 import ./pad { Pad, Vibration }
 import ./pulse { Pulse }
 import ./score { Color }
@@ -37,10 +37,13 @@ pub spec fn suits(pad: Pad, frame: Frame) -> Bool {
   is_comfortable(pad, frame.drive) and frame.vibration <= pad.comfort_limit
 }
 
+pub spec fn Player.heat_of(self, index: Int) -> Int { @channels.get(index)?.motor.heat else 0 }
+
 // Makes a player whose motors are still and cold. Its first step is at tick 0, or earlier if a
 // motor has to start before then.
 pub fn Player.new(arrangement: Arrangement) -> Player {
   claim result.pads == arrangement.pads
+  claim every index in 0..result.pads.size { result.heat_of(index) == 0 }
 
   var start_ms = 0, end_ms = 0
   for pulses in arrangement.pulses {
@@ -71,6 +74,11 @@ pub fn Player.step(edit self) -> Bool {
   claim result == (old @time_ms < @end_ms)
   claim if result { @time_ms == old @time_ms + 1 } else { identical(self, old self) }
   claim @pads == old @pads and @end_ms == old @end_ms
+  claim if result {
+    every index, frame in @frames {
+      @heat_of(index) == heat_after(@pads[index], (old self).heat_of(index), frame.drive)
+    }
+  }
 
   if @time_ms >= @end_ms { return false }
   @time_ms += 1
