@@ -85,14 +85,15 @@ fn assign(edit seats: [Seat], voice: Voice) -> List<Omitted> {
   first = order.first() else return without_a_pad(voice)
 
   var best = first, best_track = copy seats[first].track
-  var fewest = best_track.add(voice)
+  var fewest = best_track.add_shortest(voice)
   for index in order[1..] {
     if fewest.is_empty() { break }
     var track = copy seats[index].track
-    omitted = track.add(voice)
+    omitted = track.add_shortest(voice, too_many: fewest.size)
     if omitted.size < fewest.size { (best, best_track, fewest) = (index, track, omitted) }
   }
 
+  best_track.lengthen(voice.part)
   seats[best].track = best_track
   fewest
 }

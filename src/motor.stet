@@ -71,6 +71,12 @@ pub fn Motor.step(edit self, wanted: Drive) -> Drive {
   claim is_comfortable(@pad, result) and @pad == old @pad
   claim @heat == heat_after(@pad, old @heat, result)
 
+  // Between notes, there's nothing to do but cool.
+  if wanted == 0 and @is_still() {
+    @heat = max(@heat - @cooling, 0)
+    return 0
+  }
+
   comfortable: Drive = wanted.clamp(-@ceiling, @ceiling)
   would_overheat = @heat + heating(comfortable) - @cooling > @heat_limit
   drive: Drive = if would_overheat { 0 } else { comfortable }
@@ -127,4 +133,4 @@ pub fn Motor.vibration(self) -> Vibration {
   (@speed * @pad.strength).ceil_div(full_speed)
 }
 
-pub fn heating(drive: Drive) -> HeatPerMs { (drive * drive).ceil_div(full_drive) }
+pub fn heating(drive: Drive) -> HeatPerMs { (u32(drive * drive) + full_drive - 1) / full_drive }

@@ -42,12 +42,24 @@ pub fn Track.new(pad: Pad) -> Track {
 // Adds the notes that fit, and returns the rest. Rhythm comes before length, so each note goes in
 // as its shortest pulse, and is lengthened only when all have had their chance.
 pub fn Track.add(edit self, voice: Voice) -> List<Omitted> {
+  omitted = @add_shortest(voice)
+  @lengthen(voice.part)
+  omitted
+}
+
+// The first half of `add`, which is enough to know which notes are lost. A caller that's trying
+// several pads can have it give up once too many are, and then has to discard the track.
+pub fn Track.add_shortest(
+  edit self,
+  voice: Voice,
+  too_many: Int = Int.max_value(),
+) -> List<Omitted> {
   var omitted = List<Omitted>()
   for layer in voice.layers {
+    if omitted.size >= too_many { break }
     if not layer.is_empty() { @add_layer(voice, layer, edit omitted) }
   }
 
-  @lengthen(voice.part)
   omitted
 }
 
@@ -81,7 +93,7 @@ fn Track.add_layer(edit self, voice: Voice, notes: [TimedNote], edit omitted: Li
 }
 
 // Holds each of a part's pulses for as much of its written length as time and heat allow.
-fn Track.lengthen(edit self, part: Size) {
+pub fn Track.lengthen(edit self, part: Size) {
   allowances = @cold.allowances(@pulses)
   var forecast = copy @cold
   for at in 0..@pulses.size {
