@@ -13,3 +13,17 @@
 4. When notes compete, the more important part is kept: a part never loses a note, or any of a note's length, to a less important one.
 5. A played note is really felt: it's at its full level on its beat, and the pad is still before the next one starts.
 6. Playback never allocates and never crashes.
+
+## Other rules
+- Of two parts with the same importance, the one that's listed first wins.
+- Parts choose pads in order of importance, and each stays on one pad for the whole tune. It takes the pad where it loses the fewest notes. Ties go to the pad with the fewest notes so far, then the slowest, then the one that's felt most strongly, then the first.
+- A pad that gets no part doubles one. The parts take turns, the most important first. It doubles only played notes, and those that it has to skip aren't listed as omitted.
+- A comfort limit of 0 turns a pad off, and its lamp too. To change a limit, arrange the tune again.
+- Loudness 100 is 80% of the pad's comfort limit, or of its strength if that's less. The rest is for starting the motor quickly.
+- A note is held for at least 20 ms, even if it's written shorter, and a pad is still for at least 20 ms between notes.
+- Within a part, notes on the beat are kept first, then half beats, then quarter beats, then the rest. Among those the earlier note wins, and in a chord the loudest.
+- A note is shortened, for time or for heat, before any note of its own part is omitted. Earlier notes get any spare heat first.
+- A lamp comes on at the beat in its part's color, scaled by the note's loudness, and fades while the motor brakes.
+- The last frames of a tune turn every motor and lamp off.
+- A score has one tempo, and its notes have no pitch.
+- Strengths and comfort limits go up to 50 g, and response times from 1 ms to 1 s. Those are the ranges of the fixed-point model.
