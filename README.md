@@ -82,4 +82,4 @@ The proofs are about the model: a first-order lag for speed, and I²t for heat. 
 - `arrange` and making a `Player` finish without a panic. Their indexes and sums are checked at run time.
 
 ## Speed
-test/concert.stet arranges a million notes in 32 parts for 16 pads in about a second, and plays the resulting two hours in about another, which is 130 ns a step. It needs about 130 MB. Arranging takes time in proportion to notes × (parts + pads).
+test/concert.stet arranges a million notes in 32 parts for 16 pads in about a second, and plays the resulting two hours in about another, which is under 200 ns a step. It needs about 130 MB. Arranging takes time in proportion to notes × (parts + pads).
