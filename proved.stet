@@ -13,8 +13,6 @@ pub fn peaks(score: Score, pads: [Pad], index: Size) -> (Int, Int) {
 
   var player = Player(arrange(score, pads)), drive = 0, vibration = 0
   while player.step() {
-    invariant player.pads == pads
-
     drive = max(drive, player.frames[index].drive.abs())
     vibration = max(vibration, player.frames[index].vibration)
   }

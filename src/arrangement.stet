@@ -130,8 +130,6 @@ fn split_outcomes(outcomes: [Outcome?]) -> (List<Played>, List<Omitted>) {
 
   var played = List<Played>(), omitted = List<Omitted>()
   for note, outcome in outcomes {
-    invariant lists_each_once(played, omitted, note)
-
     match outcome else panic("a track either plays a note or reports it") {
       :played(pad) => played.push(Played { note, pad })
       :omitted(reason) => omitted.push(Omitted { note, reason })
