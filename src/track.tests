@@ -48,6 +48,14 @@ test "a lesser part plays in the rests, and never shortens the greater" {
   expect omitted == [Omitted { note: 0, reason: :outranked(1) }]
 }
 
+test "late in a tune, a note that's crowded out names the neighbor that's in its way" {
+  beats = List.filled_by(8, beat => (Size(0), u32(500 * beat), u32(0)))
+  for part, reason in [Reason.blurred(6), :outranked(6)] {
+    (_, omitted) = fit(slow, beats + [(Size(part), u32(each(2900, 3100)), u32(0))])
+    expect omitted == [Omitted { note: 8, reason }]
+  }
+}
+
 // It never cools. A note costs 110 to start and stop, and 0.64 for each millisecond that it's held.
 const fragile = Pad { ..slow, heat_limit_ms: 300, cooling_percent: 0 }
 

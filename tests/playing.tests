@@ -1,4 +1,4 @@
-import feel { Color, Frame, Note, Pad, Player, arrange }
+import feel { Color, Frame, Note, Pad, Part, Player, Score, arrange }
 import ./samples { hits, off, quick, score_of, slow }
 
 fn play_until(edit player: Player, time_ms: Int) {
@@ -29,6 +29,13 @@ test "a quick and a slow motor arrive together" {
   expect player.frames.map(frame => frame.vibration) == [81, 81]
 }
 
+test "the slowest motor starts early enough for the first beat" {
+  var player = Player(arrange(score_of([1], hits(0, [0])), [Pad { ..slow, response_ms: 1000 }]))
+  expect player.step() and player.time_ms == -1609
+  play_until(edit player, -1)
+  expect player.frames[0].vibration == 81
+}
+
 test "a pad that's off is never driven" {
   var player = Player(arrange(score_of([2, 1], hits(0, [0]) + hits(1, [0])), [off, quick]))
   while player.step() { expect player.frames[0] == Frame {} }
@@ -56,6 +63,26 @@ test "a lamp lights on the beat in its part's color, and fades as the motor brak
     play_until(edit player, time_ms)
     expect player.frames[0].lamp == lamp
   }
+}
+
+test "a quick pad's lamp fades from its full color, in all three channels" {
+  color = Color { red: 60, green: 120, blue: 240 }
+  score = Score { ..score_of([], hits(0, [0])), parts: [Part { importance: 1, color }] }
+  var player = Player(arrange(score, [quick]))
+
+  // The motor is released at 20 ms, and brakes for 6.
+  for sixths in reverse 0..=6 {
+    play_until(edit player, 26 - sixths)
+    expect player.frames[0].lamp
+      == Color { red: u8(10 * sixths), green: u8(20 * sixths), blue: u8(40 * sixths) }
+  }
+}
+
+test "a spare pad holds a note for as long as the part's own pad does" {
+  notes = List.filled_by(4, part => Note { part, start: 0, length: u32(part + 1) })
+  var player = Player(arrange(score_of([4, 3, 2, 1], notes), List.filled(8, quick)))
+  while player.step() { expect player.frames[4..] == player.frames[..4] }
+  expect player.end_ms == 506
 }
 
 test "spare pads double the parts in turn, the most important first" {
