@@ -61,18 +61,36 @@ fn is_playable(onto: Pad, plan: [PlainPulse]) -> Bool {
   true
 }
 
-fn with_part(tune: Score, part: Int, onto: Pad, take plan: List<PlainPulse>) -> List<PlainPulse> {
-  var notes = List.filled_by(tune.notes.size, note => note)
-  notes.retain(note => tune.notes[note].part == part)
-  notes.sort_by(note => {
-    // These tunes have 12 ticks in a beat.
-    start = tune.notes[note].start
-    ([12, 6, 3].count(ticks => start % ticks != 0), start, 100 - tune.notes[note].loudness)
+// One pad's pulses, and the notes that were offered to it and didn't fit.
+data PlainPlan { pulses: List<PlainPulse> = [], omitted: List<Omitted> = [] }
+
+// Why a plan stopped being playable when a note was added to it.
+fn plain_reason(tune: Score, tried: [PlainPulse], note: Size) -> Reason {
+  for at in 1..tried.size {
+    (first, second) = (tried[at - 1], tried[at])
+    if second.start - first.stop >= 20 { continue }
+    winner = if first.note == note { second.note } else { first.note }
+    is_own = tune.notes[winner].part == tune.notes[note].part
+    return if is_own { :blurred(winner) } else { :outranked(winner) }
+  }
+
+  :too_hot
+}
+
+fn with_notes(tune: Score, notes: [Int], onto: Pad, take plan: PlainPlan) -> PlainPlan {
+  in_turn = notes.sorted_by(note => {
+    start = Int(tune.notes[note].start)
+    weakness = [1, 2, 4].count(division => start * division % tune.ticks_per_beat != 0)
+    (weakness, plain_ms(tune, start), 100 - tune.notes[note].loudness)
   })
 
-  for note in notes {
-    tried = (plan + [plain_pulse(tune, onto, note)]).sorted_by(each => each.beat)
-    if is_playable(onto, tried) { plan = tried }
+  for note in in_turn {
+    tried = (plan.pulses + [plain_pulse(tune, onto, note)]).sorted_by(each => each.beat)
+    if is_playable(onto, tried) {
+      plan.pulses = tried
+    } else {
+      plan.omitted.push(Omitted { note, reason: plain_reason(tune, tried, note) })
+    }
   }
 
   plan
@@ -92,31 +110,67 @@ fn lengthen_part(tune: Score, part: Int, onto: Pad, edit plan: [PlainPulse]) {
   }
 }
 
-fn plain_plans(tune: Score, pads: [Pad]) -> List<List<PlainPulse>> {
-  var plans = List.filled(pads.size, List<PlainPulse>())
-  parts = List.filled_by(tune.parts.size, part => part)
-  usable = List.filled_by(pads.size, at => at).filter(at => pads[at].comfort_limit > 0)
-  for part in parts.sorted_by(part => -tune.parts[part].importance) {
-    best = usable.min_by(at => {
-      gained = with_part(tune, part, pads[at], plans[at]).size - plans[at].size
-      felt = min(pads[at].strength, pads[at].comfort_limit)
-      (-gained, plans[at].size, -pads[at].response_ms, -felt)
+fn plain_ranking(tune: Score) -> List<Int> {
+  List.filled_by(tune.parts.size, part => part).sorted_by(part => -tune.parts[part].importance)
+}
+
+fn plain_offered(pads: [Pad]) -> List<Int> {
+  List
+    .filled_by(pads.size, at => at)
+    .filter(at => pads[at].comfort_limit > 0)
+    .sorted_by(at => (-pads[at].response_ms, -min(pads[at].strength, pads[at].comfort_limit)))
+}
+
+fn plain_plans(tune: Score, pads: [Pad]) -> List<PlainPlan> {
+  var plans = List.filled(pads.size, PlainPlan {})
+  notes = List.filled_by(tune.notes.size, note => note)
+  for part in plain_ranking(tune) {
+    own = notes.filter(note => tune.notes[note].part == part)
+    best = plain_offered(pads).min_by(at => {
+      lost = with_notes(tune, own, pads[at], plans[at]).omitted.size - plans[at].omitted.size
+      (lost, plans[at].pulses.size)
     }) else break
 
-    plans[best] = with_part(tune, part, pads[best], plans[best])
-    lengthen_part(tune, part, pads[best], edit plans[best])
+    plans[best] = with_notes(tune, own, pads[best], plans[best])
+    lengthen_part(tune, part, pads[best], edit plans[best].pulses)
   }
 
   plans
 }
 
+// What each pad plays once the spare ones have taken turns at doubling the parts.
+fn plain_doubled(tune: Score, pads: [Pad], plans: [PlainPlan]) -> List<List<PlainPulse>> {
+  var doubled = plans.map(plan => plan.pulses)
+  played = doubled.flat_map(pulses => pulses.map(each => Int(each.note))).sorted()
+  var turns = plain_ranking(tune)
+  for at in plain_offered(pads) {
+    for _ in tune.parts {
+      if not doubled[at].is_empty() { break }
+      part = turns.remove(0)
+      turns.push(part)
+      own = played.filter(note => tune.notes[note].part == part)
+      doubled[at] = with_notes(tune, own, pads[at], PlainPlan {}).pulses
+      lengthen_part(tune, part, pads[at], edit doubled[at])
+    }
+  }
+
+  doubled
+}
+
 test "the arranger agrees with the plain version" (seed: u64) {
   (tune, pads) = random_case(seed)
   arranged = arrange(tune, pads)
-  for at, plan in plain_plans(tune, pads) {
+  plans = plain_plans(tune, pads)
+  for at, plan in plans {
     played = arranged.played.filter(each => each.pad == at)
-    expect played.map(each => each.note) == plan.map(each => each.note).sorted()
+    expect played.map(each => each.note) == plan.pulses.map(each => each.note).sorted()
+  }
 
+  if pads.any(each => each.comfort_limit > 0) {
+    expect arranged.omitted == plans.flat_map(plan => plan.omitted).sorted_by(each => each.note)
+  }
+
+  for at, expected in plain_doubled(tune, pads, plans) {
     pulses = arranged.pulses[at].map(each => PlainPulse {
       note: each.note,
       level: each.shape.level,
@@ -126,7 +180,8 @@ test "the arranger agrees with the plain version" (seed: u64) {
       stop: each.stop(),
     })
 
-    if plan.is_empty() {
+    expect pulses == expected
+    if plans[at].pulses.is_empty() {
       // A spare pad doubles only played notes, and is idle only if it can play none of them.
       can_double = pads[at].comfort_limit > 0
         and arranged.played.any(each => is_playable(pads[at], [
@@ -135,8 +190,6 @@ test "the arranger agrees with the plain version" (seed: u64) {
 
       expect pulses.is_empty() != can_double and is_playable(pads[at], pulses)
       expect pulses.all(doubled => arranged.played.any(each => each.note == doubled.note))
-    } else {
-      expect pulses == plan
     }
   }
 }
