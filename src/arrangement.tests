@@ -1,6 +1,6 @@
 // Compares the arranger with a plain version, which shares none of its code. That one tries a note
 // or a millisecond at a time, and checks the pad's whole plan again after each.
-import ../tests/samples { random_case }
+import ../tests/samples { Kind, random_case }
 
 data PlainPulse { note: Size, level: Int, start: Int, beat: Int, release: Int, stop: Int }
 
@@ -14,11 +14,31 @@ fn plain_ceiling(onto: Pad) -> Int {
 
 fn plain_heat(drive: Int) -> Int { (drive * drive + 32_766) / 32_767 }
 
-// How long a first-order lag takes to shrink a gap to some size.
-fn lag_ms(onto: Pad, gap: Int, size: Int) -> Int {
-  var left = F64(gap), ms = 0
-  while left > F64(size) {
-    left -= left / F64(onto.response_ms)
+// A millisecond of a first-order lag. Speeds are in 65,536ths of a level. This rounds as the model
+// does, since a motor that lands right on a threshold would otherwise differ by a millisecond.
+fn plain_lag(onto: Pad, speed: Int, drive: Int) -> Int {
+  speed + ((drive * 65_536 - speed) * ((1 << 30) / onto.response_ms)).floor_div(1 << 30)
+}
+
+fn plain_spin_up_ms(onto: Pad, level: Int) -> Int {
+  ceiling = plain_ceiling(onto)
+  var speed = 0, ms = 1
+
+  // The last millisecond is the first in which less than the ceiling would close the gap.
+  while (level * 65_536 - speed) * onto.response_ms >= ceiling * 65_536 - speed {
+    speed = plain_lag(onto, speed, ceiling)
+    ms += 1
+  }
+
+  ms
+}
+
+fn plain_brake_ms(onto: Pad, level: Int) -> Int {
+  var speed = level * 65_536, ms = 0
+
+  // Friction takes off the last half of a level.
+  while speed >= 32_768 {
+    speed = plain_lag(onto, speed, -plain_ceiling(onto))
     ms += 1
   }
 
@@ -32,11 +52,10 @@ fn plain_pulse(tune: Score, onto: Pad, note: Size) -> PlainPulse {
   PlainPulse {
     note,
     level,
-    start: beat - lag_ms(onto, ceiling, ceiling - level),
+    start: beat - plain_spin_up_ms(onto, level),
     beat,
     release: beat + 20,
-    // Friction takes off the last half of a level.
-    stop: beat + 20 + lag_ms(onto, 2 * (ceiling + level), 2 * ceiling + 1),
+    stop: beat + 20 + plain_brake_ms(onto, level),
   }
 }
 
@@ -158,7 +177,7 @@ fn plain_doubled(tune: Score, pads: [Pad], plans: [PlainPlan]) -> List<List<Plai
 }
 
 test "the arranger agrees with the plain version" (seed: u64) {
-  (tune, pads) = random_case(seed)
+  (tune, pads) = random_case(each(Kind.crowded, :varied), seed)
   arranged = arrange(tune, pads)
   plans = plain_plans(tune, pads)
   for at, plan in plans {

@@ -42,3 +42,32 @@ test "any motor reaches any level in time, and stops in time" (
   for _ in 0..shape.brake_ms { _ = motor.step(motor.drive_toward(0)) }
   expect motor.is_still()
 }
+
+// How long a first-order lag takes to shrink a gap to some size.
+fn lag_ms(pad: Pad, gap: Int, size: F64) -> Int {
+  var left = F64(gap), ms = 0
+  while left > size {
+    left -= left / F64(pad.response_ms)
+    ms += 1
+  }
+
+  ms
+}
+
+// Rounding moves the model's speed by under 0.05 of a level, so there's nearly always one answer.
+fn is_lag(pad: Pad, gap: Int, size: F64, ms: Int) -> Bool {
+  lag_ms(pad, gap, size + 0.05) <= ms <= lag_ms(pad, gap, size - 0.05)
+}
+
+test "starting and braking take as long as a floating-point lag would" (
+  pad: Pad,
+  loudness: Loudness,
+) {
+  if not pad.is_on() { return }
+  motor = Motor(pad)
+  shape = Shape(motor, loudness)
+  expect is_lag(pad, motor.ceiling, F64(motor.ceiling - shape.level), shape.spin_up_ms)
+
+  // Friction takes off the last half of a level.
+  expect is_lag(pad, motor.ceiling + shape.level, F64(motor.ceiling) + 0.5, shape.brake_ms)
+}

@@ -1,6 +1,6 @@
 // Tries the rules of NOTES.md on random tunes, judging only by what a caller can see.
 import feel { Arrangement, Color, Frame, Note, Pad, Player, Score, arrange }
-import ./samples { random_case }
+import ./samples { Kind, random_case }
 
 // One pad's frames, of which the first is at start_ms.
 data Recording { start_ms: Int, frames: List<Frame> }
@@ -30,18 +30,32 @@ fn beat_ms(score: Score, note: Note) -> Int {
   Int(note.start) * 60_000 / score.beats_per_minute / score.ticks_per_beat
 }
 
+// Heat is in milliseconds of full drive.
+fn heat_after(pad: Pad, heat: F64, frame: Frame) -> F64 {
+  drive = F64(frame.drive) / 32767.0
+  max(heat + drive * drive - F64(pad.cooling_percent) / 100.0, 0.0)
+}
+
+fn scaled(color: Color, percent: Int) -> Color {
+  Color {
+    red: u8(color.red * percent / 100),
+    green: u8(color.green * percent / 100),
+    blue: u8(color.blue * percent / 100),
+  }
+}
+
 fn outranks(score: Score, part: Size, other: Size) -> Bool {
   (score.parts[part].importance, other) > (score.parts[other].importance, part)
 }
 
 test "the drives keep a motor comfortable and cool, and leave it off" (seed: u64) {
-  (score, pads) = random_case(seed)
+  (score, pads) = random_case(each(Kind.all), seed)
   for index, recording in record(arrange(score, pads)) {
     pad = pads[index]
     var heat = 0.0
     for frame in recording.frames {
       drive = F64(frame.drive) / 32767.0
-      heat = max(heat + drive * drive - F64(pad.cooling_percent) / 100.0, 0.0)
+      heat = heat_after(pad, heat, frame)
       expect drive.abs() * F64(pad.strength) <= F64(pad.comfort_limit)
       expect heat <= F64(pad.heat_limit_ms)
     }
@@ -51,7 +65,7 @@ test "the drives keep a motor comfortable and cool, and leave it off" (seed: u64
 }
 
 test "a played note is at its level on its beat, and its lamp comes on then" (seed: u64) {
-  (score, pads) = random_case(seed)
+  (score, pads) = random_case(each(Kind.all), seed)
   arrangement = arrange(score, pads)
   recordings = record(arrangement)
   for played in arrangement.played {
@@ -62,13 +76,13 @@ test "a played note is at its level on its beat, and its lamp comes on then" (se
     for time_ms in beat..beat + 20 {
       frame = recordings[played.pad].at(time_ms)
       expect frame.vibration > 0 and -0.3 < F64(frame.vibration) - level < 1.2
-      expect frame.lamp.red == 2 * note.loudness
+      expect frame.lamp == scaled(score.parts[note.part].color, note.loudness)
     }
   }
 }
 
 test "a pad has one burst for each played note, with stillness between" (seed: u64) {
-  (score, pads) = random_case(seed)
+  (score, pads) = random_case(each(Kind.all), seed)
   arrangement = arrange(score, pads)
   for pad, recording in record(arrangement) {
     var bursts = 0, still_ms = 20
@@ -90,7 +104,7 @@ test "a pad has one burst for each played note, with stillness between" (seed: u
 }
 
 test "taking away the lesser parts changes nothing that's felt of the others" (seed: u64) {
-  (score, pads) = random_case(seed)
+  (score, pads) = random_case(each(Kind.all), seed)
   least = Int(seed % u64(score.parts.size))
   kept = List
     .filled_by(score.notes.size, note => note)
@@ -110,7 +124,7 @@ test "taking away the lesser parts changes nothing that's felt of the others" (s
 }
 
 test "a note only gives way to a played note that's at least as important" (seed: u64) {
-  (score, pads) = random_case(seed)
+  (score, pads) = random_case(each(Kind.all), seed)
   arrangement = arrange(score, pads)
   played = arrangement.played.map(each => each.note)
   for omitted in arrangement.omitted {
@@ -123,4 +137,24 @@ test "a note only gives way to a played note that's at least as important" (seed
       :no_pad => expect pads.all(pad => pad.comfort_limit == 0)
     }
   }
+}
+
+// Some don't, because the heat is being saved for an important part's later notes.
+test "most long tunes keep a motor near its heat limit for over a minute" {
+  var hot_tunes = 0
+  for seed in 0..10 {
+    (score, pads) = random_case(:long, u64(seed))
+    arrangement = arrange(score, pads)
+    expect arrangement.omitted.any(omitted => omitted.reason == :too_hot)
+
+    var heat = 0.0, hot_ms = 0
+    for frame in record(arrangement)[0].frames {
+      heat = heat_after(pads[0], heat, frame)
+      if heat > 0.75 * F64(pads[0].heat_limit_ms) { hot_ms += 1 }
+    }
+
+    if hot_ms > 60_000 { hot_tunes += 1 }
+  }
+
+  expect hot_tunes > 5
 }

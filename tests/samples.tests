@@ -30,9 +30,19 @@ pub fn hits(part: Size, starts: [u32]) -> List<Note> {
 
 fn pick(edit rng: random.Rng, choices: [Int]) -> Int { choices[rng.below(choices.size)] }
 
-// A short, crowded tune for a small bench, so that notes often compete for time and for heat.
-pub fn random_case(seed: u64) -> (Score, List<Pad>) {
+pub type Kind = crowded | varied | long
+
+pub fn random_case(kind: Kind, seed: u64) -> (Score, List<Pad>) {
   var rng = random.new(seed)
+  match kind {
+    :crowded => crowded_case(edit rng)
+    :varied => varied_case(edit rng)
+    :long => long_case(edit rng)
+  }
+}
+
+// A short, crowded tune for a small bench, so that notes often compete for time and for heat.
+fn crowded_case(edit rng: random.Rng) -> (Score, List<Pad>) {
   importances = List.filled_by(rng.between(1, 4), _ => rng.below(3))
   notes = List.filled_by(rng.below(25), _ => Note {
     part: rng.below(importances.size),
@@ -51,4 +61,56 @@ pub fn random_case(seed: u64) -> (Score, List<Pad>) {
 
   beats_per_minute = u16(rng.between(80, 160))
   (Score { ..score_of(importances, notes), beats_per_minute, ticks_per_beat: 12 }, pads)
+}
+
+fn random_parts(edit rng: random.Rng, count: Size) -> List<Part> {
+  List.filled_by(count, _ => Part {
+    importance: rng.between(-2, 2),
+    color: Color { red: u8(rng.below(256)), green: u8(rng.below(256)), blue: u8(rng.below(256)) },
+  })
+}
+
+// Up to 16 beats, with numbers from all over their ranges, and often a pad to spare.
+fn varied_case(edit rng: random.Rng) -> (Score, List<Pad>) {
+  ticks_per_beat = u16(pick(edit rng, [1, 2, 3, 4, 7, 10, 24, 480, 65_535]))
+  ticks = rng.between(1, 16) * ticks_per_beat
+  parts = random_parts(edit rng, rng.between(1, 6))
+  notes = List.filled_by(rng.below(40), _ => Note {
+    part: rng.below(parts.size),
+    start: u32(rng.below(ticks)),
+    length: u32(rng.between(0, pick(edit rng, [0, 1, 4]) * ticks_per_beat)),
+    loudness: u8(rng.between(1, 100)),
+  })
+
+  pads = List.filled_by(rng.between(1, 7), _ => Pad {
+    strength: rng.between(1, pick(edit rng, [10, 300, 5000])),
+    comfort_limit: rng.between(0, pick(edit rng, [10, 300, 5000])),
+    response_ms: rng.between(1, pick(edit rng, [5, 50, 50, 1000])),
+    heat_limit_ms: u32(rng.between(0, pick(edit rng, [50, 500, 5000]))),
+    cooling_percent: rng.between(0, pick(edit rng, [10, 100])),
+  })
+
+  (Score { beats_per_minute: u16(rng.between(60, 400)), ticks_per_beat, parts, notes }, pads)
+}
+
+// Three minutes that ask more of a motor than it can shed, so that it gets to its heat limit.
+fn long_case(edit rng: random.Rng) -> (Score, List<Pad>) {
+  beats_per_minute = u16(rng.between(80, 160))
+  parts = random_parts(edit rng, 3)
+  notes = List.filled_by(1200, _ => Note {
+    part: rng.below(parts.size),
+    start: u32(rng.below(3 * beats_per_minute * 8)),
+    length: u32(rng.below(12)),
+    loudness: u8(rng.between(40, 100)),
+  })
+
+  pads = List.filled_by(rng.between(1, 2), _ => Pad {
+    strength: 200,
+    comfort_limit: rng.between(180, 220),
+    response_ms: rng.between(15, 45),
+    heat_limit_ms: u32(pick(edit rng, [300, 3000, 3000, 3000]) + rng.below(1000)),
+    cooling_percent: rng.between(2, 12),
+  })
+
+  (Score { beats_per_minute, ticks_per_beat: 8, parts, notes }, pads)
 }
