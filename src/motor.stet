@@ -4,6 +4,8 @@
 // follows the I²t rule: it grows with the square of the drive, and drains at a steady rate.
 import ./pad { Pad, Vibration }
 
+part proofs/motor
+
 pub const full_drive = 32_767
 
 // A share of the motor's supply, out of full_drive. A negative drive brakes.
@@ -13,9 +15,9 @@ pub type Drive = Int where -full_drive <= it <= full_drive
 pub type Level = Int where 0 <= it <= full_drive
 
 // A Speed is a Level with 16 more bits of fraction.
-const speed_scale = 1 << 16
+pub const speed_scale = 1 << 16
 const full_speed = full_drive * speed_scale
-type Speed = Int where 0 <= it <= full_speed
+pub type Speed = Int where 0 <= it <= full_speed
 
 // Below this speed, friction stops a motor that isn't driven forward.
 const stall_speed = speed_scale / 2
@@ -35,12 +37,13 @@ pub type Motor {
   pub readonly heat_limit: Heat,
   pub readonly cooling: HeatPerMs,
   gain: Gain,
-  speed: Speed = 0,
+  pub readonly speed: Speed = 0,
   pub readonly heat: Heat = 0,
 }
   claim is_comfortable(@pad, @ceiling) and @speed <= @ceiling * speed_scale
   claim @heat_limit == @pad.heat_limit_ms * full_drive and @heat <= @heat_limit
   claim @cooling == @pad.cooling_percent * full_drive / 100
+  claim @ceiling == ceiling_of(@pad) and @gain == gain_of(@pad)
 
 // Whether a drive would stay within the pad's comfort limit, however long it were kept up.
 pub spec fn is_comfortable(pad: Pad, drive: Int) -> Bool {
@@ -52,9 +55,44 @@ pub spec fn heat_after(pad: Pad, heat: Int, drive: Int) -> Int {
   max(heat + (drive * drive).ceil_div(full_drive) - pad.cooling_percent * full_drive / 100, 0)
 }
 
+// The strongest drive that's comfortable.
+pub spec fn ceiling_of(pad: Pad) -> Int {
+  min(pad.comfort_limit * full_drive / pad.strength, full_drive)
+}
+
+spec fn gain_of(pad: Pad) -> Int { (1 << gain_bits) / pad.response_ms }
+
+// A motor's speed after a millisecond at some drive.
+pub spec fn speed_after(pad: Pad, speed: Int, drive: Int) -> Int {
+  lagged = speed + (((drive * speed_scale - speed) * gain_of(pad)) >> gain_bits)
+  if drive <= 0 and lagged < stall_speed { 0 } else { lagged }
+}
+
+// The drive that steers a motor from some speed to a level.
+pub spec fn steering(pad: Pad, speed: Int, level: Int) -> Int {
+  needed = (speed + (level * speed_scale - speed) * pad.response_ms).floor_div(speed_scale)
+  max(-ceiling_of(pad), min(needed, ceiling_of(pad)))
+}
+
+// A motor's speed after it has been steered from one level to another for some milliseconds.
+pub spec fn steered(pad: Pad, from: Int, to: Int, ms: Int) -> Int {
+  if ms <= 0 { return from * speed_scale }
+  speed = steered(pad, from, to, ms - 1)
+  speed_after(pad, speed, steering(pad, speed, to))
+}
+
+// Whether a speed is a level, once it's rounded up.
+pub spec fn is_at(speed: Int, level: Int) -> Bool {
+  (level - 1) * speed_scale < speed <= level * speed_scale
+}
+
+pub spec fn vibration_at(pad: Pad, speed: Int) -> Int {
+  (speed * pad.strength).ceil_div(full_speed)
+}
+
 // Makes a motor that is still and cold.
 pub fn Motor.new(pad: Pad) -> Motor {
-  claim result.pad == pad and result.heat == 0
+  claim result.pad == pad and result.heat == 0 and result.speed == 0
 
   Motor {
     pad,
@@ -70,6 +108,12 @@ pub fn Motor.new(pad: Pad) -> Motor {
 pub fn Motor.step(edit self, wanted: Drive) -> Drive {
   claim is_comfortable(@pad, result) and @pad == old @pad
   claim @heat == heat_after(@pad, old @heat, result)
+  claim @speed == speed_after(@pad, old @speed, result)
+
+  // A drive that's within both limits is never cut.
+  claim if wanted.abs() <= @ceiling and heat_after(@pad, old @heat, wanted) <= @heat_limit {
+    result == wanted
+  }
 
   // Between notes, there's nothing to do but cool.
   if wanted == 0 and @is_still() {
@@ -88,6 +132,8 @@ pub fn Motor.step(edit self, wanted: Drive) -> Drive {
 
 // Returns the comfortable drive that gets the motor to a level soonest, without passing it.
 pub fn Motor.drive_toward(self, level: Level) -> Drive {
+  claim result == steering(@pad, @speed, level)
+
   needed = @speed + (level * speed_scale - @speed) * @pad.response_ms
   needed.floor_div(speed_scale).clamp(-@ceiling, @ceiling)
 }
@@ -96,19 +142,30 @@ pub fn Motor.drive_toward(self, level: Level) -> Drive {
 // so the answer is exact.
 pub fn Motor.spin_up_ms(self, level: Level) -> Int {
   require level < @ceiling  // The ceiling itself is only ever approached.
+  claim result >= 1 and is_at(steered(@pad, 0, level, result), level)
 
-  var motor = @without_heat(), ms = 1
-  while motor.step(motor.drive_toward(level)) == @ceiling { ms += 1 }
-  ms
+  var motor = @without_heat(), ms = 0
+  loop {
+    invariant moves_like(motor, @pad) and ms >= 0
+    invariant motor.speed == steered(@pad, 0, level, ms) and motor.speed <= level * speed_scale
+
+    proof steering_up(@pad, motor.speed, level)
+    ms += 1
+    if motor.step(motor.drive_toward(level)) < @ceiling { return ms }
+  }
 }
 
 // Returns how long drive_toward takes to bring this motor from a level to rest.
 pub fn Motor.brake_ms(self, level: Level) -> Int {
   require level <= @ceiling
+  claim steered(@pad, level, 0, result) == 0 and (result > 0) == (level > 0)
 
   var motor = @without_heat(), ms = 0
   motor.speed = level * speed_scale
   while not motor.is_still() {
+    invariant moves_like(motor, @pad) and ms >= 0
+    invariant motor.speed == steered(@pad, level, 0, ms) and (level > 0 or ms == 0)
+
     _ = motor.step(motor.drive_toward(0))
     ms += 1
   }
@@ -129,6 +186,7 @@ pub fn Motor.cool_down_ms(self) -> Int? {
 // This is rounded up, so it's 0 only when the motor is still.
 pub fn Motor.vibration(self) -> Vibration {
   claim result <= @pad.comfort_limit
+  claim result == vibration_at(@pad, @speed)
 
   (@speed * @pad.strength).ceil_div(full_speed)
 }

@@ -4,7 +4,8 @@
 //                .-'            \
 //   still  _____/                \_____
 //             start  beat  release stop
-import ./motor { Level, Motor }
+import ./motor { Level, Motor, ceiling_of, is_at, steered }
+import ./pad { Pad }
 import ./score { Color, Loudness, Ms }
 
 // The loudest note uses this share of a motor's comfortable drive. The rest is what lets the motor
@@ -14,8 +15,19 @@ const loudest_percent = 80
 // How one motor plays the notes of one loudness.
 pub data Shape { loudness: Loudness, level: Level, spin_up_ms: u16, brake_ms: u16 }
 
+// Whether a pad's motor gets from rest to the shape's level in time, and back to rest in time.
+pub spec fn Shape.is_for(self, pad: Pad) -> Bool {
+  @level == (ceiling_of(pad) * 80 * @loudness).ceil_div(100 * 100)
+    and 0 < @level < ceiling_of(pad)
+    and @spin_up_ms > 0
+    and @brake_ms > 0
+    and is_at(steered(pad, 0, @level, @spin_up_ms), @level)
+    and steered(pad, @level, 0, @brake_ms) == 0
+}
+
 pub fn Shape.new(motor: Motor, loudness: Loudness) -> Shape {
   require motor.pad.is_on()
+  claim result.loudness == loudness and result.is_for(motor.pad)
 
   level = (motor.ceiling * loudest_percent * loudness).ceil_div(100 * 100)
   Shape {

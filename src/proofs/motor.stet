@@ -1,0 +1,82 @@
+// Why a motor gets to its level, stays there and stops, in spite of the model's rounding.
+part of motor
+
+spec fn moves_like(motor: Motor, pad: Pad) -> Bool {
+  motor.pad == Pad { ..pad, cooling_percent: 100 } and motor.heat == 0
+}
+
+proof fn closes_at_most(gap: Int, push: Int, response: Int, gain: Int) {
+  require gap >= 0, response >= 1, gain == (1 << gain_bits) / response, push <= gap * response
+  claim (push * gain) >> gain_bits <= gap
+
+  prove response * gain <= 1 << gain_bits
+  prove push * gain <= gap * response * gain
+  prove gap * (response * gain) <= gap * (1 << gain_bits)
+}
+
+proof fn closes_nearly(gap: Int, push: Int, response: Int, gain: Int) {
+  require gap >= 0, response >= 2, gain == (1 << gain_bits) / response
+  require gap * response < push + speed_scale, push <= full_speed
+  claim (push * gain) >> gain_bits > gap - speed_scale
+
+  prove 0 <= gain <= 1 << 29 and response * gain >= (1 << gain_bits) - response
+  prove (push + speed_scale) * gain >= gap * response * gain
+  prove gap * (response * gain) >= gap * ((1 << gain_bits) - response)
+}
+
+// Steering never overshoots, and it arrives as soon as it needs less than the ceiling.
+proof fn steering_up(pad: Pad, speed: Int, level: Int) {
+  require 0 <= speed <= level * speed_scale, level < ceiling_of(pad)
+
+  spec drive = steering(pad, speed, level)
+  claim speed_after(pad, speed, drive) <= level * speed_scale
+  claim if drive < ceiling_of(pad) { is_at(speed_after(pad, speed, drive), level) }
+
+  spec gap = level * speed_scale - speed
+  spec push = drive * speed_scale - speed
+  prove gap * pad.response_ms >= gap
+  prove drive >= level and push <= gap * pad.response_ms
+  closes_at_most(gap, push, pad.response_ms, gain_of(pad))
+  if drive < ceiling_of(pad) and pad.response_ms > 1 {
+    prove gap * pad.response_ms < push + speed_scale
+    closes_nearly(gap, push, pad.response_ms, gain_of(pad))
+  }
+}
+
+pub proof fn holding_stays_at(pad: Pad, speed: Int, level: Int) {
+  require level > 0, is_at(speed, level)
+  claim is_at(speed_after(pad, speed, level), level)
+}
+
+// Braking is at the ceiling until the millisecond in which the motor stops.
+proof fn braking(pad: Pad, speed: Int) {
+  require 0 <= speed <= full_speed
+
+  spec drive = steering(pad, speed, 0)
+  claim drive <= 0 and (drive == -ceiling_of(pad) or speed_after(pad, speed, drive) == 0)
+
+  spec push = drive * speed_scale - speed
+  prove speed * pad.response_ms >= speed
+  if drive > -ceiling_of(pad) {
+    prove push <= -speed * pad.response_ms and speed * pad.response_ms <= 2 * full_speed
+    prove pad.response_ms * gain_of(pad) >= (1 << gain_bits) - pad.response_ms
+    prove push * gain_of(pad) <= -speed * pad.response_ms * gain_of(pad)
+    prove speed * (pad.response_ms * gain_of(pad)) >= speed * ((1 << gain_bits) - pad.response_ms)
+  }
+}
+
+// Braking is timed from the level itself, so it's also long enough for a motor that's just short.
+pub proof fn slower_stays_slower(pad: Pad, slower: Int, faster: Int) {
+  require 0 <= slower <= faster <= full_speed
+  claim 0
+    <= speed_after(pad, slower, steering(pad, slower, 0))
+    <= speed_after(pad, faster, steering(pad, faster, 0))
+    <= faster
+
+  braking(pad, slower)
+  braking(pad, faster)
+  prove (faster - slower) * pad.response_ms >= faster - slower
+  prove steering(pad, faster, 0) <= steering(pad, slower, 0)
+  prove 0 <= gain_of(pad) <= 1 << gain_bits
+  prove (faster - slower) * gain_of(pad) <= (faster - slower) * (1 << gain_bits)
+}
