@@ -41,8 +41,8 @@ pub type Motor {
   pub readonly heat: Heat = 0,
 }
   claim is_comfortable(@pad, @ceiling) and @speed <= @ceiling * speed_scale
-  claim @heat_limit == @pad.heat_limit_ms * full_drive and @heat <= @heat_limit
-  claim @cooling == @pad.cooling_percent * full_drive / 100
+  claim @heat_limit == heat_limit_of(@pad) and @heat <= @heat_limit
+  claim @cooling == cooling_of(@pad)
   claim @ceiling == ceiling_of(@pad) and @gain == gain_of(@pad)
 
 // Whether a drive would stay within the pad's comfort limit, however long it were kept up.
@@ -50,9 +50,17 @@ pub spec fn is_comfortable(pad: Pad, drive: Int) -> Bool {
   drive.abs() * pad.strength <= pad.comfort_limit * full_drive
 }
 
+pub spec fn heat_limit_of(pad: Pad) -> Int { pad.heat_limit_ms * full_drive }
+pub spec fn cooling_of(pad: Pad) -> Int { pad.cooling_percent * full_drive / 100 }
+
+// The heat that a millisecond at some drive makes, less what the motor sheds.
+pub spec fn net_heating(pad: Pad, drive: Int) -> Int {
+  (drive * drive).ceil_div(full_drive) - cooling_of(pad)
+}
+
 // A pad's heat after a millisecond at some drive.
 pub spec fn heat_after(pad: Pad, heat: Int, drive: Int) -> Int {
-  max(heat + (drive * drive).ceil_div(full_drive) - pad.cooling_percent * full_drive / 100, 0)
+  max(heat + net_heating(pad, drive), 0)
 }
 
 // The strongest drive that's comfortable.

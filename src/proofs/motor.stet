@@ -80,3 +80,10 @@ pub proof fn slower_stays_slower(pad: Pad, slower: Int, faster: Int) {
   prove 0 <= gain_of(pad) <= 1 << gain_bits
   prove (faster - slower) * gain_of(pad) <= (faster - slower) * (1 << gain_bits)
 }
+
+pub proof fn weaker_is_cooler(pad: Pad, weaker: Int, stronger: Int) {
+  require weaker.abs() <= stronger
+  claim net_heating(pad, 0) <= net_heating(pad, weaker) <= net_heating(pad, stronger)
+
+  prove 0 <= weaker * weaker <= stronger * stronger
+}

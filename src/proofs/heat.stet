@@ -1,0 +1,97 @@
+// Why one allowance can stand for the whole rest of a tune.
+part of heat
+
+import ../motor { weaker_is_cooler }
+
+pub spec fn warmth_after_all(pad: Pad, before: Warmth, pulses: [Pulse]) -> Warmth {
+  last = pulses.last() else return before
+  warmth_after(pad, warmth_after_all(pad, before, pulses[..pulses.size - 1]), last)
+}
+
+pub proof fn cool_in_two_parts(pad: Pad, before: Warmth, early: [Pulse], late: [Pulse]) {
+  claim stays_cool(pad, before, early + late)
+    == (stays_cool(pad, before, early)
+      and stays_cool(pad, warmth_after_all(pad, before, early), late))
+  decreases early.size
+
+  if early.last() is some(last) {
+    spec front = early[..early.size - 1]
+    cool_in_two_parts(pad, before, front, [last] + late)
+    cool_in_two_parts(pad, before, front, [last])
+    prove front + ([last] + late) == early + late and front + [last] == early
+    prove ([last] + late)[1..] == late
+  }
+}
+
+spec fn allowance_for(pad: Pad, pulses: [Pulse]) -> Int {
+  pulse = pulses.first() else return 0
+  limit = heat_limit_of(pad)
+  at_stop = if pulses.size > 1 {
+    min(
+      allowance_for(pad, pulses[1..]) + (pulses[1].start() - pulse.stop()) * cooling_of(pad),
+      limit,
+    )
+  } else {
+    limit
+  }
+
+  at_release = min(at_stop - pulse.shape.brake_ms * net_heating(pad, ceiling_of(pad)), limit)
+  at_beat =
+    min(at_release - (pulse.release - pulse.beat) * net_heating(pad, pulse.shape.level), limit)
+  min(at_beat - pulse.shape.spin_up_ms * net_heating(pad, ceiling_of(pad)), limit)
+}
+
+pub spec fn is_allowance_for(pad: Pad, allowance: Allowance?, pulses: [Pulse]) -> Bool {
+  found = allowance else return pulses.is_empty()
+  pulses.size > 0 and found.time == pulses[0].start() and found.heat == allowance_for(pad, pulses)
+}
+
+// An allowance is exact, provided that the pulses can be played from some state.
+proof fn allowance_decides(pad: Pad, known: Warmth, tried: Warmth, pulses: [Pulse]) {
+  require pulses.size > 0, stays_cool(pad, known, pulses)
+  claim allowance_for(pad, pulses) >= 0
+  claim stays_cool(pad, tried, pulses)
+    == (tried.heat - (pulses[0].start() - tried.time) * cooling_of(pad)
+      <= allowance_for(pad, pulses))
+  decreases pulses.size
+
+  if pulses.size > 1 {
+    spec known_next = warmth_after(pad, known, pulses[0])
+    allowance_decides(pad, known_next, known_next, pulses[1..])
+    allowance_decides(pad, known_next, warmth_after(pad, tried, pulses[0]), pulses[1..])
+  }
+}
+
+// What `can_play` looks at.
+pub spec fn allows(pad: Pad, before: Warmth, pulse: Pulse, next: Allowance?) -> Bool {
+  course = course_of(pad, before, pulse)
+  if max(course.at_beat, course.at_stop) > heat_limit_of(pad) { return false }
+  allowance = next else return true
+  course.at_stop - (allowance.time - pulse.stop()) * cooling_of(pad) <= allowance.heat
+}
+
+pub proof fn allows_what_stays_cool(
+  pad: Pad,
+  known: Warmth,
+  before: Warmth,
+  pulse: Pulse,
+  next: Allowance?,
+  rest: [Pulse],
+) {
+  require is_allowance_for(pad, next, rest), stays_cool(pad, known, rest)
+  require before.heat <= heat_limit_of(pad), before.time <= pulse.start()
+  require pulse.shape.level <= ceiling_of(pad), pulse.beat <= pulse.release
+  claim allows(pad, before, pulse, next) == stays_cool(pad, before, [pulse] + rest)
+
+  spec course = course_of(pad, before, pulse)
+  weaker_is_cooler(pad, pulse.shape.level, ceiling_of(pad))
+  prove course.at_start <= heat_limit_of(pad)
+  prove course.at_release <= max(course.at_beat, course.at_stop) by {
+    cases net_heating(pad, pulse.shape.level) > 0
+  }
+
+  prove ([pulse] + rest)[1..] == rest
+  if rest.size > 0 {
+    allowance_decides(pad, known, warmth_after(pad, before, pulse), rest)
+  }
+}
