@@ -1,10 +1,13 @@
 // The pulses that one pad plays. Parts are added one at a time, the most important first, and each
 // has to fit around the pulses that are already there.
-import ./heat { Allowance, Forecast }
+import ./heat { Allowance, Forecast, allows, cold_start, is_allowance_for, warmth_after_all }
 import ./motor { Motor }
 import ./pad { Pad }
+import ./plan { is_felt_on, is_playable }
 import ./pulse { Pulse, Shape }
-import ./score { TimedNote, Voice }
+import ./score { Ms, TimedNote, Voice }
+
+part proofs/track
 
 // To be felt as a note of its own, a pulse is held for at least this long, with at least this much
 // stillness on each side.
@@ -25,18 +28,25 @@ pub type Reason =
 pub data Omitted { note: Size, reason: Reason }
 
 pub type Track {
+  pub readonly pad: Pad,
   // There's one for each loudness, in order.
   shapes: List<Shape>,
   cold: Forecast,
   // These are in order of time.
   pub readonly pulses: List<Pulse> = [],
 }
+  claim is_playable(@pad, @pulses)
+  claim @cold.pad == @pad and @cold.warmth() == cold_start()
+  claim @shapes.size == 100
+  claim every index, shape in @shapes { shape.loudness == index + 1 and shape.is_for(@pad) }
 
 pub fn Track.new(pad: Pad) -> Track {
   require pad.is_on()
+  claim result.pad == pad and result.pulses.is_empty()
 
   motor = Motor(pad)
-  Track { shapes: List.filled_by(100, index => Shape(motor, u8(index + 1))), cold: Forecast(motor) }
+  shapes = List.filled_by(100, index => Shape(motor, u8(index + 1)))
+  Track { pad, shapes, cold: Forecast(motor) }
 }
 
 // Adds the notes that fit, and returns the rest. Rhythm comes before length, so each note goes in
@@ -69,7 +79,14 @@ fn Track.add_layer(edit self, voice: Voice, notes: [TimedNote], edit omitted: Li
   var merged = List<Pulse>(), forecast = copy @cold, next = 0
   merged.reserve(@pulses.size + notes.size)
   for note in notes {
+    invariant 0 <= next <= @pulses.size and is_playable(@pad, merged + @pulses[next..])
+    invariant has_played(forecast, @pad, merged)
+
     while next < @pulses.size and @pulses[next].beat <= note.start {
+      invariant 0 <= next <= @pulses.size and is_playable(@pad, merged + @pulses[next..])
+      invariant has_played(forecast, @pad, merged)
+
+      prove merged + [@pulses[next]] + @pulses[next + 1..] == merged + @pulses[next..]
       _ = forecast.play(@pulses[next])
       merged.push(@pulses[next])
       next += 1
@@ -83,6 +100,7 @@ fn Track.add_layer(edit self, voice: Voice, notes: [TimedNote], edit omitted: Li
     } else if not forecast.can_play(pulse, allowances.get(next)) {
       omitted.push(Omitted { note: note.index, reason: :too_hot })
     } else {
+      proof fits_between(@pad, merged, pulse, @pulses[next..], allowances.get(next))
       _ = forecast.play(pulse)
       merged.push(pulse)
     }
@@ -97,10 +115,17 @@ pub fn Track.lengthen(edit self, part: Size) {
   allowances = @cold.allowances(@pulses)
   var forecast = copy @cold
   for at in 0..@pulses.size {
+    invariant @pad == old @pad and @pulses.size == (old @pulses).size
+    invariant is_playable(@pad, @pulses) and @pulses[at..] == (old @pulses)[at..]
+    invariant has_played(forecast, @pad, @pulses[..at])
+
     pulse = @pulses[at]
     if pulse.part == part {
       latest = latest_release(pulse, @pulses.get(at + 1))
-      @pulses[at].release = latest_cool_release(forecast, pulse, latest, allowances.get(at + 1))
+      release = latest_cool_release(forecast, pulse, latest, allowances.get(at + 1))
+      prove @pulses[at + 1..] == (old @pulses)[at + 1..]
+      proof can_be_held(@pad, @pulses, at, Pulse { ..pulse, release }, allowances.get(at + 1))
+      @pulses[at].release = release
     }
 
     _ = forecast.play(@pulses[at])
@@ -127,7 +152,11 @@ fn latest_release(pulse: Pulse, next: Pulse?) -> Int {
 
 // The pulse can be played as it is. If one length is too hot then so is every longer one, so this
 // can search by halves.
-fn latest_cool_release(forecast: Forecast, pulse: Pulse, latest: Int, next: Allowance?) -> Int {
+fn latest_cool_release(forecast: Forecast, pulse: Pulse, latest: Int, next: Allowance?) -> Ms {
+  claim min(pulse.release, latest) <= result <= max(pulse.release, latest)
+  claim result == pulse.release
+    or allows(forecast.pad, forecast.warmth(), Pulse { ..pulse, release: result }, next)
+
   if forecast.can_play(Pulse { ..pulse, release: latest }, next) { return latest }
   var cool = pulse.release, hot = latest
   while hot - cool > 1 {

@@ -23,6 +23,71 @@ pub proof fn cool_in_two_parts(pad: Pad, before: Warmth, early: [Pulse], late: [
   }
 }
 
+// Whether one state would be no hotter than another, if both rested until the same time.
+spec fn is_cooler(pad: Pad, state: Warmth, other: Warmth) -> Bool {
+  state.heat + state.time * cooling_of(pad) <= other.heat + other.time * cooling_of(pad)
+}
+
+proof fn cooler_stays_cool(pad: Pad, cooler: Warmth, warmer: Warmth, pulses: [Pulse]) {
+  require is_cooler(pad, cooler, warmer), stays_cool(pad, warmer, pulses)
+  claim stays_cool(pad, cooler, pulses)
+  decreases pulses.size
+
+  if pulses.first() is some(first) {
+    prove course_of(pad, cooler, first).at_start <= course_of(pad, warmer, first).at_start
+    cooler_stays_cool(
+      pad,
+      warmth_after(pad, cooler, first),
+      warmth_after(pad, warmer, first),
+      pulses[1..],
+    )
+  }
+}
+
+proof fn resting_is_cooler(pad: Pad, before: Warmth, pulses: [Pulse]) {
+  require every pulse in pulses { pulse.beat <= pulse.release }
+  claim is_cooler(pad, before, warmth_after_all(pad, before, pulses))
+  decreases pulses.size
+
+  if pulses.last() is some(last) {
+    resting_is_cooler(pad, before, pulses[..pulses.size - 1])
+    spec earlier = warmth_after_all(pad, before, pulses[..pulses.size - 1])
+    spec course = course_of(pad, earlier, last)
+    spec ceiling = ceiling_of(pad)
+    sheds_at_most(pad, course.at_start, ceiling, last.shape.spin_up_ms)
+    sheds_at_most(pad, course.at_beat, last.shape.level, last.release - last.beat)
+    sheds_at_most(pad, course.at_release, ceiling, last.shape.brake_ms)
+  }
+}
+
+proof fn sheds_at_most(pad: Pad, heat: Int, drive: Int, ms: Int) {
+  require ms >= 0
+  claim warmed(pad, heat, drive, ms) >= heat - ms * cooling_of(pad)
+
+  weaker_is_cooler(pad, drive, drive.abs())
+}
+
+// Leaving pulses out never makes the others too hot.
+pub proof fn cooler_without(
+  pad: Pad,
+  before: Warmth,
+  early: [Pulse],
+  gone: [Pulse],
+  late: [Pulse],
+) {
+  require stays_cool(pad, before, early + gone + late)
+  require every pulse in gone { pulse.beat <= pulse.release }
+  claim stays_cool(pad, before, early + late)
+
+  spec middle = warmth_after_all(pad, before, early)
+  prove early + gone + late == early + (gone + late)
+  cool_in_two_parts(pad, before, early, gone + late)
+  cool_in_two_parts(pad, middle, gone, late)
+  resting_is_cooler(pad, middle, gone)
+  cooler_stays_cool(pad, middle, warmth_after_all(pad, middle, gone), late)
+  cool_in_two_parts(pad, before, early, late)
+}
+
 spec fn allowance_for(pad: Pad, pulses: [Pulse]) -> Int {
   pulse = pulses.first() else return 0
   limit = heat_limit_of(pad)

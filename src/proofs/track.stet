@@ -1,0 +1,67 @@
+// Why a track stays playable as pulses are added to it and lengthened.
+part of track
+
+import ../heat { allows_what_stays_cool, cool_in_two_parts, cooler_without, stays_cool }
+import ../plan { is_clear_before, is_spaced }
+
+spec fn has_played(forecast: Forecast, pad: Pad, pulses: [Pulse]) -> Bool {
+  forecast.pad == pad and forecast.warmth() == warmth_after_all(pad, cold_start(), pulses)
+}
+
+// The forecast so far and the next allowance settle whether the whole tune would stay cool.
+proof fn heat_decides(pad: Pad, early: [Pulse], pulse: Pulse, late: [Pulse], next: Allowance?) {
+  require stays_cool(pad, cold_start(), early + late), is_allowance_for(pad, next, late)
+  require is_felt_on(pad, pulse), early.is_empty() or is_clear_before(early[early.size - 1], pulse)
+  claim allows(pad, warmth_after_all(pad, cold_start(), early), pulse, next)
+    == stays_cool(pad, cold_start(), early + [pulse] + late)
+
+  spec before = warmth_after_all(pad, cold_start(), early)
+  cool_in_two_parts(pad, cold_start(), early, late)
+  cool_in_two_parts(pad, cold_start(), early, [pulse] + late)
+  if early.last() is some(last) {
+    prove early[..early.size - 1] + [last] == early
+    cool_in_two_parts(pad, cold_start(), early[..early.size - 1], [last])
+  }
+
+  allows_what_stays_cool(pad, before, before, pulse, next, late)
+  prove early + ([pulse] + late) == early + [pulse] + late
+}
+
+proof fn fits_between(pad: Pad, early: [Pulse], pulse: Pulse, late: [Pulse], next: Allowance?) {
+  require is_playable(pad, early + late), is_allowance_for(pad, next, late), is_felt_on(pad, pulse)
+  require early.is_empty() or is_clear_before(early[early.size - 1], pulse)
+  require late.is_empty() or is_clear_before(pulse, late[0])
+  require allows(pad, warmth_after_all(pad, cold_start(), early), pulse, next)
+  claim is_playable(pad, early + [pulse] + late)
+
+  heat_decides(pad, early, pulse, late, next)
+  prove every i, each in early { is_clear_before(each, pulse) } by {
+    prove (early + late)[i] == each and (early + late)[early.size - 1] == early[early.size - 1]
+  }
+
+  prove every i, each in late { is_clear_before(pulse, each) } by {
+    prove (early + late)[early.size + i] == each and (early + late)[early.size] == late[0]
+  }
+
+  prove is_spaced(early + [pulse] + late)
+}
+
+proof fn can_be_held(pad: Pad, pulses: [Pulse], at: Int, longer: Pulse, next: Allowance?) {
+  require 0 <= at < pulses.size, is_playable(pad, pulses)
+  require is_allowance_for(pad, next, pulses[at + 1..])
+  require longer == Pulse { ..pulses[at], release: longer.release }
+  require longer.release >= pulses[at].release
+  require at + 1 == pulses.size or is_clear_before(longer, pulses[at + 1])
+  require longer == pulses[at]
+    or allows(pad, warmth_after_all(pad, cold_start(), pulses[..at]), longer, next)
+  claim is_playable(pad, pulses.with_item_at(at, longer))
+
+  spec early = pulses[..at]
+  spec late = pulses[at + 1..]
+  prove early + [pulses[at]] + late == pulses
+  prove early + [longer] + late == pulses.with_item_at(at, longer)
+  if longer != pulses[at] {
+    cooler_without(pad, cold_start(), early, [pulses[at]], late)
+    fits_between(pad, early, longer, late, next)
+  }
+}
