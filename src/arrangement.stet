@@ -1,5 +1,6 @@
 // Assigns a score's parts to a bench's pads, and accounts for every note.
 import ./pad { Pad }
+import ./plan { is_playable }
 import ./pulse { Pulse }
 import ./score { Score, Voice, voices_of }
 import ./track { Omitted, Reason, Track }
@@ -17,9 +18,22 @@ pub type Arrangement {
   // What each pad plays, in order of time.
   internal readonly pulses: List<List<Pulse>>,
 }
+  claim @pulses.size == @pads.size
+  claim every index, pad in @pads { is_playable(pad, @pulses[index]) }
 
 // A pad that's on, and what it has been given so far.
 data Seat { pad: Size, track: Track }
+
+spec fn are_seats_of(pads: [Pad], seats: [Seat]) -> Bool {
+  every seat in seats { seat.pad < pads.size and seat.track.pad == pads[seat.pad] }
+}
+
+// Whether only the seats' pulses differ.
+spec fn are_same_seats(seats: [Seat], others: [Seat]) -> Bool {
+  seats.size == others.size and every at, seat in seats {
+    seat.pad == others[at].pad and seat.track.pad == others[at].track.pad
+  }
+}
 
 type Outcome = played(Size) | omitted(Reason)
 
@@ -34,6 +48,8 @@ pub fn arrange(score: Score, pads: [Pad]) -> Arrangement {
   var seats = seats_of(pads)
   var outcomes = List<Outcome?>.filled(score.notes.size, none)
   for voice in voices {
+    invariant are_seats_of(pads, seats)
+
     for each in assign(edit seats, voice) { outcomes[each.note] = :omitted(each.reason) }
   }
 
@@ -64,6 +80,8 @@ pub spec fn lists_each_once(played: [Played], omitted: [Omitted], note_count: In
 // Returns the pads that are on, in the order that they're offered to a part. The slowest is first,
 // to leave the quick ones for parts that need them, and of those the one that's felt most strongly.
 fn seats_of(pads: [Pad]) -> List<Seat> {
+  claim are_seats_of(pads, result)
+
   var seats = List<Seat>()
   for index, pad in pads {
     if pad.is_on() { seats.push(Seat { pad: index, track: Track(pad) }) }
@@ -80,6 +98,8 @@ fn seats_of(pads: [Pad]) -> List<Seat> {
 // Gives a part to the pad where it loses the fewest notes, and returns those that it loses. The
 // least busy pad wins a tie, which spreads the parts among the children.
 fn assign(edit seats: [Seat], voice: Voice) -> List<Omitted> {
+  claim are_same_seats(seats, old seats)
+
   var order = List.filled_by(seats.size, index => index)
   order.sort_by_int(index => seats[index].track.pulses.size)
   first = order.first() else return without_a_pad(voice)
@@ -105,6 +125,8 @@ fn without_a_pad(voice: Voice) -> List<Omitted> {
 // Has each spare pad double a part, so that no child is left out. The parts take turns, the most
 // important first, and a pad passes over any that it can't play at all.
 fn double_parts(edit seats: [Seat], voices: [Voice], outcomes: [Outcome?]) {
+  claim are_same_seats(seats, old seats)
+
   var turn = 0
   for edit seat in seats {
     for _ in voices {

@@ -59,7 +59,7 @@ fn plain_pulse(tune: Score, onto: Pad, note: Size) -> PlainPulse {
   }
 }
 
-fn is_playable(onto: Pad, plan: [PlainPulse]) -> Bool {
+fn can_be_played(onto: Pad, plan: [PlainPulse]) -> Bool {
   ceiling = plain_ceiling(onto)
   var heat = 0, last_stop = -1_000_000
   for each in plan {
@@ -105,7 +105,7 @@ fn with_notes(tune: Score, notes: [Int], onto: Pad, take plan: PlainPlan) -> Pla
 
   for note in in_turn {
     tried = (plan.pulses + [plain_pulse(tune, onto, note)]).sorted_by(each => each.beat)
-    if is_playable(onto, tried) {
+    if can_be_played(onto, tried) {
       plan.pulses = tried
     } else {
       plan.omitted.push(Omitted { note, reason: plain_reason(tune, tried, note) })
@@ -121,7 +121,7 @@ fn lengthen_part(tune: Score, part: Int, onto: Pad, edit plan: [PlainPulse]) {
     while note.part == part and plan[at].release < plain_ms(tune, note.start + note.length) {
       before = plan[at]
       plan[at] = PlainPulse { ..before, release: before.release + 1, stop: before.stop + 1 }
-      if not is_playable(onto, plan) {
+      if not can_be_played(onto, plan) {
         plan[at] = before
         break
       }
@@ -203,11 +203,11 @@ test "the arranger agrees with the plain version" (seed: u64) {
     if plans[at].pulses.is_empty() {
       // A spare pad doubles only played notes, and is idle only if it can play none of them.
       can_double = pads[at].comfort_limit > 0
-        and arranged.played.any(each => is_playable(pads[at], [
+        and arranged.played.any(each => can_be_played(pads[at], [
           plain_pulse(tune, pads[at], each.note),
         ]))
 
-      expect pulses.is_empty() != can_double and is_playable(pads[at], pulses)
+      expect pulses.is_empty() != can_double and can_be_played(pads[at], pulses)
       expect pulses.all(doubled => arranged.played.any(each => each.note == doubled.note))
     }
   }

@@ -3,7 +3,23 @@
 import ./pulse { Pulse }
 import ./score { Color }
 
+// Whether a lamp shows a pulse as it should at some time.
+pub spec fn shows(lamp: Color, pulse: Pulse, now: Int) -> Bool {
+  lamp.red == brightness(pulse.color.red, pulse, now)
+    and lamp.green == brightness(pulse.color.green, pulse, now)
+    and lamp.blue == brightness(pulse.color.blue, pulse, now)
+}
+
+spec fn brightness(full: Int, pulse: Pulse, now: Int) -> Int {
+  lit = full * pulse.shape.loudness / 100
+  if pulse.beat <= now < pulse.release { return lit }
+  is_fading = pulse.beat <= now and pulse.release <= now < pulse.stop()
+  if is_fading { lit * (pulse.stop() - now) / (pulse.stop() - pulse.release) } else { 0 }
+}
+
 pub fn lamp_at(pulse: Pulse, now: Int) -> Color {
+  claim shows(result, pulse, now)
+
   if now < pulse.beat or now >= pulse.stop() { return Color {} }
   lit = dimmed(pulse.color, pulse.shape.loudness, 100)
   if now < pulse.release { lit } else { dimmed(lit, u16(pulse.stop() - now), pulse.shape.brake_ms) }

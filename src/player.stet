@@ -1,10 +1,13 @@
 // Plays an arrangement on models of the motors, a millisecond at a time.
 import ./arrangement { Arrangement }
-import ./lamp { lamp_at }
+import ./lamp { lamp_at, shows }
 import ./motor { Drive, Motor, heat_after, is_comfortable }
 import ./pad { Pad, Vibration }
+import ./plan { is_playable }
 import ./pulse { Pulse }
 import ./score { Color }
+
+part proofs/player
 
 // What one pad does during one millisecond.
 pub data Frame {
@@ -17,6 +20,7 @@ pub data Frame {
 
 // `next` is the first pulse that hasn't finished.
 type Channel { motor: Motor, pulses: List<Pulse>, next: Size = 0 }
+  claim is_playable(@motor.pad, @pulses)
 
 pub type Player {
   pub readonly pads: List<Pad>,
@@ -31,10 +35,38 @@ pub type Player {
   claim @frames.size == @pads.size and @channels.size == @pads.size
   claim every index, channel in @channels { channel.motor.pad == @pads[index] }
   claim every index, frame in @frames { suits(@pads[index], frame) }
+  claim every index, frame in @frames { follows(@pads[index], @pulses_of(index), @time_ms, frame) }
+  claim every channel in @channels { channel.is_on_course(@time_ms + 1) }
+  claim every channel in @channels { channel.pulses.all(pulse => pulse.stop() <= @end_ms) }
+  claim @time_ms <= @end_ms
 
 // Whether both the drive and the vibration are within the pad's comfort limit.
 pub spec fn suits(pad: Pad, frame: Frame) -> Bool {
   is_comfortable(pad, frame.drive) and frame.vibration <= pad.comfort_limit
+}
+
+// Whether a frame plays the pulse that's due, and is off if there is none.
+pub spec fn follows(pad: Pad, pulses: [Pulse], now: Int, frame: Frame) -> Bool {
+  (frame == Frame {} or pulses.any(pulse => pulse.start() <= now < pulse.stop()))
+    and every pulse in pulses {
+      if pulse.start() <= now < pulse.stop() { plays(pad, pulse, now, frame) }
+    }
+}
+
+pub spec fn plays(pad: Pad, pulse: Pulse, now: Int, frame: Frame) -> Bool {
+  is_held =
+    frame.drive == pulse.shape.level and is_as_loud(pad, pulse.shape.loudness, frame.vibration)
+  shows(frame.lamp, pulse, now) and (is_held or not (pulse.beat <= now < pulse.release))
+}
+
+// Loudness 100 is 80% of the comfort limit or the strength. This allows 0.012 g for rounding.
+pub spec fn is_as_loud(pad: Pad, loudness: Int, vibration: Int) -> Bool {
+  wanted = 8 * min(pad.comfort_limit, pad.strength) * loudness
+  vibration > 0 and (1000 * vibration - wanted).abs() < 1200
+}
+
+internal spec fn Player.pulses_of(self, index: Int) -> [Pulse] {
+  if 0 <= index < @channels.size { @channels[index].pulses } else { [] }
 }
 
 pub spec fn Player.heat_of(self, index: Int) -> Int { @channels.get(index)?.motor.heat else 0 }
@@ -44,9 +76,16 @@ pub spec fn Player.heat_of(self, index: Int) -> Int { @channels.get(index)?.moto
 pub fn Player.new(arrangement: Arrangement) -> Player {
   claim result.pads == arrangement.pads
   claim every index in 0..result.pads.size { result.heat_of(index) == 0 }
+  claim every index in 0..result.pads.size { result.pulses_of(index) == arrangement.pulses[index] }
+  claim result.time_ms < 0 <= result.end_ms
+  claim every pulses in arrangement.pulses { pulses.all(pulse => result.time_ms < pulse.start()) }
 
   var start_ms = 0, end_ms = 0
-  for pulses in arrangement.pulses {
+  for index, pulses in arrangement.pulses {
+    invariant start_ms <= 0 <= end_ms
+    invariant every done in 0..index { are_within(arrangement.pulses[done], start_ms, end_ms) }
+
+    proof first_and_last_bound_all(arrangement.pads[index], pulses)
     if pulses.first() is some(first) { start_ms = min(start_ms, first.start()) }
     if pulses.last() is some(last) { end_ms = max(end_ms, last.stop()) }
   }
@@ -74,6 +113,10 @@ pub fn Player.step(edit self) -> Bool {
   claim result == (old @time_ms < @end_ms)
   claim if result { @time_ms == old @time_ms + 1 } else { identical(self, old self) }
   claim @pads == old @pads and @end_ms == old @end_ms
+  claim every index in 0..@pads.size { @pulses_of(index) == (old self).pulses_of(index) }
+
+  // The last frames turn everything off.
+  claim if @time_ms == @end_ms { @frames.all(frame => frame == Frame {}) }
   claim if result {
     every index, frame in @frames {
       @heat_of(index) == heat_after(@pads[index], (old self).heat_of(index), frame.drive)
@@ -82,7 +125,19 @@ pub fn Player.step(edit self) -> Bool {
 
   if @time_ms >= @end_ms { return false }
   @time_ms += 1
-  for index in 0..@channels.size { @frames[index] = @channels[index].step(@time_ms) }
+  for index in 0..@channels.size {
+    invariant @channels.size == @pads.size and @frames.size == @pads.size
+    invariant every later in index..@pads.size {
+      identical(@channels[later], (old @channels)[later])
+    }
+
+    invariant every done in 0..index {
+      has_stepped((old @channels)[done], @channels[done], @time_ms, @frames[done])
+    }
+
+    @frames[index] = @channels[index].step(@time_ms)
+  }
+
   true
 }
 
@@ -95,6 +150,10 @@ pub fn Player.cool_down_ms(self) -> Int? {
 }
 
 fn Channel.step(edit self, now: Int) -> Frame {
+  proved require @is_on_course(now)
+  claim has_stepped(old self, self, now, result)
+
+  proof finishing_keeps_course(@motor.pad, @pulses, @next, now, @motor.speed, @motor.heat)
   if @pulses.get(@next) is some(pulse) and now >= pulse.stop() { @next += 1 }
   var wanted: Drive = 0, color = Color {}
   if @pulses.get(@next) is some(pulse) and now >= pulse.start() {
@@ -102,8 +161,15 @@ fn Channel.step(edit self, now: Int) -> Frame {
     color = lamp_at(pulse, now)
   }
 
+  proof stepping_keeps_course(@motor.pad, @pulses, @next, now, @motor.speed, @motor.heat, wanted)
   drive = @motor.step(wanted)
-  Frame { drive, vibration: @motor.vibration(), lamp: color }
+
+  // The motor's cutout never trips.
+  prove drive == wanted
+
+  frame = Frame { drive, vibration: @motor.vibration(), lamp: color }
+  proof only_the_next_is_due(@motor.pad, @pulses, @next, now, frame)
+  frame
 }
 
 fn drive_during(pulse: Pulse, motor: Motor, now: Int) -> Drive {

@@ -1,0 +1,282 @@
+// Why the motors do just what was planned: at every moment, each has the speed that its pulse was
+// timed for, and is no hotter than was forecast.
+part of player
+
+import ../heat {
+  Course, Warmth, cold_start, cool_in_two_parts, course_of, warmed, warmth_after_all,
+}
+import ../motor {
+  ceiling_of, cooling_of, full_drive, heat_limit_of, holding_stays_at, is_at, net_heating,
+  slower_stays_slower, speed_after, speed_scale, steered, steering, vibration_at, weaker_is_cooler,
+}
+import ../plan { is_felt_on }
+import ../pulse { Shape }
+
+// Whether a motor is as its plan expects at the start of millisecond `now`.
+spec fn is_on_course(
+  pad: Pad,
+  pulses: [Pulse],
+  next: Int,
+  now: Int,
+  speed: Int,
+  heat: Int,
+) -> Bool {
+  if not (0 <= next <= pulses.size) or (next > 0 and now < pulses[next - 1].stop()) { return false }
+  pulse = pulses.get(next) else return speed == 0
+  is_expected(pad, warmth_after_all(pad, cold_start(), pulses[..next]), pulse, now, speed, heat)
+}
+
+spec fn is_expected(
+  pad: Pad,
+  before: Warmth,
+  pulse: Pulse,
+  now: Int,
+  speed: Int,
+  heat: Int,
+) -> Bool {
+  now <= pulse.stop()
+    and has_speed(pad, pulse, now, speed)
+    and heat <= forecast_at(pad, before, pulse, now)
+}
+
+spec fn has_speed(pad: Pad, pulse: Pulse, now: Int, speed: Int) -> Bool {
+  if now < pulse.beat {
+    return speed == steered(pad, 0, pulse.shape.level, now - pulse.start())
+  }
+
+  if now <= pulse.release { return is_at(speed, pulse.shape.level) }
+  0 <= speed <= steered(pad, pulse.shape.level, 0, now - pulse.release)
+}
+
+spec fn forecast_at(pad: Pad, before: Warmth, pulse: Pulse, now: Int) -> Int {
+  course = course_of(pad, before, pulse)
+  if now < pulse.start() {
+    return max(before.heat - (now - before.time) * cooling_of(pad), 0)
+  }
+
+  if now < pulse.beat {
+    return warmed(pad, course.at_start, ceiling_of(pad), now - pulse.start())
+  }
+
+  if now < pulse.release {
+    return warmed(pad, course.at_beat, pulse.shape.level, now - pulse.beat)
+  }
+
+  warmed(pad, course.at_release, ceiling_of(pad), now - pulse.release)
+}
+
+spec fn planned_drive(pad: Pad, pulse: Pulse, now: Int, speed: Int) -> Int {
+  if now < pulse.start() { return 0 }
+  if now < pulse.beat { return steering(pad, speed, pulse.shape.level) }
+  if now < pulse.release { pulse.shape.level } else { steering(pad, speed, 0) }
+}
+
+spec fn Channel.is_on_course(self, now: Int) -> Bool {
+  is_on_course(@motor.pad, @pulses, @next, now, @motor.speed, @motor.heat)
+}
+
+spec fn has_stepped(before: Channel, after: Channel, now: Int, frame: Frame) -> Bool {
+  pad = before.motor.pad
+  after.motor.pad == pad
+    and after.pulses == before.pulses
+    and after.motor.heat == heat_after(pad, before.motor.heat, frame.drive)
+    and after.is_on_course(now + 1)
+    and suits(pad, frame)
+    and follows(pad, after.pulses, now, frame)
+}
+
+spec fn are_within(pulses: [Pulse], from: Int, to: Int) -> Bool {
+  every pulse in pulses { from <= pulse.start() and pulse.stop() <= to }
+}
+
+proof fn first_and_last_bound_all(pad: Pad, pulses: [Pulse]) {
+  require is_playable(pad, pulses)
+  claim if pulses.size > 0 {
+    are_within(pulses, pulses[0].start(), pulses[pulses.size - 1].stop())
+  }
+}
+
+proof fn braking_slows(pad: Pad, level: Int, ms: Int) {
+  require 0 <= level <= full_drive
+  claim 0 <= steered(pad, level, 0, ms) <= level * speed_scale
+  decreases max(ms, 0)
+
+  if ms > 0 {
+    braking_slows(pad, level, ms - 1)
+    slower_stays_slower(pad, 0, steered(pad, level, 0, ms - 1))
+  }
+}
+
+proof fn speed_keeps_course(pad: Pad, pulse: Pulse, now: Int, speed: Int) {
+  require is_felt_on(pad, pulse), has_speed(pad, pulse, now, speed)
+  claim has_speed(
+    pad,
+    pulse,
+    now + 1,
+    speed_after(pad, speed, planned_drive(pad, pulse, now, speed)),
+  )
+
+  if now >= pulse.release {
+    braking_slows(pad, pulse.shape.level, now - pulse.release)
+    slower_stays_slower(pad, speed, steered(pad, pulse.shape.level, 0, now - pulse.release))
+  } else if now >= pulse.beat {
+    holding_stays_at(pad, speed, pulse.shape.level)
+  }
+}
+
+// During a stretch that's forecast at one drive, the heat is between that at its two ends.
+proof fn warms_steadily(
+  pad: Pad,
+  from: Int,
+  drive: Int,
+  ms: Int,
+  length: Int,
+  heat: Int,
+  real: Int,
+) {
+  require 0 <= from, 0 <= ms < length, real.abs() <= drive, heat <= warmed(pad, from, drive, ms)
+  claim heat_after(pad, heat, real) <= warmed(pad, from, drive, ms + 1)
+  claim warmed(pad, from, drive, ms + 1) <= max(from, warmed(pad, from, drive, length))
+
+  weaker_is_cooler(pad, real, drive)
+}
+
+proof fn heat_keeps_course(
+  pad: Pad,
+  before: Warmth,
+  pulse: Pulse,
+  now: Int,
+  heat: Int,
+  drive: Int,
+) {
+  require is_felt_on(pad, pulse), now < pulse.stop(), 0 <= heat <= heat_limit_of(pad)
+  require course_of(pad, before, pulse).peak() <= heat_limit_of(pad)
+  require heat <= forecast_at(pad, before, pulse, now), drive.abs() <= ceiling_of(pad)
+  require drive == 0 or now >= pulse.start()
+  require drive == pulse.shape.level or not (pulse.beat <= now < pulse.release)
+  claim heat_after(pad, heat, drive) <= forecast_at(pad, before, pulse, now + 1)
+  claim heat_after(pad, heat, drive) <= heat_limit_of(pad)
+
+  spec course = course_of(pad, before, pulse)
+  spec ceiling = ceiling_of(pad)
+  if now >= pulse.release {
+    warms_steadily(
+      pad,
+      course.at_release,
+      ceiling,
+      now - pulse.release,
+      pulse.shape.brake_ms,
+      heat,
+      drive,
+    )
+  } else if now >= pulse.beat {
+    warms_steadily(
+      pad,
+      course.at_beat,
+      drive,
+      now - pulse.beat,
+      pulse.release - pulse.beat,
+      heat,
+      drive,
+    )
+  } else if now >= pulse.start() {
+    warms_steadily(
+      pad,
+      course.at_start,
+      ceiling,
+      now - pulse.start(),
+      pulse.shape.spin_up_ms,
+      heat,
+      drive,
+    )
+  }
+}
+
+proof fn level_is_as_loud(pad: Pad, shape: Shape, speed: Int) {
+  require shape.is_for(pad), is_at(speed, shape.level)
+  claim is_as_loud(pad, shape.loudness, vibration_at(pad, speed))
+
+  spec most = min(pad.comfort_limit, pad.strength) * full_drive
+  spec ceiling = ceiling_of(pad)
+  prove most - pad.strength < ceiling * pad.strength <= most
+  prove (most - 5000) * shape.loudness
+    <= ceiling * pad.strength * shape.loudness
+    <= most * shape.loudness
+  prove (ceiling * shape.loudness - 125) * speed_scale
+    < 125 * speed
+    < (ceiling * shape.loudness + 125) * speed_scale
+  prove (ceiling * shape.loudness - 125) * speed_scale * pad.strength < 125 * speed * pad.strength
+  prove 125 * speed * pad.strength < (ceiling * shape.loudness + 125) * speed_scale * pad.strength
+  prove speed * pad.strength > 0
+}
+
+// When one pulse stops, the motor is ready for the next.
+proof fn finishing_keeps_course(
+  pad: Pad,
+  pulses: [Pulse],
+  next: Int,
+  now: Int,
+  speed: Int,
+  heat: Int,
+) {
+  require is_playable(pad, pulses), is_on_course(pad, pulses, next, now, speed, heat)
+  claim if next < pulses.size and now >= pulses[next].stop() {
+    is_on_course(pad, pulses, next + 1, now, speed, heat)
+      and (next + 1 == pulses.size or now < pulses[next + 1].stop())
+  }
+
+  if next < pulses.size and now >= pulses[next].stop() {
+    prove pulses[..next + 1][..next] == pulses[..next]
+    prove is_felt_on(pad, pulses[next]) and speed == 0
+  }
+}
+
+proof fn stepping_keeps_course(
+  pad: Pad,
+  pulses: [Pulse],
+  next: Int,
+  now: Int,
+  speed: Int,
+  heat: Int,
+  drive: Int,
+) {
+  require is_playable(pad, pulses), is_on_course(pad, pulses, next, now, speed, heat)
+  require 0 <= heat <= heat_limit_of(pad), next == pulses.size or now < pulses[next].stop()
+  require drive == if next < pulses.size { planned_drive(pad, pulses[next], now, speed) } else { 0 }
+
+  spec new_speed = speed_after(pad, speed, drive)
+  claim drive.abs() <= ceiling_of(pad) and heat_after(pad, heat, drive) <= heat_limit_of(pad)
+  claim is_on_course(pad, pulses, next, now + 1, new_speed, heat_after(pad, heat, drive))
+  claim if next == pulses.size or now < pulses[next].start() { new_speed == 0 }
+  claim if next < pulses.size and pulses[next].beat <= now < pulses[next].release {
+    is_as_loud(pad, pulses[next].shape.loudness, vibration_at(pad, new_speed))
+  }
+
+  if pulses.get(next) is some(pulse) {
+    prove pulses[..next] + pulses[next..] == pulses
+    cool_in_two_parts(pad, cold_start(), pulses[..next], pulses[next..])
+    speed_keeps_course(pad, pulse, now, speed)
+    heat_keeps_course(
+      pad,
+      warmth_after_all(pad, cold_start(), pulses[..next]),
+      pulse,
+      now,
+      heat,
+      drive,
+    )
+    if pulse.beat <= now < pulse.release { level_is_as_loud(pad, pulse.shape, new_speed) }
+  }
+}
+
+proof fn only_the_next_is_due(pad: Pad, pulses: [Pulse], next: Int, now: Int, frame: Frame) {
+  require is_playable(pad, pulses), 0 <= next <= pulses.size
+  require next == 0 or pulses[next - 1].stop() <= now,
+    next == pulses.size or now < pulses[next].stop()
+  require if next < pulses.size and pulses[next].start() <= now {
+    plays(pad, pulses[next], now, frame)
+  } else {
+    frame == Frame {}
+  }
+
+  claim follows(pad, pulses, now, frame)
+}
