@@ -51,9 +51,52 @@ pub data TimedNote { index: Size, start: Ms, end: Ms, loudness: Loudness }
 // start together are loudest first.
 pub data Voice { part: Size, color: Color, layers: List<List<TimedNote>> }
 
+// Whether one part is more important than another.
+pub spec fn outranks(score: Score, part: Int, other: Int) -> Bool {
+  mine = score.parts.get(part) else return false
+  theirs = score.parts.get(other) else return false
+  mine.importance > theirs.importance or (mine.importance == theirs.importance and part < other)
+}
+
+pub spec fn time_of(score: Score, tick: Int) -> Int {
+  tick * 60_000 / (score.beats_per_minute * score.ticks_per_beat)
+}
+
+pub spec fn is_timed_from(score: Score, part: Int, timed: TimedNote) -> Bool {
+  note = score.notes.get(timed.index) else return false
+  note.part == part
+    and timed.loudness == note.loudness
+    and timed.start == time_of(score, note.start)
+    and timed.end == time_of(score, note.start + note.length)
+}
+
+// Whether a voice holds nothing but notes of its part, as the score has them.
+pub spec fn is_voice_of(score: Score, voice: Voice) -> Bool {
+  part = score.parts.get(voice.part) else return false
+  voice.color == part.color and every layer in voice.layers {
+    every timed in layer { is_timed_from(score, voice.part, timed) }
+  }
+}
+
+pub spec fn is_in_time_order(notes: [TimedNote]) -> Bool {
+  every j in 0..notes.size {
+    every i in 0..j { notes[i].start <= notes[j].start }
+  }
+}
+
 // Returns a voice for each part, the most important first.
 pub fn voices_of(score: Score) -> List<Voice> {
   claim fails == score.notes.any(note => note.part >= score.parts.size)
+  claim if succeeds { result.all(voice => is_voice_of(score, voice)) }
+  claim if succeeds {
+    result.all(voice => voice.layers.all(layer => is_in_time_order(layer)))
+  }
+
+  claim if succeeds {
+    every j in 0..result.size {
+      every i in 0..j { outranks(score, result[i].part, result[j].part) }
+    }
+  }
 
   var voices = List.filled_by(score.parts.size, part => Voice {
     part,
@@ -62,6 +105,9 @@ pub fn voices_of(score: Score) -> List<Voice> {
   })
 
   for index, note in score.notes {
+    invariant voices.size == score.parts.size
+    invariant every part, voice in voices { voice.part == part and is_voice_of(score, voice) }
+
     if note.part >= score.parts.size { fail UnknownPart { note: index, part: note.part } }
     voices[note.part].layers[Int(stress_at(note.start, score.ticks_per_beat))].push(TimedNote {
       index,
@@ -71,14 +117,22 @@ pub fn voices_of(score: Score) -> List<Voice> {
     })
   }
 
-  for edit voice in voices {
-    // A loudness is under 128, so it only breaks ties.
-    for edit layer in voice.layers { layer.sort_by_int(note => note.start * 128 - note.loudness) }
-  }
+  for edit voice in voices { voice.sort_layers() }
+  prove every part, voice in voices { voice.part == part and is_voice_of(score, voice) }
 
   // Unlike negating, flipping the bits reverses the order of every Int.
   voices.sort_by_int(voice => ~score.parts[voice.part].importance)
   voices
+}
+
+fn Voice.sort_layers(edit self) {
+  claim @part == old @part and @color == old @color and @layers.size == (old @layers).size
+  claim every at, layer in @layers {
+    is_in_time_order(layer) and is_permutation(layer, (old @layers)[at])
+  }
+
+  // A loudness is under 128, so it only breaks ties.
+  for edit layer in @layers { layer.sort_by_int(note => note.start * 128 - note.loudness) }
 }
 
 // Each time is worked out from the start of the tune, so rounding never adds up to a drift.
