@@ -46,5 +46,7 @@ pub fn arrange(tune: Score, pads: [Pad]) -> Arrangement fails UnknownPart {
     lists_each_once(result.played, result.omitted, tune.notes.size)
   }
 
+  claim if succeeds { result.plays_what_it_lists(tune) }
+
   arrangement.arrange(tune, pads)
 }

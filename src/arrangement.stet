@@ -1,9 +1,11 @@
 // Assigns a score's parts to a bench's pads, and accounts for every note.
 import ./pad { Pad }
-import ./plan { is_playable }
+import ./plan { comes_from, has_note, is_added, is_note_of, is_playable }
 import ./pulse { Pulse }
-import ./score { Score, Voice, voices_of }
-import ./track { Omitted, Reason, Track }
+import ./score { Score, Voice, is_voice_of, outranks, voices_of }
+import ./track { Omitted, Reason, Track, lengthening_keeps_the_rest }
+
+part proofs/arrangement
 
 // `pad` is the part's own pad. A spare pad may double the note.
 pub data Played { note: Size, pad: Size }
@@ -24,17 +26,6 @@ pub type Arrangement {
 // A pad that's on, and what it has been given so far.
 data Seat { pad: Size, track: Track }
 
-spec fn are_seats_of(pads: [Pad], seats: [Seat]) -> Bool {
-  every seat in seats { seat.pad < pads.size and seat.track.pad == pads[seat.pad] }
-}
-
-// Whether only the seats' pulses differ.
-spec fn are_same_seats(seats: [Seat], others: [Seat]) -> Bool {
-  seats.size == others.size and every at, seat in seats {
-    seat.pad == others[at].pad and seat.track.pad == others[at].track.pad
-  }
-}
-
 type Outcome = played(Size) | omitted(Reason)
 
 pub fn arrange(score: Score, pads: [Pad]) -> Arrangement {
@@ -44,29 +35,39 @@ pub fn arrange(score: Score, pads: [Pad]) -> Arrangement {
     lists_each_once(result.played, result.omitted, score.notes.size)
   }
 
+  claim if succeeds { result.plays_what_it_lists(score) }
+
   voices = voices_of(score)
   var seats = seats_of(pads)
   var outcomes = List<Outcome?>.filled(score.notes.size, none)
-  for voice in voices {
-    invariant are_seats_of(pads, seats)
+  for turn, voice in voices {
+    invariant are_seats_of(pads, seats) and are_seated(score, seats, voices[turn..])
+    invariant outcomes.size == score.notes.size
+      and outcomes.all(outcome => outcome is not some(:played(_)))
 
-    for each in assign(edit seats, voice) { outcomes[each.note] = :omitted(each.reason) }
+    spec before = seats
+    omitted = assign(edit seats, voice)
+    proof assigning_seats_one_more(score, before, seats, voices[turn..])
+    prove voices[turn..][1..] == voices[turn + 1..]
+    for each in omitted { outcomes[each.note] = :omitted(each.reason) }
   }
 
   var part_pads = List<Size?>.filled(score.parts.size, none)
-  for seat in seats {
-    for pulse in seat.track.pulses {
-      outcomes[pulse.note] = :played(seat.pad)
-      part_pads[pulse.part] = seat.pad
-    }
-  }
-
+  record_played(seats, edit outcomes, edit part_pads)
+  spec own = seats
   double_parts(edit seats, voices, outcomes)
 
   var pulses = List.filled(pads.size, List<Pulse>())
-  for seat in take seats { pulses[seat.pad] = seat.track.pulses }
+  spec doubled = seats
+  for at, seat in take seats {
+    invariant pulses.size == pads.size and are_laid_out(doubled[..at], pulses)
+
+    pulses[seat.pad] = seat.track.pulses
+  }
 
   (played, omitted) = split_outcomes(outcomes)
+  proof played_notes_have_pulses(score, own, doubled, outcomes, part_pads, pulses)
+  proof pulses_are_played_notes(score, voices, own, doubled, outcomes, pulses)
   Arrangement { pads, part_pads, played, omitted, pulses }
 }
 
@@ -77,10 +78,32 @@ pub spec fn lists_each_once(played: [Played], omitted: [Omitted], note_count: In
   }
 }
 
+// Each played note has a pulse on its part's pad, and every pulse on any pad is a played note.
+pub spec fn Arrangement.plays_what_it_lists(self, score: Score) -> Bool {
+  @played.all(each => has_pulse(score, @part_pads, @pulses, each.note, each.pad))
+    and every pulses in @pulses {
+      every pulse in pulses {
+        is_note_of(score, pulse) and @played.any(each => each.note == pulse.note)
+      }
+    }
+}
+
+spec fn has_pulse(
+  score: Score,
+  part_pads: [Size?],
+  pulses: [List<Pulse>],
+  note: Size,
+  pad: Size,
+) -> Bool {
+  written = score.notes.get(note) else return false
+  is_its_pad = written.part < part_pads.size and part_pads[written.part] == pad
+  is_its_pad and pad < pulses.size and pulses[pad].any(pulse => pulse.note == note)
+}
+
 // Returns the pads that are on, in the order that they're offered to a part. The slowest is first,
 // to leave the quick ones for parts that need them, and of those the one that's felt most strongly.
 fn seats_of(pads: [Pad]) -> List<Seat> {
-  claim are_seats_of(pads, result)
+  claim are_seats_of(pads, result) and result.all(seat => seat.track.pulses.is_empty())
 
   var seats = List<Seat>()
   for index, pad in pads {
@@ -98,7 +121,9 @@ fn seats_of(pads: [Pad]) -> List<Seat> {
 // Gives a part to the pad where it loses the fewest notes, and returns those that it loses. The
 // least busy pad wins a tie, which spreads the parts among the children.
 fn assign(edit seats: [Seat], voice: Voice) -> List<Omitted> {
+  proved require every seat in seats { seat.track.pulses.all(pulse => pulse.part != voice.part) }
   claim are_same_seats(seats, old seats)
+  claim seats.is_empty() or any at in 0..seats.size { is_assigned(voice, old seats, seats, at) }
 
   var order = List.filled_by(seats.size, index => index)
   order.sort_by_int(index => seats[index].track.pulses.size)
@@ -107,14 +132,20 @@ fn assign(edit seats: [Seat], voice: Voice) -> List<Omitted> {
   var best = first, best_track = copy seats[first].track
   var fewest = best_track.add_shortest(voice)
   for index in order[1..] {
+    invariant 0 <= best < seats.size and best_track.pad == seats[best].track.pad
+    invariant is_added(voice, seats[best].track.pulses, best_track.pulses)
+
     if fewest.is_empty() { break }
     var track = copy seats[index].track
     omitted = track.add_shortest(voice, too_many: fewest.size)
     if omitted.size < fewest.size { (best, best_track, fewest) = (index, track, omitted) }
   }
 
+  spec shortest = best_track.pulses
   best_track.lengthen(voice.part)
+  proof lengthening_keeps_the_rest(voice, seats[best].track.pulses, shortest, best_track.pulses)
   seats[best].track = best_track
+  prove is_assigned(voice, old seats, seats, best)
   fewest
 }
 
@@ -122,14 +153,36 @@ fn without_a_pad(voice: Voice) -> List<Omitted> {
   voice.layers.flat_map(layer => layer.map(note => Omitted { note: note.index, reason: :no_pad }))
 }
 
+// Marks each note that has a pulse as played, and records its part's pad.
+fn record_played(seats: [Seat], edit outcomes: [Outcome?], edit part_pads: [Size?]) {
+  claim is_recorded(seats, seats.size, 0, old outcomes, outcomes, old part_pads, part_pads)
+
+  for at, seat in seats {
+    invariant is_recorded(seats, at, 0, old outcomes, outcomes, old part_pads, part_pads)
+
+    for count, pulse in seat.track.pulses {
+      invariant is_recorded(seats, at, count, old outcomes, outcomes, old part_pads, part_pads)
+
+      outcomes[pulse.note] = :played(seat.pad)
+      part_pads[pulse.part] = seat.pad
+    }
+  }
+}
+
 // Has each spare pad double a part, so that no child is left out. The parts take turns, the most
 // important first, and a pad passes over any that it can't play at all.
 fn double_parts(edit seats: [Seat], voices: [Voice], outcomes: [Outcome?]) {
   claim are_same_seats(seats, old seats)
+  claim every at, seat in seats {
+    is_doubled(voices, outcomes, (old seats)[at].track, seat.track)
+  }
 
   var turn = 0
   for edit seat in seats {
+    spec before = seat.track
     for _ in voices {
+      invariant seat.track.pad == before.pad and is_doubled(voices, outcomes, before, seat.track)
+
       if not seat.track.pulses.is_empty() { break }
 
       // Whatever this pad has to leave out is still played on the part's own pad.
@@ -140,6 +193,13 @@ fn double_parts(edit seats: [Seat], voices: [Voice], outcomes: [Outcome?]) {
 }
 
 fn only_played(take voice: Voice, outcomes: [Outcome?]) -> Voice {
+  claim result.part == (old voice).part and result.color == (old voice).color
+  claim every layer in result.layers {
+    every note in layer {
+      has_note(old voice, note) and is_played(outcomes, note.index)
+    }
+  }
+
   for edit layer in voice.layers {
     layer.retain(note => outcomes[note.index] is some(:played(_)))
   }
@@ -149,6 +209,13 @@ fn only_played(take voice: Voice, outcomes: [Outcome?]) -> Voice {
 
 fn split_outcomes(outcomes: [Outcome?]) -> (List<Played>, List<Omitted>) {
   claim lists_each_once(result.0, result.1, outcomes.size)
+  claim result.0.all(each => each.note < outcomes.size and outcomes[each.note] == :played(each.pad))
+  claim result.1.all(
+    each => each.note < outcomes.size and outcomes[each.note] == :omitted(each.reason)
+  )
+  claim every note in 0..outcomes.size {
+    if is_played(outcomes, note) { result.0.any(each => each.note == note) }
+  }
 
   var played = List<Played>(), omitted = List<Omitted>()
   for note, outcome in outcomes {

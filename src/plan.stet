@@ -3,6 +3,7 @@
 import ./heat { cold_start, stays_cool }
 import ./pad { Pad }
 import ./pulse { Pulse }
+import ./score { Score, TimedNote, Voice, is_timed_from }
 
 // Each pulse is timed for this motor and held for long enough, none blurs into another, and the
 // motor is never too hot.
@@ -27,4 +28,54 @@ pub spec fn is_spaced(pulses: [Pulse]) -> Bool {
 // Whether the pad is still for 20 ms between two pulses.
 pub spec fn is_clear_before(first: Pulse, second: Pulse) -> Bool {
   first.stop() + 20 <= second.start()
+}
+
+// Whether a pulse has the time, loudness and color of the note that it names, and is held for no
+// longer than was written.
+pub spec fn is_note_of(score: Score, pulse: Pulse) -> Bool {
+  part = score.parts.get(pulse.part) else return false
+  pulse.color == part.color
+    and is_timed_from(score, pulse.part, timed_note(pulse))
+    and is_in_bounds(pulse)
+}
+
+// The same, for one voice of a score.
+pub spec fn comes_from(voice: Voice, pulse: Pulse) -> Bool {
+  pulse.part == voice.part
+    and pulse.color == voice.color
+    and has_note(voice, timed_note(pulse))
+    and is_in_bounds(pulse)
+}
+
+pub spec fn has_note(voice: Voice, note: TimedNote) -> Bool {
+  any layer in voice.layers { layer.has(note) }
+}
+
+spec fn timed_note(pulse: Pulse) -> TimedNote {
+  TimedNote {
+    index: pulse.note,
+    start: pulse.beat,
+    end: pulse.written_end,
+    loudness: pulse.shape.loudness,
+  }
+}
+
+spec fn is_in_bounds(pulse: Pulse) -> Bool {
+  pulse.release <= max(pulse.beat + 20, pulse.written_end)
+}
+
+// Whether some of a voice's notes were added to a pad's pulses, and those were left as they were.
+pub spec fn is_added(voice: Voice, before: [Pulse], after: [Pulse]) -> Bool {
+  after.filter(pulse => pulse.part != voice.part) == before
+    and after.all(pulse => pulse.part != voice.part or comes_from(voice, pulse))
+}
+
+// Whether only one part's releases were moved, and none beyond its written end.
+pub spec fn is_lengthened(part: Int, before: [Pulse], after: [Pulse]) -> Bool {
+  after.size == before.size and every at, pulse in before {
+    release = after[at].release
+    after[at] == Pulse { ..pulse, release }
+      and (release == pulse.release
+        or (pulse.part == part and pulse.release < release <= pulse.written_end))
+  }
 }

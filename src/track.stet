@@ -3,7 +3,7 @@
 import ./heat { Allowance, Forecast, allows, cold_start, is_allowance_for, warmth_after_all }
 import ./motor { Motor }
 import ./pad { Pad }
-import ./plan { is_felt_on, is_playable }
+import ./plan { comes_from, has_note, is_added, is_lengthened, is_playable }
 import ./pulse { Pulse, Shape }
 import ./score { Ms, TimedNote, Voice }
 
@@ -52,8 +52,13 @@ pub fn Track.new(pad: Pad) -> Track {
 // Adds the notes that fit, and returns the rest. Rhythm comes before length, so each note goes in
 // as its shortest pulse, and is lengthened only when all have had their chance.
 pub fn Track.add(edit self, voice: Voice) -> List<Omitted> {
+  proved require @pulses.all(pulse => pulse.part != voice.part)
+  claim @pad == old @pad and is_added(voice, old @pulses, @pulses)
+
   omitted = @add_shortest(voice)
+  spec shortest = @pulses
   @lengthen(voice.part)
+  proof lengthening_keeps_the_rest(voice, old @pulses, shortest, @pulses)
   omitted
 }
 
@@ -64,8 +69,13 @@ pub fn Track.add_shortest(
   voice: Voice,
   too_many: Int = Int.max_value(),
 ) -> List<Omitted> {
+  proved require @pulses.all(pulse => pulse.part != voice.part)
+  claim @pad == old @pad and is_added(voice, old @pulses, @pulses)
+
   var omitted = List<Omitted>()
   for layer in voice.layers {
+    invariant @pad == old @pad and is_added(voice, old @pulses, @pulses)
+
     if omitted.size >= too_many { break }
     if not layer.is_empty() { @add_layer(voice, layer, edit omitted) }
   }
@@ -75,16 +85,23 @@ pub fn Track.add_shortest(
 
 // Merges the notes into the pulses in one pass, since both are in order of time.
 fn Track.add_layer(edit self, voice: Voice, notes: [TimedNote], edit omitted: List<Omitted>) {
+  proved require notes.all(note => has_note(voice, note))
+  spec others = (old @pulses).filter(pulse => pulse.part != voice.part)
+  proved require @pulses.all(pulse => pulse.part != voice.part or comes_from(voice, pulse))
+  claim @pad == old @pad and is_added(voice, others, @pulses)
+
   allowances = @cold.allowances(@pulses)
   var merged = List<Pulse>(), forecast = copy @cold, next = 0
   merged.reserve(@pulses.size + notes.size)
   for note in notes {
     invariant 0 <= next <= @pulses.size and is_playable(@pad, merged + @pulses[next..])
     invariant has_played(forecast, @pad, merged)
+    invariant is_added(voice, others, merged + @pulses[next..])
 
     while next < @pulses.size and @pulses[next].beat <= note.start {
       invariant 0 <= next <= @pulses.size and is_playable(@pad, merged + @pulses[next..])
       invariant has_played(forecast, @pad, merged)
+      invariant is_added(voice, others, merged + @pulses[next..])
 
       prove merged + [@pulses[next]] + @pulses[next + 1..] == merged + @pulses[next..]
       _ = forecast.play(@pulses[next])
@@ -112,12 +129,15 @@ fn Track.add_layer(edit self, voice: Voice, notes: [TimedNote], edit omitted: Li
 
 // Holds each of a part's pulses for as much of its written length as time and heat allow.
 pub fn Track.lengthen(edit self, part: Size) {
+  claim @pad == old @pad and is_lengthened(part, old @pulses, @pulses)
+
   allowances = @cold.allowances(@pulses)
   var forecast = copy @cold
   for at in 0..@pulses.size {
     invariant @pad == old @pad and @pulses.size == (old @pulses).size
     invariant is_playable(@pad, @pulses) and @pulses[at..] == (old @pulses)[at..]
     invariant has_played(forecast, @pad, @pulses[..at])
+    invariant is_lengthened(part, old @pulses, @pulses)
 
     pulse = @pulses[at]
     if pulse.part == part {

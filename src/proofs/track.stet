@@ -2,7 +2,7 @@
 part of track
 
 import ../heat { allows_what_stays_cool, cool_in_two_parts, cooler_without, stays_cool }
-import ../plan { is_clear_before, is_spaced }
+import ../plan { is_clear_before, is_felt_on, is_spaced }
 
 spec fn has_played(forecast: Forecast, pad: Pad, pulses: [Pulse]) -> Bool {
   forecast.pad == pad and forecast.warmth() == warmth_after_all(pad, cold_start(), pulses)
@@ -64,4 +64,26 @@ proof fn can_be_held(pad: Pad, pulses: [Pulse], at: Int, longer: Pulse, next: Al
     cooler_without(pad, cold_start(), early, [pulses[at]], late)
     fits_between(pad, early, longer, late, next)
   }
+}
+
+proof fn lengthening_keeps_others(part: Int, before: [Pulse], after: [Pulse]) {
+  require is_lengthened(part, before, after)
+  claim after.filter(pulse => pulse.part != part) == before.filter(pulse => pulse.part != part)
+  decreases before.size
+
+  if before.size > 0 {
+    lengthening_keeps_others(part, before[..before.size - 1], after[..after.size - 1])
+  }
+}
+
+pub proof fn lengthening_keeps_the_rest(
+  voice: Voice,
+  before: [Pulse],
+  shortest: [Pulse],
+  after: [Pulse],
+) {
+  require is_added(voice, before, shortest), is_lengthened(voice.part, shortest, after)
+  claim is_added(voice, before, after)
+
+  lengthening_keeps_others(voice.part, shortest, after)
 }

@@ -1,0 +1,196 @@
+// Why an arrangement's lists tell the truth about what its pads play.
+part of arrangement
+
+spec fn are_seats_of(pads: [Pad], seats: [Seat]) -> Bool {
+  seats.all(
+    seat => seat.pad < pads.size and seat.track.pad == pads[seat.pad] and seat.track.pad.is_on()
+  ) and are_distinct(seats)
+}
+
+spec fn are_distinct(seats: [Seat]) -> Bool {
+  every i, seat in seats {
+    every j, other in seats { i == j or seat.pad != other.pad }
+  }
+}
+
+// Whether only the seats' pulses differ.
+spec fn are_same_seats(seats: [Seat], others: [Seat]) -> Bool {
+  seats.size == others.size and every at, seat in seats {
+    seat.pad == others[at].pad and seat.track.pad == others[at].track.pad
+  }
+}
+
+// Whether a voice was added to one seat, and no other seat changed.
+spec fn is_assigned(voice: Voice, before: [Seat], after: [Seat], at: Int) -> Bool {
+  0 <= at < after.size == before.size
+    and is_added(voice, before[at].track.pulses, after[at].track.pulses)
+    and every other, seat in after {
+      other == at or seat.track.pulses == before[other].track.pulses
+    }
+}
+
+// The seats play notes of the score, of parts that outrank those still waiting, each on one seat.
+spec fn are_seated(score: Score, seats: [Seat], waiting: [Voice]) -> Bool {
+  are_parts_apart(seats) and every seat in seats {
+    every pulse in seat.track.pulses {
+      is_note_of(score, pulse) and waiting.all(voice => outranks(score, pulse.part, voice.part))
+    }
+  }
+}
+
+spec fn are_parts_apart(seats: [Seat]) -> Bool {
+  every i, seat in seats {
+    every j, other in seats {
+      every mine in seat.track.pulses {
+        every theirs in other.track.pulses { i == j or mine.part != theirs.part }
+      }
+    }
+  }
+}
+
+proof fn assigning_seats_one_more(score: Score, before: [Seat], after: [Seat], waiting: [Voice]) {
+  require waiting.size > 0, are_seated(score, before, waiting), is_voice_of(score, waiting[0])
+  require waiting[1..].all(voice => outranks(score, waiting[0].part, voice.part))
+  require after.is_empty() or any at in 0..after.size { is_assigned(waiting[0], before, after, at) }
+  claim are_seated(score, after, waiting[1..])
+
+  prove every at in 0..after.size {
+    if is_assigned(waiting[0], before, after, at) { are_seated(score, after, waiting[1..]) }
+  } by {
+    prove every pulse in after[at].track.pulses {
+      if pulse.part == waiting[0].part {
+        is_note_of(score, pulse)
+      } else {
+        before[at].track.pulses.has(pulse)
+      }
+    }
+
+    prove are_parts_apart(after)
+  }
+}
+
+spec fn is_played(outcomes: [Outcome?], note: Int) -> Bool {
+  0 <= note < outcomes.size and outcomes[note] is some(:played(_))
+}
+
+// What `record_played` has done once it has been through some seats, and some pulses of the next.
+spec fn is_recorded(
+  seats: [Seat],
+  seats_done: Int,
+  pulses_done: Int,
+  old_outcomes: [Outcome?],
+  outcomes: [Outcome?],
+  old_part_pads: [Size?],
+  part_pads: [Size?],
+) -> Bool {
+  outcomes.size == old_outcomes.size
+    and part_pads.size == old_part_pads.size
+    and (every note, outcome in outcomes {
+      outcome == old_outcomes[note]
+        or (outcome is some(:played(pad)) and plays_note(seats, pad, note))
+    })
+    and (every part, found in part_pads {
+      found == old_part_pads[part] or (found is some(pad) and plays_part(seats, pad, part))
+    })
+    and every at, seat in seats {
+      every count, pulse in seat.track.pulses {
+        if at < seats_done or (at == seats_done and count < pulses_done) {
+          is_played(outcomes, pulse.note)
+            and pulse.part < part_pads.size
+            and part_pads[pulse.part] is not none
+        }
+      }
+    }
+}
+
+spec fn plays_note(seats: [Seat], pad: Int, note: Int) -> Bool {
+  any seat in seats {
+    seat.pad == pad and seat.track.pulses.any(pulse => pulse.note == note)
+  }
+}
+
+spec fn plays_part(seats: [Seat], pad: Int, part: Int) -> Bool {
+  any seat in seats {
+    seat.pad == pad and seat.track.pulses.any(pulse => pulse.part == part)
+  }
+}
+
+// A track is changed only if it's empty, and then gets only played notes.
+spec fn is_doubled(voices: [Voice], outcomes: [Outcome?], before: Track, after: Track) -> Bool {
+  if before.pulses.size > 0 { return after.pulses == before.pulses }
+  every pulse in after.pulses {
+    is_played(outcomes, pulse.note) and voices.any(voice => comes_from(voice, pulse))
+  }
+}
+
+// Whether each pad has its seat's pulses, and a pad with no seat has none.
+spec fn are_laid_out(seats: [Seat], pulses: [List<Pulse>]) -> Bool {
+  seats.all(seat => seat.pad < pulses.size and pulses[seat.pad] == seat.track.pulses)
+    and every pad, found in pulses { found.is_empty() or seats.any(seat => seat.pad == pad) }
+}
+
+proof fn played_notes_have_pulses(
+  score: Score,
+  own: [Seat],
+  doubled: [Seat],
+  outcomes: [Outcome?],
+  part_pads: [Size?],
+  pulses: [List<Pulse>],
+) {
+  require are_seated(score, own, []), are_same_seats(doubled, own), are_laid_out(doubled, pulses)
+  require every at, seat in own {
+    seat.track.pulses.is_empty() or doubled[at].track.pulses == seat.track.pulses
+  }
+
+  require every note, outcome in outcomes {
+    if outcome is some(:played(pad)) { plays_note(own, pad, note) }
+  }
+
+  require every part, found in part_pads {
+    if found is some(pad) { plays_part(own, pad, part) }
+  }
+
+  require every seat in own {
+    every pulse in seat.track.pulses {
+      pulse.part < part_pads.size and part_pads[pulse.part] is not none
+    }
+  }
+
+  claim every note: Size {
+    if note < outcomes.size and outcomes[note] is some(:played(pad)) {
+      has_pulse(score, part_pads, pulses, note, pad)
+    }
+  }
+
+  prove every seat in own {
+    every pulse in seat.track.pulses {
+      part_pads[pulse.part] == seat.pad and pulses[seat.pad] == seat.track.pulses
+    }
+  }
+}
+
+proof fn pulses_are_played_notes(
+  score: Score,
+  voices: [Voice],
+  own: [Seat],
+  doubled: [Seat],
+  outcomes: [Outcome?],
+  pulses: [List<Pulse>],
+) {
+  require are_seated(score, own, []), are_same_seats(doubled, own), are_laid_out(doubled, pulses)
+  require voices.all(voice => is_voice_of(score, voice))
+  require every at, seat in doubled { is_doubled(voices, outcomes, own[at].track, seat.track) }
+  require every seat in own {
+    every pulse in seat.track.pulses { is_played(outcomes, pulse.note) }
+  }
+
+  claim every found in pulses {
+    every pulse in found { is_note_of(score, pulse) and is_played(outcomes, pulse.note) }
+  }
+
+  prove every seat in doubled {
+    every pulse in seat.track.pulses {
+      is_note_of(score, pulse) and is_played(outcomes, pulse.note)
+    }
+  }
+}
