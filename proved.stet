@@ -1,6 +1,7 @@
-// This file is only here for its proofs, which follow a pad's limits from the caller's own list of
-// pads to the drives that come out. The package's users can't import it.
-import ./feel { Pad, Player, Score, arrange }
+// This file is only here for its proofs, which follow a tune from the caller's own score and pads
+// to the frames that come out. The package's users can't import it.
+import ./feel { Frame, Note, Pad, Played, Player, Score, arrange }
+import ./src/player { listed_note_is_held }
 
 // Plays a whole tune, and returns the strongest drive and vibration of one pad.
 pub fn peaks(score: Score, pads: [Pad], index: Size) -> (Int, Int) {
@@ -36,4 +37,61 @@ pub fn peak_heat(score: Score, pads: [Pad], index: Size) -> Int {
   }
 
   peak
+}
+
+// Plays a tune until some milliseconds after a note's beat, and returns the frame of its pad.
+pub fn frame_of_note(score: Score, pads: [Pad], played: Played, ms: Size) -> Frame? {
+  require played.note < score.notes.size and played.pad < pads.size
+
+  // A note that's listed as played is felt and seen, from its beat and for at least 20 ms.
+  claim if ms < 20 and arrange(score, pads) returns arrangement and arrangement.played.has(played) {
+    succeeds
+      and result is some(frame)
+      and is_in_full(score, score.notes[played.note], pads[played.pad], frame)
+  }
+
+  arrangement = arrange(score, pads)
+  ticks_per_minute = Int(score.beats_per_minute) * score.ticks_per_beat
+  wanted_ms = Int(score.notes[played.note].start) * 60_000 / ticks_per_minute + ms
+  var player = Player(arrangement)
+  while player.step() {
+    invariant player.is_playing(arrangement)
+    invariant if ms < 20 and arrangement.played.has(played) { player.time_ms < wanted_ms }
+
+    if player.time_ms == wanted_ms {
+      proof listed_note_is_held(score, arrangement, player, played)
+      return player.frames[played.pad]
+    }
+  }
+
+  none
+}
+
+// The vibration is within 0.012 g of the note's share of what suits the child, and is never 0.
+spec fn is_in_full(score: Score, note: Note, pad: Pad, frame: Frame) -> Bool {
+  part = score.parts.get(note.part) else return false
+  wanted = 8 * min(pad.comfort_limit, pad.strength) * note.loudness
+  frame.vibration > 0
+    and (1000 * frame.vibration - wanted).abs() < 1200
+    and frame.lamp.red == part.color.red * note.loudness / 100
+    and frame.lamp.green == part.color.green * note.loudness / 100
+    and frame.lamp.blue == part.color.blue * note.loudness / 100
+}
+
+// Plays a whole tune, and returns the last frames that a caller is given.
+pub fn last_frames(score: Score, pads: [Pad]) -> List<Frame> {
+  claim if succeeds {
+    result.size == pads.size and result.all(frame => frame == Frame {})
+  }
+
+  var player = Player(arrange(score, pads)), last = List<Frame>()
+  while player.step() {
+    invariant player.pads == pads
+    invariant player.time_ms < player.end_ms
+      or (last == player.frames and last.all(frame => frame == Frame {}))
+
+    last = player.frames
+  }
+
+  last
 }

@@ -69,14 +69,18 @@ internal spec fn Player.pulses_of(self, index: Int) -> [Pulse] {
   if 0 <= index < @channels.size { @channels[index].pulses } else { [] }
 }
 
+pub spec fn Player.is_playing(self, arrangement: Arrangement) -> Bool {
+  @pads == arrangement.pads
+    and every index in 0..@pads.size { @pulses_of(index) == arrangement.pulses[index] }
+}
+
 pub spec fn Player.heat_of(self, index: Int) -> Int { @channels.get(index)?.motor.heat else 0 }
 
 // Makes a player whose motors are still and cold. Its first step is at tick 0, or earlier if a
 // motor has to start before then.
 pub fn Player.new(arrangement: Arrangement) -> Player {
-  claim result.pads == arrangement.pads
+  claim result.is_playing(arrangement)
   claim every index in 0..result.pads.size { result.heat_of(index) == 0 }
-  claim every index in 0..result.pads.size { result.pulses_of(index) == arrangement.pulses[index] }
   claim result.time_ms < 0 <= result.end_ms
   claim every pulses in arrangement.pulses { pulses.all(pulse => result.time_ms < pulse.start()) }
 

@@ -2,6 +2,7 @@
 // timed for, and is no hotter than was forecast.
 part of player
 
+import ../arrangement { Played }
 import ../heat {
   Course, Warmth, cold_start, cool_in_two_parts, course_of, warmed, warmth_after_all,
 }
@@ -9,8 +10,9 @@ import ../motor {
   ceiling_of, cooling_of, full_drive, heat_limit_of, holding_stays_at, is_at, net_heating,
   slower_stays_slower, speed_after, speed_scale, steered, steering, vibration_at, weaker_is_cooler,
 }
-import ../plan { is_felt_on }
+import ../plan { is_felt_on, is_note_of }
 import ../pulse { Shape }
+import ../score { Score, time_of }
 
 // Whether a motor is as its plan expects at the start of millisecond `now`.
 spec fn is_on_course(
@@ -279,4 +281,30 @@ proof fn only_the_next_is_due(pad: Pad, pulses: [Pulse], next: Int, now: Int, fr
   }
 
   claim follows(pad, pulses, now, frame)
+}
+
+// This is for proved.stet, which can't name a pad's pulses.
+pub proof fn listed_note_is_held(
+  score: Score,
+  arrangement: Arrangement,
+  player: Player,
+  played: Played,
+) {
+  require arrangement.plays_what_it_lists(score), player.is_playing(arrangement)
+  require played.note < score.notes.size, played.pad < player.pads.size
+
+  spec note = score.notes[played.note]
+  spec frame = player.frames[played.pad]
+  claim if arrangement.played.has(played)
+      and 0 <= player.time_ms - time_of(score, note.start) < 20 {
+    is_as_loud(player.pads[played.pad], note.loudness, frame.vibration)
+      and frame.lamp.red == score.parts[note.part].color.red * note.loudness / 100
+      and frame.lamp.green == score.parts[note.part].color.green * note.loudness / 100
+      and frame.lamp.blue == score.parts[note.part].color.blue * note.loudness / 100
+  }
+
+  if arrangement.pulses[played.pad].first_where(pulse => pulse.note == played.note) is some(pulse) {
+    prove is_note_of(score, pulse) and is_felt_on(player.pads[played.pad], pulse)
+    prove follows(player.pads[played.pad], arrangement.pulses[played.pad], player.time_ms, frame)
+  }
 }
