@@ -122,6 +122,7 @@ fn seats_of(pads: [Pad]) -> List<Seat> {
 // least busy pad wins a tie, which spreads the parts among the children.
 fn assign(edit seats: [Seat], voice: Voice) -> List<Omitted> {
   proved require every seat in seats { seat.track.pulses.all(pulse => pulse.part != voice.part) }
+  proved require voice.is_in_order()
   claim are_same_seats(seats, old seats)
   claim seats.is_empty() or any at in 0..seats.size { is_assigned(voice, old seats, seats, at) }
 
@@ -172,6 +173,7 @@ fn record_played(seats: [Seat], edit outcomes: [Outcome?], edit part_pads: [Size
 // Has each spare pad double a part, so that no child is left out. The parts take turns, the most
 // important first, and a pad passes over any that it can't play at all.
 fn double_parts(edit seats: [Seat], voices: [Voice], outcomes: [Outcome?]) {
+  proved require voices.all(voice => voice.is_in_order())
   claim are_same_seats(seats, old seats)
   claim every at, seat in seats {
     is_doubled(voices, outcomes, (old seats)[at].track, seat.track)
@@ -194,6 +196,7 @@ fn double_parts(edit seats: [Seat], voices: [Voice], outcomes: [Outcome?]) {
 
 fn only_played(take voice: Voice, outcomes: [Outcome?]) -> Voice {
   claim result.part == (old voice).part and result.color == (old voice).color
+  claim if (old voice).is_in_order() { result.is_in_order() }
   claim every layer in result.layers {
     every note in layer {
       has_note(old voice, note) and is_played(outcomes, note.index)

@@ -89,6 +89,11 @@ pub spec fn steered(pad: Pad, from: Int, to: Int, ms: Int) -> Int {
   speed_after(pad, speed, steering(pad, speed, to))
 }
 
+// Whether a motor that has been spinning up for some time still needs the ceiling.
+pub spec fn is_flat_out(pad: Pad, level: Int, ms: Int) -> Bool {
+  steering(pad, steered(pad, 0, level, ms), level) == ceiling_of(pad)
+}
+
 // Whether a speed is a level, once it's rounded up.
 pub spec fn is_at(speed: Int, level: Int) -> Bool {
   (level - 1) * speed_scale < speed <= level * speed_scale
@@ -151,11 +156,13 @@ pub fn Motor.drive_toward(self, level: Level) -> Drive {
 pub fn Motor.spin_up_ms(self, level: Level) -> Int {
   require level < @ceiling  // The ceiling itself is only ever approached.
   claim result >= 1 and is_at(steered(@pad, 0, level, result), level)
+  claim every ms in 0..result - 1 { is_flat_out(@pad, level, ms) }
 
   var motor = @without_heat(), ms = 0
   loop {
     invariant moves_like(motor, @pad) and ms >= 0
     invariant motor.speed == steered(@pad, 0, level, ms) and motor.speed <= level * speed_scale
+    invariant every earlier in 0..ms { is_flat_out(@pad, level, earlier) }
 
     proof steering_up(@pad, motor.speed, level)
     ms += 1
@@ -167,12 +174,14 @@ pub fn Motor.spin_up_ms(self, level: Level) -> Int {
 pub fn Motor.brake_ms(self, level: Level) -> Int {
   require level <= @ceiling
   claim steered(@pad, level, 0, result) == 0 and (result > 0) == (level > 0)
+  claim result == 0 or steered(@pad, level, 0, result - 1) > 0
 
   var motor = @without_heat(), ms = 0
   motor.speed = level * speed_scale
   while not motor.is_still() {
     invariant moves_like(motor, @pad) and ms >= 0
     invariant motor.speed == steered(@pad, level, 0, ms) and (level > 0 or ms == 0)
+    invariant ms == 0 or steered(@pad, level, 0, ms - 1) > 0
 
     _ = motor.step(motor.drive_toward(0))
     ms += 1

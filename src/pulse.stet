@@ -4,7 +4,7 @@
 //                .-'            \
 //   still  _____/                \_____
 //             start  beat  release stop
-import ./motor { Level, Motor, ceiling_of, is_at, steered }
+import ./motor { Level, Motor, ceiling_of, is_at, is_flat_out, steered }
 import ./pad { Pad }
 import ./score { Color, Loudness, Ms }
 
@@ -25,9 +25,15 @@ pub spec fn Shape.is_for(self, pad: Pad) -> Bool {
     and steered(pad, @level, 0, @brake_ms) == 0
 }
 
+// Whether the shape allows no more time for starting and braking than the motor needs.
+pub spec fn Shape.is_quickest(self, pad: Pad) -> Bool {
+  steered(pad, @level, 0, @brake_ms - 1) > 0
+    and every ms in 0..@spin_up_ms - 1 { is_flat_out(pad, @level, ms) }
+}
+
 pub fn Shape.new(motor: Motor, loudness: Loudness) -> Shape {
   require motor.pad.is_on()
-  claim result.loudness == loudness and result.is_for(motor.pad)
+  claim result.loudness == loudness and result.is_for(motor.pad) and result.is_quickest(motor.pad)
 
   level = (motor.ceiling * loudest_percent * loudness).ceil_div(100 * 100)
   Shape {

@@ -84,13 +84,13 @@ pub spec fn is_in_time_order(notes: [TimedNote]) -> Bool {
   }
 }
 
+pub spec fn Voice.is_in_order(self) -> Bool { @layers.all(layer => is_in_time_order(layer)) }
+
 // Returns a voice for each part, the most important first.
 pub fn voices_of(score: Score) -> List<Voice> {
   claim fails == score.notes.any(note => note.part >= score.parts.size)
   claim if succeeds { result.all(voice => is_voice_of(score, voice)) }
-  claim if succeeds {
-    result.all(voice => voice.layers.all(layer => is_in_time_order(layer)))
-  }
+  claim if succeeds { result.all(voice => voice.is_in_order()) }
 
   claim if succeeds {
     every j in 0..result.size {

@@ -4,8 +4,9 @@ import ./heat { Allowance, Forecast, allows, cold_start, is_allowance_for, warmt
 import ./motor { Motor }
 import ./pad { Pad }
 import ./plan { comes_from, has_note, is_added, is_lengthened, is_playable }
+import ./priority { are_short, are_explained, is_shortest }
 import ./pulse { Pulse, Shape }
-import ./score { Ms, TimedNote, Voice }
+import ./score { Ms, TimedNote, Voice, is_in_time_order }
 
 part proofs/track
 
@@ -38,7 +39,9 @@ pub type Track {
   claim is_playable(@pad, @pulses)
   claim @cold.pad == @pad and @cold.warmth() == cold_start()
   claim @shapes.size == 100
-  claim every index, shape in @shapes { shape.loudness == index + 1 and shape.is_for(@pad) }
+  claim every index, shape in @shapes {
+    shape.loudness == index + 1 and shape.is_for(@pad) and shape.is_quickest(@pad)
+  }
 
 pub fn Track.new(pad: Pad) -> Track {
   require pad.is_on()
@@ -52,7 +55,7 @@ pub fn Track.new(pad: Pad) -> Track {
 // Adds the notes that fit, and returns the rest. Rhythm comes before length, so each note goes in
 // as its shortest pulse, and is lengthened only when all have had their chance.
 pub fn Track.add(edit self, voice: Voice) -> List<Omitted> {
-  proved require @pulses.all(pulse => pulse.part != voice.part)
+  proved require @pulses.all(pulse => pulse.part != voice.part) and voice.is_in_order()
   claim @pad == old @pad and is_added(voice, old @pulses, @pulses)
 
   omitted = @add_shortest(voice)
@@ -69,12 +72,14 @@ pub fn Track.add_shortest(
   voice: Voice,
   too_many: Int = Int.max_value(),
 ) -> List<Omitted> {
-  proved require @pulses.all(pulse => pulse.part != voice.part)
+  proved require @pulses.all(pulse => pulse.part != voice.part) and voice.is_in_order()
   claim @pad == old @pad and is_added(voice, old @pulses, @pulses)
+  claim are_short(voice.part, @pulses) and are_explained(@pad, @pulses, voice, result)
 
   var omitted = List<Omitted>()
   for layer in voice.layers {
     invariant @pad == old @pad and is_added(voice, old @pulses, @pulses)
+    invariant are_short(voice.part, @pulses) and are_explained(@pad, @pulses, voice, omitted)
 
     if omitted.size >= too_many { break }
     if not layer.is_empty() { @add_layer(voice, layer, edit omitted) }
@@ -85,23 +90,25 @@ pub fn Track.add_shortest(
 
 // Merges the notes into the pulses in one pass, since both are in order of time.
 fn Track.add_layer(edit self, voice: Voice, notes: [TimedNote], edit omitted: List<Omitted>) {
-  proved require notes.all(note => has_note(voice, note))
+  proved require notes.all(note => has_note(voice, note)) and is_in_time_order(notes)
   spec others = (old @pulses).filter(pulse => pulse.part != voice.part)
   proved require @pulses.all(pulse => pulse.part != voice.part or comes_from(voice, pulse))
+  proved require are_short(voice.part, @pulses) and are_explained(@pad, @pulses, voice, omitted)
   claim @pad == old @pad and is_added(voice, others, @pulses)
+  claim are_short(voice.part, @pulses) and are_explained(@pad, @pulses, voice, omitted)
 
   allowances = @cold.allowances(@pulses)
   var merged = List<Pulse>(), forecast = copy @cold, next = 0
   merged.reserve(@pulses.size + notes.size)
-  for note in notes {
-    invariant 0 <= next <= @pulses.size and is_playable(@pad, merged + @pulses[next..])
-    invariant has_played(forecast, @pad, merged)
-    invariant is_added(voice, others, merged + @pulses[next..])
+  for at, note in notes {
+    invariant 0 <= next <= @pulses.size and has_played(forecast, @pad, merged)
+    invariant is_sound(@pad, voice, others, merged + @pulses[next..], omitted)
+    invariant at == notes.size or merged.all(pulse => pulse.beat <= notes[at].start)
 
     while next < @pulses.size and @pulses[next].beat <= note.start {
-      invariant 0 <= next <= @pulses.size and is_playable(@pad, merged + @pulses[next..])
-      invariant has_played(forecast, @pad, merged)
-      invariant is_added(voice, others, merged + @pulses[next..])
+      invariant 0 <= next <= @pulses.size and has_played(forecast, @pad, merged)
+      invariant is_sound(@pad, voice, others, merged + @pulses[next..], omitted)
+      invariant merged.all(pulse => pulse.beat <= note.start)
 
       prove merged + [@pulses[next]] + @pulses[next + 1..] == merged + @pulses[next..]
       _ = forecast.play(@pulses[next])
@@ -110,6 +117,16 @@ fn Track.add_layer(edit self, voice: Voice, notes: [TimedNote], edit omitted: Li
     }
 
     pulse = @shortest_pulse(voice, note)
+    proof offering(
+      @pad,
+      voice,
+      others,
+      merged,
+      pulse,
+      @pulses[next..],
+      allowances.get(next),
+      omitted,
+    )
     if merged.last() is some(before) and room_between(before, pulse) < 0 {
       omitted.push(crowded_out(pulse, before))
     } else if @pulses.get(next) is some(after) and room_between(pulse, after) < 0 {
@@ -117,7 +134,6 @@ fn Track.add_layer(edit self, voice: Voice, notes: [TimedNote], edit omitted: Li
     } else if not forecast.can_play(pulse, allowances.get(next)) {
       omitted.push(Omitted { note: note.index, reason: :too_hot })
     } else {
-      proof fits_between(@pad, merged, pulse, @pulses[next..], allowances.get(next))
       _ = forecast.play(pulse)
       merged.push(pulse)
     }
@@ -153,6 +169,9 @@ pub fn Track.lengthen(edit self, part: Size) {
 }
 
 fn Track.shortest_pulse(self, voice: Voice, note: TimedNote) -> Pulse {
+  claim is_shortest(@pad, result) and result.note == note.index and result.beat == note.start
+  claim if has_note(voice, note) { comes_from(voice, result) }
+
   Pulse {
     note: note.index,
     part: voice.part,

@@ -3,6 +3,7 @@ part of track
 
 import ../heat { allows_what_stays_cool, cool_in_two_parts, cooler_without, stays_cool }
 import ../plan { is_clear_before, is_felt_on, is_spaced }
+import ../priority { explain, explained_by_more, is_explained, too_hot_between }
 
 spec fn has_played(forecast: Forecast, pad: Pad, pulses: [Pulse]) -> Bool {
   forecast.pad == pad and forecast.warmth() == warmth_after_all(pad, cold_start(), pulses)
@@ -27,6 +28,23 @@ proof fn heat_decides(pad: Pad, early: [Pulse], pulse: Pulse, late: [Pulse], nex
   prove early + ([pulse] + late) == early + [pulse] + late
 }
 
+// A pulse that's clear of its two neighbors is clear of them all.
+proof fn clear_of_all(pad: Pad, early: [Pulse], pulse: Pulse, late: [Pulse]) {
+  require is_playable(pad, early + late), is_felt_on(pad, pulse)
+  require early.is_empty() or is_clear_before(early[early.size - 1], pulse)
+  require late.is_empty() or is_clear_before(pulse, late[0])
+  claim early.all(each => is_clear_before(each, pulse) and not is_clear_before(pulse, each))
+  claim late.all(each => is_clear_before(pulse, each) and not is_clear_before(each, pulse))
+
+  prove every i, each in early { is_clear_before(each, pulse) and is_felt_on(pad, each) } by {
+    prove (early + late)[i] == each and (early + late)[early.size - 1] == early[early.size - 1]
+  }
+
+  prove every i, each in late { is_clear_before(pulse, each) and is_felt_on(pad, each) } by {
+    prove (early + late)[early.size + i] == each and (early + late)[early.size] == late[0]
+  }
+}
+
 proof fn fits_between(pad: Pad, early: [Pulse], pulse: Pulse, late: [Pulse], next: Allowance?) {
   require is_playable(pad, early + late), is_allowance_for(pad, next, late), is_felt_on(pad, pulse)
   require early.is_empty() or is_clear_before(early[early.size - 1], pulse)
@@ -35,15 +53,63 @@ proof fn fits_between(pad: Pad, early: [Pulse], pulse: Pulse, late: [Pulse], nex
   claim is_playable(pad, early + [pulse] + late)
 
   heat_decides(pad, early, pulse, late, next)
-  prove every i, each in early { is_clear_before(each, pulse) } by {
-    prove (early + late)[i] == each and (early + late)[early.size - 1] == early[early.size - 1]
-  }
-
-  prove every i, each in late { is_clear_before(pulse, each) } by {
-    prove (early + late)[early.size + i] == each and (early + late)[early.size] == late[0]
-  }
-
+  clear_of_all(pad, early, pulse, late)
   prove is_spaced(early + [pulse] + late)
+}
+
+// What holds of a track's pulses and omitted notes all the while that a voice is being added.
+spec fn is_sound(
+  pad: Pad,
+  voice: Voice,
+  others: [Pulse],
+  pulses: [Pulse],
+  omitted: [Omitted],
+) -> Bool {
+  is_playable(pad, pulses)
+    and is_added(voice, others, pulses)
+    and are_short(voice.part, pulses)
+    and are_explained(pad, pulses, voice, omitted)
+}
+
+// A pulse either fits, or is kept out by a neighbor or by heat.
+proof fn offering(
+  pad: Pad,
+  voice: Voice,
+  others: [Pulse],
+  early: [Pulse],
+  pulse: Pulse,
+  late: [Pulse],
+  next: Allowance?,
+  omitted: [Omitted],
+) {
+  require is_sound(pad, voice, others, early + late, omitted), is_allowance_for(pad, next, late)
+  require is_shortest(pad, pulse), comes_from(voice, pulse)
+  require early.all(each => each.beat <= pulse.beat), late.is_empty() or pulse.beat < late[0].beat
+  claim if early.last() is some(before) and not is_clear_before(before, pulse) {
+    is_explained(pad, early + late, voice, crowded_out(pulse, before))
+  } else if late.first() is some(after) and not is_clear_before(pulse, after) {
+    is_explained(pad, early + late, voice, crowded_out(pulse, after))
+  } else if not allows(pad, warmth_after_all(pad, cold_start(), early), pulse, next) {
+    is_explained(pad, early + late, voice, Omitted { note: pulse.note, reason: :too_hot })
+  } else {
+    is_sound(pad, voice, others, early + [pulse] + late, omitted)
+  }
+
+  if early.last() is some(before) and not is_clear_before(before, pulse) {
+    prove (early + late)[early.size - 1] == before
+    explain(pad, early + late, voice, pulse, crowded_out(pulse, before))
+  } else if late.first() is some(after) and not is_clear_before(pulse, after) {
+    prove (early + late)[early.size] == after
+    explain(pad, early + late, voice, pulse, crowded_out(pulse, after))
+  } else if not allows(pad, warmth_after_all(pad, cold_start(), early), pulse, next) {
+    heat_decides(pad, early, pulse, late, next)
+    clear_of_all(pad, early, pulse, late)
+    too_hot_between(pad, early, pulse, late)
+    explain(pad, early + late, voice, pulse, Omitted { note: pulse.note, reason: :too_hot })
+  } else {
+    fits_between(pad, early, pulse, late, next)
+    explained_by_more(pad, early, pulse, late, voice, omitted)
+  }
 }
 
 proof fn can_be_held(pad: Pad, pulses: [Pulse], at: Int, longer: Pulse, next: Allowance?) {
