@@ -1,6 +1,7 @@
 // Assigns a score's parts to a bench's pads, and accounts for every note.
 import ./pad { Pad }
 import ./plan { comes_from, has_note, is_added, is_note_of, is_playable }
+import ./priority { are_explained, are_short, gives_way, shortened, shortening_undoes_lengthening }
 import ./pulse { Pulse }
 import ./score { Score, Voice, is_voice_of, outranks, voices_of }
 import ./track { Omitted, Reason, Track, lengthening_keeps_the_rest }
@@ -36,6 +37,7 @@ pub fn arrange(score: Score, pads: [Pad]) -> Arrangement {
   }
 
   claim if succeeds { result.plays_what_it_lists(score) }
+  claim if succeeds { result.omits_only_what_it_must(score) }
 
   voices = voices_of(score)
   var seats = seats_of(pads)
@@ -43,13 +45,20 @@ pub fn arrange(score: Score, pads: [Pad]) -> Arrangement {
   for turn, voice in voices {
     invariant are_seats_of(pads, seats) and are_seated(score, seats, voices[turn..])
     invariant outcomes.size == score.notes.size
-      and outcomes.all(outcome => outcome is not some(:played(_)))
+      and are_excused(score, seats, voices[turn..], outcomes)
+    invariant seats.is_empty() == pads.all(pad => pad.comfort_limit == 0)
 
     spec before = seats
     omitted = assign(edit seats, voice)
     proof assigning_seats_one_more(score, before, seats, voices[turn..])
+    proof assigning_excuses(score, before, seats, voices[turn..], outcomes, omitted)
     prove voices[turn..][1..] == voices[turn + 1..]
-    for each in omitted { outcomes[each.note] = :omitted(each.reason) }
+    for each in omitted {
+      invariant outcomes.size == score.notes.size
+        and are_excused(score, seats, voices[turn + 1..], outcomes)
+
+      outcomes[each.note] = :omitted(each.reason)
+    }
   }
 
   var part_pads = List<Size?>.filled(score.parts.size, none)
@@ -68,6 +77,7 @@ pub fn arrange(score: Score, pads: [Pad]) -> Arrangement {
   (played, omitted) = split_outcomes(outcomes)
   proof played_notes_have_pulses(score, own, doubled, outcomes, part_pads, pulses)
   proof pulses_are_played_notes(score, voices, own, doubled, outcomes, pulses)
+  proof omitted_notes_have_cause(score, pads, own, doubled, outcomes, part_pads, pulses)
   Arrangement { pads, part_pads, played, omitted, pulses }
 }
 
@@ -100,10 +110,36 @@ spec fn has_pulse(
   is_its_pad and pad < pulses.size and pulses[pad].any(pulse => pulse.note == note)
 }
 
+// A note is omitted only if no pad is on, or if it gives way on its part's pad. A part with no
+// played note has no pad, and each of its notes gives way on some pad that's on.
+pub spec fn Arrangement.omits_only_what_it_must(self, score: Score) -> Bool {
+  @omitted.all(each => has_cause(score, @pads, @part_pads, @pulses, each.note, each.reason))
+}
+
+spec fn has_cause(
+  score: Score,
+  pads: [Pad],
+  part_pads: [Size?],
+  pulses: [List<Pulse>],
+  note: Int,
+  reason: Reason,
+) -> Bool {
+  if pads.all(pad => pad.comfort_limit == 0) { return reason is :no_pad }
+  written = score.notes.get(note) else return false
+  its_pad = part_pads.get(written.part) else return false
+  any index, pad in pads {
+    pad.comfort_limit > 0
+      and (its_pad is none or its_pad == index)
+      and index < pulses.size
+      and gives_way(score, pad, pulses[index], note, reason)
+  }
+}
+
 // Returns the pads that are on, in the order that they're offered to a part. The slowest is first,
 // to leave the quick ones for parts that need them, and of those the one that's felt most strongly.
 fn seats_of(pads: [Pad]) -> List<Seat> {
   claim are_seats_of(pads, result) and result.all(seat => seat.track.pulses.is_empty())
+  claim result.is_empty() == pads.all(pad => pad.comfort_limit == 0)
 
   var seats = List<Seat>()
   for index, pad in pads {
@@ -124,7 +160,7 @@ fn assign(edit seats: [Seat], voice: Voice) -> List<Omitted> {
   proved require every seat in seats { seat.track.pulses.all(pulse => pulse.part != voice.part) }
   proved require voice.is_in_order()
   claim are_same_seats(seats, old seats)
-  claim seats.is_empty() or any at in 0..seats.size { is_assigned(voice, old seats, seats, at) }
+  claim is_placed(voice, old seats, seats, result)
 
   var order = List.filled_by(seats.size, index => index)
   order.sort_by_int(index => seats[index].track.pulses.size)
@@ -135,6 +171,8 @@ fn assign(edit seats: [Seat], voice: Voice) -> List<Omitted> {
   for index in order[1..] {
     invariant 0 <= best < seats.size and best_track.pad == seats[best].track.pad
     invariant is_added(voice, seats[best].track.pulses, best_track.pulses)
+    invariant are_short(voice.part, best_track.pulses)
+    invariant are_explained(best_track.pad, best_track.pulses, voice, fewest)
 
     if fewest.is_empty() { break }
     var track = copy seats[index].track
@@ -145,8 +183,10 @@ fn assign(edit seats: [Seat], voice: Voice) -> List<Omitted> {
   spec shortest = best_track.pulses
   best_track.lengthen(voice.part)
   proof lengthening_keeps_the_rest(voice, seats[best].track.pulses, shortest, best_track.pulses)
+  proof shortening_undoes_lengthening(voice.part, shortest, best_track.pulses)
   seats[best].track = best_track
   prove is_assigned(voice, old seats, seats, best)
+    and accounts_for(seats[best].track, voice, fewest)
   fewest
 }
 

@@ -1,6 +1,8 @@
 // Why an arrangement's lists tell the truth about what its pads play.
 part of arrangement
 
+import ../priority { gives_way_despite_lesser, gives_way_to_anything, latest_gives_way }
+
 spec fn are_seats_of(pads: [Pad], seats: [Seat]) -> Bool {
   seats.all(
     seat => seat.pad < pads.size and seat.track.pad == pads[seat.pad] and seat.track.pad.is_on()
@@ -27,6 +29,18 @@ spec fn is_assigned(voice: Voice, before: [Seat], after: [Seat], at: Int) -> Boo
     and every other, seat in after {
       other == at or seat.track.pulses == before[other].track.pulses
     }
+}
+
+spec fn accounts_for(track: Track, voice: Voice, omitted: [Omitted]) -> Bool {
+  are_explained(track.pad, shortened(voice.part, track.pulses), voice, omitted)
+}
+
+// Whether a voice went to one seat, which has a true reason for each note that it omitted.
+spec fn is_placed(voice: Voice, before: [Seat], after: [Seat], omitted: [Omitted]) -> Bool {
+  if after.is_empty() { return omitted.all(each => each.reason is :no_pad) }
+  any at in 0..after.size {
+    is_assigned(voice, before, after, at) and accounts_for(after[at].track, voice, omitted)
+  }
 }
 
 // The seats play notes of the score, of parts that outrank those still waiting, each on one seat.
@@ -66,6 +80,139 @@ proof fn assigning_seats_one_more(score: Score, before: [Seat], after: [Seat], w
     }
 
     prove are_parts_apart(after)
+  }
+}
+
+// Whether a note gives way on one seat, and no other seat plays its part.
+spec fn is_excused_at(score: Score, seats: [Seat], at: Int, note: Int, reason: Reason) -> Bool {
+  0 <= at < seats.size
+    and 0 <= note < score.notes.size
+    and gives_way(score, seats[at].track.pad, seats[at].track.pulses, note, reason)
+    and every other, seat in seats {
+      other == at or seat.track.pulses.all(pulse => pulse.part != score.notes[note].part)
+    }
+}
+
+spec fn is_excused(
+  score: Score,
+  seats: [Seat],
+  waiting: [Voice],
+  note: Int,
+  reason: Reason,
+) -> Bool {
+  opaque
+  if seats.is_empty() { return reason is :no_pad }
+  0 <= note < score.notes.size
+    and score.notes[note].part < score.parts.size
+    and waiting.all(voice => outranks(score, score.notes[note].part, voice.part))
+    and any at in 0..seats.size { is_excused_at(score, seats, at, note, reason) }
+}
+
+// Whether every outcome so far is an omission, with a reason that's true.
+spec fn are_excused(score: Score, seats: [Seat], waiting: [Voice], outcomes: [Outcome?]) -> Bool {
+  every note, outcome in outcomes {
+    outcome is none
+      or (outcome is some(:omitted(reason)) and is_excused(score, seats, waiting, note, reason))
+  }
+}
+
+proof fn still_excused(
+  score: Score,
+  before: [Seat],
+  after: [Seat],
+  waiting: [Voice],
+  chosen: Int,
+  note: Int,
+  reason: Reason,
+) {
+  require waiting.size > 0,
+    are_same_seats(after, before),
+    is_assigned(waiting[0], before, after, chosen)
+  require is_excused(score, before, waiting, note, reason)
+  claim is_excused(score, after, waiting[1..], note, reason)
+
+  prove 0 <= note < score.notes.size and outranks(score, score.notes[note].part, waiting[0].part)
+  prove every at in 0..before.size {
+    if is_excused_at(score, before, at, note, reason) {
+      is_excused_at(score, after, at, note, reason)
+    }
+  } by {
+    if at == chosen {
+      gives_way_despite_lesser(
+        score,
+        after[at].track.pad,
+        before[at].track.pulses,
+        after[at].track.pulses,
+        waiting[0],
+        note,
+        reason,
+      )
+    }
+
+    prove every pulse in after[chosen].track.pulses {
+      pulse.part == waiting[0].part or before[chosen].track.pulses.has(pulse)
+    }
+  }
+}
+
+proof fn newly_excused(
+  score: Score,
+  before: [Seat],
+  after: [Seat],
+  waiting: [Voice],
+  chosen: Int,
+  omitted: Omitted,
+) {
+  require waiting.size > 0, are_seated(score, before, waiting), is_voice_of(score, waiting[0])
+  require waiting[1..].all(voice => outranks(score, waiting[0].part, voice.part))
+  require is_assigned(waiting[0], before, after, chosen),
+    accounts_for(after[chosen].track, waiting[0], [omitted])
+  claim is_excused(score, after, waiting[1..], omitted.note, omitted.reason)
+
+  spec track = after[chosen].track
+  prove every pulse in track.pulses {
+    pulse.part == waiting[0].part or before[chosen].track.pulses.has(pulse)
+  }
+
+  latest_gives_way(score, track.pad, track.pulses, waiting[0], omitted)
+  prove is_excused_at(score, after, chosen, omitted.note, omitted.reason)
+}
+
+proof fn assigning_excuses(
+  score: Score,
+  before: [Seat],
+  after: [Seat],
+  waiting: [Voice],
+  outcomes: [Outcome?],
+  omitted: [Omitted],
+) {
+  require waiting.size > 0, are_seated(score, before, waiting), is_voice_of(score, waiting[0])
+  require waiting[1..].all(voice => outranks(score, waiting[0].part, voice.part))
+  require are_same_seats(after, before), is_placed(waiting[0], before, after, omitted)
+  require are_excused(score, before, waiting, outcomes)
+  claim are_excused(score, after, waiting[1..], outcomes)
+  claim omitted.all(each => is_excused(score, after, waiting[1..], each.note, each.reason))
+
+  prove every chosen in 0..after.size {
+    if is_assigned(waiting[0], before, after, chosen)
+        and accounts_for(after[chosen].track, waiting[0], omitted) {
+      are_excused(score, after, waiting[1..], outcomes)
+        and omitted.all(each => is_excused(score, after, waiting[1..], each.note, each.reason))
+    }
+  } by {
+    prove every note, outcome in outcomes {
+      if outcome is some(:omitted(reason)) { is_excused(score, after, waiting[1..], note, reason) }
+    } by {
+      if outcome is some(:omitted(why)) {
+        still_excused(score, before, after, waiting, chosen, note, why)
+      }
+    }
+
+    prove every each in omitted {
+      is_excused(score, after, waiting[1..], each.note, each.reason)
+    } by {
+      newly_excused(score, before, after, waiting, chosen, each)
+    }
   }
 }
 
@@ -191,6 +338,57 @@ proof fn pulses_are_played_notes(
   prove every seat in doubled {
     every pulse in seat.track.pulses {
       is_note_of(score, pulse) and is_played(outcomes, pulse.note)
+    }
+  }
+}
+
+proof fn omitted_notes_have_cause(
+  score: Score,
+  pads: [Pad],
+  own: [Seat],
+  doubled: [Seat],
+  outcomes: [Outcome?],
+  part_pads: [Size?],
+  pulses: [List<Pulse>],
+) {
+  require are_seats_of(pads, own), are_same_seats(doubled, own), are_laid_out(doubled, pulses)
+  require own.is_empty() == pads.all(pad => pad.comfort_limit == 0),
+    part_pads.size == score.parts.size
+  require every at, seat in own {
+    seat.track.pulses.is_empty() or doubled[at].track.pulses == seat.track.pulses
+  }
+
+  require every part, found in part_pads {
+    if found is some(pad) { plays_part(own, pad, part) }
+  }
+
+  require every note, outcome in outcomes {
+    if outcome is some(:omitted(reason)) { is_excused(score, own, [], note, reason) }
+  }
+
+  claim every note, outcome in outcomes {
+    if outcome is some(:omitted(reason)) { has_cause(score, pads, part_pads, pulses, note, reason) }
+  }
+
+  prove every note, outcome in outcomes {
+    if outcome is some(:omitted(reason)) { has_cause(score, pads, part_pads, pulses, note, reason) }
+  } by {
+    if outcome is some(:omitted(why)) and own.size > 0 {
+      prove 0 <= note < score.notes.size and score.notes[note].part < score.parts.size
+      prove every at in 0..own.size {
+        if is_excused_at(score, own, at, note, why) {
+          has_cause(score, pads, part_pads, pulses, note, why)
+        }
+      } by {
+        spec seat = doubled[at]
+        if own[at].track.pulses.is_empty() {
+          gives_way_to_anything(score, seat.track.pad, seat.track.pulses, note, why)
+        }
+
+        prove gives_way(score, pads[seat.pad], pulses[seat.pad], note, why)
+        prove part_pads[score.notes[note].part] is none
+          or part_pads[score.notes[note].part] == seat.pad
+      }
     }
   }
 }
