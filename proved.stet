@@ -1,7 +1,9 @@
 // This file is only here for its proofs, which follow a tune from the caller's own score and pads
 // to the frames that come out. The package's users can't import it.
 import ./feel { Frame, Note, Pad, Played, Player, Score, arrange }
+import ./src/arrangement { lesser_parts_change_nothing }
 import ./src/player { listed_note_is_held }
+import ./src/score { differ_only_below }
 
 // Plays a whole tune, and returns the strongest drive and vibration of one pad.
 pub fn peaks(score: Score, pads: [Pad], index: Size) -> (Int, Int) {
@@ -94,4 +96,14 @@ pub fn last_frames(score: Score, pads: [Pad]) -> List<Frame> {
   }
 
   last
+}
+
+// Whatever the less important parts play, a part keeps its pad, its notes and their lengths.
+pub proof fn more_important_part_is_kept(score: Score, other: Score, pads: [Pad], part: Size) {
+  require part < score.parts.size, differ_only_below(score, other, part)
+  claim if arrange(score, pads) returns mine and arrange(other, pads) returns theirs {
+    mine.plays_alike(theirs, part)
+  }
+
+  lesser_parts_change_nothing(score, other, pads, part)
 }

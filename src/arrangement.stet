@@ -6,7 +6,7 @@ import ./pulse { Pulse }
 import ./score { Score, Voice, is_voice_of, outranks, voices_of }
 import ./track { Omitted, Reason, Track, lengthening_keeps_the_rest }
 
-part proofs/arrangement
+part proofs/arrangement, proofs/independence
 
 // `pad` is the part's own pad. A spare pad may double the note.
 pub data Played { note: Size, pad: Size }
@@ -38,20 +38,25 @@ pub fn arrange(score: Score, pads: [Pad]) -> Arrangement {
 
   claim if succeeds { result.plays_what_it_lists(score) }
   claim if succeeds { result.omits_only_what_it_must(score) }
+  claim if succeeds { is_seated_as(score, pads, result.part_pads, result.pulses) }
 
   voices = voices_of(score)
   var seats = seats_of(pads)
+  spec cold_seats = seats
   var outcomes = List<Outcome?>.filled(score.notes.size, none)
   for turn, voice in voices {
     invariant are_seats_of(pads, seats) and are_seated(score, seats, voices[turn..])
     invariant outcomes.size == score.notes.size
       and are_excused(score, seats, voices[turn..], outcomes)
+    invariant seated(cold_seats, voices[..turn]) is some(same) and identical(same, seats)
     invariant seats.is_empty() == pads.all(pad => pad.comfort_limit == 0)
 
     spec before = seats
     omitted = assign(edit seats, voice)
     proof assigning_seats_one_more(score, before, seats, voices[turn..])
     proof assigning_excuses(score, before, seats, voices[turn..], outcomes, omitted)
+    prove assigned(before, voice) is some(same) and identical(same, seats)
+    prove voices[..turn + 1][..turn] == voices[..turn]
     prove voices[turn..][1..] == voices[turn + 1..]
     for each in omitted {
       invariant outcomes.size == score.notes.size
@@ -78,6 +83,7 @@ pub fn arrange(score: Score, pads: [Pad]) -> Arrangement {
   proof played_notes_have_pulses(score, own, doubled, outcomes, part_pads, pulses)
   proof pulses_are_played_notes(score, voices, own, doubled, outcomes, pulses)
   proof omitted_notes_have_cause(score, pads, own, doubled, outcomes, part_pads, pulses)
+  prove voices[..voices.size] == voices
   Arrangement { pads, part_pads, played, omitted, pulses }
 }
 
@@ -133,6 +139,18 @@ spec fn has_cause(
       and index < pulses.size
       and gives_way(score, pad, pulses[index], note, reason)
   }
+}
+
+// Whether a part has the same pad in two arrangements, and the very same pulses there.
+pub spec fn Arrangement.plays_alike(self, other: Arrangement, part: Int) -> Bool {
+  if @part_pads.get(part) != other.part_pads.get(part) { return false }
+  pad = (@part_pads.get(part) else none) else return true
+  pad < min(@pulses.size, other.pulses.size)
+    and of_part(part, @pulses[pad]) == of_part(part, other.pulses[pad])
+}
+
+spec fn of_part(part: Int, pulses: [Pulse]) -> [Pulse] {
+  pulses.filter(pulse => pulse.part == part)
 }
 
 // Returns the pads that are on, in the order that they're offered to a part. The slowest is first,

@@ -1,5 +1,7 @@
 // A tune as it's written, and the order in which its parts and notes get a chance to be played.
 
+part proofs/score
+
 pub type Loudness = u8 where 1 <= it <= 100
 pub type Rate = u16 where it >= 1
 
@@ -86,17 +88,37 @@ pub spec fn is_in_time_order(notes: [TimedNote]) -> Bool {
 
 pub spec fn Voice.is_in_order(self) -> Bool { @layers.all(layer => is_in_time_order(layer)) }
 
+// Whether there's a voice for each part, with all of its notes, in order of importance.
+pub spec fn are_voices_of(score: Score, voices: [Voice]) -> Bool {
+  voices.size == score.parts.size
+    and voices.all(voice => is_finished(score, voice))
+    and (every part in 0..score.parts.size { has_voice(voices, part) })
+    and every j in 0..voices.size {
+      every i in 0..j { outranks(score, voices[i].part, voices[j].part) }
+    }
+}
+
+spec fn is_finished(score: Score, voice: Voice) -> Bool {
+  is_voice_of(score, voice) and is_whole(score, voice) and voice.is_in_order()
+}
+
+// Whether two scores differ only in the notes of parts that are less important than this one.
+pub spec fn differ_only_below(score: Score, other: Score, part: Int) -> Bool {
+  other == Score { ..score, notes: other.notes }
+    and every index in 0..max(score.notes.size, other.notes.size) {
+      note_unless_below(score, index, part) == note_unless_below(other, index, part)
+    }
+}
+
+spec fn note_unless_below(score: Score, index: Int, part: Int) -> Note? {
+  note = try score.notes.get(index)
+  if outranks(score, part, note.part) { none } else { note }
+}
+
 // Returns a voice for each part, the most important first.
 pub fn voices_of(score: Score) -> List<Voice> {
   claim fails == score.notes.any(note => note.part >= score.parts.size)
-  claim if succeeds { result.all(voice => is_voice_of(score, voice)) }
-  claim if succeeds { result.all(voice => voice.is_in_order()) }
-
-  claim if succeeds {
-    every j in 0..result.size {
-      every i in 0..j { outranks(score, result[i].part, result[j].part) }
-    }
-  }
+  claim if succeeds { are_voices_of(score, result) }
 
   var voices = List.filled_by(score.parts.size, part => Voice {
     part,
@@ -107,6 +129,7 @@ pub fn voices_of(score: Score) -> List<Voice> {
   for index, note in score.notes {
     invariant voices.size == score.parts.size
     invariant every part, voice in voices { voice.part == part and is_voice_of(score, voice) }
+    invariant every voice in voices { has_gathered(score, voice, index) }
 
     if note.part >= score.parts.size { fail UnknownPart { note: index, part: note.part } }
     voices[note.part].layers[Int(stress_at(note.start, score.ticks_per_beat))].push(TimedNote {
@@ -117,22 +140,36 @@ pub fn voices_of(score: Score) -> List<Voice> {
     })
   }
 
-  for edit voice in voices { voice.sort_layers() }
-  prove every part, voice in voices { voice.part == part and is_voice_of(score, voice) }
+  spec unsorted = voices
+  for at in 0..voices.size {
+    invariant voices.size == score.parts.size and voices[at..] == unsorted[at..]
+    invariant every done in 0..at {
+      voices[done].part == done and is_finished(score, voices[done])
+    }
+
+    voices[at].sort_layers()
+    proof sorting_finishes(score, unsorted[at], voices[at])
+  }
 
   // Unlike negating, flipping the bits reverses the order of every Int.
+  spec unranked = voices
   voices.sort_by_int(voice => ~score.parts[voice.part].importance)
+  prove every part in 0..score.parts.size { has_voice(voices, part) } by {
+    prove voices.has(unranked[part])
+  }
+
   voices
 }
 
 fn Voice.sort_layers(edit self) {
-  claim @part == old @part and @color == old @color and @layers.size == (old @layers).size
-  claim every at, layer in @layers {
-    is_in_time_order(layer) and is_permutation(layer, (old @layers)[at])
-  }
+  claim is_sorted_from(old self, self)
 
-  // A loudness is under 128, so it only breaks ties.
-  for edit layer in @layers { layer.sort_by_int(note => note.start * 128 - note.loudness) }
+  for edit layer in @layers { sort_layer(edit layer) }
+}
+
+// A loudness is under 128, so it only breaks ties.
+fn sort_layer(edit layer: [TimedNote]) {
+  layer.sort_by_int(note => note.start * 128 - note.loudness)
 }
 
 // Each time is worked out from the start of the tune, so rounding never adds up to a drift.

@@ -303,6 +303,7 @@ proof fn played_notes_have_pulses(
     }
   }
 
+  claim is_layout_of(own, part_pads, pulses)
   claim every note: Size {
     if note < outcomes.size and outcomes[note] is some(:played(pad)) {
       has_pulse(score, part_pads, pulses, note, pad)
