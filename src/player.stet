@@ -1,7 +1,7 @@
 // Plays an arrangement on models of the motors, a millisecond at a time.
 import ./arrangement { Arrangement }
 import ./lamp { lamp_at, shows }
-import ./motor { Drive, Motor, heat_after, is_comfortable }
+import ./motor { Drive, Motor, cooling_of, heat_after, is_comfortable }
 import ./pad { Pad, Vibration }
 import ./plan { is_playable }
 import ./pulse { Pulse }
@@ -76,6 +76,10 @@ pub spec fn Player.is_playing(self, arrangement: Arrangement) -> Bool {
 
 pub spec fn Player.heat_of(self, index: Int) -> Int { @channels.get(index)?.motor.heat else 0 }
 
+pub spec fn Player.is_cold_after(self, rest_ms: Int) -> Bool {
+  every index, pad in @pads { @heat_of(index) <= rest_ms * cooling_of(pad) }
+}
+
 // Makes a player whose motors are still and cold. Its first step is at tick 0, or earlier if a
 // motor has to start before then.
 pub fn Player.new(arrangement: Arrangement) -> Player {
@@ -148,6 +152,13 @@ pub fn Player.step(edit self) -> Bool {
 // Returns how long the bench has to rest from now until every motor is cold, or none if one never
 // cools. Each tune is planned for cold motors, so wait this long before playing another.
 pub fn Player.cool_down_ms(self) -> Int? {
+  claim if result is some(ms) {
+    @is_cold_after(ms) and (ms == 0 or not @is_cold_after(ms - 1))
+  }
+
+  claim (result is none)
+    == any index, pad in @pads { pad.cooling_percent == 0 and @heat_of(index) > 0 }
+
   var longest = 0
   for channel in @channels { longest = max(longest, try channel.motor.cool_down_ms()) }
   longest

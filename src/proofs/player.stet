@@ -7,8 +7,8 @@ import ../heat {
   Course, Warmth, cold_start, cool_in_two_parts, course_of, warmed, warmth_after_all,
 }
 import ../motor {
-  ceiling_of, cooling_of, full_drive, heat_limit_of, holding_stays_at, is_at, net_heating,
-  slower_stays_slower, speed_after, speed_scale, steered, steering, vibration_at, weaker_is_cooler,
+  ceiling_of, full_drive, heat_limit_of, holding_stays_at, is_at, net_heating, slower_stays_slower,
+  speed_after, speed_scale, steered, steering, vibration_at, weaker_is_cooler,
 }
 import ../plan { is_felt_on, is_note_of }
 import ../pulse { Shape }
