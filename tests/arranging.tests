@@ -1,4 +1,4 @@
-import feel { Omitted, Pad, Played, UnknownPart, arrange }
+import feel { Note, Omitted, Pad, Played, UnknownPart, arrange }
 import ./samples { hits, off, quick, score_of, slow }
 
 test "the quick pad goes to the part that needs it, whichever is more important" {
@@ -44,4 +44,13 @@ test "a part with no notes takes no pad" {
 
 test "a note in no part is refused" {
   expect arrange(score_of([], hits(0, [0])), [quick]) fails UnknownPart { note: 0, part: 0 }
+}
+
+test "a soft note is judged at its shortest, even if holding it would let the motor cool" {
+  score = score_of([1], [Note { part: 0, start: 0, length: 8, loudness: 20 }])
+
+  // Starting and braking cost 8.1 and 7.2, and the shortest hold sheds only 1.5 between them.
+  pad = Pad { ..slow, comfort_limit: 200, heat_limit_ms: 13, cooling_percent: 10 }
+  expect arrange(score, [pad]).omitted == [Omitted { note: 0, reason: :too_hot }]
+  expect arrange(score, [Pad { ..pad, heat_limit_ms: 14 }]).omitted.is_empty()
 }
