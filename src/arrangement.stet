@@ -161,6 +161,10 @@ fn seats_of(pads: [Pad]) -> List<Seat> {
 
   var seats = List<Seat>()
   for index, pad in pads {
+    invariant are_seats_of(pads, seats)
+    invariant seats.all(seat => seat.pad < index and seat.track.pulses.is_empty())
+    invariant seats.is_empty() == pads[..index].all(each => each.comfort_limit == 0)
+
     if pad.is_on() { seats.push(Seat { pad: index, track: Track(pad) }) }
   }
 
