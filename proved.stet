@@ -88,7 +88,6 @@ pub fn last_frames(score: Score, pads: [Pad]) -> List<Frame> {
 
   var player = Player(arrange(score, pads)), last = List<Frame>()
   while player.step() {
-    invariant player.pads == pads
     invariant player.time_ms < player.end_ms
       or (last == player.frames and last.all(frame => frame == Frame {}))
 

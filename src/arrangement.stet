@@ -4,7 +4,7 @@ import ./plan { comes_from, has_note, is_added, is_note_of, is_playable }
 import ./priority { are_explained, are_short, gives_way, shortened, shortening_undoes_lengthening }
 import ./pulse { Pulse }
 import ./score { Score, Voice, is_voice_of, outranks, voices_of }
-import ./track { Omitted, Reason, Track, lengthening_keeps_the_rest }
+import ./track { Omitted, Reason, Track }
 
 part proofs/arrangement, proofs/independence
 
@@ -46,24 +46,14 @@ pub fn arrange(score: Score, pads: [Pad]) -> Arrangement {
   var outcomes = List<Outcome?>.filled(score.notes.size, none)
   for turn, voice in voices {
     invariant are_seats_of(pads, seats) and are_seated(score, seats, voices[turn..])
-    invariant outcomes.size == score.notes.size
-      and are_excused(score, seats, voices[turn..], outcomes)
     invariant seated(cold_seats, voices[..turn]) is some(same) and identical(same, seats)
-    invariant seats.is_empty() == pads.all(pad => pad.comfort_limit == 0)
 
     spec before = seats
     omitted = assign(edit seats, voice)
     proof assigning_seats_one_more(score, before, seats, voices[turn..])
     proof assigning_excuses(score, before, seats, voices[turn..], outcomes, omitted)
-    prove assigned(before, voice) is some(same) and identical(same, seats)
     prove voices[..turn + 1][..turn] == voices[..turn]
-    prove voices[turn..][1..] == voices[turn + 1..]
-    for each in omitted {
-      invariant outcomes.size == score.notes.size
-        and are_excused(score, seats, voices[turn + 1..], outcomes)
-
-      outcomes[each.note] = :omitted(each.reason)
-    }
+    for each in omitted { outcomes[each.note] = :omitted(each.reason) }
   }
 
   var part_pads = List<Size?>.filled(score.parts.size, none)
@@ -83,7 +73,6 @@ pub fn arrange(score: Score, pads: [Pad]) -> Arrangement {
   proof played_notes_have_pulses(score, own, doubled, outcomes, part_pads, pulses)
   proof pulses_are_played_notes(score, voices, own, doubled, outcomes, pulses)
   proof omitted_notes_have_cause(score, pads, own, doubled, outcomes, part_pads, pulses)
-  prove voices[..voices.size] == voices
   Arrangement { pads, part_pads, played, omitted, pulses }
 }
 
@@ -193,7 +182,6 @@ fn assign(edit seats: [Seat], voice: Voice) -> List<Omitted> {
   for index in order[1..] {
     invariant 0 <= best < seats.size and best_track.pad == seats[best].track.pad
     invariant is_added(voice, seats[best].track.pulses, best_track.pulses)
-    invariant are_short(voice.part, best_track.pulses)
     invariant are_explained(best_track.pad, best_track.pulses, voice, fewest)
 
     if fewest.is_empty() { break }
@@ -204,11 +192,8 @@ fn assign(edit seats: [Seat], voice: Voice) -> List<Omitted> {
 
   spec shortest = best_track.pulses
   best_track.lengthen(voice.part)
-  proof lengthening_keeps_the_rest(voice, seats[best].track.pulses, shortest, best_track.pulses)
   proof shortening_undoes_lengthening(voice.part, shortest, best_track.pulses)
   seats[best].track = best_track
-  prove is_assigned(voice, old seats, seats, best)
-    and accounts_for(seats[best].track, voice, fewest)
   fewest
 }
 
@@ -221,8 +206,6 @@ fn record_played(seats: [Seat], edit outcomes: [Outcome?], edit part_pads: [Size
   claim is_recorded(seats, seats.size, 0, old outcomes, outcomes, old part_pads, part_pads)
 
   for at, seat in seats {
-    invariant is_recorded(seats, at, 0, old outcomes, outcomes, old part_pads, part_pads)
-
     for count, pulse in seat.track.pulses {
       invariant is_recorded(seats, at, count, old outcomes, outcomes, old part_pads, part_pads)
 

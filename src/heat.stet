@@ -104,7 +104,6 @@ pub fn Forecast.allowances(self, pulses: [Pulse]) -> List<Allowance> {
 
   var allowances = List.filled(pulses.size, Allowance { heat: 0, time: 0 })
   for at, pulse in reverse pulses {
-    invariant allowances.size == pulses.size
     invariant every later in at..pulses.size {
       allowances[later].heat == allowance_for(@pad, pulses[later..])
         and allowances[later].time == pulses[later].start()

@@ -160,9 +160,7 @@ pub fn Motor.spin_up_ms(self, level: Level) -> Int {
 
   var motor = @without_heat(), ms = 0
   loop {
-    invariant moves_like(motor, @pad) and ms >= 0
     invariant motor.speed == steered(@pad, 0, level, ms) and motor.speed <= level * speed_scale
-    invariant every earlier in 0..ms { is_flat_out(@pad, level, earlier) }
 
     proof steering_up(@pad, motor.speed, level)
     ms += 1
@@ -181,7 +179,6 @@ pub fn Motor.brake_ms(self, level: Level) -> Int {
   while not motor.is_still() {
     invariant moves_like(motor, @pad) and ms >= 0
     invariant motor.speed == steered(@pad, level, 0, ms) and (level > 0 or ms == 0)
-    invariant ms == 0 or steered(@pad, level, 0, ms - 1) > 0
 
     _ = motor.step(motor.drive_toward(0))
     ms += 1

@@ -135,9 +135,6 @@ pub fn Player.step(edit self) -> Bool {
   @time_ms += 1
   for index in 0..@channels.size {
     invariant @channels.size == @pads.size and @frames.size == @pads.size
-    invariant every later in index..@pads.size {
-      identical(@channels[later], (old @channels)[later])
-    }
 
     invariant every done in 0..index {
       has_stepped((old @channels)[done], @channels[done], @time_ms, @frames[done])

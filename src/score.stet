@@ -140,19 +140,17 @@ pub fn voices_of(score: Score) -> List<Voice> {
     })
   }
 
-  spec unsorted = voices
   for at in 0..voices.size {
-    invariant voices.size == score.parts.size and voices[at..] == unsorted[at..]
     invariant every done in 0..at {
       voices[done].part == done and is_finished(score, voices[done])
     }
 
     voices[at].sort_layers()
-    proof sorting_finishes(score, unsorted[at], voices[at])
   }
 
-  // Unlike negating, flipping the bits reverses the order of every Int.
   spec unranked = voices
+
+  // Unlike negating, flipping the bits reverses the order of every Int.
   voices.sort_by_int(voice => ~score.parts[voice.part].importance)
   prove every part in 0..score.parts.size { has_voice(voices, part) } by {
     prove voices.has(unranked[part])

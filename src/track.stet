@@ -59,9 +59,7 @@ pub fn Track.add(edit self, voice: Voice) -> List<Omitted> {
   claim @pad == old @pad and is_added(voice, old @pulses, @pulses)
 
   omitted = @add_shortest(voice)
-  spec shortest = @pulses
   @lengthen(voice.part)
-  proof lengthening_keeps_the_rest(voice, old @pulses, shortest, @pulses)
   omitted
 }
 
@@ -79,7 +77,6 @@ pub fn Track.add_shortest(
   var omitted = List<Omitted>()
   for layer in voice.layers {
     invariant @pad == old @pad and is_added(voice, old @pulses, @pulses)
-    invariant are_short(voice.part, @pulses) and are_explained(@pad, @pulses, voice, omitted)
 
     if omitted.size >= too_many { break }
     if not layer.is_empty() { @add_layer(voice, layer, edit omitted) }
@@ -106,11 +103,6 @@ fn Track.add_layer(edit self, voice: Voice, notes: [TimedNote], edit omitted: Li
     invariant at == notes.size or merged.all(pulse => pulse.beat <= notes[at].start)
 
     while next < @pulses.size and @pulses[next].beat <= note.start {
-      invariant 0 <= next <= @pulses.size and has_played(forecast, @pad, merged)
-      invariant is_sound(@pad, voice, others, merged + @pulses[next..], omitted)
-      invariant merged.all(pulse => pulse.beat <= note.start)
-
-      prove merged + [@pulses[next]] + @pulses[next + 1..] == merged + @pulses[next..]
       _ = forecast.play(@pulses[next])
       merged.push(@pulses[next])
       next += 1
@@ -150,10 +142,8 @@ pub fn Track.lengthen(edit self, part: Size) {
   allowances = @cold.allowances(@pulses)
   var forecast = copy @cold
   for at in 0..@pulses.size {
-    invariant @pad == old @pad and @pulses.size == (old @pulses).size
     invariant is_playable(@pad, @pulses) and @pulses[at..] == (old @pulses)[at..]
     invariant has_played(forecast, @pad, @pulses[..at])
-    invariant is_lengthened(part, old @pulses, @pulses)
 
     pulse = @pulses[at]
     if pulse.part == part {

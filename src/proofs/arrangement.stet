@@ -131,7 +131,6 @@ proof fn still_excused(
   require is_excused(score, before, waiting, note, reason)
   claim is_excused(score, after, waiting[1..], note, reason)
 
-  prove 0 <= note < score.notes.size and outranks(score, score.notes[note].part, waiting[0].part)
   prove every at in 0..before.size {
     if is_excused_at(score, before, at, note, reason) {
       is_excused_at(score, after, at, note, reason)
@@ -147,10 +146,6 @@ proof fn still_excused(
         note,
         reason,
       )
-    }
-
-    prove every pulse in after[chosen].track.pulses {
-      pulse.part == waiting[0].part or before[chosen].track.pulses.has(pulse)
     }
   }
 }
@@ -170,9 +165,6 @@ proof fn newly_excused(
   claim is_excused(score, after, waiting[1..], omitted.note, omitted.reason)
 
   spec track = after[chosen].track
-  prove every pulse in track.pulses {
-    pulse.part == waiting[0].part or before[chosen].track.pulses.has(pulse)
-  }
 
   latest_gives_way(score, track.pad, track.pulses, waiting[0], omitted)
   prove is_excused_at(score, after, chosen, omitted.note, omitted.reason)
@@ -375,7 +367,6 @@ proof fn omitted_notes_have_cause(
     if outcome is some(:omitted(reason)) { has_cause(score, pads, part_pads, pulses, note, reason) }
   } by {
     if outcome is some(:omitted(why)) and own.size > 0 {
-      prove 0 <= note < score.notes.size and score.notes[note].part < score.parts.size
       prove every at in 0..own.size {
         if is_excused_at(score, own, at, note, why) {
           has_cause(score, pads, part_pads, pulses, note, why)
@@ -385,10 +376,6 @@ proof fn omitted_notes_have_cause(
         if own[at].track.pulses.is_empty() {
           gives_way_to_anything(score, seat.track.pad, seat.track.pulses, note, why)
         }
-
-        prove gives_way(score, pads[seat.pad], pulses[seat.pad], note, why)
-        prove part_pads[score.notes[note].part] is none
-          or part_pads[score.notes[note].part] == seat.pad
       }
     }
   }

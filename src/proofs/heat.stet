@@ -34,7 +34,6 @@ proof fn cooler_stays_cool(pad: Pad, cooler: Warmth, warmer: Warmth, pulses: [Pu
   decreases pulses.size
 
   if pulses.first() is some(first) {
-    prove course_of(pad, cooler, first).at_start <= course_of(pad, warmer, first).at_start
     cooler_stays_cool(
       pad,
       warmth_after(pad, cooler, first),
@@ -56,6 +55,8 @@ proof fn resting_is_cooler(pad: Pad, before: Warmth, pulses: [Pulse]) {
     spec ceiling = ceiling_of(pad)
     sheds_at_most(pad, course.at_start, ceiling, last.shape.spin_up_ms)
     sheds_at_most(pad, course.at_beat, last.shape.level, last.release - last.beat)
+
+    // Braking is the last of the three stretches.
     sheds_at_most(pad, course.at_release, ceiling, last.shape.brake_ms)
   }
 }
@@ -63,8 +64,6 @@ proof fn resting_is_cooler(pad: Pad, before: Warmth, pulses: [Pulse]) {
 proof fn sheds_at_most(pad: Pad, heat: Int, drive: Int, ms: Int) {
   require ms >= 0
   claim warmed(pad, heat, drive, ms) >= heat - ms * cooling_of(pad)
-
-  weaker_is_cooler(pad, drive, drive.abs())
 }
 
 // Leaving pulses out never makes the others too hot.
@@ -80,12 +79,9 @@ pub proof fn cooler_without(
   claim stays_cool(pad, before, early + late)
 
   spec middle = warmth_after_all(pad, before, early)
-  prove early + gone + late == early + (gone + late)
   cool_in_two_parts(pad, before, early, gone + late)
-  cool_in_two_parts(pad, middle, gone, late)
   resting_is_cooler(pad, middle, gone)
   cooler_stays_cool(pad, middle, warmth_after_all(pad, middle, gone), late)
-  cool_in_two_parts(pad, before, early, late)
 }
 
 spec fn allowance_for(pad: Pad, pulses: [Pulse]) -> Int {
@@ -150,12 +146,8 @@ pub proof fn allows_what_stays_cool(
 
   spec course = course_of(pad, before, pulse)
   weaker_is_cooler(pad, pulse.shape.level, ceiling_of(pad))
-  prove course.at_start <= heat_limit_of(pad)
-  prove course.at_release <= max(course.at_beat, course.at_stop) by {
-    cases net_heating(pad, pulse.shape.level) > 0
-  }
+  prove course.at_release <= max(course.at_beat, course.at_stop)
 
-  prove ([pulse] + rest)[1..] == rest
   if rest.size > 0 {
     allowance_decides(pad, known, warmth_after(pad, before, pulse), rest)
   }

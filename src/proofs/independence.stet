@@ -108,7 +108,6 @@ proof fn seated_alike(score: Score, part: Int, empty: [Seat], voices: [Voice], o
   spec last = voices.size - 1
   if last < 0 or not outranks(score, part, voices[last].part) {
     prove every at in 0..voices.size { voices[at] == others[at] }
-    prove identical(voices, others)
   } else if seated(empty, voices) is some(mine) and seated(empty, others) is some(theirs) {
     seated_alike(score, part, empty, voices[..last], others[..last])
     if seated(empty, voices[..last]) is some(before) {
@@ -136,10 +135,8 @@ proof fn laid_out_alike(
   prove every at, seat in seats {
     if seat.track.pulses.any(pulse => pulse.part == part) { mine.plays_alike(theirs, part) }
   } by {
-    prove of_part(part, seat.track.pulses).size > 0
     spec first = of_part(part, seat.track.pulses)[0]
     prove first.part == part and seat.track.pulses.has(first) and others[at].track.pulses.has(first)
-    prove mine.part_pads[part] == seat.pad and theirs.part_pads[part] == seat.pad
   }
 }
 
@@ -163,7 +160,6 @@ proof fn seatings_are_alike(
   seated_alike(score, part, empty, voices, others)
   my_seats = seated(empty, voices) else return
   their_seats = seated(empty, others) else return
-  laid_out_alike(part, my_seats, their_seats, mine, theirs)
   laid_out_alike(part, their_seats, my_seats, theirs, mine)
 }
 

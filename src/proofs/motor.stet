@@ -9,6 +9,7 @@ proof fn closes_at_most(gap: Int, push: Int, response: Int, gain: Int) {
   require gap >= 0, response >= 1, gain == (1 << gain_bits) / response, push <= gap * response
   claim (push * gain) >> gain_bits <= gap
 
+  // The gain is rounded down, so a push that would just close the gap never passes it.
   prove response * gain <= 1 << gain_bits
   prove push * gain <= gap * response * gain
   prove gap * (response * gain) <= gap * (1 << gain_bits)
@@ -19,6 +20,7 @@ proof fn closes_nearly(gap: Int, push: Int, response: Int, gain: Int) {
   require gap * response < push + speed_scale, push <= full_speed
   claim (push * gain) >> gain_bits > gap - speed_scale
 
+  // Rounding the drive down costs under half a level, and rounding the gain costs far less.
   prove 0 <= gain <= 1 << 29 and response * gain >= (1 << gain_bits) - response
   prove (push + speed_scale) * gain >= gap * response * gain
   prove gap * (response * gain) >= gap * ((1 << gain_bits) - response)
@@ -58,6 +60,7 @@ proof fn braking(pad: Pad, speed: Int) {
   spec push = drive * speed_scale - speed
   prove speed * pad.response_ms >= speed
   if drive > -ceiling_of(pad) {
+    // This push would stop the motor exactly, and what rounding leaves is below the stalling speed.
     prove push <= -speed * pad.response_ms and speed * pad.response_ms <= 2 * full_speed
     prove pad.response_ms * gain_of(pad) >= (1 << gain_bits) - pad.response_ms
     prove push * gain_of(pad) <= -speed * pad.response_ms * gain_of(pad)
@@ -73,6 +76,7 @@ pub proof fn slower_stays_slower(pad: Pad, slower: Int, faster: Int) {
     <= speed_after(pad, faster, steering(pad, faster, 0))
     <= faster
 
+  // Either the slower motor stops, or both are braked at the ceiling and keep their order.
   braking(pad, slower)
   braking(pad, faster)
   prove (faster - slower) * pad.response_ms >= faster - slower

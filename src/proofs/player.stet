@@ -103,10 +103,7 @@ proof fn braking_slows(pad: Pad, level: Int, ms: Int) {
   claim 0 <= steered(pad, level, 0, ms) <= level * speed_scale
   decreases max(ms, 0)
 
-  if ms > 0 {
-    braking_slows(pad, level, ms - 1)
-    slower_stays_slower(pad, 0, steered(pad, level, 0, ms - 1))
-  }
+  if ms > 0 { braking_slows(pad, level, ms - 1) }
 }
 
 proof fn speed_keeps_course(pad: Pad, pulse: Pulse, now: Int, speed: Int) {
@@ -122,6 +119,7 @@ proof fn speed_keeps_course(pad: Pad, pulse: Pulse, now: Int, speed: Int) {
     braking_slows(pad, pulse.shape.level, now - pulse.release)
     slower_stays_slower(pad, speed, steered(pad, pulse.shape.level, 0, now - pulse.release))
   } else if now >= pulse.beat {
+    // Holding only closes what's left of the gap.
     holding_stays_at(pad, speed, pulse.shape.level)
   }
 }
@@ -139,8 +137,6 @@ proof fn warms_steadily(
   require 0 <= from, 0 <= ms < length, real.abs() <= drive, heat <= warmed(pad, from, drive, ms)
   claim heat_after(pad, heat, real) <= warmed(pad, from, drive, ms + 1)
   claim warmed(pad, from, drive, ms + 1) <= max(from, warmed(pad, from, drive, length))
-
-  weaker_is_cooler(pad, real, drive)
 }
 
 proof fn heat_keeps_course(
@@ -172,6 +168,7 @@ proof fn heat_keeps_course(
       drive,
     )
   } else if now >= pulse.beat {
+    // Holding is the one stretch that's forecast at its real drive.
     warms_steadily(
       pad,
       course.at_beat,
@@ -207,9 +204,6 @@ proof fn level_is_as_loud(pad: Pad, shape: Shape, speed: Int) {
   prove (ceiling * shape.loudness - 125) * speed_scale
     < 125 * speed
     < (ceiling * shape.loudness + 125) * speed_scale
-  prove (ceiling * shape.loudness - 125) * speed_scale * pad.strength < 125 * speed * pad.strength
-  prove 125 * speed * pad.strength < (ceiling * shape.loudness + 125) * speed_scale * pad.strength
-  prove speed * pad.strength > 0
 }
 
 // When one pulse stops, the motor is ready for the next.
@@ -225,11 +219,6 @@ proof fn finishing_keeps_course(
   claim if next < pulses.size and now >= pulses[next].stop() {
     is_on_course(pad, pulses, next + 1, now, speed, heat)
       and (next + 1 == pulses.size or now < pulses[next + 1].stop())
-  }
-
-  if next < pulses.size and now >= pulses[next].stop() {
-    prove pulses[..next + 1][..next] == pulses[..next]
-    prove is_felt_on(pad, pulses[next]) and speed == 0
   }
 }
 
@@ -255,7 +244,6 @@ proof fn stepping_keeps_course(
   }
 
   if pulses.get(next) is some(pulse) {
-    prove pulses[..next] + pulses[next..] == pulses
     cool_in_two_parts(pad, cold_start(), pulses[..next], pulses[next..])
     speed_keeps_course(pad, pulse, now, speed)
     heat_keeps_course(

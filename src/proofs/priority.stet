@@ -35,7 +35,6 @@ pub proof fn too_hot_between(pad: Pad, early: [Pulse], pulse: Pulse, late: [Puls
 
   prove ahead_of(pulse, early) == early and ahead_of(pulse, late).is_empty()
   prove behind(pulse, late) == late and behind(pulse, early).is_empty()
-  prove ahead_of(pulse, early + late) == early and behind(pulse, early + late) == late
 }
 
 proof fn kept_out_by_more(
@@ -104,8 +103,6 @@ pub spec fn are_short(part: Int, pulses: [Pulse]) -> Bool {
 pub proof fn shortening_undoes_lengthening(part: Int, before: [Pulse], after: [Pulse]) {
   require are_short(part, before), is_lengthened(part, before, after)
   claim shortened(part, after) == before
-
-  prove every at in 0..before.size { shortened(part, after)[at] == before[at] }
 }
 
 pub proof fn latest_gives_way(
@@ -121,7 +118,6 @@ pub proof fn latest_gives_way(
   claim gives_way(score, pad, pulses, omitted.note, omitted.reason)
   claim omitted.note < score.notes.size and score.notes[omitted.note].part == voice.part
 
-  prove rivals_of(score, voice.part, pulses) == shortened(voice.part, pulses)
   prove every pulse: Pulse {
     if comes_from(voice, pulse) { is_note_of(score, pulse) }
   }
@@ -150,7 +146,6 @@ pub proof fn gives_way_despite_lesser(
 
   spec part = score.notes[note].part
   lesser_part_is_no_rival(score, part, lesser.part, after)
-  prove rivals_of(score, part, after) == rivals_of(score, part, before)
 }
 
 // A note that's too hot for an empty pad still is once the pad doubles another part.
@@ -170,8 +165,6 @@ pub proof fn gives_way_to_anything(
     }
   } by {
     spec rivals = rivals_of(score, pulse.part, pulses)
-    prove rivals_of(score, pulse.part, []).is_empty()
-    prove rivals.all(each => each.beat <= each.release)
     kept_out_by_more(pad, [], rivals, [], pulse, reason)
   }
 }

@@ -55,16 +55,6 @@ spec fn is_sorted_from(before: Voice, after: Voice) -> Bool {
     }
 }
 
-proof fn sorting_finishes(score: Score, before: Voice, after: Voice) {
-  require is_voice_of(score, before),
-    has_gathered(score, before, score.notes.size),
-    is_sorted_from(before, after)
-  claim is_finished(score, after)
-
-  prove is_voice_of(score, after)
-  prove is_whole(score, after)
-}
-
 spec fn has_voice(voices: [Voice], part: Int) -> Bool {
   opaque
   voices.any(voice => voice.part == part)
@@ -75,10 +65,7 @@ proof fn gathers_alike(score: Score, other: Score, part: Int, kept: Int, stress:
   claim gathered(score, kept, stress, count) == gathered(other, kept, stress, count)
   decreases max(count, 0)
 
-  if count > 0 {
-    gathers_alike(score, other, part, kept, stress, count - 1)
-    prove note_unless_below(score, count - 1, part) == note_unless_below(other, count - 1, part)
-  }
+  if count > 0 { gathers_alike(score, other, part, kept, stress, count - 1) }
 }
 
 proof fn gathers_no_more(score: Score, part: Int, stress: Int, count: Int) {
@@ -97,8 +84,6 @@ proof fn ranks_alike(score: Score, other: Score, voices: [Voice], others: [Voice
     spec mine = voices[count - 1].part
     spec theirs = others[count - 1].part
     prove has_voice(others, mine) and has_voice(voices, theirs)
-    prove not outranks(score, mine, theirs)
-    prove not outranks(score, theirs, mine)
   }
 }
 
@@ -120,11 +105,12 @@ pub proof fn voices_differ_only_below(
   prove every at, voice in voices {
     if not outranks(score, part, voice.part) { voice == others[at] }
   } by {
-    prove is_whole(score, voice) and is_whole(other, others[at])
     prove every stress in 0..4 { voice.layers[stress] == others[at].layers[stress] } by {
       spec count = max(score.notes.size, other.notes.size)
       gathers_alike(score, other, part, voice.part, stress, count)
       gathers_no_more(score, voice.part, stress, count)
+
+      // Either score may be the shorter.
       gathers_no_more(other, voice.part, stress, count)
     }
   }

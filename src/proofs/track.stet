@@ -35,14 +35,6 @@ proof fn clear_of_all(pad: Pad, early: [Pulse], pulse: Pulse, late: [Pulse]) {
   require late.is_empty() or is_clear_before(pulse, late[0])
   claim early.all(each => is_clear_before(each, pulse) and not is_clear_before(pulse, each))
   claim late.all(each => is_clear_before(pulse, each) and not is_clear_before(each, pulse))
-
-  prove every i, each in early { is_clear_before(each, pulse) and is_felt_on(pad, each) } by {
-    prove (early + late)[i] == each and (early + late)[early.size - 1] == early[early.size - 1]
-  }
-
-  prove every i, each in late { is_clear_before(pulse, each) and is_felt_on(pad, each) } by {
-    prove (early + late)[early.size + i] == each and (early + late)[early.size] == late[0]
-  }
 }
 
 proof fn fits_between(pad: Pad, early: [Pulse], pulse: Pulse, late: [Pulse], next: Allowance?) {
@@ -53,8 +45,6 @@ proof fn fits_between(pad: Pad, early: [Pulse], pulse: Pulse, late: [Pulse], nex
   claim is_playable(pad, early + [pulse] + late)
 
   heat_decides(pad, early, pulse, late, next)
-  clear_of_all(pad, early, pulse, late)
-  prove is_spaced(early + [pulse] + late)
 }
 
 // What holds of a track's pulses and omitted notes all the while that a voice is being added.
@@ -96,16 +86,13 @@ proof fn offering(
   }
 
   if early.last() is some(before) and not is_clear_before(before, pulse) {
-    prove (early + late)[early.size - 1] == before
     explain(pad, early + late, voice, pulse, crowded_out(pulse, before))
   } else if late.first() is some(after) and not is_clear_before(pulse, after) {
-    prove (early + late)[early.size] == after
     explain(pad, early + late, voice, pulse, crowded_out(pulse, after))
   } else if not allows(pad, warmth_after_all(pad, cold_start(), early), pulse, next) {
     heat_decides(pad, early, pulse, late, next)
     clear_of_all(pad, early, pulse, late)
     too_hot_between(pad, early, pulse, late)
-    explain(pad, early + late, voice, pulse, Omitted { note: pulse.note, reason: :too_hot })
   } else {
     fits_between(pad, early, pulse, late, next)
     explained_by_more(pad, early, pulse, late, voice, omitted)
@@ -124,32 +111,8 @@ proof fn can_be_held(pad: Pad, pulses: [Pulse], at: Int, longer: Pulse, next: Al
 
   spec early = pulses[..at]
   spec late = pulses[at + 1..]
-  prove early + [pulses[at]] + late == pulses
-  prove early + [longer] + late == pulses.with_item_at(at, longer)
   if longer != pulses[at] {
     cooler_without(pad, cold_start(), early, [pulses[at]], late)
     fits_between(pad, early, longer, late, next)
   }
-}
-
-proof fn lengthening_keeps_others(part: Int, before: [Pulse], after: [Pulse]) {
-  require is_lengthened(part, before, after)
-  claim after.filter(pulse => pulse.part != part) == before.filter(pulse => pulse.part != part)
-  decreases before.size
-
-  if before.size > 0 {
-    lengthening_keeps_others(part, before[..before.size - 1], after[..after.size - 1])
-  }
-}
-
-pub proof fn lengthening_keeps_the_rest(
-  voice: Voice,
-  before: [Pulse],
-  shortest: [Pulse],
-  after: [Pulse],
-) {
-  require is_added(voice, before, shortest), is_lengthened(voice.part, shortest, after)
-  claim is_added(voice, before, after)
-
-  lengthening_keeps_others(voice.part, shortest, after)
 }
