@@ -165,6 +165,13 @@ fn Channel.step(edit self, now: Int) -> Frame {
   proved require @is_on_course(now)
   claim has_stepped(old self, self, now, result)
 
+  // The motor's cutout never trips, whether it's starting, holding or braking.
+  claim every pulse in @pulses {
+    if pulse.start() <= now < pulse.stop() {
+      result.drive == planned_drive(@motor.pad, pulse, now, old @motor.speed)
+    }
+  }
+
   proof finishing_keeps_course(@motor.pad, @pulses, @next, now, @motor.speed, @motor.heat)
   if @pulses.get(@next) is some(pulse) and now >= pulse.stop() { @next += 1 }
   var wanted: Drive = 0, color = Color {}
@@ -175,10 +182,6 @@ fn Channel.step(edit self, now: Int) -> Frame {
 
   proof stepping_keeps_course(@motor.pad, @pulses, @next, now, @motor.speed, @motor.heat, wanted)
   drive = @motor.step(wanted)
-
-  // The motor's cutout never trips.
-  prove drive == wanted
-
   frame = Frame { drive, vibration: @motor.vibration(), lamp: color }
   proof only_the_next_is_due(@motor.pad, @pulses, @next, now, frame)
   frame
