@@ -65,21 +65,38 @@ Cleo sees    bbbb bbbb bbbb bbbb bbbb bbbb bbbb bbbb bbbb bbbb bbbb bbbb bbbb bb
 ```
 
 ## What's proved
-These hold for every score and every bench. proved.stet states the first two over a whole tune.
+These hold for every score and every bench, whenever `arrange` and making the `Player` return.
+
+**Safety**
 - No drive, forward or braking, and no modeled vibration is beyond its pad's comfort limit.
-- Starting from cold, a pad's drives never add up to more heat than its limit. That's because each millisecond's drive is checked, and cut to 0 if it would overheat. That an arrangement never trips this cutout is only tested.
-- Every note of the score is listed exactly once, in `played` or in `omitted`. That the arranger reached a decision on each note is checked on every call. That the played ones are really felt is only tested.
-- `arrange` refuses a score exactly when a note names a part that isn't there.
+- Starting from cold, a pad's drives never add up to more heat than its limit. Each millisecond's drive is checked, and would be cut to 0 if it overheated, but an arrangement never trips this cutout.
+- The last frames turn every motor and lamp off.
+- `cool_down_ms` is just long enough for every motor to be cold.
 - `Player.step` never allocates, frees, panics or hangs.
+
+**Every note is accounted for**
+- Every note of the score is listed exactly once, in `played` or in `omitted`. That the arranger reached a decision on each note is checked on every call.
+- A played note is felt on its part's pad. From its beat, and for at least 20 ms, the vibration is within 0.012 g of the note's level and is never 0, and the lamp has the part's color, scaled by the loudness. The lamp is dark while the motor starts, and fades while it brakes.
+- A pad and its lamp are off except for played notes, so an omitted note is never felt. They're off for at least 20 ms between notes, and no note is held for longer than it's written, or 20 ms if that's more.
+- `arrange` refuses a score exactly when a note names a part that isn't there.
+
+**The more important part is kept**
+- Changing, adding or removing notes of less important parts never changes a part's pad, or which notes it plays there, or for how long. The proof compares scores in which the other notes keep their indexes. It leaves out doubling, since a lesser part may take a pad that was spare.
+- The reason for omitting a note is true. `no_pad` means that every pad is off. Otherwise the note wouldn't fit on its part's pad, even at its shortest, with its part's other notes at their shortest and every less important part gone. It would come within 20 ms of the note that's named, or the forecast heat would pass the limit. For a part with no played note, that's so on some pad that's on. That the part was given the best pad is only tested.
 
 The proofs are about the model: a first-order lag for speed, and I²t for heat. Nothing here has been measured against a real motor.
 
+proved.stet states the main rules from a caller's side. The terms that the claims use are beside the code, or in src/plan.stet and src/priority.stet, and the arguments are in src/proofs/. `stet prove` lists three functions there as assumed to return. They only repeat calls that `arrange` has made.
+
 ## What's only tested
-- A part never loses a note, or any of a note's length, to a less important part.
-- A played note is at its level on its beat, its lamp comes on then, and the pad is still between notes.
-- The choice of pads, notes and lengths agrees with a plain, slow arranger, and the fixed-point motor with a floating-point one.
-- Doubling on spare pads, and the time to cool down.
+- A part takes the pad where it loses the fewest notes, and ties are broken as NOTES.md says.
+- Within a part, the notes on stronger beats are the ones that are kept.
+- A note is held for as much of its written length as time and heat allow.
+- Which part a spare pad doubles, and that it doubles as much as it can.
+- The fixed-point motor agrees with a floating-point one.
 - `arrange` and making a `Player` finish without a panic. Their indexes and sums are checked at run time.
+
+The first four are compared with a plain, slow arranger, on crowded and on varied random tunes. Those tunes are also played and checked frame by frame, as are three-minute ones that take a motor to its heat limit.
 
 ## Speed
 test/concert.stet arranges a million notes in 32 parts for 16 pads in about a second, and plays the resulting two hours in about another, which is under 200 ns a step. It needs about 130 MB. Arranging takes time in proportion to notes × (parts + pads).
