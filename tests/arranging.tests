@@ -54,3 +54,11 @@ test "a soft note is judged at its shortest, even if holding it would let the mo
   expect arrange(score, [pad]).omitted == [Omitted { note: 0, reason: :too_hot }]
   expect arrange(score, [Pad { ..pad, heat_limit_ms: 14 }]).omitted.is_empty()
 }
+
+test "three minutes of a soft shaker, which barely warm the motor, are played in full" {
+  notes = List.filled_by(1440, tick => Note { part: 0, start: u32(tick), length: 0, loudness: 5 })
+
+  // A note makes about 0.1 ms of heat, and the motor sheds 1.25 before the next.
+  pad = Pad { ..quick, comfort_limit: 200, response_ms: 5, heat_limit_ms: 100, cooling_percent: 1 }
+  expect arrange(score_of([1], notes), [pad]).omitted.size == 0
+}
