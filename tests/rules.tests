@@ -139,6 +139,33 @@ test "a note only gives way to a played note that's at least as important" (seed
   }
 }
 
+// The least heat limit under which a pad's drives would stay. This rounds as the model does.
+fn needed_limit_ms(pad: Pad, recording: Recording) -> u32 {
+  var heat = 0, peak = 0
+  for frame in recording.frames {
+    made = (frame.drive * frame.drive).ceil_div(32_767)
+    heat = max(heat + made - pad.cooling_percent * 32_767 / 100, 0)
+    peak = max(peak, heat)
+  }
+
+  u32(peak.ceil_div(32_767))
+}
+
+// The notes have no length here, since whether one fits is judged at its shortest.
+test "heat costs a note only if the drives would really pass the limit" (seed: u64) {
+  (written, pads) = random_case(each(Kind.all), seed)
+  score = Score { ..written, notes: written.notes.map(note => Note { ..note, length: 0 }) }
+  for pad in pads {
+    unlimited = arrange(score, [Pad { ..pad, heat_limit_ms: u32.max_value() }])
+    needed = needed_limit_ms(pad, record(unlimited)[0])
+    expect arrange(score, [Pad { ..pad, heat_limit_ms: needed }]).omitted == unlimited.omitted
+    if needed > 0 {
+      too_low = arrange(score, [Pad { ..pad, heat_limit_ms: needed - 1 }])
+      expect too_low.omitted.any(omitted => omitted.reason == :too_hot)
+    }
+  }
+}
+
 // Some don't, because the heat is being saved for an important part's later notes.
 test "most long tunes keep a motor near its heat limit for over a minute" {
   var hot_tunes = 0

@@ -1,5 +1,6 @@
 // Why the motors do just what was planned: at every moment, each has the speed that its pulse was
-// timed for, and is no hotter than was forecast.
+// timed for, and exactly the heat that was forecast. So a forecast that's too high, which would
+// cost notes, is ruled out as well as one that's too low.
 part of player
 
 import ../arrangement { Played }
@@ -38,7 +39,7 @@ spec fn is_expected(
 ) -> Bool {
   now <= pulse.stop()
     and has_speed(pad, pulse, now, speed)
-    and heat <= forecast_at(pad, before, pulse, now)
+    and heat == forecast_at(pad, before, pulse, now)
 }
 
 spec fn has_speed(pad: Pad, pulse: Pulse, now: Int, speed: Int) -> Bool {
