@@ -24,7 +24,6 @@
 - Within a part, notes on the beat are kept first, then half beats, then quarter beats, then the rest. Among those the earlier note wins, and in a chord the loudest.
 - A note is shortened, for time or for heat, before any note of its own part is omitted. Earlier notes get any spare heat first.
 - Whether a note fits is judged at its shortest. So a soft note can be omitted as too hot even where holding it longer would have let the motor cool before it brakes.
-- Heat is planned as if starting and braking took the strongest comfortable drive throughout. That's a little too much, so a note can be omitted as too hot while the motor still has some heat to spare.
 - A lamp comes on at the beat in its part's color, scaled by the note's loudness, and fades while the motor brakes.
 - The last frames of a tune turn every motor and lamp off.
 - A score has one tempo, and its notes have no pitch.

@@ -70,6 +70,7 @@ These hold for every score and every bench, whenever `arrange` and making the `P
 **Safety**
 - No drive, forward or braking, and no modeled vibration is beyond its pad's comfort limit.
 - Starting from cold, a pad's drives never add up to more heat than its limit. Each millisecond's drive is checked, and would be cut to 0 if it overheated, but an arrangement never trips this cutout.
+- The heat that's planned for is exactly the heat that the drives make, so no note is lost to an overestimate.
 - The last frames turn every motor and lamp off.
 - `cool_down_ms` is just long enough for every motor to be cold.
 - `Player.step` never allocates, frees, panics or hangs.
@@ -82,7 +83,7 @@ These hold for every score and every bench, whenever `arrange` and making the `P
 
 **The more important part is kept**
 - Changing, adding or removing notes of less important parts never changes a part's pad, or which notes it plays there, or for how long. The proof compares scores in which the other notes keep their indexes. It leaves out doubling, since a lesser part may take a pad that was spare.
-- The reason for omitting a note is true. `no_pad` means that every pad is off. Otherwise the note wouldn't fit on its part's pad, even at its shortest, with its part's other notes at their shortest and every less important part gone. It would come within 20 ms of the note that's named, or the forecast heat would pass the limit. For a part with no played note, that's so on some pad that's on. That the part was given the best pad is only tested.
+- The reason for omitting a note is true. `no_pad` means that every pad is off. Otherwise the note wouldn't fit on its part's pad, even at its shortest, with its part's other notes at their shortest and every less important part gone. It would come within 20 ms of the note that's named, or the motor would pass its heat limit. For a part with no played note, that's so on some pad that's on. That the part was given the best pad is only tested.
 
 The proofs are about the model: a first-order lag for speed, and I²t for heat. Nothing here has been measured against a real motor.
 
@@ -99,4 +100,4 @@ proved.stet states the main rules from a caller's side. The terms that the claim
 The first four are compared with a plain, slow arranger, on crowded and on varied random tunes. Those tunes are also played and checked frame by frame, as are three-minute ones that take a motor to its heat limit.
 
 ## Speed
-test/concert.stet arranges a million notes in 32 parts for 16 pads in about a second, and plays the resulting two hours in about another, which is under 200 ns a step. It needs about 130 MB. Arranging takes time in proportion to notes × (parts + pads).
+test/concert.stet arranges a million notes in 32 parts for 16 pads in under 3 s, and plays the resulting two hours in about as long, which is about 350 ns a step. It needs about 130 MB. Arranging takes time in proportion to notes × (parts + pads).

@@ -2,7 +2,16 @@
 // or a millisecond at a time, and checks the pad's whole plan again after each.
 import ../tests/samples { Kind, random_case }
 
-data PlainPulse { note: Size, level: Int, start: Int, beat: Int, release: Int, stop: Int }
+data PlainPulse {
+  note: Size,
+  level: Int,
+  start: Int,
+  beat: Int,
+  release: Int,
+  stop: Int,
+  // The drives in the last milliseconds before the beat and before the stop.
+  last_drives: (Int, Int),
+}
 
 fn plain_ms(tune: Score, tick: Int) -> Int {
   tick * 60_000 / tune.beats_per_minute / tune.ticks_per_beat
@@ -20,7 +29,8 @@ fn plain_lag(onto: Pad, speed: Int, drive: Int) -> Int {
   speed + ((drive * 65_536 - speed) * ((1 << 30) / onto.response_ms)).floor_div(1 << 30)
 }
 
-fn plain_spin_up_ms(onto: Pad, level: Int) -> Int {
+// Returns how long it takes, and its last drive.
+fn plain_spin_up(onto: Pad, level: Int) -> (Int, Int) {
   ceiling = plain_ceiling(onto)
   var speed = 0, ms = 1
 
@@ -30,32 +40,36 @@ fn plain_spin_up_ms(onto: Pad, level: Int) -> Int {
     ms += 1
   }
 
-  ms
+  (ms, (speed + (level * 65_536 - speed) * onto.response_ms) / 65_536)
 }
 
-fn plain_brake_ms(onto: Pad, level: Int) -> Int {
-  var speed = level * 65_536, ms = 0
+fn plain_brake(onto: Pad, level: Int) -> (Int, Int) {
+  var speed = level * 65_536, ms = 0, needed = 0
 
   // Friction takes off the last half of a level.
   while speed >= 32_768 {
+    needed = (speed * (onto.response_ms - 1)).ceil_div(65_536)
     speed = plain_lag(onto, speed, -plain_ceiling(onto))
     ms += 1
   }
 
-  ms
+  (ms, -min(needed, plain_ceiling(onto)))
 }
 
 fn plain_pulse(tune: Score, onto: Pad, note: Size) -> PlainPulse {
   ceiling = plain_ceiling(onto)
   level = (ceiling * tune.notes[note].loudness).ceil_div(125)
   beat = plain_ms(tune, tune.notes[note].start)
+  (spin_up_ms, last_start) = plain_spin_up(onto, level)
+  (brake_ms, last_brake) = plain_brake(onto, level)
   PlainPulse {
     note,
     level,
-    start: beat - plain_spin_up_ms(onto, level),
+    start: beat - spin_up_ms,
     beat,
     release: beat + 20,
-    stop: beat + 20 + plain_brake_ms(onto, level),
+    stop: beat + 20 + brake_ms,
+    last_drives: (last_start, last_brake),
   }
 }
 
@@ -66,9 +80,11 @@ fn can_be_played(onto: Pad, plan: [PlainPulse]) -> Bool {
     if each.start - last_stop < 20 { return false }
     for (drive, ms) in [
       (0, each.start - last_stop),
-      (ceiling, each.beat - each.start),
+      (ceiling, each.beat - each.start - 1),
+      (each.last_drives.0, 1),
       (each.level, each.release - each.beat),
-      (ceiling, each.stop - each.release),
+      (ceiling, each.stop - each.release - 1),
+      (each.last_drives.1, 1),
     ] {
       heat = max(heat + ms * (plain_heat(drive) - 32_767 * onto.cooling_percent / 100), 0)
       if heat > Int(onto.heat_limit_ms) * 32_767 { return false }
@@ -197,6 +213,7 @@ test "the arranger agrees with the plain version" (seed: u64) {
       beat: each.beat,
       release: each.release,
       stop: each.stop(),
+      last_drives: (each.shape.spin_up.last_drive, each.shape.brake.last_drive),
     })
 
     expect pulses == expected

@@ -1,6 +1,6 @@
-// Forecasts a motor's heat over whole pulses, without running its model. Spinning up and braking
-// are counted as if they used the ceiling throughout, so a forecast is never too low.
-import ./motor { Motor, ceiling_of, cooling_of, heat_limit_of, heating, net_heating }
+// Forecasts a motor's heat over whole pulses, without running its model. A pulse is five stretches
+// of steady drive, so the forecast is exact.
+import ./motor { Drive, Motor, ceiling_of, cooling_of, heat_limit_of, heating, net_heating }
 import ./pad { Pad }
 import ./pulse { Pulse }
 
@@ -12,8 +12,15 @@ pub spec data Warmth { heat: Int, time: Int }
 // Before the earliest time that a pulse could start.
 pub spec fn cold_start() -> Warmth { Warmth { heat: 0, time: -65_535 } }
 
-// The heat at each corner of a pulse.
-pub spec data Course { at_start: Int, at_beat: Int, at_release: Int, at_stop: Int }
+// The heat at each corner of a pulse. `near_beat` and `near_stop` are a millisecond before those.
+pub spec data Course {
+  at_start: Int,
+  near_beat: Int,
+  at_beat: Int,
+  at_release: Int,
+  near_stop: Int,
+  at_stop: Int,
+}
 
 pub spec fn warmed(pad: Pad, heat: Int, drive: Int, ms: Int) -> Int {
   max(heat + ms * net_heating(pad, drive), 0)
@@ -21,13 +28,17 @@ pub spec fn warmed(pad: Pad, heat: Int, drive: Int, ms: Int) -> Int {
 
 pub spec fn course_of(pad: Pad, before: Warmth, pulse: Pulse) -> Course {
   at_start = max(before.heat - (pulse.start() - before.time) * cooling_of(pad), 0)
-  at_beat = warmed(pad, at_start, ceiling_of(pad), pulse.shape.spin_up_ms)
+  near_beat = warmed(pad, at_start, ceiling_of(pad), pulse.shape.spin_up.ms - 1)
+  at_beat = warmed(pad, near_beat, pulse.shape.spin_up.last_drive, 1)
   at_release = warmed(pad, at_beat, pulse.shape.level, pulse.release - pulse.beat)
-  at_stop = warmed(pad, at_release, ceiling_of(pad), pulse.shape.brake_ms)
-  Course { at_start, at_beat, at_release, at_stop }
+  near_stop = warmed(pad, at_release, ceiling_of(pad), pulse.shape.brake.ms - 1)
+  at_stop = warmed(pad, near_stop, pulse.shape.brake.last_drive, 1)
+  Course { at_start, near_beat, at_beat, at_release, near_stop, at_stop }
 }
 
-pub spec fn Course.peak(self) -> Int { max(max(@at_start, @at_beat), max(@at_release, @at_stop)) }
+pub spec fn Course.peak(self) -> Int {
+  max(max(max(@at_start, @near_beat), @at_beat), max(max(@at_release, @near_stop), @at_stop))
+}
 
 pub spec fn warmth_after(pad: Pad, before: Warmth, pulse: Pulse) -> Warmth {
   Warmth { heat: course_of(pad, before, pulse).at_stop, time: pulse.stop() }
@@ -72,18 +83,18 @@ pub fn Forecast.new(motor: Motor) -> Forecast {
 
 // Moves on to the end of a pulse, and returns the most heat on the way.
 pub fn Forecast.play(edit self, pulse: Pulse) -> Int {
-  spec course = course_of(old @pad, (old self).warmth(), pulse)
   claim @pad == old @pad and @warmth() == warmth_after(@pad, (old self).warmth(), pulse)
-  claim result == max(course.at_beat, course.at_stop)
+  claim result == course_of(@pad, (old self).warmth(), pulse).peak()
 
-  at_start = max(@heat - (pulse.start() - @time) * @cooling, 0)
-  at_beat = max(at_start + pulse.shape.spin_up_ms * @ceiling_rate, 0)
-  at_release = max(at_beat + @hold_heat(pulse), 0)
-  @heat = max(at_release + pulse.shape.brake_ms * @ceiling_rate, 0)
+  var heat = max(@heat - (pulse.start() - @time) * @cooling, 0), peak = heat
+  for added in @heat_by_stretch(pulse) {
+    heat = max(heat + added, 0)
+    peak = max(peak, heat)
+  }
+
+  @heat = heat
   @time = pulse.stop()
-
-  // If holding warms the motor then so does braking, so the release is never the peak.
-  max(at_beat, @heat)
+  peak
 }
 
 // Whether a pulse could come next, and leave the motor cool enough for those planned after it.
@@ -109,23 +120,33 @@ pub fn Forecast.allowances(self, pulses: [Pulse]) -> List<Allowance> {
         and allowances[later].time == pulses[later].start()
     }
 
-    at_stop = if allowances.get(at + 1) is some(next) {
+    var heat = if allowances.get(at + 1) is some(next) {
       min(next.heat + (next.time - pulse.stop()) * @cooling, @limit)
     } else {
       @limit
     }
 
-    at_release = min(at_stop - pulse.shape.brake_ms * @ceiling_rate, @limit)
-    at_beat = min(at_release - @hold_heat(pulse), @limit)
-    at_start = min(at_beat - pulse.shape.spin_up_ms * @ceiling_rate, @limit)
-    allowances[at] = Allowance { heat: at_start, time: pulse.start() }
+    for added in reverse @heat_by_stretch(pulse) { heat = min(heat - added, @limit) }
+    allowances[at] = Allowance { heat, time: pulse.start() }
   }
 
   allowances
 }
 
-fn Forecast.hold_heat(self, pulse: Pulse) -> Int {
-  claim result == (pulse.release - pulse.beat) * net_heating(@pad, pulse.shape.level)
+// The heat that each of a pulse's stretches adds, in order.
+fn Forecast.heat_by_stretch(self, pulse: Pulse) -> [Int; 5] {
+  shape = pulse.shape
+  [
+    (shape.spin_up.ms - 1) * @ceiling_rate,
+    @rate(shape.spin_up.last_drive),
+    (pulse.release - pulse.beat) * @rate(shape.level),
+    (shape.brake.ms - 1) * @ceiling_rate,
+    @rate(shape.brake.last_drive),
+  ]
+}
 
-  (pulse.release - pulse.beat) * (heating(pulse.shape.level) - @cooling)
+fn Forecast.rate(self, drive: Drive) -> Int {
+  claim result == net_heating(@pad, drive)
+
+  heating(drive) - @cooling
 }

@@ -22,7 +22,7 @@ pub fn lamp_at(pulse: Pulse, now: Int) -> Color {
 
   if now < pulse.beat or now >= pulse.stop() { return Color {} }
   lit = dimmed(pulse.color, pulse.shape.loudness, 100)
-  if now < pulse.release { lit } else { dimmed(lit, u16(pulse.stop() - now), pulse.shape.brake_ms) }
+  if now < pulse.release { lit } else { dimmed(lit, u16(pulse.stop() - now), pulse.shape.brake.ms) }
 }
 
 fn dimmed(color: Color, share: u16, whole: u16) -> Color {

@@ -30,6 +30,14 @@ type Gain = Int where 0 <= it <= 1 << gain_bits
 pub type Heat = Int where 0 <= it < 1 << 47
 pub type HeatPerMs = Int where 0 <= it <= full_drive
 
+// A change of speed. Every millisecond but the last takes the strongest comfortable drive, and the
+// last takes only what's still needed.
+pub data Ramp { ms: RampMs, last_drive: SmallDrive }
+
+// These are small because each of a tune's notes holds two ramps.
+type RampMs = u16 where it >= 1
+type SmallDrive = i16 where it >= -full_drive
+
 pub type Motor {
   pub readonly pad: Pad,
   // The strongest drive, in either direction, that's within the comfort limit.
@@ -89,9 +97,16 @@ pub spec fn steered(pad: Pad, from: Int, to: Int, ms: Int) -> Int {
   speed_after(pad, speed, steering(pad, speed, to))
 }
 
-// Whether a motor that has been spinning up for some time still needs the ceiling.
-pub spec fn is_flat_out(pad: Pad, level: Int, ms: Int) -> Bool {
-  steering(pad, steered(pad, 0, level, ms), level) == ceiling_of(pad)
+// Whether a motor that's being steered still needs the ceiling after some milliseconds.
+spec fn is_flat_out(pad: Pad, from: Int, to: Int, ms: Int) -> Bool {
+  steering(pad, steered(pad, from, to, ms), to)
+    == if from < to { ceiling_of(pad) } else { -ceiling_of(pad) }
+}
+
+// Whether a ramp has the drives that steer a motor from one level toward another.
+pub spec fn Ramp.steers(self, pad: Pad, from: Int, to: Int) -> Bool {
+  @last_drive == steering(pad, steered(pad, from, to, @ms - 1), to)
+    and every ms in 0..@ms - 1 { is_flat_out(pad, from, to, ms) }
 }
 
 // Whether a speed is a level, once it's rounded up.
@@ -151,12 +166,11 @@ pub fn Motor.drive_toward(self, level: Level) -> Drive {
   needed.floor_div(speed_scale).clamp(-@ceiling, @ceiling)
 }
 
-// Returns how long drive_toward takes to bring this motor from rest to a level. It runs the model,
-// so the answer is exact.
-pub fn Motor.spin_up_ms(self, level: Level) -> Int {
-  require level < @ceiling  // The ceiling itself is only ever approached.
-  claim result >= 1 and is_at(steered(@pad, 0, level, result), level)
-  claim every ms in 0..result - 1 { is_flat_out(@pad, level, ms) }
+// Returns how drive_toward brings this motor from rest to a level. It runs the model, so the answer
+// is exact.
+pub fn Motor.spin_up(self, level: Level) -> Ramp {
+  require 0 < level < @ceiling  // The ceiling itself is only ever approached.
+  claim result.steers(@pad, 0, level) and is_at(steered(@pad, 0, level, result.ms), level)
 
   var motor = @without_heat(), ms = 0
   loop {
@@ -164,27 +178,29 @@ pub fn Motor.spin_up_ms(self, level: Level) -> Int {
 
     proof steering_up(@pad, motor.speed, level)
     ms += 1
-    if motor.step(motor.drive_toward(level)) < @ceiling { return ms }
+    drive = motor.step(motor.drive_toward(level))
+    if drive < @ceiling { return Ramp { ms: u16(ms), last_drive: i16(drive) } }
   }
 }
 
-// Returns how long drive_toward takes to bring this motor from a level to rest.
-pub fn Motor.brake_ms(self, level: Level) -> Int {
-  require level <= @ceiling
-  claim steered(@pad, level, 0, result) == 0 and (result > 0) == (level > 0)
-  claim result == 0 or steered(@pad, level, 0, result - 1) > 0
+// Returns how drive_toward brings this motor from a level to rest.
+pub fn Motor.brake(self, level: Level) -> Ramp {
+  require 0 < level <= @ceiling
+  claim result.steers(@pad, level, 0)
+  claim steered(@pad, level, 0, result.ms) == 0 and steered(@pad, level, 0, result.ms - 1) > 0
 
   var motor = @without_heat(), ms = 0
   motor.speed = level * speed_scale
-  while not motor.is_still() {
+  loop {
     invariant moves_like(motor, @pad) and ms >= 0
-    invariant motor.speed == steered(@pad, level, 0, ms) and (level > 0 or ms == 0)
+    invariant motor.speed == steered(@pad, level, 0, ms) and motor.speed > 0
+    invariant every earlier in 0..ms { is_flat_out(@pad, level, 0, earlier) }
 
-    _ = motor.step(motor.drive_toward(0))
+    proof braking(@pad, motor.speed)
     ms += 1
+    drive = motor.step(motor.drive_toward(0))
+    if motor.is_still() { return Ramp { ms: u16(ms), last_drive: i16(drive) } }
   }
-
-  ms
 }
 
 // Returns a still motor that moves as this one does, but never gets warm.

@@ -1,7 +1,7 @@
 // Plays an arrangement on models of the motors, a millisecond at a time.
 import ./arrangement { Arrangement }
 import ./lamp { lamp_at, shows }
-import ./motor { Drive, Motor, cooling_of, heat_after, is_comfortable }
+import ./motor { Drive, Level, Motor, cooling_of, heat_after, is_comfortable }
 import ./pad { Pad, Vibration }
 import ./plan { is_playable }
 import ./pulse { Pulse }
@@ -90,7 +90,7 @@ pub fn Player.new(arrangement: Arrangement) -> Player {
 
   var start_ms = 0, end_ms = 0
   for index, pulses in arrangement.pulses {
-    invariant start_ms <= 0 <= end_ms
+    invariant -65_535 <= start_ms <= 0 <= end_ms
     invariant every done in 0..index { are_within(arrangement.pulses[done], start_ms, end_ms) }
 
     proof first_and_last_bound_all(arrangement.pads[index], pulses)
@@ -167,16 +167,14 @@ fn Channel.step(edit self, now: Int) -> Frame {
 
   // The motor's cutout never trips, whether it's starting, holding or braking.
   claim every pulse in @pulses {
-    if pulse.start() <= now < pulse.stop() {
-      result.drive == planned_drive(@motor.pad, pulse, now, old @motor.speed)
-    }
+    if pulse.start() <= now < pulse.stop() { result.drive == planned_drive(@motor.pad, pulse, now) }
   }
 
   proof finishing_keeps_course(@motor.pad, @pulses, @next, now, @motor.speed, @motor.heat)
   if @pulses.get(@next) is some(pulse) and now >= pulse.stop() { @next += 1 }
   var wanted: Drive = 0, color = Color {}
   if @pulses.get(@next) is some(pulse) and now >= pulse.start() {
-    wanted = drive_during(pulse, @motor, now)
+    wanted = drive_during(pulse, @motor.ceiling, now)
     color = lamp_at(pulse, now)
   }
 
@@ -187,7 +185,10 @@ fn Channel.step(edit self, now: Int) -> Frame {
   frame
 }
 
-fn drive_during(pulse: Pulse, motor: Motor, now: Int) -> Drive {
-  if now < pulse.beat { return motor.drive_toward(pulse.shape.level) }
-  if now < pulse.release { pulse.shape.level } else { motor.drive_toward(0) }
+// These are the very drives whose heat was forecast.
+fn drive_during(pulse: Pulse, ceiling: Level, now: Int) -> Drive {
+  if now < pulse.beat - 1 { return ceiling }
+  if now < pulse.beat { return pulse.shape.spin_up.last_drive }
+  if now < pulse.release { return pulse.shape.level }
+  if now < pulse.stop() - 1 { -ceiling } else { pulse.shape.brake.last_drive }
 }

@@ -22,7 +22,7 @@ pub spec fn gives_way(score: Score, pad: Pad, pulses: [Pulse], note: Int, reason
 
 // Whether a pulse takes as little of a pad's time as a note can.
 pub spec fn is_shortest(pad: Pad, pulse: Pulse) -> Bool {
-  pulse.shape.is_for(pad) and pulse.shape.is_quickest(pad) and pulse.release == pulse.beat + 20
+  pulse.shape.is_for(pad) and pulse.release == pulse.beat + 20
 }
 
 // The pulses that have a right to stand in the way of a part's note.

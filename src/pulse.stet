@@ -4,7 +4,7 @@
 //                .-'            \
 //   still  _____/                \_____
 //             start  beat  release stop
-import ./motor { Level, Motor, ceiling_of, is_at, is_flat_out, steered }
+import ./motor { Level, Motor, Ramp, ceiling_of, is_at, steered }
 import ./pad { Pad }
 import ./score { Color, Loudness, Ms }
 
@@ -13,35 +13,26 @@ import ./score { Color, Loudness, Ms }
 const loudest_percent = 80
 
 // How one motor plays the notes of one loudness.
-pub data Shape { loudness: Loudness, level: Level, spin_up_ms: u16, brake_ms: u16 }
+pub data Shape { loudness: Loudness, level: Level, spin_up: Ramp, brake: Ramp }
 
-// Whether a pad's motor gets from rest to the shape's level in time, and back to rest in time.
+// Whether a pad's motor gets from rest to the shape's level, and back to rest, in just the time and
+// with just the drives that the shape has.
 pub spec fn Shape.is_for(self, pad: Pad) -> Bool {
   @level == (ceiling_of(pad) * 80 * @loudness).ceil_div(100 * 100)
     and 0 < @level < ceiling_of(pad)
-    and @spin_up_ms > 0
-    and @brake_ms > 0
-    and is_at(steered(pad, 0, @level, @spin_up_ms), @level)
-    and steered(pad, @level, 0, @brake_ms) == 0
-}
-
-// Whether the shape allows no more time for starting and braking than the motor needs.
-pub spec fn Shape.is_quickest(self, pad: Pad) -> Bool {
-  steered(pad, @level, 0, @brake_ms - 1) > 0
-    and every ms in 0..@spin_up_ms - 1 { is_flat_out(pad, @level, ms) }
+    and @spin_up.steers(pad, 0, @level)
+    and is_at(steered(pad, 0, @level, @spin_up.ms), @level)
+    and @brake.steers(pad, @level, 0)
+    and steered(pad, @level, 0, @brake.ms) == 0
+    and steered(pad, @level, 0, @brake.ms - 1) > 0
 }
 
 pub fn Shape.new(motor: Motor, loudness: Loudness) -> Shape {
   require motor.pad.is_on()
-  claim result.loudness == loudness and result.is_for(motor.pad) and result.is_quickest(motor.pad)
+  claim result.loudness == loudness and result.is_for(motor.pad)
 
   level = (motor.ceiling * loudest_percent * loudness).ceil_div(100 * 100)
-  Shape {
-    loudness,
-    level,
-    spin_up_ms: u16(motor.spin_up_ms(level)),
-    brake_ms: u16(motor.brake_ms(level)),
-  }
+  Shape { loudness, level, spin_up: motor.spin_up(level), brake: motor.brake(level) }
 }
 
 // `note` and `part` are indexes into the score.
@@ -56,5 +47,5 @@ pub data Pulse {
   written_end: Ms,
 }
 
-pub fn Pulse.start(self) -> Int { @beat - @shape.spin_up_ms }
-pub fn Pulse.stop(self) -> Int { @release + @shape.brake_ms }
+pub fn Pulse.start(self) -> Int { @beat - @shape.spin_up.ms }
+pub fn Pulse.stop(self) -> Int { @release + @shape.brake.ms }

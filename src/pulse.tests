@@ -10,7 +10,9 @@ test "the loudest note starts 1.6 response times early, and brakes in 0.6" {
   }
 
   shape = Shape(Motor(pad), 100)
-  expect shape == Shape { loudness: 100, level: 6553, spin_up_ms: 161, brake_ms: 59 }
+  expect shape.loudness == 100 and shape.level == 6553
+  expect shape.spin_up == Ramp { ms: 161, last_drive: 6797 }
+  expect shape.brake == Ramp { ms: 59, last_drive: -3968 }
 
   pulse = Pulse {
     note: 0,
@@ -33,13 +35,13 @@ test "any motor reaches any level in time, and stops in time" (
   if not any_pad.is_on() { return }
   var motor = Motor(Pad { ..any_pad, cooling_percent: 100 })
   shape = Shape(motor, loudness)
-  for _ in 0..shape.spin_up_ms { _ = motor.step(motor.drive_toward(shape.level)) }
+  for _ in 0..shape.spin_up.ms { _ = motor.step(motor.drive_toward(shape.level)) }
 
   wanted = 0.008 * F64(min(any_pad.comfort_limit, any_pad.strength) * loudness)
   expect motor.vibration() > 0 and -0.3 < F64(motor.vibration()) - wanted < 1.2
 
   for _ in 0..hold_ms { _ = motor.step(shape.level) }
-  for _ in 0..shape.brake_ms { _ = motor.step(motor.drive_toward(0)) }
+  for _ in 0..shape.brake.ms { _ = motor.step(motor.drive_toward(0)) }
   expect motor.is_still()
 }
 
@@ -66,8 +68,8 @@ test "starting and braking take as long as a floating-point lag would" (
   if not pad.is_on() { return }
   motor = Motor(pad)
   shape = Shape(motor, loudness)
-  expect is_lag(pad, motor.ceiling, F64(motor.ceiling - shape.level), shape.spin_up_ms)
+  expect is_lag(pad, motor.ceiling, F64(motor.ceiling - shape.level), shape.spin_up.ms)
 
   // Friction takes off the last half of a level.
-  expect is_lag(pad, motor.ceiling + shape.level, F64(motor.ceiling) + 0.5, shape.brake_ms)
+  expect is_lag(pad, motor.ceiling + shape.level, F64(motor.ceiling) + 0.5, shape.brake.ms)
 }

@@ -39,9 +39,7 @@ pub type Track {
   claim is_playable(@pad, @pulses)
   claim @cold.pad == @pad and @cold.warmth() == cold_start()
   claim @shapes.size == 100
-  claim every index, shape in @shapes {
-    shape.loudness == index + 1 and shape.is_for(@pad) and shape.is_quickest(@pad)
-  }
+  claim every index, shape in @shapes { shape.loudness == index + 1 and shape.is_for(@pad) }
 
 pub fn Track.new(pad: Pad) -> Track {
   require pad.is_on()

@@ -56,17 +56,18 @@ test "late in a tune, a note that's crowded out names the neighbor that's in its
   }
 }
 
-// It never cools. A note costs 110 to start and stop, and 0.64 for each millisecond that it's held.
+// It never cools. A note costs 108.9 to start and stop, and 0.64 for each millisecond that it's
+// held.
 const fragile = Pad { ..slow, heat_limit_ms: 300, cooling_percent: 0 }
 
 test "a note that's too long for the motor is shortened, and not dropped" {
   (held, omitted) = fit(fragile, [(0, 0, 9000)])
-  expect held == [(0, 296)] and omitted.is_empty()
+  expect held == [(0, 298)] and omitted.is_empty()
 }
 
 test "a long note leaves enough heat for the next to be played" {
   (held, omitted) = fit(fragile, [(0, 0, 900), (0, 1000, 900), (0, 2000, 900)])
-  expect held == [(0, 104), (1000, 1020)]
+  expect held == [(0, 108), (1000, 1020)]
   expect omitted == [Omitted { note: 2, reason: :too_hot }]
 }
 

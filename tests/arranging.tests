@@ -49,10 +49,10 @@ test "a note in no part is refused" {
 test "a soft note is judged at its shortest, even if holding it would let the motor cool" {
   score = score_of([1], [Note { part: 0, start: 0, length: 8, loudness: 20 }])
 
-  // Starting and braking cost 8.1 and 7.2, and the shortest hold sheds only 1.5 between them.
-  pad = Pad { ..slow, comfort_limit: 200, heat_limit_ms: 13, cooling_percent: 10 }
+  // Starting and braking cost 7.6 and 6.3, and the shortest hold sheds only 1.5 between them.
+  pad = Pad { ..slow, comfort_limit: 200, heat_limit_ms: 12, cooling_percent: 10 }
   expect arrange(score, [pad]).omitted == [Omitted { note: 0, reason: :too_hot }]
-  expect arrange(score, [Pad { ..pad, heat_limit_ms: 14 }]).omitted.is_empty()
+  expect arrange(score, [Pad { ..pad, heat_limit_ms: 13 }]).omitted.is_empty()
 }
 
 test "three minutes of a soft shaker, which barely warm the motor, are played in full" {

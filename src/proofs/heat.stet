@@ -1,8 +1,6 @@
 // Why one allowance can stand for the whole rest of a tune.
 part of heat
 
-import ../motor { weaker_is_cooler }
-
 pub spec fn warmth_after_all(pad: Pad, before: Warmth, pulses: [Pulse]) -> Warmth {
   last = pulses.last() else return before
   warmth_after(pad, warmth_after_all(pad, before, pulses[..pulses.size - 1]), last)
@@ -53,11 +51,11 @@ proof fn resting_is_cooler(pad: Pad, before: Warmth, pulses: [Pulse]) {
     spec earlier = warmth_after_all(pad, before, pulses[..pulses.size - 1])
     spec course = course_of(pad, earlier, last)
     spec ceiling = ceiling_of(pad)
-    sheds_at_most(pad, course.at_start, ceiling, last.shape.spin_up_ms)
+    sheds_at_most(pad, course.at_start, ceiling, last.shape.spin_up.ms - 1)
+    sheds_at_most(pad, course.near_beat, last.shape.spin_up.last_drive, 1)
     sheds_at_most(pad, course.at_beat, last.shape.level, last.release - last.beat)
-
-    // Braking is the last of the three stretches.
-    sheds_at_most(pad, course.at_release, ceiling, last.shape.brake_ms)
+    sheds_at_most(pad, course.at_release, ceiling, last.shape.brake.ms - 1)
+    sheds_at_most(pad, course.near_stop, last.shape.brake.last_drive, 1)
   }
 }
 
@@ -96,10 +94,13 @@ spec fn allowance_for(pad: Pad, pulses: [Pulse]) -> Int {
     limit
   }
 
-  at_release = min(at_stop - pulse.shape.brake_ms * net_heating(pad, ceiling_of(pad)), limit)
-  at_beat =
-    min(at_release - (pulse.release - pulse.beat) * net_heating(pad, pulse.shape.level), limit)
-  min(at_beat - pulse.shape.spin_up_ms * net_heating(pad, ceiling_of(pad)), limit)
+  shape = pulse.shape
+  flat_out = net_heating(pad, ceiling_of(pad))
+  near_stop = min(at_stop - net_heating(pad, shape.brake.last_drive), limit)
+  at_release = min(near_stop - (shape.brake.ms - 1) * flat_out, limit)
+  at_beat = min(at_release - (pulse.release - pulse.beat) * net_heating(pad, shape.level), limit)
+  near_beat = min(at_beat - net_heating(pad, shape.spin_up.last_drive), limit)
+  min(near_beat - (shape.spin_up.ms - 1) * flat_out, limit)
 }
 
 pub spec fn is_allowance_for(pad: Pad, allowance: Allowance?, pulses: [Pulse]) -> Bool {
@@ -126,7 +127,7 @@ proof fn allowance_decides(pad: Pad, known: Warmth, tried: Warmth, pulses: [Puls
 // What `can_play` looks at.
 pub spec fn allows(pad: Pad, before: Warmth, pulse: Pulse, next: Allowance?) -> Bool {
   course = course_of(pad, before, pulse)
-  if max(course.at_beat, course.at_stop) > heat_limit_of(pad) { return false }
+  if course.peak() > heat_limit_of(pad) { return false }
   allowance = next else return true
   course.at_stop - (allowance.time - pulse.stop()) * cooling_of(pad) <= allowance.heat
 }
@@ -140,13 +141,7 @@ pub proof fn allows_what_stays_cool(
   rest: [Pulse],
 ) {
   require is_allowance_for(pad, next, rest), stays_cool(pad, known, rest)
-  require before.heat <= heat_limit_of(pad), before.time <= pulse.start()
-  require pulse.shape.level <= ceiling_of(pad), pulse.beat <= pulse.release
   claim allows(pad, before, pulse, next) == stays_cool(pad, before, [pulse] + rest)
-
-  spec course = course_of(pad, before, pulse)
-  weaker_is_cooler(pad, pulse.shape.level, ceiling_of(pad))
-  prove course.at_release <= max(course.at_beat, course.at_stop)
 
   if rest.size > 0 {
     allowance_decides(pad, known, warmth_after(pad, before, pulse), rest)

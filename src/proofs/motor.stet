@@ -68,26 +68,14 @@ proof fn braking(pad: Pad, speed: Int) {
   }
 }
 
-// Braking is timed from the level itself, so it's also long enough for a motor that's just short.
+// Braking is planned from the level itself, so it also stops a motor that's just short of it.
 pub proof fn slower_stays_slower(pad: Pad, slower: Int, faster: Int) {
   require 0 <= slower <= faster <= full_speed
-  claim 0
-    <= speed_after(pad, slower, steering(pad, slower, 0))
-    <= speed_after(pad, faster, steering(pad, faster, 0))
-    <= faster
 
-  // Either the slower motor stops, or both are braked at the ceiling and keep their order.
-  braking(pad, slower)
+  spec drive = steering(pad, faster, 0)
+  claim 0 <= speed_after(pad, slower, drive) <= speed_after(pad, faster, drive) <= faster
+
   braking(pad, faster)
-  prove (faster - slower) * pad.response_ms >= faster - slower
-  prove steering(pad, faster, 0) <= steering(pad, slower, 0)
   prove 0 <= gain_of(pad) <= 1 << gain_bits
   prove (faster - slower) * gain_of(pad) <= (faster - slower) * (1 << gain_bits)
-}
-
-pub proof fn weaker_is_cooler(pad: Pad, weaker: Int, stronger: Int) {
-  require weaker.abs() <= stronger
-  claim net_heating(pad, 0) <= net_heating(pad, weaker) <= net_heating(pad, stronger)
-
-  prove 0 <= weaker * weaker <= stronger * stronger
 }

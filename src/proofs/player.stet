@@ -9,7 +9,7 @@ import ../heat {
 }
 import ../motor {
   ceiling_of, full_drive, heat_limit_of, holding_stays_at, is_at, net_heating, slower_stays_slower,
-  speed_after, speed_scale, steered, steering, vibration_at, weaker_is_cooler,
+  speed_after, speed_scale, steered, steering, vibration_at,
 }
 import ../plan { is_felt_on, is_note_of }
 import ../pulse { Shape }
@@ -37,7 +37,7 @@ spec fn is_expected(
   speed: Int,
   heat: Int,
 ) -> Bool {
-  now <= pulse.stop()
+  before.time <= now <= pulse.stop()
     and has_speed(pad, pulse, now, speed)
     and heat == forecast_at(pad, before, pulse, now)
 }
@@ -65,13 +65,19 @@ spec fn forecast_at(pad: Pad, before: Warmth, pulse: Pulse, now: Int) -> Int {
     return warmed(pad, course.at_beat, pulse.shape.level, now - pulse.beat)
   }
 
-  warmed(pad, course.at_release, ceiling_of(pad), now - pulse.release)
+  if now < pulse.stop() {
+    return warmed(pad, course.at_release, ceiling_of(pad), now - pulse.release)
+  }
+
+  course.at_stop
 }
 
-spec fn planned_drive(pad: Pad, pulse: Pulse, now: Int, speed: Int) -> Int {
+spec fn planned_drive(pad: Pad, pulse: Pulse, now: Int) -> Int {
   if now < pulse.start() { return 0 }
-  if now < pulse.beat { return steering(pad, speed, pulse.shape.level) }
-  if now < pulse.release { pulse.shape.level } else { steering(pad, speed, 0) }
+  if now == pulse.beat - 1 { return pulse.shape.spin_up.last_drive }
+  if now == pulse.stop() - 1 { return pulse.shape.brake.last_drive }
+  if now < pulse.beat { return ceiling_of(pad) }
+  if now < pulse.release { pulse.shape.level } else { -ceiling_of(pad) }
 }
 
 spec fn Channel.is_on_course(self, now: Int) -> Bool {
@@ -108,13 +114,8 @@ proof fn braking_slows(pad: Pad, level: Int, ms: Int) {
 }
 
 proof fn speed_keeps_course(pad: Pad, pulse: Pulse, now: Int, speed: Int) {
-  require is_felt_on(pad, pulse), has_speed(pad, pulse, now, speed)
-  claim has_speed(
-    pad,
-    pulse,
-    now + 1,
-    speed_after(pad, speed, planned_drive(pad, pulse, now, speed)),
-  )
+  require is_felt_on(pad, pulse), now < pulse.stop(), has_speed(pad, pulse, now, speed)
+  claim has_speed(pad, pulse, now + 1, speed_after(pad, speed, planned_drive(pad, pulse, now)))
 
   if now >= pulse.release {
     braking_slows(pad, pulse.shape.level, now - pulse.release)
@@ -125,70 +126,31 @@ proof fn speed_keeps_course(pad: Pad, pulse: Pulse, now: Int, speed: Int) {
   }
 }
 
-// During a stretch that's forecast at one drive, the heat is between that at its two ends.
-proof fn warms_steadily(
-  pad: Pad,
-  from: Int,
-  drive: Int,
-  ms: Int,
-  length: Int,
-  heat: Int,
-  real: Int,
-) {
-  require 0 <= from, 0 <= ms < length, real.abs() <= drive, heat <= warmed(pad, from, drive, ms)
-  claim heat_after(pad, heat, real) <= warmed(pad, from, drive, ms + 1)
+// During a stretch at one drive, the heat is between that at its two ends.
+proof fn warms_steadily(pad: Pad, from: Int, drive: Int, ms: Int, length: Int) {
+  require 0 <= from, 0 <= ms < length
+  claim heat_after(pad, warmed(pad, from, drive, ms), drive) == warmed(pad, from, drive, ms + 1)
   claim warmed(pad, from, drive, ms + 1) <= max(from, warmed(pad, from, drive, length))
 }
 
-proof fn heat_keeps_course(
-  pad: Pad,
-  before: Warmth,
-  pulse: Pulse,
-  now: Int,
-  heat: Int,
-  drive: Int,
-) {
-  require is_felt_on(pad, pulse), now < pulse.stop(), 0 <= heat <= heat_limit_of(pad)
-  require course_of(pad, before, pulse).peak() <= heat_limit_of(pad)
-  require heat <= forecast_at(pad, before, pulse, now), drive.abs() <= ceiling_of(pad)
-  require drive == 0 or now >= pulse.start()
-  require drive == pulse.shape.level or not (pulse.beat <= now < pulse.release)
-  claim heat_after(pad, heat, drive) <= forecast_at(pad, before, pulse, now + 1)
-  claim heat_after(pad, heat, drive) <= heat_limit_of(pad)
-
+proof fn heat_keeps_course(pad: Pad, before: Warmth, pulse: Pulse, now: Int) {
   spec course = course_of(pad, before, pulse)
+  spec heat = forecast_at(pad, before, pulse, now)
+  spec next_heat = heat_after(pad, heat, planned_drive(pad, pulse, now))
+
+  require is_felt_on(pad, pulse), now < pulse.stop()
+  require heat <= heat_limit_of(pad), course.peak() <= heat_limit_of(pad)
+
+  claim next_heat == forecast_at(pad, before, pulse, now + 1) and next_heat <= heat_limit_of(pad)
+
   spec ceiling = ceiling_of(pad)
-  if now >= pulse.release {
-    warms_steadily(
-      pad,
-      course.at_release,
-      ceiling,
-      now - pulse.release,
-      pulse.shape.brake_ms,
-      heat,
-      drive,
-    )
-  } else if now >= pulse.beat {
-    // Holding is the one stretch that's forecast at its real drive.
-    warms_steadily(
-      pad,
-      course.at_beat,
-      drive,
-      now - pulse.beat,
-      pulse.release - pulse.beat,
-      heat,
-      drive,
-    )
-  } else if now >= pulse.start() {
-    warms_steadily(
-      pad,
-      course.at_start,
-      ceiling,
-      now - pulse.start(),
-      pulse.shape.spin_up_ms,
-      heat,
-      drive,
-    )
+  spec shape = pulse.shape
+  if pulse.start() <= now < pulse.beat - 1 {
+    warms_steadily(pad, course.at_start, ceiling, now - pulse.start(), shape.spin_up.ms - 1)
+  } else if pulse.beat <= now < pulse.release {
+    warms_steadily(pad, course.at_beat, shape.level, now - pulse.beat, pulse.release - pulse.beat)
+  } else if pulse.release <= now < pulse.stop() - 1 {
+    warms_steadily(pad, course.at_release, ceiling, now - pulse.release, shape.brake.ms - 1)
   }
 }
 
@@ -234,7 +196,7 @@ proof fn stepping_keeps_course(
 ) {
   require is_playable(pad, pulses), is_on_course(pad, pulses, next, now, speed, heat)
   require 0 <= heat <= heat_limit_of(pad), next == pulses.size or now < pulses[next].stop()
-  require drive == if next < pulses.size { planned_drive(pad, pulses[next], now, speed) } else { 0 }
+  require drive == if next < pulses.size { planned_drive(pad, pulses[next], now) } else { 0 }
 
   spec new_speed = speed_after(pad, speed, drive)
   claim drive.abs() <= ceiling_of(pad) and heat_after(pad, heat, drive) <= heat_limit_of(pad)
@@ -247,14 +209,7 @@ proof fn stepping_keeps_course(
   if pulses.get(next) is some(pulse) {
     cool_in_two_parts(pad, cold_start(), pulses[..next], pulses[next..])
     speed_keeps_course(pad, pulse, now, speed)
-    heat_keeps_course(
-      pad,
-      warmth_after_all(pad, cold_start(), pulses[..next]),
-      pulse,
-      now,
-      heat,
-      drive,
-    )
+    heat_keeps_course(pad, warmth_after_all(pad, cold_start(), pulses[..next]), pulse, now)
     if pulse.beat <= now < pulse.release { level_is_as_loud(pad, pulse.shape, new_speed) }
   }
 }
