@@ -52,7 +52,6 @@ pub fn arrange(score: Score, pads: [Pad]) -> Arrangement {
     omitted = assign(edit seats, voice)
     proof assigning_seats_one_more(score, before, seats, voices[turn..])
     proof assigning_excuses(score, before, seats, voices[turn..], outcomes, omitted)
-    prove voices[..turn + 1][..turn] == voices[..turn]
     for each in omitted { outcomes[each.note] = :omitted(each.reason) }
   }
 

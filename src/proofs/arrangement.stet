@@ -301,12 +301,6 @@ proof fn played_notes_have_pulses(
       has_pulse(score, part_pads, pulses, note, pad)
     }
   }
-
-  prove every seat in own {
-    every pulse in seat.track.pulses {
-      part_pads[pulse.part] == seat.pad and pulses[seat.pad] == seat.track.pulses
-    }
-  }
 }
 
 proof fn pulses_are_played_notes(

@@ -51,6 +51,8 @@ proof fn resting_is_cooler(pad: Pad, before: Warmth, pulses: [Pulse]) {
     spec earlier = warmth_after_all(pad, before, pulses[..pulses.size - 1])
     spec course = course_of(pad, earlier, last)
     spec ceiling = ceiling_of(pad)
+
+    // None of the five stretches sheds more heat than resting would.
     sheds_at_most(pad, course.at_start, ceiling, last.shape.spin_up.ms - 1)
     sheds_at_most(pad, course.near_beat, last.shape.spin_up.last_drive, 1)
     sheds_at_most(pad, course.at_beat, last.shape.level, last.release - last.beat)

@@ -12,7 +12,6 @@ proof fn closes_at_most(gap: Int, push: Int, response: Int, gain: Int) {
   // The gain is rounded down, so a push that would just close the gap never passes it.
   prove response * gain <= 1 << gain_bits
   prove push * gain <= gap * response * gain
-  prove gap * (response * gain) <= gap * (1 << gain_bits)
 }
 
 proof fn closes_nearly(gap: Int, push: Int, response: Int, gain: Int) {
@@ -23,7 +22,6 @@ proof fn closes_nearly(gap: Int, push: Int, response: Int, gain: Int) {
   // Rounding the drive down costs under half a level, and rounding the gain costs far less.
   prove 0 <= gain <= 1 << 29 and response * gain >= (1 << gain_bits) - response
   prove (push + speed_scale) * gain >= gap * response * gain
-  prove gap * (response * gain) >= gap * ((1 << gain_bits) - response)
 }
 
 // Steering never overshoots, and it arrives as soon as it needs less than the ceiling.
@@ -36,11 +34,8 @@ proof fn steering_up(pad: Pad, speed: Int, level: Int) {
 
   spec gap = level * speed_scale - speed
   spec push = drive * speed_scale - speed
-  prove gap * pad.response_ms >= gap
-  prove drive >= level and push <= gap * pad.response_ms
   closes_at_most(gap, push, pad.response_ms, gain_of(pad))
   if drive < ceiling_of(pad) and pad.response_ms > 1 {
-    prove gap * pad.response_ms < push + speed_scale
     closes_nearly(gap, push, pad.response_ms, gain_of(pad))
   }
 }
@@ -58,13 +53,10 @@ proof fn braking(pad: Pad, speed: Int) {
   claim drive <= 0 and (drive == -ceiling_of(pad) or speed_after(pad, speed, drive) == 0)
 
   spec push = drive * speed_scale - speed
-  prove speed * pad.response_ms >= speed
   if drive > -ceiling_of(pad) {
     // This push would stop the motor exactly, and what rounding leaves is below the stalling speed.
     prove push <= -speed * pad.response_ms and speed * pad.response_ms <= 2 * full_speed
-    prove pad.response_ms * gain_of(pad) >= (1 << gain_bits) - pad.response_ms
     prove push * gain_of(pad) <= -speed * pad.response_ms * gain_of(pad)
-    prove speed * (pad.response_ms * gain_of(pad)) >= speed * ((1 << gain_bits) - pad.response_ms)
   }
 }
 
@@ -74,8 +66,4 @@ pub proof fn slower_stays_slower(pad: Pad, slower: Int, faster: Int) {
 
   spec drive = steering(pad, faster, 0)
   claim 0 <= speed_after(pad, slower, drive) <= speed_after(pad, faster, drive) <= faster
-
-  braking(pad, faster)
-  prove 0 <= gain_of(pad) <= 1 << gain_bits
-  prove (faster - slower) * gain_of(pad) <= (faster - slower) * (1 << gain_bits)
 }

@@ -145,6 +145,8 @@ proof fn heat_keeps_course(pad: Pad, before: Warmth, pulse: Pulse, now: Int) {
 
   spec ceiling = ceiling_of(pad)
   spec shape = pulse.shape
+
+  // The other two stretches last a millisecond, and so end at a corner of the course.
   if pulse.start() <= now < pulse.beat - 1 {
     warms_steadily(pad, course.at_start, ceiling, now - pulse.start(), shape.spin_up.ms - 1)
   } else if pulse.beat <= now < pulse.release {
@@ -164,9 +166,6 @@ proof fn level_is_as_loud(pad: Pad, shape: Shape, speed: Int) {
   prove (most - 5000) * shape.loudness
     <= ceiling * pad.strength * shape.loudness
     <= most * shape.loudness
-  prove (ceiling * shape.loudness - 125) * speed_scale
-    < 125 * speed
-    < (ceiling * shape.loudness + 125) * speed_scale
 }
 
 // When one pulse stops, the motor is ready for the next.

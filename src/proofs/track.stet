@@ -18,14 +18,8 @@ proof fn heat_decides(pad: Pad, early: [Pulse], pulse: Pulse, late: [Pulse], nex
 
   spec before = warmth_after_all(pad, cold_start(), early)
   cool_in_two_parts(pad, cold_start(), early, late)
-  cool_in_two_parts(pad, cold_start(), early, [pulse] + late)
-  if early.last() is some(last) {
-    prove early[..early.size - 1] + [last] == early
-    cool_in_two_parts(pad, cold_start(), early[..early.size - 1], [last])
-  }
 
   allows_what_stays_cool(pad, before, before, pulse, next, late)
-  prove early + ([pulse] + late) == early + [pulse] + late
 }
 
 // A pulse that's clear of its two neighbors is clear of them all.
