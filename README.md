@@ -38,9 +38,14 @@ fn main() {
   }
 
   // Every tune is planned for cold motors, so let them rest before the next one.
-  if player.cool_down_ms() is some(ms) { Console.print("rest for {ms} ms") }
+  match player.cool_down_ms() {
+    some(ms) => Console.print("rest for {ms} ms")
+    none => Console.print("a motor never cools, so don't play another tune")
+  }
 }
 ```
+
+Each `Player` takes its motors to be cold. If you repeat a tune, or stop one and start another, without waiting for `cool_down_ms`, a motor can pass its heat limit and nothing will say so.
 
 A drive runs from -32,767 to 32,767 (`feel.full_drive`), and a negative one brakes. Time starts below 0 if a motor has to start before the first beat. Notes, parts and pads are named by their indexes in your lists.
 
