@@ -1,14 +1,19 @@
 # Notes
 
 ## Open questions
-- **Should the lamps have a flash limit?** They flash with every note, which can be more than three times a second. The spec sets no limit on light, so there is none. Ask before seating a child who is sensitive to flashing.
-- **Is the comfort limit a peak or a dose?** It's taken to be the strongest vibration that a child may feel at any moment. Total exposure over a lesson isn't limited.
+- **Should the lamps have a flash limit?** They flash with every note, even in full red: 8 times a second for sixteenths at 120 beats a minute, and 16 for thirty-seconds on a quick motor. The usual limit for people with photosensitive epilepsy is 3. The spec sets no limit on light, so there is none. Ask before seating a child who is sensitive to flashing.
+- **Should heat carry over from one tune to the next?** Each tune is planned for cold motors, and the caller has to wait for `cool_down_ms`. A caller that loops a hot tune without waiting takes a motor to twice its limit on the second play, and three times on the third, with no warning. Restarting after a change of comfort limit has the same risk. The package could do the waiting itself, or plan for warm motors.
+- **Should a part's pad be chosen for its notes' lengths and strength too?** Only lost notes count now. So the most important part's 2 s notes can be cut to taps of about 40 ms on a motor that overheats, while a lesser part takes a pad that would have held them. It can also go to a pad that's limited to 0.01 g, if that's the slowest. The alternative leaves fewer quick pads for the parts that need them.
+- **Should every child be sure of something to feel?** A pad whose part has one note is still for the rest of the tune. A pad that's too hot for any note stays still and dark, and the arrangement doesn't point that out.
+- **Is there a faintest vibration worth playing?** Loudness 1 is 0.8% of the comfort limit, or of the strength if that's less, and counts as played however faint that is. A floor would keep soft notes noticeable, but flatten their loudness.
+- **Which note of a chord or a flam should be kept?** Of two equally loud notes that start together, the one that's listed first is kept, even if it's a tap and the other is held for 2 s. In a recorded performance that's off the grid, a soft grace note wins over the loud note just after it. Length or loudness could decide instead.
+- **Is the comfort limit a peak or a dose?** It's taken to be the strongest vibration that a child may feel at any moment. Total exposure isn't limited, so a motor that stays cool will hold a note for half an hour.
 - **Must arranging do without allocation too?** "Without allocation" is taken to cover playback, where the motor models run in real time. Arranging happens once beforehand, and allocates.
 - **How fast does a pad cool?** The spec gives only a heat limit, which says little without a rate of cooling. So each pad has to state one.
 
 ## Rules that must always hold
 1. No pad is driven beyond the comfort limit set for its child, even to start or brake its motor.
-2. No motor gets hotter than its heat limit.
+2. No motor that starts a tune cold gets hotter than its heat limit.
 3. Every note of the score appears exactly once, as either played or omitted.
 4. When notes compete, the more important part is kept: a part never loses a note, or any of a note's length, to a less important one.
 5. A played note is really felt: it's at its full level on its beat, and the pad is still before the next one starts.
@@ -21,10 +26,11 @@
 - A comfort limit of 0 turns a pad off, and its lamp too. To change a limit, arrange the tune again.
 - Loudness 100 is 80% of the pad's comfort limit, or of its strength if that's less. The rest is for starting the motor quickly.
 - A note is held for at least 20 ms, even if it's written shorter, and a pad is still for at least 20 ms between notes.
-- Within a part, notes on the beat are kept first, then half beats, then quarter beats, then the rest. Among those the earlier note wins, and in a chord the loudest.
+- Within a part, notes on the beat are kept first, then half beats, then quarter beats, then the rest. Among those the earlier note wins, and in a chord the loudest, and then the one that's listed first.
 - A note is shortened, for time or for heat, before any note of its own part is omitted. Earlier notes get any spare heat first.
 - Whether a note fits is judged at its shortest. So a soft note can be omitted as too hot even where holding it longer would have let the motor cool before it brakes.
 - A lamp comes on at the beat in its part's color, scaled by the note's loudness, and fades while the motor brakes.
 - The last frames of a tune turn every motor and lamp off.
 - A score has one tempo, and its notes have no pitch.
+- The model closes 1/`response_ms` of the gap to a new speed in each millisecond. That's about half a millisecond quicker than a true time constant, so a `response_ms` of 1 has no lag at all.
 - Strengths and comfort limits go up to 50 g, and response times from 1 ms to 1 s. Those are the ranges of the fixed-point model.

@@ -82,13 +82,13 @@ These hold for every score and every bench, whenever `arrange` and making the `P
 
 **Every note is accounted for**
 - Every note of the score is listed exactly once, in `played` or in `omitted`. That the arranger reached a decision on each note is checked on every call.
-- A played note is felt on its part's pad. From its beat, and for at least 20 ms, the vibration is within 0.012 g of the note's level and is never 0, and the lamp has the part's color, scaled by the loudness. The lamp is dark while the motor starts, and fades while it brakes.
+- A played note is felt on its part's pad. From its beat, and for at least 20 ms, the vibration is within 0.012 g of the note's level and is never 0, and the lamp has the part's color, scaled by the loudness. The lamp is dark while the motor starts, and fades while it brakes. Vibration is rounded up to 0.01 g, so this doesn't show that a soft note is strong enough for a child to notice.
 - A pad and its lamp are off except for played notes, so an omitted note is never felt. They're off for at least 20 ms between notes, and no note is held for longer than it's written, or 20 ms if that's more.
 - `arrange` refuses a score exactly when a note names a part that isn't there.
 
 **The more important part is kept**
 - Changing, adding or removing notes of less important parts never changes a part's pad, or which notes it plays there, or for how long. The proof compares scores in which the other notes keep their indexes. It leaves out doubling, since a lesser part may take a pad that was spare.
-- The reason for omitting a note is true. `no_pad` means that every pad is off. Otherwise the note wouldn't fit on its part's pad, even at its shortest, with its part's other notes at their shortest and every less important part gone. It would come within 20 ms of the note that's named, or the motor would pass its heat limit. For a part with no played note, that's so on some pad that's on. That the part was given the best pad is only tested.
+- The reason for omitting a note is true. `no_pad` means that every pad is off. Otherwise the note wouldn't fit on its part's pad, even at its shortest, with its part's other notes at their shortest and every less important part gone. It would come within 20 ms of the note that's named, or the motor would pass its heat limit. For a part with no played note, that's so on some pad that's on, and the other pads may have had other reasons. That the part was given the best pad is only tested.
 
 The proofs are about the model: a first-order lag for speed, and I²t for heat. Nothing here has been measured against a real motor.
 
