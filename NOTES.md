@@ -13,7 +13,7 @@
 
 ## Rules that must always hold
 1. No pad is driven beyond the comfort limit set for its child, even to start or brake its motor.
-2. No motor that starts a tune cold gets hotter than its heat limit.
+2. No motor gets hotter than its heat limit.
 3. Every note of the score appears exactly once, as either played or omitted.
 4. When notes compete, the more important part is kept: a part never loses a note, or any of a note's length, to a less important one.
 5. A played note is really felt: it's at its full level on its beat, and the pad is still before the next one starts.
