@@ -14,6 +14,9 @@ pub const quick = Pad {
 pub const slow = Pad { ..quick, response_ms: 50 }
 pub const off = Pad { ..quick, comfort_limit: 0 }
 
+// This one can play sixteenths, and sheds heat faster than its strongest drive makes it.
+pub const usual = Pad { ..quick, response_ms: 30, heat_limit_ms: 2000, cooling_percent: 30 }
+
 // A tick is a sixteenth note, of 125 ms.
 pub fn score_of(importances: [Int], notes: [Note]) -> Score {
   parts = List.filled_by(importances.size, part => Part {
@@ -24,9 +27,14 @@ pub fn score_of(importances: [Int], notes: [Note]) -> Score {
   Score { beats_per_minute: 120, ticks_per_beat: 4, parts, notes }
 }
 
-pub fn hits(part: Size, starts: [u32]) -> List<Note> {
-  starts.map(start => Note { part, start, length: 0 })
+pub fn hits(part: Size, starts: [u32]) -> List<Note> { held(part, starts, 0) }
+
+pub fn held(part: Size, starts: [u32], length: u32) -> List<Note> {
+  starts.map(start => Note { part, start, length })
 }
+
+// Four beats of sixteenths, and the beat after them.
+pub fn sixteenths() -> Score { score_of([1], held(0, List.filled_by(17, tick => u32(tick)), 1)) }
 
 fn pick(edit rng: random.Rng, choices: [Int]) -> Int { choices[rng.below(choices.size)] }
 

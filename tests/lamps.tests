@@ -1,0 +1,56 @@
+import feel { Arrangement, Color, Part, Player, Score, arrange }
+import ./samples { held, quick, score_of, sixteenths, usual }
+
+const red = Color { red: 200 }
+const blue = Color { blue: 200 }
+
+// When a pad's lamp comes on, and in what color.
+fn flashes(arrangement: Arrangement, pad: Size) -> List<(Int, Color)> {
+  var player = Player(arrangement), found = List<(Int, Color)>(), was_dark = true
+  while player.step() {
+    lamp = player.frames[pad].lamp
+    if was_dark and lamp != Color {} { found.push((player.time_ms, lamp)) }
+    was_dark = lamp == Color {}
+  }
+
+  found
+}
+
+test "sixteenths light the lamp only on the beats, on their own pad and on a spare one" {
+  arrangement = arrange(sixteenths(), [usual, quick])
+  expect arrangement.played.size == 17
+  expect flashes(arrangement, each(0, 1)) == [0, 500, 1000, 1500, 2000].map(ms => (ms, red))
+}
+
+test "a sixteenth has the same drives whether it's lit or not" {
+  var player = Player(arrange(sixteenths(), [usual]))
+  while player.step() and player.time_ms < 2000 {
+    expect player.frames[0].drive == match player.time_ms.floor_mod(125) {
+      0..=38 => 13_107
+      39..=55 => -16_383
+      56 => -5486
+      57..=76 => 0
+      77..=123 => 16_383
+      else => 14_663
+    }
+  }
+}
+
+test "a note is lit 334 ms after a lit one, but not 333 ms after" {
+  notes = held(0, [0, 334, 667], 20)
+  score = Score { ..score_of([1], notes), beats_per_minute: 60, ticks_per_beat: 1000 }
+  arrangement = arrange(score, [usual])
+  expect arrangement.played.size == 3
+  expect flashes(arrangement, 0) == [(0, red), (334, red)]
+}
+
+test "the more important part keeps its light, even off the beat" {
+  score = Score {
+    ..score_of([], held(0, [0, 4, 12], 1) + held(1, [2], 1)),
+    parts: [Part { importance: 1, color: blue }, Part { importance: 2, color: red }],
+  }
+
+  arrangement = arrange(score, [usual])
+  expect arrangement.played.size == 4
+  expect flashes(arrangement, 0) == [(250, red), (1500, blue)]
+}
