@@ -1,6 +1,6 @@
 // This file is only here for its proofs, which follow a tune from the caller's own score and pads
 // to the frames that come out. The package's users can't import it.
-import ./feel { Frame, Note, Pad, Played, Player, Score, arrange }
+import ./feel { Color, Frame, Note, Pad, Played, Player, Score, arrange }
 import ./src/arrangement { lesser_parts_change_nothing }
 import ./src/player { listed_note_is_held }
 import ./src/score { differ_only_below }
@@ -39,6 +39,28 @@ pub fn peak_heat(score: Score, pads: [Pad], index: Size) -> Int {
   }
 
   peak
+}
+
+// Plays a whole tune, and returns the least time between two moments at which one lamp gets
+// brighter in any of its colors.
+pub fn least_flash_gap(score: Score, pads: [Pad], index: Size) -> Int? {
+  require index < pads.size
+  claim if succeeds and result is some(ms) { ms >= 334 }
+
+  var player = Player(arrange(score, pads)), lamp = Color {}
+  var since_flash: Int? = none, least: Int? = none
+  while player.step() {
+    if since_flash is some(ms) { since_flash = ms + 1 }
+    next = player.frames[index].lamp
+    if next.red > lamp.red or next.green > lamp.green or next.blue > lamp.blue {
+      if since_flash is some(ms) { least = min(least else ms, ms) }
+      since_flash = 0
+    }
+
+    lamp = next
+  }
+
+  least
 }
 
 // Plays a tune until some milliseconds after a note's beat, and returns the frame of its pad.

@@ -64,6 +64,22 @@ test "the drives keep a motor comfortable and cool, and leave it off" (seed: u64
   }
 }
 
+fn expect_slow_flashing(frames: [Frame]) {
+  var last_flash = -334
+  for at in 1..frames.size {
+    (before, lamp) = (frames[at - 1].lamp, frames[at].lamp)
+    if lamp.red > before.red or lamp.green > before.green or lamp.blue > before.blue {
+      expect at - last_flash >= 334
+      last_flash = at
+    }
+  }
+}
+
+test "no lamp gets brighter twice in less than 334 ms" (seed: u64) {
+  (score, pads) = random_case(each(Kind.all), seed)
+  for recording in record(arrange(score, pads)) { expect_slow_flashing(recording.frames) }
+}
+
 test "a played note is at its level on its beat, and its lamp comes on then" (seed: u64) {
   (score, pads) = random_case(each(Kind.all), seed)
   arrangement = arrange(score, pads)
