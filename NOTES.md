@@ -1,7 +1,6 @@
 # Notes
 
 ## Open questions
-- **Should the lamps have a flash limit?** They flash with every note, even in full red: 8 times a second for sixteenths at 120 beats a minute, and 16 for thirty-seconds on a quick motor. The usual limit for people with photosensitive epilepsy is 3. The spec sets no limit on light, so there is none. Ask before seating a child who is sensitive to flashing.
 - **Should heat carry over from one tune to the next?** Each tune is planned for cold motors, and the caller has to wait for `cool_down_ms`. A caller that loops a hot tune without waiting takes a motor to twice its limit on the second play, and three times on the third, with no warning. Restarting after a change of comfort limit has the same risk. The package could do the waiting itself, or plan for warm motors.
 - **Should a part's pad be chosen for its notes' lengths and strength too?** Only lost notes count now. So the most important part's 2 s notes can be cut to taps of about 40 ms on a motor that overheats, while a lesser part takes a pad that would have held them. It can also go to a pad that's limited to 0.01 g, if that's the slowest. The alternative leaves fewer quick pads for the parts that need them.
 - **Should every child be sure of something to feel?** A pad whose part has one note is still for the rest of the tune. A pad that's too hot for any note stays still and dark, and the arrangement doesn't point that out.
@@ -15,12 +14,13 @@
 1. No pad is driven beyond the comfort limit set for its child, even to start or brake its motor.
 2. No motor gets hotter than its heat limit.
 3. Every note of the score appears exactly once, as either played or omitted.
-4. When notes compete, the more important part is kept: a part never loses a note, or any of a note's length, to a less important one.
+4. When notes compete, the more important part is kept: a part never loses a note, any length or any light to a less important one.
 5. A played note is really felt: it's at its full level on its beat, and the pad is still before the next one starts.
 6. Playback never allocates and never crashes.
+7. No lamp gets brighter, in any of its three colors, twice in less than 334 ms.
 
 ## Other rules
-- Of two parts with the same importance, the one that's listed first wins.
+- Of two parts with the same importance, the one that's listed first wins, both the motor and the lamp.
 - Parts choose pads in order of importance, and each stays on one pad for the whole tune. It takes the pad where it loses the fewest notes. Ties go to the pad with the fewest notes so far, then the slowest, then the one that's felt most strongly, then the first.
 - A pad that gets no part doubles one. The parts take turns, the most important first. It doubles only played notes, and those that it has to skip aren't listed as omitted.
 - A comfort limit of 0 turns a pad off, and its lamp too. To change a limit, arrange the tune again.
@@ -29,7 +29,8 @@
 - Within a part, notes on the beat are kept first, then half beats, then quarter beats, then the rest. Among those the earlier note wins, and in a chord the loudest, and then the one that's listed first.
 - A note is shortened, for time or for heat, before any note of its own part is omitted. Earlier notes get any spare heat first.
 - Whether a note fits is judged at its shortest. So a soft note can be omitted as too hot even where holding it longer would have let the motor cool before it brakes.
-- A lamp comes on at the beat in its part's color, scaled by the note's loudness, and fades while the motor brakes.
+- A lit note turns the lamp on at the beat in its part's color, scaled by the note's loudness, and it fades while the motor brakes. It takes its turn at the lamp even if that color comes out black.
+- A pad that doubles a part chooses which notes to light from those that it plays itself.
 - The last frames of a tune turn every motor and lamp off.
 - A score has one tempo, and its notes have no pitch.
 - The model closes 1/`response_ms` of the gap to a new speed in each millisecond. That's about half a millisecond quicker than a true time constant, so a `response_ms` of 1 has no lag at all.

@@ -56,17 +56,22 @@ A drive runs from -32,767 to 32,767 (`feel.full_drive`), and a negative one brak
 | `too_hot` | The motor has no heat to spare for it |
 | `no_pad` | No pad is on |
 
+## Flashing
+Notes that light a lamp are at least 334 ms apart, which is under 3 flashes a second. The lamp goes to the more important part first, then to the stronger beat, and then to the earlier note. Any other note leaves it dark, but is still felt and listed as played. The limit can't be turned off.
+
+**The limit is for each lamp alone, and is no medical guarantee.** A child who can see several lamps can see more than 3 flashes a second. Ask before seating one who is sensitive to flashing.
+
 ## The demo
 `stet build demo/main.stet -o tmp/demo && tmp/demo` arranges four parts for three children. The bars are vibration, and the letters are the lamps' colors.
 
 ```
 beats        |                   |                   |                   |                   |
 Ada feels   ▁▄▄▄▄▄▄▄▄▄▄▄      ▃▅▆▇▇▇▇▆▂ ▃▅▆▇▇▇▇▆▂ ▃▅▆▇▇▇▇▇▇▇▇▇▇▇▇▇▇▇▇▇▇▇▇▇▂     ▃▅▆▇▇▇▇▇▇▇▇▇▇▇▂
-Ada sees     rrrrrrrrrrr         yyyyyy    yyyyyy    rrrrrrrrrrrrrrrrrrrrrr        yyyyyyyyyyyy
+Ada sees     rrrrrrrrrrr         yyyyyy              rrrrrrrrrrrrrrrrrrrrrr        yyyyyyyyyyyy
 Ben feels  ▄▆▇▇▇▇▇▇▁      ▄▆▇▇▇▇▇▇▁      ▄▆▇▇▇▇▇▇▁           ▄▆▇▇▇▇▇▇▁ ▄▆▇▇▇▇▇▇▁
-Ben sees     ggggggg        ggggggg        ggggggg             ggggggg   ggggggg
+Ben sees     ggggggg        ggggggg        ggggggg                       ggggggg
 Cleo feels   ▇▇▇▇ ▄▄▄▄ ▄▄▄▄ ▄▄▄▄ ▇▇▇▇ ▄▄▄▄ ▄▄▄▄ ▄▄▄▄ ▇▇▇▇ ▄▄▄▄ ▄▄▄▄ ▄▄▄▄ ▇▇▇▇ ▄▄▄▄ ▄▄▄▄ ▄▄▄▄▄▃
-Cleo sees    bbbb bbbb bbbb bbbb bbbb bbbb bbbb bbbb bbbb bbbb bbbb bbbb bbbb bbbb bbbb bbbbbb
+Cleo sees    bbbb                bbbb                bbbb                bbbb           bbbbbb
 ```
 
 ## What's proved

@@ -112,11 +112,14 @@ fn plain_reason(tune: Score, tried: [PlainPulse], note: Size) -> Reason {
   :too_hot
 }
 
+fn plain_weakness(tune: Score, tick: Int) -> Int {
+  [1, 2, 4].count(division => tick * division % tune.ticks_per_beat != 0)
+}
+
 fn with_notes(tune: Score, notes: [Int], onto: Pad, take plan: PlainPlan) -> PlainPlan {
   in_turn = notes.sorted_by(note => {
     start = Int(tune.notes[note].start)
-    weakness = [1, 2, 4].count(division => start * division % tune.ticks_per_beat != 0)
-    (weakness, plain_ms(tune, start), 100 - tune.notes[note].loudness)
+    (plain_weakness(tune, start), plain_ms(tune, start), 100 - tune.notes[note].loudness)
   })
 
   for note in in_turn {
@@ -192,6 +195,26 @@ fn plain_doubled(tune: Score, pads: [Pad], plans: [PlainPlan]) -> List<List<Plai
   doubled
 }
 
+// Which of a pad's notes light its lamp. It takes them by importance, stress and time.
+fn plain_lit(tune: Score, plan: [PlainPulse]) -> List<Size> {
+  ranking = plain_ranking(tune)
+  in_turn = plan.sorted_by(each => {
+    note = tune.notes[each.note]
+    (
+      ranking.find(note.part) else panic("every part is ranked"),
+      plain_weakness(tune, note.start),
+      each.beat,
+    )
+  })
+
+  var lit = List<PlainPulse>()
+  for each in in_turn {
+    if lit.all(other => (other.beat - each.beat).abs() >= 334) { lit.push(each) }
+  }
+
+  lit.map(each => each.note).sorted()
+}
+
 test "the arranger agrees with the plain version" (seed: u64) {
   (tune, pads) = random_case(each(Kind.crowded, :varied), seed)
   arranged = arrange(tune, pads)
@@ -217,6 +240,9 @@ test "the arranger agrees with the plain version" (seed: u64) {
     })
 
     expect pulses == expected
+
+    lit = arranged.pulses[at].filter(each => each.is_lit)
+    expect lit.map(each => each.note).sorted() == plain_lit(tune, expected)
     if plans[at].pulses.is_empty() {
       // A spare pad doubles only played notes, and is idle only if it can play none of them.
       can_double = pads[at].comfort_limit > 0

@@ -1,7 +1,11 @@
 // The lamp beside each pad. Light has no lag, so it comes on at the beat and not with the motor. It
 // fades while the motor brakes, so that both are off together.
 import ./pulse { Pulse }
-import ./score { Color }
+import ./score { Color, Ms }
+
+// The least time between the beats of two notes that light one lamp. This keeps it under 3 flashes
+// a second, which is the usual limit for people with photosensitive epilepsy.
+pub const flash_gap_ms = 334
 
 // Whether a lamp shows a pulse as it should at some time.
 pub spec fn shows(lamp: Color, pulse: Pulse, now: Int) -> Bool {
@@ -11,16 +15,33 @@ pub spec fn shows(lamp: Color, pulse: Pulse, now: Int) -> Bool {
 }
 
 spec fn brightness(full: Int, pulse: Pulse, now: Int) -> Int {
+  if not pulse.is_lit { return 0 }
   lit = full * pulse.shape.loudness / 100
   if pulse.beat <= now < pulse.release { return lit }
   is_fading = pulse.beat <= now and pulse.release <= now < pulse.stop()
   if is_fading { lit * (pulse.stop() - now) / (pulse.stop() - pulse.release) } else { 0 }
 }
 
+// Whether a beat is far enough from every lit pulse. The pulses are in order of time, and `early`
+// and `late` are those on either side of it.
+pub fn can_light(early: [Pulse], beat: Ms, late: [Pulse]) -> Bool {
+  for pulse in reverse early {
+    if beat - pulse.beat >= flash_gap_ms { break }
+    if pulse.is_lit { return false }
+  }
+
+  for pulse in late {
+    if pulse.beat - beat >= flash_gap_ms { break }
+    if pulse.is_lit { return false }
+  }
+
+  true
+}
+
 pub fn lamp_at(pulse: Pulse, now: Int) -> Color {
   claim shows(result, pulse, now)
 
-  if now < pulse.beat or now >= pulse.stop() { return Color {} }
+  if not pulse.is_lit or now < pulse.beat or now >= pulse.stop() { return Color {} }
   lit = dimmed(pulse.color, pulse.shape.loudness, 100)
   if now < pulse.release { lit } else { dimmed(lit, u16(pulse.stop() - now), pulse.shape.brake.ms) }
 }

@@ -40,6 +40,8 @@ pub data Pulse {
   note: Size,
   part: Size,
   color: Color,
+  // If not, the lamp stays dark, and the note is only felt.
+  is_lit: Bool,
   shape: Shape,
   beat: Ms,
   release: Ms,

@@ -18,6 +18,7 @@ test "the loudest note starts 1.6 response times early, and brakes in 0.6" {
     note: 0,
     part: 0,
     color: Color {},
+    is_lit: true,
     shape,
     beat: 0,
     release: 500,

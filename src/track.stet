@@ -1,6 +1,7 @@
 // The pulses that one pad plays. Parts are added one at a time, the most important first, and each
 // has to fit around the pulses that are already there.
 import ./heat { Allowance, Forecast, allows, cold_start, is_allowance_for, warmth_after_all }
+import ./lamp { can_light }
 import ./motor { Motor }
 import ./pad { Pad }
 import ./plan { comes_from, has_note, is_added, is_lengthened, is_playable }
@@ -124,8 +125,10 @@ fn Track.add_layer(edit self, voice: Voice, notes: [TimedNote], edit omitted: Li
     } else if not forecast.can_play(pulse, allowances.get(next)) {
       omitted.push(Omitted { note: note.index, reason: :too_hot })
     } else {
+      // Notes get the lamp in the same order as they get the motor.
+      is_lit = can_light(merged, pulse.beat, @pulses[next..])
       _ = forecast.play(pulse)
-      merged.push(pulse)
+      merged.push(Pulse { ..pulse, is_lit })
     }
   }
 
@@ -164,6 +167,7 @@ fn Track.shortest_pulse(self, voice: Voice, note: TimedNote) -> Pulse {
     note: note.index,
     part: voice.part,
     color: voice.color,
+    is_lit: false,
     shape: @shapes[note.loudness - 1],
     beat: note.start,
     release: note.start + shortest_hold_ms,

@@ -25,7 +25,7 @@ fn crowded_score() -> Score {
   }
 }
 
-data WrongCount { flashes: Int, played: Int, omitted: Int }
+data WrongCount { bursts: Int, played: Int, omitted: Int }
 
 fn main() {
   score = crowded_score()
@@ -43,18 +43,18 @@ fn main() {
   arranged = Clock.monotonic()
   Console.print("{played} notes played and {omitted} omitted, in {arranged - started}")
 
-  var player = Player(arrangement), steps = 0, flashes = 0, was_lit = [false; pad_count]
+  var player = Player(arrangement), steps = 0, bursts = 0, was_felt = [false; pad_count]
   while player.step() {
     steps += 1
     for pad, frame in player.frames {
-      is_lit = frame.lamp.red > 0
-      if is_lit and not was_lit[pad] { flashes += 1 }
-      was_lit[pad] = is_lit
+      is_felt = frame.vibration > 0
+      if is_felt and not was_felt[pad] { bursts += 1 }
+      was_felt[pad] = is_felt
     }
   }
 
   Console.print("{steps} ms played on {pad_count} pads, in {Clock.monotonic() - arranged}")
-  if flashes != played or played + omitted != note_count {
-    fail WrongCount { flashes, played, omitted }
+  if bursts != played or played + omitted != note_count {
+    fail WrongCount { bursts, played, omitted }
   }
 }

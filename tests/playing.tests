@@ -102,7 +102,7 @@ test "a slow spare pad doubles as much as it can, and nothing counts as omitted"
   var player = Player(arrangement)
   for (time_ms, is_doubled) in [(0, true), (125, false), (250, true)] {
     play_until(edit player, time_ms)
-    expect player.frames.map(frame => frame.lamp.red == 200) == [is_doubled, true]
+    expect player.frames.map(frame => frame.vibration == 81) == [is_doubled, true]
   }
 }
 

@@ -1,5 +1,5 @@
 // Tries the rules of NOTES.md on random tunes, judging only by what a caller can see.
-import feel { Arrangement, Color, Frame, Note, Pad, Player, Score, arrange }
+import feel { Arrangement, Color, Frame, Note, Pad, Played, Player, Score, arrange }
 import ./samples { Kind, random_case }
 
 // One pad's frames, of which the first is at start_ms.
@@ -44,6 +44,10 @@ fn scaled(color: Color, percent: Int) -> Color {
   }
 }
 
+fn color_of(score: Score, note: Note) -> Color {
+  scaled(score.parts[note.part].color, note.loudness)
+}
+
 fn outranks(score: Score, part: Size, other: Size) -> Bool {
   (score.parts[part].importance, other) > (score.parts[other].importance, part)
 }
@@ -80,7 +84,25 @@ test "no lamp gets brighter twice in less than 334 ms" (seed: u64) {
   for recording in record(arrange(score, pads)) { expect_slow_flashing(recording.frames) }
 }
 
-test "a played note is at its level on its beat, and its lamp comes on then" (seed: u64) {
+// Whether the lamp is taken, near a played note, by one that's at least as important.
+fn is_outshone(
+  score: Score,
+  arrangement: Arrangement,
+  recording: Recording,
+  played: Played,
+) -> Bool {
+  note = score.notes[played.note]
+  arrangement.played.any(each => {
+    other = score.notes[each.note]
+    each.pad == played.pad
+      and each.note != played.note
+      and not outranks(score, note.part, other.part)
+      and (beat_ms(score, other) - beat_ms(score, note)).abs() < 334
+      and recording.at(beat_ms(score, other)).lamp == color_of(score, other)
+  })
+}
+
+test "a played note is at its level on its beat, and lights the lamp if that's free" (seed: u64) {
   (score, pads) = random_case(each(Kind.all), seed)
   arrangement = arrange(score, pads)
   recordings = record(arrangement)
@@ -89,10 +111,13 @@ test "a played note is at its level on its beat, and its lamp comes on then" (se
     level = 0.008 * F64(min(pad.strength, pad.comfort_limit) * note.loudness)
     beat = beat_ms(score, note)
     expect recordings[played.pad].at(beat - 1).lamp == Color {}
+
+    is_lit = recordings[played.pad].at(beat).lamp == color_of(score, note)
+    expect is_lit or is_outshone(score, arrangement, recordings[played.pad], played)
     for time_ms in beat..beat + 20 {
       frame = recordings[played.pad].at(time_ms)
       expect frame.vibration > 0 and -0.3 < F64(frame.vibration) - level < 1.2
-      expect frame.lamp == scaled(score.parts[note.part].color, note.loudness)
+      expect frame.lamp == if is_lit { color_of(score, note) } else { Color {} }
     }
   }
 }

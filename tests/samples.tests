@@ -34,7 +34,9 @@ pub fn held(part: Size, starts: [u32], length: u32) -> List<Note> {
 }
 
 // Four beats of sixteenths, and the beat after them.
-pub fn sixteenths() -> Score { score_of([1], held(0, List.filled_by(17, tick => u32(tick)), 1)) }
+pub fn sixteenths() -> Score {
+  score_of([1], held(0, List.filled_by(17, tick => u32(tick)), 1))
+}
 
 fn pick(edit rng: random.Rng, choices: [Int]) -> Int { choices[rng.below(choices.size)] }
 
