@@ -1,6 +1,6 @@
 // This file is only here for its proofs, which follow a tune from the caller's own score and pads
 // to the frames that come out. The package's users can't import it.
-import ./feel { Color, Frame, Note, Pad, Played, Player, Score, arrange }
+import ./feel { Arrangement, Color, Frame, Note, Pad, Played, Player, Score, arrange }
 import ./src/arrangement { lesser_parts_change_nothing }
 import ./src/player { listed_note_is_held }
 import ./src/score { differ_only_below }
@@ -23,41 +23,52 @@ pub fn peaks(score: Score, pads: [Pad], index: Size) -> (Int, Int) {
   (drive, vibration)
 }
 
-// Plays a whole tune, and returns the most heat that one pad's drives add up to.
-pub fn peak_heat(score: Score, pads: [Pad], index: Size) -> Int {
+// What a caller can ask of a player, in any order and any number of times.
+pub type Call = step | play(Arrangement)
+
+// Returns the most heat that one pad's drives add up to, over all the tunes that are played.
+pub fn peak_heat(score: Score, pads: [Pad], calls: [Call], index: Size) -> Int {
   require index < pads.size
   claim if succeeds { result <= pads[index].heat_limit_ms * 32_767 }
 
   var player = Player(arrange(score, pads)), heat = 0, peak = 0
-  while player.step() {
+  for call in calls {
     invariant player.pads == pads and heat == player.heat_of(index)
 
-    drive = player.frames[index].drive
-    cooling = pads[index].cooling_percent * 32_767 / 100
-    heat = max(heat + (drive * drive).ceil_div(32_767) - cooling, 0)
-    peak = max(peak, heat)
+    if call is :play(next) {
+      if player.time_ms == player.end_ms and next.pads == pads { player = Player(next) }
+    } else if player.step() {
+      drive = player.frames[index].drive
+      cooling = pads[index].cooling_percent * 32_767 / 100
+      heat = max(heat + (drive * drive).ceil_div(32_767) - cooling, 0)
+      peak = max(peak, heat)
+    }
   }
 
   peak
 }
 
-// Plays a whole tune, and returns the least time between two moments at which one lamp gets
-// brighter in any of its colors.
-pub fn least_flash_gap(score: Score, pads: [Pad], index: Size) -> Int? {
+// Returns the least time between two moments at which one lamp gets brighter in any of its colors,
+// over all the tunes that are played.
+pub fn least_flash_gap(score: Score, pads: [Pad], calls: [Call], index: Size) -> Int? {
   require index < pads.size
   claim if succeeds and result is some(ms) { ms >= 334 }
 
   var player = Player(arrange(score, pads)), lamp = Color {}
   var since_flash: Int? = none, least: Int? = none
-  while player.step() {
-    if since_flash is some(ms) { since_flash = ms + 1 }
-    next = player.frames[index].lamp
-    if next.red > lamp.red or next.green > lamp.green or next.blue > lamp.blue {
-      if since_flash is some(ms) { least = min(least else ms, ms) }
-      since_flash = 0
-    }
+  for call in calls {
+    if call is :play(next) {
+      if player.time_ms == player.end_ms and next.pads == pads { player = Player(next) }
+    } else if player.step() {
+      if since_flash is some(ms) { since_flash = ms + 1 }
+      shown = player.frames[index].lamp
+      if shown.red > lamp.red or shown.green > lamp.green or shown.blue > lamp.blue {
+        if since_flash is some(ms) { least = min(least else ms, ms) }
+        since_flash = 0
+      }
 
-    lamp = next
+      lamp = shown
+    }
   }
 
   least
