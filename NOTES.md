@@ -1,7 +1,7 @@
 # Notes
 
 ## Open questions
-- **Should heat carry over from one tune to the next?** Each tune is planned for cold motors, and the caller has to wait for `cool_down_ms`. A caller that loops a hot tune without waiting takes a motor to twice its limit on the second play, and three times on the third, with no warning. Restarting after a change of comfort limit has the same risk. The package could do the waiting itself, or plan for warm motors.
+- **Should a tune be able to stop early?** A player takes its next tune only once it has finished. A caller that has to stop sooner, such as to lower a comfort limit, needs a new player, and has to do the waiting itself.
 - **Should a part's pad be chosen for its notes' lengths and strength too?** Only lost notes count now. So the most important part's 2 s notes can be cut to taps of about 40 ms on a motor that overheats, while a lesser part takes a pad that would have held them. It can also go to a pad that's limited to 0.01 g, if that's the slowest. The alternative leaves fewer quick pads for the parts that need them.
 - **Should every child be sure of something to feel?** A pad whose part has one note is still for the rest of the tune. A pad that's too hot for any note stays still and dark, and the arrangement doesn't point that out.
 - **Is there a faintest vibration worth playing?** Loudness 1 is 0.8% of the comfort limit, or of the strength if that's less, and counts as played however faint that is. A floor would keep soft notes noticeable, but flatten their loudness.
@@ -12,18 +12,18 @@
 
 ## Rules that must always hold
 1. No pad is driven beyond the comfort limit set for its child, even to start or brake its motor.
-2. No motor gets hotter than its heat limit.
+2. However many tunes one player plays, no motor gets hotter than its heat limit.
 3. Every note of the score appears exactly once, as either played or omitted.
 4. When notes compete, the more important part is kept: a part never loses a note, any length or any light to a less important one.
 5. A played note is really felt: it's at its full level on its beat, and the pad is still before the next one starts.
-6. Playback never allocates and never crashes.
-7. No lamp gets brighter, in any of its three colors, twice in less than 334 ms.
+6. A step of playback never allocates and never crashes.
+7. No lamp gets brighter, in any of its three colors, twice in less than 334 ms, within a tune or across a handing over.
 
 ## Other rules
 - Of two parts with the same importance, the one that's listed first wins, both the motor and the lamp.
 - Parts choose pads in order of importance, and each stays on one pad for the whole tune. It takes the pad where it loses the fewest notes. Ties go to the pad with the fewest notes so far, then the slowest, then the one that's felt most strongly, then the first.
 - A pad that gets no part doubles one. The parts take turns, the most important first. It doubles only played notes, and those that it has to skip aren't listed as omitted.
-- A comfort limit of 0 turns a pad off, and its lamp too. To change a limit, arrange the tune again.
+- A comfort limit of 0 turns a pad off, and its lamp too. To change a limit, arrange the tune again and hand it over.
 - Loudness 100 is 80% of the pad's comfort limit, or of its strength if that's less. The rest is for starting the motor quickly.
 - A note is held for at least 20 ms, even if it's written shorter, and a pad is still for at least 20 ms between notes.
 - Within a part, notes on the beat are kept first, then half beats, then quarter beats, then the rest. Among those the earlier note wins, and in a chord the loudest, and then the one that's listed first.
@@ -32,6 +32,7 @@
 - A lit note turns the lamp on at the beat in its part's color, scaled by the note's loudness, and it fades while the motor brakes. It takes its turn at the lamp even if that color comes out black.
 - A pad that doubles a part chooses which notes to light from those that it plays itself.
 - The last frames of a tune turn every motor and lamp off.
+- The rest before a tune is counted in steps. Time that passes between steps cools nothing, and the whole bench waits for the motor that's slowest to cool, even one that the next tune doesn't use.
 - A score has one tempo, and its notes have no pitch.
 - The model closes 1/`response_ms` of the gap to a new speed in each millisecond. That's about half a millisecond quicker than a true time constant, so a `response_ms` of 1 has no lag at all.
 - Strengths and comfort limits go up to 50 g, and response times from 1 ms to 1 s. Those are the ranges of the fixed-point model.

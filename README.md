@@ -32,20 +32,24 @@ fn main() {
   for omitted in arrangement.omitted { Console.print("note {omitted.note}: {omitted.reason}") }
 
   var player = Player(arrangement)
+  play(edit player)
+
+  // Give the same player each later tune. It rests the motors first, for as long as they need.
+  player.hand_over(arrangement) catch refusal {
+    Console.print("can't play again: {refusal}")
+    return
+  }
+
+  play(edit player)
+}
+
+fn play(edit player: Player) {
   while player.step() {
     frame = player.frames[0]
     Console.print("{player.time_ms} ms: drive {frame.drive}, red {frame.lamp.red}")
   }
-
-  // Every tune is planned for cold motors, so let them rest before the next one.
-  match player.cool_down_ms() {
-    some(ms) => Console.print("rest for {ms} ms")
-    none => Console.print("a motor never cools, so don't play another tune")
-  }
 }
 ```
-
-Each `Player` takes its motors to be cold. If you repeat a tune, or stop one and start another, without waiting for `cool_down_ms`, a motor can pass its heat limit and nothing will say so.
 
 A drive runs from -32,767 to 32,767 (`feel.full_drive`), and a negative one brakes. Time starts below 0 if a motor has to start before the first beat. Notes, parts and pads are named by their indexes in your lists.
 
@@ -55,6 +59,19 @@ A drive runs from -32,767 to 32,767 (`feel.full_drive`), and a negative one brak
 | `outranked(n)` | It's too close to note n, of a more important part |
 | `too_hot` | The motor has no heat to spare for it |
 | `no_pad` | No pad is on |
+
+## Playing again
+`hand_over` gives a finished player its next arrangement, or the same one again. The player keeps its motors' heat. It gives frames with everything off for `cool_down_ms` or 334 ms, whichever is longer, and then just the frames and times that a new player would. During the rest, time counts up toward the new tune. Handing over allocates.
+
+A refusal leaves the player as it was, and gives the first of these reasons that applies.
+
+| Why a tune is refused | Meaning |
+|-|-|
+| `still_playing` | The last frames of the present tune haven't been given |
+| `different_pads` | The new pads differ in number, or in anything but their comfort limits |
+| `never_cools` | A motor is warm, and its `cooling_percent` is 0 |
+
+**Keep one player for a bench.** A new `Player` takes its motors to be cold, and knows nothing of earlier flashes. If you have to drop one in the middle of a tune, turn everything off and wait for its `cool_down_ms`, and at least 334 ms. Otherwise a motor can pass its heat limit, and nothing will say so.
 
 ## Flashing
 Notes that light a lamp are at least 334 ms apart, which is under 3 flashes a second. The lamp goes to the more important part first, then to the stronger beat, and then to the earlier note. Any other note leaves it dark, but is still felt and listed as played. The limit can't be turned off.

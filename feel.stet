@@ -31,9 +31,11 @@ pub type Omitted = track.Omitted
 pub type Reason = track.Reason
 pub type UnknownPart = score.UnknownPart
 
-// Playback. Make a `Player(arrangement)`, and read its `frames` after each `step()`.
+// Playback. Make a `Player(arrangement)`, and read its `frames` after each `step()`. Give the same
+// player each later tune, with `hand_over`.
 pub type Player = player.Player
 pub type Frame = player.Frame
+pub type Refusal = player.Refusal
 pub type Drive = motor.Drive
 pub const full_drive = motor.full_drive
 

@@ -2,6 +2,7 @@
 // to the frames that come out. The package's users can't import it.
 import ./feel { Arrangement, Color, Frame, Note, Pad, Played, Player, Score, arrange }
 import ./src/arrangement { lesser_parts_change_nothing }
+import ./src/pad { differ_only_in_comfort }
 import ./src/player { listed_note_is_held }
 import ./src/score { differ_only_below }
 
@@ -33,10 +34,10 @@ pub fn peak_heat(score: Score, pads: [Pad], calls: [Call], index: Size) -> Int {
 
   var player = Player(arrange(score, pads)), heat = 0, peak = 0
   for call in calls {
-    invariant player.pads == pads and heat == player.heat_of(index)
+    invariant differ_only_in_comfort(pads, player.pads) and heat == player.heat_of(index)
 
     if call is :play(next) {
-      if player.time_ms == player.end_ms and next.pads == pads { player = Player(next) }
+      player.hand_over(next) catch _ {}
     } else if player.step() {
       drive = player.frames[index].drive
       cooling = pads[index].cooling_percent * 32_767 / 100
@@ -58,7 +59,7 @@ pub fn least_flash_gap(score: Score, pads: [Pad], calls: [Call], index: Size) ->
   var since_flash: Int? = none, least: Int? = none
   for call in calls {
     if call is :play(next) {
-      if player.time_ms == player.end_ms and next.pads == pads { player = Player(next) }
+      player.hand_over(next) catch _ {}
     } else if player.step() {
       if since_flash is some(ms) { since_flash = ms + 1 }
       shown = player.frames[index].lamp

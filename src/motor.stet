@@ -131,6 +131,13 @@ pub fn Motor.new(pad: Pad) -> Motor {
   }
 }
 
+// Returns a still motor that's as warm as this one, with a new comfort limit.
+pub fn Motor.with_comfort_limit(self, comfort_limit: Vibration) -> Motor {
+  claim result.pad == Pad { ..@pad, comfort_limit } and result.heat == @heat and result.speed == 0
+
+  Motor { ..Motor(Pad { ..@pad, comfort_limit }), heat: @heat }
+}
+
 // Runs the motor for a millisecond, and returns the drive that it was really given. Every drive
 // passes through here, so the comfort and heat limits hold even if a plan is wrong.
 pub fn Motor.step(edit self, wanted: Drive) -> Drive {

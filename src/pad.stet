@@ -23,3 +23,9 @@ pub data Pad {
 }
 
 pub fn Pad.is_on(self) -> Bool { @comfort_limit > 0 }
+
+// Whether two benches have the same motors, in the same order.
+pub fn differ_only_in_comfort(pads: [Pad], others: [Pad]) -> Bool {
+  pads.map(pad => Pad { ..pad, comfort_limit: 0 })
+    == others.map(pad => Pad { ..pad, comfort_limit: 0 })
+}

@@ -1,8 +1,8 @@
 // Plays an arrangement on models of the motors, a millisecond at a time.
 import ./arrangement { Arrangement }
-import ./lamp { lamp_at, shows }
+import ./lamp { flash_gap_ms, lamp_at, shows }
 import ./motor { Drive, Level, Motor, cooling_of, heat_after, is_comfortable }
-import ./pad { Pad, Vibration }
+import ./pad { Pad, Vibration, differ_only_in_comfort }
 import ./plan { is_playable }
 import ./pulse { Pulse }
 import ./score { Color }
@@ -18,6 +18,25 @@ pub data Frame {
   lamp: Color = Color {},
 }
 
+// Why a player won't take its next tune. The first that applies is given.
+pub type Refusal =
+  // The last frames of the present tune haven't been given.
+  | still_playing
+  // The new arrangement's pads differ in number, or in anything but their comfort limits.
+  | different_pads
+  // A motor is warm, and sheds no heat.
+  | never_cools
+
+pub Refusal is Shown {
+  fn text(self) -> Text {
+    match self {
+      :still_playing => "the present tune hasn't finished"
+      :different_pads => "the new tune is arranged for different pads"
+      :never_cools => "a motor is warm, and never cools"
+    }
+  }
+}
+
 // `next` is the first pulse that hasn't finished.
 type Channel { motor: Motor, pulses: List<Pulse>, next: Size = 0 }
   claim is_playable(@motor.pad, @pulses)
@@ -26,7 +45,8 @@ pub type Player {
   pub readonly pads: List<Pad>,
   // One for each pad. Every step overwrites them.
   pub readonly frames: List<Frame>,
-  // The frames' time. The score's tick 0 is at 0, so this is negative while the first motors start.
+  // The frames' time. The score's tick 0 is at 0, so this is negative while the first motors start,
+  // and during the rest before a tune that was handed over.
   pub readonly time_ms: Int,
   // The time of the last frames, in which everything is off.
   pub readonly end_ms: Int,
@@ -88,6 +108,25 @@ pub fn Player.new(arrangement: Arrangement) -> Player {
   claim result.time_ms < 0 <= result.end_ms
   claim every pulses in arrangement.pulses { pulses.all(pulse => result.time_ms < pulse.start()) }
 
+  player_of(arrangement, arrangement.pads.map(pad => Motor(pad)), 0)
+}
+
+// Gives a player that has finished its next tune, which may be the same one. Its steps then keep
+// everything off for `cool_down_ms` or 334 ms, whichever is longer, and go on as a new player's
+// would. A refusal changes nothing.
+pub fn Player.hand_over(edit self, arrangement: Arrangement) fails Refusal {
+  if @time_ms < @end_ms { fail :still_playing }
+  if not differ_only_in_comfort(@pads, arrangement.pads) { fail :different_pads }
+  cool_down_ms = @cool_down_ms() else fail :never_cools
+  motors = List.filled_by(@pads.size, index => {
+    @channels[index].motor.with_comfort_limit(arrangement.pads[index].comfort_limit)
+  })
+
+  self = player_of(arrangement, motors, max(cool_down_ms, flash_gap_ms))
+}
+
+// Every tune is planned for cold motors, so the rest has to be long enough to cool these.
+fn player_of(arrangement: Arrangement, motors: [Motor], rest_ms: Int) -> Player {
   var start_ms = 0, end_ms = 0
   for index, pulses in arrangement.pulses {
     invariant -65_535 <= start_ms <= 0 <= end_ms
@@ -102,10 +141,10 @@ pub fn Player.new(arrangement: Arrangement) -> Player {
   Player {
     pads,
     frames: List.filled(pads.size, Frame {}),
-    time_ms: start_ms - 1,
+    time_ms: start_ms - rest_ms - 1,
     end_ms,
     channels: List.filled_by(pads.size, index => Channel {
-      motor: Motor(pads[index]),
+      motor: motors[index],
       pulses: arrangement.pulses[index],
     }),
   }
@@ -147,7 +186,7 @@ pub fn Player.step(edit self) -> Bool {
 }
 
 // Returns how long the bench has to rest from now until every motor is cold, or none if one never
-// cools. Each tune is planned for cold motors, so wait this long before playing another.
+// cools. `hand_over` does this waiting itself.
 pub fn Player.cool_down_ms(self) -> Int? {
   claim if result is some(ms) {
     @is_cold_after(ms) and (ms == 0 or not @is_cold_after(ms - 1))

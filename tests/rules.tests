@@ -7,6 +7,10 @@ data Recording { start_ms: Int, frames: List<Frame> }
 
 fn record(arrangement: Arrangement) -> List<Recording> {
   var player = Player(arrangement)
+  record_to_end(edit player)
+}
+
+fn record_to_end(edit player: Player) -> List<Recording> {
   var recordings =
     player.frames.map(frame => Recording { start_ms: player.time_ms, frames: [frame] })
   while player.step() {
@@ -203,6 +207,40 @@ test "heat costs a note only if the drives would really pass the limit" (seed: u
     if needed > 0 {
       too_low = arrange(score, [Pad { ..pad, heat_limit_ms: needed - 1 }])
       expect too_low.omitted.any(omitted => omitted.reason == :too_hot)
+    }
+  }
+}
+
+test "a later tune waits for the motors and lamps, and then plays as if it were the first" (
+  seed: u64,
+) {
+  (score, cooling_or_not) = random_case(:crowded, seed)
+  (next_score, others) = random_case(:crowded, seed +% 1)
+
+  // Other tests cover the motor that never cools, which would be refused here.
+  pads = cooling_or_not.map(pad => Pad { ..pad, cooling_percent: max(pad.cooling_percent, 5) })
+  next = arrange(next_score, List.filled_by(pads.size, at => Pad {
+    ..pads[at],
+    comfort_limit: others[at % others.size].comfort_limit,
+  }))
+
+  var player = Player(arrange(score, pads))
+  first = record_to_end(edit player)
+  rest_ms = max(player.cool_down_ms() else panic("every motor cools"), 334)
+  player.hand_over(next)
+  second = record_to_end(edit player)
+  for at, alone in record(next) {
+    expect second[at].start_ms == alone.start_ms - rest_ms
+    expect second[at].frames == List.filled(rest_ms, Frame {}) + alone.frames
+
+    // A recording begins with the frame that was there before its first step.
+    frames = first[at].frames + second[at].frames[1..]
+    expect_slow_flashing(frames)
+
+    var heat = 0.0
+    for frame in frames {
+      heat = heat_after(pads[at], heat, frame)
+      expect heat <= F64(pads[at].heat_limit_ms)
     }
   }
 }
