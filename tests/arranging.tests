@@ -1,5 +1,5 @@
-import feel { Note, Omitted, Pad, Played, UnknownPart, arrange }
-import ./samples { hits, off, quick, score_of, slow }
+import feel { Note, Omitted, Pad, Played, Score, UnknownPart, arrange }
+import ./samples { held, hits, holds, off, quick, score_of, slow, usual }
 
 test "the quick pad goes to the part that needs it, whichever is more important" {
   score = score_of([each(0, 2), 1], hits(0, [0, 4]) + hits(1, [0, 1, 2, 3]))
@@ -18,6 +18,22 @@ test "a part avoids a pad that it would overheat" {
   fragile = Pad { ..slow, heat_limit_ms: 40, cooling_percent: 0 }
   expect arrange(score_of([1], hits(0, [0])), [fragile, quick]).part_pads == [0]
   expect arrange(score_of([1], hits(0, [0, 4])), [fragile, quick]).part_pads == [1]
+}
+
+test "the more important part gets the pad that can hold its long notes" {
+  starts: List<u32> = [0, 16, 32, 48]
+  score = Score { ..score_of([2, 1], held(0, starts, 8) + hits(1, starts)), beats_per_minute: 60 }
+  fragile = Pad {
+    ..usual,
+    comfort_limit: 200,
+    response_ms: 40,
+    heat_limit_ms: 100,
+    cooling_percent: 10,
+  }
+
+  arrangement = arrange(score, [fragile, usual])
+  expect arrangement.part_pads == [1, 0] and arrangement.played.size == 8
+  expect holds(arrangement, 1) == [2000, 2000, 2000, 2000]
 }
 
 test "on a shared pad the more important part is kept, even off the beat" {

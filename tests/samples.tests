@@ -1,5 +1,5 @@
 // Pads and scores that the other tests share.
-import feel { Color, Note, Pad, Part, Score }
+import feel { Arrangement, Color, Note, Pad, Part, Player, Score }
 import random
 
 // Loud notes have to be 63 ms apart on the quick pad, and 150 ms on the slow. Neither gets warm.
@@ -36,6 +36,20 @@ pub fn held(part: Size, starts: [u32], length: u32) -> List<Note> {
 // Four beats of sixteenths, and the beat after them.
 pub fn sixteenths() -> Score {
   score_of([1], held(0, List.filled_by(17, tick => u32(tick)), 1))
+}
+
+// For how many milliseconds a pad holds each of its notes. That's the last steady drive before it
+// brakes, so this suits only loud notes on motors that take a while to start.
+pub fn holds(arrangement: Arrangement, pad: Size) -> List<Int> {
+  var player = Player(arrangement), found = List<Int>(), last_drive = 0, steady_ms = 0
+  while player.step() {
+    drive = player.frames[pad].drive
+    if drive < 0 and last_drive > 0 { found.push(steady_ms) }
+    steady_ms = if drive == last_drive { steady_ms + 1 } else { 1 }
+    last_drive = drive
+  }
+
+  found
 }
 
 fn pick(edit rng: random.Rng, choices: [Int]) -> Int { choices[rng.below(choices.size)] }
