@@ -148,6 +148,17 @@ fn lengthen_part(tune: Score, part: Int, onto: Pad, edit plan: [PlainPulse]) {
   }
 }
 
+fn plain_held_ms(tune: Score, part: Int, onto: Pad, take plan: List<PlainPulse>) -> Int {
+  lengthen_part(tune, part, onto, edit plan)
+  plan.filter(each => tune.notes[each.note].part == part).sum(each => each.release - each.beat)
+}
+
+// How much longer a part's notes in a plan would be held with no heat limit.
+fn plain_ms_lost_to_heat(tune: Score, part: Int, onto: Pad, plan: [PlainPulse]) -> Int {
+  unlimited = Pad { ..onto, heat_limit_ms: u32.max_value() }
+  plain_held_ms(tune, part, unlimited, plan) - plain_held_ms(tune, part, onto, plan)
+}
+
 fn plain_ranking(tune: Score) -> List<Int> {
   List.filled_by(tune.parts.size, part => part).sorted_by(part => -tune.parts[part].importance)
 }
@@ -165,8 +176,9 @@ fn plain_plans(tune: Score, pads: [Pad]) -> List<PlainPlan> {
   for part in plain_ranking(tune) {
     own = notes.filter(note => tune.notes[note].part == part)
     best = plain_offered(pads).min_by(at => {
-      lost = with_notes(tune, own, pads[at], plans[at]).omitted.size - plans[at].omitted.size
-      (lost, plans[at].pulses.size)
+      tried = with_notes(tune, own, pads[at], plans[at])
+      lost = tried.omitted.size - plans[at].omitted.size
+      (lost, plans[at].pulses.size, plain_ms_lost_to_heat(tune, part, pads[at], tried.pulses))
     }) else break
 
     plans[best] = with_notes(tune, own, pads[best], plans[best])
@@ -216,7 +228,7 @@ fn plain_lit(tune: Score, plan: [PlainPulse]) -> List<Size> {
 }
 
 test "the arranger agrees with the plain version" (seed: u64) {
-  (tune, pads) = random_case(each(Kind.crowded, :varied), seed)
+  (tune, pads) = random_case(each(Kind.crowded, :varied, :sustained), seed)
   arranged = arrange(tune, pads)
   plans = plain_plans(tune, pads)
   for at, plan in plans {

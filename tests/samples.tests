@@ -54,13 +54,14 @@ pub fn holds(arrangement: Arrangement, pad: Size) -> List<Int> {
 
 fn pick(edit rng: random.Rng, choices: [Int]) -> Int { choices[rng.below(choices.size)] }
 
-pub type Kind = crowded | varied | long
+pub type Kind = crowded | varied | sustained | long
 
 pub fn random_case(kind: Kind, seed: u64) -> (Score, List<Pad>) {
   var rng = random.new(seed)
   match kind {
     :crowded => crowded_case(edit rng)
     :varied => varied_case(edit rng)
+    :sustained => sustained_case(edit rng)
     :long => long_case(edit rng)
   }
 }
@@ -115,6 +116,27 @@ fn varied_case(edit rng: random.Rng) -> (Score, List<Pad>) {
   })
 
   (Score { beats_per_minute: u16(rng.between(60, 400)), ticks_per_beat, parts, notes }, pads)
+}
+
+// Each part has two long notes, and most motors can start any note but not hold it. So pads often
+// tie on the notes that they lose and on those that they have, and differ only in heat.
+fn sustained_case(edit rng: random.Rng) -> (Score, List<Pad>) {
+  importances = List.filled_by(rng.between(1, 6), _ => rng.below(3))
+  notes = List.filled_by(2 * importances.size, at => Note {
+    part: at / 2,
+    start: u32(2 * rng.below(24)),
+    length: u32(rng.below(6)),
+  })
+
+  pads = List.filled_by(rng.between(2, 4), _ => Pad {
+    strength: 200,
+    comfort_limit: pick(edit rng, [150, 200]),
+    response_ms: pick(edit rng, [10, 20, 40]),
+    heat_limit_ms: u32(pick(edit rng, [60, 100, 150, 400])),
+    cooling_percent: pick(edit rng, [5, 10, 30]),
+  })
+
+  (score_of(importances, notes), pads)
 }
 
 // Three minutes that ask more of a motor than it can shed, so that it gets to its heat limit.
