@@ -2,7 +2,6 @@
 
 ## Open questions
 - **Should a tune be able to stop early?** A player takes its next tune only once it has finished. A caller that has to stop sooner, such as to lower a comfort limit, needs a new player, and has to do the waiting itself.
-- **Should a part's pad be chosen for its notes' lengths and strength too?** Only lost notes count now. So the most important part's 2 s notes can be cut to taps of about 40 ms on a motor that overheats, while a lesser part takes a pad that would have held them. It can also go to a pad that's limited to 0.01 g, if that's the slowest. The alternative leaves fewer quick pads for the parts that need them.
 - **Should every child be sure of something to feel?** A pad whose part has one note is still for the rest of the tune. A pad that's too hot for any note stays still and dark, and the arrangement doesn't point that out.
 - **Is there a faintest vibration worth playing?** Loudness 1 is 0.8% of the comfort limit, or of the strength if that's less, and counts as played however faint that is. A floor would keep soft notes noticeable, but flatten their loudness.
 - **Which note of a chord or a flam should be kept?** Of two equally loud notes that start together, the one that's listed first is kept, even if it's a tap and the other is held for 2 s. In a recorded performance that's off the grid, a soft grace note wins over the loud note just after it. Length or loudness could decide instead.
@@ -21,7 +20,8 @@
 
 ## Other rules
 - Of two parts with the same importance, the one that's listed first wins, both the motor and the lamp.
-- Parts choose pads in order of importance, and each stays on one pad for the whole tune. It takes the pad where it loses the fewest notes. Ties go to the pad with the fewest notes so far, then the slowest, then the one that's felt most strongly, then the first.
+- Parts choose pads in order of importance, and each stays on one pad for the whole tune. It takes the pad where it loses the fewest notes. Ties go to the pad with the fewest notes so far, then the one where heat takes the least time from the part's notes, then the slowest, then the one that's felt most strongly, then the first.
+- The time that heat takes is the total for which the part's notes on that pad would be held with no heat limit, less the total with it. It counts only the notes that the part plays there with the limit, and leaves the other parts' notes as they are.
 - A pad that gets no part doubles one. The parts take turns, the most important first. It doubles only played notes, and those that it has to skip aren't listed as omitted.
 - A comfort limit of 0 turns a pad off, and its lamp too. To change a limit, arrange the tune again and hand it over.
 - Loudness 100 is 80% of the pad's comfort limit, or of its strength if that's less. The rest is for starting the motor quickly.

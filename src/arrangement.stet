@@ -27,6 +27,9 @@ pub type Arrangement {
 // A pad that's on, and what it has been given so far.
 data Seat { pad: Size, track: Track }
 
+// A track with one more part on it. `cut_ms` is the time that heat took from that part's notes.
+data Trial { track: Track, omitted: List<Omitted>, cut_ms: Int }
+
 type Outcome = played(Size) | omitted(Reason)
 
 pub fn arrange(score: Score, pads: [Pad]) -> Arrangement {
@@ -165,7 +168,8 @@ fn seats_of(pads: [Pad]) -> List<Seat> {
 }
 
 // Gives a part to the pad where it loses the fewest notes, and returns those that it loses. The
-// least busy pad wins a tie, which spreads the parts among the children.
+// least busy pad wins a tie, which spreads the parts among the children, and then the pad where
+// heat takes the least time from the part's notes.
 fn assign(edit seats: [Seat], voice: Voice) -> List<Omitted> {
   proved require every seat in seats { seat.track.pulses.all(pulse => pulse.part != voice.part) }
   proved require voice.is_in_order()
@@ -176,24 +180,37 @@ fn assign(edit seats: [Seat], voice: Voice) -> List<Omitted> {
   order.sort_by_int(index => seats[index].track.pulses.size)
   first = order.first() else return without_a_pad(voice)
 
-  var best = first, best_track = copy seats[first].track
-  var fewest = best_track.add_shortest(voice)
+  var best = first
+  var best_trial = try_out(seats[first].track, voice, Int.max_value())
+    else panic("a part can't lose that many notes")
   for index in order[1..] {
-    invariant 0 <= best < seats.size and best_track.pad == seats[best].track.pad
-    invariant is_added(voice, seats[best].track.pulses, best_track.pulses)
-    invariant are_explained(best_track.pad, best_track.pulses, voice, fewest)
+    invariant 0 <= best < seats.size and is_trial_of(seats[best].track, voice, best_trial)
 
-    if fewest.is_empty() { break }
-    var track = copy seats[index].track
-    omitted = track.add_shortest(voice, too_many: fewest.size)
-    if omitted.size < fewest.size { (best, best_track, fewest) = (index, track, omitted) }
+    is_as_busy = seats[index].track.pulses.size == seats[best].track.pulses.size
+    can_win_tie = is_as_busy and best_trial.cut_ms > 0
+    too_many = best_trial.omitted.size + if can_win_tie { 1 } else { 0 }
+    if too_many == 0 { break }
+    trial = try_out(seats[index].track, voice, too_many) else continue
+    if (trial.omitted.size, trial.cut_ms) < (best_trial.omitted.size, best_trial.cut_ms) {
+      (best, best_trial) = (index, trial)
+    }
   }
 
-  spec shortest = best_track.pulses
-  best_track.lengthen(voice.part)
-  proof shortening_undoes_lengthening(voice.part, shortest, best_track.pulses)
-  seats[best].track = best_track
-  fewest
+  seats[best].track = best_trial.track
+  best_trial.omitted
+}
+
+// Adds a voice to a copy of a track, or returns none if that would lose too many of its notes.
+fn try_out(take track: Track, voice: Voice, too_many: Int) -> Trial? {
+  proved require track.pulses.all(pulse => pulse.part != voice.part) and voice.is_in_order()
+  claim if result is some(trial) { is_trial_of(old track, voice, trial) }
+
+  omitted = track.add_shortest(voice, too_many)
+  if omitted.size >= too_many { return none }
+  spec shortest = track.pulses
+  cut_ms = track.lengthen(voice.part)
+  proof shortening_undoes_lengthening(voice.part, shortest, track.pulses)
+  Trial { track, omitted, cut_ms }
 }
 
 fn without_a_pad(voice: Voice) -> List<Omitted> {

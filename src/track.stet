@@ -58,7 +58,7 @@ pub fn Track.add(edit self, voice: Voice) -> List<Omitted> {
   claim @pad == old @pad and is_added(voice, old @pulses, @pulses)
 
   omitted = @add_shortest(voice)
-  @lengthen(voice.part)
+  _ = @lengthen(voice.part)
   omitted
 }
 
@@ -136,12 +136,13 @@ fn Track.add_layer(edit self, voice: Voice, notes: [TimedNote], edit omitted: Li
   @pulses = merged
 }
 
-// Holds each of a part's pulses for as much of its written length as time and heat allow.
-pub fn Track.lengthen(edit self, part: Size) {
+// Holds each of a part's pulses for as much of its written length as time and heat allow. Returns
+// how many milliseconds longer they would be held, in all, if there were no heat limit.
+pub fn Track.lengthen(edit self, part: Size) -> Int {
   claim @pad == old @pad and is_lengthened(part, old @pulses, @pulses)
 
   allowances = @cold.allowances(@pulses)
-  var forecast = copy @cold
+  var forecast = copy @cold, cut_ms = 0
   for at in 0..@pulses.size {
     invariant is_playable(@pad, @pulses) and @pulses[at..] == (old @pulses)[at..]
     invariant has_played(forecast, @pad, @pulses[..at])
@@ -153,10 +154,13 @@ pub fn Track.lengthen(edit self, part: Size) {
       prove @pulses[at + 1..] == (old @pulses)[at + 1..]
       proof can_be_held(@pad, @pulses, at, Pulse { ..pulse, release }, allowances.get(at + 1))
       @pulses[at].release = release
+      cut_ms += latest - release
     }
 
     _ = forecast.play(@pulses[at])
   }
+
+  cut_ms
 }
 
 fn Track.shortest_pulse(self, voice: Voice, note: TimedNote) -> Pulse {

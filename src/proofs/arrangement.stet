@@ -35,6 +35,12 @@ spec fn accounts_for(track: Track, voice: Voice, omitted: [Omitted]) -> Bool {
   are_explained(track.pad, shortened(voice.part, track.pulses), voice, omitted)
 }
 
+spec fn is_trial_of(track: Track, voice: Voice, trial: Trial) -> Bool {
+  trial.track.pad == track.pad
+    and is_added(voice, track.pulses, trial.track.pulses)
+    and accounts_for(trial.track, voice, trial.omitted)
+}
+
 // Whether a voice went to one seat, which has a true reason for each note that it omitted.
 spec fn is_placed(voice: Voice, before: [Seat], after: [Seat], omitted: [Omitted]) -> Bool {
   if after.is_empty() { return omitted.all(each => each.reason is :no_pad) }
