@@ -48,6 +48,22 @@ test "a part that has to share joins the part that leaves it room" {
   expect arrangement.part_pads == [0, 1, 1] and arrangement.omitted.is_empty()
 }
 
+// The second pad is too hot for any note, and the last is off.
+const mixed_bench = [
+  usual,
+  Pad { ..usual, comfort_limit: 200, heat_limit_ms: 0, cooling_percent: 10 },
+  usual,
+  Pad { ..usual, comfort_limit: 0 },
+]
+
+fn tap_and_held_note() -> Score { score_of([1], hits(0, [0]) + held(0, [0], 16)) }
+
+test "a chord keeps its held note, and loses its tap" {
+  arrangement = arrange(tap_and_held_note(), mixed_bench)
+  expect arrangement.played == [Played { note: 1, pad: 0 }] and holds(arrangement, 0) == [2000]
+  expect arrangement.omitted == [Omitted { note: 0, reason: :blurred(1) }]
+}
+
 test "with no pad on, every note is omitted" {
   arrangement = arrange(score_of([1], hits(0, [0])), List.filled(each(0, 2), off))
   expect arrangement.omitted == [Omitted { note: 0, reason: :no_pad }]
