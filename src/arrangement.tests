@@ -119,7 +119,8 @@ fn plain_weakness(tune: Score, tick: Int) -> Int {
 fn with_notes(tune: Score, notes: [Int], onto: Pad, take plan: PlainPlan) -> PlainPlan {
   in_turn = notes.sorted_by(note => {
     start = Int(tune.notes[note].start)
-    (plain_weakness(tune, start), plain_ms(tune, start), 100 - tune.notes[note].loudness)
+    (loudness, length) = (Int(tune.notes[note].loudness), Int(tune.notes[note].length))
+    (plain_weakness(tune, start), plain_ms(tune, start), -loudness, -length)
   })
 
   for note in in_turn {

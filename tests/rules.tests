@@ -168,6 +168,12 @@ test "taking away the lesser parts changes nothing that's felt of the others" (s
   }
 }
 
+test "the order in which notes are listed changes nothing that's felt or seen" (seed: u64) {
+  (score, pads) = random_case(each(Kind.crowded, :sustained), seed)
+  reversed = Score { ..score, notes: score.notes.reversed() }
+  expect record(arrange(score, pads)) == record(arrange(reversed, pads))
+}
+
 test "a note only gives way to a played note that's at least as important" (seed: u64) {
   (score, pads) = random_case(each(Kind.all), seed)
   arrangement = arrange(score, pads)
