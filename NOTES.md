@@ -4,7 +4,6 @@
 - **Should a tune be able to stop early?** A player takes its next tune only once it has finished. A caller that has to stop sooner, such as to lower a comfort limit, needs a new player, and has to do the waiting itself.
 - **Should every child be sure of something to feel?** A pad whose part has one note is still for the rest of the tune. A pad that's too hot for any note stays still and dark, and the arrangement doesn't point that out.
 - **Is there a faintest vibration worth playing?** Loudness 1 is 0.8% of the comfort limit, or of the strength if that's less, and counts as played however faint that is. A floor would keep soft notes noticeable, but flatten their loudness.
-- **Which note of a chord or a flam should be kept?** Of two equally loud notes that start together, the one that's listed first is kept, even if it's a tap and the other is held for 2 s. In a recorded performance that's off the grid, a soft grace note wins over the loud note just after it. Length or loudness could decide instead.
 - **Is the comfort limit a peak or a dose?** It's taken to be the strongest vibration that a child may feel at any moment. Total exposure isn't limited, so a motor that stays cool will hold a note for half an hour.
 - **Must arranging do without allocation too?** "Without allocation" is taken to cover playback, where the motor models run in real time. Arranging happens once beforehand, and allocates.
 - **How fast does a pad cool?** The spec gives only a heat limit, which says little without a rate of cooling. So each pad has to state one.
@@ -26,7 +25,8 @@
 - A comfort limit of 0 turns a pad off, and its lamp too. To change a limit, arrange the tune again and hand it over.
 - Loudness 100 is 80% of the pad's comfort limit, or of its strength if that's less. The rest is for starting the motor quickly.
 - A note is held for at least 20 ms, even if it's written shorter, and a pad is still for at least 20 ms between notes.
-- Within a part, notes on the beat are kept first, then half beats, then quarter beats, then the rest. Among those the earlier note wins, and in a chord the loudest, and then the one that's listed first.
+- Within a part, notes on the beat are kept first, then half beats, then quarter beats, then the rest. Among those the earlier note wins, so off the grid a soft grace note wins over the loud note just after it.
+- A chord keeps its loudest note, then the one that's written longest in ticks, and then the one that's listed first. Notes of one part and one stress are a chord if they start in the same millisecond.
 - A note is shortened, for time or for heat, before any note of its own part is omitted. Earlier notes get any spare heat first.
 - Whether a note fits is judged at its shortest. So a soft note can be omitted as too hot even where holding it longer would have let the motor cool before it brakes.
 - A lit note turns the lamp on at the beat in its part's color, scaled by the note's loudness, and it fades while the motor brakes. It takes its turn at the lamp even if that color comes out black.

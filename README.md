@@ -51,6 +51,8 @@ fn play(edit player: Player) {
 }
 ```
 
+Snap a recorded performance to the grid before you arrange it. Off the grid the earlier of two close notes wins, even if it's a soft grace note before an accent.
+
 A drive runs from -32,767 to 32,767 (`feel.full_drive`), and a negative one brakes. Time starts below 0 if a motor has to start before the first beat. Notes, parts and pads are named by their indexes in your lists.
 
 | Why a note is omitted | Meaning |

@@ -34,8 +34,9 @@ pub spec fn is_clear_before(first: Pulse, second: Pulse) -> Bool {
 // longer than was written.
 pub spec fn is_note_of(score: Score, pulse: Pulse) -> Bool {
   part = score.parts.get(pulse.part) else return false
+  note = score.notes.get(pulse.note) else return false
   pulse.color == part.color
-    and is_timed_from(score, pulse.part, timed_note(pulse))
+    and is_timed_from(score, pulse.part, timed_note(pulse, note.length))
     and is_in_bounds(pulse)
 }
 
@@ -43,7 +44,7 @@ pub spec fn is_note_of(score: Score, pulse: Pulse) -> Bool {
 pub spec fn comes_from(voice: Voice, pulse: Pulse) -> Bool {
   pulse.part == voice.part
     and pulse.color == voice.color
-    and has_note(voice, timed_note(pulse))
+    and (any layer in voice.layers { layer.any(note => note == timed_note(pulse, note.ticks)) })
     and is_in_bounds(pulse)
 }
 
@@ -51,11 +52,12 @@ pub spec fn has_note(voice: Voice, note: TimedNote) -> Bool {
   any layer in voice.layers { layer.has(note) }
 }
 
-spec fn timed_note(pulse: Pulse) -> TimedNote {
+spec fn timed_note(pulse: Pulse, ticks: u32) -> TimedNote {
   TimedNote {
     index: pulse.note,
     start: pulse.beat,
     end: pulse.written_end,
+    ticks,
     loudness: pulse.shape.loudness,
   }
 }

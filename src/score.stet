@@ -46,11 +46,12 @@ pub UnknownPart is Shown {
 // Where a note falls in its beat. A passage is simplified by dropping the later cases first.
 pub type Stress = beat | half_beat | quarter_beat | other
 
-// A note whose times are in milliseconds. `index` is its place in the score's notes.
-pub data TimedNote { index: Size, start: Ms, end: Ms, loudness: Loudness }
+// A note whose times are in milliseconds. `index` is its place in the score's notes. `ticks` is its
+// written length, which can tell two notes apart even if they end in the same millisecond.
+pub data TimedNote { index: Size, start: Ms, end: Ms, ticks: u32, loudness: Loudness }
 
 // One part's notes, in a layer for each Stress. Each layer is in order of time, and notes that
-// start together are loudest first.
+// start together are loudest first, and then longest first.
 pub data Voice { part: Size, color: Color, layers: List<List<TimedNote>> }
 
 // Whether one part is more important than another.
@@ -136,6 +137,7 @@ pub fn voices_of(score: Score) -> List<Voice> {
       index,
       start: ms_at(score, note.start),
       end: ms_at(score, Int(note.start) + note.length),
+      ticks: note.length,
       loudness: note.loudness,
     })
   }
@@ -165,9 +167,8 @@ fn Voice.sort_layers(edit self) {
   for edit layer in @layers { sort_layer(edit layer) }
 }
 
-// A loudness is under 128, so it only breaks ties.
 fn sort_layer(edit layer: [TimedNote]) {
-  layer.sort_by_int(note => note.start * 128 - note.loudness)
+  layer.sort_by(note => (note.start, -Int(note.loudness), -Int(note.ticks)))
 }
 
 // Each time is worked out from the start of the tune, so rounding never adds up to a drift.

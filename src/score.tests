@@ -43,6 +43,19 @@ test "notes are taken by stress, then by time, and then by loudness" {
     == "[[3, 2, 0], [1], [], [4]]"
 }
 
+test "a chord's equally loud notes are taken longest first, and then as they're listed" {
+  notes = [(1, 90), (3, 90), (9, 40), (3, 90), (2, 90)].map(((length, loudness)) => Note {
+    part: 0,
+    start: 0,
+    length: u32(length),
+    loudness: u8(loudness),
+  })
+
+  // With the finer ticks, all of these end in the same millisecond.
+  voices = voices_of(Score { ..score_of([1], notes), ticks_per_beat: each(12, 65_535) })
+  expect voices[0].layers[0].map(note => note.index) == [1, 3, 4, 0, 2]
+}
+
 test "a note has to be in one of the score's parts" {
   score =
     score_of([1], [Note { part: 0, start: 0, length: 1 }, Note { part: 1, start: 0, length: 1 }])

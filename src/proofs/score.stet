@@ -15,6 +15,7 @@ spec fn gathered(score: Score, part: Int, stress: Int, count: Int) -> [TimedNote
       index: count - 1,
       start: time_of(score, note.start),
       end: time_of(score, note.start + note.length),
+      ticks: note.length,
       loudness: note.loudness,
     },
   ]
