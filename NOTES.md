@@ -2,7 +2,6 @@
 
 ## Open questions
 - **Should a tune be able to stop early?** A player takes its next tune only once it has finished. A caller that has to stop sooner, such as to lower a comfort limit, needs a new player, and has to do the waiting itself.
-- **Should every child be sure of something to feel?** A pad whose part has one note is still for the rest of the tune. A pad that's too hot for any note stays still and dark, and the arrangement doesn't point that out.
 - **Is there a faintest vibration worth playing?** Loudness 1 is 0.8% of the comfort limit, or of the strength if that's less, and counts as played however faint that is. A floor would keep soft notes noticeable, but flatten their loudness.
 - **Is the comfort limit a peak or a dose?** It's taken to be the strongest vibration that a child may feel at any moment. Total exposure isn't limited, so a motor that stays cool will hold a note for half an hour.
 - **Must arranging do without allocation too?** "Without allocation" is taken to cover playback, where the motor models run in real time. Arranging happens once beforehand, and allocates.
@@ -22,6 +21,7 @@
 - Parts choose pads in order of importance, and each stays on one pad for the whole tune. It takes the pad where it loses the fewest notes. Ties go to the pad with the fewest notes so far, then the one where heat takes the least time from the part's notes, then the slowest, then the one that's felt most strongly, then the first.
 - The time that heat takes is the total for which the part's notes on that pad would be held with no heat limit, less the total with it. It counts only the notes that the part plays there with the limit, and leaves the other parts' notes as they are.
 - A pad that gets no part doubles one. The parts take turns, the most important first. It doubles only played notes, and those that it has to skip aren't listed as omitted.
+- No pad is promised a note. One whose part has a single note is still for the rest of the tune, and one that's too hot for any note stays still and dark.
 - A comfort limit of 0 turns a pad off, and its lamp too. To change a limit, arrange the tune again and hand it over.
 - Loudness 100 is 80% of the pad's comfort limit, or of its strength if that's less. The rest is for starting the motor quickly.
 - A note is held for at least 20 ms, even if it's written shorter, and a pad is still for at least 20 ms between notes.

@@ -30,6 +30,9 @@ fn main() {
 
   arrangement = feel.arrange(score, [pad])
   for omitted in arrangement.omitted { Console.print("note {omitted.note}: {omitted.reason}") }
+  for index, count in arrangement.note_counts {
+    if count == 0 { Console.print("pad {index} has nothing to play") }
+  }
 
   var player = Player(arrangement)
   play(edit player)
@@ -53,7 +56,7 @@ fn play(edit player: Player) {
 
 Snap a recorded performance to the grid before you arrange it. Off the grid the earlier of two close notes wins, even if it's a soft grace note before an accent.
 
-A drive runs from -32,767 to 32,767 (`feel.full_drive`), and a negative one brakes. Time starts below 0 if a motor has to start before the first beat. Notes, parts and pads are named by their indexes in your lists.
+A drive runs from -32,767 to 32,767 (`feel.full_drive`), and a negative one brakes. Time starts below 0 if a motor has to start before the first beat. Notes, parts and pads are named by their indexes in your lists. `note_counts` says how many notes each pad plays, counting doubled ones. No pad is promised a note, so look there for a child who has little or nothing.
 
 | Why a note is omitted | Meaning |
 |-|-|

@@ -18,11 +18,15 @@ pub type Arrangement {
   // Each note of the score is in exactly one of these two, which are in the score's order.
   pub readonly played: List<Played>,
   pub readonly omitted: List<Omitted>,
+  // How many notes each pad plays, counting those that it doubles. A 0 is a child with nothing.
+  pub readonly note_counts: List<Size>,
   // What each pad plays, in order of time.
   internal readonly pulses: List<List<Pulse>>,
 }
   claim @pulses.size == @pads.size
   claim every index, pad in @pads { is_playable(pad, @pulses[index]) }
+  claim @note_counts.size == @pads.size
+  claim every index, count in @note_counts { count == @pulses[index].size }
 
 // A pad that's on, and what it has been given so far.
 data Seat { pad: Size, track: Track }
@@ -75,7 +79,8 @@ pub fn arrange(score: Score, pads: [Pad]) -> Arrangement {
   proof played_notes_have_pulses(score, own, doubled, outcomes, part_pads, pulses)
   proof pulses_are_played_notes(score, voices, own, doubled, outcomes, pulses)
   proof omitted_notes_have_cause(score, pads, own, doubled, outcomes, part_pads, pulses)
-  Arrangement { pads, part_pads, played, omitted, pulses }
+  note_counts = pulses.map(each => Size(each.size))
+  Arrangement { pads, part_pads, played, omitted, note_counts, pulses }
 }
 
 pub spec fn lists_each_once(played: [Played], omitted: [Omitted], note_count: Int) -> Bool {

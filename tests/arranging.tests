@@ -64,6 +64,10 @@ test "a chord keeps its held note, and loses its tap" {
   expect arrangement.omitted == [Omitted { note: 0, reason: :blurred(1) }]
 }
 
+test "each pad's notes are counted, including those that it doubles" {
+  expect arrange(tap_and_held_note(), mixed_bench).note_counts == [1, 0, 1, 0]
+}
+
 test "with no pad on, every note is omitted" {
   arrangement = arrange(score_of([1], hits(0, [0])), List.filled(each(0, 2), off))
   expect arrangement.omitted == [Omitted { note: 0, reason: :no_pad }]

@@ -142,6 +142,7 @@ test "a pad has one burst for each played note, with stillness between" (seed: u
       still_ms = if frame.vibration == 0 { still_ms + 1 } else { 0 }
     }
 
+    expect bursts == arrangement.note_counts[pad]
     if arrangement.part_pads.has(pad) {
       expect bursts == arrangement.played.count(played => played.pad == pad)
     }
