@@ -2,10 +2,6 @@
 
 ## Open questions
 - **Should a tune be able to stop early?** A player takes its next tune only once it has finished. A caller that has to stop sooner, such as to lower a comfort limit, needs a new player, and has to do the waiting itself.
-- **Is there a faintest vibration worth playing?** Loudness 1 is 0.8% of the comfort limit, or of the strength if that's less, and counts as played however faint that is. A floor would keep soft notes noticeable, but flatten their loudness.
-- **Is the comfort limit a peak or a dose?** It's taken to be the strongest vibration that a child may feel at any moment. Total exposure isn't limited, so a motor that stays cool will hold a note for half an hour.
-- **Must arranging do without allocation too?** "Without allocation" is taken to cover playback, where the motor models run in real time. Arranging happens once beforehand, and allocates.
-- **How fast does a pad cool?** The spec gives only a heat limit, which says little without a rate of cooling. So each pad has to state one.
 
 ## Rules that must always hold
 1. No pad is driven beyond the comfort limit set for its child, even to start or brake its motor.
@@ -22,6 +18,8 @@
 - The time that heat takes is the total for which the part's notes on that pad would be held with no heat limit, less the total with it. It counts only the notes that the part plays there with the limit, and leaves the other parts' notes as they are.
 - A pad that gets no part doubles one. The parts take turns, the most important first. It doubles only played notes, and those that it has to skip aren't listed as omitted.
 - No pad is promised a note. One whose part has a single note is still for the rest of the tune, and one that's too hot for any note stays still and dark.
+- The comfort limit is a peak: the strongest vibration that a child may feel at any moment. Total exposure isn't limited, so a motor that stays cool will hold a note for half an hour.
+- There's no faintest vibration, so a note counts as played however faint it is. A low comfort limit doesn't bar a pad from any part.
 - A comfort limit of 0 turns a pad off, and its lamp too. To change a limit, arrange the tune again and hand it over.
 - Loudness 100 is 80% of the pad's comfort limit, or of its strength if that's less. The rest is for starting the motor quickly.
 - A note is held for at least 20 ms, even if it's written shorter, and a pad is still for at least 20 ms between notes.
@@ -33,6 +31,8 @@
 - A pad that doubles a part chooses which notes to light from those that it plays itself.
 - The last frames of a tune turn every motor and lamp off.
 - The rest before a tune is counted in steps. Time that passes between steps cools nothing, and the whole bench waits for the motor that's slowest to cool, even one that the next tune doesn't use.
+- Arranging and handing over may allocate.
+- Each pad states its cooling, since a heat limit says little without it.
 - A score has one tempo, and its notes have no pitch.
 - The model closes 1/`response_ms` of the gap to a new speed in each millisecond. That's about half a millisecond quicker than a true time constant, so a `response_ms` of 1 has no lag at all.
 - Strengths and comfort limits go up to 50 g, and response times from 1 ms to 1 s. Those are the ranges of the fixed-point model.
