@@ -97,24 +97,28 @@ Cleo sees    bbbb                bbbb                bbbb                bbbb   
 ```
 
 ## What's proved
-These hold for every score and every bench, whenever `arrange` and making the `Player` return.
+These hold for every score and every bench, whenever `arrange`, making the `Player` and `hand_over` return.
 
 **Safety**
 - No drive, forward or braking, and no modeled vibration is beyond its pad's comfort limit.
-- Starting from cold, a pad's drives never add up to more heat than its limit. Each millisecond's drive is checked, and would be cut to 0 if it overheated, but an arrangement never trips this cutout.
+- Starting from cold, a pad's drives never add up to more heat than its limit, however many tunes one player plays. Each millisecond's drive is checked, and would be cut to 0 if it overheated, but an arrangement never trips this cutout.
 - The heat that's planned for is exactly the heat that the drives make, so no note is lost to an overestimate.
+- No lamp gets brighter, in any of its three colors, twice in less than 334 ms, within a tune or across a handing over.
 - The last frames turn every motor and lamp off.
 - `cool_down_ms` is just long enough for every motor to be cold.
+- `hand_over` refuses a tune in just the three cases above, with the first reason that applies, and then changes nothing. Otherwise the motors keep their heat, and everything stays off for at least 334 ms.
 - `Player.step` never allocates, frees, panics or hangs.
 
 **Every note is accounted for**
 - Every note of the score is listed exactly once, in `played` or in `omitted`. That the arranger reached a decision on each note is checked on every call.
-- A played note is felt on its part's pad. From its beat, and for at least 20 ms, the vibration is within 0.012 g of the note's level and is never 0, and the lamp has the part's color, scaled by the loudness. The lamp is dark while the motor starts, and fades while it brakes. Vibration is rounded up to 0.01 g, so this doesn't show that a soft note is strong enough for a child to notice.
+- A played note is felt on its part's pad. From its beat, and for at least 20 ms, the vibration is within 0.012 g of the note's level and is never 0. Vibration is rounded up to 0.01 g, so this doesn't show that a soft note is strong enough for a child to notice.
+- A played note is lit exactly when no other lit note of its pad has a beat less than 334 ms from its own. If it's lit, the lamp has the part's color, scaled by the loudness, while the note is held. The lamp is dark while the motor starts, and fades while it brakes. If it isn't lit, the lamp stays dark.
+- `note_counts` has the number of notes in each pad's plan, which is what playback follows.
 - A pad and its lamp are off except for played notes, so an omitted note is never felt. They're off for at least 20 ms between notes, and no note is held for longer than it's written, or 20 ms if that's more.
 - `arrange` refuses a score exactly when a note names a part that isn't there.
 
 **The more important part is kept**
-- Changing, adding or removing notes of less important parts never changes a part's pad, or which notes it plays there, or for how long. The proof compares scores in which the other notes keep their indexes. It leaves out doubling, since a lesser part may take a pad that was spare.
+- Changing, adding or removing notes of less important parts never changes a part's pad, or which notes it plays there, or for how long, or which of them are lit. The proof compares scores in which the other notes keep their indexes. It leaves out doubling, since a lesser part may take a pad that was spare.
 - The reason for omitting a note is true. `no_pad` means that every pad is off. Otherwise the note wouldn't fit on its part's pad, even at its shortest, with its part's other notes at their shortest and every less important part gone. It would come within 20 ms of the note that's named, or the motor would pass its heat limit. For a part with no played note, that's so on some pad that's on, and the other pads may have had other reasons. That the part was given the best pad is only tested.
 
 The proofs are about the model: a first-order lag for speed, and I²t for heat. Nothing here has been measured against a real motor.
@@ -123,13 +127,15 @@ proved.stet states the main rules from a caller's side. The terms that the claim
 
 ## What's only tested
 - A part takes the pad where it loses the fewest notes, and ties are broken as NOTES.md says.
-- Within a part, the notes on stronger beats are the ones that are kept.
+- Within a part, the notes on stronger beats are the ones that are kept, and a chord keeps its loudest note and then its longest.
+- Within a part, the lamp goes to the stronger beats, and then to the earlier notes.
 - A note is held for as much of its written length as time and heat allow.
 - Which part a spare pad doubles, and that it doubles as much as it can.
+- The rest before a tune is exactly as long as is said above, and is followed by just the frames and times of a new player.
 - The fixed-point motor agrees with a floating-point one.
-- `arrange` and making a `Player` finish without a panic. Their indexes and sums are checked at run time.
+- `arrange`, making a `Player` and `hand_over` finish without a panic. Their indexes and sums are checked at run time.
 
-The first four are compared with a plain, slow arranger, on crowded and on varied random tunes. Those tunes are also played and checked frame by frame, as are three-minute ones that take a motor to its heat limit.
+The first five are compared with a plain, slow arranger, on crowded and on varied random tunes. Those tunes are also played and checked frame by frame, as are three-minute ones that take a motor to its heat limit.
 
 ## Speed
 test/concert.stet arranges a million notes in 32 parts for 16 pads in under 3 s, and plays the resulting two hours in about as long, which is about 350 ns a step. It needs about 130 MB. Arranging takes time in proportion to notes × (parts + pads).

@@ -1,10 +1,10 @@
 // This file is only here for its proofs, which follow a tune from the caller's own score and pads
 // to the frames that come out. The package's users can't import it.
-import ./feel { Arrangement, Color, Frame, Note, Pad, Played, Player, Score, arrange }
+import ./feel { Arrangement, Color, Frame, Pad, Played, Player, Score, arrange }
 import ./src/arrangement { lesser_parts_change_nothing }
-import ./src/pad { differ_only_in_comfort }
-import ./src/player { listed_note_is_held }
-import ./src/score { differ_only_below }
+import ./src/pad { have_same_motors }
+import ./src/player { flashes_are_apart, listed_note_is_held }
+import ./src/score { differ_only_below, time_of }
 
 // Plays a whole tune, and returns the strongest drive and vibration of one pad.
 pub fn peaks(score: Score, pads: [Pad], index: Size) -> (Int, Int) {
@@ -34,7 +34,7 @@ pub fn peak_heat(score: Score, pads: [Pad], calls: [Call], index: Size) -> Int {
 
   var player = Player(arrange(score, pads)), heat = 0, peak = 0
   for call in calls {
-    invariant differ_only_in_comfort(pads, player.pads) and heat == player.heat_of(index)
+    invariant have_same_motors(pads, player.pads) and heat == player.heat_of(index)
 
     if call is :play(next) {
       player.hand_over(next) catch _ {}
@@ -58,9 +58,16 @@ pub fn least_flash_gap(score: Score, pads: [Pad], calls: [Call], index: Size) ->
   var player = Player(arrange(score, pads)), lamp = Color {}
   var since_flash: Int? = none, least: Int? = none
   for call in calls {
+    invariant player.pads.size == pads.size and lamp == player.frames[index].lamp
+    invariant if since_flash is some(ms) { player.has_no_flash_for(index, 333 - ms) }
+    invariant if since_flash is some(ms) { ms >= 0 }
+    invariant if least is some(ms) { ms >= 334 }
+
+    spec before = player
     if call is :play(next) {
       player.hand_over(next) catch _ {}
     } else if player.step() {
+      proof flashes_are_apart(before, player, index)
       if since_flash is some(ms) { since_flash = ms + 1 }
       shown = player.frames[index].lamp
       if shown.red > lamp.red or shown.green > lamp.green or shown.blue > lamp.blue {
@@ -79,11 +86,12 @@ pub fn least_flash_gap(score: Score, pads: [Pad], calls: [Call], index: Size) ->
 pub fn frame_of_note(score: Score, pads: [Pad], played: Played, ms: Size) -> Frame? {
   require played.note < score.notes.size and played.pad < pads.size
 
-  // A note that's listed as played is felt and seen, from its beat and for at least 20 ms.
+  // A note that's listed as played is felt, from its beat and for at least 20 ms. It's seen too,
+  // unless the lamp lights for another note within 334 ms.
   claim if ms < 20 and arrange(score, pads) returns arrangement and arrangement.played.has(played) {
     succeeds
       and result is some(frame)
-      and is_in_full(score, score.notes[played.note], pads[played.pad], frame)
+      and is_in_full(score, arrangement, played, pads[played.pad], frame)
   }
 
   arrangement = arrange(score, pads)
@@ -104,14 +112,23 @@ pub fn frame_of_note(score: Score, pads: [Pad], played: Played, ms: Size) -> Fra
 }
 
 // The vibration is within 0.012 g of the note's share of what suits the child, and is never 0.
-spec fn is_in_full(score: Score, note: Note, pad: Pad, frame: Frame) -> Bool {
+spec fn is_in_full(
+  score: Score,
+  arrangement: Arrangement,
+  played: Played,
+  pad: Pad,
+  frame: Frame,
+) -> Bool {
+  note = score.notes.get(played.note) else return false
   part = score.parts.get(note.part) else return false
   wanted = 8 * min(pad.comfort_limit, pad.strength) * note.loudness
+  is_taken = arrangement.is_lamp_taken(played.pad, time_of(score, note.start))
+  percent = if is_taken { 0 } else { note.loudness }
   frame.vibration > 0
     and (1000 * frame.vibration - wanted).abs() < 1200
-    and frame.lamp.red == part.color.red * note.loudness / 100
-    and frame.lamp.green == part.color.green * note.loudness / 100
-    and frame.lamp.blue == part.color.blue * note.loudness / 100
+    and frame.lamp.red == part.color.red * percent / 100
+    and frame.lamp.green == part.color.green * percent / 100
+    and frame.lamp.blue == part.color.blue * percent / 100
 }
 
 // Plays a whole tune, and returns the last frames that a caller is given.
@@ -131,7 +148,8 @@ pub fn last_frames(score: Score, pads: [Pad]) -> List<Frame> {
   last
 }
 
-// Whatever the less important parts play, a part keeps its pad, its notes and their lengths.
+// Whatever the less important parts play, a part keeps its pad and its notes, with their lengths
+// and their light.
 pub proof fn more_important_part_is_kept(score: Score, other: Score, pads: [Pad], part: Size) {
   require part < score.parts.size, differ_only_below(score, other, part)
   claim if arrange(score, pads) returns mine and arrange(other, pads) returns theirs {

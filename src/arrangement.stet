@@ -1,4 +1,5 @@
 // Assigns a score's parts to a bench's pads, and accounts for every note.
+import ./lamp { has_flash_near, is_well_lit }
 import ./pad { Pad }
 import ./plan { comes_from, has_note, is_added, is_note_of, is_playable }
 import ./priority { are_explained, are_short, gives_way, shortened, shortening_undoes_lengthening }
@@ -25,6 +26,7 @@ pub type Arrangement {
 }
   claim @pulses.size == @pads.size
   claim every index, pad in @pads { is_playable(pad, @pulses[index]) }
+  claim every each in @pulses { is_well_lit(each) }
   claim @note_counts.size == @pads.size
   claim every index, count in @note_counts { count == @pulses[index].size }
 
@@ -135,6 +137,11 @@ spec fn has_cause(
       and index < pulses.size
       and gives_way(score, pad, pulses[index], note, reason)
   }
+}
+
+// Whether a pad's lamp lights for another note that's less than 334 ms from a beat.
+pub spec fn Arrangement.is_lamp_taken(self, pad: Int, beat: Int) -> Bool {
+  0 <= pad < @pulses.size and has_flash_near(@pulses[pad], beat)
 }
 
 // Whether a part has the same pad in two arrangements, and the very same pulses there.

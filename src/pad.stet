@@ -24,8 +24,15 @@ pub data Pad {
 
 pub fn Pad.is_on(self) -> Bool { @comfort_limit > 0 }
 
-// Whether two benches have the same motors, in the same order.
+pub spec fn have_same_motors(pads: [Pad], others: [Pad]) -> Bool {
+  pads.size == others.size and every index, pad in pads {
+    others[index] == Pad { ..pad, comfort_limit: others[index].comfort_limit }
+  }
+}
+
 pub fn differ_only_in_comfort(pads: [Pad], others: [Pad]) -> Bool {
+  claim result == have_same_motors(pads, others)
+
   pads.map(pad => Pad { ..pad, comfort_limit: 0 })
     == others.map(pad => Pad { ..pad, comfort_limit: 0 })
 }

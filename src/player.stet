@@ -1,8 +1,8 @@
 // Plays an arrangement on models of the motors, a millisecond at a time.
 import ./arrangement { Arrangement }
-import ./lamp { flash_gap_ms, lamp_at, shows }
+import ./lamp { flash_gap_ms, is_well_lit, lamp_at, shows }
 import ./motor { Drive, Level, Motor, cooling_of, heat_after, is_comfortable }
-import ./pad { Pad, Vibration, differ_only_in_comfort }
+import ./pad { Pad, Vibration, differ_only_in_comfort, have_same_motors }
 import ./plan { is_playable }
 import ./pulse { Pulse }
 import ./score { Color }
@@ -39,7 +39,7 @@ pub Refusal is Shown {
 
 // `next` is the first pulse that hasn't finished.
 type Channel { motor: Motor, pulses: List<Pulse>, next: Size = 0 }
-  claim is_playable(@motor.pad, @pulses)
+  claim is_playable(@motor.pad, @pulses) and is_well_lit(@pulses)
 
 pub type Player {
   pub readonly pads: List<Pad>,
@@ -100,6 +100,17 @@ pub spec fn Player.is_cold_after(self, rest_ms: Int) -> Bool {
   every index, pad in @pads { @heat_of(index) <= rest_ms * cooling_of(pad) }
 }
 
+pub spec fn Player.has_lasting_heat(self) -> Bool {
+  any index, pad in @pads { pad.cooling_percent == 0 and @heat_of(index) > 0 }
+}
+
+// Whether every pad is off now, and stays off for this many more steps.
+pub spec fn Player.rests_for(self, ms: Int) -> Bool {
+  @frames.all(frame => frame == Frame {}) and every index in 0..@pads.size {
+    @pulses_of(index).all(pulse => @time_ms + ms < pulse.start())
+  }
+}
+
 // Makes a player whose motors are still and cold. Its first step is at tick 0, or earlier if a
 // motor has to start before then.
 pub fn Player.new(arrangement: Arrangement) -> Player {
@@ -115,6 +126,23 @@ pub fn Player.new(arrangement: Arrangement) -> Player {
 // everything off for `cool_down_ms` or 334 ms, whichever is longer, and go on as a new player's
 // would. A refusal changes nothing.
 pub fn Player.hand_over(edit self, arrangement: Arrangement) fails Refusal {
+  claim if old @time_ms < old @end_ms {
+    fails :still_playing
+  } else if not have_same_motors(old @pads, arrangement.pads) {
+    fails :different_pads
+  } else if (old self).has_lasting_heat() {
+    fails :never_cools
+  } else {
+    succeeds
+  }
+
+  claim if fails { identical(self, old self) }
+  claim if succeeds {
+    @is_playing(arrangement) and @frames == old @frames and @rests_for(334)
+  }
+
+  claim every index in 0..@pads.size { @heat_of(index) == (old self).heat_of(index) }
+
   if @time_ms < @end_ms { fail :still_playing }
   if not differ_only_in_comfort(@pads, arrangement.pads) { fail :different_pads }
   cool_down_ms = @cool_down_ms() else fail :never_cools
@@ -127,6 +155,17 @@ pub fn Player.hand_over(edit self, arrangement: Arrangement) fails Refusal {
 
 // Every tune is planned for cold motors, so the rest has to be long enough to cool these.
 fn player_of(arrangement: Arrangement, motors: [Motor], rest_ms: Int) -> Player {
+  proved require motors.size == arrangement.pads.size and rest_ms >= 0
+  proved require every index, motor in motors {
+    motor.pad == arrangement.pads[index]
+      and motor.speed == 0
+      and motor.heat <= rest_ms * motor.cooling
+  }
+
+  claim result.is_playing(arrangement) and result.rests_for(rest_ms)
+  claim every index, motor in motors { result.heat_of(index) == motor.heat }
+  claim result.time_ms < 0 <= result.end_ms
+
   var start_ms = 0, end_ms = 0
   for index, pulses in arrangement.pulses {
     invariant -65_535 <= start_ms <= 0 <= end_ms
@@ -192,8 +231,7 @@ pub fn Player.cool_down_ms(self) -> Int? {
     @is_cold_after(ms) and (ms == 0 or not @is_cold_after(ms - 1))
   }
 
-  claim (result is none)
-    == any index, pad in @pads { pad.cooling_percent == 0 and @heat_of(index) > 0 }
+  claim (result is none) == @has_lasting_heat()
 
   var longest = 0
   for channel in @channels { longest = max(longest, try channel.motor.cool_down_ms()) }

@@ -1,7 +1,7 @@
 // The pulses that one pad plays. Parts are added one at a time, the most important first, and each
 // has to fit around the pulses that are already there.
 import ./heat { Allowance, Forecast, allows, cold_start, is_allowance_for, warmth_after_all }
-import ./lamp { can_light }
+import ./lamp { can_light, is_well_lit }
 import ./motor { Motor }
 import ./pad { Pad }
 import ./plan { comes_from, has_note, is_added, is_lengthened, is_playable }
@@ -37,7 +37,7 @@ pub type Track {
   // These are in order of time.
   pub readonly pulses: List<Pulse> = [],
 }
-  claim is_playable(@pad, @pulses)
+  claim is_playable(@pad, @pulses) and is_well_lit(@pulses)
   claim @cold.pad == @pad and @cold.warmth() == cold_start()
   claim @shapes.size == 100
   claim every index, shape in @shapes { shape.loudness == index + 1 and shape.is_for(@pad) }
@@ -127,6 +127,16 @@ fn Track.add_layer(edit self, voice: Voice, notes: [TimedNote], edit omitted: Li
     } else {
       // Notes get the lamp in the same order as they get the motor.
       is_lit = can_light(merged, pulse.beat, @pulses[next..])
+      proof accepting(
+        @pad,
+        voice,
+        others,
+        merged,
+        Pulse { ..pulse, is_lit },
+        @pulses[next..],
+        allowances.get(next),
+        omitted,
+      )
       _ = forecast.play(pulse)
       merged.push(Pulse { ..pulse, is_lit })
     }
@@ -145,6 +155,7 @@ pub fn Track.lengthen(edit self, part: Size) -> Int {
   var forecast = copy @cold, cut_ms = 0
   for at in 0..@pulses.size {
     invariant is_playable(@pad, @pulses) and @pulses[at..] == (old @pulses)[at..]
+    invariant is_well_lit(@pulses)
     invariant has_played(forecast, @pad, @pulses[..at])
 
     pulse = @pulses[at]
@@ -153,6 +164,7 @@ pub fn Track.lengthen(edit self, part: Size) -> Int {
       release = latest_cool_release(forecast, pulse, latest, allowances.get(at + 1))
       prove @pulses[at + 1..] == (old @pulses)[at + 1..]
       proof can_be_held(@pad, @pulses, at, Pulse { ..pulse, release }, allowances.get(at + 1))
+      proof holding_keeps_light(@pulses, at, release)
       @pulses[at].release = release
       cut_ms += latest - release
     }

@@ -7,6 +7,7 @@ import ../arrangement { Played }
 import ../heat {
   Course, Warmth, cold_start, cool_in_two_parts, course_of, warmed, warmth_after_all,
 }
+import ../lamp { is_brighter, only_fades }
 import ../motor {
   ceiling_of, full_drive, heat_limit_of, holding_stays_at, is_at, net_heating, slower_stays_slower,
   speed_after, speed_scale, steered, steering, vibration_at,
@@ -26,6 +27,12 @@ spec fn is_on_course(
 ) -> Bool {
   if not (0 <= next <= pulses.size) or (next > 0 and now < pulses[next - 1].stop()) { return false }
   pulse = pulses.get(next) else return speed == 0
+
+  // Heat from an earlier tune is gone by the first pulse.
+  if next == 0 and now < pulse.start() {
+    return speed == 0 and heat <= (pulse.start() - now) * cooling_of(pad)
+  }
+
   is_expected(pad, warmth_after_all(pad, cold_start(), pulses[..next]), pulse, now, speed, heat)
 }
 
@@ -205,7 +212,7 @@ proof fn stepping_keeps_course(
     is_as_loud(pad, pulses[next].shape.loudness, vibration_at(pad, new_speed))
   }
 
-  if pulses.get(next) is some(pulse) {
+  if pulses.get(next) is some(pulse) and (next > 0 or now >= pulse.start()) {
     cool_in_two_parts(pad, cold_start(), pulses[..next], pulses[next..])
     speed_keeps_course(pad, pulse, now, speed)
     heat_keeps_course(pad, warmth_after_all(pad, cold_start(), pulses[..next]), pulse, now)
@@ -226,6 +233,50 @@ proof fn only_the_next_is_due(pad: Pad, pulses: [Pulse], next: Int, now: Int, fr
   claim follows(pad, pulses, now, frame)
 }
 
+// Whether no lit note has its beat in a pad's next steps.
+pub spec fn Player.has_no_flash_for(self, index: Int, ms: Int) -> Bool {
+  every pulse in @pulses_of(index) {
+    not (pulse.is_lit and @time_ms < pulse.beat <= @time_ms + ms)
+  }
+}
+
+proof fn brightens_only_on_a_beat(
+  pad: Pad,
+  pulses: [Pulse],
+  now: Int,
+  before: Frame,
+  frame: Frame,
+) {
+  require follows(pad, pulses, now - 1, before), follows(pad, pulses, now, frame)
+  require is_brighter(frame.lamp, before.lamp), pulses.all(pulse => is_felt_on(pad, pulse))
+  claim pulses.any(pulse => pulse.is_lit and pulse.beat == now)
+
+  prove every pulse in pulses {
+    if pulse.start() <= now < pulse.stop() { pulse.is_lit and pulse.beat == now }
+  } by {
+    only_fades(pulse, now, before.lamp, frame.lamp)
+  }
+}
+
+// A lamp gets brighter only on a lit note's beat, and no other is due for 333 steps.
+pub proof fn flashes_are_apart(before: Player, after: Player, index: Int) {
+  require 0 <= index < before.pads.size, after.pads == before.pads
+  require after.time_ms == before.time_ms + 1, after.pulses_of(index) == before.pulses_of(index)
+  claim if is_brighter(after.frames[index].lamp, before.frames[index].lamp) {
+    not before.has_no_flash_for(index, 1) and after.has_no_flash_for(index, 333)
+  }
+
+  if is_brighter(after.frames[index].lamp, before.frames[index].lamp) {
+    brightens_only_on_a_beat(
+      after.pads[index],
+      after.pulses_of(index),
+      after.time_ms,
+      before.frames[index],
+      after.frames[index],
+    )
+  }
+}
+
 // This is for proved.stet, which can't name a pad's pulses.
 pub proof fn listed_note_is_held(
   score: Score,
@@ -238,12 +289,14 @@ pub proof fn listed_note_is_held(
 
   spec note = score.notes[played.note]
   spec frame = player.frames[played.pad]
+  spec is_taken = arrangement.is_lamp_taken(played.pad, time_of(score, note.start))
+  spec percent = if is_taken { 0 } else { note.loudness }
   claim if arrangement.played.has(played)
       and 0 <= player.time_ms - time_of(score, note.start) < 20 {
     is_as_loud(player.pads[played.pad], note.loudness, frame.vibration)
-      and frame.lamp.red == score.parts[note.part].color.red * note.loudness / 100
-      and frame.lamp.green == score.parts[note.part].color.green * note.loudness / 100
-      and frame.lamp.blue == score.parts[note.part].color.blue * note.loudness / 100
+      and frame.lamp.red == score.parts[note.part].color.red * percent / 100
+      and frame.lamp.green == score.parts[note.part].color.green * percent / 100
+      and frame.lamp.blue == score.parts[note.part].color.blue * percent / 100
   }
 
   if arrangement.pulses[played.pad].first_where(pulse => pulse.note == played.note) is some(pulse) {

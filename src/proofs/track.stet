@@ -2,6 +2,7 @@
 part of track
 
 import ../heat { allows_what_stays_cool, cool_in_two_parts, cooler_without, stays_cool }
+import ../lamp { has_flash_near }
 import ../plan { is_clear_before, is_felt_on, is_spaced }
 import ../priority { explain, explained_by_more, is_explained, too_hot_between }
 
@@ -50,12 +51,13 @@ spec fn is_sound(
   omitted: [Omitted],
 ) -> Bool {
   is_playable(pad, pulses)
+    and is_well_lit(pulses)
     and is_added(voice, others, pulses)
     and are_short(voice.part, pulses)
     and are_explained(pad, pulses, voice, omitted)
 }
 
-// A pulse either fits, or is kept out by a neighbor or by heat.
+// A pulse either fits between its neighbors, or is kept out by a neighbor or by heat.
 proof fn offering(
   pad: Pad,
   voice: Voice,
@@ -76,7 +78,7 @@ proof fn offering(
   } else if not allows(pad, warmth_after_all(pad, cold_start(), early), pulse, next) {
     is_explained(pad, early + late, voice, Omitted { note: pulse.note, reason: :too_hot })
   } else {
-    is_sound(pad, voice, others, early + [pulse] + late, omitted)
+    early.all(each => each.beat < pulse.beat) and late.all(each => pulse.beat < each.beat)
   }
 
   if early.last() is some(before) and not is_clear_before(before, pulse) {
@@ -88,9 +90,43 @@ proof fn offering(
     clear_of_all(pad, early, pulse, late)
     too_hot_between(pad, early, pulse, late)
   } else {
-    fits_between(pad, early, pulse, late, next)
-    explained_by_more(pad, early, pulse, late, voice, omitted)
+    clear_of_all(pad, early, pulse, late)
   }
+}
+
+// A pulse that fits goes in, and is lit if the lamp is free.
+proof fn accepting(
+  pad: Pad,
+  voice: Voice,
+  others: [Pulse],
+  early: [Pulse],
+  pulse: Pulse,
+  late: [Pulse],
+  next: Allowance?,
+  omitted: [Omitted],
+) {
+  require is_sound(pad, voice, others, early + late, omitted), is_allowance_for(pad, next, late)
+  require is_shortest(pad, pulse), comes_from(voice, pulse)
+  require early.is_empty() or is_clear_before(early[early.size - 1], pulse)
+  require late.is_empty() or is_clear_before(pulse, late[0])
+  require allows(pad, warmth_after_all(pad, cold_start(), early), pulse, next)
+  require pulse.is_lit != (has_flash_near(early, pulse.beat) or has_flash_near(late, pulse.beat))
+  claim is_sound(pad, voice, others, early + [pulse] + late, omitted)
+
+  fits_between(pad, early, pulse, late, next)
+  lights_between(early, pulse, late)
+  explained_by_more(pad, early, pulse, late, voice, omitted)
+}
+
+proof fn lights_between(early: [Pulse], pulse: Pulse, late: [Pulse]) {
+  require is_well_lit(early + late)
+  require pulse.is_lit != (has_flash_near(early, pulse.beat) or has_flash_near(late, pulse.beat))
+  claim is_well_lit(early + [pulse] + late)
+}
+
+proof fn holding_keeps_light(pulses: [Pulse], at: Int, release: Ms) {
+  require 0 <= at < pulses.size, is_well_lit(pulses)
+  claim is_well_lit(pulses.with_item_at(at, Pulse { ..pulses[at], release }))
 }
 
 proof fn can_be_held(pad: Pad, pulses: [Pulse], at: Int, longer: Pulse, next: Allowance?) {
