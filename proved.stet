@@ -61,7 +61,6 @@ pub fn least_flash_gap(score: Score, pads: [Pad], calls: [Call], index: Size) ->
     invariant player.pads.size == pads.size and lamp == player.frames[index].lamp
     invariant if since_flash is some(ms) { player.has_no_flash_for(index, 333 - ms) }
     invariant if since_flash is some(ms) { ms >= 0 }
-    invariant if least is some(ms) { ms >= 334 }
 
     spec before = player
     if call is :play(next) {

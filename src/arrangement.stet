@@ -196,8 +196,10 @@ fn assign(edit seats: [Seat], voice: Voice) -> List<Omitted> {
   var best_trial = try_out(seats[first].track, voice, Int.max_value())
     else panic("a part can't lose that many notes")
   for index in order[1..] {
+    // The best trial so far could take its seat's place.
     invariant 0 <= best < seats.size and is_trial_of(seats[best].track, voice, best_trial)
 
+    // No later pad is less busy, so once one has no way to win, nor have the rest.
     is_as_busy = seats[index].track.pulses.size == seats[best].track.pulses.size
     can_win_tie = is_as_busy and best_trial.cut_ms > 0
     too_many = best_trial.omitted.size + if can_win_tie { 1 } else { 0 }

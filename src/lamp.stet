@@ -33,17 +33,6 @@ spec fn brightness(full: Int, pulse: Pulse, now: Int) -> Int {
   if is_fading { lit * (pulse.stop() - now) / (pulse.stop() - pulse.release) } else { 0 }
 }
 
-pub spec fn is_brighter(lamp: Color, before: Color) -> Bool {
-  lamp.red > before.red or lamp.green > before.green or lamp.blue > before.blue
-}
-
-// After its beat, a pulse's light never gets brighter.
-pub proof fn only_fades(pulse: Pulse, now: Int, before: Color, lamp: Color) {
-  claim if shows(before, pulse, now - 1) and shows(lamp, pulse, now) and now != pulse.beat {
-    not is_brighter(lamp, before)
-  }
-}
-
 // Whether a beat is far enough from every lit pulse. The pulses are in order of time, and `early`
 // and `late` are those on either side of it.
 pub fn can_light(early: [Pulse], beat: Ms, late: [Pulse]) -> Bool {

@@ -98,6 +98,8 @@ fn Track.add_layer(edit self, voice: Voice, notes: [TimedNote], edit omitted: Li
   merged.reserve(@pulses.size + notes.size)
   for at, note in notes {
     invariant 0 <= next <= @pulses.size and has_played(forecast, @pad, merged)
+
+    // What's merged and what's still to come would make a good track at every point.
     invariant is_sound(@pad, voice, others, merged + @pulses[next..], omitted)
     invariant at == notes.size or merged.all(pulse => pulse.beat <= notes[at].start)
 
@@ -155,7 +157,6 @@ pub fn Track.lengthen(edit self, part: Size) -> Int {
   var forecast = copy @cold, cut_ms = 0
   for at in 0..@pulses.size {
     invariant is_playable(@pad, @pulses) and @pulses[at..] == (old @pulses)[at..]
-    invariant is_well_lit(@pulses)
     invariant has_played(forecast, @pad, @pulses[..at])
 
     pulse = @pulses[at]
@@ -164,7 +165,6 @@ pub fn Track.lengthen(edit self, part: Size) -> Int {
       release = latest_cool_release(forecast, pulse, latest, allowances.get(at + 1))
       prove @pulses[at + 1..] == (old @pulses)[at + 1..]
       proof can_be_held(@pad, @pulses, at, Pulse { ..pulse, release }, allowances.get(at + 1))
-      proof holding_keeps_light(@pulses, at, release)
       @pulses[at].release = release
       cut_ms += latest - release
     }

@@ -7,7 +7,6 @@ import ../arrangement { Played }
 import ../heat {
   Course, Warmth, cold_start, cool_in_two_parts, course_of, warmed, warmth_after_all,
 }
-import ../lamp { is_brighter, only_fades }
 import ../motor {
   ceiling_of, full_drive, heat_limit_of, holding_stays_at, is_at, net_heating, slower_stays_slower,
   speed_after, speed_scale, steered, steering, vibration_at,
@@ -233,6 +232,10 @@ proof fn only_the_next_is_due(pad: Pad, pulses: [Pulse], next: Int, now: Int, fr
   claim follows(pad, pulses, now, frame)
 }
 
+pub spec fn is_brighter(lamp: Color, before: Color) -> Bool {
+  lamp.red > before.red or lamp.green > before.green or lamp.blue > before.blue
+}
+
 // Whether no lit note has its beat in a pad's next steps.
 pub spec fn Player.has_no_flash_for(self, index: Int, ms: Int) -> Bool {
   every pulse in @pulses_of(index) {
@@ -250,12 +253,6 @@ proof fn brightens_only_on_a_beat(
   require follows(pad, pulses, now - 1, before), follows(pad, pulses, now, frame)
   require is_brighter(frame.lamp, before.lamp), pulses.all(pulse => is_felt_on(pad, pulse))
   claim pulses.any(pulse => pulse.is_lit and pulse.beat == now)
-
-  prove every pulse in pulses {
-    if pulse.start() <= now < pulse.stop() { pulse.is_lit and pulse.beat == now }
-  } by {
-    only_fades(pulse, now, before.lamp, frame.lamp)
-  }
 }
 
 // A lamp gets brighter only on a lit note's beat, and no other is due for 333 steps.

@@ -124,11 +124,6 @@ proof fn lights_between(early: [Pulse], pulse: Pulse, late: [Pulse]) {
   claim is_well_lit(early + [pulse] + late)
 }
 
-proof fn holding_keeps_light(pulses: [Pulse], at: Int, release: Ms) {
-  require 0 <= at < pulses.size, is_well_lit(pulses)
-  claim is_well_lit(pulses.with_item_at(at, Pulse { ..pulses[at], release }))
-}
-
 proof fn can_be_held(pad: Pad, pulses: [Pulse], at: Int, longer: Pulse, next: Allowance?) {
   require 0 <= at < pulses.size, is_playable(pad, pulses)
   require is_allowance_for(pad, next, pulses[at + 1..])
