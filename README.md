@@ -138,4 +138,4 @@ proved.stet states the main rules from a caller's side. The terms that the claim
 The first five are compared with a plain, slow arranger, on crowded and on varied random tunes. Those tunes are also played and checked frame by frame, as are three-minute ones that take a motor to its heat limit.
 
 ## Speed
-test/concert.stet arranges a million notes in 32 parts for 16 pads in under 3 s, and plays the resulting two hours in about as long, which is about 350 ns a step. It needs about 130 MB. Arranging takes time in proportion to notes × (parts + pads).
+test/concert.stet arranges a million notes in 32 parts for 16 pads in about 3 s, and plays the resulting two hours in a little less, which is about 300 ns a step. It needs about 130 MB. Handing that tune over takes about 20 ms. Arranging takes time in proportion to notes × (parts + pads), and is slowest when heat shortens a part's notes on every pad, since each one then has to be tried.
