@@ -1,6 +1,6 @@
 // Assigns a score's parts to a bench's pads, and accounts for every note.
 import ./lamp { has_flash_near, is_well_lit }
-import ./pad { Pad }
+import ./pad { Pad, are_all_off_or_kept }
 import ./plan { comes_from, has_note, is_added, is_note_of, is_playable }
 import ./priority { are_explained, are_short, gives_way, shortened, shortening_undoes_lengthening }
 import ./pulse { Pulse }
@@ -29,8 +29,11 @@ pub type Arrangement {
   claim every each in @pulses { is_well_lit(each) }
   claim @note_counts.size == @pads.size
   claim every index, count in @note_counts { count == @pulses[index].size }
+  claim every index, pad in @pads {
+    if pad.is_kept_for_taps { @note_counts[index] == 0 }
+  }
 
-// A pad that's on, and what it has been given so far.
+// A pad that's on and isn't kept for taps, and what it has been given so far.
 data Seat { pad: Size, track: Track }
 
 // A track with one more part on it. `cut_ms` is the time that heat took from that part's notes.
@@ -114,8 +117,9 @@ spec fn has_pulse(
   is_its_pad and pad < pulses.size and pulses[pad].any(pulse => pulse.note == note)
 }
 
-// A note is omitted only if no pad is on, or if it gives way on its part's pad. A part with no
-// played note has no pad, and each of its notes gives way on some pad that's on.
+// A note is omitted only if every pad is off or kept for taps, or if it gives way on its part's
+// pad. A part with no played note has no pad, and each of its notes gives way on some pad that's
+// neither.
 pub spec fn Arrangement.omits_only_what_it_must(self, score: Score) -> Bool {
   @omitted.all(each => has_cause(score, @pads, @part_pads, @pulses, each.note, each.reason))
 }
@@ -128,11 +132,12 @@ spec fn has_cause(
   note: Int,
   reason: Reason,
 ) -> Bool {
-  if pads.all(pad => pad.comfort_limit == 0) { return reason is :no_pad }
+  if are_all_off_or_kept(pads) { return reason is :no_pad }
   written = score.notes.get(note) else return false
   its_pad = part_pads.get(written.part) else return false
   any index, pad in pads {
     pad.comfort_limit > 0
+      and not pad.is_kept_for_taps
       and (its_pad is none or its_pad == index)
       and index < pulses.size
       and gives_way(score, pad, pulses[index], note, reason)
@@ -156,19 +161,21 @@ spec fn of_part(part: Int, pulses: [Pulse]) -> [Pulse] {
   pulses.filter(pulse => pulse.part == part)
 }
 
-// Returns the pads that are on, in the order that they're offered to a part. The slowest is first,
+// Returns the pads that may take a part, in the order that they're offered. The slowest is first,
 // to leave the quick ones for parts that need them, and of those the one that's felt most strongly.
 fn seats_of(pads: [Pad]) -> List<Seat> {
   claim are_seats_of(pads, result) and result.all(seat => seat.track.pulses.is_empty())
-  claim result.is_empty() == pads.all(pad => pad.comfort_limit == 0)
+  claim result.is_empty() == are_all_off_or_kept(pads)
 
   var seats = List<Seat>()
   for index, pad in pads {
     invariant are_seats_of(pads, seats)
     invariant seats.all(seat => seat.pad < index and seat.track.pulses.is_empty())
-    invariant seats.is_empty() == pads[..index].all(each => each.comfort_limit == 0)
+    invariant seats.is_empty() == are_all_off_or_kept(pads[..index])
 
-    if pad.is_on() { seats.push(Seat { pad: index, track: Track(pad) }) }
+    if pad.is_on() and not pad.is_kept_for_taps {
+      seats.push(Seat { pad: index, track: Track(pad) })
+    }
   }
 
   seats.sort_by(seat => {

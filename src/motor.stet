@@ -2,7 +2,7 @@
 //
 // Speed follows the drive with a first-order lag, and vibration is in proportion to speed. Heat
 // follows the I²t rule: it grows with the square of the drive, and drains at a steady rate.
-import ./pad { Pad, Vibration }
+import ./pad { Pad, Vibration, has_same_motor }
 
 part proofs/motor
 
@@ -131,11 +131,12 @@ pub fn Motor.new(pad: Pad) -> Motor {
   }
 }
 
-// Returns a still motor that's as warm as this one, with a new comfort limit.
-pub fn Motor.with_comfort_limit(self, comfort_limit: Vibration) -> Motor {
-  claim result.pad == Pad { ..@pad, comfort_limit } and result.heat == @heat and result.speed == 0
+// Returns a still motor that's as warm as this one, with its pad's new settings.
+pub fn Motor.with_settings(self, pad: Pad) -> Motor {
+  proved require has_same_motor(@pad, pad)
+  claim result.pad == pad and result.heat == @heat and result.speed == 0
 
-  Motor { ..Motor(Pad { ..@pad, comfort_limit }), heat: @heat }
+  Motor { ..Motor(pad), heat: @heat }
 }
 
 // Runs the motor for a millisecond, and returns the drive that it was really given. Every drive

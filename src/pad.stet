@@ -20,19 +20,29 @@ pub data Pad {
   // How fast the motor sheds heat, as a share of what full drive makes. This is the duty cycle that
   // it could keep up forever.
   cooling_percent: Percent,
+  // Whether arranging leaves the pad alone, so that its child has it for taps.
+  is_kept_for_taps: Bool = false,
 }
 
 pub fn Pad.is_on(self) -> Bool { @comfort_limit > 0 }
 
-pub spec fn have_same_motors(pads: [Pad], others: [Pad]) -> Bool {
-  pads.size == others.size and every index, pad in pads {
-    others[index] == Pad { ..pad, comfort_limit: others[index].comfort_limit }
-  }
+// Whether no pad may be given a note.
+pub spec fn are_all_off_or_kept(pads: [Pad]) -> Bool {
+  pads.all(pad => pad.comfort_limit == 0 or pad.is_kept_for_taps)
 }
 
-pub fn differ_only_in_comfort(pads: [Pad], others: [Pad]) -> Bool {
+pub spec fn have_same_motors(pads: [Pad], others: [Pad]) -> Bool {
+  pads.size == others.size and every index, pad in pads { has_same_motor(pad, others[index]) }
+}
+
+pub spec fn has_same_motor(pad: Pad, other: Pad) -> Bool {
+  other
+    == Pad { ..pad, comfort_limit: other.comfort_limit, is_kept_for_taps: other.is_kept_for_taps }
+}
+
+pub fn differ_only_in_settings(pads: [Pad], others: [Pad]) -> Bool {
   claim result == have_same_motors(pads, others)
 
-  pads.map(pad => Pad { ..pad, comfort_limit: 0 })
-    == others.map(pad => Pad { ..pad, comfort_limit: 0 })
+  pads.map(pad => Pad { ..pad, comfort_limit: 0, is_kept_for_taps: false })
+    == others.map(pad => Pad { ..pad, comfort_limit: 0, is_kept_for_taps: false })
 }

@@ -2,7 +2,7 @@
 import ./arrangement { Arrangement }
 import ./lamp { flash_gap_ms, is_well_lit, lamp_at, shows }
 import ./motor { Drive, Level, Motor, cooling_of, heat_after, is_comfortable }
-import ./pad { Pad, Vibration, differ_only_in_comfort, have_same_motors }
+import ./pad { Pad, Vibration, differ_only_in_settings, have_same_motors }
 import ./plan { is_playable }
 import ./pulse { Pulse }
 import ./score { Color }
@@ -22,7 +22,8 @@ pub data Frame {
 pub type Refusal =
   // The last frames of the present tune haven't been given.
   | still_playing
-  // The new arrangement's pads differ in number, or in anything but their comfort limits.
+  // The new arrangement's pads differ in number, or in anything but their comfort limits and
+  // which are kept for taps.
   | different_pads
   // A motor is warm, and sheds no heat.
   | never_cools
@@ -144,10 +145,10 @@ pub fn Player.hand_over(edit self, arrangement: Arrangement) fails Refusal {
   claim every index in 0..@pads.size { @heat_of(index) == (old self).heat_of(index) }
 
   if @time_ms < @end_ms { fail :still_playing }
-  if not differ_only_in_comfort(@pads, arrangement.pads) { fail :different_pads }
+  if not differ_only_in_settings(@pads, arrangement.pads) { fail :different_pads }
   cool_down_ms = @cool_down_ms() else fail :never_cools
   motors = List.filled_by(@pads.size, index => {
-    @channels[index].motor.with_comfort_limit(arrangement.pads[index].comfort_limit)
+    @channels[index].motor.with_settings(arrangement.pads[index])
   })
 
   self = player_of(arrangement, motors, max(cool_down_ms, flash_gap_ms))

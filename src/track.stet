@@ -24,7 +24,7 @@ pub type Reason =
   | outranked(Size)
   // It would overheat the motor, at once or during a later note that was chosen ahead of it.
   | too_hot
-  // No pad is on.
+  // Every pad is off, or kept for taps.
   | no_pad
 
 pub data Omitted { note: Size, reason: Reason }

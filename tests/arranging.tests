@@ -1,5 +1,5 @@
 import feel { Note, Omitted, Pad, Played, Score, UnknownPart, arrange }
-import ./samples { held, hits, holds, off, quick, score_of, slow, usual }
+import ./samples { Kind, held, hits, holds, off, quick, random_case, score_of, slow, usual }
 
 test "the quick pad goes to the part that needs it, whichever is more important" {
   score = score_of([each(0, 2), 1], hits(0, [0, 4]) + hits(1, [0, 1, 2, 3]))
@@ -97,4 +97,28 @@ test "three minutes of a soft shaker, which barely warm the motor, are played in
   // A note makes about 0.1 ms of heat, and the motor sheds 1.25 before the next.
   pad = Pad { ..quick, comfort_limit: 200, response_ms: 5, heat_limit_ms: 100, cooling_percent: 1 }
   expect arrange(score_of([1], notes), [pad]).omitted.size == 0
+}
+
+const kept = Pad { ..usual, is_kept_for_taps: true }
+
+test "a pad that's kept for taps gets no part, and doubles none" {
+  quarters = score_of([1], held(0, [0, 4, 8, 12], 4))
+  expect arrange(quarters, [kept, usual, Pad { ..usual, comfort_limit: 0 }]).note_counts
+    == [0, 4, 0]
+  expect arrange(quarters, [kept]).omitted
+    == List.filled_by(4, note => Omitted { note, reason: :no_pad })
+}
+
+test "pads that are kept for taps are arranged as if they were off" (seed: u64, marks: u8) {
+  (score, pads) = random_case(each(Kind.crowded, :varied), seed)
+  var marked = copy pads, turned_off = copy pads
+  for at in 0..pads.size {
+    if (marks >> at) % 2 == 0 { continue }
+    marked[at].is_kept_for_taps = true
+    turned_off[at].comfort_limit = 0
+  }
+
+  (found, wanted) = (arrange(score, marked), arrange(score, turned_off))
+  expect found.played == wanted.played and found.omitted == wanted.omitted
+  expect found.part_pads == wanted.part_pads and found.note_counts == wanted.note_counts
 }

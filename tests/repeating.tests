@@ -67,6 +67,14 @@ test "a cold motor rests for 334 ms, and takes its new comfort limit" {
   expect play_out(edit player) == rest(-48 - 334, 334) + steps_of(gentler)
 }
 
+test "a pad can be kept for taps in one tune and not in the next" {
+  is_kept = each(false, true)
+  var player = finished(arrange(sixteenths(), [Pad { ..usual, is_kept_for_taps: is_kept }]))
+  next = arrange(sixteenths(), [Pad { ..usual, is_kept_for_taps: not is_kept }])
+  player.hand_over(next)
+  expect player.pads == next.pads and play_out(edit player)[334..] == steps_of(next)
+}
+
 test "a motor keeps its heat through a rest of minutes, even if its pad is turned off" {
   sluggish = Pad { ..hot, cooling_percent: 1 }
   var player = finished(arrange(joined_beats(), [sluggish]))

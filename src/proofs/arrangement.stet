@@ -5,7 +5,10 @@ import ../priority { gives_way_despite_lesser, gives_way_to_anything, latest_giv
 
 spec fn are_seats_of(pads: [Pad], seats: [Seat]) -> Bool {
   seats.all(
-    seat => seat.pad < pads.size and seat.track.pad == pads[seat.pad] and seat.track.pad.is_on()
+    seat => seat.pad < pads.size
+      and seat.track.pad == pads[seat.pad]
+      and seat.track.pad.is_on()
+      and not seat.track.pad.is_kept_for_taps
   ) and are_distinct(seats)
 }
 
@@ -345,8 +348,7 @@ proof fn omitted_notes_have_cause(
   pulses: [List<Pulse>],
 ) {
   require are_seats_of(pads, own), are_same_seats(doubled, own), are_laid_out(doubled, pulses)
-  require own.is_empty() == pads.all(pad => pad.comfort_limit == 0),
-    part_pads.size == score.parts.size
+  require own.is_empty() == are_all_off_or_kept(pads), part_pads.size == score.parts.size
   require every at, seat in own {
     seat.track.pulses.is_empty() or doubled[at].track.pulses == seat.track.pulses
   }
