@@ -154,6 +154,19 @@ pub fn Player.hand_over(edit self, arrangement: Arrangement) fails Refusal {
   self = player_of(arrangement, motors, max(cool_down_ms, flash_gap_ms))
 }
 
+// Moves the present tune's end later, for free play, even if the player has finished. The added
+// frames are off except for taps. A time that isn't later changes nothing.
+pub fn Player.move_end_to(edit self, end_ms: Int) {
+  claim never allocates
+  claim never frees
+  claim never panics
+  claim terminates
+  claim @end_ms == max(old @end_ms, end_ms)
+  claim identical(self, Player { ..old self, end_ms: @end_ms })
+
+  @end_ms = max(@end_ms, end_ms)
+}
+
 // Every tune is planned for cold motors, so the rest has to be long enough to cool these.
 fn player_of(arrangement: Arrangement, motors: [Motor], rest_ms: Int) -> Player {
   proved require motors.size == arrangement.pads.size and rest_ms >= 0

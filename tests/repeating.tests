@@ -116,6 +116,33 @@ test "a tune is refused during the rest before another" {
   expect_refusal(player, arrangement, :still_playing)
 }
 
+test "a moved end adds frames that are off, and the motor cools in them" {
+  arrangement = arrange(joined_beats(), [hot])
+  var player = Player(arrangement)
+  player.move_end_to(8555)
+  expect play_out(edit player) == steps_of(arrangement) + rest(7556, 1000)
+  expect player.cool_down_ms() == 8999
+}
+
+test "moving the end to a time that isn't later changes nothing" {
+  arrangement = arrange(joined_beats(), [hot])
+  var player = Player(arrangement)
+  player.move_end_to(each(Int.min_value(), 0, 7555))
+  expect play_out(edit player) == steps_of(arrangement)
+}
+
+test "handing over waits for a moved end, and the next tune has its own" {
+  arrangement = arrange(sixteenths(), [usual])
+  var player = finished(arrangement)
+  expect player.end_ms == 2143
+  player.move_end_to(3000)
+  expect_refusal(player, arrangement, :still_playing)
+  expect play_out(edit player) == rest(2144, 857)
+
+  player.hand_over(arrangement)
+  expect play_out(edit player) == rest(-48 - 334, 334) + steps_of(arrangement)
+}
+
 test "a tune for other pads is refused" {
   pads = each<List<Pad>>(
     [Pad { ..usual, response_ms: 31 }],
