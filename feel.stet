@@ -39,6 +39,12 @@ pub type Refusal = player.Refusal
 pub type Drive = motor.Drive
 pub const full_drive = motor.full_drive
 
+// Tapping along. Give a player a `tap` between any two steps, and `move_end_to` for free play.
+pub type Tap = player.Tap
+pub type TapMs = player.TapMs
+pub type Tapped = player.Tapped
+pub type TapRefusal = player.TapRefusal
+
 // Assigns the parts to pads, and decides which notes are played and for how long. It fails only if
 // a note names a part that the score doesn't have.
 pub fn arrange(tune: Score, pads: [Pad]) -> Arrangement fails UnknownPart {

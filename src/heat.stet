@@ -68,6 +68,11 @@ pub spec fn Forecast.warmth(self) -> Warmth { Warmth { heat: @heat, time: @time 
 // A pulse that's already planned can be played only if the motor is this cool when it starts.
 pub type Allowance { heat: Int, time: Int }
 
+// The same allowance, on a clock that starts at some time.
+pub fn Allowance.counted_from(self, start: Int) -> Allowance {
+  Allowance { heat: @heat, time: @time - start }
+}
+
 // Starts cold, before the earliest time that a pulse could start.
 pub fn Forecast.new(motor: Motor) -> Forecast {
   claim result.pad == motor.pad and result.warmth() == cold_start()
@@ -79,6 +84,13 @@ pub fn Forecast.new(motor: Motor) -> Forecast {
     ceiling_rate: heating(motor.ceiling) - motor.cooling,
     time: -Int(u16.max_value()),
   }
+}
+
+// Starts as warm as the motor is, on a clock whose 0 is now.
+pub fn Forecast.from_now(motor: Motor) -> Forecast {
+  claim result.pad == motor.pad and result.warmth() == Warmth { heat: motor.heat, time: 0 }
+
+  Forecast { ..Forecast(motor), heat: motor.heat, time: 0 }
 }
 
 // Moves on to the end of a pulse, and returns the most heat on the way.

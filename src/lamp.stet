@@ -2,7 +2,7 @@
 // fades while the motor brakes, so that both are off together.
 import ./plan { is_spaced }
 import ./pulse { Pulse }
-import ./score { Color, Ms }
+import ./score { Color }
 
 // The least time between the beats of two notes that light one lamp. This keeps it under 3 flashes
 // a second, which is the usual limit for people with photosensitive epilepsy.
@@ -35,7 +35,7 @@ spec fn brightness(full: Int, pulse: Pulse, now: Int) -> Int {
 
 // Whether a beat is far enough from every lit pulse. The pulses are in order of time, and `early`
 // and `late` are those on either side of it.
-pub fn can_light(early: [Pulse], beat: Ms, late: [Pulse]) -> Bool {
+pub fn can_light(early: [Pulse], beat: Int, late: [Pulse]) -> Bool {
   proved require is_spaced(early)
     and early.all(pulse => pulse.beat <= pulse.release and pulse.beat < beat)
   proved require is_spaced(late) and late.all(pulse => beat < pulse.beat <= pulse.release)

@@ -1,13 +1,14 @@
 // Plays an arrangement on models of the motors, a millisecond at a time.
 import ./arrangement { Arrangement }
+import ./heat { Allowance, Forecast }
 import ./lamp { flash_gap_ms, is_well_lit, lamp_at, shows }
 import ./motor { Drive, Level, Motor, cooling_of, heat_after, is_comfortable }
 import ./pad { Pad, Vibration, differ_only_in_settings, have_same_motors }
 import ./plan { is_playable }
-import ./pulse { Pulse }
+import ./pulse { Pulse, Shape, shapes_of }
 import ./score { Color }
 
-part proofs/player
+part tapping, proofs/player
 
 // What one pad does during one millisecond.
 pub data Frame {
@@ -38,8 +39,19 @@ pub Refusal is Shown {
   }
 }
 
-// `next` is the first pulse that hasn't finished.
-type Channel { motor: Motor, pulses: List<Pulse>, next: Size = 0 }
+type Channel {
+  motor: Motor,
+  pulses: List<Pulse>,
+  // The first pulse that hasn't finished.
+  next: Size = 0,
+  // These two are worked out beforehand, so that a tap is answered at once. There's a shape for
+  // each loudness if the pad is on, and an allowance for each pulse.
+  shapes: List<Shape>,
+  allowances: List<Allowance>,
+  // The latest tap, which may be over.
+  tap: TapPulse? = none,
+  past: Past = Past {},
+}
   claim is_playable(@motor.pad, @pulses) and is_well_lit(@pulses)
 
 pub type Player {
@@ -199,6 +211,8 @@ fn player_of(arrangement: Arrangement, motors: [Motor], rest_ms: Int) -> Player 
     channels: List.filled_by(pads.size, index => Channel {
       motor: motors[index],
       pulses: arrangement.pulses[index],
+      shapes: if pads[index].is_on() { shapes_of(motors[index]) } else { [] },
+      allowances: Forecast(motors[index]).allowances(arrangement.pulses[index]),
     }),
   }
 }
@@ -267,6 +281,9 @@ fn Channel.step(edit self, now: Int) -> Frame {
   if @pulses.get(@next) is some(pulse) and now >= pulse.start() {
     wanted = drive_during(pulse, @motor.ceiling, now)
     color = lamp_at(pulse, now)
+  } else if @tap is some(tap) and now < tap.stop() {
+    wanted = drive_during(tap.pulse, @motor.ceiling, now - tap.start)
+    color = lamp_at(tap.pulse, now - tap.start)
   }
 
   proof stepping_keeps_course(@motor.pad, @pulses, @next, now, @motor.speed, @motor.heat, wanted)

@@ -35,6 +35,19 @@ pub fn Shape.new(motor: Motor, loudness: Loudness) -> Shape {
   Shape { loudness, level, spin_up: motor.spin_up(level), brake: motor.brake(level) }
 }
 
+// Returns a shape for each loudness, in order.
+pub fn shapes_of(motor: Motor) -> List<Shape> {
+  require motor.pad.is_on()
+  claim are_shapes_for(motor.pad, result)
+
+  List.filled_by(100, index => Shape(motor, u8(index + 1)))
+}
+
+pub spec fn are_shapes_for(pad: Pad, shapes: [Shape]) -> Bool {
+  shapes.size == 100
+    and every index, shape in shapes { shape.loudness == index + 1 and shape.is_for(pad) }
+}
+
 // `note` and `part` are indexes into the score.
 pub data Pulse {
   note: Size,

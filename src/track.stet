@@ -6,15 +6,15 @@ import ./motor { Motor }
 import ./pad { Pad }
 import ./plan { comes_from, has_note, is_added, is_lengthened, is_playable }
 import ./priority { are_short, are_explained, is_shortest }
-import ./pulse { Pulse, Shape }
+import ./pulse { Pulse, Shape, are_shapes_for, shapes_of }
 import ./score { Ms, TimedNote, Voice, is_in_time_order }
 
 part proofs/track
 
 // To be felt as a note of its own, a pulse is held for at least this long, with at least this much
 // stillness on each side.
-const shortest_hold_ms = 20
-const stillness_ms = 20
+pub const shortest_hold_ms = 20
+pub const stillness_ms = 20
 
 // Why a note was left out. The first two hold the index of the played note that's in its way.
 pub type Reason =
@@ -39,16 +39,14 @@ pub type Track {
 }
   claim is_playable(@pad, @pulses) and is_well_lit(@pulses)
   claim @cold.pad == @pad and @cold.warmth() == cold_start()
-  claim @shapes.size == 100
-  claim every index, shape in @shapes { shape.loudness == index + 1 and shape.is_for(@pad) }
+  claim are_shapes_for(@pad, @shapes)
 
 pub fn Track.new(pad: Pad) -> Track {
   require pad.is_on()
   claim result.pad == pad and result.pulses.is_empty()
 
   motor = Motor(pad)
-  shapes = List.filled_by(100, index => Shape(motor, u8(index + 1)))
-  Track { pad, shapes, cold: Forecast(motor) }
+  Track { pad, shapes: shapes_of(motor), cold: Forecast(motor) }
 }
 
 // Adds the notes that fit, and returns the rest. Rhythm comes before length, so each note goes in
@@ -199,7 +197,7 @@ fn latest_release(pulse: Pulse, next: Pulse?) -> Int {
 
 // The pulse can be played as it is. If one length is too hot then so is every longer one, so this
 // can search by halves.
-fn latest_cool_release(forecast: Forecast, pulse: Pulse, latest: Int, next: Allowance?) -> Ms {
+pub fn latest_cool_release(forecast: Forecast, pulse: Pulse, latest: Int, next: Allowance?) -> Ms {
   claim min(pulse.release, latest) <= result <= max(pulse.release, latest)
   claim result == pulse.release
     or allows(forecast.pad, forecast.warmth(), Pulse { ..pulse, release: result }, next)

@@ -12,7 +12,6 @@ import ../motor {
   speed_after, speed_scale, steered, steering, vibration_at,
 }
 import ../plan { is_felt_on, is_note_of }
-import ../pulse { Shape }
 import ../score { Score, time_of }
 
 // Whether a motor is as its plan expects at the start of millisecond `now`.

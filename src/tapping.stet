@@ -1,0 +1,107 @@
+// Fits a child's taps around the notes that a pad is playing.
+part of player
+
+import ./lamp { can_light }
+import ./score { Loudness }
+import ./track { latest_cool_release, shortest_hold_ms, stillness_ms }
+
+pub type TapMs = Int where 0 <= it <= 60_000
+
+// A beat that a child makes. `pad` is an index into the player's pads.
+pub data Tap { pad: Int, loudness: Loudness = 100, color: Color, length_ms: TapMs = 0 }
+
+// How a tap will be played. Its beat is on the player's clock.
+pub data Tapped { beat_ms: Int, held_ms: Int, is_lit: Bool }
+
+// Why a tap isn't played, even at its shortest. The first that applies is given.
+pub type TapRefusal =
+  // There's no such pad, or its comfort limit is 0.
+  | no_pad
+  // It wouldn't be over in time for the tune's last frames.
+  | too_late
+  // It's too close to a note that this pad plays. This holds the index of the earliest.
+  | outranked(Size)
+  // It's too soon after an earlier tap, or a note of the tune before.
+  | blurred
+  // It would overheat the motor, at once or during a later note.
+  | too_hot
+
+pub TapRefusal is Shown {
+  fn text(self) -> Text {
+    match self {
+      :no_pad => "there's no such pad, or it's off"
+      :too_late => "the tap wouldn't be over by the end of the tune"
+      :outranked(note) => "the tap is too close to note {note}"
+      :blurred => "the tap is too soon after an earlier tap or tune"
+      :too_hot => "the motor has no heat to spare for the tap"
+    }
+  }
+}
+
+// A tap can come before tick 0, or later than any note could. So its pulse has a clock of its own,
+// which is at 0 when the player's is at `start`.
+data TapPulse { start: Int, pulse: Pulse }
+
+fn TapPulse.stop(self) -> Int { @start + @pulse.stop() }
+
+// When a pad's latest tap stops, and the beat of the latest that's lit.
+data Past { stop: Int? = none, flash: Int? = none }
+
+// Plays a tap on its pad, starting in the very next frame. It's held for at least 20 ms, and for as
+// much of its length as heat, the next note and the tune's end allow. A refusal changes nothing.
+pub fn Player.tap(edit self, tap: Tap) -> Tapped fails TapRefusal {
+  if not (0 <= tap.pad < @pads.size and @pads[tap.pad].is_on()) { fail :no_pad }
+  @channels[tap.pad].take_tap(tap, @time_ms, @end_ms)
+}
+
+fn Channel.take_tap(edit self, tap: Tap, time_ms: Int, end_ms: Int) -> Tapped fails TapRefusal {
+  shortest = shortest_pulse(tap, @shapes[tap.loudness - 1])
+  if time_ms >= end_ms - shortest.stop() { fail :too_late }
+  start = time_ms + 1
+
+  (early, late) = (@pulses[..@next], @pulses[@next..])
+  if early.last() is some(before) and start < before.stop() + stillness_ms {
+    fail :outranked(before.note)
+  }
+
+  var stop_by = end_ms
+  if late.first() is some(after) {
+    stop_by = after.start() - stillness_ms
+    if start + shortest.stop() > stop_by { fail :outranked(after.note) }
+  }
+
+  if @past.stop is some(stop) and start - stillness_ms < stop { fail :blurred }
+
+  forecast = Forecast.from_now(@motor)
+  allowance = @allowances.get(@next).map(found => found.counted_from(start))
+  if not forecast.can_play(shortest, allowance) { fail :too_hot }
+
+  // The end may be too far off for an Int to hold the time until then.
+  room = i128(stop_by) - start - shortest.shape.brake.ms
+  latest = Int(min(room, max(shortest.release, shortest.written_end)))
+  release = latest_cool_release(forecast, shortest, latest, allowance)
+
+  beat = start + shortest.beat
+  is_too_soon = @past.flash is some(flash) and beat - flash_gap_ms < flash
+  is_lit = not is_too_soon and can_light(early, beat, late)
+
+  taken = TapPulse { start, pulse: Pulse { ..shortest, release, is_lit } }
+  @tap = taken
+  @past = Past { stop: taken.stop(), flash: if is_lit { beat } else { @past.flash } }
+  Tapped { beat_ms: beat, held_ms: release - shortest.beat, is_lit }
+}
+
+// A tap is no note of the score, so nothing reads this pulse's `note` or `part`.
+fn shortest_pulse(tap: Tap, shape: Shape) -> Pulse {
+  beat = Int(shape.spin_up.ms)
+  Pulse {
+    note: 0,
+    part: 0,
+    color: tap.color,
+    is_lit: false,
+    shape,
+    beat,
+    release: beat + shortest_hold_ms,
+    written_end: beat + tap.length_ms,
+  }
+}

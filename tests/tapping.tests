@@ -1,0 +1,174 @@
+import feel { Color, Frame, Loudness, Note, Pad, Part, Player, Score, Tap, TapMs, Tapped, arrange }
+import ./samples { held, score_of, usual }
+
+const green = Color { green: 255 }
+
+fn tap_of(length_ms: TapMs = 0, loudness: Loudness = 100, pad: Int = 0) -> Tap {
+  Tap { pad, loudness, color: green, length_ms }
+}
+
+fn lit(beat_ms: Int, held_ms: Int) -> Tapped { Tapped { beat_ms, held_ms, is_lit: true } }
+fn dark(beat_ms: Int, held_ms: Int) -> Tapped { Tapped { beat_ms, held_ms, is_lit: false } }
+
+fn playing(starts: [u32], length: u32, pads: [Pad] = [usual]) -> Player {
+  Player(arrange(score_of([1], held(0, starts, length)), pads))
+}
+
+fn free_until(end_ms: Int) -> Player {
+  var player = playing([], 0)
+  player.move_end_to(end_ms)
+  player
+}
+
+fn at(take player: Player, time_ms: Int) -> Player {
+  while player.time_ms < time_ms { expect player.step() }
+  player
+}
+
+// The first pad's frames, by their times, from the next step to the end.
+fn frames_of(take player: Player) -> Map<Int, Frame> {
+  var frames = Map<Int, Frame>()
+  while player.step() { frames[player.time_ms] = player.frames[0] }
+  frames
+}
+
+// Whether every frame of the tune that's still to come is just as it would be with no taps.
+fn keeps_the_tune(tapped: Player, untapped: Player) -> Bool {
+  (found, wanted) = (frames_of(tapped), frames_of(at(untapped, tapped.time_ms)))
+  found.keys() == wanted.keys()
+    and wanted.all((time_ms, frame) => frame == Frame {} or found[time_ms] == frame)
+}
+
+test "a tap is played as a note with its beat and length would be" {
+  var player = free_until(1000)
+  expect player.tap(tap_of(100)) == lit(48, 100)
+  expect player.tap(tap_of()) fails :blurred
+
+  score = Score {
+    beats_per_minute: 60,
+    ticks_per_beat: 1000,
+    parts: [Part { importance: 1, color: green }],
+    notes: [Note { part: 0, start: 48, length: 100 }],
+  }
+
+  var with_note = Player(arrange(score, [usual]))
+  with_note.move_end_to(1000)
+
+  frames = frames_of(player)
+  expect frames == frames_of(with_note) and frames.keys().last() == 1000
+  expect frames[47].lamp == Color {} and frames[48].lamp == green and frames[165].drive < 0
+  for time_ms in 166..=1000 { expect frames[time_ms] == Frame {} }
+}
+
+fn after_a_tap(time_ms: Int) -> Player {
+  var player = free_until(1000)
+  _ = player.tap(tap_of(100))
+  at(player, time_ms)
+}
+
+test "a tap needs 20 ms of stillness after another, and 334 ms after a lit one to be lit" {
+  var player = after_a_tap(184)
+  expect player.tap(tap_of()) fails :blurred
+  player = at(player, 185)
+  expect player.tap(tap_of()) == dark(234, 20)
+  expect frames_of(player)[234] == Frame { drive: 13_107, vibration: 81 }
+
+  var sooner = at(player, 332)
+  expect sooner.tap(tap_of()) == dark(381, 20)
+  player = at(player, 333)
+  expect player.tap(tap_of()) == lit(382, 20)
+}
+
+test "a tap is held until the next note needs the pad, and never takes a note's light" {
+  (time_ms, answer) = each(
+    (499, lit(548, 366)),
+    (617, lit(666, 248)),
+    (618, dark(667, 247)),
+    (845, dark(894, 20)),
+    (1162, dark(1211, 703)),
+  )
+
+  tune = playing([8, 16], 1)
+  var player = at(tune, time_ms)
+  expect player.tap(tap_of(1000)) == answer
+  expect keeps_the_tune(player, tune)
+}
+
+test "a tap that's too close to a note is outranked, and changes nothing" {
+  var player = at(playing([8, 16], 1), each(846, 1000, 1142, 1143, 1161))
+  untapped = frames_of(player)
+  expect player.tap(tap_of(1000)) fails :outranked(0)
+  expect frames_of(player) == untapped
+}
+
+test "a tap that's too close to two notes names the earlier" {
+  var player = at(playing([9, 8, 16], 1), 1060)
+  expect player.tap(tap_of()) fails :outranked(1)
+}
+
+const warm = Pad {
+  ..usual,
+  comfort_limit: 200,
+  response_ms: 40,
+  heat_limit_ms: 300,
+  cooling_percent: 10,
+}
+
+test "a tap gets only the heat that the tune can spare" {
+  tune = playing([8], 2, [warm])
+  var player = at(tune, 99)
+  expect player.tap(tap_of(1000)) == lit(164, 130)
+  expect keeps_the_tune(player, tune)
+  expect frames_of(player)[1249].drive > 0 and frames_of(player)[1250].drive < 0
+}
+
+test "a note that needs all the heat leaves room only for a soft tap" {
+  tune = playing([8], 16, [warm])
+  var player = at(tune, 99)
+  expect player.tap(tap_of()) fails :too_hot
+  expect player.tap(tap_of(1000, loudness: 20)) == lit(107, 775)
+  expect keeps_the_tune(player, tune)
+  expect frames_of(player)[1409].drive > 0 and frames_of(player)[1410].drive < 0
+}
+
+test "a tap is over in time for the last frames" {
+  for (time_ms, answer) in [(799, lit(848, 134)), (913, lit(962, 20))] {
+    var player = at(free_until(1000), time_ms)
+    expect player.tap(tap_of(500)) == answer
+    frames = frames_of(player)
+    expect frames[999].drive < 0 and frames[1000] == Frame {} and frames.keys().last() == 1000
+  }
+
+  var player = at(free_until(1000), 914)
+  expect player.tap(tap_of(500)) fails :too_late
+  expect frames_of(player).keys().last() == 1000
+  expect frames_of(player).all((_, frame) => frame == Frame {})
+}
+
+test "a finished player takes a tap only once its end is moved later" {
+  var player = at(free_until(1000), 1000)
+  expect player.tap(tap_of()) fails :too_late
+  player.move_end_to(500)
+  expect player.end_ms == 1000 and not player.step()
+
+  player.move_end_to(2000)
+  expect player.hand_over(arrange(score_of([], []), [usual])) fails :still_playing
+  expect player.tap(tap_of(loudness: 50)) == lit(1017, 20)
+}
+
+test "a kept pad takes taps while another plays held notes" {
+  others = [usual, Pad { ..usual, comfort_limit: 0 }]
+  starts: List<u32> = [0, 4, 8, 12]
+  var player = at(playing(starts, 4, [Pad { ..usual, is_kept_for_taps: true }] + others), 451)
+  expect player.tap(tap_of()) == lit(500, 20)
+  expect player.tap(tap_of(pad: 1)) fails :outranked(1)
+  expect player.tap(tap_of(pad: each(2, 3, -1))) fails :no_pad
+
+  player = at(player, player.end_ms)
+  player.hand_over(arrange(score_of([1], held(0, starts, 4)), [usual] + others))
+}
+
+test "a note that a pad only doubles outranks a tap" {
+  var player = at(playing([0, 4, 8], 4, [usual, usual]), 451)
+  expect player.tap(tap_of(pad: each(0, 1))) fails :outranked(1)
+}
