@@ -132,12 +132,13 @@ pub fn Player.new(arrangement: Arrangement) -> Player {
   claim result.time_ms < 0 <= result.end_ms
   claim every pulses in arrangement.pulses { pulses.all(pulse => result.time_ms < pulse.start()) }
 
-  player_of(arrangement, arrangement.pads.map(pad => Motor(pad)), 0)
+  motors = arrangement.pads.map(pad => Motor(pad))
+  player_of(arrangement, motors, List.filled(motors.size, Past {}), 0)
 }
 
 // Gives a player that has finished its next tune, which may be the same one. Its steps then keep
-// everything off for `cool_down_ms` or 334 ms, whichever is longer, and go on as a new player's
-// would. A refusal changes nothing.
+// everything but taps off for `cool_down_ms` or 334 ms, whichever is longer, and go on as a new
+// player's would. A refusal changes nothing.
 pub fn Player.hand_over(edit self, arrangement: Arrangement) fails Refusal {
   claim if old @time_ms < old @end_ms {
     fails :still_playing
@@ -163,7 +164,8 @@ pub fn Player.hand_over(edit self, arrangement: Arrangement) fails Refusal {
     @channels[index].motor.with_settings(arrangement.pads[index])
   })
 
-  self = player_of(arrangement, motors, max(cool_down_ms, flash_gap_ms))
+  pasts = @channels.map(channel => channel.past_with_notes().moved_by(-@time_ms))
+  self = player_of(arrangement, motors, pasts, max(cool_down_ms, flash_gap_ms))
 }
 
 // Moves the present tune's end later, for free play, even if the player has finished. The added
@@ -179,9 +181,10 @@ pub fn Player.move_end_to(edit self, end_ms: Int) {
   @end_ms = max(@end_ms, end_ms)
 }
 
-// Every tune is planned for cold motors, so the rest has to be long enough to cool these.
-fn player_of(arrangement: Arrangement, motors: [Motor], rest_ms: Int) -> Player {
-  proved require motors.size == arrangement.pads.size and rest_ms >= 0
+// Every tune is planned for cold motors, so the rest has to be long enough to cool these. The
+// pasts are on a clock whose 0 is now.
+fn player_of(arrangement: Arrangement, motors: [Motor], pasts: [Past], rest_ms: Int) -> Player {
+  proved require motors.size == pasts.size == arrangement.pads.size and rest_ms >= 0
   proved require every index, motor in motors {
     motor.pad == arrangement.pads[index]
       and motor.speed == 0
@@ -203,16 +206,18 @@ fn player_of(arrangement: Arrangement, motors: [Motor], rest_ms: Int) -> Player 
   }
 
   pads = arrangement.pads
+  time_ms = start_ms - rest_ms - 1
   Player {
     pads,
     frames: List.filled(pads.size, Frame {}),
-    time_ms: start_ms - rest_ms - 1,
+    time_ms,
     end_ms,
     channels: List.filled_by(pads.size, index => Channel {
       motor: motors[index],
       pulses: arrangement.pulses[index],
       shapes: if pads[index].is_on() { shapes_of(motors[index]) } else { [] },
       allowances: Forecast(motors[index]).allowances(arrangement.pulses[index]),
+      past: pasts[index].moved_by(time_ms),
     }),
   }
 }

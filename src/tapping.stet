@@ -44,8 +44,28 @@ data TapPulse { start: Int, pulse: Pulse }
 
 fn TapPulse.stop(self) -> Int { @start + @pulse.stop() }
 
-// When a pad's latest tap stops, and the beat of the latest that's lit.
+// Of a pad's taps and its notes of earlier tunes, the latest stop and the latest beat that's lit.
 data Past { stop: Int? = none, flash: Int? = none }
+
+// The same past, on a clock that's ahead by some milliseconds.
+fn Past.moved_by(self, ms: Int) -> Past {
+  Past { stop: @stop.map(stop => stop + ms), flash: @flash.map(flash => flash + ms) }
+}
+
+// The past that the next tune inherits, which includes this one's notes.
+fn Channel.past_with_notes(self) -> Past {
+  Past {
+    stop: later_of(@past.stop, @pulses.last().map(pulse => pulse.stop())),
+    flash: later_of(
+      @past.flash,
+      @pulses.last_where(pulse => pulse.is_lit).map(pulse => Int(pulse.beat)),
+    ),
+  }
+}
+
+fn later_of(time: Int?, other: Int?) -> Int? {
+  if time is some(one) and other is some(another) { max(one, another) } else { time else other }
+}
 
 // Plays a tap on its pad, starting in the very next frame. It's held for at least 20 ms, and for as
 // much of its length as heat, the next note and the tune's end allow. A refusal changes nothing.

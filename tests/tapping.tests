@@ -172,3 +172,79 @@ test "a note that a pad only doubles outranks a tap" {
   var player = at(playing([0, 4, 8], 4, [usual, usual]), 451)
   expect player.tap(tap_of(pad: each(0, 1))) fails :outranked(1)
 }
+
+fn handed(take player: Player, starts: [u32], length: u32, pads: [Pad] = [usual]) -> Player {
+  while player.step() {}
+  player.hand_over(arrange(score_of([1], held(0, starts, length)), pads))
+  player
+}
+
+test "a tap in the rest keeps its distance from the last note of the tune before" {
+  resting = handed(playing([0], 1), [8], 1)
+  expect resting.time_ms == -335
+
+  var player = at(resting, -317)
+  expect player.tap(tap_of()) fails :blurred
+  for (time_ms, answer) in [(-316, dark(-267, 20)), (-194, dark(-145, 20)), (-193, lit(-144, 20))] {
+    player = at(resting, time_ms)
+    expect player.tap(tap_of()) == answer
+    expect keeps_the_tune(player, resting)
+
+    frames = frames_of(player)
+    expect frames[999].lamp == Color {} and frames[1000].lamp == Color { red: 200 }
+    expect frames.keys().last() == 1143
+  }
+}
+
+test "a tap in the rest keeps its distance from the last tap before it" {
+  var player = at(free_until(1000), 913)
+  expect player.tap(tap_of()) == lit(962, 20)
+
+  // The tap stopped at what's now -335, and its beat was at -373.
+  player = at(handed(player, [8], 1), -317)
+  expect player.tap(tap_of()) fails :blurred
+  var sooner = at(player, -89), later = at(player, -88)
+  expect sooner.tap(tap_of()) == dark(-40, 20) and later.tap(tap_of()) == lit(-39, 20)
+}
+
+test "the steps up to a moved end count toward stillness and light" {
+  var player = playing([0], 1)
+  player.move_end_to(285)
+  player = handed(player, [8], 1)
+  expect player.tap(tap_of()) == lit(-286, 20)
+}
+
+test "a tap's heat lengthens the next rest, but not the one that it's in" {
+  var player = playing([], 0, [warm])
+  player.move_end_to(1000)
+  player = at(player, 499)
+  expect player.tap(tap_of(1000)).held_ms == 410
+  player = at(player, 1000)
+  expect player.cool_down_ms() == 2993
+
+  // Heat that's left from before counts too, so the motor has none to spare until it has cooled.
+  resting = handed(player, [8], 2, [warm])
+  expect resting.time_ms == -2994
+  player = at(resting, -2900)
+  expect player.tap(tap_of()) fails :too_hot
+  player = at(player, -1500)
+  expect 20 < player.tap(tap_of(1000)).held_ms < 410
+  expect keeps_the_tune(player, resting)
+}
+
+test "a tap in the rest is within the new comfort limit" {
+  var player = handed(playing([], 0), [8], 1, [Pad { ..usual, comfort_limit: 50 }])
+  expect player.tap(tap_of()) == lit(-286, 20)
+  expect frames_of(player)[-286].vibration == 40
+
+  player = handed(player, [8], 1, [Pad { ..usual, comfort_limit: 0 }])
+  expect player.tap(tap_of()) fails :no_pad
+}
+
+test "a tap that warms a motor that never cools bars the next tune" {
+  uncooled = [Pad { ..usual, cooling_percent: 0 }]
+  var player = playing([], 0, uncooled)
+  player.move_end_to(1000)
+  _ = player.tap(tap_of())
+  expect handed(player, [], 0, uncooled) fails :never_cools
+}
