@@ -1,6 +1,6 @@
 // Tries the rules of NOTES.md on random tunes, judging only by what a caller can see.
 import feel { Arrangement, Color, Frame, Note, Pad, Played, Player, Score, arrange }
-import ./samples { Kind, random_case }
+import ./samples { Kind, Lesson, random_case }
 
 // One pad's frames, of which the first is at start_ms.
 data Recording { start_ms: Int, frames: List<Frame> }
@@ -248,6 +248,55 @@ test "a later tune waits for the motors and lamps, and then plays as if it were 
     for frame in frames {
       heat = heat_after(pads[at], heat, frame)
       expect heat <= F64(pads[at].heat_limit_ms)
+    }
+  }
+}
+
+// Returns all of each pad's frames, with the pad as it was for each.
+fn tap_along(seed: u64) -> List<List<(Pad, Frame)>> {
+  var lesson = Lesson(seed)
+  first = lesson.take_tune() else panic("a lesson has a tune")
+  var player = Player(first), untapped = Player(first)
+  var felt = List.filled(player.pads.size, List<(Pad, Frame)>())
+  while lesson.next_call(player) is some(call) {
+    match call {
+      :tap(tap) => {
+        _ = player.tap(tap) catch _ {}
+      }
+      :move_end_to(end_ms) => player.move_end_to(end_ms)
+      :play(next) => {
+        expect player.frames.all(frame => frame == Frame {})
+        player.hand_over(next) catch :never_cools { break }
+        untapped = Player(next)
+      }
+      :step => {
+        expect player.step()
+        while untapped.time_ms < player.time_ms and untapped.step() {}
+        for pad, frame in player.frames {
+          expect untapped.frames[pad] == Frame {} or untapped.frames[pad] == frame
+          felt[pad].push((player.pads[pad], frame))
+        }
+      }
+    }
+  }
+
+  felt
+}
+
+test "whatever is tapped, the tunes are unchanged and every limit holds" (seed: u64) {
+  for felt in tap_along(seed) {
+    expect_slow_flashing([Frame {}] + felt.map(((_, frame)) => frame))
+
+    var heat = 0.0, still_ms = 20
+    for (pad, frame) in felt {
+      heat = heat_after(pad, heat, frame)
+      expect heat <= F64(pad.heat_limit_ms)
+      expect frame.drive.abs() * pad.strength <= pad.comfort_limit * 32_767
+      expect frame.vibration <= pad.comfort_limit
+
+      // As above, the heat cutout never trips.
+      expect frame.vibration == 0 or (frame.drive != 0 and (still_ms == 0 or still_ms >= 20))
+      still_ms = if frame.vibration == 0 { still_ms + 1 } else { 0 }
     }
   }
 }

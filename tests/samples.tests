@@ -1,5 +1,5 @@
 // Pads and scores that the other tests share.
-import feel { Arrangement, Color, Note, Pad, Part, Player, Score }
+import feel { Arrangement, Color, Note, Pad, Part, Player, Score, Tap, arrange }
 import random
 
 // Loud notes have to be 63 ms apart on the quick pad, and 150 ms on the slow. Neither gets warm.
@@ -159,4 +159,50 @@ fn long_case(edit rng: random.Rng) -> (Score, List<Pad>) {
   })
 
   (Score { beats_per_minute, ticks_per_beat: 8, parts, notes }, pads)
+}
+
+// What a caller does next. `play` comes only once the present tune has finished.
+pub type Call = step | tap(Tap) | move_end_to(Int) | play(Arrangement)
+
+// A class with three tunes for one bench. It may tap in every millisecond, or seldom.
+pub type Lesson { rng: random.Rng, tunes: List<Arrangement>, ms_per_tap: Int }
+
+pub fn Lesson.new(seed: u64) -> Lesson {
+  var rng = random.new(seed)
+  (_, bench) = crowded_case(edit rng)
+  tunes = List.filled_by(3, _ => {
+    (score, others) = crowded_case(edit rng)
+    notes = score.notes.first_items(pick(edit rng, [0, 3, 8, 25]))
+    arrange(Score { ..score, notes }, List.filled_by(bench.size, at => Pad {
+      ..bench[at],
+      comfort_limit: others[at % others.size].comfort_limit,
+      is_kept_for_taps: rng.below(5) == 0,
+    })) catch _ {
+      panic("every note has a part")
+    }
+  })
+
+  ms_per_tap = pick(edit rng, [1, 10, 100])
+  Lesson { rng, tunes, ms_per_tap }
+}
+
+pub fn Lesson.take_tune(edit self) -> Arrangement? { @tunes.pop() }
+
+// Returns none once the last tune has finished.
+pub fn Lesson.next_call(edit self, player: Player) -> Call? {
+  if @rng.below(@ms_per_tap + 1) == 0 {
+    return :tap(Tap {
+      pad: @rng.between(-1, player.pads.size),
+      loudness: u8(pick(edit @rng, [1, 20, 77, 100, 100])),
+      color: Color { green: u8(pick(edit @rng, [0, 255, 255])), blue: u8(@rng.below(2) * 99) },
+      length_ms: pick(edit @rng, [0, 0, 21, 150, 700]),
+    })
+  }
+
+  is_over = player.time_ms == player.end_ms
+  if @rng.below(if is_over { 3 } else { 2000 }) == 0 {
+    return :move_end_to(player.end_ms + @rng.between(-100, 600))
+  }
+
+  if is_over { :play(try @take_tune()) } else { :step }
 }

@@ -1,0 +1,174 @@
+// Compares tapping with a plain version. That one keeps every note and tap that a pad has ever had,
+// counts time in steps from the first, and tries a tap's lengths a millisecond at a time.
+import arrays
+import ../tests/samples { Lesson }
+
+// A note or a tap. `note` is an index only for a note of the present tune.
+data Burst { note: Size?, shape: Shape, color: Color, is_lit: Bool, start: Int, held: Int }
+
+fn Burst.beat(self) -> Int { @start + @shape.spin_up.ms }
+fn Burst.stop(self) -> Int { @beat() + @held + @shape.brake.ms }
+
+fn Burst.blurs(self, other: Burst) -> Bool {
+  other.start - @stop() < 20 and @start - other.stop() < 20
+}
+
+// Each stretch's drive and length.
+fn Burst.stretches(self, pad: Pad) -> [(Int, Int); 5] {
+  ceiling = 32_767 * min(pad.comfort_limit, pad.strength) / pad.strength
+  [
+    (ceiling, Int(@shape.spin_up.ms) - 1),
+    (Int(@shape.spin_up.last_drive), 1),
+    (Int(@shape.level), @held),
+    (-ceiling, Int(@shape.brake.ms) - 1),
+    (Int(@shape.brake.last_drive), 1),
+  ]
+}
+
+// `heat` is added up from the drives that the player really gave.
+data PlainPad { pad: Pad, bursts: List<Burst> = [], heat: Int = 0 }
+
+fn PlainPad.heated(self, heat: Int, drive: Int, ms: Int) -> Int {
+  made = (drive * drive + 32_766) / 32_767
+  max(heat + ms * (made - 32_767 * @pad.cooling_percent / 100), 0)
+}
+
+// Whether the motor could play a tap that starts now, and then every later note.
+fn PlainPad.can_bear(self, tap: Burst) -> Bool {
+  var heat = @heat, step = tap.start
+  for burst in [tap] + @bursts.filter(each => each.start > tap.start) {
+    heat = @heated(heat, 0, burst.start - step)
+    for (drive, ms) in burst.stretches(@pad) {
+      heat = @heated(heat, drive, ms)
+      if heat > Int(@pad.heat_limit_ms) * 32_767 { return false }
+    }
+
+    step = burst.stop()
+  }
+
+  true
+}
+
+fn PlainPad.refusal(self, tap: Burst, last_step: Int) -> TapRefusal? {
+  if tap.stop() > last_step { return :too_late }
+  near = @bursts.filter(each => each.blurs(tap))
+  if near.filter_map(each => each.note).first() is some(note) { return :outranked(note) }
+  if not near.is_empty() { return :blurred }
+  if @can_bear(tap) { none } else { :too_hot }
+}
+
+fn PlainPad.drive_and_lamp(self, step: Int) -> (Int, Color) {
+  burst = @bursts.first_where(each => each.start <= step < each.stop()) else return (0, Color {})
+  var drive = 0, from = burst.start
+  for (each, ms) in burst.stretches(@pad) {
+    if step >= from { drive = each }
+    from += ms
+  }
+
+  if not burst.is_lit or step < burst.beat() { return (drive, Color {}) }
+  whole = Int(burst.shape.brake.ms)
+  [red, green, blue] = arrays.map(
+    [burst.color.red, burst.color.green, burst.color.blue],
+    full => u8(Int(full) * burst.shape.loudness / 100 * min(burst.stop() - step, whole) / whole),
+  )
+
+  (drive, Color { red, green, blue })
+}
+
+// `step` is the next one, and `zero` is the step at which the present tune's time is 0.
+data PlainBench { pads: List<PlainPad>, step: Int = 0, zero: Int = 0, end_ms: Int = 0 }
+
+fn PlainBench.play(edit self, tune: Arrangement, rest_ms: Int) {
+  pulses = tune.pulses.flat_map(each => each)
+  @zero = @step + rest_ms - min(pulses.map(each => each.start()).min() else 0, 0)
+  @end_ms = pulses.map(each => each.stop()).max() else 0
+  for at in 0..@pads.size {
+    @pads[at].pad = tune.pads[at]
+    for edit burst in @pads[at].bursts { burst.note = none }
+    for each in tune.pulses[at] {
+      @pads[at].bursts.push(Burst {
+        note: each.note,
+        shape: each.shape,
+        color: each.color,
+        is_lit: each.is_lit,
+        start: @zero + each.start(),
+        held: each.release - each.beat,
+      })
+    }
+  }
+}
+
+type Answer = taken(Tapped) | refused(TapRefusal)
+
+fn PlainBench.answer(edit self, tap: Tap) -> Answer {
+  plain = @pads.get(tap.pad) else return :refused(:no_pad)
+  if plain.pad.comfort_limit == 0 { return :refused(:no_pad) }
+
+  shape = Shape(Motor(plain.pad), tap.loudness)
+  var burst = Burst { note: none, shape, color: tap.color, is_lit: false, start: @step, held: 20 }
+  last_step = @zero + @end_ms
+  if plain.refusal(burst, last_step) is some(reason) { return :refused(reason) }
+  while burst.held < tap.length_ms
+      and plain.refusal(Burst { ..burst, held: burst.held + 1 }, last_step) is none {
+    burst.held += 1
+  }
+
+  burst.is_lit =
+    plain.bursts.all(each => not each.is_lit or (each.beat() - burst.beat()).abs() >= 334)
+  @pads[tap.pad].bursts.push(burst)
+  :taken(Tapped { beat_ms: burst.beat() - @zero, held_ms: burst.held, is_lit: burst.is_lit })
+}
+
+// Returns the answer to each tap.
+fn compare_lesson(seed: u64) -> List<Answer> {
+  var lesson = Lesson(seed), answers = List<Answer>()
+  first = lesson.take_tune() else panic("a lesson has a tune")
+  var player = Player(first), bench = PlainBench { pads: first.pads.map(pad => PlainPad { pad }) }
+  bench.play(first, 0)
+  while lesson.next_call(player) is some(call) {
+    match call {
+      :tap(tap) => {
+        answer = Answer.taken(player.tap(tap)) catch reason { :refused(reason) }
+        expect answer == bench.answer(tap)
+        answers.push(answer)
+      }
+      :move_end_to(end_ms) => {
+        player.move_end_to(end_ms)
+        bench.end_ms = max(bench.end_ms, end_ms)
+      }
+      :play(next) => {
+        player.hand_over(next) catch :never_cools { break }
+        var rest_ms = 334
+        while bench.pads.any(plain => plain.heated(plain.heat, 0, rest_ms) > 0) { rest_ms += 1 }
+        bench.play(next, rest_ms)
+      }
+      :step => {
+        expect player.step() and player.time_ms == bench.step - bench.zero
+        for at, frame in player.frames {
+          expect (Int(frame.drive), frame.lamp) == bench.pads[at].drive_and_lamp(bench.step)
+          bench.pads[at].heat = bench.pads[at].heated(bench.pads[at].heat, frame.drive, 1)
+        }
+
+        bench.step += 1
+      }
+    }
+
+    expect player.end_ms == bench.end_ms
+  }
+
+  answers
+}
+
+test "tapping agrees with the plain version" (seed: u64) { _ = compare_lesson(seed) }
+
+test "the lessons get every kind of answer" {
+  answers = List.filled_by(10, seed => compare_lesson(u64(seed))).flat_map(each => each)
+  for reason in [TapRefusal.no_pad, :too_late, :blurred, :too_hot] {
+    expect answers.has(:refused(reason))
+  }
+
+  expect answers.any(answer => answer is :refused(:outranked(_)))
+  for is_lit in [false, true] {
+    expect answers.count(answer => answer is :taken(tapped) and tapped.is_lit == is_lit) > 20
+  }
+}
