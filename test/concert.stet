@@ -1,5 +1,6 @@
-// Arranges a million notes for a bench of 16 pads, plays them all, and prints how long that took.
-import feel { Color, Note, Pad, Part, Player, Score }
+// Arranges a million notes for a bench of 16 pads, plays them all without taps and then with them,
+// and prints how long that took.
+import feel { Color, Note, Pad, Part, Player, Score, Tap }
 import random
 
 const note_count = 1_000_000
@@ -25,7 +26,29 @@ fn crowded_score() -> Score {
   }
 }
 
-data WrongCount { bursts: Int, played: Int, omitted: Int }
+data WrongCount { bursts: Int, taps: Int, played: Int, omitted: Int }
+
+// Returns how many bursts were felt, and how many taps were taken. One is tried at every step.
+fn play(edit player: Player, is_tapping: Bool) -> (Int, Int) {
+  started = Clock.monotonic()
+  var steps = 0, bursts = 0, taps = 0, was_felt = [false; pad_count]
+  while player.step() {
+    steps += 1
+    for pad, frame in player.frames {
+      is_felt = frame.vibration > 0
+      if is_felt and not was_felt[pad] { bursts += 1 }
+      was_felt[pad] = is_felt
+    }
+
+    if not is_tapping { continue }
+    tap = Tap { pad: steps % pad_count, color: Color { green: 255 }, length_ms: 60_000 }
+    _ = player.tap(tap) catch _ { continue }
+    taps += 1
+  }
+
+  Console.print("{steps} ms and {taps} taps on {pad_count} pads, in {Clock.monotonic() - started}")
+  (bursts, taps)
+}
 
 fn main() {
   score = crowded_score()
@@ -43,18 +66,12 @@ fn main() {
   arranged = Clock.monotonic()
   Console.print("{played} notes played and {omitted} omitted, in {arranged - started}")
 
-  var player = Player(arrangement), steps = 0, bursts = 0, was_felt = [false; pad_count]
-  while player.step() {
-    steps += 1
-    for pad, frame in player.frames {
-      is_felt = frame.vibration > 0
-      if is_felt and not was_felt[pad] { bursts += 1 }
-      was_felt[pad] = is_felt
+  var player = Player(arrangement)
+  for is_tapping in [false, true] {
+    if is_tapping { player.hand_over(arrangement) }
+    (bursts, taps) = play(edit player, is_tapping)
+    if bursts != played + taps or played + omitted != note_count or is_tapping != (taps > 0) {
+      fail WrongCount { bursts, taps, played, omitted }
     }
-  }
-
-  Console.print("{steps} ms played on {pad_count} pads, in {Clock.monotonic() - arranged}")
-  if bursts != played or played + omitted != note_count {
-    fail WrongCount { bursts, played, omitted }
   }
 }

@@ -1,4 +1,4 @@
-import feel { Note, Pad, Player, Score, arrange }
+import feel { Color, Frame, Note, Pad, Player, Score, Tap, arrange }
 import ./samples { hits, score_of }
 
 fn each_extreme_pad() -> Pad {
@@ -43,4 +43,23 @@ test "notes that fall in the same millisecond are played as one, at the fastest 
   }
 
   expect player.frames[0].vibration == 0
+}
+
+test "the longest tap is held in full, however far off the next note or the end is" {
+  notes = hits(0, List.filled(each(0, 1), u32.max_value()))
+  score = Score { ..score_of([1], notes), beats_per_minute: 1, ticks_per_beat: 1 }
+  pads = [each_extreme_pad()]
+
+  // In the rest, time is below 0, so an Int can't hold the time until the end.
+  var player = Player(arrange(score_of([], []), pads))
+  expect player.step()
+  player.hand_over(arrange(score, pads))
+  player.move_end_to(Int.max_value())
+
+  tapped = player.tap(Tap { pad: 0, loudness: each(1, 100), color: Color {}, length_ms: 60_000 })
+  expect tapped.held_ms == 60_000 and tapped.is_lit
+  while player.time_ms < tapped.beat_ms + 59_999 { expect player.step() }
+  expect player.frames[0].drive > 0
+  for _ in 0..600 { expect player.step() }
+  expect player.frames[0] == Frame {}
 }
