@@ -1,9 +1,13 @@
 // This file is only here for its proofs, which follow a tune from the caller's own score and pads
 // to the frames that come out. The package's users can't import it.
-import ./feel { Arrangement, Color, Frame, Pad, Played, Player, Score, arrange }
+import ./feel { Arrangement, Color, Frame, Pad, Played, Player, Score, Tap, arrange }
 import ./src/arrangement { lesser_parts_change_nothing }
+import ./src/motor { heat_after }
 import ./src/pad { have_same_motors }
-import ./src/player { flashes_are_apart, listed_note_is_held }
+import ./src/player {
+  bursts_are_apart, flashes_are_apart, handing_over_keeps_waits, listed_note_is_held,
+  notes_ignore_taps, tap_is_held, tapping_keeps_waits,
+}
 import ./src/score { differ_only_below, time_of }
 
 // Plays a whole tune, and returns the strongest drive and vibration of one pad.
@@ -25,9 +29,72 @@ pub fn peaks(score: Score, pads: [Pad], index: Size) -> (Int, Int) {
 }
 
 // What a caller can ask of a player, in any order and any number of times.
-pub type Call = step | play(Arrangement)
+pub type Call = step | play(Arrangement) | tap(Tap) | move_end_to(Int)
 
-// Returns the most heat that one pad's drives add up to, over all the tunes that are played.
+// Makes a call, and returns whether it gave new frames.
+fn make(edit player: Player, call: Call) -> Bool {
+  spec before = old player
+  claim have_same_motors(before.pads, player.pads)
+  claim if result {
+    player.has_plan_of(before)
+      and player.time_ms == before.time_ms + 1
+      and every index, pad in player.pads {
+        player.heat_of(index) == heat_after(pad, before.heat_of(index), player.frames[index].drive)
+      }
+  } else {
+    player.frames == before.frames and every index in 0..player.pads.size {
+      player.heat_of(index) == before.heat_of(index) and keeps_waits(before, player, index)
+    }
+  }
+
+  match call {
+    :step => return player.step()
+    :play(next) => {
+      player.hand_over(next) catch _ { return false }
+      prove every index: Int, ms: Int { keeps_wait(before, player, index, ms) } by {
+        handing_over_keeps_waits(before, player, index, ms)
+      }
+    }
+    :tap(tap) => {
+      answer = player.tap(tap) catch _ { return false }
+      prove every index: Int, ms: Int { keeps_wait(before, player, index, ms) } by {
+        tapping_keeps_waits(before, player, tap, answer, index, ms)
+      }
+    }
+    :move_end_to(end_ms) => player.move_end_to(end_ms)
+  }
+
+  false
+}
+
+spec fn keeps_waits(before: Player, after: Player, index: Int) -> Bool {
+  every ms: Int { keeps_wait(before, after, index, ms) }
+}
+
+spec fn keeps_wait(before: Player, after: Player, index: Int, ms: Int) -> Bool {
+  (if before.has_no_flash_for(index, ms) { after.has_no_flash_for(index, ms) })
+    and if before.is_still_for(index, ms) { after.is_still_for(index, ms) }
+}
+
+// Returns whether one pad's every drive and vibration is within the comfort limit of its tune.
+pub fn is_always_comfortable(score: Score, pads: [Pad], calls: [Call], index: Size) -> Bool {
+  require index < pads.size
+  claim if succeeds { result }
+
+  var player = Player(arrange(score, pads))
+  for call in calls {
+    invariant player.pads.size == pads.size
+
+    _ = make(edit player, call)
+    (frame, pad) = (player.frames[index], player.pads[index])
+    if frame.drive.abs() * pad.strength > pad.comfort_limit * 32_767 { return false }
+    if frame.vibration > pad.comfort_limit { return false }
+  }
+
+  true
+}
+
+// Returns the most heat that one pad's drives add up to, over all its tunes and taps.
 pub fn peak_heat(score: Score, pads: [Pad], calls: [Call], index: Size) -> Int {
   require index < pads.size
   claim if succeeds { result <= pads[index].heat_limit_ms * 32_767 }
@@ -36,9 +103,7 @@ pub fn peak_heat(score: Score, pads: [Pad], calls: [Call], index: Size) -> Int {
   for call in calls {
     invariant have_same_motors(pads, player.pads) and heat == player.heat_of(index)
 
-    if call is :play(next) {
-      player.hand_over(next) catch _ {}
-    } else if player.step() {
+    if make(edit player, call) {
       drive = player.frames[index].drive
       cooling = pads[index].cooling_percent * 32_767 / 100
       heat = max(heat + (drive * drive).ceil_div(32_767) - cooling, 0)
@@ -50,7 +115,7 @@ pub fn peak_heat(score: Score, pads: [Pad], calls: [Call], index: Size) -> Int {
 }
 
 // Returns the least time between two moments at which one lamp gets brighter in any of its colors,
-// over all the tunes that are played.
+// over all its tunes and taps.
 pub fn least_flash_gap(score: Score, pads: [Pad], calls: [Call], index: Size) -> Int? {
   require index < pads.size
   claim if succeeds and result is some(ms) { ms >= 334 }
@@ -63,10 +128,8 @@ pub fn least_flash_gap(score: Score, pads: [Pad], calls: [Call], index: Size) ->
     invariant if since_flash is some(ms) { ms >= 0 }
 
     spec before = player
-    if call is :play(next) {
-      player.hand_over(next) catch _ {}
-    } else if player.step() {
-      proof flashes_are_apart(before, player, index)
+    if make(edit player, call) {
+      proof flashes_are_apart(before, player, index, 333 - (since_flash else 333))
       if since_flash is some(ms) { since_flash = ms + 1 }
       shown = player.frames[index].lamp
       if shown.red > lamp.red or shown.green > lamp.green or shown.blue > lamp.blue {
@@ -79,6 +142,92 @@ pub fn least_flash_gap(score: Score, pads: [Pad], calls: [Call], index: Size) ->
   }
 
   least
+}
+
+// Returns the least time for which one pad is off between two bursts, over all its tunes and taps.
+pub fn least_stillness(score: Score, pads: [Pad], calls: [Call], index: Size) -> Int? {
+  require index < pads.size
+  claim if succeeds and result is some(ms) { ms >= 20 }
+
+  var player = Player(arrange(score, pads)), off_ms: Int? = none, least: Int? = none
+  for call in calls {
+    invariant player.pads.size == pads.size
+    invariant if off_ms is some(ms) {
+      if ms == 0 {
+        player.frames[index] != Frame {}
+      } else {
+        ms > 0 and player.is_still_for(index, 20 - ms)
+      }
+    }
+
+    spec before = player
+    if make(edit player, call) {
+      proof bursts_are_apart(before, player, index, 20 - (off_ms else 20))
+      if player.frames[index] != Frame {} {
+        if off_ms is some(ms) and ms > 0 { least = min(least else ms, ms) }
+        off_ms = 0
+      } else if off_ms is some(ms) {
+        off_ms = ms + 1
+      }
+    }
+  }
+
+  least
+}
+
+// Plays a tune twice in step, once with taps and moved ends, and returns whether one pad's notes
+// have the same frames in both.
+pub fn keeps_the_tune(tune: Arrangement, calls: [Call], index: Size) -> Bool {
+  require index < tune.pads.size
+  claim result
+
+  var untapped = Player(tune), player = copy untapped
+  for call in calls {
+    invariant untapped.is_playing(tune)
+      and not untapped.is_tapped(index)
+      and player.is_playing(tune)
+    invariant player.time_ms == untapped.time_ms and player.end_ms >= untapped.end_ms
+
+    match call {
+      :step => if untapped.step() { _ = player.step() }
+      :play(_) => {}
+      :tap(tap) => {
+        _ = player.tap(tap) catch _ {}
+      }
+      :move_end_to(end_ms) => player.move_end_to(end_ms)
+    }
+
+    proof notes_ignore_taps(tune, untapped, player, index)
+    frame = untapped.frames[index]
+    if frame != Frame {} and frame != player.frames[index] { return false }
+  }
+
+  true
+}
+
+// Taps any player, and returns whether the pad is at the tap's level for as long as the answer
+// says, with the light that it says.
+pub fn is_tap_played(take player: Player, tap: Tap) -> Bool {
+  claim result
+
+  answer = player.tap(tap) catch _ { return true }
+  spec pads = player.pads
+  while player.time_ms < answer.beat_ms + answer.held_ms - 1 {
+    invariant player.pads == pads and player.is_playing_tap(tap, answer)
+
+    if not player.step() { return false }
+    if player.time_ms < answer.beat_ms { continue }
+    proof tap_is_held(player, tap, answer)
+    (frame, pad) = (player.frames[tap.pad], player.pads[tap.pad])
+    wanted = 8 * min(pad.comfort_limit, pad.strength) * tap.loudness
+    if frame.vibration == 0 or (1000 * frame.vibration - wanted).abs() >= 1200 { return false }
+    percent = if answer.is_lit { Int(tap.loudness) } else { 0 }
+    if frame.lamp.red != tap.color.red * percent / 100 { return false }
+    if frame.lamp.green != tap.color.green * percent / 100 { return false }
+    if frame.lamp.blue != tap.color.blue * percent / 100 { return false }
+  }
+
+  true
 }
 
 // Plays a tune until some milliseconds after a note's beat, and returns the frame of its pad.

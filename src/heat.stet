@@ -94,7 +94,7 @@ pub fn Forecast.from_now(motor: Motor) -> Forecast {
 }
 
 // Moves on to the end of a pulse, and returns the most heat on the way.
-pub fn Forecast.play(edit self, pulse: Pulse) -> Int {
+pub inline fn Forecast.play(edit self, pulse: Pulse) -> Int {
   claim @pad == old @pad and @warmth() == warmth_after(@pad, (old self).warmth(), pulse)
   claim result == course_of(@pad, (old self).warmth(), pulse).peak()
 
@@ -110,13 +110,13 @@ pub fn Forecast.play(edit self, pulse: Pulse) -> Int {
 }
 
 // Whether a pulse could come next, and leave the motor cool enough for those planned after it.
-pub fn Forecast.can_play(self, pulse: Pulse, next: Allowance?) -> Bool {
+pub inline fn Forecast.can_play(self, pulse: Pulse, next: Allowance?) -> Bool {
   claim result == allows(@pad, @warmth(), pulse, next)
 
   var ahead = copy self
   if ahead.play(pulse) > @limit { return false }
   allowance = next else return true
-  ahead.heat - (allowance.time - ahead.time) * @cooling <= allowance.heat
+  ahead.heat - i128(allowance.time - ahead.time) * @cooling <= allowance.heat
 }
 
 // Returns, for each pulse, the most heat at its start with which it and all later ones can be
@@ -146,7 +146,7 @@ pub fn Forecast.allowances(self, pulses: [Pulse]) -> List<Allowance> {
 }
 
 // The heat that each of a pulse's stretches adds, in order.
-fn Forecast.heat_by_stretch(self, pulse: Pulse) -> [Int; 5] {
+inline fn Forecast.heat_by_stretch(self, pulse: Pulse) -> [Int; 5] {
   shape = pulse.shape
   [
     (shape.spin_up.ms - 1) * @ceiling_rate,

@@ -1,14 +1,14 @@
 // Plays an arrangement on models of the motors, a millisecond at a time.
 import ./arrangement { Arrangement }
-import ./heat { Allowance, Forecast }
+import ./heat { Allowance, Forecast, is_allowance_for }
 import ./lamp { flash_gap_ms, is_well_lit, lamp_at, shows }
 import ./motor { Drive, Level, Motor, cooling_of, heat_after, is_comfortable }
 import ./pad { Pad, Vibration, differ_only_in_settings, have_same_motors }
 import ./plan { is_playable }
-import ./pulse { Pulse, Shape, shapes_of }
+import ./pulse { Pulse, Shape, are_shapes_for, shapes_of }
 import ./score { Color }
 
-part tapping, proofs/player
+part tapping, proofs/player, proofs/tapping, proofs/limits
 
 // What one pad does during one millisecond.
 pub data Frame {
@@ -50,9 +50,20 @@ type Channel {
   allowances: List<Allowance>,
   // The latest tap, which may be over.
   tap: TapPulse? = none,
-  past: Past = Past {},
+  past: Past,
+  // The motor's warmth at the end of whatever comes before the next pulse.
+  before: ProofOnly<Warmth>,
 }
   claim is_playable(@motor.pad, @pulses) and is_well_lit(@pulses)
+  claim if @motor.pad.is_on() { are_shapes_for(@motor.pad, @shapes) }
+  claim every at in 0..=@pulses.size {
+    is_allowance_for(@motor.pad, @allowances.get(at), @pulses[at..])
+  }
+
+  claim if @tap is some(tap) { fits_in(@motor.pad, @pulses, @past, tap) }
+
+// No rest is long enough to begin before this.
+const earliest_ms = -(1 << 48)
 
 pub type Player {
   pub readonly pads: List<Pad>,
@@ -68,28 +79,42 @@ pub type Player {
   claim @frames.size == @pads.size and @channels.size == @pads.size
   claim every index, channel in @channels { channel.motor.pad == @pads[index] }
   claim every index, frame in @frames { suits(@pads[index], frame) }
-  claim every index, frame in @frames { follows(@pads[index], @pulses_of(index), @time_ms, frame) }
+  claim every index, frame in @frames {
+    follows(@pads[index], @pulses_of(index), @channels[index].tap, @time_ms, frame)
+  }
   claim every channel in @channels { channel.is_on_course(@time_ms + 1) }
   claim every channel in @channels { channel.pulses.all(pulse => pulse.stop() <= @end_ms) }
-  claim @time_ms <= @end_ms
+  claim every channel in @channels {
+    if channel.tap is some(tap) { tap.stop() <= @end_ms }
+  }
+  claim earliest_ms <= @time_ms <= @end_ms and @end_ms >= 0
 
 // Whether both the drive and the vibration are within the pad's comfort limit.
 pub spec fn suits(pad: Pad, frame: Frame) -> Bool {
   is_comfortable(pad, frame.drive) and frame.vibration <= pad.comfort_limit
 }
 
-// Whether a frame plays the pulse that's due, and is off if there is none.
-pub spec fn follows(pad: Pad, pulses: [Pulse], now: Int, frame: Frame) -> Bool {
-  (frame == Frame {} or pulses.any(pulse => pulse.start() <= now < pulse.stop()))
+// Whether a frame plays the note or the tap that's due, and is off if there is none.
+spec fn follows(pad: Pad, pulses: [Pulse], tap: TapPulse?, now: Int, frame: Frame) -> Bool {
+  (if tap is some(due) and due.is_due(now) {
+    plays(pad, due.pulse, now - due.start, frame)
+  } else {
+    frame == Frame {} or pulses.any(pulse => pulse.start() <= now < pulse.stop())
+  })
     and every pulse in pulses {
       if pulse.start() <= now < pulse.stop() { plays(pad, pulse, now, frame) }
     }
 }
 
+// This leaves a frame no choice, so a note is the same whatever was tapped before it.
 pub spec fn plays(pad: Pad, pulse: Pulse, now: Int, frame: Frame) -> Bool {
   is_held =
     frame.drive == pulse.shape.level and is_as_loud(pad, pulse.shape.loudness, frame.vibration)
-  shows(frame.lamp, pulse, now) and (is_held or not (pulse.beat <= now < pulse.release))
+  shows(frame.lamp, pulse, now)
+    and frame.drive == planned_drive(pad, pulse, now)
+    and frame.vibration == vibration_at(pad, planned_speed(pad, pulse, now + 1))
+    and (frame != Frame {} or now == pulse.stop() - 1)
+    and (is_held or not (pulse.beat <= now < pulse.release))
 }
 
 // Loudness 100 is 80% of the comfort limit or the strength. This allows 0.012 g for rounding.
@@ -107,6 +132,12 @@ pub spec fn Player.is_playing(self, arrangement: Arrangement) -> Bool {
     and every index in 0..@pads.size { @pulses_of(index) == arrangement.pulses[index] }
 }
 
+// Whether two players have the same notes and taps on each pad.
+pub spec fn Player.has_plan_of(self, other: Player) -> Bool {
+  @pads == other.pads
+    and every index, channel in @channels { has_same_plan(channel, other.channels[index]) }
+}
+
 pub spec fn Player.heat_of(self, index: Int) -> Int { @channels.get(index)?.motor.heat else 0 }
 
 pub spec fn Player.is_cold_after(self, rest_ms: Int) -> Bool {
@@ -117,10 +148,10 @@ pub spec fn Player.has_lasting_heat(self) -> Bool {
   any index, pad in @pads { pad.cooling_percent == 0 and @heat_of(index) > 0 }
 }
 
-// Whether every pad is off now, and stays off for this many more steps.
+// Whether every pad is off now, and stays off for this many more steps unless it's tapped.
 pub spec fn Player.rests_for(self, ms: Int) -> Bool {
   @frames.all(frame => frame == Frame {}) and every index in 0..@pads.size {
-    @pulses_of(index).all(pulse => @time_ms + ms < pulse.start())
+    @channels[index].tap is none and @pulses_of(index).all(pulse => @time_ms + ms < pulse.start())
   }
 }
 
@@ -128,7 +159,10 @@ pub spec fn Player.rests_for(self, ms: Int) -> Bool {
 // motor has to start before then.
 pub fn Player.new(arrangement: Arrangement) -> Player {
   claim result.is_playing(arrangement)
-  claim every index in 0..result.pads.size { result.heat_of(index) == 0 }
+  claim every index in 0..result.pads.size {
+    result.heat_of(index) == 0 and not result.is_tapped(index)
+  }
+
   claim result.time_ms < 0 <= result.end_ms
   claim every pulses in arrangement.pulses { pulses.all(pulse => result.time_ms < pulse.start()) }
 
@@ -152,7 +186,10 @@ pub fn Player.hand_over(edit self, arrangement: Arrangement) fails Refusal {
 
   claim if fails { identical(self, old self) }
   claim if succeeds {
-    @is_playing(arrangement) and @frames == old @frames and @rests_for(334)
+    @is_playing(arrangement)
+      and @frames == old @frames
+      and @rests_for(334)
+      and @carries_on_from(old self)
   }
 
   claim every index in 0..@pads.size { @heat_of(index) == (old self).heat_of(index) }
@@ -184,7 +221,7 @@ pub fn Player.move_end_to(edit self, end_ms: Int) {
 // Every tune is planned for cold motors, so the rest has to be long enough to cool these. The
 // pasts are on a clock whose 0 is now.
 fn player_of(arrangement: Arrangement, motors: [Motor], pasts: [Past], rest_ms: Int) -> Player {
-  proved require motors.size == pasts.size == arrangement.pads.size and rest_ms >= 0
+  proved require motors.size == pasts.size == arrangement.pads.size and 0 <= rest_ms <= 1 << 47
   proved require every index, motor in motors {
     motor.pad == arrangement.pads[index]
       and motor.speed == 0
@@ -193,6 +230,7 @@ fn player_of(arrangement: Arrangement, motors: [Motor], pasts: [Past], rest_ms: 
 
   claim result.is_playing(arrangement) and result.rests_for(rest_ms)
   claim every index, motor in motors { result.heat_of(index) == motor.heat }
+  claim every index, past in pasts { result.channels[index].past == past.moved_by(result.time_ms) }
   claim result.time_ms < 0 <= result.end_ms
 
   var start_ms = 0, end_ms = 0
@@ -212,12 +250,8 @@ fn player_of(arrangement: Arrangement, motors: [Motor], pasts: [Past], rest_ms: 
     frames: List.filled(pads.size, Frame {}),
     time_ms,
     end_ms,
-    channels: List.filled_by(pads.size, index => Channel {
-      motor: motors[index],
-      pulses: arrangement.pulses[index],
-      shapes: if pads[index].is_on() { shapes_of(motors[index]) } else { [] },
-      allowances: Forecast(motors[index]).allowances(arrangement.pulses[index]),
-      past: pasts[index].moved_by(time_ms),
+    channels: List.filled_by(pads.size, index => {
+      Channel(motors[index], arrangement.pulses[index], pasts[index].moved_by(time_ms), time_ms + 1)
     }),
   }
 }
@@ -232,7 +266,7 @@ pub fn Player.step(edit self) -> Bool {
   claim result == (old @time_ms < @end_ms)
   claim if result { @time_ms == old @time_ms + 1 } else { identical(self, old self) }
   claim @pads == old @pads and @end_ms == old @end_ms
-  claim every index in 0..@pads.size { @pulses_of(index) == (old self).pulses_of(index) }
+  claim @has_plan_of(old self)
 
   // The last frames turn everything off.
   claim if @time_ms == @end_ms { @frames.all(frame => frame == Frame {}) }
@@ -271,17 +305,38 @@ pub fn Player.cool_down_ms(self) -> Int? {
   longest
 }
 
+// The motor has to be cold by the first pulse, counting from the first step at `now`.
+fn Channel.new(motor: Motor, pulses: [Pulse], past: Past, now: Int) -> Channel {
+  proved require is_playable(motor.pad, pulses) and is_well_lit(pulses) and motor.speed == 0
+  proved require if pulses.first() is some(first) {
+    now <= first.start() and motor.heat <= (first.start() - now) * motor.cooling
+  }
+
+  claim identical(result.motor, motor) and result.pulses == pulses and result.past == past
+  claim result.tap is none and result.is_on_course(now)
+
+  Channel {
+    motor,
+    pulses,
+    shapes: if motor.pad.is_on() { shapes_of(motor) } else { [] },
+    allowances: Forecast(motor).allowances(pulses),
+    past,
+    before: proof_only(Warmth { heat: motor.heat, time: now }),
+  }
+}
+
 fn Channel.step(edit self, now: Int) -> Frame {
   proved require @is_on_course(now)
   claim has_stepped(old self, self, now, result)
 
-  // The motor's cutout never trips, whether it's starting, holding or braking.
-  claim every pulse in @pulses {
-    if pulse.start() <= now < pulse.stop() { result.drive == planned_drive(@motor.pad, pulse, now) }
+  if @pulses.get(@next) is some(pulse) and now >= pulse.stop() {
+    proof finishing_keeps_course(
+      @motor.pad, @pulses, @next, @before, now, @motor.speed, @motor.heat,
+    )
+    @before = proof_only(warmth_after(@motor.pad, @before, pulse))
+    @next += 1
   }
 
-  proof finishing_keeps_course(@motor.pad, @pulses, @next, now, @motor.speed, @motor.heat)
-  if @pulses.get(@next) is some(pulse) and now >= pulse.stop() { @next += 1 }
   var wanted: Drive = 0, color = Color {}
   if @pulses.get(@next) is some(pulse) and now >= pulse.start() {
     wanted = drive_during(pulse, @motor.ceiling, now)
@@ -291,10 +346,10 @@ fn Channel.step(edit self, now: Int) -> Frame {
     color = lamp_at(tap.pulse, now - tap.start)
   }
 
-  proof stepping_keeps_course(@motor.pad, @pulses, @next, now, @motor.speed, @motor.heat, wanted)
+  proof stepping_keeps_course(self, now, wanted)
   drive = @motor.step(wanted)
   frame = Frame { drive, vibration: @motor.vibration(), lamp: color }
-  proof only_the_next_is_due(@motor.pad, @pulses, @next, now, frame)
+  proof only_one_is_due(self, now, frame)
   frame
 }
 

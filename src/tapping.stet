@@ -39,8 +39,9 @@ pub TapRefusal is Shown {
 }
 
 // A tap can come before tick 0, or later than any note could. So its pulse has a clock of its own,
-// which is at 0 when the player's is at `start`.
-data TapPulse { start: Int, pulse: Pulse }
+// which is at 0 when the player's is at `start`. `heat` is the motor's at that time.
+type TapPulse { start: Int, pulse: Pulse, heat: ProofOnly<Int> }
+  claim @pulse.start() == 0 and @start + @pulse.stop() <= Int.max_value()
 
 fn TapPulse.stop(self) -> Int { @start + @pulse.stop() }
 
@@ -54,6 +55,8 @@ fn Past.moved_by(self, ms: Int) -> Past {
 
 // The past that the next tune inherits, which includes this one's notes.
 fn Channel.past_with_notes(self) -> Past {
+  claim result.covers(self, 0)
+
   Past {
     stop: later_of(@past.stop, @pulses.last().map(pulse => pulse.stop())),
     flash: later_of(
@@ -70,11 +73,34 @@ fn later_of(time: Int?, other: Int?) -> Int? {
 // Plays a tap on its pad, starting in the very next frame. It's held for at least 20 ms, and for as
 // much of its length as heat, the next note and the tune's end allow. A refusal changes nothing.
 pub fn Player.tap(edit self, tap: Tap) -> Tapped fails TapRefusal {
+  claim never allocates
+  claim never frees
+  claim never panics
+  claim terminates
+  claim if (old self).refusal_of(tap) is some(reason) { fails reason } else { succeeds }
+  claim if fails { identical(self, old self) }
+  claim if succeeds { @has_taken(old self, tap, result) }
+
   if not (0 <= tap.pad < @pads.size and @pads[tap.pad].is_on()) { fail :no_pad }
   @channels[tap.pad].take_tap(tap, @time_ms, @end_ms)
 }
 
-fn Channel.take_tap(edit self, tap: Tap, time_ms: Int, end_ms: Int) -> Tapped fails TapRefusal {
+inline fn Channel.take_tap(edit self, tap: Tap, time_ms: Int, end_ms: Int) -> Tapped
+    fails TapRefusal {
+  proved require @motor.pad.is_on() and earliest_ms <= time_ms <= end_ms and end_ms >= 0
+  proved require @is_on_course(time_ms + 1) and @pulses.all(pulse => pulse.stop() <= end_ms)
+  claim if (old self).refusal_of(tap, time_ms + 1, end_ms) is some(reason) {
+    fails reason
+  } else {
+    succeeds
+  }
+
+  claim if fails { identical(self, old self) }
+  claim if succeeds { has_taken(old self, self, tap, time_ms + 1, result) }
+  claim if succeeds {
+    @is_on_course(time_ms + 1) and @tap is some(taken) and taken.stop() <= end_ms
+  }
+
   shortest = shortest_pulse(tap, @shapes[tap.loudness - 1])
   if time_ms >= end_ms - shortest.stop() { fail :too_late }
   start = time_ms + 1
@@ -94,6 +120,7 @@ fn Channel.take_tap(edit self, tap: Tap, time_ms: Int, end_ms: Int) -> Tapped fa
 
   forecast = Forecast.from_now(@motor)
   allowance = @allowances.get(@next).map(found => found.counted_from(start))
+  proof tap_heat_decides(@motor.pad, @before, @motor.heat, start, shortest, allowance, late)
   if not forecast.can_play(shortest, allowance) { fail :too_hot }
 
   // The end may be too far off for an Int to hold the time until then.
@@ -105,8 +132,11 @@ fn Channel.take_tap(edit self, tap: Tap, time_ms: Int, end_ms: Int) -> Tapped fa
   is_too_soon = @past.flash is some(flash) and beat - flash_gap_ms < flash
   is_lit = not is_too_soon and can_light(early, beat, late)
 
-  taken = TapPulse { start, pulse: Pulse { ..shortest, release, is_lit } }
+  pulse = Pulse { ..shortest, release, is_lit }
+  proof tap_heat_decides(@motor.pad, @before, @motor.heat, start, pulse, allowance, late)
+  taken = TapPulse { start, pulse, heat: proof_only(@motor.heat) }
   @tap = taken
+  @before = proof_only(warmth_after_tap(@motor.pad, @motor.heat, start, pulse))
   @past = Past { stop: taken.stop(), flash: if is_lit { beat } else { @past.flash } }
   Tapped { beat_ms: beat, held_ms: release - shortest.beat, is_lit }
 }

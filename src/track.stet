@@ -197,7 +197,12 @@ fn latest_release(pulse: Pulse, next: Pulse?) -> Int {
 
 // The pulse can be played as it is. If one length is too hot then so is every longer one, so this
 // can search by halves.
-pub fn latest_cool_release(forecast: Forecast, pulse: Pulse, latest: Int, next: Allowance?) -> Ms {
+pub inline fn latest_cool_release(
+  forecast: Forecast,
+  pulse: Pulse,
+  latest: Int,
+  next: Allowance?,
+) -> Ms {
   claim min(pulse.release, latest) <= result <= max(pulse.release, latest)
   claim result == pulse.release
     or allows(forecast.pad, forecast.warmth(), Pulse { ..pulse, release: result }, next)

@@ -26,7 +26,7 @@ spec fn is_cooler(pad: Pad, state: Warmth, other: Warmth) -> Bool {
   state.heat + state.time * cooling_of(pad) <= other.heat + other.time * cooling_of(pad)
 }
 
-proof fn cooler_stays_cool(pad: Pad, cooler: Warmth, warmer: Warmth, pulses: [Pulse]) {
+pub proof fn cooler_stays_cool(pad: Pad, cooler: Warmth, warmer: Warmth, pulses: [Pulse]) {
   require is_cooler(pad, cooler, warmer), stays_cool(pad, warmer, pulses)
   claim stays_cool(pad, cooler, pulses)
   decreases pulses.size
@@ -106,12 +106,24 @@ spec fn allowance_for(pad: Pad, pulses: [Pulse]) -> Int {
 }
 
 pub spec fn is_allowance_for(pad: Pad, allowance: Allowance?, pulses: [Pulse]) -> Bool {
+  is_allowance_from(pad, 0, allowance, pulses)
+}
+
+// The same, on a clock that starts at some time.
+pub spec fn is_allowance_from(
+  pad: Pad,
+  start: Int,
+  allowance: Allowance?,
+  pulses: [Pulse],
+) -> Bool {
   found = allowance else return pulses.is_empty()
-  pulses.size > 0 and found.time == pulses[0].start() and found.heat == allowance_for(pad, pulses)
+  pulses.size > 0
+    and found.time == pulses[0].start() - start
+    and found.heat == allowance_for(pad, pulses)
 }
 
 // An allowance is exact, provided that the pulses can be played from some state.
-proof fn allowance_decides(pad: Pad, known: Warmth, tried: Warmth, pulses: [Pulse]) {
+pub proof fn allowance_decides(pad: Pad, known: Warmth, tried: Warmth, pulses: [Pulse]) {
   require pulses.size > 0, stays_cool(pad, known, pulses)
   claim allowance_for(pad, pulses) >= 0
   claim stays_cool(pad, tried, pulses)

@@ -5,7 +5,7 @@ part of player
 
 import ../arrangement { Played }
 import ../heat {
-  Course, Warmth, cold_start, cool_in_two_parts, course_of, warmed, warmth_after_all,
+  Course, Warmth, cold_start, course_of, stays_cool, warmed, warmth_after, warmth_after_all,
 }
 import ../motor {
   ceiling_of, full_drive, heat_limit_of, holding_stays_at, is_at, net_heating, slower_stays_slower,
@@ -15,23 +15,36 @@ import ../plan { is_felt_on, is_note_of }
 import ../score { Score, time_of }
 
 // Whether a motor is as its plan expects at the start of millisecond `now`.
-spec fn is_on_course(
-  pad: Pad,
-  pulses: [Pulse],
-  next: Int,
-  now: Int,
-  speed: Int,
-  heat: Int,
-) -> Bool {
-  if not (0 <= next <= pulses.size) or (next > 0 and now < pulses[next - 1].stop()) { return false }
-  pulse = pulses.get(next) else return speed == 0
+spec fn Channel.is_on_course(self, now: Int) -> Bool {
+  @next <= @pulses.size
+    and (@next == 0 or @pulses[@next - 1].stop() < now)
+    and (@next == @pulses.size or now <= @pulses[@next].stop())
+    and is_moving_as_planned(self, now, @motor.speed, @motor.heat)
+    and stays_cool(@motor.pad, @before, @pulses[@next..])
+    and if @tap is some(tap) {
+      tap.start <= now
+    } else {
+      is_as_arranged(@motor.pad, @pulses, @next, @before)
+    }
+}
 
-  // Heat from an earlier tune is gone by the first pulse.
-  if next == 0 and now < pulse.start() {
-    return speed == 0 and heat <= (pulse.start() - now) * cooling_of(pad)
+spec fn is_moving_as_planned(channel: Channel, now: Int, speed: Int, heat: Int) -> Bool {
+  pad = channel.motor.pad
+  if channel.tap is some(tap) and now < tap.stop() {
+    return is_expected(pad, tap.before(), tap.pulse, now - tap.start, speed, heat)
+      and course_of(pad, tap.before(), tap.pulse).peak() <= heat_limit_of(pad)
+      and channel.before == warmth_after_tap(pad, tap.heat, tap.start, tap.pulse)
   }
 
-  is_expected(pad, warmth_after_all(pad, cold_start(), pulses[..next]), pulse, now, speed, heat)
+  pulse = channel.pulses.get(channel.next) else return speed == 0
+  is_expected(pad, channel.before, pulse, now, speed, heat)
+}
+
+// Until there's a tap, each note has the very heat that the arranger forecast for it.
+spec fn is_as_arranged(pad: Pad, pulses: [Pulse], next: Int, before: Warmth) -> Bool {
+  pulse = pulses.get(next) else return true
+  course_of(pad, before, pulse)
+    == course_of(pad, warmth_after_all(pad, cold_start(), pulses[..next]), pulse)
 }
 
 spec fn is_expected(
@@ -44,6 +57,7 @@ spec fn is_expected(
 ) -> Bool {
   before.time <= now <= pulse.stop()
     and has_speed(pad, pulse, now, speed)
+    and speed == planned_speed(pad, pulse, now)
     and heat == forecast_at(pad, before, pulse, now)
 }
 
@@ -85,18 +99,27 @@ spec fn planned_drive(pad: Pad, pulse: Pulse, now: Int) -> Int {
   if now < pulse.release { pulse.shape.level } else { -ceiling_of(pad) }
 }
 
-spec fn Channel.is_on_course(self, now: Int) -> Bool {
-  is_on_course(@motor.pad, @pulses, @next, now, @motor.speed, @motor.heat)
+spec fn planned_speed(pad: Pad, pulse: Pulse, now: Int) -> Int {
+  decreases max(now - pulse.start(), 0)
+
+  if now <= pulse.start() { return 0 }
+  speed_after(pad, planned_speed(pad, pulse, now - 1), planned_drive(pad, pulse, now - 1))
+}
+
+spec fn has_same_plan(channel: Channel, other: Channel) -> Bool {
+  channel.pulses == other.pulses
+    and identical(channel.tap, other.tap)
+    and channel.past == other.past
 }
 
 spec fn has_stepped(before: Channel, after: Channel, now: Int, frame: Frame) -> Bool {
   pad = before.motor.pad
   after.motor.pad == pad
-    and after.pulses == before.pulses
+    and has_same_plan(before, after)
     and after.motor.heat == heat_after(pad, before.motor.heat, frame.drive)
     and after.is_on_course(now + 1)
     and suits(pad, frame)
-    and follows(pad, after.pulses, now, frame)
+    and follows(pad, after.pulses, after.tap, now, frame)
 }
 
 spec fn are_within(pulses: [Pulse], from: Int, to: Int) -> Bool {
@@ -178,99 +201,108 @@ proof fn finishing_keeps_course(
   pad: Pad,
   pulses: [Pulse],
   next: Int,
+  before: Warmth,
   now: Int,
   speed: Int,
   heat: Int,
 ) {
-  require is_playable(pad, pulses), is_on_course(pad, pulses, next, now, speed, heat)
-  claim if next < pulses.size and now >= pulses[next].stop() {
-    is_on_course(pad, pulses, next + 1, now, speed, heat)
-      and (next + 1 == pulses.size or now < pulses[next + 1].stop())
+  require is_playable(pad, pulses), 0 <= next < pulses.size, now == pulses[next].stop()
+  require is_expected(pad, before, pulses[next], now, speed, heat),
+    stays_cool(pad, before, pulses[next..])
+
+  spec after = warmth_after(pad, before, pulses[next])
+  claim speed == 0 and stays_cool(pad, after, pulses[next + 1..])
+  claim if is_as_arranged(pad, pulses, next, before) {
+    is_as_arranged(pad, pulses, next + 1, after)
+  }
+
+  claim if pulses.get(next + 1) is some(pulse) {
+    now < pulse.start() and is_expected(pad, after, pulse, now, speed, heat)
   }
 }
 
-proof fn stepping_keeps_course(
+// This is the same for a note and for a tap. The motor's cutout never trips.
+proof fn pulse_keeps_course(
   pad: Pad,
-  pulses: [Pulse],
-  next: Int,
+  before: Warmth,
+  pulse: Pulse,
   now: Int,
   speed: Int,
   heat: Int,
-  drive: Int,
 ) {
-  require is_playable(pad, pulses), is_on_course(pad, pulses, next, now, speed, heat)
-  require 0 <= heat <= heat_limit_of(pad), next == pulses.size or now < pulses[next].stop()
-  require drive == if next < pulses.size { planned_drive(pad, pulses[next], now) } else { 0 }
+  require is_felt_on(pad, pulse),
+    now < pulse.stop(),
+    is_expected(pad, before, pulse, now, speed, heat)
+  require 0 <= heat <= heat_limit_of(pad),
+    course_of(pad, before, pulse).peak() <= heat_limit_of(pad)
 
+  spec drive = planned_drive(pad, pulse, now)
   spec new_speed = speed_after(pad, speed, drive)
   claim drive.abs() <= ceiling_of(pad) and heat_after(pad, heat, drive) <= heat_limit_of(pad)
-  claim is_on_course(pad, pulses, next, now + 1, new_speed, heat_after(pad, heat, drive))
-  claim if next == pulses.size or now < pulses[next].start() { new_speed == 0 }
-  claim if next < pulses.size and pulses[next].beat <= now < pulses[next].release {
-    is_as_loud(pad, pulses[next].shape.loudness, vibration_at(pad, new_speed))
+  claim is_expected(pad, before, pulse, now + 1, new_speed, heat_after(pad, heat, drive))
+  claim if now < pulse.start() or now == pulse.stop() - 1 { new_speed == 0 }
+  claim if pulse.beat - 1 <= now < pulse.release {
+    is_as_loud(pad, pulse.shape.loudness, vibration_at(pad, new_speed))
   }
 
-  if pulses.get(next) is some(pulse) and (next > 0 or now >= pulse.start()) {
-    cool_in_two_parts(pad, cold_start(), pulses[..next], pulses[next..])
-    speed_keeps_course(pad, pulse, now, speed)
-    heat_keeps_course(pad, warmth_after_all(pad, cold_start(), pulses[..next]), pulse, now)
-    if pulse.beat <= now < pulse.release { level_is_as_loud(pad, pulse.shape, new_speed) }
+  speed_keeps_course(pad, pulse, now, speed)
+  heat_keeps_course(pad, before, pulse, now)
+  if pulse.beat - 1 <= now < pulse.release { level_is_as_loud(pad, pulse.shape, new_speed) }
+}
+
+// The pulse that a channel is playing, and the time on that pulse's clock.
+spec fn Channel.due_at(self, now: Int) -> (Pulse, Int)? {
+  if @pulses.get(@next) is some(pulse) and now >= pulse.start() { return (pulse, now) }
+  if @tap is some(tap) and now < tap.stop() { (tap.pulse, now - tap.start) } else { none }
+}
+
+spec fn Channel.is_up_to_date(self, now: Int) -> Bool {
+  @next <= @pulses.size
+    and (@next == 0 or @pulses[@next - 1].stop() <= now)
+    and (@next == @pulses.size or now < @pulses[@next].stop())
+    and if @tap is some(tap) { tap.start <= now }
+}
+
+proof fn stepping_keeps_course(channel: Channel, now: Int, drive: Int) {
+  spec pad = channel.motor.pad
+
+  require channel.is_up_to_date(now),
+    stays_cool(pad, channel.before, channel.pulses[channel.next..])
+  require is_moving_as_planned(channel, now, channel.motor.speed, channel.motor.heat)
+  require drive
+    == if channel.due_at(now) is some((pulse, at)) { planned_drive(pad, pulse, at) } else { 0 }
+
+  spec speed = speed_after(pad, channel.motor.speed, drive)
+  spec heat = heat_after(pad, channel.motor.heat, drive)
+  claim drive.abs() <= ceiling_of(pad) and heat <= heat_limit_of(pad)
+  claim is_moving_as_planned(channel, now + 1, speed, heat)
+  claim if channel.due_at(now) is some((pulse, at)) {
+    speed == planned_speed(pad, pulse, at + 1)
+      and if pulse.beat - 1 <= at < pulse.release {
+        is_as_loud(pad, pulse.shape.loudness, vibration_at(pad, speed))
+      }
+  } else {
+    speed == 0
+  }
+
+  spec motor = channel.motor
+  if channel.tap is some(tap) and now < tap.stop() {
+    prove if channel.pulses.get(channel.next) is some(note) { tap.stop() < note.start() }
+    pulse_keeps_course(pad, tap.before(), tap.pulse, now - tap.start, motor.speed, motor.heat)
+  } else if channel.pulses.get(channel.next) is some(pulse) {
+    pulse_keeps_course(pad, channel.before, pulse, now, motor.speed, motor.heat)
   }
 }
 
-proof fn only_the_next_is_due(pad: Pad, pulses: [Pulse], next: Int, now: Int, frame: Frame) {
-  require is_playable(pad, pulses), 0 <= next <= pulses.size
-  require next == 0 or pulses[next - 1].stop() <= now,
-    next == pulses.size or now < pulses[next].stop()
-  require if next < pulses.size and pulses[next].start() <= now {
-    plays(pad, pulses[next], now, frame)
+proof fn only_one_is_due(channel: Channel, now: Int, frame: Frame) {
+  require channel.is_up_to_date(now)
+  require if channel.due_at(now) is some((pulse, at)) {
+    plays(channel.motor.pad, pulse, at, frame)
   } else {
     frame == Frame {}
   }
 
-  claim follows(pad, pulses, now, frame)
-}
-
-pub spec fn is_brighter(lamp: Color, before: Color) -> Bool {
-  lamp.red > before.red or lamp.green > before.green or lamp.blue > before.blue
-}
-
-// Whether no lit note has its beat in a pad's next steps.
-pub spec fn Player.has_no_flash_for(self, index: Int, ms: Int) -> Bool {
-  every pulse in @pulses_of(index) {
-    not (pulse.is_lit and @time_ms < pulse.beat <= @time_ms + ms)
-  }
-}
-
-proof fn brightens_only_on_a_beat(
-  pad: Pad,
-  pulses: [Pulse],
-  now: Int,
-  before: Frame,
-  frame: Frame,
-) {
-  require follows(pad, pulses, now - 1, before), follows(pad, pulses, now, frame)
-  require is_brighter(frame.lamp, before.lamp), pulses.all(pulse => is_felt_on(pad, pulse))
-  claim pulses.any(pulse => pulse.is_lit and pulse.beat == now)
-}
-
-// A lamp gets brighter only on a lit note's beat, and no other is due for 333 steps.
-pub proof fn flashes_are_apart(before: Player, after: Player, index: Int) {
-  require 0 <= index < before.pads.size, after.pads == before.pads
-  require after.time_ms == before.time_ms + 1, after.pulses_of(index) == before.pulses_of(index)
-  claim if is_brighter(after.frames[index].lamp, before.frames[index].lamp) {
-    not before.has_no_flash_for(index, 1) and after.has_no_flash_for(index, 333)
-  }
-
-  if is_brighter(after.frames[index].lamp, before.frames[index].lamp) {
-    brightens_only_on_a_beat(
-      after.pads[index],
-      after.pulses_of(index),
-      after.time_ms,
-      before.frames[index],
-      after.frames[index],
-    )
-  }
+  claim follows(channel.motor.pad, channel.pulses, channel.tap, now, frame)
 }
 
 // This is for proved.stet, which can't name a pad's pulses.
@@ -297,6 +329,12 @@ pub proof fn listed_note_is_held(
 
   if arrangement.pulses[played.pad].first_where(pulse => pulse.note == played.note) is some(pulse) {
     prove is_note_of(score, pulse) and is_felt_on(player.pads[played.pad], pulse)
-    prove follows(player.pads[played.pad], arrangement.pulses[played.pad], player.time_ms, frame)
+    prove follows(
+      player.pads[played.pad],
+      arrangement.pulses[played.pad],
+      player.channels[played.pad].tap,
+      player.time_ms,
+      frame,
+    )
   }
 }

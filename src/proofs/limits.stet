@@ -1,0 +1,135 @@
+// Why flashes are 334 ms apart, and bursts 20 ms, whatever a caller does. After each flash or
+// burst a pad has a wait to sit out, which no step, tap or handing over can cut short.
+part of player
+
+pub spec fn is_brighter(lamp: Color, before: Color) -> Bool {
+  lamp.red > before.red or lamp.green > before.green or lamp.blue > before.blue
+}
+
+spec fn Channel.flashes_between(self, after: Int, until: Int) -> Bool {
+  @pulses.any(pulse => pulse.is_lit and after < pulse.beat <= until)
+    or (@tap is some(tap) and tap.pulse.is_lit and after < tap.beat() <= until)
+}
+
+// No lit beat is due in the next steps, and a tap with its beat in them would be dark.
+spec fn Channel.has_no_flash_for(self, now: Int, ms: Int) -> Bool {
+  if ms <= 0 { return true }
+  ms < 334
+    and not @flashes_between(now, now + ms)
+    and ((@past.flash is some(flash) and now + ms - 334 < flash)
+      or @pulses.any(pulse => pulse.is_lit and now + ms - 334 < pulse.beat <= now))
+}
+
+// Nothing is due in the next steps, and a tap that started in them would be refused.
+spec fn Channel.is_still_for(self, now: Int, ms: Int) -> Bool {
+  if ms <= 0 { return true }
+  ms < 20
+    and @pulses.all(pulse => pulse.stop() <= now + 1 or now + ms < pulse.start())
+    and (if @tap is some(tap) { tap.stop() <= now + 1 or now + ms < tap.start })
+    and ((@past.stop is some(stop) and now + ms - 20 < stop)
+      or @pulses.any(pulse => now + ms - 20 < pulse.stop() <= now + 1))
+}
+
+// Whether a pad's lamp can't get brighter in the next steps, whatever is tapped.
+pub spec fn Player.has_no_flash_for(self, index: Int, ms: Int) -> Bool {
+  0 <= index < @channels.size and @channels[index].has_no_flash_for(@time_ms, ms)
+}
+
+// Whether a pad stays off in the next steps, whatever is tapped.
+pub spec fn Player.is_still_for(self, index: Int, ms: Int) -> Bool {
+  0 <= index < @channels.size and @channels[index].is_still_for(@time_ms, ms)
+}
+
+// Whether a past includes all that a channel has played, on a clock that's ahead by some time.
+spec fn Past.covers(self, channel: Channel, ahead_ms: Int) -> Bool {
+  (if channel.past.stop is some(stop) { is_at_least(@stop, stop + ahead_ms) })
+    and (if channel.past.flash is some(flash) { is_at_least(@flash, flash + ahead_ms) })
+    and every pulse in channel.pulses {
+      is_at_least(@stop, pulse.stop() + ahead_ms)
+        and if pulse.is_lit { is_at_least(@flash, pulse.beat + ahead_ms) }
+    }
+}
+
+spec fn is_at_least(time: Int?, least: Int) -> Bool { time is some(ms) and ms >= least }
+
+// Whether a player is at the start of a rest, and remembers all that another has played.
+pub spec fn Player.carries_on_from(self, before: Player) -> Bool {
+  @pads.size == before.pads.size and @rests_for(334) and every index, channel in @channels {
+    channel.past.covers(before.channels[index], @time_ms - before.time_ms)
+  }
+}
+
+pub proof fn handing_over_keeps_waits(before: Player, after: Player, index: Int, ms: Int) {
+  require after.carries_on_from(before)
+  claim if before.has_no_flash_for(index, ms) { after.has_no_flash_for(index, ms) }
+  claim if before.is_still_for(index, ms) { after.is_still_for(index, ms) }
+}
+
+pub proof fn tapping_keeps_waits(
+  before: Player,
+  after: Player,
+  tap: Tap,
+  answer: Tapped,
+  index: Int,
+  ms: Int,
+) {
+  require after.has_taken(before, tap, answer)
+  claim if before.has_no_flash_for(index, ms) { after.has_no_flash_for(index, ms) }
+  claim if before.is_still_for(index, ms) { after.is_still_for(index, ms) }
+}
+
+proof fn rises_only_on_its_beat(pulse: Pulse, now: Int, before: Color, lamp: Color) {
+  require shows(lamp, pulse, now), now == pulse.start() or shows(before, pulse, now - 1)
+  require is_brighter(lamp, before), pulse.beat < pulse.release
+  claim pulse.is_lit and pulse.beat == now
+}
+
+proof fn brightens_only_on_a_beat(channel: Channel, now: Int, before: Frame, frame: Frame) {
+  spec pad = channel.motor.pad
+
+  require follows(pad, channel.pulses, channel.tap, now - 1, before)
+  require follows(pad, channel.pulses, channel.tap, now, frame),
+    is_brighter(frame.lamp, before.lamp)
+
+  claim channel.flashes_between(now - 1, now)
+
+  if channel.tap is some(tap) and tap.is_due(now) {
+    rises_only_on_its_beat(tap.pulse, now - tap.start, before.lamp, frame.lamp)
+  } else if channel.pulses.first_where(pulse => pulse.start() <= now < pulse.stop()) is some(note) {
+    rises_only_on_its_beat(note, now, before.lamp, frame.lamp)
+  }
+}
+
+// A lamp gets brighter only on a lit beat, and no other can come for 333 steps.
+pub proof fn flashes_are_apart(before: Player, after: Player, index: Int, ms: Int) {
+  require 0 <= index < before.pads.size,
+    after.has_plan_of(before),
+    after.time_ms == before.time_ms + 1
+  claim if before.has_no_flash_for(index, ms) { after.has_no_flash_for(index, ms - 1) }
+  claim if is_brighter(after.frames[index].lamp, before.frames[index].lamp) {
+    (ms <= 0 or not before.has_no_flash_for(index, ms)) and after.has_no_flash_for(index, 333)
+  }
+
+  if is_brighter(after.frames[index].lamp, before.frames[index].lamp) {
+    brightens_only_on_a_beat(
+      after.channels[index],
+      after.time_ms,
+      before.frames[index],
+      after.frames[index],
+    )
+  }
+}
+
+// A pad goes off only as a note or a tap stops, and nothing can start for 19 more steps.
+pub proof fn bursts_are_apart(before: Player, after: Player, index: Int, ms: Int) {
+  require 0 <= index < before.pads.size,
+    after.has_plan_of(before),
+    after.time_ms == before.time_ms + 1
+  claim if before.is_still_for(index, ms) and ms > 0 {
+    after.frames[index] == Frame {} and after.is_still_for(index, ms - 1)
+  }
+
+  claim if before.frames[index] != Frame {} and after.frames[index] == Frame {} {
+    after.is_still_for(index, 19)
+  }
+}

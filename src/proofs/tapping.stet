@@ -1,0 +1,144 @@
+// Why a tap leaves the tune as it was, and keeps the rules on heat, light and stillness.
+part of player
+
+import ../heat { allowance_decides, allows, is_allowance_from }
+import ../lamp { has_flash_near }
+
+spec fn TapPulse.beat(self) -> Int { @start + @pulse.beat }
+spec fn TapPulse.is_due(self, now: Int) -> Bool { @start <= now < @stop() }
+spec fn TapPulse.before(self) -> Warmth { Warmth { heat: @heat, time: 0 } }
+
+// The motor's warmth once a tap has stopped, on the player's clock.
+spec fn warmth_after_tap(pad: Pad, heat: Int, start: Int, pulse: Pulse) -> Warmth {
+  at_stop = course_of(pad, Warmth { heat, time: 0 }, pulse).at_stop
+  Warmth { heat: at_stop, time: start + pulse.stop() }
+}
+
+// Whether something from `start` to `stop` would leave less than 20 ms of stillness around a note.
+spec fn crowds(start: Int, stop: Int, note: Pulse) -> Bool {
+  start < note.stop() + 20 and note.start() < stop + 20
+}
+
+// Whether a motor with this heat could play a tap and then some notes.
+spec fn can_bear(pad: Pad, heat: Int, start: Int, pulse: Pulse, notes: [Pulse]) -> Bool {
+  course_of(pad, Warmth { heat, time: 0 }, pulse).peak() <= heat_limit_of(pad)
+    and stays_cool(pad, warmth_after_tap(pad, heat, start, pulse), notes)
+}
+
+// Whether a tap is timed for this motor, keeps away from the notes, and is the latest of the past.
+spec fn fits_in(pad: Pad, pulses: [Pulse], past: Past, tap: TapPulse) -> Bool {
+  is_felt_on(pad, tap.pulse)
+    and pulses.all(note => not crowds(tap.start, tap.stop(), note))
+    and past.stop == tap.stop()
+    and if tap.pulse.is_lit {
+      past.flash == tap.beat() and not has_flash_near(pulses, tap.beat())
+    }
+}
+
+// The first reason for which a pad that's on can't start a tap, even at its shortest.
+spec fn Channel.refusal_of(self, tap: Tap, start: Int, end_ms: Int) -> TapRefusal? {
+  shape = @shapes.get(tap.loudness - 1) else return :no_pad
+  stop = start + shape.spin_up.ms + 20 + shape.brake.ms
+  if stop > end_ms { return :too_late }
+  if @pulses.find_where(note => crowds(start, stop, note)) is some(at) {
+    return :outranked(@pulses[at].note)
+  }
+
+  if @past.stop is some(earlier) and start < earlier + 20 { return :blurred }
+  later = @pulses[min(@next, @pulses.size)..]
+  if can_bear(@motor.pad, @motor.heat, start, shortest_pulse(tap, shape), later) { return none }
+  :too_hot
+}
+
+spec fn Player.refusal_of(self, tap: Tap) -> TapRefusal? {
+  if not (0 <= tap.pad < @pads.size) or @pads[tap.pad].comfort_limit == 0 { return :no_pad }
+  @channels[tap.pad].refusal_of(tap, @time_ms + 1, @end_ms)
+}
+
+spec fn Channel.is_lamp_taken(self, beat: Int) -> Bool {
+  has_flash_near(@pulses, beat) or (@past.flash is some(flash) and beat < flash + 334)
+}
+
+// Whether a channel has been given a tap that starts at some time, just as its answer says.
+spec fn has_taken(before: Channel, after: Channel, tap: Tap, start: Int, answer: Tapped) -> Bool {
+  taken = after.tap else return false
+  identical(after.motor, before.motor)
+    and after.pulses == before.pulses
+    and taken.start == start
+    and is_as_answered(taken, tap, answer)
+    and 20 <= answer.held_ms <= max(tap.length_ms, 20)
+    and answer.is_lit != before.is_lamp_taken(answer.beat_ms)
+    and (answer.is_lit or after.past.flash == before.past.flash)
+    and if before.past.stop is some(stop) { stop + 20 <= start }
+}
+
+// The same for a player, of which nothing else has changed.
+pub spec fn Player.has_taken(self, before: Player, tap: Tap, answer: Tapped) -> Bool {
+  (@pads, @frames, @time_ms, @end_ms) == (before.pads, before.frames, before.time_ms, before.end_ms)
+    and 0 <= tap.pad < @pads.size
+    and every index, channel in @channels {
+      if index == tap.pad {
+        has_taken(before.channels[index], channel, tap, @time_ms + 1, answer)
+      } else {
+        identical(channel, before.channels[index])
+      }
+    }
+}
+
+spec fn is_as_answered(taken: TapPulse, tap: Tap, answer: Tapped) -> Bool {
+  taken.pulse.shape.loudness == tap.loudness
+    and taken.pulse.color == tap.color
+    and taken.beat() == answer.beat_ms
+    and taken.pulse.release - taken.pulse.beat == answer.held_ms
+    and taken.pulse.is_lit == answer.is_lit
+}
+
+// One allowance settles whether a tap and the whole rest of the tune would stay cool.
+proof fn tap_heat_decides(
+  pad: Pad,
+  known: Warmth,
+  heat: Int,
+  start: Int,
+  pulse: Pulse,
+  next: Allowance?,
+  notes: [Pulse],
+) {
+  require stays_cool(pad, known, notes), is_allowance_from(pad, start, next, notes)
+  claim allows(pad, Warmth { heat, time: 0 }, pulse, next)
+    == can_bear(pad, heat, start, pulse, notes)
+
+  if notes.size > 0 {
+    allowance_decides(pad, known, warmth_after_tap(pad, heat, start, pulse), notes)
+  }
+}
+
+// The rest are for proved.stet, which can't name a pad's pulses.
+
+pub spec fn Player.is_tapped(self, index: Int) -> Bool {
+  0 <= index < @channels.size and @channels[index].tap is not none
+}
+
+// Whether a pad's latest tap is this one, to be played as the answer says.
+pub spec fn Player.is_playing_tap(self, tap: Tap, answer: Tapped) -> Bool {
+  0 <= tap.pad < @channels.size
+    and @channels[tap.pad].tap is some(taken)
+    and is_as_answered(taken, tap, answer)
+    and answer.beat_ms + answer.held_ms < @end_ms
+}
+
+pub proof fn tap_is_held(player: Player, tap: Tap, answer: Tapped) {
+  require player.is_playing_tap(tap, answer), 0 <= player.time_ms - answer.beat_ms < answer.held_ms
+
+  spec frame = player.frames[tap.pad]
+  spec percent = if answer.is_lit { tap.loudness } else { 0 }
+  claim is_as_loud(player.pads[tap.pad], tap.loudness, frame.vibration)
+    and frame.lamp.red == tap.color.red * percent / 100
+    and frame.lamp.green == tap.color.green * percent / 100
+    and frame.lamp.blue == tap.color.blue * percent / 100
+}
+
+pub proof fn notes_ignore_taps(tune: Arrangement, untapped: Player, player: Player, index: Int) {
+  require untapped.is_playing(tune), player.is_playing(tune), untapped.time_ms == player.time_ms
+  require 0 <= index < tune.pads.size, not untapped.is_tapped(index)
+  claim untapped.frames[index] == Frame {} or untapped.frames[index] == player.frames[index]
+}
