@@ -1,6 +1,7 @@
 // Fits a child's taps around the notes that a pad is playing.
 part of player
 
+import cost
 import ./lamp { can_light }
 import ./score { Loudness }
 import ./track { latest_cool_release, shortest_hold_ms, stillness_ms }
@@ -76,7 +77,7 @@ pub fn Player.tap(edit self, tap: Tap) -> Tapped fails TapRefusal {
   claim never allocates
   claim never frees
   claim never panics
-  claim terminates
+  claim cost.steps() <= 61_000  // This is loose, but doesn't depend on the tune.
   claim if (old self).refusal_of(tap) is some(reason) { fails reason } else { succeeds }
   claim if fails { identical(self, old self) }
   claim if succeeds { @has_taken(old self, tap, result) }
@@ -95,6 +96,7 @@ inline fn Channel.take_tap(edit self, tap: Tap, time_ms: Int, end_ms: Int) -> Ta
     succeeds
   }
 
+  claim cost.steps() <= 60_900
   claim if fails { identical(self, old self) }
   claim if succeeds { has_taken(old self, self, tap, time_ms + 1, result) }
   claim if succeeds {
@@ -118,6 +120,7 @@ inline fn Channel.take_tap(edit self, tap: Tap, time_ms: Int, end_ms: Int) -> Ta
 
   if @past.stop is some(stop) and start - stillness_ms < stop { fail :blurred }
 
+  prove @motor.speed == 0
   forecast = Forecast.from_now(@motor)
   allowance = @allowances.get(@next).map(found => found.counted_from(start))
   proof tap_heat_decides(@motor.pad, @before, @motor.heat, start, shortest, allowance, late)
@@ -134,6 +137,7 @@ inline fn Channel.take_tap(edit self, tap: Tap, time_ms: Int, end_ms: Int) -> Ta
 
   pulse = Pulse { ..shortest, release, is_lit }
   proof tap_heat_decides(@motor.pad, @before, @motor.heat, start, pulse, allowance, late)
+  proof starts_on_course(@motor.pad, pulse, @motor.heat)
   taken = TapPulse { start, pulse, heat: proof_only(@motor.heat) }
   @tap = taken
   @before = proof_only(warmth_after_tap(@motor.pad, @motor.heat, start, pulse))
