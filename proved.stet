@@ -51,6 +51,8 @@ fn make(edit player: Player, call: Call) -> Bool {
     :step => return player.step()
     :play(next) => {
       player.hand_over(next) catch _ { return false }
+
+      // The old tune's notes become part of the past that a tap has to keep away from.
       prove every index: Int, ms: Int { keeps_wait(before, player, index, ms) } by {
         handing_over_keeps_waits(before, player, index, ms)
       }
@@ -83,8 +85,6 @@ pub fn is_always_comfortable(score: Score, pads: [Pad], calls: [Call], index: Si
 
   var player = Player(arrange(score, pads))
   for call in calls {
-    invariant player.pads.size == pads.size
-
     _ = make(edit player, call)
     (frame, pad) = (player.frames[index], player.pads[index])
     if frame.drive.abs() * pad.strength > pad.comfort_limit * 32_767 { return false }
@@ -125,7 +125,6 @@ pub fn least_flash_gap(score: Score, pads: [Pad], calls: [Call], index: Size) ->
   for call in calls {
     invariant player.pads.size == pads.size and lamp == player.frames[index].lamp
     invariant if since_flash is some(ms) { player.has_no_flash_for(index, 333 - ms) }
-    invariant if since_flash is some(ms) { ms >= 0 }
 
     spec before = player
     if make(edit player, call) {
@@ -151,7 +150,6 @@ pub fn least_stillness(score: Score, pads: [Pad], calls: [Call], index: Size) ->
 
   var player = Player(arrange(score, pads)), off_ms: Int? = none, least: Int? = none
   for call in calls {
-    invariant player.pads.size == pads.size
     invariant if off_ms is some(ms) {
       if ms == 0 {
         player.frames[index] != Frame {}
@@ -183,9 +181,8 @@ pub fn keeps_the_tune(tune: Arrangement, calls: [Call], index: Size) -> Bool {
 
   var untapped = Player(tune), player = copy untapped
   for call in calls {
-    invariant untapped.is_playing(tune)
-      and not untapped.is_tapped(index)
-      and player.is_playing(tune)
+    // Both have the same notes at the same time, and those settle a note's frames.
+    invariant untapped.is_playing(tune) and player.is_playing(tune)
     invariant player.time_ms == untapped.time_ms and player.end_ms >= untapped.end_ms
 
     match call {
@@ -211,10 +208,7 @@ pub fn is_tap_played(take player: Player, tap: Tap) -> Bool {
   claim result
 
   answer = player.tap(tap) catch _ { return true }
-  spec pads = player.pads
   while player.time_ms < answer.beat_ms + answer.held_ms - 1 {
-    invariant player.pads == pads and player.is_playing_tap(tap, answer)
-
     if not player.step() { return false }
     if player.time_ms < answer.beat_ms { continue }
     proof tap_is_held(player, tap, answer)

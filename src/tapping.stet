@@ -137,7 +137,6 @@ inline fn Channel.take_tap(edit self, tap: Tap, time_ms: Int, end_ms: Int) -> Ta
 
   pulse = Pulse { ..shortest, release, is_lit }
   proof tap_heat_decides(@motor.pad, @before, @motor.heat, start, pulse, allowance, late)
-  proof starts_on_course(@motor.pad, pulse, @motor.heat)
   taken = TapPulse { start, pulse, heat: proof_only(@motor.heat) }
   @tap = taken
   @before = proof_only(warmth_after_tap(@motor.pad, @motor.heat, start, pulse))

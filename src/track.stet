@@ -155,14 +155,12 @@ pub fn Track.lengthen(edit self, part: Size) -> Int {
   allowances = @cold.allowances(@pulses)
   var forecast = copy @cold, cut_ms = 0
   for at in 0..@pulses.size {
-    invariant is_playable(@pad, @pulses) and @pulses[at..] == (old @pulses)[at..]
     invariant has_played(forecast, @pad, @pulses[..at])
 
     pulse = @pulses[at]
     if pulse.part == part {
       latest = latest_release(pulse, @pulses.get(at + 1))
       release = latest_cool_release(forecast, pulse, latest, allowances.get(at + 1))
-      prove @pulses[at + 1..] == (old @pulses)[at + 1..]
       proof can_be_held(@pad, @pulses, at, Pulse { ..pulse, release }, allowances.get(at + 1))
       @pulses[at].release = release
       cut_ms += latest - release

@@ -112,11 +112,6 @@ proof fn tap_heat_decides(
   }
 }
 
-proof fn starts_on_course(pad: Pad, pulse: Pulse, heat: Int) {
-  require pulse.start() == 0, pulse.beat <= pulse.release, heat >= 0
-  claim is_expected(pad, Warmth { heat, time: 0 }, pulse, 0, 0, heat)
-}
-
 // The rest are for proved.stet, which can't name a pad's pulses.
 
 pub spec fn Player.is_tapped(self, index: Int) -> Bool {
