@@ -1,6 +1,6 @@
 # feel
 
-A simulated bench of vibrating pads and lamps that arranges a tune for touch. Give it a score and a description of each pad. It assigns parts to pads, starts slow motors early, brakes them between beats and thins out passages that would blur. You get a list of the omitted notes, and a drive level and a lamp color for each pad in each millisecond.
+A simulated bench of vibrating pads and lamps that arranges a tune for touch. Give it a score and a description of each pad. It assigns parts to pads, starts slow motors early, brakes them between beats and thins out passages that would blur. You get a list of the omitted notes, and a drive level and a lamp color for each pad in each millisecond. Children can tap their own beats, with or without a tune.
 
 ## Use it
 Add it to your project with `stet add PATH/TO/THIS/FOLDER school/feel`.
@@ -63,23 +63,78 @@ A drive runs from -32,767 to 32,767 (`feel.full_drive`), and a negative one brak
 | `blurred(n)` | It's too close to note n, of its own part |
 | `outranked(n)` | It's too close to note n, of a more important part |
 | `too_hot` | The motor has no heat to spare for it |
-| `no_pad` | No pad is on |
+| `no_pad` | Every pad is off, or kept for taps |
+
+## Tapping along
+Give the player a tap between any two steps, or before the first. It's answered at once, and never changes the tune.
+
+```stet
+import school/feel { Color, Note, Pad, Part, Player, Score, Tap }
+
+fn main() {
+  score = Score {
+    beats_per_minute: 120,
+    ticks_per_beat: 4,
+    parts: [Part { importance: 1, color: Color { red: 255 } }],
+    notes: List.filled_by(4, beat => Note { part: 0, start: u32(4 * beat), length: 4 }),
+  }
+
+  pad = Pad {
+    strength: 200,
+    comfort_limit: 100,
+    response_ms: 30,
+    heat_limit_ms: 2000,
+    cooling_percent: 30,
+  }
+
+  // Held quarter notes leave no room for a tap, so the first pad is kept clear of the tune.
+  var player = Player(feel.arrange(score, [Pad { ..pad, is_kept_for_taps: true }, pad]))
+  player.move_end_to(player.end_ms + 3000)  // Three seconds of free play follow the tune.
+
+  while player.step() {
+    if player.time_ms % 500 != 451 { continue }  // A real bench would read its buttons here.
+    tap = Tap { pad: 0, loudness: 100, color: Color { green: 255 }, length_ms: 100 }
+    tapped = player.tap(tap) catch refusal {
+      Console.print("not played: {refusal}")
+      continue
+    }
+
+    Console.print("beat at {tapped.beat_ms} ms, held for {tapped.held_ms}, lit: {tapped.is_lit}")
+  }
+}
+```
+
+**A tap's beat comes late.** Its motor starts in the very next frame, but can't be started early as a note's is. The beat, when it reaches its level and the lamp comes on, is about 1.6 × `response_ms` after that at loudness 100, and about 0.5 × at loudness 50. So on the pad above, a tap at 451 ms has its beat at 500, or at 468 if its loudness is 50. Give a child who taps a quick motor.
+
+A tap's length is 0 to 60,000 ms. It's held for at least 20 ms, and for as much of its length as heat, the next note and the tune's end allow. Taps aren't in `played`, `omitted` or `note_counts`. Whether one fits is judged at its shortest. A refusal changes nothing, and gives the first of these reasons that applies.
+
+| Why a tap is refused | Meaning |
+|-|-|
+| `no_pad` | There's no such pad, or its comfort limit is 0 |
+| `too_late` | It wouldn't be over in time for the last frames, so a finished player takes none |
+| `outranked(n)` | It would leave less than 20 ms of stillness before or after a note that this pad plays, of which n is the earliest |
+| `blurred` | It would leave less than that after an earlier tap, or a note of the tune before |
+| `too_hot` | The motor would pass its heat limit, during the tap or in a later note |
+
+A pad that `is_kept_for_taps` gets no part and doubles none, and takes taps up to its own comfort limit.
+
+`move_end_to` moves the present tune's end later, and reopens a finished player. For free play alone, use it on a score with no notes. **Move the end a little at a time.** It can't be moved back, and `hand_over` waits for it, so no comfort limit can be lowered until then.
 
 ## Playing again
-`hand_over` gives a finished player its next arrangement, or the same one again. The player keeps its motors' heat. It gives frames with everything off for `cool_down_ms` or 334 ms, whichever is longer, and then just the frames and times that a new player would. During the rest, time counts up toward the new tune. Handing over allocates.
+`hand_over` gives a finished player its next arrangement, or the same one again. The player keeps its motors' heat. It gives frames with everything off for `cool_down_ms` or 334 ms, whichever is longer, and then just the frames and times that a new player would. During the rest, time counts up toward the new tune, and taps are taken without making it longer. A tap's heat counts toward the next rest. Handing over allocates.
 
 A refusal leaves the player as it was, and gives the first of these reasons that applies.
 
 | Why a tune is refused | Meaning |
 |-|-|
 | `still_playing` | The last frames of the present tune haven't been given |
-| `different_pads` | The new pads differ in number, or in anything but their comfort limits |
+| `different_pads` | The new pads differ in number, or in anything but their comfort limits and which are kept for taps |
 | `never_cools` | A motor is warm, and its `cooling_percent` is 0 |
 
 **Keep one player for a bench.** A new `Player` takes its motors to be cold, and knows nothing of earlier flashes. If you have to drop one in the middle of a tune, turn everything off and wait for its `cool_down_ms`, and at least 334 ms. Otherwise a motor can pass its heat limit, and nothing will say so.
 
 ## Flashing
-Notes that light a lamp are at least 334 ms apart, which is under 3 flashes a second. The lamp goes to the more important part first, then to the stronger beat, and then to the earlier note. Any other note leaves it dark, but is still felt and listed as played. The limit can't be turned off.
+Notes and taps that light a lamp are at least 334 ms apart, which is under 3 flashes a second. The lamp goes to the more important part first, then to the stronger beat, and then to the earlier note. Any other note leaves it dark, but is still felt and listed as played. A tap is lit unless its beat is less than 334 ms from that of a lit note or tap on its pad, past or still to come, and is felt either way. The limit can't be turned off.
 
 **The limit is for each lamp alone, and is no medical guarantee.** A child who can see several lamps can see more than 3 flashes a second. Ask before seating one who is sensitive to flashing.
 
@@ -97,29 +152,39 @@ Cleo sees    bbbb                bbbb                bbbb                bbbb   
 ```
 
 ## What's proved
-These hold for every score and every bench, whenever `arrange`, making the `Player` and `hand_over` return.
+These hold for every score and every bench, and any mix of steps, taps, moved ends and handings over, whenever `arrange`, making the `Player` and `hand_over` return.
 
 **Safety**
 - No drive, forward or braking, and no modeled vibration is beyond its pad's comfort limit.
-- Starting from cold, a pad's drives never add up to more heat than its limit, however many tunes one player plays. Each millisecond's drive is checked, and would be cut to 0 if it overheated, but an arrangement never trips this cutout.
+- Starting from cold, a pad's drives never add up to more heat than its limit, however many tunes and taps one player plays. Each millisecond's drive is checked, and would be cut to 0 if it overheated, but no note or tap ever trips this cutout.
 - The heat that's planned for is exactly the heat that the drives make, so no note is lost to an overestimate.
 - No lamp gets brighter, in any of its three colors, twice in less than 334 ms, within a tune or across a handing over.
+- Between two bursts, a pad and its lamp are off for at least 20 ms, even across a handing over.
 - The last frames turn every motor and lamp off.
 - `cool_down_ms` is just long enough for every motor to be cold.
-- `hand_over` refuses a tune in just the three cases above, with the first reason that applies, and then changes nothing. Otherwise the motors keep their heat, and everything stays off for at least 334 ms.
-- `Player.step` never allocates, frees, panics or hangs.
+- `hand_over` refuses a tune in just the three cases above, with the first reason that applies, and then changes nothing. Otherwise the motors keep their heat, and everything stays off for at least 334 ms unless it's tapped.
+- A player's `step`, `tap` and `move_end_to` never allocate, free, panic or hang. A tap's work, in Stet's count of steps, has a limit that doesn't depend on the tune.
+
+**Taps**
+- Whatever is tapped, each note has the same drives, vibration and light, at the same times.
+- A tap is refused in just the five cases above, with the first reason that applies, and then changes nothing.
+- An accepted tap starts in the next frame, on its own pad alone. From the beat in its answer, and for as long as that says, it's at its level as a note would be. That's at least 20 ms, and otherwise no more than its length.
+- It's lit just when the rule above says, in its own color, scaled by its loudness.
+- For `blurred` and for light, a handing over forgets no note or tap. That it holds a tap back no longer than it has to is only tested.
+- `move_end_to` changes nothing but the end, and only to a later time.
+- A pad that's kept for taps plays no note.
 
 **Every note is accounted for**
 - Every note of the score is listed exactly once, in `played` or in `omitted`. That the arranger reached a decision on each note is checked on every call.
 - A played note is felt on its part's pad. From its beat, and for at least 20 ms, the vibration is within 0.012 g of the note's level and is never 0. Vibration is rounded up to 0.01 g, so this doesn't show that a soft note is strong enough for a child to notice.
 - A played note is lit exactly when no other lit note of its pad has a beat less than 334 ms from its own. If it's lit, the lamp has the part's color, scaled by the loudness, while the note is held. The lamp is dark while the motor starts, and fades while it brakes. If it isn't lit, the lamp stays dark.
 - `note_counts` has the number of notes in each pad's plan, which is what playback follows.
-- A pad and its lamp are off except for played notes, so an omitted note is never felt. They're off for at least 20 ms between notes, and no note is held for longer than it's written, or 20 ms if that's more.
+- A pad and its lamp are off except for played notes and accepted taps, so an omitted note is never felt. No note is held for longer than it's written, or 20 ms if that's more.
 - `arrange` refuses a score exactly when a note names a part that isn't there.
 
 **The more important part is kept**
 - Changing, adding or removing notes of less important parts never changes a part's pad, or which notes it plays there, or for how long, or which of them are lit. The proof compares scores in which the other notes keep their indexes. It leaves out doubling, since a lesser part may take a pad that was spare.
-- The reason for omitting a note is true. `no_pad` means that every pad is off. Otherwise the note wouldn't fit on its part's pad, even at its shortest, with its part's other notes at their shortest and every less important part gone. It would come within 20 ms of the note that's named, or the motor would pass its heat limit. For a part with no played note, that's so on some pad that's on, and the other pads may have had other reasons. That the part was given the best pad is only tested.
+- The reason for omitting a note is true. `no_pad` means that every pad is off or kept for taps. Otherwise the note wouldn't fit on its part's pad, even at its shortest, with its part's other notes at their shortest and every less important part gone. It would come within 20 ms of the note that's named, or the motor would pass its heat limit. For a part with no played note, that's so on some pad that's on and isn't kept, and the other pads may have had other reasons. That the part was given the best pad is only tested.
 
 The proofs are about the model: a first-order lag for speed, and I²t for heat. Nothing here has been measured against a real motor.
 
@@ -132,10 +197,12 @@ proved.stet states the main rules from a caller's side. The terms that the claim
 - A note is held for as much of its written length as time and heat allow.
 - Which part a spare pad doubles, and that it doubles as much as it can.
 - The rest before a tune is exactly as long as is said above, and is followed by just the frames and times of a new player.
+- A tap is held for as much of its length as heat, the next note and the end allow.
+- The other pads are arranged just as if a kept one were off.
 - The fixed-point motor agrees with a floating-point one.
 - `arrange`, making a `Player` and `hand_over` finish without a panic. Their indexes and sums are checked at run time.
 
-The first five are compared with a plain, slow arranger, on crowded and on varied random tunes. Those tunes are also played and checked frame by frame, as are three-minute ones that take a motor to its heat limit.
+The first five are compared with a plain, slow arranger, on crowded and on varied random tunes. Those tunes are also played and checked frame by frame, as are three-minute ones that take a motor to its heat limit. Random lessons of tunes, taps and moved ends are compared with a plain player, answer by answer and frame by frame.
 
 ## Speed
-test/concert.stet arranges a million notes in 32 parts for 16 pads in about 3 s, and plays the resulting two hours in a little less, which is about 300 ns a step. It needs about 130 MB. Handing that tune over takes about 20 ms. Arranging takes time in proportion to notes × (parts + pads), and is slowest when heat shortens a part's notes on every pad, since each one then has to be tried.
+test/concert.stet arranges a million notes in 32 parts for 16 pads in about 3 s, and plays the resulting two hours in a little less, which is about 300 ns a step. That needs about 135 MB. Handing the tune over takes about 25 ms and 20 MB more, and playing it again with a tap tried at every step takes up to a fifth longer. Arranging takes time in proportion to notes × (parts + pads), and is slowest when heat shortens a part's notes on every pad, since each one then has to be tried.
