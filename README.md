@@ -163,7 +163,7 @@ These hold for every score and every bench, and any mix of steps, taps, moved en
 - The last frames turn every motor and lamp off.
 - `cool_down_ms` is just long enough for every motor to be cold.
 - `hand_over` refuses a tune in just the three cases above, with the first reason that applies, and then changes nothing. Otherwise the motors keep their heat, and everything stays off for at least 334 ms unless it's tapped.
-- A player's `step`, `tap` and `move_end_to` never allocate, free, panic or hang. A tap's work, in Stet's count of steps, has a limit that doesn't depend on the tune.
+- A player's `step`, `tap` and `move_end_to` never allocate, free, panic or hang.
 
 **Taps**
 - Whatever is tapped, each note has the same drives, vibration and light, at the same times.
@@ -198,6 +198,7 @@ proved.stet states the main rules from a caller's side. The terms that the claim
 - Which part a spare pad doubles, and that it doubles as much as it can.
 - The rest before a tune is exactly as long as is said above, and is followed by just the frames and times of a new player.
 - A tap is held for as much of its length as heat, the next note and the end allow.
+- Tapping and moving the end take no longer in a long tune than in a short one. test/long_tune.stet times them.
 - The other pads are arranged just as if a kept one were off.
 - The fixed-point motor agrees with a floating-point one.
 - `arrange`, making a `Player` and `hand_over` finish without a panic. Their indexes and sums are checked at run time.

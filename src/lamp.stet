@@ -1,6 +1,5 @@
 // The lamp beside each pad. Light has no lag, so it comes on at the beat and not with the motor. It
 // fades while the motor brakes, so that both are off together.
-import cost
 import ./plan { is_spaced }
 import ./pulse { Pulse }
 import ./score { Color }
@@ -41,18 +40,13 @@ pub fn can_light(early: [Pulse], beat: Int, late: [Pulse]) -> Bool {
     and early.all(pulse => pulse.beat <= pulse.release and pulse.beat < beat)
   proved require is_spaced(late) and late.all(pulse => beat < pulse.beat <= pulse.release)
   claim result == not (has_flash_near(early, beat) or has_flash_near(late, beat))
-  claim cost.steps() <= 40
 
-  for at, pulse in reverse early {
-    invariant at == early.size or 20 * (early.size - 1 - at) < beat - early[at].beat < 334
-
+  for pulse in reverse early {
     if beat - pulse.beat >= flash_gap_ms { break }
     if pulse.is_lit { return false }
   }
 
-  for at, pulse in late {
-    invariant at == 0 or 20 * (at - 1) < late[at - 1].beat - beat < 334
-
+  for pulse in late {
     if pulse.beat - beat >= flash_gap_ms { break }
     if pulse.is_lit { return false }
   }

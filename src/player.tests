@@ -1,6 +1,5 @@
 // Compares tapping with a plain version. That one keeps every note and tap that a pad has ever had,
 // counts time in steps from the first, and tries a tap's lengths a millisecond at a time.
-import arrays
 import ../tests/samples { Lesson }
 
 // A note or a tap. `note` is an index only for a note of the present tune.
@@ -67,12 +66,11 @@ fn PlainPad.drive_and_lamp(self, step: Int) -> (Int, Color) {
 
   if not burst.is_lit or step < burst.beat() { return (drive, Color {}) }
   whole = Int(burst.shape.brake.ms)
-  [red, green, blue] = arrays.map(
-    [burst.color.red, burst.color.green, burst.color.blue],
-    full => u8(Int(full) * burst.shape.loudness / 100 * min(burst.stop() - step, whole) / whole),
+  lamp = [burst.color.red, burst.color.green, burst.color.blue].map(
+    full => u8(Int(full) * burst.shape.loudness / 100 * min(burst.stop() - step, whole) / whole)
   )
 
-  (drive, Color { red, green, blue })
+  (drive, Color { red: lamp[0], green: lamp[1], blue: lamp[2] })
 }
 
 // `step` is the next one, and `zero` is the step at which the present tune's time is 0.

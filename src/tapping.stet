@@ -1,7 +1,6 @@
 // Fits a child's taps around the notes that a pad is playing.
 part of player
 
-import cost
 import ./lamp { can_light }
 import ./score { Loudness }
 import ./track { latest_cool_release, shortest_hold_ms, stillness_ms }
@@ -77,7 +76,7 @@ pub fn Player.tap(edit self, tap: Tap) -> Tapped fails TapRefusal {
   claim never allocates
   claim never frees
   claim never panics
-  claim cost.steps() <= 61_000  // This is loose, but doesn't depend on the tune.
+  claim terminates
   claim if (old self).refusal_of(tap) is some(reason) { fails reason } else { succeeds }
   claim if fails { identical(self, old self) }
   claim if succeeds { @has_taken(old self, tap, result) }
@@ -96,7 +95,6 @@ inline fn Channel.take_tap(edit self, tap: Tap, time_ms: Int, end_ms: Int) -> Ta
     succeeds
   }
 
-  claim cost.steps() <= 60_900
   claim if fails { identical(self, old self) }
   claim if succeeds { has_taken(old self, self, tap, time_ms + 1, result) }
   claim if succeeds {

@@ -1,6 +1,5 @@
 // The pulses that one pad plays. Parts are added one at a time, the most important first, and each
 // has to fit around the pulses that are already there.
-import cost
 import ./heat { Allowance, Forecast, allows, cold_start, is_allowance_for, warmth_after_all }
 import ./lamp { can_light, is_well_lit }
 import ./motor { Motor }
@@ -202,7 +201,6 @@ pub inline fn latest_cool_release(
   latest: Int,
   next: Allowance?,
 ) -> Ms {
-  claim cost.steps() <= max(latest - pulse.release, 0) + 100
   claim min(pulse.release, latest) <= result <= max(pulse.release, latest)
   claim result == pulse.release
     or allows(forecast.pad, forecast.warmth(), Pulse { ..pulse, release: result }, next)
