@@ -1,18 +1,20 @@
 # Notes
 
 ## Open questions
-None.
+How should a stop brake a motor that's at its heat limit? A soft note may count on cooling while it's held, so a stop can find too little heat to brake at the comfort limit. Rule 2 wins. In each millisecond the motor gets the strongest brake that both limits allow, so the vibration drops as fast as it can from the first frame. Braking more gently at first would sometimes bring it to rest a little sooner.
 
 ## Rules that must always hold
-1. No pad is driven beyond the comfort limit set for its child, by a note or a tap, even to start or brake its motor.
-2. However many tunes and taps one player plays, no motor gets hotter than its heat limit.
+1. No pad is driven beyond the comfort limit set for its child, by a note, a tap or a stop, even to start or brake its motor.
+2. However many tunes, taps and stops one player is given, no motor gets hotter than its heat limit.
 3. Every note of the score appears exactly once, as either played or omitted.
 4. When notes compete, the more important part is kept: a part never loses a note, any length or any light to a less important one.
-5. A played note is really felt: it's at its full level on its beat, and the pad is still before the next one starts.
-6. A step of playback, a tap and moving the end never allocate and never crash, and take no longer in a long tune than in a short one.
-7. No lamp gets brighter, in any of its three colors, twice in less than 334 ms, for any mix of notes, taps and handings over.
-8. A pad is still for at least 20 ms between any two of its notes or taps, even across a handing over.
+5. Unless the player is stopped, a played note is really felt: it's at its full level on its beat, and the pad is still before the next one starts.
+6. A step of playback, a tap, a stop and moving the end never allocate and never crash, and take no longer in a long tune than in a short one.
+7. No lamp gets brighter, in any of its three colors, twice in less than 334 ms, for any mix of notes, taps, stops and handings over.
+8. A pad is still for at least 20 ms between any two of its notes or taps, even across a stop or a handing over.
 9. Taps never change the tune. Whatever is tapped, each note has the same drives, vibration and light, at the same times, as with no taps.
+10. From a stop until the next handing over, no motor is driven forward or speeds up, and no lamp is lit.
+11. A stopped tune always ends, and in its last frames every motor is still.
 
 ## Other rules
 - Of two parts with the same importance, the one that's listed first wins, both the motor and the lamp.
@@ -24,7 +26,7 @@ None.
 - There's no faintest vibration, so a note counts as played however faint it is. A low comfort limit doesn't bar a pad from any part.
 - A comfort limit of 0 turns a pad off, and its lamp too. To change a limit, arrange the tune again and hand it over.
 - Loudness 100 is 80% of the pad's comfort limit, or of its strength if that's less. The rest is for starting the motor quickly.
-- A note or a tap is held for at least 20 ms, even if its length is less.
+- A note or a tap is held for at least 20 ms, even if its length is less, unless it's stopped.
 - Within a part, notes on the beat are kept first, then half beats, then quarter beats, then the rest. Among those the earlier note wins, so off the grid a soft grace note wins over the loud note just after it.
 - A chord keeps its loudest note, then the one that's written longest in ticks, and then the one that's listed first. Notes of one part and one stress are a chord if they start in the same millisecond.
 - A note is shortened, for time or for heat, before any note of its own part is omitted. Earlier notes get any spare heat first.
@@ -36,8 +38,12 @@ None.
 - A note that a pad only doubles outranks a tap there too.
 - A tap is lit unless its beat is less than 334 ms from that of a lit note or tap on its pad, past or still to come. A black one takes its turn at the lamp too.
 - Taps are taken during the rest after a handing over, which gets no longer. Their heat counts toward the next rest, so a tap that warms a motor that never cools bars every later tune.
-- The end can only be moved later, to any time, and that reopens a finished player. It doesn't lengthen a tap that has been answered, and the next tune has its own end.
-- A tune can't be stopped early yet, though that's wanted. A player takes its next tune only at the end, wherever that has been moved.
+- `move_end_to` can only move the end later, to any time, and that reopens a finished player unless it's stopped. It doesn't lengthen a tap that has been answered, and the next tune has its own end.
+- A stop is never refused. It drops what's left of the tune and its taps, and the end becomes the first frames after it in which everything is off. A player that had finished gives no more frames.
+- A stop lasts until the next handing over. Until then a second stop or moving the end changes nothing, and a tap on a pad that's on is too late.
+- A note or a tap that's stopped before its beat hasn't lit the lamp, and one that never started holds back no later tap. For one that's cut short, the 20 ms of stillness count from its pad's first frame that's off.
+- A stop doesn't change the arrangement, whose lists and counts describe the tune played whole.
+- A player takes its next tune only at the end, wherever a stop or `move_end_to` has put that.
 - The last frames of a tune turn every motor and lamp off.
 - The rest before a tune is counted in steps. Time that passes between steps cools nothing, and the whole bench waits for the motor that's slowest to cool, even one that the next tune doesn't use.
 - Arranging, making a player and handing over may allocate.
