@@ -174,6 +174,24 @@ pub fn Motor.drive_toward(self, level: Level) -> Drive {
   needed.floor_div(speed_scale).clamp(-@ceiling, @ceiling)
 }
 
+// Returns the strongest brake that the comfort and heat limits allow. A planned brake always has
+// the heat that it needs, but one that comes early may not, and would lose far more to the cutout.
+pub fn Motor.hardest_brake(self) -> Drive {
+  spare_heat = @heat_limit - @heat + @cooling
+  max(@drive_toward(0), -(spare_heat * full_drive).isqrt())
+}
+
+// Returns for how many milliseconds hardest_brake drives this motor or leaves it moving. That's 0
+// for one with no lag, which stops with no drive at all.
+pub fn Motor.braking_ms(self) -> Int {
+  var motor = copy self, ms = 0
+  loop {
+    drive = motor.step(motor.hardest_brake())
+    if drive == 0 and motor.is_still() { return ms }
+    ms += 1
+  }
+}
+
 // Returns how drive_toward brings this motor from rest to a level. It runs the model, so the answer
 // is exact.
 pub fn Motor.spin_up(self, level: Level) -> Ramp {

@@ -41,6 +41,53 @@ test "a motor at its heat limit gets no drive until it has cooled" {
   expect driven_at == [0, 1, 5]
 }
 
+// The drives with which hardest_brake stops a motor. None of them may be cut.
+fn hardest_drives(take motor: Motor) -> List<Int> {
+  var drives = List<Int>()
+  for _ in 0..motor.braking_ms() {
+    expect not motor.is_still()
+    drives.push(motor.hardest_brake())
+    expect motor.step(motor.hardest_brake()) == drives.last()
+  }
+
+  expect motor.step(motor.hardest_brake()) == 0 and motor.is_still()
+  drives
+}
+
+test "the hardest brake is at the comfort limit, until the motor needs less" {
+  var motor = Motor(Pad { ..sturdy, comfort_limit: 250 })
+  expect motor.braking_ms() == 0
+  motor.run(8191, 3)
+  expect hardest_drives(motor) == [-8191, -8191, -6775]
+}
+
+test "the hardest brake spends the heat that's left, and then only what the motor sheds" {
+  var motor = Motor(Pad { ..sturdy, heat_limit_ms: 6, cooling_percent: 25 })
+  motor.run(full_drive, 6)
+  expect hardest_drives(motor)[..5] == [-32_767, -32_763, -16_383, -16_382, -16_382]
+}
+
+test "a motor with no heat to spare and no cooling coasts to rest" {
+  var motor = Motor(Pad { ..sturdy, heat_limit_ms: 6, cooling_percent: 0 })
+  motor.run(full_drive, 6)
+  expect hardest_drives(motor) == List.filled(441, 0)
+}
+
+test "a motor with no lag needs no brake" {
+  var motor = Motor(Pad { ..sturdy, response_ms: 1 })
+  motor.run(full_drive, 1)
+  expect not motor.is_still() and hardest_drives(motor).is_empty()
+}
+
+test "the hardest brake stops any motor, and never drives it forward" (
+  pad: Pad,
+  stretches: List<(Drive, u8)>,
+) {
+  var motor = Motor(pad)
+  for (wanted, ms) in stretches { motor.run(wanted, ms) }
+  expect hardest_drives(motor).all(drive => drive <= 0)
+}
+
 test "fixed point agrees with floating point" (pad: Pad, stretches: List<(Drive, u8)>) {
   var motor = Motor(pad), exact = 0.0
   for index, (wanted, ms) in stretches {
