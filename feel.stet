@@ -32,7 +32,7 @@ pub type Reason = track.Reason
 pub type UnknownPart = score.UnknownPart
 
 // Playback. Make a `Player(arrangement)`, and read its `frames` after each `step()`. Give the same
-// player each later tune, with `hand_over`.
+// player each later tune, with `hand_over`. `stop` ends a tune early.
 pub type Player = player.Player
 pub type Frame = player.Frame
 pub type Refusal = player.Refusal

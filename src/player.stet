@@ -8,7 +8,7 @@ import ./plan { is_playable }
 import ./pulse { Pulse, Shape, are_shapes_for, shapes_of }
 import ./score { Color }
 
-part tapping, proofs/player, proofs/tapping, proofs/limits
+part tapping, stopping, proofs/player, proofs/tapping, proofs/limits
 
 // What one pad does during one millisecond.
 pub data Frame {
@@ -74,6 +74,8 @@ pub type Player {
   pub readonly time_ms: Int,
   // The time of the last frames, in which everything is off.
   pub readonly end_ms: Int,
+  // This is true from a stop until the next handing over.
+  pub readonly is_stopped: Bool = false,
   channels: List<Channel>,
 }
   claim @frames.size == @pads.size and @channels.size == @pads.size
@@ -206,16 +208,17 @@ pub fn Player.hand_over(edit self, arrangement: Arrangement) fails Refusal {
 }
 
 // Moves the present tune's end later, for free play, even if the player has finished. The added
-// frames are off except for taps. A time that isn't later changes nothing.
+// frames are off except for taps. Nothing changes if the time isn't later, or the player is
+// stopped.
 pub fn Player.move_end_to(edit self, end_ms: Int) {
   claim never allocates
   claim never frees
   claim never panics
   claim terminates
-  claim @end_ms == max(old @end_ms, end_ms)
+  claim @end_ms == if @is_stopped { old @end_ms } else { max(old @end_ms, end_ms) }
   claim identical(self, Player { ..old self, end_ms: @end_ms })
 
-  @end_ms = max(@end_ms, end_ms)
+  if not @is_stopped { @end_ms = max(@end_ms, end_ms) }
 }
 
 // Every tune is planned for cold motors, so the rest has to be long enough to cool these. The
@@ -285,7 +288,8 @@ pub fn Player.step(edit self) -> Bool {
       has_stepped((old @channels)[done], @channels[done], @time_ms, @frames[done])
     }
 
-    @frames[index] = @channels[index].step(@time_ms)
+    edit channel = @channels[index]
+    @frames[index] = if @is_stopped { channel.brake() } else { channel.step(@time_ms) }
   }
 
   true

@@ -17,7 +17,7 @@ pub data Tapped { beat_ms: Int, held_ms: Int, is_lit: Bool }
 pub type TapRefusal =
   // There's no such pad, or its comfort limit is 0.
   | no_pad
-  // It wouldn't be over in time for the tune's last frames.
+  // It wouldn't be over in time for the tune's last frames, or the player is stopped.
   | too_late
   // It's too close to a note that this pad plays. This holds the index of the earliest.
   | outranked(Size)
@@ -82,6 +82,7 @@ pub fn Player.tap(edit self, tap: Tap) -> Tapped fails TapRefusal {
   claim if succeeds { @has_taken(old self, tap, result) }
 
   if not (0 <= tap.pad < @pads.size and @pads[tap.pad].is_on()) { fail :no_pad }
+  if @is_stopped { fail :too_late }
   @channels[tap.pad].take_tap(tap, @time_ms, @end_ms)
 }
 

@@ -52,6 +52,7 @@ spec fn Channel.refusal_of(self, tap: Tap, start: Int, end_ms: Int) -> TapRefusa
 
 spec fn Player.refusal_of(self, tap: Tap) -> TapRefusal? {
   if not (0 <= tap.pad < @pads.size) or @pads[tap.pad].comfort_limit == 0 { return :no_pad }
+  if @is_stopped { return :too_late }
   @channels[tap.pad].refusal_of(tap, @time_ms + 1, @end_ms)
 }
 
