@@ -203,7 +203,7 @@ pub fn Player.hand_over(edit self, arrangement: Arrangement) fails Refusal {
     @channels[index].motor.with_settings(arrangement.pads[index])
   })
 
-  pasts = @channels.map(channel => channel.past_with_notes().moved_by(-@time_ms))
+  pasts = @channels.map(channel => channel.past.with_notes(channel.pulses).moved_by(-@time_ms))
   self = player_of(arrangement, motors, pasts, max(cool_down_ms, flash_gap_ms))
 }
 

@@ -2,6 +2,7 @@
 part of player
 
 import ./lamp { can_light }
+import ./plan { is_spaced }
 import ./score { Loudness }
 import ./track { latest_cool_release, shortest_hold_ms, stillness_ms }
 
@@ -39,10 +40,12 @@ pub TapRefusal is Shown {
 }
 
 // A tap can come before tick 0, or later than any note could. So its pulse has a clock of its own,
-// which is at 0 when the player's is at `start`. `heat` is the motor's at that time.
-type TapPulse { start: Int, pulse: Pulse, heat: ProofOnly<Int> }
+// which is at 0 when the player's is at `start`. `heat` is the motor's at that time, and `earlier`
+// is the pad's past without this tap, in case a stop drops it.
+type TapPulse { start: Int, pulse: Pulse, earlier: Past, heat: ProofOnly<Int> }
   claim @pulse.start() == 0 and @start + @pulse.stop() <= Int.max_value()
 
+fn TapPulse.beat(self) -> Int { @start + @pulse.beat }
 fn TapPulse.stop(self) -> Int { @start + @pulse.stop() }
 
 // Of a pad's taps and its notes of earlier tunes, the latest stop and the latest beat that's lit.
@@ -53,16 +56,15 @@ fn Past.moved_by(self, ms: Int) -> Past {
   Past { stop: @stop.map(stop => stop + ms), flash: @flash.map(flash => flash + ms) }
 }
 
-// The past that the next tune inherits, which includes this one's notes.
-fn Channel.past_with_notes(self) -> Past {
-  claim result.covers(self, 0)
+// The same past, with some notes that are over. Dark notes are near a lit one, so this looks at
+// only a few.
+fn Past.with_notes(self, pulses: [Pulse]) -> Past {
+  proved require is_spaced(pulses) and pulses.all(pulse => pulse.beat <= pulse.release)
+  claim result.covers(self, pulses, 0)
 
   Past {
-    stop: later_of(@past.stop, @pulses.last().map(pulse => pulse.stop())),
-    flash: later_of(
-      @past.flash,
-      @pulses.last_where(pulse => pulse.is_lit).map(pulse => Int(pulse.beat)),
-    ),
+    stop: later_of(@stop, pulses.last().map(pulse => pulse.stop())),
+    flash: later_of(@flash, pulses.last_where(pulse => pulse.is_lit).map(pulse => Int(pulse.beat))),
   }
 }
 
@@ -136,7 +138,7 @@ inline fn Channel.take_tap(edit self, tap: Tap, time_ms: Int, end_ms: Int) -> Ta
 
   pulse = Pulse { ..shortest, release, is_lit }
   proof tap_heat_decides(@motor.pad, @before, @motor.heat, start, pulse, allowance, late)
-  taken = TapPulse { start, pulse, heat: proof_only(@motor.heat) }
+  taken = TapPulse { start, pulse, earlier: @past, heat: proof_only(@motor.heat) }
   @tap = taken
   @before = proof_only(warmth_after_tap(@motor.pad, @motor.heat, start, pulse))
   @past = Past { stop: taken.stop(), flash: if is_lit { beat } else { @past.flash } }

@@ -1,4 +1,4 @@
-import feel { Arrangement, Color, Frame, Note, Pad, Player, Score, Tap, TapMs, arrange }
+import feel { Arrangement, Color, Frame, Note, Pad, Player, Score, Tap, TapMs, Tapped, arrange }
 import ./samples { held, off, score_of, usual }
 
 // Played whole on the usual pad, the beats are at 1000 and 2000, and the last frames at 2518.
@@ -137,4 +137,100 @@ test "a motor with no heat to spare brakes more gently, and stays within its lim
   // The spare heat is soon spent. The motor then gets 55% of full drive, whose heat it sheds.
   expect brakes == [-32_767, -19_011] + List.filled(69, -17_947) + [-15_849, 0]
   expect player.end_ms == 823 and player.frames == [Frame {}]
+}
+
+fn handed(take player: Player, next: Arrangement = tune()) -> Player {
+  while player.step() {}
+  player.hand_over(next)
+  player
+}
+
+// The first time at which a tap would be taken, and the first at which it would be lit.
+fn first_chances(take player: Player) -> (Int, Int) {
+  var taken_ms: Int? = none
+  loop {
+    var tried = copy player
+    answer: Tapped? = tried.tap(tap_of()) catch :blurred { none }
+    if answer is some(tapped) {
+      first_ms = taken_ms else player.time_ms
+      if tapped.is_lit { return (first_ms, player.time_ms) }
+      taken_ms = first_ms
+    }
+
+    expect player.step()
+  }
+}
+
+test "a stopped tune is played again from the start" {
+  arrangement = tune()
+  var player = handed(stopped_at(Player(arrangement), 1100), arrangement)
+  expect player.time_ms == -335
+  expect frames_of(player)[334..] == frames_of(Player(arrangement))
+
+  player = at(player, 499)
+  expect player.tap(tap_of()) == Tapped { beat_ms: 548, held_ms: 20, is_lit: true }
+  player = at(player, 900)
+  expect frames_of(player) == frames_of(at(Player(arrangement), 900)) and player.end_ms == 2518
+
+  player = at(player, 2518)
+  player.move_end_to(3000)
+  expect frames_of(player).size == 482
+}
+
+// In these, the last frames are at what becomes -335, and a tap's beat is 49 ms after it's given.
+test "a stopped note holds back a later tap only as far as it was felt and seen" {
+  (time_ms, chances) = each(
+    (951, (-335, -335)),  // It never started.
+    (952, (-316, -316)),
+    (999, (-316, -316)),  // It never lit the lamp.
+    (1000, (-316, -69)),
+    (1100, (-316, -169)),
+    (1517, (-316, -316)),
+    (1520, (-319, -319)),  // It was over.
+    (1951, (-335, -335)),
+  )
+
+  expect first_chances(handed(stopped_at(Player(tune()), time_ms))) == chances
+}
+
+fn tapped_at(take player: Player, time_ms: Int) -> Player {
+  player.move_end_to(10_000)
+  player = at(player, time_ms)
+  _ = player.tap(tap_of())
+  player
+}
+
+test "a stopped tap holds back a later one only as far as it was felt and seen" {
+  (time_ms, chances) = each(
+    (499, (-335, -335)),  // It never started.
+    (500, (-316, -316)),
+    (547, (-316, -316)),  // It never lit the lamp.
+    (548, (-316, -69)),
+    (590, (-321, -93)),  // It was over.
+  )
+
+  expect first_chances(handed(stopped_at(tapped_at(Player(tune()), 499), time_ms))) == chances
+}
+
+test "dropping a tap doesn't forget the one before it" {
+  // The first has its beat at 48. The second would have been dark.
+  once = tapped_at(Player(tune()), -1)
+  expect first_chances(handed(stopped_at(tapped_at(once, 105), 105))) == (-335, -108)
+
+  // This second one would have been lit at 382, but a soft tap gets to its beat sooner.
+  var player = handed(stopped_at(tapped_at(once, 333), 333))
+  expect first_chances(player) == (-335, -335)
+  expect not player.tap(Tap { ..tap_of(), loudness: 50 }).is_lit
+}
+
+test "a stop in the rest doesn't forget the tune before" {
+  resting = handed(stopped_at(Player(tune()), 1000))
+  expect first_chances(handed(stopped_at(resting, -335))) == (-317, -70)
+}
+
+test "each pad's stillness counts from its own last frame of braking" {
+  pads = [usual, Pad { ..usual, response_ms: 40 }]
+  stopped = stopped_at(Player(tune(pads)), 1400)
+  expect_braking(stopped, 24, 1425, pad: 1)
+  expect first_chances(handed(stopped, tune(pads))) == (-322, -322)
 }

@@ -40,11 +40,11 @@ pub spec fn Player.is_still_for(self, index: Int, ms: Int) -> Bool {
   0 <= index < @channels.size and @channels[index].is_still_for(@time_ms, ms)
 }
 
-// Whether a past includes all that a channel has played, on a clock that's ahead by some time.
-spec fn Past.covers(self, channel: Channel, ahead_ms: Int) -> Bool {
-  (if channel.past.stop is some(stop) { is_at_least(@stop, stop + ahead_ms) })
-    and (if channel.past.flash is some(flash) { is_at_least(@flash, flash + ahead_ms) })
-    and every pulse in channel.pulses {
+// Whether a past includes another and some notes, on a clock that's ahead by some time.
+spec fn Past.covers(self, earlier: Past, pulses: [Pulse], ahead_ms: Int) -> Bool {
+  (if earlier.stop is some(stop) { is_at_least(@stop, stop + ahead_ms) })
+    and (if earlier.flash is some(flash) { is_at_least(@flash, flash + ahead_ms) })
+    and every pulse in pulses {
       is_at_least(@stop, pulse.stop() + ahead_ms)
         and if pulse.is_lit { is_at_least(@flash, pulse.beat + ahead_ms) }
     }
@@ -55,7 +55,8 @@ spec fn is_at_least(time: Int?, least: Int) -> Bool { time is some(ms) and ms >=
 // Whether a player is at the start of a rest, and remembers all that another has played.
 pub spec fn Player.carries_on_from(self, before: Player) -> Bool {
   @pads.size == before.pads.size and @rests_for(334) and every index, channel in @channels {
-    channel.past.covers(before.channels[index], @time_ms - before.time_ms)
+    played = before.channels[index]
+    channel.past.covers(played.past, played.pulses, @time_ms - before.time_ms)
   }
 }
 

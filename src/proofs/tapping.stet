@@ -4,7 +4,6 @@ part of player
 import ../heat { allowance_decides, allows, is_allowance_from }
 import ../lamp { has_flash_near }
 
-spec fn TapPulse.beat(self) -> Int { @start + @pulse.beat }
 spec fn TapPulse.is_due(self, now: Int) -> Bool { @start <= now < @stop() }
 spec fn TapPulse.before(self) -> Warmth { Warmth { heat: @heat, time: 0 } }
 
