@@ -1,12 +1,22 @@
-// Compares tapping with a plain version. That one keeps every note and tap that a pad has ever had,
-// counts time in steps from the first, and tries a tap's lengths a millisecond at a time.
+// Compares tapping and stopping with a plain version. That one keeps every note and tap that a pad
+// has ever had, counts time in steps from the first, and tries a tap's lengths a millisecond at a
+// time.
 import ../tests/samples { Lesson }
 
-// A note or a tap. `note` is an index only for a note of the present tune.
-data Burst { note: Size?, shape: Shape, color: Color, is_lit: Bool, start: Int, held: Int }
+// A note or a tap. `note` is an index only for a note of the present tune. `cut_off` is the pad's
+// first step that's off, if a stop cut this short.
+data Burst {
+  note: Size?,
+  shape: Shape,
+  color: Color,
+  is_lit: Bool,
+  start: Int,
+  held: Int,
+  cut_off: Int? = none,
+}
 
 fn Burst.beat(self) -> Int { @start + @shape.spin_up.ms }
-fn Burst.stop(self) -> Int { @beat() + @held + @shape.brake.ms }
+fn Burst.stop(self) -> Int { @cut_off else (@beat() + @held + @shape.brake.ms) }
 
 fn Burst.blurs(self, other: Burst) -> Bool {
   other.start - @stop() < 20 and @start - other.stop() < 20
@@ -24,8 +34,17 @@ fn Burst.stretches(self, pad: Pad) -> [(Int, Int); 5] {
   ]
 }
 
-// `heat` is added up from the drives that the player really gave.
-data PlainPad { pad: Pad, bursts: List<Burst> = [], heat: Int = 0 }
+// `heat` is added up from the drives that the player really gave, and `motor` follows them only for
+// its speed. `brakes` has the drives that are left after a stop.
+data PlainPad {
+  pad: Pad,
+  motor: Motor,
+  bursts: List<Burst> = [],
+  heat: Int = 0,
+  brakes: List<Int> = [],
+}
+
+fn motor_of(pad: Pad) -> Motor { Motor(Pad { ..pad, cooling_percent: 100 }) }
 
 fn PlainPad.heated(self, heat: Int, drive: Int, ms: Int) -> Int {
   made = (drive * drive + 32_766) / 32_767
@@ -56,7 +75,26 @@ fn PlainPad.refusal(self, tap: Burst, last_step: Int) -> TapRefusal? {
   if @can_bear(tap) { none } else { :too_hot }
 }
 
-fn PlainPad.drive_and_lamp(self, step: Int) -> (Int, Color) {
+// `step` is the first after the stop.
+fn PlainPad.stop(edit self, step: Int) {
+  var motor = copy @motor, heat = @heat
+  loop {
+    var drive = motor.drive_toward(0)
+    while @heated(heat, drive, 1) > Int(@pad.heat_limit_ms) * 32_767 { drive += 1 }
+    heat = @heated(heat, motor.step(drive), 1)
+    if drive == 0 and motor.vibration() == 0 { break }
+    @brakes.push(drive)
+  }
+
+  @bursts.retain(burst => burst.start < step)
+  for edit burst in @bursts {
+    if burst.beat() >= step { burst.is_lit = false }
+    if burst.stop() >= step and burst.cut_off is none { burst.cut_off = step + @brakes.size }
+  }
+}
+
+fn PlainPad.drive_and_lamp(edit self, step: Int) -> (Int, Color) {
+  if not @brakes.is_empty() { return (@brakes.remove(0), Color {}) }
   burst = @bursts.first_where(each => each.start <= step < each.stop()) else return (0, Color {})
   var drive = 0, from = burst.start
   for (each, ms) in burst.stretches(@pad) {
@@ -74,14 +112,31 @@ fn PlainPad.drive_and_lamp(self, step: Int) -> (Int, Color) {
 }
 
 // `step` is the next one, and `zero` is the step at which the present tune's time is 0.
-data PlainBench { pads: List<PlainPad>, step: Int = 0, zero: Int = 0, end_ms: Int = 0 }
+data PlainBench {
+  pads: List<PlainPad>,
+  step: Int = 0,
+  zero: Int = 0,
+  end_ms: Int = 0,
+  is_stopped: Bool = false,
+}
+
+fn PlainBench.stop(edit self) {
+  if not @is_stopped and @step <= @zero + @end_ms {
+    for edit plain in @pads { plain.stop(@step) }
+    @end_ms = @step - @zero + (@pads.map(plain => plain.brakes.size).max() else 0)
+  }
+
+  @is_stopped = true
+}
 
 fn PlainBench.play(edit self, tune: Arrangement, rest_ms: Int) {
   pulses = tune.pulses.flat_map(each => each)
   @zero = @step + rest_ms - min(pulses.map(each => each.start()).min() else 0, 0)
   @end_ms = pulses.map(each => each.stop()).max() else 0
+  @is_stopped = false
   for at in 0..@pads.size {
     @pads[at].pad = tune.pads[at]
+    @pads[at].motor = motor_of(tune.pads[at])
     for edit burst in @pads[at].bursts { burst.note = none }
     for each in tune.pulses[at] {
       @pads[at].bursts.push(Burst {
@@ -101,6 +156,7 @@ type Answer = taken(Tapped) | refused(TapRefusal)
 fn PlainBench.answer(edit self, tap: Tap) -> Answer {
   plain = @pads.get(tap.pad) else return :refused(:no_pad)
   if plain.pad.comfort_limit == 0 { return :refused(:no_pad) }
+  if @is_stopped { return :refused(:too_late) }
 
   shape = Shape(Motor(plain.pad), tap.loudness)
   var burst = Burst { note: none, shape, color: tap.color, is_lit: false, start: @step, held: 20 }
@@ -118,10 +174,11 @@ fn PlainBench.answer(edit self, tap: Tap) -> Answer {
 }
 
 // Returns the answer to each tap.
-fn compare_lesson(seed: u64) -> List<Answer> {
-  var lesson = Lesson(seed), answers = List<Answer>()
+fn compare_lesson(seed: u64, has_stops: Bool = false) -> List<Answer> {
+  var lesson = Lesson(seed, has_stops), answers = List<Answer>()
   first = lesson.take_tune() else panic("a lesson has a tune")
-  var player = Player(first), bench = PlainBench { pads: first.pads.map(pad => PlainPad { pad }) }
+  var player = Player(first)
+  var bench = PlainBench { pads: first.pads.map(pad => PlainPad { pad, motor: motor_of(pad) }) }
   bench.play(first, 0)
   while lesson.next_call(player) is some(call) {
     match call {
@@ -132,7 +189,11 @@ fn compare_lesson(seed: u64) -> List<Answer> {
       }
       :move_end_to(end_ms) => {
         player.move_end_to(end_ms)
-        bench.end_ms = max(bench.end_ms, end_ms)
+        if not bench.is_stopped { bench.end_ms = max(bench.end_ms, end_ms) }
+      }
+      :stop => {
+        player.stop()
+        bench.stop()
       }
       :play(next) => {
         player.hand_over(next) catch :never_cools { break }
@@ -145,6 +206,7 @@ fn compare_lesson(seed: u64) -> List<Answer> {
         for at, frame in player.frames {
           expect (Int(frame.drive), frame.lamp) == bench.pads[at].drive_and_lamp(bench.step)
           bench.pads[at].heat = bench.pads[at].heated(bench.pads[at].heat, frame.drive, 1)
+          _ = bench.pads[at].motor.step(frame.drive)
         }
 
         bench.step += 1
@@ -158,6 +220,10 @@ fn compare_lesson(seed: u64) -> List<Answer> {
 }
 
 test "tapping agrees with the plain version" (seed: u64) { _ = compare_lesson(seed) }
+
+test "stopping agrees with the plain version" (seed: u64) {
+  _ = compare_lesson(seed, has_stops: true)
+}
 
 test "the lessons get every kind of answer" {
   answers = List.filled_by(10, seed => compare_lesson(u64(seed))).flat_map(each => each)

@@ -1,6 +1,7 @@
 // Tries the rules of NOTES.md on random tunes, judging only by what a caller can see.
 import feel { Arrangement, Color, Frame, Note, Pad, Played, Player, Score, arrange }
-import ./samples { Kind, Lesson, random_case }
+import random
+import ./samples { Kind, Lesson, random_case, score_of, usual }
 
 // One pad's frames, of which the first is at start_ms.
 data Recording { start_ms: Int, frames: List<Frame> }
@@ -252,9 +253,13 @@ test "a later tune waits for the motors and lamps, and then plays as if it were 
   }
 }
 
+fn expect_slowing(before: Frame, frame: Frame) {
+  expect frame.drive <= 0 and frame.vibration <= before.vibration and frame.lamp == Color {}
+}
+
 // Returns all of each pad's frames, with the pad as it was for each.
-fn tap_along(seed: u64) -> List<List<(Pad, Frame)>> {
-  var lesson = Lesson(seed)
+fn tap_along(seed: u64, has_stops: Bool) -> List<List<(Pad, Frame)>> {
+  var lesson = Lesson(seed, has_stops)
   first = lesson.take_tune() else panic("a lesson has a tune")
   var player = Player(first), untapped = Player(first)
   var felt = List.filled(player.pads.size, List<(Pad, Frame)>())
@@ -264,16 +269,23 @@ fn tap_along(seed: u64) -> List<List<(Pad, Frame)>> {
         _ = player.tap(tap) catch _ {}
       }
       :move_end_to(end_ms) => player.move_end_to(end_ms)
+      :stop => player.stop()
       :play(next) => {
         expect player.frames.all(frame => frame == Frame {})
         player.hand_over(next) catch :never_cools { break }
         untapped = Player(next)
       }
       :step => {
+        before = player.frames
         expect player.step()
         while untapped.time_ms < player.time_ms and untapped.step() {}
         for pad, frame in player.frames {
-          expect untapped.frames[pad] == Frame {} or untapped.frames[pad] == frame
+          if player.is_stopped {
+            expect_slowing(before[pad], frame)
+          } else {
+            expect untapped.frames[pad] == Frame {} or untapped.frames[pad] == frame
+          }
+
           felt[pad].push((player.pads[pad], frame))
         }
       }
@@ -283,8 +295,8 @@ fn tap_along(seed: u64) -> List<List<(Pad, Frame)>> {
   felt
 }
 
-test "whatever is tapped, the tunes are unchanged and every limit holds" (seed: u64) {
-  for felt in tap_along(seed) {
+test "whatever is tapped, the tunes are unchanged until a stop, and every limit holds" (seed: u64) {
+  for felt in tap_along(seed, has_stops: each(false, true)) {
     expect_slow_flashing([Frame {}] + felt.map(((_, frame)) => frame))
 
     var heat = 0.0, still_ms = 20
@@ -299,6 +311,72 @@ test "whatever is tapped, the tunes are unchanged and every limit holds" (seed: 
       still_ms = if frame.vibration == 0 { still_ms + 1 } else { 0 }
     }
   }
+}
+
+// Stops a tune at some of its steps, and returns how often heat made a motor brake more gently.
+fn stop_all_along(score: Score, pads: [Pad]) -> Int {
+  var playing = Player(arrange(score, pads)), heats = List.filled(pads.size, 0.0), gentler = 0
+  while playing.step() {
+    for at, frame in playing.frames { heats[at] = heat_after(pads[at], heats[at], frame) }
+    if playing.time_ms % 23 != 0 { continue }
+
+    var player = copy playing
+    player.stop()
+    expect player.end_ms <= playing.end_ms
+    for at, recording in record_to_end(edit player) {
+      (pad, frames) = (pads[at], recording.frames)
+      var heat = heats[at]
+      for ms in 1..frames.size {
+        expect_slowing(frames[ms - 1], frames[ms])
+        heat = heat_after(pad, heat, frames[ms])
+        expect heat <= F64(pad.heat_limit_ms)
+      }
+
+      braking = frames[1..].filter(frame => frame != Frame {})
+      is_gentler = braking.any(frame => frame.vibration > 0 and frame.drive != -ceiling_of(pad))
+      expect braking.size <= (pad.response_ms * if is_gentler { 70 } else { 61 }).ceil_div(100)
+      expect frames.last() == Frame {}
+      if is_gentler { gentler += 1 }
+    }
+  }
+
+  gentler
+}
+
+fn ceiling_of(pad: Pad) -> Int { 32_767 * min(pad.comfort_limit, pad.strength) / pad.strength }
+
+// A loud note and then a soft one, on a motor whose limit is just what they need. Holding the soft
+// one may cool the motor, and then there's too little heat to brake it early.
+fn tight_case(seed: u64) -> (Score, List<Pad>) {
+  var rng = random.new(seed)
+  score = score_of(
+    [1, 2],
+    [
+      Note { part: 0, start: 0, length: 4 },
+      Note { part: 1, start: 4, length: 8, loudness: u8(rng.between(10, 80)) },
+    ],
+  )
+
+  pad = Pad {
+    ..usual,
+    comfort_limit: rng.between(180, 220),
+    response_ms: rng.between(2, 250),
+    heat_limit_ms: u32.max_value(),
+    cooling_percent: rng.between(5, 50),
+  }
+
+  (score, [Pad { ..pad, heat_limit_ms: needed_limit_ms(pad, record(arrange(score, [pad]))[0]) }])
+}
+
+test "a stop takes 0.61 response times at most, or 0.7 if heat is short" (seed: u64) {
+  for (score, pads) in [random_case(:crowded, seed), random_case(:varied, seed), tight_case(seed)] {
+    _ = stop_all_along(score, pads)
+  }
+}
+
+test "many of the tight tunes leave a stop short of heat" {
+  cases = List.filled_by(30, seed => tight_case(u64(seed)))
+  expect cases.count(((score, pads)) => stop_all_along(score, pads) > 0) >= 10
 }
 
 // Some don't, because the heat is being saved for an important part's later notes.

@@ -162,15 +162,16 @@ fn long_case(edit rng: random.Rng) -> (Score, List<Pad>) {
 }
 
 // What a caller does next. `play` comes only once the present tune has finished.
-pub type Call = step | tap(Tap) | move_end_to(Int) | play(Arrangement)
+pub type Call = step | tap(Tap) | move_end_to(Int) | stop | play(Arrangement)
 
-// A class with three tunes for one bench. It may tap in every millisecond, or seldom.
-pub type Lesson { rng: random.Rng, tunes: List<Arrangement>, ms_per_tap: Int }
+// A class with three tunes for one bench, or ten if most are stopped. It may tap in every
+// millisecond, or seldom.
+pub type Lesson { rng: random.Rng, tunes: List<Arrangement>, ms_per_tap: Int, has_stops: Bool }
 
-pub fn Lesson.new(seed: u64) -> Lesson {
+pub fn Lesson.new(seed: u64, has_stops: Bool = false) -> Lesson {
   var rng = random.new(seed)
   (_, bench) = crowded_case(edit rng)
-  tunes = List.filled_by(3, _ => {
+  tunes = List.filled_by(if has_stops { 10 } else { 3 }, _ => {
     (score, others) = crowded_case(edit rng)
     notes = score.notes.first_items(pick(edit rng, [0, 3, 8, 25]))
     arrange(Score { ..score, notes }, List.filled_by(bench.size, at => Pad {
@@ -183,13 +184,17 @@ pub fn Lesson.new(seed: u64) -> Lesson {
   })
 
   ms_per_tap = pick(edit rng, [1, 10, 100])
-  Lesson { rng, tunes, ms_per_tap }
+  Lesson { rng, tunes, ms_per_tap, has_stops }
 }
 
 pub fn Lesson.take_tune(edit self) -> Arrangement? { @tunes.pop() }
 
 // Returns none once the last tune has finished.
 pub fn Lesson.next_call(edit self, player: Player) -> Call? {
+  // A stop matters most while a motor is moving, and a second one has to change nothing.
+  is_busy = player.is_stopped or player.frames.any(frame => frame.vibration > 0)
+  if @has_stops and @rng.below(if is_busy { 150 } else { 1500 }) == 0 { return :stop }
+
   if @rng.below(@ms_per_tap + 1) == 0 {
     return :tap(Tap {
       pad: @rng.between(-1, player.pads.size),
