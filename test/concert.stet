@@ -1,6 +1,6 @@
 // Arranges a million notes for a bench of 16 pads, plays them all without taps and then with them,
-// and prints how long that took.
-import feel { Color, Note, Pad, Part, Player, Score, Tap }
+// stops a third playing, and prints how long that took.
+import feel { Color, Frame, Note, Pad, Part, Player, Score, Tap }
 import random
 
 const note_count = 1_000_000
@@ -50,6 +50,21 @@ fn play(edit player: Player, is_tapping: Bool) -> (Int, Int) {
   (bursts, taps)
 }
 
+data StillOn { time_ms: Int }
+
+// Stops a minute into the tune. The slowest motor brakes in 42 ms.
+fn stop(edit player: Player) {
+  while player.time_ms < 60_000 and player.step() {}
+  started = Clock.monotonic()
+  player.stop()
+  Console.print("stopped in {Clock.monotonic() - started}, to end at {player.end_ms} ms")
+
+  while player.step() {}
+  if not (60_001 < player.time_ms <= 60_043) or player.frames.any(frame => frame != Frame {}) {
+    fail StillOn { time_ms: player.time_ms }
+  }
+}
+
 fn main() {
   score = crowded_score()
   pads = List.filled_by(pad_count, index => Pad {
@@ -74,4 +89,7 @@ fn main() {
       fail WrongCount { bursts, taps, played, omitted }
     }
   }
+
+  player.hand_over(arrangement)
+  stop(edit player)
 }

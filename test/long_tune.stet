@@ -1,7 +1,8 @@
-// Checks that tapping and moving the end take no longer in a long tune than in a short one.
+// Checks that tapping, moving the end and stopping take no longer in a long tune than in a short
+// one.
 import feel { Color, Note, Pad, Part, Player, Score, Tap }
 
-const pad = Pad {
+const quick = Pad {
   strength: 200,
   comfort_limit: 200,
   response_ms: 10,
@@ -9,11 +10,12 @@ const pad = Pad {
   cooling_percent: 20,
 }
 
+const slow = Pad { ..quick, response_ms: 400, cooling_percent: 100 }
+
 data Slower { short: Duration, long: Duration }
 
-// Taps at every step, from halfway through a tune of a note a second. The time is the best of five
-// runs of 20 s, so that a busy machine doesn't count.
-fn time_to_tap(note_count: Size) -> Duration {
+// A player that's on a beat, halfway through a tune of a note a second.
+fn halfway(pad: Pad, note_count: Size) -> Player {
   score = Score {
     beats_per_minute: 60,
     ticks_per_beat: 1,
@@ -23,8 +25,13 @@ fn time_to_tap(note_count: Size) -> Duration {
 
   var player = Player(feel.arrange(score, [pad]) catch _ { panic("every note has a part") })
   while player.time_ms < 500 * note_count and player.step() {}
+  player
+}
 
-  var best = 1h
+// Taps at every step. The time is the best of five runs of 20 s, so that a busy machine doesn't
+// count.
+fn time_to_tap(note_count: Size) -> Duration {
+  var player = halfway(quick, note_count), best = 1h
   for _ in 0..5 {
     started = Clock.monotonic()
     var taps = 0
@@ -45,10 +52,30 @@ fn time_to_tap(note_count: Size) -> Duration {
   best
 }
 
-fn main() {
-  (short, long) = (time_to_tap(200), time_to_tap(200_000))
-  Console.print("20,000 taps took {short} among 200 notes, and {long} among 200,000")
+// The best of 50 stops. The motor is slow, so that each takes long enough to measure.
+fn time_to_stop(note_count: Size) -> Duration {
+  playing = halfway(slow, note_count)
+  var best = 1h
+  for _ in 0..50 {
+    var player = copy playing
+    started = Clock.monotonic()
+    player.stop()
+    best = min(best, Clock.monotonic() - started)
+    if player.end_ms < player.time_ms + 200 { panic("the stop comes while a note is held") }
+  }
+
+  best
+}
+
+fn compare(work: Str, time_of: fn(Size) -> Duration) {
+  (short, long) = (time_of(200), time_of(200_000))
+  Console.print("{work} took {short} among 200 notes, and {long} among 200,000")
 
   // The long tune has a thousand times the notes, so looking through them would far exceed this.
   if long > short * 5 { fail Slower { short, long } }
+}
+
+fn main() {
+  compare("20,000 taps", time_to_tap)
+  compare("A stop", time_to_stop)
 }
