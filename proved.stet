@@ -6,7 +6,7 @@ import ./src/motor { heat_after }
 import ./src/pad { have_same_motors }
 import ./src/player {
   bursts_are_apart, flashes_are_apart, handing_over_keeps_waits, listed_note_is_held,
-  notes_ignore_taps, tap_is_held, tapping_keeps_waits,
+  notes_ignore_taps, stopping_keeps_waits, tap_is_held, tapping_keeps_waits,
 }
 import ./src/score { differ_only_below, time_of }
 
@@ -29,18 +29,20 @@ pub fn peaks(score: Score, pads: [Pad], index: Size) -> (Int, Int) {
 }
 
 // What a caller can ask of a player, in any order and any number of times.
-pub type Call = step | play(Arrangement) | tap(Tap) | move_end_to(Int)
+pub type Call = step | play(Arrangement) | tap(Tap) | move_end_to(Int) | stop
 
 // Makes a call, and returns whether it gave new frames.
 fn make(edit player: Player, call: Call) -> Bool {
   spec before = old player
   claim have_same_motors(before.pads, player.pads)
+  claim if before.is_stopped and call is not :play(_) {
+    player.is_stopped and player.end_ms == before.end_ms
+  }
+
   claim if result {
-    player.has_plan_of(before)
-      and player.time_ms == before.time_ms + 1
-      and every index, pad in player.pads {
-        player.heat_of(index) == heat_after(pad, before.heat_of(index), player.frames[index].drive)
-      }
+    player.is_step_after(before) and every index, pad in player.pads {
+      player.heat_of(index) == heat_after(pad, before.heat_of(index), player.frames[index].drive)
+    }
   } else {
     player.frames == before.frames and every index in 0..player.pads.size {
       player.heat_of(index) == before.heat_of(index) and keeps_waits(before, player, index)
@@ -64,6 +66,12 @@ fn make(edit player: Player, call: Call) -> Bool {
       }
     }
     :move_end_to(end_ms) => player.move_end_to(end_ms)
+    :stop => {
+      player.stop()
+      prove every index: Int, ms: Int { keeps_wait(before, player, index, ms) } by {
+        if not before.is_stopped { stopping_keeps_waits(before, player, index, ms) }
+      }
+    }
   }
 
   false
@@ -187,7 +195,7 @@ pub fn keeps_the_tune(tune: Arrangement, calls: [Call], index: Size) -> Bool {
 
     match call {
       :step => if untapped.step() { _ = player.step() }
-      :play(_) => {}
+      :play(_) | :stop => {}
       :tap(tap) => {
         _ = player.tap(tap) catch _ {}
       }
@@ -222,6 +230,51 @@ pub fn is_tap_played(take player: Player, tap: Tap) -> Bool {
   }
 
   true
+}
+
+// Stops any player, and returns whether one pad is dark and only slows, whatever is asked of it,
+// until a tune is handed over.
+pub fn stays_stopped(take player: Player, calls: [Call], index: Size) -> Bool {
+  require index < player.pads.size
+  claim result
+
+  player.stop()
+  end_ms = player.end_ms
+  for call in calls {
+    invariant player.is_stopped and player.end_ms == end_ms and index < player.pads.size
+
+    if call is :play(next) {
+      player.hand_over(next) catch _ { continue }
+      return true
+    }
+
+    before = player.frames[index]
+    if make(edit player, call) {
+      frame = player.frames[index]
+      if frame.drive > 0 or frame.vibration > before.vibration { return false }
+      if frame.lamp != Color {} { return false }
+    }
+  }
+
+  true
+}
+
+// Stops a player that hasn't finished, and returns whether it goes on just until the first frames
+// in which everything is off.
+pub fn ends_once_off(take player: Player) -> Bool {
+  require player.time_ms < player.end_ms
+  claim terminates
+  claim result
+
+  player.stop()
+  while player.step() {
+    invariant player.is_stopped and player.time_ms < player.end_ms
+    decreases player.end_ms - player.time_ms
+
+    if player.frames.all(frame => frame == Frame {}) { return not player.step() }
+  }
+
+  false
 }
 
 // Plays a tune until some milliseconds after a note's beat, and returns the frame of its pad.

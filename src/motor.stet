@@ -114,6 +114,23 @@ pub spec fn is_at(speed: Int, level: Int) -> Bool {
   (level - 1) * speed_scale < speed <= level * speed_scale
 }
 
+// The drive that brakes a motor as hard as comfort and heat allow.
+pub spec fn braking_drive(pad: Pad, speed: Int, heat: Int) -> Int {
+  spare_heat = max(heat_limit_of(pad) - max(heat, 0) + cooling_of(pad), 0)
+  max(steering(pad, speed, 0), -(spare_heat * full_drive).isqrt())
+}
+
+// For how many milliseconds that drives a motor or leaves it moving.
+pub spec fn braking_time(pad: Pad, speed: Int, heat: Int) -> Int {
+  claim 0 <= result <= max(speed, 0)
+  decreases max(speed, 0)
+
+  drive = braking_drive(pad, speed, heat)
+  slower = speed_after(pad, speed, drive)
+  if speed <= 0 or (drive == 0 and slower == 0) { return 0 }
+  braking_time(pad, slower, heat_after(pad, heat, drive)) + 1
+}
+
 pub spec fn vibration_at(pad: Pad, speed: Int) -> Int {
   (speed * pad.strength).ceil_div(full_speed)
 }
@@ -177,6 +194,17 @@ pub fn Motor.drive_toward(self, level: Level) -> Drive {
 // Returns the strongest brake that the comfort and heat limits allow. A planned brake always has
 // the heat that it needs, but one that comes early may not, and would lose far more to the cutout.
 pub fn Motor.hardest_brake(self) -> Drive {
+  claim result == braking_drive(@pad, @speed, @heat)
+  claim -@ceiling <= result <= 0 and heat_after(@pad, @heat, result) <= @heat_limit
+
+  // No other drive within the limits would leave the motor slower.
+  claim every drive in -@ceiling..=@ceiling {
+    if heat_after(@pad, @heat, drive) <= @heat_limit {
+      speed_after(@pad, @speed, result) <= speed_after(@pad, @speed, drive)
+    }
+  }
+
+  proof braking(@pad, @speed)
   spare_heat = @heat_limit - @heat + @cooling
   max(@drive_toward(0), -(spare_heat * full_drive).isqrt())
 }
@@ -184,8 +212,14 @@ pub fn Motor.hardest_brake(self) -> Drive {
 // Returns for how many milliseconds hardest_brake drives this motor or leaves it moving. That's 0
 // for one with no lag, which stops with no drive at all.
 pub fn Motor.braking_ms(self) -> Int {
+  claim result == braking_time(@pad, @speed, @heat)
+
   var motor = copy self, ms = 0
   loop {
+    invariant motor.pad == @pad and ms >= 0
+    invariant ms + braking_time(@pad, motor.speed, motor.heat) == braking_time(@pad, @speed, @heat)
+    decreases motor.speed
+
     drive = motor.step(motor.hardest_brake())
     if drive == 0 and motor.is_still() { return ms }
     ms += 1

@@ -8,7 +8,7 @@ import ./plan { is_playable }
 import ./pulse { Pulse, Shape, are_shapes_for, shapes_of }
 import ./score { Color }
 
-part tapping, stopping, proofs/player, proofs/tapping, proofs/limits
+part tapping, stopping, proofs/player, proofs/tapping, proofs/stopping, proofs/limits
 
 // What one pad does during one millisecond.
 pub data Frame {
@@ -82,14 +82,22 @@ pub type Player {
   claim every index, channel in @channels { channel.motor.pad == @pads[index] }
   claim every index, frame in @frames { suits(@pads[index], frame) }
   claim every index, frame in @frames {
-    follows(@pads[index], @pulses_of(index), @channels[index].tap, @time_ms, frame)
+    frame.vibration == vibration_at(@pads[index], @channels[index].motor.speed)
   }
-  claim every channel in @channels { channel.is_on_course(@time_ms + 1) }
+  claim every index, frame in @frames {
+    if @is_stopped {
+      @channels[index].is_stopping(@time_ms, @end_ms, frame)
+    } else {
+      follows(@pads[index], @pulses_of(index), @channels[index].tap, @time_ms, frame)
+    }
+  }
+  claim every channel in @channels { @is_stopped or channel.is_on_course(@time_ms + 1) }
   claim every channel in @channels { channel.pulses.all(pulse => pulse.stop() <= @end_ms) }
   claim every channel in @channels {
     if channel.tap is some(tap) { tap.stop() <= @end_ms }
   }
-  claim earliest_ms <= @time_ms <= @end_ms and @end_ms >= 0
+  claim earliest_ms <= @time_ms <= @end_ms
+  claim if @is_stopped { ends_promptly(@channels, @time_ms, @end_ms) } else { @end_ms >= 0 }
 
 // Whether both the drive and the vibration are within the pad's comfort limit.
 pub spec fn suits(pad: Pad, frame: Frame) -> Bool {
@@ -131,13 +139,24 @@ internal spec fn Player.pulses_of(self, index: Int) -> [Pulse] {
 
 pub spec fn Player.is_playing(self, arrangement: Arrangement) -> Bool {
   @pads == arrangement.pads
+    and not @is_stopped
     and every index in 0..@pads.size { @pulses_of(index) == arrangement.pulses[index] }
 }
 
 // Whether two players have the same notes and taps on each pad.
 pub spec fn Player.has_plan_of(self, other: Player) -> Bool {
   @pads == other.pads
+    and @is_stopped == other.is_stopped
     and every index, channel in @channels { has_same_plan(channel, other.channels[index]) }
+}
+
+// Whether a player is one step on from another.
+pub spec fn Player.is_step_after(self, before: Player) -> Bool {
+  @has_plan_of(before)
+    and @time_ms == before.time_ms + 1
+    and if @is_stopped {
+      every index, frame in @frames { is_slowing(before.frames[index], frame) }
+    }
 }
 
 pub spec fn Player.heat_of(self, index: Int) -> Int { @channels.get(index)?.motor.heat else 0 }
@@ -267,7 +286,7 @@ pub fn Player.step(edit self) -> Bool {
   claim never panics
   claim terminates
   claim result == (old @time_ms < @end_ms)
-  claim if result { @time_ms == old @time_ms + 1 } else { identical(self, old self) }
+  claim if result { @is_step_after(old self) } else { identical(self, old self) }
   claim @pads == old @pads and @end_ms == old @end_ms
   claim @has_plan_of(old self)
 
@@ -279,13 +298,26 @@ pub fn Player.step(edit self) -> Bool {
     }
   }
 
+  // A stopped player's motors brake as hard as they can, until the first frames that are all off.
+  claim if result and @is_stopped {
+    (@time_ms == @end_ms) == @frames.all(frame => frame == Frame {})
+      and every index, frame in @frames {
+        has_braked((old @channels)[index], @channels[index], frame)
+      }
+  }
+
   if @time_ms >= @end_ms { return false }
   @time_ms += 1
   for index in 0..@channels.size {
     invariant @channels.size == @pads.size and @frames.size == @pads.size
 
     invariant every done in 0..index {
-      has_stepped((old @channels)[done], @channels[done], @time_ms, @frames[done])
+      has_run((old @channels)[done], @channels[done], @frames[done])
+        and if @is_stopped {
+          has_braked((old @channels)[done], @channels[done], @frames[done])
+        } else {
+          @channels[done].has_played(@time_ms, @frames[done])
+        }
     }
 
     edit channel = @channels[index]
@@ -331,7 +363,7 @@ fn Channel.new(motor: Motor, pulses: [Pulse], past: Past, now: Int) -> Channel {
 
 fn Channel.step(edit self, now: Int) -> Frame {
   proved require @is_on_course(now)
-  claim has_stepped(old self, self, now, result)
+  claim has_run(old self, self, result) and @has_played(now, result)
 
   if @pulses.get(@next) is some(pulse) and now >= pulse.stop() {
     proof finishing_keeps_course(

@@ -43,7 +43,8 @@ pub TapRefusal is Shown {
 // which is at 0 when the player's is at `start`. `heat` is the motor's at that time, and `earlier`
 // is the pad's past without this tap, in case a stop drops it.
 type TapPulse { start: Int, pulse: Pulse, earlier: Past, heat: ProofOnly<Int> }
-  claim @pulse.start() == 0 and @start + @pulse.stop() <= Int.max_value()
+  claim @pulse.start() == 0 and @pulse.beat <= @pulse.release
+  claim @start + @pulse.stop() <= Int.max_value()
 
 fn TapPulse.beat(self) -> Int { @start + @pulse.beat }
 fn TapPulse.stop(self) -> Int { @start + @pulse.stop() }

@@ -1,5 +1,5 @@
 // Why flashes are 334 ms apart, and bursts 20 ms, whatever a caller does. After each flash or
-// burst a pad has a wait to sit out, which no step, tap or handing over can cut short.
+// burst a pad has a wait to sit out, which no step, tap, stop or handing over can cut short.
 part of player
 
 pub spec fn is_brighter(lamp: Color, before: Color) -> Bool {
@@ -11,12 +11,17 @@ spec fn Channel.flashes_between(self, after: Int, until: Int) -> Bool {
     or (@tap is some(tap) and tap.pulse.is_lit and after < tap.beat() <= until)
 }
 
+// The past's latest flash, leaving out one that a stop could still drop.
+spec fn Channel.flash_by(self, now: Int) -> Int? {
+  if @tap is some(tap) and now < tap.beat() { tap.earlier.flash } else { @past.flash }
+}
+
 // No lit beat is due in the next steps, and a tap with its beat in them would be dark.
 spec fn Channel.has_no_flash_for(self, now: Int, ms: Int) -> Bool {
   if ms <= 0 { return true }
   ms < 334
     and not @flashes_between(now, now + ms)
-    and ((@past.flash is some(flash) and now + ms - 334 < flash)
+    and ((@flash_by(now) is some(flash) and now + ms - 334 < flash)
       or @pulses.any(pulse => pulse.is_lit and now + ms - 334 < pulse.beat <= now))
 }
 
@@ -24,6 +29,7 @@ spec fn Channel.has_no_flash_for(self, now: Int, ms: Int) -> Bool {
 spec fn Channel.is_still_for(self, now: Int, ms: Int) -> Bool {
   if ms <= 0 { return true }
   ms < 20
+    and @motor.speed == 0
     and @pulses.all(pulse => pulse.stop() <= now + 1 or now + ms < pulse.start())
     and (if @tap is some(tap) { tap.stop() <= now + 1 or now + ms < tap.start })
     and ((@past.stop is some(stop) and now + ms - 20 < stop)
@@ -103,9 +109,7 @@ proof fn brightens_only_on_a_beat(channel: Channel, now: Int, before: Frame, fra
 
 // A lamp gets brighter only on a lit beat, and no other can come for 333 steps.
 pub proof fn flashes_are_apart(before: Player, after: Player, index: Int, ms: Int) {
-  require 0 <= index < before.pads.size,
-    after.has_plan_of(before),
-    after.time_ms == before.time_ms + 1
+  require 0 <= index < before.pads.size, after.is_step_after(before)
   claim if before.has_no_flash_for(index, ms) { after.has_no_flash_for(index, ms - 1) }
   claim if is_brighter(after.frames[index].lamp, before.frames[index].lamp) {
     (ms <= 0 or not before.has_no_flash_for(index, ms)) and after.has_no_flash_for(index, 333)
@@ -123,9 +127,7 @@ pub proof fn flashes_are_apart(before: Player, after: Player, index: Int, ms: In
 
 // A pad goes off only as a note or a tap stops, and nothing can start for 19 more steps.
 pub proof fn bursts_are_apart(before: Player, after: Player, index: Int, ms: Int) {
-  require 0 <= index < before.pads.size,
-    after.has_plan_of(before),
-    after.time_ms == before.time_ms + 1
+  require 0 <= index < before.pads.size, after.is_step_after(before)
   claim if before.is_still_for(index, ms) and ms > 0 {
     after.frames[index] == Frame {} and after.is_still_for(index, ms - 1)
   }

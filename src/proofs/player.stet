@@ -112,14 +112,18 @@ spec fn has_same_plan(channel: Channel, other: Channel) -> Bool {
     and channel.past == other.past
 }
 
-spec fn has_stepped(before: Channel, after: Channel, now: Int, frame: Frame) -> Bool {
+// What every step does, whether or not the player is stopped.
+spec fn has_run(before: Channel, after: Channel, frame: Frame) -> Bool {
   pad = before.motor.pad
   after.motor.pad == pad
     and has_same_plan(before, after)
     and after.motor.heat == heat_after(pad, before.motor.heat, frame.drive)
-    and after.is_on_course(now + 1)
+    and frame.vibration == vibration_at(pad, after.motor.speed)
     and suits(pad, frame)
-    and follows(pad, after.pulses, after.tap, now, frame)
+}
+
+spec fn Channel.has_played(self, now: Int, frame: Frame) -> Bool {
+  @is_on_course(now + 1) and follows(@motor.pad, @pulses, @tap, now, frame)
 }
 
 spec fn are_within(pulses: [Pulse], from: Int, to: Int) -> Bool {

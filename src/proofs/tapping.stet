@@ -30,7 +30,11 @@ spec fn fits_in(pad: Pad, pulses: [Pulse], past: Past, tap: TapPulse) -> Bool {
     and pulses.all(note => not crowds(tap.start, tap.stop(), note))
     and past.stop == tap.stop()
     and if tap.pulse.is_lit {
-      past.flash == tap.beat() and not has_flash_near(pulses, tap.beat())
+      past.flash == tap.beat()
+        and not has_flash_near(pulses, tap.beat())
+        and if tap.earlier.flash is some(flash) { flash < tap.beat() }
+    } else {
+      past.flash == tap.earlier.flash
     }
 }
 
@@ -65,6 +69,7 @@ spec fn has_taken(before: Channel, after: Channel, tap: Tap, start: Int, answer:
   identical(after.motor, before.motor)
     and after.pulses == before.pulses
     and taken.start == start
+    and taken.earlier == before.past
     and is_as_answered(taken, tap, answer)
     and 20 <= answer.held_ms <= max(tap.length_ms, 20)
     and answer.is_lit != before.is_lamp_taken(answer.beat_ms)
@@ -75,6 +80,7 @@ spec fn has_taken(before: Channel, after: Channel, tap: Tap, start: Int, answer:
 // The same for a player, of which nothing else has changed.
 pub spec fn Player.has_taken(self, before: Player, tap: Tap, answer: Tapped) -> Bool {
   (@pads, @frames, @time_ms, @end_ms) == (before.pads, before.frames, before.time_ms, before.end_ms)
+    and not (@is_stopped or before.is_stopped)
     and 0 <= tap.pad < @pads.size
     and every index, channel in @channels {
       if index == tap.pad {

@@ -1,0 +1,80 @@
+// Why a stopped bench comes to rest just when its end says, and keeps the rules on light and
+// stillness.
+part of player
+
+import ../motor { braking_drive, braking_time }
+
+spec fn Channel.braking_ms(self) -> Int { braking_time(@motor.pad, @motor.speed, @motor.heat) }
+
+// Whether a pad has nothing left to play, and will be off by the end. If it isn't off yet, its past
+// lasts until it is.
+spec fn Channel.is_stopping(self, time_ms: Int, end_ms: Int, frame: Frame) -> Bool {
+  off_ms = time_ms + 1 + @braking_ms()
+  @pulses.is_empty()
+    and @tap is none
+    and (frame == Frame {} or (off_ms <= end_ms and is_at_least(@past.stop, off_ms)))
+}
+
+// Whether the end is the next step, or the first in which some pad is off.
+spec fn ends_promptly(channels: [Channel], time_ms: Int, end_ms: Int) -> Bool {
+  end_ms <= time_ms + 1 or any channel in channels { channel.braking_ms() == end_ms - time_ms - 1 }
+}
+
+// Whether a frame is dark, and only slows the motor of the frame before it.
+pub spec fn is_slowing(before: Frame, frame: Frame) -> Bool {
+  frame.lamp == Color {}
+    and frame.drive <= 0
+    and frame.vibration <= before.vibration
+    and if before.vibration == 0 { frame.drive == 0 }
+}
+
+spec fn has_braked(before: Channel, after: Channel, frame: Frame) -> Bool {
+  (pad, speed, heat) = (before.motor.pad, before.motor.speed, before.motor.heat)
+  frame.drive == braking_drive(pad, speed, heat)
+    and frame.lamp == Color {}
+    and frame.drive <= 0
+    and frame.vibration <= vibration_at(pad, speed)
+    and after.motor.speed <= speed
+    and (if speed == 0 { frame.drive == 0 })
+    and before.braking_ms() == if frame == Frame {} { 0 } else { after.braking_ms() + 1 }
+}
+
+// Whether a channel has dropped its notes and its tap, but none of the waits that they began.
+spec fn has_stopped(before: Channel, after: Channel, time_ms: Int) -> Bool {
+  identical(after.motor, before.motor)
+    and after.pulses.is_empty()
+    and after.tap is none
+    and (if before.is_busy(time_ms) {
+      is_at_least(after.past.stop, time_ms + 1 + after.braking_ms())
+    })
+    and after.past.remembers(before, time_ms)
+}
+
+spec fn Channel.is_busy(self, now: Int) -> Bool {
+  @pulses.any(pulse => pulse.start() <= now < pulse.stop())
+    or (@tap is some(tap) and tap.is_due(now))
+}
+
+// Whether a past includes all that a channel had played by some time.
+spec fn Past.remembers(self, channel: Channel, now: Int) -> Bool {
+  (if channel.flash_by(now) is some(flash) { is_at_least(@flash, flash) })
+    and (if channel.past.stop is some(stop) and not (channel.tap is some(tap) and now < tap.start) {
+      is_at_least(@stop, min(stop, now + 1))
+    })
+    and every pulse in channel.pulses {
+      (if pulse.stop() <= now + 1 { is_at_least(@stop, pulse.stop()) })
+        and if pulse.is_lit and pulse.beat <= now { is_at_least(@flash, pulse.beat) }
+    }
+}
+
+// Whether a player is another that has just been stopped.
+pub spec fn Player.has_stopped(self, before: Player) -> Bool {
+  (@pads, @frames, @time_ms) == (before.pads, before.frames, before.time_ms)
+    and every index, channel in @channels { has_stopped(before.channels[index], channel, @time_ms) }
+}
+
+pub proof fn stopping_keeps_waits(before: Player, after: Player, index: Int, ms: Int) {
+  require after.has_stopped(before)
+  claim if before.has_no_flash_for(index, ms) { after.has_no_flash_for(index, ms) }
+  claim if before.is_still_for(index, ms) { after.is_still_for(index, ms) }
+}
