@@ -1,6 +1,6 @@
 # feel
 
-A simulated bench of vibrating pads and lamps that arranges a tune for touch. Give it a score and a description of each pad. It assigns parts to pads, starts slow motors early, brakes them between beats and thins out passages that would blur. You get a list of the omitted notes, and a drive level and a lamp color for each pad in each millisecond. Children can tap their own beats, with or without a tune.
+A simulated bench of vibrating pads and lamps that arranges a tune for touch. Give it a score and a description of each pad. It assigns parts to pads, starts slow motors early, brakes them between beats and thins out passages that would blur. You get a list of the omitted notes, and a drive level and a lamp color for each pad in each millisecond. Children can tap their own beats, with or without a tune, and the teacher can stop the bench at any time.
 
 ## Use it
 Add it to your project with `stet add PATH/TO/THIS/FOLDER school/feel`.
@@ -111,14 +111,53 @@ A tap's length is 0 to 60,000 ms. It's held for at least 20 ms, and for as much 
 | Why a tap is refused | Meaning |
 |-|-|
 | `no_pad` | There's no such pad, or its comfort limit is 0 |
-| `too_late` | It wouldn't be over in time for the last frames, so a finished player takes none |
+| `too_late` | It wouldn't be over in time for the last frames, so a finished or stopped player takes none |
 | `outranked(n)` | It would leave less than 20 ms of stillness before or after a note that this pad plays, of which n is the earliest |
 | `blurred` | It would leave less than that after an earlier tap, or a note of the tune before |
 | `too_hot` | The motor would pass its heat limit, during the tap or in a later note |
 
 A pad that `is_kept_for_taps` gets no part and doubles none, and takes taps up to its own comfort limit.
 
-`move_end_to` moves the present tune's end later, and reopens a finished player. For free play alone, use it on a score with no notes. **Move the end a little at a time.** It can't be moved back, and `hand_over` waits for it, so no comfort limit can be lowered until then.
+`move_end_to` moves the present tune's end later, and reopens a finished player unless it's stopped. For free play alone, use it on a score with no notes, and `stop` when you're done.
+
+## Stopping
+Call `stop` between any two steps, or before the first. It's never refused. **Keep stepping afterward,** since the frames that are left are the ones that brake the motors.
+
+```stet
+import school/feel { Color, Note, Pad, Part, Player, Score }
+
+fn main() {
+  score = Score {
+    beats_per_minute: 120,
+    ticks_per_beat: 4,
+    parts: [Part { importance: 1, color: Color { red: 255 } }],
+    notes: [Note { part: 0, start: 8, length: 4 }, Note { part: 0, start: 16, length: 4 }],
+  }
+
+  pad = Pad {
+    strength: 200,
+    comfort_limit: 100,
+    response_ms: 30,
+    heat_limit_ms: 2000,
+    cooling_percent: 30,
+  }
+
+  var player = Player(feel.arrange(score, [pad]))
+  while player.step() {
+    if player.time_ms == 1100 { player.stop() }  // A real bench would read the teacher's button.
+  }
+
+  Console.print("everything was off at {player.end_ms} ms")  // That's 1119.
+
+  // The same player goes on, here with a lower comfort limit.
+  player.hand_over(feel.arrange(score, [Pad { ..pad, comfort_limit: 50 }]))
+  while player.step() {}
+}
+```
+
+**How long it takes.** Every lamp is dark in the very next frame. Each moving motor brakes from that frame on, for up to about 0.6 × its `response_ms`, which is 18 ms on the pad above. A motor that's at its heat limit has to brake more gently, and can take up to 0.7 ×. The tune's end becomes the first frames in which everything is off, and `end_ms` has their time as soon as `stop` returns. A player that had already finished gives no more frames.
+
+What was left of the tune and its taps is dropped, in free play and in the rest before a tune too. `is_stopped` is true until the next handing over. Until then a tap on a pad that's on is `too_late`, and moving the end or stopping again changes nothing. The arrangement still describes the whole tune, and handing it over again plays it from the start.
 
 ## Playing again
 `hand_over` gives a finished player its next arrangement, or the same one again. The player keeps its motors' heat. It gives frames with everything off for `cool_down_ms` or 334 ms, whichever is longer, and then just the frames and times that a new player would. During the rest, time counts up toward the new tune, and taps are taken without making it longer. A tap's heat counts toward the next rest. Handing over allocates.
@@ -131,7 +170,7 @@ A refusal leaves the player as it was, and gives the first of these reasons that
 | `different_pads` | The new pads differ in number, or in anything but their comfort limits and which are kept for taps |
 | `never_cools` | A motor is warm, and its `cooling_percent` is 0 |
 
-**Keep one player for a bench.** A new `Player` takes its motors to be cold, and knows nothing of earlier flashes. If you have to drop one in the middle of a tune, turn everything off and wait for its `cool_down_ms`, and at least 334 ms. Otherwise a motor can pass its heat limit, and nothing will say so.
+**Keep one player for a bench.** A new `Player` takes its motors to be cold, and knows nothing of earlier flashes. To change tunes early, stop the player, step it to its end and hand over.
 
 ## Flashing
 Notes and taps that light a lamp are at least 334 ms apart, which is under 3 flashes a second. The lamp goes to the more important part first, then to the stronger beat, and then to the earlier note. Any other note leaves it dark, but is still felt and listed as played. A tap is lit unless its beat is less than 334 ms from that of a lit note or tap on its pad, past or still to come, and is felt either way. The limit can't be turned off.
@@ -152,25 +191,31 @@ Cleo sees    bbbb                bbbb                bbbb                bbbb   
 ```
 
 ## What's proved
-These hold for every score and every bench, and any mix of steps, taps, moved ends and handings over, whenever `arrange`, making the `Player` and `hand_over` return.
+These hold for every score and every bench, and any mix of steps, taps, moved ends, stops and handings over, whenever `arrange`, making the `Player` and `hand_over` return. What's said of how a note or a tap is played holds until the player is stopped.
 
 **Safety**
 - No drive, forward or braking, and no modeled vibration is beyond its pad's comfort limit.
-- Starting from cold, a pad's drives never add up to more heat than its limit, however many tunes and taps one player plays. Each millisecond's drive is checked, and would be cut to 0 if it overheated, but no note or tap ever trips this cutout.
+- Starting from cold, a pad's drives never add up to more heat than its limit, however many tunes and taps one player plays. Each millisecond's drive is checked, and would be cut to 0 if it overheated, but no note, tap or stop ever trips this cutout.
 - The heat that's planned for is exactly the heat that the drives make, so no note is lost to an overestimate.
-- No lamp gets brighter, in any of its three colors, twice in less than 334 ms, within a tune or across a handing over.
-- Between two bursts, a pad and its lamp are off for at least 20 ms, even across a handing over.
+- No lamp gets brighter, in any of its three colors, twice in less than 334 ms, within a tune or across a stop or a handing over.
+- Between two bursts, a pad and its lamp are off for at least 20 ms, even across a stop or a handing over.
 - The last frames turn every motor and lamp off.
 - `cool_down_ms` is just long enough for every motor to be cold.
 - `hand_over` refuses a tune in just the three cases above, with the first reason that applies, and then changes nothing. Otherwise the motors keep their heat, and everything stays off for at least 334 ms unless it's tapped.
 - A player's `step`, `tap` and `move_end_to` never allocate, free, panic or hang.
+
+**Stopping**
+- From a stop until the next handing over, no motor is driven forward or speeds up, and no lamp is lit. Every tap is refused, and moving the end or stopping again changes nothing.
+- In each of those milliseconds, no drive within the comfort and heat limits would leave a motor slower than the one that it gets.
+- A stopped tune always ends, with the first frames in which everything is off and every motor is still. A player that had finished gives no more frames.
+- `stop` never allocates, frees or hangs. It can't panic until the player's clock is full, which takes 292 million years of steps.
 
 **Taps**
 - Whatever is tapped, each note has the same drives, vibration and light, at the same times.
 - A tap is refused in just the five cases above, with the first reason that applies, and then changes nothing.
 - An accepted tap starts in the next frame, on its own pad alone. From the beat in its answer, and for as long as that says, it's at its level as a note would be. That's at least 20 ms, and otherwise no more than its length.
 - It's lit just when the rule above says, in its own color, scaled by its loudness.
-- For `blurred` and for light, a handing over forgets no note or tap. That it holds a tap back no longer than it has to is only tested.
+- For `blurred` and for light, a handing over forgets no note or tap, and a stop forgets nothing that was felt or seen. That they hold a tap back no longer than they have to is only tested.
 - `move_end_to` changes nothing but the end, and only to a later time.
 - A pad that's kept for taps plays no note.
 
@@ -198,12 +243,14 @@ proved.stet states the main rules from a caller's side. The terms that the claim
 - Which part a spare pad doubles, and that it doubles as much as it can.
 - The rest before a tune is exactly as long as is said above, and is followed by just the frames and times of a new player.
 - A tap is held for as much of its length as heat, the next note and the end allow.
-- Tapping and moving the end take no longer in a long tune than in a short one. test/long_tune.stet times them.
+- A stop brakes a motor for at most 0.61 × its `response_ms`, or 0.7 × if heat is short, rounded up.
+- A note or a tap that's stopped before its beat doesn't count as lit, and one that never started holds back no later tap.
+- Tapping, moving the end and stopping take no longer in a long tune than in a short one. test/long_tune.stet times them.
 - The other pads are arranged just as if a kept one were off.
 - The fixed-point motor agrees with a floating-point one.
 - `arrange`, making a `Player` and `hand_over` finish without a panic. Their indexes and sums are checked at run time.
 
-The first five are compared with a plain, slow arranger, on crowded and on varied random tunes. Those tunes are also played and checked frame by frame, as are three-minute ones that take a motor to its heat limit. Random lessons of tunes, taps and moved ends are compared with a plain player, answer by answer and frame by frame.
+The first five are compared with a plain, slow arranger, on crowded and on varied random tunes. Those tunes are also played and checked frame by frame, as are three-minute ones that take a motor to its heat limit. Random lessons of tunes, taps, moved ends and stops are compared with a plain player, answer by answer and frame by frame.
 
 ## Speed
-test/concert.stet arranges a million notes in 32 parts for 16 pads in about 3 s, and plays the resulting two hours in a little less, which is about 300 ns a step. That needs about 135 MB. Handing the tune over takes about 25 ms and 20 MB more, and playing it again with a tap tried at every step takes up to a fifth longer. Arranging takes time in proportion to notes × (parts + pads), and is slowest when heat shortens a part's notes on every pad, since each one then has to be tried.
+test/concert.stet arranges a million notes in 32 parts for 16 pads in about 3 s, and plays the resulting two hours in a little less, which is about 300 ns a step. That needs about 135 MB. Handing the tune over takes about 25 ms and 20 MB more, and playing it again with a tap tried at every step takes up to a fifth longer. A call of `stop` takes about 4 µs there. Arranging takes time in proportion to notes × (parts + pads), and is slowest when heat shortens a part's notes on every pad, since each one then has to be tried.
