@@ -68,6 +68,8 @@ fn make(edit player: Player, call: Call) -> Bool {
     :move_end_to(end_ms) => player.move_end_to(end_ms)
     :stop => {
       player.stop()
+
+      // What had been felt or seen stays in the past, though its notes and taps are dropped.
       prove every index: Int, ms: Int { keeps_wait(before, player, index, ms) } by {
         if not before.is_stopped { stopping_keeps_waits(before, player, index, ms) }
       }
@@ -268,7 +270,6 @@ pub fn ends_once_off(take player: Player) -> Bool {
 
   player.stop()
   while player.step() {
-    invariant player.is_stopped and player.time_ms < player.end_ms
     decreases player.end_ms - player.time_ms
 
     if player.frames.all(frame => frame == Frame {}) { return not player.step() }

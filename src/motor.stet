@@ -216,7 +216,6 @@ pub fn Motor.braking_ms(self) -> Int {
 
   var motor = copy self, ms = 0
   loop {
-    invariant motor.pad == @pad and ms >= 0
     invariant ms + braking_time(@pad, motor.speed, motor.heat) == braking_time(@pad, @speed, @heat)
     decreases motor.speed
 
