@@ -196,26 +196,26 @@ These hold for every score and every bench, and any mix of steps, taps, moved en
 **Safety**
 - No drive, forward or braking, and no modeled vibration is beyond its pad's comfort limit.
 - Starting from cold, a pad's drives never add up to more heat than its limit, however many tunes and taps one player plays. Each millisecond's drive is checked, and would be cut to 0 if it overheated, but no note, tap or stop ever trips this cutout.
-- The heat that's planned for is exactly the heat that the drives make, so no note is lost to an overestimate.
+- The heat that's planned for a played note is exactly the heat that its drives make.
 - No lamp gets brighter, in any of its three colors, twice in less than 334 ms, within a tune or across a stop or a handing over.
-- Between two bursts, a pad and its lamp are off for at least 20 ms, even across a stop or a handing over.
+- Between any two of its notes or taps, a pad and its lamp are off for at least 20 ms, even across a stop or a handing over.
 - The last frames turn every motor and lamp off.
 - `cool_down_ms` is just long enough for every motor to be cold.
-- `hand_over` refuses a tune in just the three cases above, with the first reason that applies, and then changes nothing. Otherwise the motors keep their heat, and everything stays off for at least 334 ms unless it's tapped.
+- `hand_over` refuses a tune in just the three cases under "Playing again", with the first reason that applies, and then changes nothing. Otherwise the motors keep their heat, and everything stays off for at least 334 ms unless it's tapped.
 - A player's `step`, `tap` and `move_end_to` never allocate, free, panic or hang.
 
 **Stopping**
 - From a stop until the next handing over, no motor is driven forward or speeds up, and no lamp is lit. Every tap is refused, and moving the end or stopping again changes nothing.
-- In each of those milliseconds, no drive within the comfort and heat limits would leave a motor slower than the one that it gets.
-- A stopped tune always ends, with the first frames in which everything is off and every motor is still. A player that had finished gives no more frames.
+- In each of those milliseconds, no drive within the comfort and heat limits would slow a motor more. That isn't always the quickest way to rest: a motor at its heat limit can take over twice as long as it would with a gentler start.
+- A stopped tune always ends, with the first frames in which everything is off and every motor is still. How soon is only tested. A player that had finished gives no more frames.
 - `stop` never allocates, frees or hangs. It can't panic until the player's clock is full, which takes 292 million years of steps.
 
 **Taps**
 - Whatever is tapped, each note has the same drives, vibration and light, at the same times.
-- A tap is refused in just the five cases above, with the first reason that applies, and then changes nothing.
+- A tap is refused in just the five cases under "Tapping along", with the first reason that applies, and then changes nothing.
 - An accepted tap starts in the next frame, on its own pad alone. From the beat in its answer, and for as long as that says, it's at its level as a note would be. That's at least 20 ms, and otherwise no more than its length.
-- It's lit just when the rule above says, in its own color, scaled by its loudness.
-- For `blurred` and for light, a handing over forgets no note or tap, and a stop forgets nothing that was felt or seen. That they hold a tap back no longer than they have to is only tested.
+- It's lit unless its beat is less than 334 ms from that of a lit note or tap on its pad. The lamp has the tap's color, scaled by its loudness.
+- After a stop or a handing over, it's proved that a tap waits long enough for what was felt and seen before. That it's never `blurred` or left dark without need is only tested.
 - `move_end_to` changes nothing but the end, and only to a later time.
 - A pad that's kept for taps plays no note.
 
@@ -228,8 +228,12 @@ These hold for every score and every bench, and any mix of steps, taps, moved en
 - `arrange` refuses a score exactly when a note names a part that isn't there.
 
 **The more important part is kept**
-- Changing, adding or removing notes of less important parts never changes a part's pad, or which notes it plays there, or for how long, or which of them are lit. The proof compares scores in which the other notes keep their indexes. It leaves out doubling, since a lesser part may take a pad that was spare.
-- The reason for omitting a note is true. `no_pad` means that every pad is off or kept for taps. Otherwise the note wouldn't fit on its part's pad, even at its shortest, with its part's other notes at their shortest and every less important part gone. It would come within 20 ms of the note that's named, or the motor would pass its heat limit. For a part with no played note, that's so on some pad that's on and isn't kept, and the other pads may have had other reasons. That the part was given the best pad is only tested.
+- Of two parts with the same importance, the one that's listed first counts as the more important.
+- Changing, adding or removing notes of less important parts never changes a part's pad, or which notes it plays there, or for how long, or which of them are lit. That's proved where the other notes keep their places in the score's list. A part can still lose a spare pad that was doubling it.
+- The reason for omitting a note is true. `no_pad` means that every pad is off or kept for taps. Otherwise, even with every less important part gone, the note would come within 20 ms of the note that's named, or would overheat the motor.
+- That reason is about the part's own pad or, if none of its notes is played, about one of the pads that it could have had. That the part was given the best pad is only tested.
+
+**Whether a note or a tap fits is judged at its shortest,** which is a hold of 20 ms. For a note, its part's other notes count as that short too. A soft note can cool its motor while it's held, so a long, soft one can be `too_hot` though it would have fitted as written.
 
 The proofs are about the model: a first-order lag for speed, and I²t for heat. Nothing here has been measured against a real motor.
 
