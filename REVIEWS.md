@@ -20,3 +20,23 @@ These are gaps that README.md or NOTES.md names, and that could hurt a user. A p
 6. **A motor that never cools allows only one tune.** On (200, 100, 30, 2000, 0), a tap that's stopped after 1 ms makes the next handing over fail with `never_cools`. Going on, even to lower a comfort limit, then takes a new player.
 
 Two more are as an earlier ticket settled them. The most important part can go to a pad that's limited to 0.01 g while a lesser one gets 0.8 g, and a note can be held for half an hour.
+
+## 2027-01-08, a second look, at what's only tested
+**No bug found.**
+
+### What was tried
+The first review looked for harm in playback. This one checked that the choices are the ones that NOTES.md and the tickets ask for, from another project and against models written for the purpose in Python.
+- **Arranging.** 10,000 random scores with many ties, chords and tight heat limits. They had 150,000 notes, of which 10,600 were too hot, and 10,800 doubling pads. Each part's pad, each omission, and every drive and lamp color agreed.
+- **Taps' answers.** 30,000 lessons, with taps and stops aimed at the edges of the 20 ms and 334 ms rules. That's 546,000 taps and 135,000 stops. Every reason, length, light, rest and end agreed, so no tap was refused or left dark without need after a stop or a handing over.
+- **The same tune, written another way.** On 3,000 scores, nothing that's felt or seen changed with three times the ticks, with every note listed twice, or with an empty part and a pad that's off. Moved 4 billion ticks later, each kept its pads and omissions.
+- **Time.** 100,000 notes took under 1 s to arrange in 1 to 2,048 parts, and on hot, slow and lagless motors. Empty parts aren't free: 2,048 of them beside one full part took it from 0.06 s to 6 s, which README.md's formula allows.
+- **Proving from a caller.** `stet prove deps` passes. A caller can prove `never panics` of its own function that calls `step` and `move_end_to`. With `tap` in it, a plain `stet prove` was inconclusive about two sums in the heat forecast. No tap panicked.
+
+### For the owner to decide
+The first review's six are still open. These five also follow from rules in NOTES.md, and are written as those are.
+
+7. **The whole bench can wait ten minutes for a pad that's off.** The pads are (200, 200, 60, 60000, 10) and P, and the tune is 360 held quarter notes. It goes to P, and the other pad only doubles it. The next tune has that pad turned off, and still comes after a rest of 599,664 ms. Only steps cool a motor, so a lunch break with no steps takes nothing off that, and the one way round is a new player (5). Should a tune wait only for the motors that it uses, and should a caller be able to say that time has passed?
+8. **A chord loses its held note to one that's barely louder.** On P, one part has two notes at tick 0: one of length 0 and loudness 100, and one of length 16 and loudness 99. The child feels 20 ms, and not 2 s. An earlier ticket mended this for equally loud notes, but a chord that's played by hand seldom has those, even once it's snapped to the grid. Should the note that's kept take the chord's longest length?
+9. **At 180 beats a minute, the lamp shows a rhythm that isn't in the tune.** On P, steady quarter notes are felt evenly, but light the lamp at 0, 666, 1000, 1666, 2000 ms and so on, long and short in turn. At 179 every beat is lit, and at 181 every other one. The beats are 333 or 334 ms apart once they're rounded, so this is just what the flash rule says. Should it light every other beat here too?
+10. **A black part can keep the lamp dark for a whole tune.** `Color {}` is the plain way to write a part that's only felt. On P, such a part has 8 notes of length 0 on the beats, and a lesser red part has 8 on the half beats. All 16 are felt, and the lamp never lights, though the red ones are 500 ms apart. Should a black note give up its turn?
+11. **A held note is cut off by any later note of its part.** On two of P, a part has a note of length 64 at tick 0, and notes of length 1 and loudness 20 at ticks 1 and 32. The 8 s note is held for 81 ms on both pads, and doesn't resume. It's listed as played, and the arrangement doesn't say how long any note is held. Should it?
