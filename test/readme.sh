@@ -1,0 +1,40 @@
+#!/bin/sh
+# Runs README.md's examples as they're printed, with a teacher who may stop the bench.
+set -eu
+folder=tmp/readme
+mkdir -p $folder
+
+fail() {
+  echo "$1" >&2
+  exit 1
+}
+
+# Builds an example so that it reports each frame, and is stopped at the time in STOP_MS.
+build() {
+  awk -v wanted="$1" '/^```/ { inside = /stet/ && ++count == wanted; next } inside' README.md |
+    sed 's|school/feel|feel|; s|player\.step()|watched_step(edit player)|' > $folder/example_$1.stet
+  cat >> $folder/example_$1.stet <<'STET'
+
+fn watched_step(edit player: Player) -> Bool {
+  if Env.get("STOP_MS") is some(time) and time.to_int() == player.time_ms { player.stop() }
+  if not player.step() { return false }
+  Console.print("frame {player.time_ms} {if player.is_stopped { "stopped" } else { "playing" }}")
+  true
+}
+STET
+  stet build $folder/example_$1.stet --dev -o $folder/example_$1 > /dev/null
+}
+
+# Leaves an example's frames in a file. Nobody answers if it asks a question.
+run() {
+  STOP_MS=$2 $folder/example_$1 < /dev/null > $folder/printed
+  grep '^frame ' $folder/printed > $folder/frames
+}
+
+build 1
+run 1 never
+[ "$(grep -c '^frame 500 playing' $folder/frames)" = 2 ] || fail "example 1 should play twice"
+
+run 1 100
+[ "$(sed -n '/^frame 131 /,$p' $folder/frames)" = "frame 131 stopped" ] ||
+  fail "example 1, stopped at 100, should give its last frames at 131 and none after them"
