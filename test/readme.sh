@@ -16,7 +16,11 @@ build() {
   cat >> $folder/example_$1.stet <<'STET'
 
 fn watched_step(edit player: Player) -> Bool {
-  if Env.get("STOP_MS") is some(time) and time.to_int() == player.time_ms { player.stop() }
+  if Env.get("STOP_MS") is some(time) and time.to_int() == player.time_ms {
+    player.stop()
+    Console.print("stopped at {player.time_ms}")
+  }
+
   if not player.step() { return false }
   Console.print("frame {player.time_ms} {if player.is_stopped { "stopped" } else { "playing" }}")
   true
@@ -28,10 +32,26 @@ STET
 # Leaves an example's frames in a file. Nobody answers if it asks a question.
 run() {
   STOP_MS=$2 $folder/example_$1 < /dev/null > $folder/printed
-  grep '^frame ' $folder/printed > $folder/frames
+  grep -E '^(frame|stopped at) ' $folder/printed > $folder/frames
 }
 
-build 1
+# Callers copy the examples, so none may go on by itself after a stop, whenever that comes.
+status=0
+for example in $(seq "$(grep -c '^```stet' README.md)"); do
+  build $example
+  run $example never
+  for time in $(awk '/^frame/ && NR % 97 == 1 { print $2 } END { print $2 }' $folder/frames); do
+    run $example $time
+    if sed -n '/stopped/,$p' $folder/frames | grep -q playing; then
+      echo "example $example, stopped at $time, plays again by itself" >&2
+      status=1
+      break
+    fi
+  done
+done
+
+[ $status = 0 ] || exit 1
+
 run 1 never
 [ "$(grep -c '^frame 500 playing' $folder/frames)" = 2 ] || fail "example 1 should play twice"
 
