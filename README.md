@@ -36,6 +36,7 @@ fn main() {
 
   var player = Player(arrangement)
   play(edit player)
+  if player.is_stopped { return }  // Handing over would end the teacher's stop.
 
   // Give the same player each later tune. It rests the motors first, for as long as they need.
   player.hand_over(arrangement) catch refusal {
@@ -123,7 +124,10 @@ A pad that `is_kept_for_taps` gets no part and doubles none, and takes taps up t
 ## Stopping
 Call `stop` between any two steps, or before the first. It's never refused. **Keep stepping afterward,** since the frames that are left are the ones that brake the motors.
 
+**Handing over ends a stop, so wait for the teacher.** The child may be upset, and the player can't know when the class is ready. Look at `is_stopped` before you hand over, above all in a loop over tunes.
+
 ```stet
+import io
 import school/feel { Color, Note, Pad, Part, Player, Score }
 
 fn main() {
@@ -149,7 +153,9 @@ fn main() {
 
   Console.print("everything was off at {player.end_ms} ms")  // That's 1119.
 
-  // The same player goes on, here with a lower comfort limit.
+  // The same player goes on only when the teacher says so, here with a lower comfort limit.
+  Console.print("Press Enter to go on.")
+  if io.read_stdin_chunk() is none { return }
   player.hand_over(feel.arrange(score, [Pad { ..pad, comfort_limit: 50 }]))
   while player.step() {}
 }
@@ -160,7 +166,7 @@ fn main() {
 What was left of the tune and its taps is dropped, in free play and in the rest before a tune too. `is_stopped` is true until the next handing over. Until then a tap on a pad that's on is `too_late`, and moving the end or stopping again changes nothing. The arrangement still describes the whole tune, and handing it over again plays it from the start.
 
 ## Playing again
-`hand_over` gives a finished player its next arrangement, or the same one again. The player keeps its motors' heat. It gives frames with everything off for `cool_down_ms` or 334 ms, whichever is longer, and then just the frames and times that a new player would. During the rest, time counts up toward the new tune, and taps are taken without making it longer. A tap's heat counts toward the next rest. Handing over allocates.
+`hand_over` gives a finished player its next arrangement, or the same one again. The player keeps its motors' heat. It gives frames with everything off for `cool_down_ms` or 334 ms, whichever is longer, and then just the frames and times that a new player would. During the rest, time counts up toward the new tune, and taps are taken without making it longer. A tap's heat counts toward the next rest. Handing over allocates. It also ends a stop, so after one, wait for the teacher.
 
 A refusal leaves the player as it was, and gives the first of these reasons that applies.
 
@@ -251,6 +257,7 @@ proved.stet states the main rules from a caller's side. The terms that the claim
 - A note or a tap that's stopped before its beat doesn't count as lit, and one that never started holds back no later tap.
 - Tapping, moving the end and stopping take no longer in a long tune than in a short one. test/long_tune.stet times them.
 - The other pads are arranged just as if a kept one were off.
+- None of the examples above plays on by itself after a stop. test/readme.sh runs them.
 - The fixed-point motor agrees with a floating-point one.
 - `arrange`, making a `Player` and `hand_over` finish without a panic. Their indexes and sums are checked at run time.
 

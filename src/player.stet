@@ -193,7 +193,7 @@ pub fn Player.new(arrangement: Arrangement) -> Player {
 
 // Gives a player that has finished its next tune, which may be the same one. Its steps then keep
 // everything but taps off for `cool_down_ms` or 334 ms, whichever is longer, and go on as a new
-// player's would. A refusal changes nothing.
+// player's would. A refusal changes nothing. This ends a stop, so after one, wait for the teacher.
 pub fn Player.hand_over(edit self, arrangement: Arrangement) fails Refusal {
   claim if old @time_ms < old @end_ms {
     fails :still_playing
