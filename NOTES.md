@@ -1,7 +1,7 @@
 # Notes
 
 ## Open questions
-How should a stop brake a motor that's at its heat limit? A soft note may count on cooling while it's held, so a stop can find too little heat to brake at the comfort limit. Rule 2 wins. In each millisecond the motor gets the strongest brake that both limits allow, so the vibration drops as fast as it can from the first frame. Braking more gently at first would sometimes bring it to rest a little sooner.
+None.
 
 ## Rules that must always hold
 1. No pad is driven beyond the comfort limit set for its child, by a note, a tap or a stop, even to start or brake its motor.
@@ -40,6 +40,7 @@ How should a stop brake a motor that's at its heat limit? A soft note may count 
 - Taps are taken during the rest after a handing over, which gets no longer. Their heat counts toward the next rest, so a tap that warms a motor that never cools bars every later tune.
 - `move_end_to` can only move the end later, to any time, and that reopens a finished player unless it's stopped. It doesn't lengthen a tap that has been answered, and the next tune has its own end.
 - A stop is never refused. It drops what's left of the tune and its taps, and the end becomes the first frames after it in which everything is off. A player that had finished gives no more frames.
+- The heat limit wins over a quick stop. In each millisecond a stopped motor gets the strongest brake that comfort and heat allow, even where a gentler start would reach rest much sooner.
 - A stop lasts until the next handing over. Until then a second stop or moving the end changes nothing, and a tap on a pad that's on is too late.
 - A note or a tap that's stopped before its beat hasn't lit the lamp, and one that never started holds back no later tap. For one that's cut short, the 20 ms of stillness count from its pad's first frame that's off.
 - A stop doesn't change the arrangement, whose lists and counts describe the tune played whole.
