@@ -1,5 +1,5 @@
 import feel { Arrangement, Color, Part, Player, Score, arrange }
-import ./samples { held, quick, score_of, sixteenths, usual }
+import ./samples { held, hits, quick, score_of, sixteenths, usual }
 
 const red = Color { red: 200 }
 const blue = Color { blue: 200 }
@@ -42,6 +42,29 @@ test "a note is lit 334 ms after a lit one, but not 333 ms after" {
   arrangement = arrange(score, [usual])
   expect arrangement.played.size == 3
   expect flashes(arrangement, 0) == [(0, red), (334, red)]
+}
+
+test "steady beats light the lamp steadily, on their own pad and on a spare one" {
+  (beats_per_minute, times) = each<(u16, List<Int>)>(
+    (179, [0, 335, 670, 1005, 1340, 1675, 2011]),
+    (180, [0, 666, 1333, 2000]),
+  )
+
+  score = Score { ..score_of([1], hits(0, [0, 4, 8, 12, 16, 20, 24])), beats_per_minute }
+  arrangement = arrange(score, [usual, usual])
+  expect arrangement.played.size == 7
+  expect flashes(arrangement, each(0, 1)) == times.map(ms => (ms, red))
+}
+
+test "steady sixteenths that only just blur are felt as steady eighths" {
+  score = Score { ..score_of([1], hits(0, [0, 1, 2, 3, 4, 5, 6, 7, 8])), beats_per_minute: 142 }
+  arrangement = arrange(score, [usual, usual])
+  expect arrangement.played.map(played => played.note) == [0, 2, 4, 6, 8]
+  expect arrangement.omitted.all(omitted => omitted.reason == :blurred(omitted.note - 1))
+  expect arrangement.note_counts == [5, 5]
+  expect flashes(arrangement, each(0, 1)) == [0, 422, 845].map(ms => (ms, red))
+
+  expect arrange(Score { ..score, beats_per_minute: 141 }, [usual]).played.size == 9
 }
 
 test "the more important part keeps its light, even off the beat" {
