@@ -56,6 +56,7 @@ pub fn arrange(tune: Score, pads: [Pad]) -> Arrangement fails UnknownPart {
 
   claim if succeeds { result.plays_what_it_lists(tune) }
   claim if succeeds { result.omits_only_what_it_must(tune) }
+  claim if succeeds { result.keeps_written_gaps(tune) }
 
   arrangement.arrange(tune, pads)
 }

@@ -1,7 +1,7 @@
 // Assigns a score's parts to a bench's pads, and accounts for every note.
 import ./lamp { has_flash_near, is_well_lit }
 import ./pad { Pad, are_all_off_or_kept }
-import ./plan { comes_from, has_note, is_added, is_note_of, is_playable }
+import ./plan { comes_from, has_note, is_added, is_note_of, is_playable, keeps_written_gaps }
 import ./priority { are_explained, are_short, gives_way, shortened, shortening_undoes_lengthening }
 import ./pulse { Pulse }
 import ./score { Score, Voice, is_voice_of, outranks, voices_of }
@@ -50,6 +50,7 @@ pub fn arrange(score: Score, pads: [Pad]) -> Arrangement {
 
   claim if succeeds { result.plays_what_it_lists(score) }
   claim if succeeds { result.omits_only_what_it_must(score) }
+  claim if succeeds { result.keeps_written_gaps(score) }
   claim if succeeds { is_seated_as(score, pads, result.part_pads, result.pulses) }
 
   voices = voices_of(score)
@@ -142,6 +143,10 @@ spec fn has_cause(
       and index < pulses.size
       and gives_way(score, pad, pulses[index], note, reason)
   }
+}
+
+pub spec fn Arrangement.keeps_written_gaps(self, score: Score) -> Bool {
+  every pulses in @pulses { keeps_written_gaps(score, pulses) }
 }
 
 // Whether a pad's lamp lights for another note that's less than 334 ms from a beat.

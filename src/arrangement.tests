@@ -1,6 +1,7 @@
 // Compares the arranger with a plain version, which shares none of its code. That one tries a note
 // or a millisecond at a time, and checks the pad's whole plan again after each.
 import ../tests/samples { Kind, random_case }
+import ./score { Note }
 
 data PlainPulse {
   note: Size,
@@ -103,13 +104,24 @@ data PlainPlan { pulses: List<PlainPulse> = [], omitted: List<Omitted> = [] }
 fn plain_reason(tune: Score, tried: [PlainPulse], note: Size) -> Reason {
   for at in 1..tried.size {
     (first, second) = (tried[at - 1], tried[at])
-    if second.start - first.stop >= 20 { continue }
+    if second.start - first.stop >= 20 and not blur_as_written(tune, first, second) { continue }
     winner = if first.note == note { second.note } else { first.note }
     is_own = tune.notes[winner].part == tune.notes[note].part
     return if is_own { :blurred(winner) } else { :outranked(winner) }
   }
 
   :too_hot
+}
+
+fn plain_written_gap(tune: Score, one: PlainPulse, other: PlainPulse) -> Int {
+  plain_ms(tune, (Int(tune.notes[one.note].start) - tune.notes[other.note].start).abs())
+}
+
+// Whether two notes would leave too little stillness, held for 20 ms and their written gap apart.
+fn blur_as_written(tune: Score, first: PlainPulse, second: PlainPulse) -> Bool {
+  first_stop = 20 + (first.stop - first.release)
+  second_start = plain_written_gap(tune, first, second) - (second.beat - second.start)
+  second_start - first_stop < 20
 }
 
 fn plain_weakness(tune: Score, tick: Int) -> Int {
@@ -125,7 +137,12 @@ fn with_notes(tune: Score, notes: [Int], onto: Pad, take plan: PlainPlan) -> Pla
 
   for note in in_turn {
     tried = (plan.pulses + [plain_pulse(tune, onto, note)]).sorted_by(each => each.beat)
-    if can_be_played(onto, tried) {
+    var blurs = false
+    for second in 0..tried.size {
+      if tried[..second].any(first => blur_as_written(tune, first, tried[second])) { blurs = true }
+    }
+
+    if not blurs and can_be_played(onto, tried) {
       plan.pulses = tried
     } else {
       plan.omitted.push(Omitted { note, reason: plain_reason(tune, tried, note) })
@@ -222,14 +239,18 @@ fn plain_lit(tune: Score, plan: [PlainPulse]) -> List<Size> {
 
   var lit = List<PlainPulse>()
   for each in in_turn {
-    if lit.all(other => (other.beat - each.beat).abs() >= 334) { lit.push(each) }
+    is_free = lit.all(
+      other => (other.beat - each.beat).abs() >= 334 and plain_written_gap(tune, other, each) >= 334
+    )
+
+    if is_free { lit.push(each) }
   }
 
   lit.map(each => each.note).sorted()
 }
 
 test "the arranger agrees with the plain version" (seed: u64) {
-  (tune, pads) = random_case(each(Kind.crowded, :varied, :sustained), seed)
+  (tune, pads) = random_case(each(Kind.crowded, :varied, :sustained, :steady), seed)
   arranged = arrange(tune, pads)
   plans = plain_plans(tune, pads)
   for at, plan in plans {
@@ -267,4 +288,27 @@ test "the arranger agrees with the plain version" (seed: u64) {
       expect pulses.all(doubled => arranged.played.any(each => each.note == doubled.note))
     }
   }
+}
+
+// Each pad's notes, and whether each is lit.
+fn played_and_lit(arranged: Arrangement) -> List<List<(Size, Bool)>> {
+  arranged.pulses.map(pulses => pulses.map(each => (each.note, each.is_lit)))
+}
+
+test "a tune of one part is played and lit alike, however many beats later it's written" (
+  seed: u64,
+  beats: u16,
+) {
+  (drawn, bench) = random_case(each(Kind.crowded, :varied, :steady), seed)
+
+  // The rule asks for ticks of at least 1 ms, and heat to spare.
+  ticks_per_beat = min(drawn.ticks_per_beat, 60_000 / drawn.beats_per_minute)
+  pads = bench.map(pad => Pad { ..pad, heat_limit_ms: u32.max_value() })
+  notes = drawn.notes.map(note => Note { ..note, part: 0 })
+  tune = Score { ..drawn, ticks_per_beat, parts: drawn.parts[..1], notes }
+
+  later = notes.map(note => Note { ..note, start: note.start + u32(beats) * ticks_per_beat })
+  (wanted, found) = (arrange(tune, pads), arrange(Score { ..tune, notes: later }, pads))
+  expect found.played == wanted.played and found.omitted == wanted.omitted
+  expect played_and_lit(found) == played_and_lit(wanted)
 }

@@ -3,7 +3,7 @@
 import ./heat { cold_start, stays_cool }
 import ./pad { Pad }
 import ./pulse { Pulse }
-import ./score { Score, TimedNote, Voice, is_timed_from }
+import ./score { Score, TimedNote, Voice, is_timed_from, written_gap }
 
 // Each pulse is timed for this motor and held for long enough, none blurs into another, and the
 // motor is never too hot.
@@ -28,6 +28,20 @@ pub spec fn is_spaced(pulses: [Pulse]) -> Bool {
 // Whether the pad is still for 20 ms between two pulses.
 pub spec fn is_clear_before(first: Pulse, second: Pulse) -> Bool {
   first.stop() + 20 <= second.start()
+}
+
+// Whether any two pulses would keep the limits on stillness and on flashing with their beats just
+// their written gap apart, so that neither is there only because of how its beat was rounded.
+pub spec fn keeps_written_gaps(score: Score, pulses: [Pulse]) -> Bool {
+  every i, first in pulses {
+    every j, second in pulses {
+      gap = written_gap(score, first.note, second.note)
+      if i < j {
+        20 + first.shape.brake.ms + 20 + second.shape.spin_up.ms <= gap
+          and if first.is_lit and second.is_lit { gap >= 334 }
+      }
+    }
+  }
 }
 
 // Whether a pulse has the time, loudness and color of the note that it names, and is held for no

@@ -54,7 +54,7 @@ pub fn holds(arrangement: Arrangement, pad: Size) -> List<Int> {
 
 fn pick(edit rng: random.Rng, choices: [Int]) -> Int { choices[rng.below(choices.size)] }
 
-pub type Kind = crowded | varied | sustained | long
+pub type Kind = crowded | varied | sustained | steady | long
 
 pub fn random_case(kind: Kind, seed: u64) -> (Score, List<Pad>) {
   var rng = random.new(seed)
@@ -62,6 +62,7 @@ pub fn random_case(kind: Kind, seed: u64) -> (Score, List<Pad>) {
     :crowded => crowded_case(edit rng)
     :varied => varied_case(edit rng)
     :sustained => sustained_case(edit rng)
+    :steady => steady_case(edit rng)
     :long => long_case(edit rng)
   }
 }
@@ -137,6 +138,23 @@ fn sustained_case(edit rng: random.Rng) -> (Score, List<Pad>) {
   })
 
   (score_of(importances, notes), pads)
+}
+
+// Runs of even notes, at a tempo where some ticks are just too short for a motor or for the lamp.
+// How two beats are rounded can then put them on either side of that limit.
+fn steady_case(edit rng: random.Rng) -> (Score, List<Pad>) {
+  importances = List.filled_by(rng.between(1, 3), _ => rng.below(3))
+  var notes = List<Note>()
+  for part in 0..importances.size {
+    (first, stride, length) = (rng.below(12), rng.between(1, 3), u32(rng.below(2)))
+    notes.append(held(part, List.filled_by(rng.below(16), at => u32(first + at * stride)), length))
+  }
+
+  pads = List.filled_by(rng.between(1, 3), _ => [quick, usual, slow][rng.below(3)])
+  (limit_ms, ticks) = (pick(edit rng, [63, 106, 150, 334, 334]), rng.between(1, 3))
+  ticks_per_beat = u16(rng.between(1, 4))
+  beats_per_minute = u16(60_000 * ticks / (limit_ms * ticks_per_beat) + 1)
+  (Score { ..score_of(importances, notes), beats_per_minute, ticks_per_beat }, pads)
 }
 
 // Three minutes that ask more of a motor than it can shed, so that it gets to its heat limit.
