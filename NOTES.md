@@ -15,6 +15,7 @@ None.
 9. Taps never change the tune. Whatever is tapped, each note has the same drives, vibration and light, at the same times, as with no taps.
 10. From a stop until the next handing over, no motor is driven forward or speeds up, and no lamp is lit.
 11. A stopped tune always ends, and in its last frames every motor is still.
+12. With heat to spare, and ticks of at least 1 ms, writing a tune of one part some whole beats later never changes which of its notes are played or lit.
 
 ## Other rules
 - Of two parts with the same importance, the one that's listed first wins, both the motor and the lamp.
@@ -28,6 +29,7 @@ None.
 - Loudness 100 is 80% of the pad's comfort limit, or of its strength if that's less. The rest is for starting the motor quickly.
 - A note or a tap is held for at least 20 ms, even if its length is less, unless it's stopped.
 - Within a part, notes on the beat are kept first, then half beats, then quarter beats, then the rest. Among those the earlier note wins, so off the grid a soft grace note wins over the loud note just after it.
+- A note that's too close to the notes on both sides of it, by their beats or by their written gaps, names the earlier.
 - A chord keeps its loudest note, then the one that's written longest in ticks, and then the one that's listed first. Notes of one part and one stress are a chord if they start in the same millisecond.
 - A note is shortened, for time or for heat, before any note of its own part is omitted. Earlier notes get any spare heat first.
 - Whether a note or a tap fits is judged at its shortest. So a soft one can be turned down as too hot even where holding it longer would have let the motor cool before it brakes.

@@ -59,6 +59,8 @@ Snap a recorded performance to the grid before you arrange it. Off the grid the 
 
 A drive runs from -32,767 to 32,767 (`feel.full_drive`), and a negative one brakes. Time starts below 0 if a motor has to start before the first beat. Notes, parts and pads are named by their indexes in your lists. `note_counts` says how many notes each pad plays, counting doubled ones. No pad is promised a note, so look there for a child who has little or nothing.
 
+Two notes on a pad need 20 ms of stillness between them. They have to leave that as they're played, and also when they're held for 20 ms with their beats their *written gap* apart. That's the ticks between their starts, turned into milliseconds and rounded down. It's the same wherever the notes are in the tune, so rounding the beats doesn't make a steady run uneven.
+
 | Why a note is omitted | Meaning |
 |-|-|
 | `blurred(n)` | It's too close to note n, of its own part |
@@ -179,7 +181,7 @@ A refusal leaves the player as it was, and gives the first of these reasons that
 **Keep one player for a bench.** A new `Player` takes its motors to be cold, and knows nothing of earlier flashes. To change tunes early, stop the player, step it to its end and hand over.
 
 ## Flashing
-Notes and taps that light a lamp are at least 334 ms apart, which is under 3 flashes a second. The lamp goes to the more important part first, then to the stronger beat, and then to the earlier note. Any other note leaves it dark, but is still felt and listed as played. A tap is lit unless its beat is less than 334 ms from that of a lit note or tap on its pad, past or still to come, and is felt either way. The limit can't be turned off.
+Notes and taps that light a lamp are at least 334 ms apart, which is under 3 flashes a second. Two notes both light it only if their written gap is at least 334 ms too, so at 180 beats a minute every other beat is lit. The lamp goes to the more important part first, then to the stronger beat, and then to the earlier note. Any other note leaves it dark, but is still felt and listed as played. A tap is lit unless its beat is less than 334 ms from that of a lit note or tap on its pad, past or still to come, and is felt either way. The limit can't be turned off.
 
 **The limit is for each lamp alone, and is no medical guarantee.** A child who can see several lamps can see more than 3 flashes a second. Ask before seating one who is sensitive to flashing.
 
@@ -228,7 +230,8 @@ These hold for every score and every bench, and any mix of steps, taps, moved en
 **Every note is accounted for**
 - Every note of the score is listed exactly once, in `played` or in `omitted`. That the arranger reached a decision on each note is checked on every call.
 - A played note is felt on its part's pad. From its beat, and for at least 20 ms, the vibration is within 0.012 g of the note's level and is never 0. Vibration is rounded up to 0.01 g, so this doesn't show that a soft note is strong enough for a child to notice.
-- A played note is lit exactly when no other lit note of its pad has a beat less than 334 ms from its own. If it's lit, the lamp has the part's color, scaled by the loudness, while the note is held. The lamp is dark while the motor starts, and fades while it brakes. If it isn't lit, the lamp stays dark.
+- A played note is lit exactly when no other lit note of its pad has a written gap of less than 334 ms from it. If it's lit, the lamp has the part's color, scaled by the loudness, while the note is held. The lamp is dark while the motor starts, and fades while it brakes. If it isn't lit, the lamp stays dark.
+- Any two notes of a pad, doubled or not, would leave 20 ms of stillness if they were held for 20 ms with their beats their written gap apart.
 - `note_counts` has the number of notes in each pad's plan, which is what playback follows.
 - A pad and its lamp are off except for played notes and accepted taps, so an omitted note is never felt. No note is held for longer than it's written, or 20 ms if that's more.
 - `arrange` refuses a score exactly when a note names a part that isn't there.
@@ -236,7 +239,7 @@ These hold for every score and every bench, and any mix of steps, taps, moved en
 **The more important part is kept**
 - Of two parts with the same importance, the one that's listed first counts as the more important.
 - Changing, adding or removing notes of less important parts never changes a part's pad, or which notes it plays there, or for how long, or which of them are lit. That's proved where the other notes keep their places in the score's list. A part can still lose a spare pad that was doubling it.
-- The reason for omitting a note is true. `no_pad` means that every pad is off or kept for taps. Otherwise, even with every less important part gone, the note would come within 20 ms of the note that's named, or would overheat the motor.
+- The reason for omitting a note is true. `no_pad` means that every pad is off or kept for taps. Otherwise, even with every less important part gone, the note would come within 20 ms of the note that's named, as they're played or at their written gap, or would overheat the motor.
 - That reason is about the part's own pad or, if none of its notes is played, about one of the pads that it could have had. That the part was given the best pad is only tested.
 
 **Whether a note or a tap fits is judged at its shortest,** which is a hold of 20 ms. For a note, its part's other notes count as that short too. A soft note can cool its motor while it's held, so a long, soft one can be `too_hot` though it would have fitted as written.
@@ -251,6 +254,7 @@ proved.stet states the main rules from a caller's side. The terms that the claim
 - Within a part, the lamp goes to the stronger beats, and then to the earlier notes.
 - A note is held for as much of its written length as time and heat allow.
 - Which part a spare pad doubles, and that it doubles as much as it can.
+- With heat to spare, and ticks of at least 1 ms, a tune of one part is played and lit alike however many whole beats later it's written.
 - The rest before a tune is exactly as long as is said above, and is followed by just the frames and times of a new player.
 - A tap is held for as much of its length as heat, the next note and the end allow.
 - A stop brakes a motor for at most 0.61 × its `response_ms`, or 0.7 × if heat is short, rounded up.
@@ -261,7 +265,7 @@ proved.stet states the main rules from a caller's side. The terms that the claim
 - The fixed-point motor agrees with a floating-point one.
 - `arrange`, making a `Player` and `hand_over` finish without a panic. Their indexes and sums are checked at run time.
 
-The first five are compared with a plain, slow arranger, on crowded and on varied random tunes. Those tunes are also played and checked frame by frame, as are three-minute ones that take a motor to its heat limit. Random lessons of tunes, taps, moved ends and stops are compared with a plain player, answer by answer and frame by frame.
+The first five are compared with a plain, slow arranger, on crowded, varied and steady random tunes. Those tunes are also played and checked frame by frame, as are three-minute ones that take a motor to its heat limit. Random lessons of tunes, taps, moved ends and stops are compared with a plain player, answer by answer and frame by frame.
 
 ## Speed
 test/concert.stet arranges a million notes in 32 parts for 16 pads in about 3 s, and plays the resulting two hours in a little less, which is about 300 ns a step. That needs about 135 MB. Handing the tune over takes about 25 ms and 20 MB more, and playing it again with a tap tried at every step takes up to a fifth longer. A call of `stop` takes about 4 µs there. Arranging takes time in proportion to notes × (parts + pads), and is slowest when heat shortens a part's notes on every pad, since each one then has to be tried.

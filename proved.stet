@@ -283,7 +283,7 @@ pub fn frame_of_note(score: Score, pads: [Pad], played: Played, ms: Size) -> Fra
   require played.note < score.notes.size and played.pad < pads.size
 
   // A note that's listed as played is felt, from its beat and for at least 20 ms. It's seen too,
-  // unless the lamp lights for another note within 334 ms.
+  // unless the lamp lights for another note whose written gap from it is under 334 ms.
   claim if ms < 20 and arrange(score, pads) returns arrangement and arrangement.played.has(played) {
     succeeds
       and result is some(frame)
@@ -293,6 +293,7 @@ pub fn frame_of_note(score: Score, pads: [Pad], played: Played, ms: Size) -> Fra
   arrangement = arrange(score, pads)
   ticks_per_minute = Int(score.beats_per_minute) * score.ticks_per_beat
   wanted_ms = Int(score.notes[played.note].start) * 60_000 / ticks_per_minute + ms
+  prove wanted_ms == time_of(score, score.notes[played.note].start) + ms
   var player = Player(arrangement)
   while player.step() {
     invariant player.is_playing(arrangement)
@@ -318,7 +319,7 @@ spec fn is_in_full(
   note = score.notes.get(played.note) else return false
   part = score.parts.get(note.part) else return false
   wanted = 8 * min(pad.comfort_limit, pad.strength) * note.loudness
-  is_taken = arrangement.is_lamp_taken(played.pad, time_of(score, note.start))
+  is_taken = arrangement.is_lamp_taken(score, played.pad, played.note)
   percent = if is_taken { 0 } else { note.loudness }
   frame.vibration > 0
     and (1000 * frame.vibration - wanted).abs() < 1200

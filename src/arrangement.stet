@@ -1,10 +1,10 @@
 // Assigns a score's parts to a bench's pads, and accounts for every note.
-import ./lamp { has_flash_near, is_well_lit }
+import ./lamp { is_well_lit }
 import ./pad { Pad, are_all_off_or_kept }
 import ./plan { comes_from, has_note, is_added, is_note_of, is_playable, keeps_written_gaps }
 import ./priority { are_explained, are_short, gives_way, shortened, shortening_undoes_lengthening }
 import ./pulse { Pulse }
-import ./score { Score, Voice, is_voice_of, outranks, voices_of }
+import ./score { Score, Voice, is_voice_of, outranks, voices_of, written_gap }
 import ./track { Omitted, Reason, Track }
 
 part proofs/arrangement, proofs/independence
@@ -85,6 +85,7 @@ pub fn arrange(score: Score, pads: [Pad]) -> Arrangement {
   proof played_notes_have_pulses(score, own, doubled, outcomes, part_pads, pulses)
   proof pulses_are_played_notes(score, voices, own, doubled, outcomes, pulses)
   proof omitted_notes_have_cause(score, pads, own, doubled, outcomes, part_pads, pulses)
+  proof seats_keep_written_gaps(score, doubled, pulses)
   note_counts = pulses.map(each => Size(each.size))
   Arrangement { pads, part_pads, played, omitted, note_counts, pulses }
 }
@@ -149,9 +150,11 @@ pub spec fn Arrangement.keeps_written_gaps(self, score: Score) -> Bool {
   every pulses in @pulses { keeps_written_gaps(score, pulses) }
 }
 
-// Whether a pad's lamp lights for another note that's less than 334 ms from a beat.
-pub spec fn Arrangement.is_lamp_taken(self, pad: Int, beat: Int) -> Bool {
-  0 <= pad < @pulses.size and has_flash_near(@pulses[pad], beat)
+// Whether a pad's lamp lights for another note whose written gap from this one is under 334 ms.
+pub spec fn Arrangement.is_lamp_taken(self, score: Score, pad: Int, note: Int) -> Bool {
+  0 <= pad < @pulses.size and any pulse in @pulses[pad] {
+    pulse.is_lit and pulse.note != note and written_gap(score, pulse.note, note) < 334
+  }
 }
 
 // Whether a part has the same pad in two arrangements, and the very same pulses there.

@@ -1,7 +1,7 @@
 // The lamp beside each pad. Light has no lag, so it comes on at the beat and not with the motor. It
 // fades while the motor brakes, so that both are off together.
-import ./plan { is_spaced }
-import ./pulse { Pulse }
+import ./plan { gap_between, is_spaced }
+import ./pulse { Pulse, written_gap_ms }
 import ./score { Color }
 
 // The least time between the beats of two notes that light one lamp. This keeps it under 3 flashes
@@ -13,9 +13,19 @@ pub spec fn has_flash_near(pulses: [Pulse], beat: Int) -> Bool {
   any pulse in pulses { pulse.is_lit and 0 < (pulse.beat - beat).abs() < 334 }
 }
 
+// Whether the lamp lights for another note whose written gap from this one is less than 334 ms.
+pub spec fn is_outshone(pulses: [Pulse], note: Pulse) -> Bool {
+  any pulse in pulses {
+    pulse.is_lit
+      and pulse.beat != note.beat
+      and (if pulse.beat < note.beat { gap_between(pulse, note) } else { gap_between(note, pulse) })
+        < 334
+  }
+}
+
 // Whether each pulse is lit unless it's too near a lit one, and dark if it is.
 pub spec fn is_well_lit(pulses: [Pulse]) -> Bool {
-  every pulse in pulses { pulse.is_lit != has_flash_near(pulses, pulse.beat) }
+  every pulse in pulses { pulse.is_lit != is_outshone(pulses, pulse) }
 }
 
 // Whether a lamp shows a pulse as it should at some time.
@@ -33,25 +43,53 @@ spec fn brightness(full: Int, pulse: Pulse, now: Int) -> Int {
   if is_fading { lit * (pulse.stop() - now) / (pulse.stop() - pulse.release) } else { 0 }
 }
 
-// Whether a beat is far enough from every lit pulse. The pulses are in order of time, and `early`
-// and `late` are those on either side of it.
-pub fn can_light(early: [Pulse], beat: Int, late: [Pulse]) -> Bool {
-  proved require is_spaced(early)
-    and early.all(pulse => pulse.beat <= pulse.release and pulse.beat < beat)
-  proved require is_spaced(late) and late.all(pulse => beat < pulse.beat <= pulse.release)
+// Whether a note is written far enough from every lit pulse. The pulses are in order of time, and
+// `early` and `late` are those on either side of it.
+pub fn can_light_note(early: [Pulse], note: Pulse, late: [Pulse]) -> Bool {
+  proved require are_around(early, note.beat, late)
+  claim result == not (is_outshone(early, note) or is_outshone(late, note))
+
+  if flash_before(early, note.beat) is some(lit) and written_gap_ms(lit, note) < flash_gap_ms {
+    return false
+  }
+
+  not (flash_after(late, note.beat) is some(lit) and written_gap_ms(note, lit) < flash_gap_ms)
+}
+
+// The same for a tap, which isn't written anywhere, and so goes by its beat.
+pub fn can_light_tap(early: [Pulse], beat: Int, late: [Pulse]) -> Bool {
+  proved require are_around(early, beat, late)
   claim result == not (has_flash_near(early, beat) or has_flash_near(late, beat))
 
+  if flash_before(early, beat) is some(lit) and beat - lit.beat < flash_gap_ms { return false }
+  not (flash_after(late, beat) is some(lit) and lit.beat - beat < flash_gap_ms)
+}
+
+spec fn are_around(early: [Pulse], beat: Int, late: [Pulse]) -> Bool {
+  is_spaced(early)
+    and early.all(pulse => pulse.beat <= pulse.release and pulse.beat < beat)
+    and is_spaced(late)
+    and late.all(pulse => beat < pulse.beat <= pulse.release)
+}
+
+// Returns the last lit pulse, unless its beat is over 334 ms before some time.
+fn flash_before(early: [Pulse], time: Int) -> read Pulse? {
   for pulse in reverse early {
-    if beat - pulse.beat >= flash_gap_ms { break }
-    if pulse.is_lit { return false }
+    if time > pulse.beat + flash_gap_ms { break }
+    if pulse.is_lit { return pulse }
   }
 
+  none
+}
+
+// Returns the first lit pulse, unless its beat is over 334 ms after some time.
+fn flash_after(late: [Pulse], time: Int) -> read Pulse? {
   for pulse in late {
-    if pulse.beat - beat >= flash_gap_ms { break }
-    if pulse.is_lit { return false }
+    if time < pulse.beat - flash_gap_ms { break }
+    if pulse.is_lit { return pulse }
   }
 
-  true
+  none
 }
 
 pub fn lamp_at(pulse: Pulse, now: Int) -> Color {

@@ -5,6 +5,8 @@ import ./pad { Pad }
 import ./pulse { Pulse }
 import ./score { Score, TimedNote, Voice, is_timed_from, written_gap }
 
+part proofs/plan
+
 // Each pulse is timed for this motor and held for long enough, none blurs into another, and the
 // motor is never too hot.
 pub spec fn is_playable(pad: Pad, pulses: [Pulse]) -> Bool {
@@ -30,9 +32,35 @@ pub spec fn is_clear_before(first: Pulse, second: Pulse) -> Bool {
   first.stop() + 20 <= second.start()
 }
 
+// The written gap between two notes' pulses, of which the first is the earlier.
+pub spec fn gap_between(first: Pulse, second: Pulse) -> Int {
+  apart = second.beat - first.beat
+  if first.beat_fraction <= second.beat_fraction { apart } else { apart - 1 }
+}
+
+pub spec fn is_spaced_as_written(pulses: [Pulse]) -> Bool {
+  every i, first in pulses {
+    every j, second in pulses {
+      if i < j { is_clear_as_written(first, second) }
+    }
+  }
+}
+
+// Whether the pad would be still for 20 ms between two notes, if the first were held for 20 ms and
+// their beats were their written gap apart.
+pub spec fn is_clear_as_written(first: Pulse, second: Pulse) -> Bool {
+  20 + first.shape.brake.ms + 20 + second.shape.spin_up.ms <= gap_between(first, second)
+}
+
+// Whether one note can be played before another.
+pub spec fn can_precede(first: Pulse, second: Pulse) -> Bool {
+  is_clear_before(first, second) and is_clear_as_written(first, second)
+}
+
 // Whether any two pulses would keep the limits on stillness and on flashing with their beats just
 // their written gap apart, so that neither is there only because of how its beat was rounded.
 pub spec fn keeps_written_gaps(score: Score, pulses: [Pulse]) -> Bool {
+  opaque
   every i, first in pulses {
     every j, second in pulses {
       gap = written_gap(score, first.note, second.note)
@@ -70,6 +98,7 @@ spec fn timed_note(pulse: Pulse, ticks: u32) -> TimedNote {
   TimedNote {
     index: pulse.note,
     start: pulse.beat,
+    start_fraction: pulse.beat_fraction,
     end: pulse.written_end,
     ticks,
     loudness: pulse.shape.loudness,

@@ -1,7 +1,7 @@
 // What a note may give way to. Only claims use these definitions.
 import ./heat { cold_start, stays_cool }
 import ./pad { Pad }
-import ./plan { is_clear_before, is_note_of }
+import ./plan { can_precede, is_clear_before, is_note_of }
 import ./pulse { Pulse }
 import ./score { Score, outranks }
 import ./track { Reason }
@@ -55,7 +55,7 @@ pub spec fn is_kept_out(pad: Pad, rivals: [Pulse], pulse: Pulse, reason: Reason)
 }
 
 spec fn blurs(pulse: Pulse, other: Pulse) -> Bool {
-  not is_clear_before(pulse, other) and not is_clear_before(other, pulse)
+  not can_precede(pulse, other) and not can_precede(other, pulse)
 }
 
 spec fn ahead_of(pulse: Pulse, rivals: [Pulse]) -> [Pulse] {

@@ -6,7 +6,7 @@
 //             start  beat  release stop
 import ./motor { Level, Motor, Ramp, ceiling_of, is_at, steered }
 import ./pad { Pad }
-import ./score { Color, Loudness, Ms }
+import ./score { Color, Fraction, Loudness, Ms }
 
 // The loudest note uses this share of a motor's comfortable drive. The rest is what lets the motor
 // get there quickly, without ever passing the comfort limit.
@@ -57,6 +57,7 @@ pub data Pulse {
   is_lit: Bool,
   shape: Shape,
   beat: Ms,
+  beat_fraction: Fraction,
   release: Ms,
   // Where the score would have the release.
   written_end: Ms,
@@ -64,3 +65,9 @@ pub data Pulse {
 
 pub fn Pulse.start(self) -> Int { @beat - @shape.spin_up.ms }
 pub fn Pulse.stop(self) -> Int { @release + @shape.brake.ms }
+
+// The ticks from one note's start to a later one's, in milliseconds and rounded down. The beats are
+// rounded one by one, so they can be a millisecond further apart, depending on where the notes are.
+pub fn written_gap_ms(first: Pulse, second: Pulse) -> Int {
+  second.beat - first.beat - if second.beat_fraction < first.beat_fraction { 1 } else { 0 }
+}

@@ -21,6 +21,7 @@ test "the loudest note starts 1.6 response times early, and brakes in 0.6" {
     is_lit: true,
     shape,
     beat: 0,
+    beat_fraction: 0,
     release: 500,
     written_end: 500,
   }

@@ -46,9 +46,20 @@ pub UnknownPart is Shown {
 // Where a note falls in its beat. A passage is simplified by dropping the later cases first.
 pub type Stress = beat | half_beat | quarter_beat | other
 
+// The part of a millisecond that a time lost when it was rounded down. It's out of the number of
+// ticks in a minute, so only those of one score can be compared.
+pub type Fraction = u32
+
 // A note whose times are in milliseconds. `index` is its place in the score's notes. `ticks` is its
 // written length, which can tell two notes apart even if they end in the same millisecond.
-pub data TimedNote { index: Size, start: Ms, end: Ms, ticks: u32, loudness: Loudness }
+pub data TimedNote {
+  index: Size,
+  start: Ms,
+  start_fraction: Fraction,
+  end: Ms,
+  ticks: u32,
+  loudness: Loudness,
+}
 
 // One part's notes, in a layer for each Stress. Each layer is in order of time, and notes that
 // start together are loudest first, and then longest first.
@@ -65,6 +76,10 @@ pub spec fn time_of(score: Score, tick: Int) -> Int {
   tick * 60_000 / (score.beats_per_minute * score.ticks_per_beat)
 }
 
+spec fn fraction_of(score: Score, tick: Int) -> Int {
+  tick * 60_000 % (score.beats_per_minute * score.ticks_per_beat)
+}
+
 // The ticks between two notes' starts, in milliseconds and rounded down.
 pub spec fn written_gap(score: Score, note: Int, other: Int) -> Int {
   one = score.notes.get(note) else return 0
@@ -77,6 +92,7 @@ pub spec fn is_timed_from(score: Score, part: Int, timed: TimedNote) -> Bool {
   note.part == part
     and timed.loudness == note.loudness
     and timed.start == time_of(score, note.start)
+    and timed.start_fraction == fraction_of(score, note.start)
     and timed.end == time_of(score, note.start + note.length)
 }
 
@@ -143,6 +159,7 @@ pub fn voices_of(score: Score) -> List<Voice> {
     voices[note.part].layers[Int(stress_at(note.start, score.ticks_per_beat))].push(TimedNote {
       index,
       start: ms_at(score, note.start),
+      start_fraction: fraction_at(score, note.start),
       end: ms_at(score, Int(note.start) + note.length),
       ticks: note.length,
       loudness: note.loudness,
@@ -181,6 +198,10 @@ fn sort_layer(edit layer: [TimedNote]) {
 // Each time is worked out from the start of the tune, so rounding never adds up to a drift.
 fn ms_at(score: Score, tick: Int) -> Ms {
   tick * 60_000 / (Int(score.beats_per_minute) * score.ticks_per_beat)
+}
+
+fn fraction_at(score: Score, tick: u32) -> Fraction {
+  u32(Int(tick) * 60_000 % (Int(score.beats_per_minute) * score.ticks_per_beat))
 }
 
 fn stress_at(tick: u32, ticks_per_beat: Rate) -> Stress {

@@ -1,7 +1,7 @@
 // Fits a child's taps around the notes that a pad is playing.
 part of player
 
-import ./lamp { can_light }
+import ./lamp { can_light_tap }
 import ./plan { is_spaced }
 import ./score { Loudness }
 import ./track { latest_cool_release, shortest_hold_ms, stillness_ms }
@@ -135,7 +135,7 @@ inline fn Channel.take_tap(edit self, tap: Tap, time_ms: Int, end_ms: Int) -> Ta
 
   beat = start + shortest.beat
   is_too_soon = @past.flash is some(flash) and beat - flash_gap_ms < flash
-  is_lit = not is_too_soon and can_light(early, beat, late)
+  is_lit = not is_too_soon and can_light_tap(early, beat, late)
 
   pulse = Pulse { ..shortest, release, is_lit }
   proof tap_heat_decides(@motor.pad, @before, @motor.heat, start, pulse, allowance, late)
@@ -146,7 +146,7 @@ inline fn Channel.take_tap(edit self, tap: Tap, time_ms: Int, end_ms: Int) -> Ta
   Tapped { beat_ms: beat, held_ms: release - shortest.beat, is_lit }
 }
 
-// A tap is no note of the score, so nothing reads this pulse's `note` or `part`.
+// A tap is no note of the score, so nothing reads this pulse's `note`, `part` or `beat_fraction`.
 fn shortest_pulse(tap: Tap, shape: Shape) -> Pulse {
   beat = Int(shape.spin_up.ms)
   Pulse {
@@ -156,6 +156,7 @@ fn shortest_pulse(tap: Tap, shape: Shape) -> Pulse {
     is_lit: false,
     shape,
     beat,
+    beat_fraction: 0,
     release: beat + shortest_hold_ms,
     written_end: beat + tap.length_ms,
   }

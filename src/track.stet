@@ -1,12 +1,12 @@
 // The pulses that one pad plays. Parts are added one at a time, the most important first, and each
 // has to fit around the pulses that are already there.
 import ./heat { Allowance, Forecast, allows, cold_start, is_allowance_for, warmth_after_all }
-import ./lamp { can_light, is_well_lit }
+import ./lamp { can_light_note, is_well_lit }
 import ./motor { Motor }
 import ./pad { Pad }
-import ./plan { comes_from, has_note, is_added, is_lengthened, is_playable }
+import ./plan { comes_from, has_note, is_added, is_lengthened, is_playable, is_spaced_as_written }
 import ./priority { are_short, are_explained, is_shortest }
-import ./pulse { Pulse, Shape, are_shapes_for, shapes_of }
+import ./pulse { Pulse, Shape, are_shapes_for, shapes_of, written_gap_ms }
 import ./score { Ms, TimedNote, Voice, is_in_time_order }
 
 part proofs/track
@@ -37,7 +37,7 @@ pub type Track {
   // These are in order of time.
   pub readonly pulses: List<Pulse> = [],
 }
-  claim is_playable(@pad, @pulses) and is_well_lit(@pulses)
+  claim is_playable(@pad, @pulses) and is_spaced_as_written(@pulses) and is_well_lit(@pulses)
   claim @cold.pad == @pad and @cold.warmth() == cold_start()
   claim are_shapes_for(@pad, @shapes)
 
@@ -118,15 +118,15 @@ fn Track.add_layer(edit self, voice: Voice, notes: [TimedNote], edit omitted: Li
       allowances.get(next),
       omitted,
     )
-    if merged.last() is some(before) and room_between(before, pulse) < 0 {
+    if merged.last() is some(before) and would_blur(before, pulse) {
       omitted.push(crowded_out(pulse, before))
-    } else if @pulses.get(next) is some(after) and room_between(pulse, after) < 0 {
+    } else if @pulses.get(next) is some(after) and would_blur(pulse, after) {
       omitted.push(crowded_out(pulse, after))
     } else if not forecast.can_play(pulse, allowances.get(next)) {
       omitted.push(Omitted { note: note.index, reason: :too_hot })
     } else {
       // Notes get the lamp in the same order as they get the motor.
-      is_lit = can_light(merged, pulse.beat, @pulses[next..])
+      is_lit = can_light_note(merged, pulse, @pulses[next..])
       proof accepting(
         @pad,
         voice,
@@ -182,6 +182,7 @@ fn Track.shortest_pulse(self, voice: Voice, note: TimedNote) -> Pulse {
     is_lit: false,
     shape: @shapes[note.loudness - 1],
     beat: note.start,
+    beat_fraction: note.start_fraction,
     release: note.start + shortest_hold_ms,
     written_end: note.end,
   }
@@ -215,7 +216,14 @@ pub inline fn latest_cool_release(
   cool
 }
 
-// This is negative if the two would blur together.
+// Going by the beats alone, rounding would let through a few of the notes that are written just too
+// close, and make a steady run uneven.
+fn would_blur(first: Pulse, second: Pulse) -> Bool {
+  least_gap = shortest_hold_ms + first.shape.brake.ms + stillness_ms + second.shape.spin_up.ms
+  room_between(first, second) < 0 or written_gap_ms(first, second) < least_gap
+}
+
+// This is negative if there's too little stillness between the two.
 fn room_between(first: Pulse, second: Pulse) -> Int { second.start() - first.stop() - stillness_ms }
 
 fn crowded_out(loser: Pulse, winner: Pulse) -> Omitted {

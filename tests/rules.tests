@@ -35,6 +35,10 @@ fn beat_ms(score: Score, note: Note) -> Int {
   Int(note.start) * 60_000 / score.beats_per_minute / score.ticks_per_beat
 }
 
+fn written_gap(score: Score, note: Note, other: Note) -> Int {
+  (Int(note.start) - other.start).abs() * 60_000 / score.beats_per_minute / score.ticks_per_beat
+}
+
 // Heat is in milliseconds of full drive.
 fn heat_after(pad: Pad, heat: F64, frame: Frame) -> F64 {
   drive = F64(frame.drive) / 32767.0
@@ -102,7 +106,7 @@ fn is_outshone(
     each.pad == played.pad
       and each.note != played.note
       and not outranks(score, note.part, other.part)
-      and (beat_ms(score, other) - beat_ms(score, note)).abs() < 334
+      and written_gap(score, note, other) < 334
       and recording.at(beat_ms(score, other)).lamp == color_of(score, other)
   })
 }

@@ -1,6 +1,7 @@
 // Why an arrangement's lists tell the truth about what its pads play.
 part of arrangement
 
+import ../plan { gaps_are_as_written, is_spaced_as_written }
 import ../priority { gives_way_despite_lesser, gives_way_to_anything, latest_gives_way }
 
 spec fn are_seats_of(pads: [Pad], seats: [Seat]) -> Bool {
@@ -335,6 +336,23 @@ proof fn pulses_are_played_notes(
     every pulse in seat.track.pulses {
       is_note_of(score, pulse) and is_played(outcomes, pulse.note)
     }
+  }
+}
+
+proof fn track_keeps_written_gaps(score: Score, track: Track) {
+  require track.pulses.all(pulse => is_note_of(score, pulse))
+  claim keeps_written_gaps(score, track.pulses)
+
+  gaps_are_as_written(score, track.pulses)
+}
+
+proof fn seats_keep_written_gaps(score: Score, seats: [Seat], pulses: [List<Pulse>]) {
+  require are_laid_out(seats, pulses)
+  require every found in pulses { found.all(pulse => is_note_of(score, pulse)) }
+  claim every found in pulses { keeps_written_gaps(score, found) }
+
+  prove every seat in seats { keeps_written_gaps(score, seat.track.pulses) } by {
+    track_keeps_written_gaps(score, seat.track)
   }
 }
 

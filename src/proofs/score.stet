@@ -14,6 +14,7 @@ spec fn gathered(score: Score, part: Int, stress: Int, count: Int) -> [TimedNote
     TimedNote {
       index: count - 1,
       start: time_of(score, note.start),
+      start_fraction: fraction_at(score, note.start),
       end: time_of(score, note.start + note.length),
       ticks: note.length,
       loudness: note.loudness,

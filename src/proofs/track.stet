@@ -2,8 +2,8 @@
 part of track
 
 import ../heat { allows_what_stays_cool, cool_in_two_parts, cooler_without, stays_cool }
-import ../lamp { has_flash_near }
-import ../plan { is_clear_before, is_felt_on, is_spaced }
+import ../lamp { is_outshone }
+import ../plan { can_precede, is_clear_before, is_felt_on, is_spaced }
 import ../priority { explain, explained_by_more, is_explained, too_hot_between }
 
 spec fn has_played(forecast: Forecast, pad: Pad, pulses: [Pulse]) -> Bool {
@@ -51,6 +51,7 @@ spec fn is_sound(
   omitted: [Omitted],
 ) -> Bool {
   is_playable(pad, pulses)
+    and is_spaced_as_written(pulses)
     and is_well_lit(pulses)
     and is_added(voice, others, pulses)
     and are_short(voice.part, pulses)
@@ -71,9 +72,9 @@ proof fn offering(
   require is_sound(pad, voice, others, early + late, omitted), is_allowance_for(pad, next, late)
   require is_shortest(pad, pulse), comes_from(voice, pulse)
   require early.all(each => each.beat <= pulse.beat), late.is_empty() or pulse.beat < late[0].beat
-  claim if early.last() is some(before) and not is_clear_before(before, pulse) {
+  claim if early.last() is some(before) and not can_precede(before, pulse) {
     is_explained(pad, early + late, voice, crowded_out(pulse, before))
-  } else if late.first() is some(after) and not is_clear_before(pulse, after) {
+  } else if late.first() is some(after) and not can_precede(pulse, after) {
     is_explained(pad, early + late, voice, crowded_out(pulse, after))
   } else if not allows(pad, warmth_after_all(pad, cold_start(), early), pulse, next) {
     is_explained(pad, early + late, voice, Omitted { note: pulse.note, reason: :too_hot })
@@ -81,9 +82,9 @@ proof fn offering(
     early.all(each => each.beat < pulse.beat) and late.all(each => pulse.beat < each.beat)
   }
 
-  if early.last() is some(before) and not is_clear_before(before, pulse) {
+  if early.last() is some(before) and not can_precede(before, pulse) {
     explain(pad, early + late, voice, pulse, crowded_out(pulse, before))
-  } else if late.first() is some(after) and not is_clear_before(pulse, after) {
+  } else if late.first() is some(after) and not can_precede(pulse, after) {
     explain(pad, early + late, voice, pulse, crowded_out(pulse, after))
   } else if not allows(pad, warmth_after_all(pad, cold_start(), early), pulse, next) {
     heat_decides(pad, early, pulse, late, next)
@@ -107,10 +108,10 @@ proof fn accepting(
 ) {
   require is_sound(pad, voice, others, early + late, omitted), is_allowance_for(pad, next, late)
   require is_shortest(pad, pulse), comes_from(voice, pulse)
-  require early.is_empty() or is_clear_before(early[early.size - 1], pulse)
-  require late.is_empty() or is_clear_before(pulse, late[0])
+  require early.is_empty() or can_precede(early[early.size - 1], pulse)
+  require late.is_empty() or can_precede(pulse, late[0])
   require allows(pad, warmth_after_all(pad, cold_start(), early), pulse, next)
-  require pulse.is_lit != (has_flash_near(early, pulse.beat) or has_flash_near(late, pulse.beat))
+  require pulse.is_lit != (is_outshone(early, pulse) or is_outshone(late, pulse))
   claim is_sound(pad, voice, others, early + [pulse] + late, omitted)
 
   fits_between(pad, early, pulse, late, next)
@@ -120,7 +121,7 @@ proof fn accepting(
 
 proof fn lights_between(early: [Pulse], pulse: Pulse, late: [Pulse]) {
   require is_well_lit(early + late)
-  require pulse.is_lit != (has_flash_near(early, pulse.beat) or has_flash_near(late, pulse.beat))
+  require pulse.is_lit != (is_outshone(early, pulse) or is_outshone(late, pulse))
   claim is_well_lit(early + [pulse] + late)
 }
 
