@@ -1,4 +1,4 @@
-import feel { Arrangement, Frame, Pad, Player, Refusal, Score, arrange }
+import feel { Arrangement, Color, Frame, Pad, Player, Refusal, Score, Tap, Tapped, arrange }
 import ./samples { held, score_of, sixteenths, usual }
 
 // Sixteen joined beats take this motor to its heat limit.
@@ -170,4 +170,61 @@ test "a motor that never cools stops the next tune only if it's warm" {
   expect play_out(edit player) == rest(-48 - 334, 334) + steps_of(one_note)
   expect_refusal(player, one_note, :never_cools)
   expect_refusal(player, arrange(sixteenths(), [usual]), :different_pads)
+}
+
+fn turned_off(pad: Pad) -> Pad { Pad { ..pad, comfort_limit: 0 } }
+
+test "a tune waits only for the motors that it uses, and a later one for what's left" {
+  one_note = score_of([1], held(0, [0], 4))
+  var player = finished(arrange(joined_beats(), [hot, usual]))
+  expect player.time_ms == 8018 and player.cool_down_ms() == 9536
+
+  player.hand_over(arrange(one_note, [turned_off(hot), usual]))
+  expect player.time_ms == -383
+  _ = play_out(edit player)
+  expect player.time_ms == 518 and player.cool_down_ms() == 8635
+
+  player.hand_over(arrange(one_note, [hot, usual]))
+  expect player.time_ms == -8732
+}
+
+test "after three hot minutes, a tune that leaves the hot pad alone waits only 334 ms" {
+  sluggish = Pad { ..hot, heat_limit_ms: 60_000, cooling_percent: 10 }
+  score = score_of([1], held(0, List.filled_by(360, beat => u32(4 * beat)), 4))
+  var player = finished(arrange(score, [sluggish, usual]))
+  expect player.cool_down_ms() == 599_664
+
+  unused = each(turned_off(sluggish), Pad { ..sluggish, is_kept_for_taps: true })
+  player.hand_over(arrange(score, [unused, usual]))
+  expect player.time_ms == -383 and player.cool_down_ms() == 599_664
+}
+
+test "a motor that the rest didn't wait for has only its spare heat for taps" {
+  var player = finished(arrange(joined_beats(), [hot, usual]))
+  player.hand_over(arrange(score_of([1], []), [hot, usual]))
+  expect player.time_ms == -335
+  player.move_end_to(5000)
+
+  tap = Tap { pad: 0, color: Color { green: 255 } }
+  expect player.tap(tap) fails :too_hot
+  (time_ms, length_ms, answer) = each(
+    (-1, 0, Tapped { beat_ms: 96, held_ms: 20, is_lit: true }),
+    (999, 1000, Tapped { beat_ms: 1096, held_ms: 253, is_lit: true }),
+  )
+
+  while player.time_ms < time_ms { expect player.step() }
+  expect player.tap(Tap { ..tap, length_ms }) == answer
+}
+
+test "a warm motor that never cools bars only the tunes that use it" {
+  uncooled = Pad { ..usual, cooling_percent: 0 }
+  one_note = score_of([1], held(0, [0], 1))
+  on_both = arrange(one_note, [uncooled, usual])
+  var player = finished(on_both)
+  expect_refusal(player, on_both, :never_cools)
+
+  player.hand_over(arrange(one_note, [turned_off(uncooled), usual]))
+  expect player.time_ms == -383
+  _ = play_out(edit player)
+  expect_refusal(player, on_both, :never_cools)
 }
