@@ -150,6 +150,9 @@ pub spec fn Arrangement.keeps_written_gaps(self, score: Score) -> Bool {
   every pulses in @pulses { keeps_written_gaps(score, pulses) }
 }
 
+// Whether a pad plays any note, even one that it only doubles.
+pub spec fn Arrangement.uses(self, pad: Int) -> Bool { (@note_counts.get(pad) else 0) > 0 }
+
 // Whether a pad's lamp lights for another note whose written gap from this one is under 334 ms.
 pub spec fn Arrangement.is_lamp_taken(self, score: Score, pad: Int, note: Int) -> Bool {
   0 <= pad < @pulses.size and any pulse in @pulses[pad] {

@@ -169,6 +169,25 @@ pub spec fn Player.has_lasting_heat(self) -> Bool {
   any index, pad in @pads { pad.cooling_percent == 0 and @heat_of(index) > 0 }
 }
 
+// Whether a rest would leave every motor on which a tune plays a note cold.
+pub spec fn Player.is_ready_after(self, rest_ms: Int, tune: Arrangement) -> Bool {
+  every index, pad in @pads {
+    if tune.uses(index) { @heat_of(index) <= rest_ms * cooling_of(pad) }
+  }
+}
+
+pub spec fn Player.is_never_ready(self, tune: Arrangement) -> Bool {
+  any index, pad in @pads {
+    tune.uses(index) and pad.cooling_percent == 0 and @heat_of(index) > 0
+  }
+}
+
+// Whether the step after a rest this long is at tick 0 or a motor's start, or is past one.
+pub spec fn Player.begins_after(self, rest_ms: Int) -> Bool {
+  now = @time_ms + rest_ms + 1
+  now >= 0 or any index in 0..@pads.size { @pulses_of(index).any(pulse => pulse.start() <= now) }
+}
+
 // Whether every pad is off now, and stays off for this many more steps unless it's tapped.
 pub spec fn Player.rests_for(self, ms: Int) -> Bool {
   @frames.all(frame => frame == Frame {}) and every index in 0..@pads.size {
@@ -199,7 +218,7 @@ pub fn Player.hand_over(edit self, arrangement: Arrangement) fails Refusal {
     fails :still_playing
   } else if not have_same_motors(old @pads, arrangement.pads) {
     fails :different_pads
-  } else if (old self).has_lasting_heat() {
+  } else if (old self).is_never_ready(arrangement) {
     fails :never_cools
   } else {
     succeeds
@@ -214,6 +233,13 @@ pub fn Player.hand_over(edit self, arrangement: Arrangement) fails Refusal {
   }
 
   claim every index in 0..@pads.size { @heat_of(index) == (old self).heat_of(index) }
+
+  // Nobody waits for longer than the lamps and this tune's motors need.
+  claim if succeeds {
+    every ms: Int {
+      if ms >= 334 and (old self).is_ready_after(ms, arrangement) { @begins_after(ms) }
+    }
+  }
 
   if @time_ms < @end_ms { fail :still_playing }
   if not differ_only_in_settings(@pads, arrangement.pads) { fail :different_pads }

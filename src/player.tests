@@ -1,6 +1,6 @@
-// Compares tapping and stopping with a plain version. That one keeps every note and tap that a pad
-// has ever had, counts time in steps from the first, and tries a tap's lengths a millisecond at a
-// time.
+// Compares tapping, stopping and handing over with a plain version. That one keeps every note and
+// tap that a pad has ever had, counts time in steps from the first, and tries a tap's lengths a
+// millisecond at a time.
 import ../tests/samples { Lesson }
 
 // A note or a tap. `note` is an index only for a note of the present tune. `cut_off` is the pad's
@@ -129,6 +129,18 @@ fn PlainBench.stop(edit self) {
   @is_stopped = true
 }
 
+// Returns none if a motor that the tune uses would never be cold.
+fn PlainBench.rest_before(self, tune: Arrangement) -> Int? {
+  var rest_ms = 334
+  for at, plain in @pads {
+    if tune.pulses[at].is_empty() { continue }
+    if plain.heat > 0 and plain.pad.cooling_percent == 0 { return none }
+    while plain.heated(plain.heat, 0, rest_ms) > 0 { rest_ms += 1 }
+  }
+
+  rest_ms
+}
+
 fn PlainBench.play(edit self, tune: Arrangement, rest_ms: Int) {
   pulses = tune.pulses.flat_map(each => each)
   @zero = @step + rest_ms - min(pulses.map(each => each.start()).min() else 0, 0)
@@ -196,10 +208,12 @@ fn compare_lesson(seed: u64, has_stops: Bool = false) -> List<Answer> {
         bench.stop()
       }
       :play(next) => {
-        player.hand_over(next) catch :never_cools { break }
-        var rest_ms = 334
-        while bench.pads.any(plain => plain.heated(plain.heat, 0, rest_ms) > 0) { rest_ms += 1 }
-        bench.play(next, rest_ms)
+        if bench.rest_before(next) is some(rest_ms) {
+          player.hand_over(next)
+          bench.play(next, rest_ms)
+        } else {
+          expect player.hand_over(next) fails :never_cools
+        }
       }
       :step => {
         expect player.step() and player.time_ms == bench.step - bench.zero

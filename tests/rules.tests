@@ -276,7 +276,7 @@ fn tap_along(seed: u64, has_stops: Bool) -> List<List<(Pad, Frame)>> {
       :stop => player.stop()
       :play(next) => {
         expect player.frames.all(frame => frame == Frame {})
-        player.hand_over(next) catch :never_cools { break }
+        player.hand_over(next) catch :never_cools { continue }
         untapped = Player(next)
       }
       :step => {
