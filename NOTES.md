@@ -39,7 +39,7 @@ None.
 - A tap is answered at once. It's played as a note would be, on its pad alone and from the very next frame, for as much of its length as heat, the next note and the end allow. A refusal changes nothing.
 - A note that a pad only doubles outranks a tap there too.
 - A tap is lit unless its beat is less than 334 ms from that of a lit note or tap on its pad, past or still to come. A black one takes its turn at the lamp too.
-- Taps are taken during the rest after a handing over, which gets no longer. Their heat counts toward the next rest, so a tap that warms a motor that never cools bars every later tune.
+- Taps are taken during the rest after a handing over, which gets no longer. Their heat counts toward the next rest, so a tap that warms a motor that never cools bars every later tune that uses it.
 - `move_end_to` can only move the end later, to any time, and that reopens a finished player unless it's stopped. It doesn't lengthen a tap that has been answered, and the next tune has its own end.
 - A stop is never refused. It drops what's left of the tune and its taps, and the end becomes the first frames after it in which everything is off. A player that had finished gives no more frames.
 - The heat limit wins over a quick stop. In each millisecond a stopped motor gets the strongest brake that comfort and heat allow, even where a gentler start would reach rest much sooner.
@@ -48,7 +48,7 @@ None.
 - A stop doesn't change the arrangement, whose lists and counts describe the tune played whole.
 - A player takes its next tune only at the end, wherever a stop or `move_end_to` has put that.
 - The last frames of a tune turn every motor and lamp off.
-- The rest before a tune is counted in steps. Time that passes between steps cools nothing, and the whole bench waits for the motor that's slowest to cool, even one that the next tune doesn't use.
+- The rest before a tune is counted in steps. Time that passes between steps cools nothing. The whole bench waits for the slowest to cool of the motors on which that tune plays a note, even a doubled one.
 - Arranging, making a player and handing over may allocate.
 - Each pad states its cooling, since a heat limit says little without it.
 - A score has one tempo, and its notes have no pitch.

@@ -168,7 +168,9 @@ fn main() {
 What was left of the tune and its taps is dropped, in free play and in the rest before a tune too. `is_stopped` is true until the next handing over. Until then a tap on a pad that's on is `too_late`, and moving the end or stopping again changes nothing. The arrangement still describes the whole tune, and handing it over again plays it from the start.
 
 ## Playing again
-`hand_over` gives a finished player its next arrangement, or the same one again. The player keeps its motors' heat. It gives frames with everything off for `cool_down_ms` or 334 ms, whichever is longer, and then just the frames and times that a new player would. During the rest, time counts up toward the new tune, and taps are taken without making it longer. A tap's heat counts toward the next rest. Handing over allocates. It also ends a stop, so after one, wait for the teacher.
+`hand_over` gives a finished player its next arrangement, or the same one again. The player keeps its motors' heat. It gives frames with everything off until the motors that the new tune uses are cold, and for at least 334 ms, and then just the frames and times that a new player would. During the rest, time counts up toward the new tune, and taps are taken without making it longer. A tap's heat counts toward the next rest. Handing over allocates. It also ends a stop, so after one, wait for the teacher.
+
+A tune uses a motor if it plays a note there, even a doubled one, as `note_counts` shows. So to go on without waiting for a hot pad, turn it off or keep it for taps. Its motor goes on cooling, and what heat it has left counts against its taps and toward any later tune that uses it. `cool_down_ms` is the time until every motor is cold, used or not. Only steps cool a motor.
 
 A refusal leaves the player as it was, and gives the first of these reasons that applies.
 
@@ -176,7 +178,7 @@ A refusal leaves the player as it was, and gives the first of these reasons that
 |-|-|
 | `still_playing` | The last frames of the present tune haven't been given |
 | `different_pads` | The new pads differ in number, or in anything but their comfort limits and which are kept for taps |
-| `never_cools` | A motor is warm, and its `cooling_percent` is 0 |
+| `never_cools` | A motor that the new tune uses is warm, and its `cooling_percent` is 0 |
 
 **Keep one player for a bench.** A new `Player` takes its motors to be cold, and knows nothing of earlier flashes. To change tunes early, stop the player, step it to its end and hand over.
 
@@ -209,7 +211,7 @@ These hold for every score and every bench, and any mix of steps, taps, moved en
 - Between any two of its notes or taps, a pad and its lamp are off for at least 20 ms, even across a stop or a handing over.
 - The last frames turn every motor and lamp off.
 - `cool_down_ms` is just long enough for every motor to be cold.
-- `hand_over` refuses a tune in just the three cases under "Playing again", with the first reason that applies, and then changes nothing. Otherwise the motors keep their heat, and everything stays off for at least 334 ms unless it's tapped.
+- `hand_over` refuses a tune in just the three cases under "Playing again", with the first reason that applies, and then changes nothing. Otherwise the motors keep their heat, and everything stays off for at least 334 ms unless it's tapped. The rest is no longer than 334 ms or than the new tune's motors need to be cold, whichever is more.
 - A player's `step`, `tap` and `move_end_to` never allocate, free, panic or hang.
 
 **Stopping**

@@ -26,7 +26,7 @@ pub type Refusal =
   // The new arrangement's pads differ in number, or in anything but their comfort limits and
   // which are kept for taps.
   | different_pads
-  // A motor is warm, and sheds no heat.
+  // A motor that the new tune uses is warm, and sheds no heat.
   | never_cools
 
 pub Refusal is Shown {
@@ -211,8 +211,9 @@ pub fn Player.new(arrangement: Arrangement) -> Player {
 }
 
 // Gives a player that has finished its next tune, which may be the same one. Its steps then keep
-// everything but taps off for `cool_down_ms` or 334 ms, whichever is longer, and go on as a new
-// player's would. A refusal changes nothing. This ends a stop, so after one, wait for the teacher.
+// everything but taps off until the motors that the tune uses are cold, and for at least 334 ms,
+// and go on as a new player's would. A refusal changes nothing. This ends a stop, so after one,
+// wait for the teacher.
 pub fn Player.hand_over(edit self, arrangement: Arrangement) fails Refusal {
   claim if old @time_ms < old @end_ms {
     fails :still_playing
@@ -243,13 +244,32 @@ pub fn Player.hand_over(edit self, arrangement: Arrangement) fails Refusal {
 
   if @time_ms < @end_ms { fail :still_playing }
   if not differ_only_in_settings(@pads, arrangement.pads) { fail :different_pads }
-  cool_down_ms = @cool_down_ms() else fail :never_cools
+  rest_ms = @rest_before(arrangement) else fail :never_cools
   motors = List.filled_by(@pads.size, index => {
     @channels[index].motor.with_settings(arrangement.pads[index])
   })
 
   pasts = @channels.map(channel => channel.past.with_notes(channel.pulses).moved_by(-@time_ms))
-  self = player_of(arrangement, motors, pasts, max(cool_down_ms, flash_gap_ms))
+  self = player_of(arrangement, motors, pasts, rest_ms)
+}
+
+// Returns none if a motor that the tune uses will never be cold. The others aren't waited for. They
+// keep their heat, which any tap or later tune has to allow for.
+fn Player.rest_before(self, tune: Arrangement) -> Int? {
+  proved require tune.pads.size == @pads.size
+  claim (result is none) == @is_never_ready(tune)
+  claim if result is some(ms) {
+    334 <= ms <= 1 << 47
+      and @is_ready_after(ms, tune)
+      and (ms == 334 or not @is_ready_after(ms - 1, tune))
+  }
+
+  var longest = flash_gap_ms
+  for index, channel in @channels {
+    if tune.note_counts[index] > 0 { longest = max(longest, try channel.motor.cool_down_ms()) }
+  }
+
+  longest
 }
 
 // Moves the present tune's end later, for free play, even if the player has finished. The added
@@ -266,17 +286,18 @@ pub fn Player.move_end_to(edit self, end_ms: Int) {
   if not @is_stopped { @end_ms = max(@end_ms, end_ms) }
 }
 
-// Every tune is planned for cold motors, so the rest has to be long enough to cool these. The
-// pasts are on a clock whose 0 is now.
+// Every tune is planned for cold motors, so the rest has to be long enough to cool those that it
+// uses. The pasts are on a clock whose 0 is now.
 fn player_of(arrangement: Arrangement, motors: [Motor], pasts: [Past], rest_ms: Int) -> Player {
   proved require motors.size == pasts.size == arrangement.pads.size and 0 <= rest_ms <= 1 << 47
   proved require every index, motor in motors {
     motor.pad == arrangement.pads[index]
       and motor.speed == 0
-      and motor.heat <= rest_ms * motor.cooling
+      and if arrangement.uses(index) { motor.heat <= rest_ms * motor.cooling }
   }
 
   claim result.is_playing(arrangement) and result.rests_for(rest_ms)
+  claim result.begins_after(rest_ms)
   claim every index, motor in motors { result.heat_of(index) == motor.heat }
   claim every index, past in pasts { result.channels[index].past == past.moved_by(result.time_ms) }
   claim result.time_ms < 0 <= result.end_ms
@@ -285,6 +306,9 @@ fn player_of(arrangement: Arrangement, motors: [Motor], pasts: [Past], rest_ms: 
   for index, pulses in arrangement.pulses {
     invariant -65_535 <= start_ms <= 0 <= end_ms
     invariant every done in 0..index { are_within(arrangement.pulses[done], start_ms, end_ms) }
+    invariant start_ms == 0 or any done in 0..index {
+      arrangement.pulses[done].any(pulse => pulse.start() == start_ms)
+    }
 
     proof first_and_last_bound_all(arrangement.pads[index], pulses)
     if pulses.first() is some(first) { start_ms = min(start_ms, first.start()) }
@@ -354,7 +378,7 @@ pub fn Player.step(edit self) -> Bool {
 }
 
 // Returns how long the bench has to rest from now until every motor is cold, or none if one never
-// cools. `hand_over` does this waiting itself.
+// cools. `hand_over` does its own waiting, for just the motors that the next tune uses.
 pub fn Player.cool_down_ms(self) -> Int? {
   claim if result is some(ms) {
     @is_cold_after(ms) and (ms == 0 or not @is_cold_after(ms - 1))

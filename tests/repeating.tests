@@ -81,13 +81,16 @@ test "a motor keeps its heat through a rest of minutes, even if its pad is turne
   rest_ms = player.cool_down_ms() else panic("the motor cools")
   expect rest_ms > 200_000
 
-  next = arrange(joined_beats(), [Pad { ..sluggish, comfort_limit: each(0, 200) }])
+  next = arrange(joined_beats(), [each(sluggish, turned_off(sluggish))])
   player.hand_over(next)
+
+  // Nothing waits for a pad that's off, so there free play takes up the time.
+  player.move_end_to(player.time_ms + rest_ms)
   for left in reverse 0..rest_ms {
     expect player.step() and player.frames == [Frame {}] and player.cool_down_ms() == left
   }
 
-  expect play_out(edit player) == steps_of(next)
+  expect play_out(edit player) == if next.played.is_empty() { [] } else { steps_of(next) }
 }
 
 fn expect_refusal(take player: Player, next: Arrangement, reason: Refusal) {
@@ -207,13 +210,11 @@ test "a motor that the rest didn't wait for has only its spare heat for taps" {
 
   tap = Tap { pad: 0, color: Color { green: 255 } }
   expect player.tap(tap) fails :too_hot
-  (time_ms, length_ms, answer) = each(
-    (-1, 0, Tapped { beat_ms: 96, held_ms: 20, is_lit: true }),
-    (999, 1000, Tapped { beat_ms: 1096, held_ms: 253, is_lit: true }),
-  )
-
-  while player.time_ms < time_ms { expect player.step() }
-  expect player.tap(Tap { ..tap, length_ms }) == answer
+  while player.time_ms < -1 { expect player.step() }
+  expect player.tap(tap) == Tapped { beat_ms: 96, held_ms: 20, is_lit: true }
+  while player.time_ms < 999 { expect player.step() }
+  expect player.tap(Tap { ..tap, length_ms: 1000 })
+    == Tapped { beat_ms: 1096, held_ms: 253, is_lit: true }
 }
 
 test "a warm motor that never cools bars only the tunes that use it" {

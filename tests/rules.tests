@@ -223,7 +223,18 @@ test "heat costs a note only if the drives would really pass the limit" (seed: u
   }
 }
 
-test "a later tune waits for the motors and lamps, and then plays as if it were the first" (
+// How long a motor that cools would take to be cold after its drives.
+fn cool_down_ms(pad: Pad, recording: Recording) -> Int {
+  cooling = pad.cooling_percent * 32_767 / 100
+  var heat = 0
+  for frame in recording.frames {
+    heat = max(heat + (frame.drive * frame.drive).ceil_div(32_767) - cooling, 0)
+  }
+
+  heat.ceil_div(cooling)
+}
+
+test "a later tune waits for its motors and lamps, and then plays as if it were the first" (
   seed: u64,
 ) {
   (score, cooling_or_not) = random_case(:crowded, seed)
@@ -238,7 +249,14 @@ test "a later tune waits for the motors and lamps, and then plays as if it were 
 
   var player = Player(arrange(score, pads))
   first = record_to_end(edit player)
-  rest_ms = max(player.cool_down_ms() else panic("every motor cools"), 334)
+  cool_downs = List.filled_by(pads.size, at => cool_down_ms(pads[at], first[at]))
+  expect player.cool_down_ms() == cool_downs.max()
+
+  var rest_ms = 334
+  for at, ms in cool_downs {
+    if next.note_counts[at] > 0 { rest_ms = max(rest_ms, ms) }
+  }
+
   player.hand_over(next)
   second = record_to_end(edit player)
   for at, alone in record(next) {

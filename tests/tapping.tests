@@ -241,10 +241,11 @@ test "a tap in the rest is within the new comfort limit" {
   expect player.tap(tap_of()) fails :no_pad
 }
 
-test "a tap that warms a motor that never cools bars the next tune" {
+test "a tap that warms a motor that never cools bars a tune that uses it" {
   uncooled = [Pad { ..usual, cooling_percent: 0 }]
   var player = playing([], 0, uncooled)
   player.move_end_to(1000)
   _ = player.tap(tap_of())
-  expect handed(player, [], 0, uncooled) fails :never_cools
+  expect handed(player, [0], 0, uncooled) fails :never_cools
+  expect handed(player, [], 0, uncooled).time_ms == -335
 }
