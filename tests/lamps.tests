@@ -1,4 +1,4 @@
-import feel { Arrangement, Color, Part, Player, Score, arrange }
+import feel { Arrangement, Color, Loudness, Note, Part, Player, Score, arrange }
 import ./samples { held, hits, quick, score_of, sixteenths, usual }
 
 const red = Color { red: 200 }
@@ -76,4 +76,22 @@ test "the more important part keeps its light, even off the beat" {
   arrangement = arrange(score, [usual])
   expect arrangement.played.size == 4
   expect flashes(arrangement, 0) == [(250, red), (1500, blue)]
+}
+
+// A part with notes on the beats, and a lesser red one between them.
+fn with_red_between(color: Color, loudness: Loudness) -> Score {
+  notes = hits(0, [0, 4]).map(note => Note { ..note, loudness }) + hits(1, [2, 6])
+  Score {
+    ..score_of([], notes),
+    parts: [Part { importance: 2, color }, Part { importance: 1, color: red }],
+  }
+}
+
+test "a note that comes out black is felt, and leaves the lamp to a lesser part" {
+  faint = Color { blue: 1 }
+  black = arrange(each(with_red_between(Color {}, 100), with_red_between(faint, 99)), [usual])
+  expect black.played.size == 4 and flashes(black, 0) == [(250, red), (750, red)]
+
+  lit = arrange(with_red_between(faint, 100), [usual])
+  expect lit.played.size == 4 and flashes(lit, 0) == [(0, faint), (500, faint)]
 }

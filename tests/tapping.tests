@@ -79,6 +79,14 @@ test "a tap needs 20 ms of stillness after another, and 334 ms after a lit one t
   expect player.tap(tap_of()) == lit(382, 20)
 }
 
+test "a tap that comes out black isn't lit, and leaves the lamp to the next" {
+  var player = free_until(1000)
+  expect player.tap(Tap { pad: 0, color: Color {} }) == dark(48, 20)
+  player = at(player, 105)
+  expect player.tap(tap_of()) == lit(154, 20)
+  expect frames_of(player)[154].lamp == green
+}
+
 test "a tap is held until the next note needs the pad, and never takes a note's light" {
   (time_ms, answer) = each(
     (499, lit(548, 366)),
