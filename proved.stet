@@ -213,7 +213,7 @@ pub fn keeps_the_tune(tune: Arrangement, calls: [Call], index: Size) -> Bool {
 }
 
 // Taps any player, and returns whether the pad is at the tap's level for as long as the answer
-// says, with the light that it says.
+// says, with the light that it says. A tap that's said to be lit has to be seen.
 pub fn is_tap_played(take player: Player, tap: Tap) -> Bool {
   claim result
 
@@ -225,6 +225,7 @@ pub fn is_tap_played(take player: Player, tap: Tap) -> Bool {
     (frame, pad) = (player.frames[tap.pad], player.pads[tap.pad])
     wanted = 8 * min(pad.comfort_limit, pad.strength) * tap.loudness
     if frame.vibration == 0 or (1000 * frame.vibration - wanted).abs() >= 1200 { return false }
+    if answer.is_lit and frame.lamp == Color {} { return false }
     percent = if answer.is_lit { Int(tap.loudness) } else { 0 }
     if frame.lamp.red != tap.color.red * percent / 100 { return false }
     if frame.lamp.green != tap.color.green * percent / 100 { return false }

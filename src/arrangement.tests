@@ -239,6 +239,12 @@ fn plain_lit(tune: Score, plan: [PlainPulse]) -> List<Size> {
 
   var lit = List<PlainPulse>()
   for each in in_turn {
+    note = tune.notes[each.note]
+    color = tune.parts[note.part].color
+    if [color.red, color.green, color.blue].all(full => Int(full) * note.loudness / 100 == 0) {
+      continue
+    }
+
     is_free = lit.all(
       other => (other.beat - each.beat).abs() >= 334 and plain_written_gap(tune, other, each) >= 334
     )

@@ -23,9 +23,18 @@ pub spec fn is_outshone(pulses: [Pulse], note: Pulse) -> Bool {
   }
 }
 
-// Whether each pulse is lit unless it's too near a lit one, and dark if it is.
+// Whether any color is left once a pulse's is scaled by its loudness.
+pub spec fn has_color(pulse: Pulse) -> Bool {
+  pulse.color.red * pulse.shape.loudness >= 100
+    or pulse.color.green * pulse.shape.loudness >= 100
+    or pulse.color.blue * pulse.shape.loudness >= 100
+}
+
+// Whether each pulse is lit just if it has some color, and isn't too near a lit one.
 pub spec fn is_well_lit(pulses: [Pulse]) -> Bool {
-  every pulse in pulses { pulse.is_lit != is_outshone(pulses, pulse) }
+  every pulse in pulses {
+    pulse.is_lit == (has_color(pulse) and not is_outshone(pulses, pulse))
+  }
 }
 
 // Whether a lamp shows a pulse as it should at some time.

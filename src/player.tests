@@ -179,8 +179,9 @@ fn PlainBench.answer(edit self, tap: Tap) -> Answer {
     burst.held += 1
   }
 
-  burst.is_lit =
-    plain.bursts.all(each => not each.is_lit or (each.beat() - burst.beat()).abs() >= 334)
+  colors = [tap.color.red, tap.color.green, tap.color.blue]
+  burst.is_lit = colors.any(full => Int(full) * tap.loudness / 100 > 0)
+    and plain.bursts.all(each => not each.is_lit or (each.beat() - burst.beat()).abs() >= 334)
   @pads[tap.pad].bursts.push(burst)
   :taken(Tapped { beat_ms: burst.beat() - @zero, held_ms: burst.held, is_lit: burst.is_lit })
 }

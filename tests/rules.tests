@@ -93,7 +93,7 @@ test "no lamp gets brighter twice in less than 334 ms" (seed: u64) {
   for recording in record(arrange(score, pads)) { expect_slow_flashing(recording.frames) }
 }
 
-// Whether the lamp is taken, near a played note, by one that's at least as important.
+// Whether the lamp is taken, near a played note, by one that's seen and is at least as important.
 fn is_outshone(
   score: Score,
   arrangement: Arrangement,
@@ -107,6 +107,7 @@ fn is_outshone(
       and each.note != played.note
       and not outranks(score, note.part, other.part)
       and written_gap(score, note, other) < 334
+      and color_of(score, other) != Color {}
       and recording.at(beat_ms(score, other)).lamp == color_of(score, other)
   })
 }

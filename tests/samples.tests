@@ -58,13 +58,25 @@ pub type Kind = crowded | varied | sustained | steady | long
 
 pub fn random_case(kind: Kind, seed: u64) -> (Score, List<Pad>) {
   var rng = random.new(seed)
-  match kind {
+  (score, pads) = match kind {
     :crowded => crowded_case(edit rng)
     :varied => varied_case(edit rng)
     :sustained => sustained_case(edit rng)
     :steady => steady_case(edit rng)
     :long => long_case(edit rng)
   }
+
+  (with_faint_parts(edit rng, score), pads)
+}
+
+// Makes some parts black, or so faint that their softer notes come out black.
+fn with_faint_parts(edit rng: random.Rng, take score: Score) -> Score {
+  faint = [Color {}, Color { red: 1 }, Color { green: 2 }, Color { blue: 4 }]
+  for edit part in score.parts {
+    if rng.below(4) == 0 { part.color = faint[rng.below(faint.size)] }
+  }
+
+  score
 }
 
 // A short, crowded tune for a small bench, so that notes often compete for time and for heat.
@@ -192,11 +204,14 @@ pub fn Lesson.new(seed: u64, has_stops: Bool = false) -> Lesson {
   tunes = List.filled_by(if has_stops { 10 } else { 3 }, _ => {
     (score, others) = crowded_case(edit rng)
     notes = score.notes.first_items(pick(edit rng, [0, 3, 8, 25]))
-    arrange(Score { ..score, notes }, List.filled_by(bench.size, at => Pad {
-      ..bench[at],
-      comfort_limit: others[at % others.size].comfort_limit,
-      is_kept_for_taps: rng.below(5) == 0,
-    })) catch _ {
+    arrange(
+      with_faint_parts(edit rng, Score { ..score, notes }),
+      List.filled_by(bench.size, at => Pad {
+        ..bench[at],
+        comfort_limit: others[at % others.size].comfort_limit,
+        is_kept_for_taps: rng.below(5) == 0,
+      }),
+    ) catch _ {
       panic("every note has a part")
     }
   })

@@ -2,7 +2,7 @@
 part of player
 
 import ../heat { allowance_decides, allows, is_allowance_from }
-import ../lamp { has_flash_near }
+import ../lamp { has_color, has_flash_near }
 
 spec fn TapPulse.is_due(self, now: Int) -> Bool { @start <= now < @stop() }
 spec fn TapPulse.before(self) -> Warmth { Warmth { heat: @heat, time: 0 } }
@@ -72,7 +72,7 @@ spec fn has_taken(before: Channel, after: Channel, tap: Tap, start: Int, answer:
     and taken.earlier == before.past
     and is_as_answered(taken, tap, answer)
     and 20 <= answer.held_ms <= max(tap.length_ms, 20)
-    and answer.is_lit != before.is_lamp_taken(answer.beat_ms)
+    and answer.is_lit == (has_color(taken.pulse) and not before.is_lamp_taken(answer.beat_ms))
     and (answer.is_lit or after.past.flash == before.past.flash)
     and if before.past.stop is some(stop) { stop + 20 <= start }
 }
@@ -97,6 +97,7 @@ spec fn is_as_answered(taken: TapPulse, tap: Tap, answer: Tapped) -> Bool {
     and taken.beat() == answer.beat_ms
     and taken.pulse.release - taken.pulse.beat == answer.held_ms
     and taken.pulse.is_lit == answer.is_lit
+    and if answer.is_lit { has_color(taken.pulse) }
 }
 
 // One allowance settles whether a tap and the whole rest of the tune would stay cool.
@@ -141,6 +142,7 @@ pub proof fn tap_is_held(player: Player, tap: Tap, answer: Tapped) {
     and frame.lamp.red == tap.color.red * percent / 100
     and frame.lamp.green == tap.color.green * percent / 100
     and frame.lamp.blue == tap.color.blue * percent / 100
+  claim answer.is_lit == (frame.lamp != Color {})
 }
 
 pub proof fn notes_ignore_taps(tune: Arrangement, untapped: Player, player: Player, index: Int) {
