@@ -16,6 +16,7 @@ None.
 10. From a stop until the next handing over, no motor is driven forward or speeds up, and no lamp is lit.
 11. A stopped tune always ends, and in its last frames every motor is still.
 12. With heat to spare, and ticks of at least 1 ms, writing a tune of one part some whole beats later never changes which of its notes are played or lit.
+13. A black note or tap never keeps another that's played from being lit.
 
 ## Other rules
 - Of two parts with the same importance, the one that's listed first wins, both the motor and the lamp.
@@ -33,12 +34,13 @@ None.
 - A chord keeps its loudest note, then the one that's written longest in ticks, and then the one that's listed first. Notes of one part and one stress are a chord if they start in the same millisecond.
 - A note is shortened, for time or for heat, before any note of its own part is omitted. Earlier notes get any spare heat first.
 - Whether a note or a tap fits is judged at its shortest. So a soft one can be turned down as too hot even where holding it longer would have let the motor cool before it brakes.
-- A lit note turns the lamp on at the beat in its part's color, scaled by the note's loudness, and it fades while the motor brakes. It takes its turn at the lamp even if that color comes out black.
+- A lit note turns the lamp on at the beat in its part's color, scaled by the note's loudness, and it fades while the motor brakes.
+- A black note or tap competes for the motor like any other. One that it crowds out isn't played, and so isn't seen either.
 - A pad that doubles a part chooses which notes to light from those that it plays itself.
 - Arranging treats a pad that's kept for taps as off. It takes taps up to its own comfort limit, and the mark may change at a handing over.
 - A tap is answered at once. It's played as a note would be, on its pad alone and from the very next frame, for as much of its length as heat, the next note and the end allow. A refusal changes nothing.
 - A note that a pad only doubles outranks a tap there too.
-- A tap is lit unless its beat is less than 334 ms from that of a lit note or tap on its pad, past or still to come. A black one takes its turn at the lamp too.
+- A tap is lit unless it comes out black, or its beat is less than 334 ms from that of a lit note or tap on its pad, past or still to come.
 - Taps are taken during the rest after a handing over, which gets no longer. Their heat counts toward the next rest, so a tap that warms a motor that never cools bars every later tune that uses it.
 - `move_end_to` can only move the end later, to any time, and that reopens a finished player unless it's stopped. It doesn't lengthen a tap that has been answered, and the next tune has its own end.
 - A stop is never refused. It drops what's left of the tune and its taps, and the end becomes the first frames after it in which everything is off. A player that had finished gives no more frames.

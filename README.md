@@ -183,7 +183,9 @@ A refusal leaves the player as it was, and gives the first of these reasons that
 **Keep one player for a bench.** A new `Player` takes its motors to be cold, and knows nothing of earlier flashes. To change tunes early, stop the player, step it to its end and hand over.
 
 ## Flashing
-Notes and taps that light a lamp are at least 334 ms apart, which is under 3 flashes a second. Two notes both light it only if their written gap is at least 334 ms too, so at 180 beats a minute every other beat is lit. The lamp goes to the more important part first, then to the stronger beat, and then to the earlier note. Any other note leaves it dark, but is still felt and listed as played. A tap is lit unless its beat is less than 334 ms from that of a lit note or tap on its pad, past or still to come, and is felt either way. The limit can't be turned off.
+Notes and taps that light a lamp are at least 334 ms apart, which is under 3 flashes a second. Two notes both light it only if their written gap is at least 334 ms too, so at 180 beats a minute every other beat is lit. The lamp goes to the more important part first, then to the stronger beat, and then to the earlier note. Any other note leaves it dark, but is still felt and listed as played. A tap with some color is lit unless its beat is less than 334 ms from that of a lit note or tap on its pad, past or still to come, and is felt either way. The limit can't be turned off.
+
+A note or a tap whose color comes out black, once it's scaled by its loudness and rounded down, isn't lit and takes no turn at the lamp. It's felt as usual. So use `Color {}` for a part that's only felt.
 
 **The limit is for each lamp alone, and is no medical guarantee.** A child who can see several lamps can see more than 3 flashes a second. Ask before seating one who is sensitive to flashing.
 
@@ -224,7 +226,7 @@ These hold for every score and every bench, and any mix of steps, taps, moved en
 - Whatever is tapped, each note has the same drives, vibration and light, at the same times.
 - A tap is refused in just the five cases under "Tapping along", with the first reason that applies, and then changes nothing.
 - An accepted tap starts in the next frame, on its own pad alone. From the beat in its answer, and for as long as that says, it's at its level as a note would be. That's at least 20 ms, and otherwise no more than its length.
-- It's lit unless its beat is less than 334 ms from that of a lit note or tap on its pad. The lamp has the tap's color, scaled by its loudness.
+- It's lit unless it comes out black, or its beat is less than 334 ms from that of a lit note or tap on its pad. The lamp has the tap's color, scaled by its loudness.
 - After a stop or a handing over, it's proved that a tap waits long enough for what was felt and seen before. That it's never `blurred` or left dark without need is only tested.
 - `move_end_to` changes nothing but the end, and only to a later time.
 - A pad that's kept for taps plays no note.
@@ -232,7 +234,7 @@ These hold for every score and every bench, and any mix of steps, taps, moved en
 **Every note is accounted for**
 - Every note of the score is listed exactly once, in `played` or in `omitted`. That the arranger reached a decision on each note is checked on every call.
 - A played note is felt on its part's pad. From its beat, and for at least 20 ms, the vibration is within 0.012 g of the note's level and is never 0. Vibration is rounded up to 0.01 g, so this doesn't show that a soft note is strong enough for a child to notice.
-- A played note is lit exactly when no other lit note of its pad has a written gap of less than 334 ms from it. If it's lit, the lamp has the part's color, scaled by the loudness, while the note is held. The lamp is dark while the motor starts, and fades while it brakes. If it isn't lit, the lamp stays dark.
+- A played note is lit exactly when it doesn't come out black, and no other lit note of its pad has a written gap of less than 334 ms from it. If it's lit, the lamp has the part's color, scaled by the loudness, while the note is held. The lamp is dark while the motor starts, and fades while it brakes. If it isn't lit, the lamp stays dark.
 - Any two notes of a pad, doubled or not, would leave 20 ms of stillness if they were held for 20 ms with their beats their written gap apart.
 - `note_counts` has the number of notes in each pad's plan, which is what playback follows.
 - A pad and its lamp are off except for played notes and accepted taps, so an omitted note is never felt. No note is held for longer than it's written, or 20 ms if that's more.

@@ -52,12 +52,13 @@ spec fn brightness(full: Int, pulse: Pulse, now: Int) -> Int {
   if is_fading { lit * (pulse.stop() - now) / (pulse.stop() - pulse.release) } else { 0 }
 }
 
-// Whether a note is written far enough from every lit pulse. The pulses are in order of time, and
-// `early` and `late` are those on either side of it.
+// Whether a note would be seen, and is written far enough from every lit pulse. The pulses are in
+// order of time, and `early` and `late` are those on either side of it.
 pub fn can_light_note(early: [Pulse], note: Pulse, late: [Pulse]) -> Bool {
   proved require are_around(early, note.beat, late)
-  claim result == not (is_outshone(early, note) or is_outshone(late, note))
+  claim result == (has_color(note) and not (is_outshone(early, note) or is_outshone(late, note)))
 
+  if is_black(note) { return false }
   if flash_before(early, note.beat) is some(lit) and written_gap_ms(lit, note) < flash_gap_ms {
     return false
   }
@@ -65,11 +66,13 @@ pub fn can_light_note(early: [Pulse], note: Pulse, late: [Pulse]) -> Bool {
   not (flash_after(late, note.beat) is some(lit) and written_gap_ms(note, lit) < flash_gap_ms)
 }
 
-// The same for a tap, which isn't written anywhere, and so goes by its beat.
-pub fn can_light_tap(early: [Pulse], beat: Int, late: [Pulse]) -> Bool {
+// The same for a tap, which isn't written anywhere, and so goes by its beat on the player's clock.
+pub fn can_light_tap(early: [Pulse], tap: Pulse, beat: Int, late: [Pulse]) -> Bool {
   proved require are_around(early, beat, late)
-  claim result == not (has_flash_near(early, beat) or has_flash_near(late, beat))
+  claim result
+    == (has_color(tap) and not (has_flash_near(early, beat) or has_flash_near(late, beat)))
 
+  if is_black(tap) { return false }
   if flash_before(early, beat) is some(lit) and beat - lit.beat < flash_gap_ms { return false }
   not (flash_after(late, beat) is some(lit) and lit.beat - beat < flash_gap_ms)
 }
@@ -81,8 +84,9 @@ spec fn are_around(early: [Pulse], beat: Int, late: [Pulse]) -> Bool {
     and late.all(pulse => beat < pulse.beat <= pulse.release)
 }
 
-// Returns the last lit pulse, unless its beat is over 334 ms before some time.
-fn flash_before(early: [Pulse], time: Int) -> read Pulse? {
+// Returns the last lit pulse, unless its beat is over 334 ms before some time. That limit keeps
+// the search short, even in a tune that's all black.
+pub fn flash_before(early: [Pulse], time: Int) -> read Pulse? {
   for pulse in reverse early {
     if time > pulse.beat + flash_gap_ms { break }
     if pulse.is_lit { return pulse }
@@ -101,11 +105,14 @@ fn flash_after(late: [Pulse], time: Int) -> read Pulse? {
   none
 }
 
+fn is_black(pulse: Pulse) -> Bool { full_color(pulse) == Color {} }
+fn full_color(pulse: Pulse) -> Color { dimmed(pulse.color, pulse.shape.loudness, 100) }
+
 pub fn lamp_at(pulse: Pulse, now: Int) -> Color {
   claim shows(result, pulse, now)
 
   if not pulse.is_lit or now < pulse.beat or now >= pulse.stop() { return Color {} }
-  lit = dimmed(pulse.color, pulse.shape.loudness, 100)
+  lit = full_color(pulse)
   if now < pulse.release { lit } else { dimmed(lit, u16(pulse.stop() - now), pulse.shape.brake.ms) }
 }
 

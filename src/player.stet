@@ -249,7 +249,10 @@ pub fn Player.hand_over(edit self, arrangement: Arrangement) fails Refusal {
     @channels[index].motor.with_settings(arrangement.pads[index])
   })
 
-  pasts = @channels.map(channel => channel.past.with_notes(channel.pulses).moved_by(-@time_ms))
+  pasts = @channels.map(channel => {
+    channel.past.with_notes(channel.pulses, @time_ms).moved_by(-@time_ms)
+  })
+
   self = player_of(arrangement, motors, pasts, rest_ms)
 }
 

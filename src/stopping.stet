@@ -72,7 +72,7 @@ fn Channel.past_if_stopped(self, time_ms: Int, off_ms: Int) -> Past {
     if time_ms < tap.beat() { past.flash = tap.earlier.flash }
   }
 
-  past = past.with_notes(@pulses[..@next])
+  past = past.with_notes(@pulses[..@next], time_ms)
   if @pulses.get(@next) is some(pulse) and time_ms >= pulse.start() {
     past.stop = off_ms
     if pulse.is_lit and time_ms >= pulse.beat { past.flash = later_of(past.flash, Int(pulse.beat)) }

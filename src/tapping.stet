@@ -1,7 +1,7 @@
 // Fits a child's taps around the notes that a pad is playing.
 part of player
 
-import ./lamp { can_light_tap }
+import ./lamp { can_light_tap, flash_before }
 import ./plan { is_spaced }
 import ./score { Loudness }
 import ./track { latest_cool_release, shortest_hold_ms, stillness_ms }
@@ -50,6 +50,7 @@ fn TapPulse.beat(self) -> Int { @start + @pulse.beat }
 fn TapPulse.stop(self) -> Int { @start + @pulse.stop() }
 
 // Of a pad's taps and its notes of earlier tunes, the latest stop and the latest beat that's lit.
+// A beat that's over 334 ms old may be missing.
 data Past { stop: Int? = none, flash: Int? = none }
 
 // The same past, on a clock that's ahead by some milliseconds.
@@ -57,15 +58,15 @@ fn Past.moved_by(self, ms: Int) -> Past {
   Past { stop: @stop.map(stop => stop + ms), flash: @flash.map(flash => flash + ms) }
 }
 
-// The same past, with some notes that are over. Dark notes are near a lit one, so this looks at
-// only a few.
-fn Past.with_notes(self, pulses: [Pulse]) -> Past {
+// The same past, with some notes that are over by now. It leaves out a flash of theirs that's too
+// old to hold back a tap.
+fn Past.with_notes(self, pulses: [Pulse], now: Int) -> Past {
   proved require is_spaced(pulses) and pulses.all(pulse => pulse.beat <= pulse.release)
-  claim result.covers(self, pulses, 0)
+  claim result.covers(self, pulses, now, 0)
 
   Past {
     stop: later_of(@stop, pulses.last().map(pulse => pulse.stop())),
-    flash: later_of(@flash, pulses.last_where(pulse => pulse.is_lit).map(pulse => Int(pulse.beat))),
+    flash: later_of(@flash, flash_before(pulses, now).map(pulse => Int(pulse.beat))),
   }
 }
 
@@ -135,7 +136,7 @@ inline fn Channel.take_tap(edit self, tap: Tap, time_ms: Int, end_ms: Int) -> Ta
 
   beat = start + shortest.beat
   is_too_soon = @past.flash is some(flash) and beat - flash_gap_ms < flash
-  is_lit = not is_too_soon and can_light_tap(early, beat, late)
+  is_lit = not is_too_soon and can_light_tap(early, shortest, beat, late)
 
   pulse = Pulse { ..shortest, release, is_lit }
   proof tap_heat_decides(@motor.pad, @before, @motor.heat, start, pulse, allowance, late)

@@ -15,11 +15,11 @@ const slow = Pad { ..quick, response_ms: 400, cooling_percent: 100 }
 data Slower { short: Duration, long: Duration }
 
 // A player that's on a beat, halfway through a tune of a note a second.
-fn halfway(pad: Pad, note_count: Size) -> Player {
+fn halfway(pad: Pad, color: Color, note_count: Size) -> Player {
   score = Score {
     beats_per_minute: 60,
     ticks_per_beat: 1,
-    parts: [Part { importance: 1, color: Color { red: 255 } }],
+    parts: [Part { importance: 1, color }],
     notes: List.filled_by(note_count, tick => Note { part: 0, start: u32(tick), length: 0 }),
   }
 
@@ -30,8 +30,8 @@ fn halfway(pad: Pad, note_count: Size) -> Player {
 
 // Taps at every step. The time is the best of five runs of 20 s, so that a busy machine doesn't
 // count.
-fn time_to_tap(note_count: Size) -> Duration {
-  var player = halfway(quick, note_count), best = 1h
+fn time_to_tap(color: Color, note_count: Size) -> Duration {
+  var player = halfway(quick, color, note_count), best = 1h
   for _ in 0..5 {
     started = Clock.monotonic()
     var taps = 0
@@ -53,8 +53,8 @@ fn time_to_tap(note_count: Size) -> Duration {
 }
 
 // The best of 50 stops. The motor is slow, so that each takes long enough to measure.
-fn time_to_stop(note_count: Size) -> Duration {
-  playing = halfway(slow, note_count)
+fn time_to_stop(color: Color, note_count: Size) -> Duration {
+  playing = halfway(slow, color, note_count)
   var best = 1h
   for _ in 0..50 {
     var player = copy playing
@@ -76,6 +76,9 @@ fn compare(work: Str, time_of: fn(Size) -> Duration) {
 }
 
 fn main() {
-  compare("20,000 taps", time_to_tap)
-  compare("A stop", time_to_stop)
+  // In a black tune, a search for the nearest lit note would never find one.
+  for (name, color) in [("red", Color { red: 255 }), ("black", Color {})] {
+    compare("20,000 taps in a {name} tune", count => time_to_tap(color, count))
+    compare("A stop in a {name} tune", count => time_to_stop(color, count))
+  }
 }

@@ -56,8 +56,9 @@ test "the longest tap is held in full, however far off the next note or the end 
   player.hand_over(arrange(score, pads))
   player.move_end_to(Int.max_value())
 
-  tapped = player.tap(Tap { pad: 0, loudness: each(1, 100), color: Color {}, length_ms: 60_000 })
-  expect tapped.held_ms == 60_000 and tapped.is_lit
+  (color, is_lit) = each((Color { green: 255 }, true), (Color {}, false))
+  tapped = player.tap(Tap { pad: 0, loudness: each(1, 100), color, length_ms: 60_000 })
+  expect tapped.held_ms == 60_000 and tapped.is_lit == is_lit
   while player.time_ms < tapped.beat_ms + 59_999 { expect player.step() }
   expect player.frames[0].drive > 0
   for _ in 0..600 { expect player.step() }

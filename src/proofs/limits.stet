@@ -46,13 +46,16 @@ pub spec fn Player.is_still_for(self, index: Int, ms: Int) -> Bool {
   0 <= index < @channels.size and @channels[index].is_still_for(@time_ms, ms)
 }
 
-// Whether a past includes another and some notes, on a clock that's ahead by some time.
-spec fn Past.covers(self, earlier: Past, pulses: [Pulse], ahead_ms: Int) -> Bool {
+// Whether a past includes another and some notes, on a clock that's ahead by some time. Of the
+// notes' flashes, only those within 334 ms of `now` matter.
+spec fn Past.covers(self, earlier: Past, pulses: [Pulse], now: Int, ahead_ms: Int) -> Bool {
   (if earlier.stop is some(stop) { is_at_least(@stop, stop + ahead_ms) })
     and (if earlier.flash is some(flash) { is_at_least(@flash, flash + ahead_ms) })
     and every pulse in pulses {
       is_at_least(@stop, pulse.stop() + ahead_ms)
-        and if pulse.is_lit { is_at_least(@flash, pulse.beat + ahead_ms) }
+        and if pulse.is_lit and now - 334 < pulse.beat {
+          is_at_least(@flash, pulse.beat + ahead_ms)
+        }
     }
 }
 
@@ -62,7 +65,7 @@ spec fn is_at_least(time: Int?, least: Int) -> Bool { time is some(ms) and ms >=
 pub spec fn Player.carries_on_from(self, before: Player) -> Bool {
   @pads.size == before.pads.size and @rests_for(334) and every index, channel in @channels {
     played = before.channels[index]
-    channel.past.covers(played.past, played.pulses, @time_ms - before.time_ms)
+    channel.past.covers(played.past, played.pulses, before.time_ms, @time_ms - before.time_ms)
   }
 }
 

@@ -55,7 +55,7 @@ spec fn Channel.is_busy(self, now: Int) -> Bool {
     or (@tap is some(tap) and tap.is_due(now))
 }
 
-// Whether a past includes all that a channel had played by some time.
+// Whether a past includes all that a channel had played by some time, but for old flashes.
 spec fn Past.remembers(self, channel: Channel, now: Int) -> Bool {
   (if channel.flash_by(now) is some(flash) { is_at_least(@flash, flash) })
     and (if channel.past.stop is some(stop) and not (channel.tap is some(tap) and now < tap.start) {
@@ -63,7 +63,7 @@ spec fn Past.remembers(self, channel: Channel, now: Int) -> Bool {
     })
     and every pulse in channel.pulses {
       (if pulse.stop() <= now + 1 { is_at_least(@stop, pulse.stop()) })
-        and if pulse.is_lit and pulse.beat <= now { is_at_least(@flash, pulse.beat) }
+        and if pulse.is_lit and now - 334 < pulse.beat <= now { is_at_least(@flash, pulse.beat) }
     }
 }
 

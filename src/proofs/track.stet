@@ -2,7 +2,7 @@
 part of track
 
 import ../heat { allows_what_stays_cool, cool_in_two_parts, cooler_without, stays_cool }
-import ../lamp { is_outshone }
+import ../lamp { has_color, is_outshone }
 import ../plan { can_precede, is_clear_before, is_felt_on, is_spaced }
 import ../priority { explain, explained_by_more, is_explained, too_hot_between }
 
@@ -95,7 +95,7 @@ proof fn offering(
   }
 }
 
-// A pulse that fits goes in, and is lit if the lamp is free.
+// A pulse that fits goes in, and is lit if it has some color and the lamp is free.
 proof fn accepting(
   pad: Pad,
   voice: Voice,
@@ -111,7 +111,8 @@ proof fn accepting(
   require early.is_empty() or can_precede(early[early.size - 1], pulse)
   require late.is_empty() or can_precede(pulse, late[0])
   require allows(pad, warmth_after_all(pad, cold_start(), early), pulse, next)
-  require pulse.is_lit != (is_outshone(early, pulse) or is_outshone(late, pulse))
+  require pulse.is_lit
+    == (has_color(pulse) and not (is_outshone(early, pulse) or is_outshone(late, pulse)))
   claim is_sound(pad, voice, others, early + [pulse] + late, omitted)
 
   fits_between(pad, early, pulse, late, next)
@@ -121,7 +122,8 @@ proof fn accepting(
 
 proof fn lights_between(early: [Pulse], pulse: Pulse, late: [Pulse]) {
   require is_well_lit(early + late)
-  require pulse.is_lit != (is_outshone(early, pulse) or is_outshone(late, pulse))
+  require pulse.is_lit
+    == (has_color(pulse) and not (is_outshone(early, pulse) or is_outshone(late, pulse)))
   claim is_well_lit(early + [pulse] + late)
 }
 
