@@ -59,7 +59,7 @@ Snap a recorded performance to the grid before you arrange it. Off the grid the 
 
 A drive runs from -32,767 to 32,767 (`feel.full_drive`), and a negative one brakes. Time starts below 0 if a motor has to start before the first beat. Notes, parts and pads are named by their indexes in your lists. `note_counts` says how many notes each pad plays, counting doubled ones. No pad is promised a note, so look there for a child who has little or nothing.
 
-Two notes on a pad need 20 ms of stillness between them. They have to leave that as they're played, and also when they're held for 20 ms with their beats their *written gap* apart. That's the ticks between their starts, turned into milliseconds and rounded down. It's the same wherever the notes are in the tune, so rounding the beats doesn't make a steady run uneven.
+Two notes on a pad need 20 ms of stillness between them. They have to leave that as they're played, and also when they're held for 20 ms with their beats their *written gap* apart. That's the ticks between their starts, turned into milliseconds and rounded down. It's the same wherever the notes are in the tune, so rounding the beats doesn't make a steady run uneven. The end of a held note is still rounded, which can decide whether a lesser part's note fits just after it.
 
 | Why a note is omitted | Meaning |
 |-|-|
@@ -263,13 +263,13 @@ proved.stet states the main rules from a caller's side. The terms that the claim
 - A tap is held for as much of its length as heat, the next note and the end allow.
 - A stop brakes a motor for at most 0.61 × its `response_ms`, or 0.7 × if heat is short, rounded up.
 - A note or a tap that's stopped before its beat doesn't count as lit, and one that never started holds back no later tap.
-- Tapping, moving the end and stopping take no longer in a long tune than in a short one. test/long_tune.stet times them.
+- Tapping, moving the end and stopping take no longer in a long tune than in a short one, even if it's all black. test/long_tune.stet times them.
 - The other pads are arranged just as if a kept one were off.
 - None of the examples above plays on by itself after a stop. test/readme.sh runs them.
 - The fixed-point motor agrees with a floating-point one.
 - `arrange`, making a `Player` and `hand_over` finish without a panic. Their indexes and sums are checked at run time.
 
-The first five are compared with a plain, slow arranger, on crowded, varied and steady random tunes. Those tunes are also played and checked frame by frame, as are three-minute ones that take a motor to its heat limit. Random lessons of tunes, taps, moved ends and stops are compared with a plain player, answer by answer and frame by frame.
+The first five are compared with a plain, slow arranger, on crowded, varied and steady random tunes. Those tunes are also played and checked frame by frame, as are three-minute ones that take a motor to its heat limit. Random lessons of tunes, taps, moved ends, stops and handings over are compared with a plain player, answer by answer and frame by frame.
 
 ## Speed
-test/concert.stet arranges a million notes in 32 parts for 16 pads in about 3 s, and plays the resulting two hours in a little less, which is about 300 ns a step. That needs about 135 MB. Handing the tune over takes about 25 ms and 20 MB more, and playing it again with a tap tried at every step takes up to a fifth longer. A call of `stop` takes about 4 µs there. Arranging takes time in proportion to notes × (parts + pads), and is slowest when heat shortens a part's notes on every pad, since each one then has to be tried.
+test/concert.stet arranges a million notes in 32 parts for 16 pads in about 3 s, and plays the resulting two hours in a little less, which is about 300 ns a step. That needs about 150 MB. Handing the tune over takes about 25 ms and 20 MB more, and playing it again with a tap tried at every step takes up to a fifth longer. A call of `stop` takes about 4 µs there. Arranging takes time in proportion to notes × (parts + pads), and is slowest when heat shortens a part's notes on every pad, since each one then has to be tried.

@@ -1,4 +1,5 @@
 # Reviews
+Each describes the program as it was then. Gaps 3, 9 and 10 have since been mended, and so has 7, except that only steps cool a motor. Gap 1 is settled as the program stands.
 
 ## 2027-01-08, after stopping was added
 **No bug found.**

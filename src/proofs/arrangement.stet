@@ -1,7 +1,7 @@
 // Why an arrangement's lists tell the truth about what its pads play.
 part of arrangement
 
-import ../plan { gaps_are_as_written, is_spaced_as_written }
+import ../plan { gaps_are_as_written }
 import ../priority { gives_way_despite_lesser, gives_way_to_anything, latest_gives_way }
 
 spec fn are_seats_of(pads: [Pad], seats: [Seat]) -> Bool {
