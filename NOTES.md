@@ -1,8 +1,5 @@
 # Notes
 
-## Open questions
-Should the gap after a held note be judged as written too? It goes by the rounded times, since the written gap covers only notes' starts. So a lesser part that just fits after a more important part's held notes can still come out uneven. On (200, 100, 30, 2000, 30), with 4 ticks a beat, one part has a note of length 1 on each of 16 beats, and a lesser one has a note of length 0 on each half beat. At 174 beats a minute all of the lesser notes are played, at 177 none, and at 176 just those after beats 3, 4, 5, 14 and 15, counting from 0.
-
 ## Rules that must always hold
 1. No pad is driven beyond the comfort limit set for its child, by a note, a tap or a stop, even to start or brake its motor.
 2. However many tunes, taps and stops one player is given, no motor gets hotter than its heat limit.

@@ -59,7 +59,7 @@ Snap a recorded performance to the grid before you arrange it. Off the grid the 
 
 A drive runs from -32,767 to 32,767 (`feel.full_drive`), and a negative one brakes. Time starts below 0 if a motor has to start before the first beat. Notes, parts and pads are named by their indexes in your lists. `note_counts` says how many notes each pad plays, counting doubled ones. No pad is promised a note, so look there for a child who has little or nothing.
 
-Two notes on a pad need 20 ms of stillness between them. They have to leave that as they're played, and also when they're held for 20 ms with their beats their *written gap* apart. That's the ticks between their starts, turned into milliseconds and rounded down. It's the same wherever the notes are in the tune, so rounding the beats doesn't make a steady run uneven. The end of a held note is still rounded, which can decide whether a lesser part's note fits just after it.
+Two notes on a pad need 20 ms of stillness between them. They have to leave that as they're played, and also when they're held for 20 ms with their beats their *written gap* apart. That's the ticks between their starts, turned into milliseconds and rounded down. It's the same wherever the notes are in the tune, so rounding the beats doesn't make a steady run uneven. The gap after a held note goes by the rounded times, so a lesser part that only just fits after a more important part's held notes can still come out uneven.
 
 | Why a note is omitted | Meaning |
 |-|-|
