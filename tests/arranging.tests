@@ -1,5 +1,6 @@
-import feel { Note, Omitted, Pad, Played, Score, UnknownPart, arrange }
-import ./samples { Kind, held, hits, holds, off, quick, random_case, score_of, slow, usual }
+import feel { Arrangement, Note, Omitted, Pad, Played, Player, Score, UnknownPart, arrange }
+import ./helpers { frames_of }
+import ./samples { Kind, held, hits, off, quick, random_case, score_of, slow, usual }
 
 test "the quick pad goes to the part that needs it, whichever is more important" {
   score = score_of([each(0, 2), 1], hits(0, [0, 4]) + hits(1, [0, 1, 2, 3]))
@@ -18,6 +19,19 @@ test "a part avoids a pad that it would overheat" {
   fragile = Pad { ..slow, heat_limit_ms: 40, cooling_percent: 0 }
   expect arrange(score_of([1], hits(0, [0])), [fragile, quick]).part_pads == [0]
   expect arrange(score_of([1], hits(0, [0, 4])), [fragile, quick]).part_pads == [1]
+}
+
+// For how many milliseconds a pad holds each of its notes. That's the last steady drive before it
+// brakes, so this suits only loud notes on motors that take a while to start.
+fn holds(arrangement: Arrangement, pad: Size) -> List<Int> {
+  var found = List<Int>(), last_drive = 0, steady_ms = 0
+  for frame in frames_of(Player(arrangement), pad) {
+    if frame.drive < 0 and last_drive > 0 { found.push(steady_ms) }
+    steady_ms = if frame.drive == last_drive { steady_ms + 1 } else { 1 }
+    last_drive = frame.drive
+  }
+
+  found
 }
 
 test "the more important part gets the pad that can hold its long notes" {

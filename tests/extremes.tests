@@ -1,4 +1,5 @@
 import feel { Color, Frame, Note, Pad, Player, Score, Tap, arrange }
+import ./helpers { at }
 import ./samples { hits, score_of }
 
 fn each_extreme_pad() -> Pad {
@@ -59,8 +60,7 @@ test "the longest tap is held in full, however far off the next note or the end 
   (color, is_lit) = each((Color { green: 255 }, true), (Color {}, false))
   tapped = player.tap(Tap { pad: 0, loudness: each(1, 100), color, length_ms: 60_000 })
   expect tapped.held_ms == 60_000 and tapped.is_lit == is_lit
-  while player.time_ms < tapped.beat_ms + 59_999 { expect player.step() }
+  player = at(player, tapped.beat_ms + 59_999)
   expect player.frames[0].drive > 0
-  for _ in 0..600 { expect player.step() }
-  expect player.frames[0] == Frame {}
+  expect at(player, player.time_ms + 600).frames[0] == Frame {}
 }

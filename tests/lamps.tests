@@ -1,4 +1,5 @@
 import feel { Arrangement, Color, Loudness, Note, Part, Player, Score, arrange }
+import ./helpers { record }
 import ./samples { held, hits, quick, score_of, sixteenths, usual }
 
 const red = Color { red: 200 }
@@ -6,11 +7,11 @@ const blue = Color { blue: 200 }
 
 // When a pad's lamp comes on, and in what color.
 fn flashes(arrangement: Arrangement, pad: Size) -> List<(Int, Color)> {
-  var player = Player(arrangement), found = List<(Int, Color)>(), was_dark = true
-  while player.step() {
-    lamp = player.frames[pad].lamp
-    if was_dark and lamp != Color {} { found.push((player.time_ms, lamp)) }
-    was_dark = lamp == Color {}
+  recording = record(Player(arrangement))[pad]
+  var found = List<(Int, Color)>(), was_dark = true
+  for ms, frame in recording.frames {
+    if was_dark and frame.lamp != Color {} { found.push((recording.start_ms + ms, frame.lamp)) }
+    was_dark = frame.lamp == Color {}
   }
 
   found

@@ -1,9 +1,6 @@
 import feel { Color, Frame, Note, Pad, Part, Player, Score, arrange }
+import ./helpers { at, finished }
 import ./samples { hits, off, quick, score_of, slow }
-
-fn play_until(edit player: Player, time_ms: Int) {
-  while player.time_ms < time_ms { expect player.step() }
-}
 
 test "a motor starts early, holds its level and brakes" {
   var player = Player(arrange(score_of([1], [Note { part: 0, start: 0, length: 4 }]), [slow]))
@@ -11,28 +8,28 @@ test "a motor starts early, holds its level and brakes" {
   expect player.frames[0].drive == 16_383 and player.frames[0].vibration == 2
 
   for time_ms in [0, 499] {
-    play_until(edit player, time_ms)
+    player = at(player, time_ms)
     expect player.frames[0].drive == 13_107 and player.frames[0].vibration == 81
   }
 
-  play_until(edit player, 500)
+  player = at(player, 500)
   expect player.frames[0].drive == -16_383
-  play_until(edit player, 530)
+  player = at(player, 530)
   expect not player.step() and player.frames == [Frame {}]
 }
 
 test "a quick and a slow motor arrive together" {
   var player = Player(arrange(score_of([2, 1], hits(0, [4]) + hits(1, [4])), [slow, quick]))
-  play_until(edit player, 480)
+  player = at(player, 480)
   expect player.frames.map(frame => frame.vibration) == [71, 0]
-  play_until(edit player, 499)
+  player = at(player, 499)
   expect player.frames.map(frame => frame.vibration) == [81, 81]
 }
 
 test "the slowest motor starts early enough for the first beat" {
   var player = Player(arrange(score_of([1], hits(0, [0])), [Pad { ..slow, response_ms: 1000 }]))
   expect player.step() and player.time_ms == -1609
-  play_until(edit player, -1)
+  player = at(player, -1)
   expect player.frames[0].vibration == 81
 }
 
@@ -60,7 +57,7 @@ test "a lamp lights on the beat in its part's color, and fades as the motor brak
     (499, Color {}),
     (500, Color { red: 100, green: 25 }),
   ] {
-    play_until(edit player, time_ms)
+    player = at(player, time_ms)
     expect player.frames[0].lamp == lamp
   }
 }
@@ -72,7 +69,7 @@ test "a quick pad's lamp fades from its full color, in all three channels" {
 
   // The motor is released at 20 ms, and brakes for 6.
   for sixths in reverse 0..=6 {
-    play_until(edit player, 26 - sixths)
+    player = at(player, 26 - sixths)
     expect player.frames[0].lamp
       == Color { red: u8(10 * sixths), green: u8(20 * sixths), blue: u8(40 * sixths) }
   }
@@ -90,7 +87,7 @@ test "spare pads double the parts in turn, the most important first" {
   expect arrangement.played.map(note => note.pad) == [1, 0]
 
   var player = Player(arrangement)
-  play_until(edit player, 0)
+  player = at(player, 0)
   expect player.frames.map(frame => frame.lamp.green) == [50, 0, 50, 0, 50]
   expect player.frames.all(frame => frame.vibration == 81)
 }
@@ -101,15 +98,14 @@ test "a slow spare pad doubles as much as it can, and nothing counts as omitted"
 
   var player = Player(arrangement)
   for (time_ms, is_doubled) in [(0, true), (125, false), (250, true)] {
-    play_until(edit player, time_ms)
+    player = at(player, time_ms)
     expect player.frames.map(frame => frame.vibration == 81) == [is_doubled, true]
   }
 }
 
 fn cool_down_after_a_note(pads: [Pad]) -> Int? {
-  var player = Player(arrange(score_of([1], [Note { part: 0, start: 0, length: 4 }]), pads))
-  play_until(edit player, player.end_ms)
-  player.cool_down_ms()
+  tune = arrange(score_of([1], [Note { part: 0, start: 0, length: 4 }]), pads)
+  finished(Player(tune)).cool_down_ms()
 }
 
 test "the bench has to rest for as long as its slowest motor takes to cool" {

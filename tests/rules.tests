@@ -1,27 +1,8 @@
 // Tries the rules of NOTES.md on random tunes, judging only by what a caller can see.
 import feel { Arrangement, Color, Frame, Note, Pad, Played, Player, Score, arrange }
 import random
+import ./helpers { Recording, after_rest, finished, record }
 import ./samples { Kind, Lesson, random_case, score_of, usual }
-
-// One pad's frames, of which the first is at start_ms.
-data Recording { start_ms: Int, frames: List<Frame> }
-
-fn record(arrangement: Arrangement) -> List<Recording> {
-  var player = Player(arrangement)
-  record_to_end(edit player)
-}
-
-fn record_to_end(edit player: Player) -> List<Recording> {
-  var recordings =
-    player.frames.map(frame => Recording { start_ms: player.time_ms, frames: [frame] })
-  while player.step() {
-    for pad, frame in player.frames { recordings[pad].frames.push(frame) }
-  }
-
-  recordings
-}
-
-fn Recording.at(self, time_ms: Int) -> Frame { @frames[time_ms - @start_ms] }
 
 // The frames on both sides of some time, as far as the pad keeps vibrating.
 fn Recording.burst_at(self, time_ms: Int) -> List<Frame> {
@@ -63,7 +44,7 @@ fn outranks(score: Score, part: Size, other: Size) -> Bool {
 
 test "the drives keep a motor comfortable and cool, and leave it off" (seed: u64) {
   (score, pads) = random_case(each(Kind.all), seed)
-  for index, recording in record(arrange(score, pads)) {
+  for index, recording in record(Player(arrange(score, pads))) {
     pad = pads[index]
     var heat = 0.0
     for frame in recording.frames {
@@ -90,7 +71,7 @@ fn expect_slow_flashing(frames: [Frame]) {
 
 test "no lamp gets brighter twice in less than 334 ms" (seed: u64) {
   (score, pads) = random_case(each(Kind.all), seed)
-  for recording in record(arrange(score, pads)) { expect_slow_flashing(recording.frames) }
+  for recording in record(Player(arrange(score, pads))) { expect_slow_flashing(recording.frames) }
 }
 
 // Whether the lamp is taken, near a played note, by one that's seen and is at least as important.
@@ -115,7 +96,7 @@ fn is_outshone(
 test "a played note is at its level on its beat, and lights the lamp if that's free" (seed: u64) {
   (score, pads) = random_case(each(Kind.all), seed)
   arrangement = arrange(score, pads)
-  recordings = record(arrangement)
+  recordings = record(Player(arrangement))
   for played in arrangement.played {
     (note, pad) = (score.notes[played.note], pads[played.pad])
     level = 0.008 * F64(min(pad.strength, pad.comfort_limit) * note.loudness)
@@ -135,7 +116,7 @@ test "a played note is at its level on its beat, and lights the lamp if that's f
 test "a pad has one burst for each played note, with stillness between" (seed: u64) {
   (score, pads) = random_case(each(Kind.all), seed)
   arrangement = arrange(score, pads)
-  for pad, recording in record(arrangement) {
+  for pad, recording in record(Player(arrangement)) {
     var bursts = 0, still_ms = 20
     for frame in recording.frames {
       if frame.vibration > 0 and still_ms > 0 {
@@ -168,7 +149,7 @@ test "taking away the lesser parts changes nothing that's felt of the others" (s
   expect played.map(each => (Int(each.note), each.pad))
     == reduced.played.map(each => (kept[each.note], each.pad))
 
-  (with_lesser, without) = (record(whole), record(reduced))
+  (with_lesser, without) = (record(Player(whole)), record(Player(reduced)))
   for each in played {
     beat = beat_ms(score, score.notes[each.note])
     expect with_lesser[each.pad].burst_at(beat) == without[each.pad].burst_at(beat)
@@ -178,7 +159,7 @@ test "taking away the lesser parts changes nothing that's felt of the others" (s
 test "the order in which notes are listed changes nothing that's felt or seen" (seed: u64) {
   (score, pads) = random_case(each(Kind.crowded, :sustained), seed)
   reversed = Score { ..score, notes: score.notes.reversed() }
-  expect record(arrange(score, pads)) == record(arrange(reversed, pads))
+  expect record(Player(arrange(score, pads))) == record(Player(arrange(reversed, pads)))
 }
 
 test "a note only gives way to a played note that's at least as important" (seed: u64) {
@@ -215,7 +196,7 @@ test "heat costs a note only if the drives would really pass the limit" (seed: u
   score = Score { ..written, notes: written.notes.map(note => Note { ..note, length: 0 }) }
   for pad in pads {
     unlimited = arrange(score, [Pad { ..pad, heat_limit_ms: u32.max_value() }])
-    needed = needed_limit_ms(pad, record(unlimited)[0])
+    needed = needed_limit_ms(pad, record(Player(unlimited))[0])
     expect arrange(score, [Pad { ..pad, heat_limit_ms: needed }]).omitted == unlimited.omitted
     if needed > 0 {
       too_low = arrange(score, [Pad { ..pad, heat_limit_ms: needed - 1 }])
@@ -249,7 +230,8 @@ test "a later tune waits for its motors and lamps, and then plays as if it were 
   }))
 
   var player = Player(arrange(score, pads))
-  first = record_to_end(edit player)
+  first = record(player)
+  player = finished(player)
   cool_downs = List.filled_by(pads.size, at => cool_down_ms(pads[at], first[at]))
   expect player.cool_down_ms() == cool_downs.max()
 
@@ -259,11 +241,9 @@ test "a later tune waits for its motors and lamps, and then plays as if it were 
   }
 
   player.hand_over(next)
-  second = record_to_end(edit player)
-  for at, alone in record(next) {
-    expect second[at].start_ms == alone.start_ms - rest_ms
-    expect second[at].frames == List.filled(rest_ms, Frame {}) + alone.frames
-
+  second = record(player)
+  expect second == after_rest(rest_ms, next)
+  for at in 0..pads.size {
     // A recording begins with the frame that was there before its first step.
     frames = first[at].frames + second[at].frames[1..]
     expect_slow_flashing(frames)
@@ -346,7 +326,7 @@ fn stop_all_along(score: Score, pads: [Pad]) -> Int {
     var player = copy playing
     player.stop()
     expect player.end_ms <= playing.end_ms
-    for at, recording in record_to_end(edit player) {
+    for at, recording in record(player) {
       (pad, frames) = (pads[at], recording.frames)
       var heat = heats[at]
       for ms in 1..frames.size {
@@ -388,7 +368,10 @@ fn tight_case(seed: u64) -> (Score, List<Pad>) {
     cooling_percent: rng.between(5, 50),
   }
 
-  (score, [Pad { ..pad, heat_limit_ms: needed_limit_ms(pad, record(arrange(score, [pad]))[0]) }])
+  (
+    score,
+    [Pad { ..pad, heat_limit_ms: needed_limit_ms(pad, record(Player(arrange(score, [pad])))[0]) }],
+  )
 }
 
 test "a stop takes 0.61 response times at most, or 0.7 if heat is short" (seed: u64) {
@@ -411,7 +394,7 @@ test "most long tunes keep a motor near its heat limit for over a minute" {
     expect arrangement.omitted.any(omitted => omitted.reason == :too_hot)
 
     var heat = 0.0, hot_ms = 0
-    for frame in record(arrangement)[0].frames {
+    for frame in record(Player(arrangement))[0].frames {
       heat = heat_after(pads[0], heat, frame)
       if heat > 0.75 * F64(pads[0].heat_limit_ms) { hot_ms += 1 }
     }

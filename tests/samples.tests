@@ -1,5 +1,5 @@
-// Pads and scores that the other tests share.
-import feel { Arrangement, Color, Note, Pad, Part, Player, Score, Tap, arrange }
+// Pads, scores and taps that the other tests share.
+import feel { Arrangement, Color, Loudness, Note, Pad, Part, Player, Score, Tap, TapMs, arrange }
 import random
 
 // Loud notes have to be 63 ms apart on the quick pad, and 150 ms on the slow. Neither gets warm.
@@ -38,18 +38,10 @@ pub fn sixteenths() -> Score {
   score_of([1], held(0, List.filled_by(17, tick => u32(tick)), 1))
 }
 
-// For how many milliseconds a pad holds each of its notes. That's the last steady drive before it
-// brakes, so this suits only loud notes on motors that take a while to start.
-pub fn holds(arrangement: Arrangement, pad: Size) -> List<Int> {
-  var player = Player(arrangement), found = List<Int>(), last_drive = 0, steady_ms = 0
-  while player.step() {
-    drive = player.frames[pad].drive
-    if drive < 0 and last_drive > 0 { found.push(steady_ms) }
-    steady_ms = if drive == last_drive { steady_ms + 1 } else { 1 }
-    last_drive = drive
-  }
+pub const green = Color { green: 255 }
 
-  found
+pub fn tap_of(length_ms: TapMs = 0, loudness: Loudness = 100, pad: Int = 0) -> Tap {
+  Tap { pad, loudness, color: green, length_ms }
 }
 
 fn pick(edit rng: random.Rng, choices: [Int]) -> Int { choices[rng.below(choices.size)] }

@@ -1,29 +1,14 @@
-import feel { Arrangement, Color, Frame, Note, Pad, Player, Score, Tap, TapMs, Tapped, arrange }
-import ./samples { held, off, score_of, usual }
+import feel { Arrangement, Color, Frame, Note, Pad, Player, Tapped, arrange }
+import ./helpers { at, frames_of, handed }
+import ./samples { held, off, score_of, tap_of, usual }
 
 // Played whole on the usual pad, the beats are at 1000 and 2000, and the last frames at 2518.
 fn tune(pads: [Pad] = [usual]) -> Arrangement { arrange(score_of([1], held(0, [8, 16], 4)), pads) }
-
-fn tap_of(length_ms: TapMs = 0, pad: Int = 0) -> Tap {
-  Tap { pad, color: Color { green: 255 }, length_ms }
-}
-
-fn at(take player: Player, time_ms: Int) -> Player {
-  while player.time_ms < time_ms { expect player.step() }
-  player
-}
 
 fn stopped_at(take player: Player, time_ms: Int) -> Player {
   player = at(player, time_ms)
   player.stop()
   player
-}
-
-// One pad's frames, from the next step to the end.
-fn frames_of(take player: Player, pad: Size = 0) -> List<Frame> {
-  var frames = List<Frame>()
-  while player.step() { frames.push(player.frames[pad]) }
-  frames
 }
 
 // A pad has to brake in the dark for just this long, and then be off until the last frames.
@@ -139,10 +124,8 @@ test "a motor with no heat to spare brakes more gently, and stays within its lim
   expect player.end_ms == 823 and player.frames == [Frame {}]
 }
 
-fn handed(take player: Player, next: Arrangement = tune()) -> Player {
-  while player.step() {}
-  player.hand_over(next)
-  player
+fn stopped_and_handed(take player: Player, time_ms: Int) -> Player {
+  handed(stopped_at(player, time_ms), tune())
 }
 
 // The first time at which a tap would be taken, and the first at which it would be lit.
@@ -190,7 +173,7 @@ test "a stopped note holds back a later tap only as far as it was felt and seen"
     (1951, (-335, -335)),
   )
 
-  expect first_chances(handed(stopped_at(Player(tune()), time_ms))) == chances
+  expect first_chances(stopped_and_handed(Player(tune()), time_ms)) == chances
 }
 
 fn tapped_at(take player: Player, time_ms: Int) -> Player {
@@ -209,23 +192,23 @@ test "a stopped tap holds back a later one only as far as it was felt and seen" 
     (590, (-321, -93)),  // It was over.
   )
 
-  expect first_chances(handed(stopped_at(tapped_at(Player(tune()), 499), time_ms))) == chances
+  expect first_chances(stopped_and_handed(tapped_at(Player(tune()), 499), time_ms)) == chances
 }
 
 test "dropping a tap doesn't forget the one before it" {
   // The first has its beat at 48. The second would have been dark.
   once = tapped_at(Player(tune()), -1)
-  expect first_chances(handed(stopped_at(tapped_at(once, 105), 105))) == (-335, -108)
+  expect first_chances(stopped_and_handed(tapped_at(once, 105), 105)) == (-335, -108)
 
   // This second one would have been lit at 382, but a soft tap gets to its beat sooner.
-  var player = handed(stopped_at(tapped_at(once, 333), 333))
+  var player = stopped_and_handed(tapped_at(once, 333), 333)
   expect first_chances(player) == (-335, -335)
-  expect not player.tap(Tap { ..tap_of(), loudness: 50 }).is_lit
+  expect not player.tap(tap_of(loudness: 50)).is_lit
 }
 
 test "a stop in the rest doesn't forget the tune before" {
-  resting = handed(stopped_at(Player(tune()), 1000))
-  expect first_chances(handed(stopped_at(resting, -335))) == (-317, -70)
+  resting = stopped_and_handed(Player(tune()), 1000)
+  expect first_chances(stopped_and_handed(resting, -335)) == (-317, -70)
 }
 
 test "each pad's stillness counts from its own last frame of braking" {

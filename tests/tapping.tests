@@ -1,17 +1,16 @@
-import feel { Color, Frame, Loudness, Note, Pad, Part, Player, Score, Tap, TapMs, Tapped, arrange }
-import ./samples { held, score_of, usual }
-
-const green = Color { green: 255 }
-
-fn tap_of(length_ms: TapMs = 0, loudness: Loudness = 100, pad: Int = 0) -> Tap {
-  Tap { pad, loudness, color: green, length_ms }
-}
+import feel { Arrangement, Color, Frame, Note, Pad, Part, Player, Score, Tap, Tapped, arrange }
+import ./helpers { at, handed, record }
+import ./samples { green, held, score_of, tap_of, usual }
 
 fn lit(beat_ms: Int, held_ms: Int) -> Tapped { Tapped { beat_ms, held_ms, is_lit: true } }
 fn dark(beat_ms: Int, held_ms: Int) -> Tapped { Tapped { beat_ms, held_ms, is_lit: false } }
 
+fn tune_of(starts: [u32], length: u32, pads: [Pad] = [usual]) -> Arrangement {
+  arrange(score_of([1], held(0, starts, length)), pads)
+}
+
 fn playing(starts: [u32], length: u32, pads: [Pad] = [usual]) -> Player {
-  Player(arrange(score_of([1], held(0, starts, length)), pads))
+  Player(tune_of(starts, length, pads))
 }
 
 fn free_until(end_ms: Int) -> Player {
@@ -20,23 +19,15 @@ fn free_until(end_ms: Int) -> Player {
   player
 }
 
-fn at(take player: Player, time_ms: Int) -> Player {
-  while player.time_ms < time_ms { expect player.step() }
-  player
-}
-
-// The first pad's frames, by their times, from the next step to the end.
-fn frames_of(take player: Player) -> Map<Int, Frame> {
-  var frames = Map<Int, Frame>()
-  while player.step() { frames[player.time_ms] = player.frames[0] }
-  frames
-}
-
 // Whether every frame of the tune that's still to come is just as it would be with no taps.
 fn keeps_the_tune(tapped: Player, untapped: Player) -> Bool {
-  (found, wanted) = (frames_of(tapped), frames_of(at(untapped, tapped.time_ms)))
-  found.keys() == wanted.keys()
-    and wanted.all((time_ms, frame) => frame == Frame {} or found[time_ms] == frame)
+  (found, wanted) = (record(tapped)[0], record(at(untapped, tapped.time_ms))[0])
+  if (found.start_ms, found.end_ms()) != (wanted.start_ms, wanted.end_ms()) { return false }
+  for ms, frame in wanted.frames {
+    if frame != Frame {} and frame != found.frames[ms] { return false }
+  }
+
+  true
 }
 
 test "a tap is played as a note with its beat and length would be" {
@@ -54,10 +45,12 @@ test "a tap is played as a note with its beat and length would be" {
   var with_note = Player(arrange(score, [usual]))
   with_note.move_end_to(1000)
 
-  frames = frames_of(player)
-  expect frames == frames_of(with_note) and frames.keys().last() == 1000
-  expect frames[47].lamp == Color {} and frames[48].lamp == green and frames[165].drive < 0
-  for time_ms in 166..=1000 { expect frames[time_ms] == Frame {} }
+  recording = record(player)[0]
+  expect recording == record(with_note)[0] and recording.end_ms() == 1000
+  expect recording.at(47).lamp == Color {}
+    and recording.at(48).lamp == green
+    and recording.at(165).drive < 0
+  for time_ms in 166..=1000 { expect recording.at(time_ms) == Frame {} }
 }
 
 fn after_a_tap(time_ms: Int) -> Player {
@@ -71,7 +64,7 @@ test "a tap needs 20 ms of stillness after another, and 334 ms after a lit one t
   expect player.tap(tap_of()) fails :blurred
   player = at(player, 185)
   expect player.tap(tap_of()) == dark(234, 20)
-  expect frames_of(player)[234] == Frame { drive: 13_107, vibration: 81 }
+  expect record(player)[0].at(234) == Frame { drive: 13_107, vibration: 81 }
 
   var sooner = at(player, 332)
   expect sooner.tap(tap_of()) == dark(381, 20)
@@ -84,7 +77,7 @@ test "a tap that comes out black isn't lit, and leaves the lamp to the next" {
   expect player.tap(Tap { pad: 0, color: Color {} }) == dark(48, 20)
   player = at(player, 105)
   expect player.tap(tap_of()) == lit(154, 20)
-  expect frames_of(player)[154].lamp == green
+  expect record(player)[0].at(154).lamp == green
 }
 
 test "a tap is held until the next note needs the pad, and never takes a note's light" {
@@ -104,9 +97,9 @@ test "a tap is held until the next note needs the pad, and never takes a note's 
 
 test "a tap that's too close to a note is outranked, and changes nothing" {
   var player = at(playing([8, 16], 1), each(846, 1000, 1142, 1143, 1161))
-  untapped = frames_of(player)
+  untapped = record(player)
   expect player.tap(tap_of(1000)) fails :outranked(0)
-  expect frames_of(player) == untapped
+  expect record(player) == untapped
 }
 
 test "a tap that's too close to two notes names the earlier" {
@@ -127,7 +120,7 @@ test "a tap gets only the heat that the tune can spare" {
   var player = at(tune, 99)
   expect player.tap(tap_of(1000)) == lit(164, 130)
   expect keeps_the_tune(player, tune)
-  expect frames_of(player)[1249].drive > 0 and frames_of(player)[1250].drive < 0
+  expect record(player)[0].at(1249).drive > 0 and record(player)[0].at(1250).drive < 0
 }
 
 test "a note that needs all the heat leaves room only for a soft tap" {
@@ -136,21 +129,23 @@ test "a note that needs all the heat leaves room only for a soft tap" {
   expect player.tap(tap_of()) fails :too_hot
   expect player.tap(tap_of(1000, loudness: 20)) == lit(107, 775)
   expect keeps_the_tune(player, tune)
-  expect frames_of(player)[1409].drive > 0 and frames_of(player)[1410].drive < 0
+  expect record(player)[0].at(1409).drive > 0 and record(player)[0].at(1410).drive < 0
 }
 
 test "a tap is over in time for the last frames" {
   for (time_ms, answer) in [(799, lit(848, 134)), (913, lit(962, 20))] {
     var player = at(free_until(1000), time_ms)
     expect player.tap(tap_of(500)) == answer
-    frames = frames_of(player)
-    expect frames[999].drive < 0 and frames[1000] == Frame {} and frames.keys().last() == 1000
+    recording = record(player)[0]
+    expect recording.at(999).drive < 0
+      and recording.at(1000) == Frame {}
+      and recording.end_ms() == 1000
   }
 
   var player = at(free_until(1000), 914)
   expect player.tap(tap_of(500)) fails :too_late
-  expect frames_of(player).keys().last() == 1000
-  expect frames_of(player).all((_, frame) => frame == Frame {})
+  expect record(player)[0].end_ms() == 1000
+  expect record(player)[0].frames.all(frame => frame == Frame {})
 }
 
 test "a finished player takes a tap only once its end is moved later" {
@@ -181,14 +176,8 @@ test "a note that a pad only doubles outranks a tap" {
   expect player.tap(tap_of(pad: each(0, 1))) fails :outranked(1)
 }
 
-fn handed(take player: Player, starts: [u32], length: u32, pads: [Pad] = [usual]) -> Player {
-  while player.step() {}
-  player.hand_over(arrange(score_of([1], held(0, starts, length)), pads))
-  player
-}
-
 test "a tap in the rest keeps its distance from the last note of the tune before" {
-  resting = handed(playing([0], 1), [8], 1)
+  resting = handed(playing([0], 1), tune_of([8], 1))
   expect resting.time_ms == -335
 
   var player = at(resting, -317)
@@ -198,9 +187,9 @@ test "a tap in the rest keeps its distance from the last note of the tune before
     expect player.tap(tap_of()) == answer
     expect keeps_the_tune(player, resting)
 
-    frames = frames_of(player)
-    expect frames[999].lamp == Color {} and frames[1000].lamp == Color { red: 200 }
-    expect frames.keys().last() == 1143
+    recording = record(player)[0]
+    expect recording.at(999).lamp == Color {} and recording.at(1000).lamp == Color { red: 200 }
+    expect recording.end_ms() == 1143
   }
 }
 
@@ -209,7 +198,7 @@ test "a tap in the rest keeps its distance from the last tap before it" {
   expect player.tap(tap_of()) == lit(962, 20)
 
   // The tap stopped at what's now -335, and its beat was at -373.
-  player = at(handed(player, [8], 1), -317)
+  player = at(handed(player, tune_of([8], 1)), -317)
   expect player.tap(tap_of()) fails :blurred
   var sooner = at(player, -89), later = at(player, -88)
   expect sooner.tap(tap_of()) == dark(-40, 20) and later.tap(tap_of()) == lit(-39, 20)
@@ -218,7 +207,7 @@ test "a tap in the rest keeps its distance from the last tap before it" {
 test "the steps up to a moved end count toward stillness and light" {
   var player = playing([0], 1)
   player.move_end_to(285)
-  player = handed(player, [8], 1)
+  player = handed(player, tune_of([8], 1))
   expect player.tap(tap_of()) == lit(-286, 20)
 }
 
@@ -231,7 +220,7 @@ test "a tap's heat lengthens the next rest, but not the one that it's in" {
   expect player.cool_down_ms() == 2993
 
   // Heat that's left from before counts too, so the motor has none to spare until it has cooled.
-  resting = handed(player, [8], 2, [warm])
+  resting = handed(player, tune_of([8], 2, [warm]))
   expect resting.time_ms == -2994
   player = at(resting, -2900)
   expect player.tap(tap_of()) fails :too_hot
@@ -241,11 +230,11 @@ test "a tap's heat lengthens the next rest, but not the one that it's in" {
 }
 
 test "a tap in the rest is within the new comfort limit" {
-  var player = handed(playing([], 0), [8], 1, [Pad { ..usual, comfort_limit: 50 }])
+  var player = handed(playing([], 0), tune_of([8], 1, [Pad { ..usual, comfort_limit: 50 }]))
   expect player.tap(tap_of()) == lit(-286, 20)
-  expect frames_of(player)[-286].vibration == 40
+  expect record(player)[0].at(-286).vibration == 40
 
-  player = handed(player, [8], 1, [Pad { ..usual, comfort_limit: 0 }])
+  player = handed(player, tune_of([8], 1, [Pad { ..usual, comfort_limit: 0 }]))
   expect player.tap(tap_of()) fails :no_pad
 }
 
@@ -254,6 +243,6 @@ test "a tap that warms a motor that never cools bars a tune that uses it" {
   var player = playing([], 0, uncooled)
   player.move_end_to(1000)
   _ = player.tap(tap_of())
-  expect handed(player, [0], 0, uncooled) fails :never_cools
-  expect handed(player, [], 0, uncooled).time_ms == -335
+  expect handed(player, tune_of([0], 0, uncooled)) fails :never_cools
+  expect handed(player, tune_of([], 0, uncooled)).time_ms == -335
 }
