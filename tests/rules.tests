@@ -1,4 +1,4 @@
-// Tries the rules of NOTES.md on random tunes, judging only by what a caller can see.
+// Tries the rules of NOTES.md on random tunes and lessons, judging only by what a caller can see.
 import feel { Arrangement, Color, Frame, Note, Pad, Played, Player, Score, arrange }
 import random
 import ./helpers { Recording, after_rest, finished, record }
@@ -26,6 +26,20 @@ fn heat_after(pad: Pad, heat: F64, frame: Frame) -> F64 {
   max(heat + drive * drive - F64(pad.cooling_percent) / 100.0, 0.0)
 }
 
+// The heat after each of some frames, from cold. This is in whole numbers, of which a millisecond
+// of full drive makes 32,767, and rounds as the model does.
+fn exact_heats(pad: Pad, frames: [Frame]) -> List<Int> {
+  var heat = 0, heats = List<Int>()
+  for frame in frames {
+    heat = max(heat + (frame.drive * frame.drive).ceil_div(32_767) - exact_cooling(pad), 0)
+    heats.push(heat)
+  }
+
+  heats
+}
+
+fn exact_cooling(pad: Pad) -> Int { pad.cooling_percent * 32_767 / 100 }
+
 fn scaled(color: Color, percent: Int) -> Color {
   Color {
     red: u8(color.red * percent / 100),
@@ -42,19 +56,18 @@ fn outranks(score: Score, part: Size, other: Size) -> Bool {
   (score.parts[part].importance, other) > (score.parts[other].importance, part)
 }
 
-test "the drives keep a motor comfortable and cool, and leave it off" (seed: u64) {
-  (score, pads) = random_case(each(Kind.all), seed)
-  for index, recording in record(Player(arrange(score, pads))) {
-    pad = pads[index]
-    var heat = 0.0
-    for frame in recording.frames {
-      drive = F64(frame.drive) / 32767.0
-      heat = heat_after(pad, heat, frame)
-      expect drive.abs() * F64(pad.strength) <= F64(pad.comfort_limit)
-      expect heat <= F64(pad.heat_limit_ms)
-    }
+// The next four are the limits on a pad's frames, which are the same for a tune and for a lesson.
 
-    expect recording.frames.last() == Frame {}
+fn expect_comfort(pad: Pad, frame: Frame) {
+  expect frame.drive.abs() * pad.strength <= pad.comfort_limit * 32_767
+  expect frame.vibration <= pad.comfort_limit
+}
+
+// `heat` is the motor's before the first frame.
+fn expect_no_overheating(pad: Pad, frames: [Frame], take heat: F64 = 0.0) {
+  for frame in frames {
+    heat = heat_after(pad, heat, frame)
+    expect heat <= F64(pad.heat_limit_ms)
   }
 }
 
@@ -66,6 +79,32 @@ fn expect_slow_flashing(frames: [Frame]) {
       expect at - last_flash >= 334
       last_flash = at
     }
+  }
+}
+
+// Returns how many bursts there are.
+fn expect_stillness_between_bursts(frames: [Frame]) -> Int {
+  var bursts = 0, still_ms = 20
+  for frame in frames {
+    if frame.vibration > 0 and still_ms > 0 {
+      expect still_ms >= 20
+      bursts += 1
+    }
+
+    // A motor that's moving and has no drive would mean that its heat cutout had tripped.
+    expect frame.vibration == 0 or frame.drive != 0
+    still_ms = if frame.vibration == 0 { still_ms + 1 } else { 0 }
+  }
+
+  bursts
+}
+
+test "the drives keep a motor comfortable and cool, and leave it off" (seed: u64) {
+  (score, pads) = random_case(each(Kind.all), seed)
+  for index, recording in record(Player(arrange(score, pads))) {
+    for frame in recording.frames { expect_comfort(pads[index], frame) }
+    expect_no_overheating(pads[index], recording.frames)
+    expect recording.frames.last() == Frame {}
   }
 }
 
@@ -117,18 +156,7 @@ test "a pad has one burst for each played note, with stillness between" (seed: u
   (score, pads) = random_case(each(Kind.all), seed)
   arrangement = arrange(score, pads)
   for pad, recording in record(Player(arrangement)) {
-    var bursts = 0, still_ms = 20
-    for frame in recording.frames {
-      if frame.vibration > 0 and still_ms > 0 {
-        expect still_ms >= 20
-        bursts += 1
-      }
-
-      // A motor that's moving and has no drive would mean that its heat cutout had tripped.
-      expect frame.vibration == 0 or frame.drive != 0
-      still_ms = if frame.vibration == 0 { still_ms + 1 } else { 0 }
-    }
-
+    bursts = expect_stillness_between_bursts(recording.frames)
     expect bursts == arrangement.note_counts[pad]
     if arrangement.part_pads.has(pad) {
       expect bursts == arrangement.played.count(played => played.pad == pad)
@@ -178,15 +206,9 @@ test "a note only gives way to a played note that's at least as important" (seed
   }
 }
 
-// The least heat limit under which a pad's drives would stay. This rounds as the model does.
+// The least heat limit under which a pad's drives would stay.
 fn needed_limit_ms(pad: Pad, recording: Recording) -> u32 {
-  var heat = 0, peak = 0
-  for frame in recording.frames {
-    made = (frame.drive * frame.drive).ceil_div(32_767)
-    heat = max(heat + made - pad.cooling_percent * 32_767 / 100, 0)
-    peak = max(peak, heat)
-  }
-
+  peak = exact_heats(pad, recording.frames).max() else panic("a recording has a frame")
   u32(peak.ceil_div(32_767))
 }
 
@@ -207,13 +229,8 @@ test "heat costs a note only if the drives would really pass the limit" (seed: u
 
 // How long a motor that cools would take to be cold after its drives.
 fn cool_down_ms(pad: Pad, recording: Recording) -> Int {
-  cooling = pad.cooling_percent * 32_767 / 100
-  var heat = 0
-  for frame in recording.frames {
-    heat = max(heat + (frame.drive * frame.drive).ceil_div(32_767) - cooling, 0)
-  }
-
-  heat.ceil_div(cooling)
+  heat = exact_heats(pad, recording.frames).last() else panic("a recording has a frame")
+  heat.ceil_div(exact_cooling(pad))
 }
 
 test "a later tune waits for its motors and lamps, and then plays as if it were the first" (
@@ -247,12 +264,7 @@ test "a later tune waits for its motors and lamps, and then plays as if it were 
     // A recording begins with the frame that was there before its first step.
     frames = first[at].frames + second[at].frames[1..]
     expect_slow_flashing(frames)
-
-    var heat = 0.0
-    for frame in frames {
-      heat = heat_after(pads[at], heat, frame)
-      expect heat <= F64(pads[at].heat_limit_ms)
-    }
+    expect_no_overheating(pads[at], frames)
   }
 }
 
@@ -260,12 +272,13 @@ fn expect_slowing(before: Frame, frame: Frame) {
   expect frame.drive <= 0 and frame.vibration <= before.vibration and frame.lamp == Color {}
 }
 
-// Returns all of each pad's frames, with the pad as it was for each.
-fn tap_along(seed: u64, has_stops: Bool) -> List<List<(Pad, Frame)>> {
+// Returns each pad, with all of its frames. Its comfort limit changes from tune to tune, so that's
+// checked here.
+fn tap_along(seed: u64, has_stops: Bool) -> List<(Pad, List<Frame>)> {
   var lesson = Lesson(seed, has_stops)
   first = lesson.take_tune() else panic("a lesson has a tune")
   var player = Player(first), untapped = Player(first)
-  var felt = List.filled(player.pads.size, List<(Pad, Frame)>())
+  var felt = player.pads.map(pad => (pad, List.filled(1, Frame {})))
   while lesson.next_call(player) is some(call) {
     match call {
       :tap(tap) => {
@@ -289,7 +302,8 @@ fn tap_along(seed: u64, has_stops: Bool) -> List<List<(Pad, Frame)>> {
             expect untapped.frames[pad] == Frame {} or untapped.frames[pad] == frame
           }
 
-          felt[pad].push((player.pads[pad], frame))
+          expect_comfort(player.pads[pad], frame)
+          felt[pad].1.push(frame)
         }
       }
     }
@@ -299,20 +313,10 @@ fn tap_along(seed: u64, has_stops: Bool) -> List<List<(Pad, Frame)>> {
 }
 
 test "whatever is tapped, the tunes are unchanged until a stop, and every limit holds" (seed: u64) {
-  for felt in tap_along(seed, has_stops: each(false, true)) {
-    expect_slow_flashing([Frame {}] + felt.map(((_, frame)) => frame))
-
-    var heat = 0.0, still_ms = 20
-    for (pad, frame) in felt {
-      heat = heat_after(pad, heat, frame)
-      expect heat <= F64(pad.heat_limit_ms)
-      expect frame.drive.abs() * pad.strength <= pad.comfort_limit * 32_767
-      expect frame.vibration <= pad.comfort_limit
-
-      // As above, the heat cutout never trips.
-      expect frame.vibration == 0 or (frame.drive != 0 and (still_ms == 0 or still_ms >= 20))
-      still_ms = if frame.vibration == 0 { still_ms + 1 } else { 0 }
-    }
+  for (pad, frames) in tap_along(seed, has_stops: each(false, true)) {
+    expect_no_overheating(pad, frames)
+    expect_slow_flashing(frames)
+    _ = expect_stillness_between_bursts(frames)
   }
 }
 
@@ -328,12 +332,8 @@ fn stop_all_along(score: Score, pads: [Pad]) -> Int {
     expect player.end_ms <= playing.end_ms
     for at, recording in record(player) {
       (pad, frames) = (pads[at], recording.frames)
-      var heat = heats[at]
-      for ms in 1..frames.size {
-        expect_slowing(frames[ms - 1], frames[ms])
-        heat = heat_after(pad, heat, frames[ms])
-        expect heat <= F64(pad.heat_limit_ms)
-      }
+      for ms in 1..frames.size { expect_slowing(frames[ms - 1], frames[ms]) }
+      expect_no_overheating(pad, frames[1..], heats[at])
 
       braking = frames[1..].filter(frame => frame != Frame {})
       is_gentler = braking.any(frame => frame.vibration > 0 and frame.drive != -ceiling_of(pad))
