@@ -1,6 +1,6 @@
 import feel { Arrangement, Note, Omitted, Pad, Played, Player, Score, UnknownPart, arrange }
-import ./helpers { frames_of }
-import ./samples { Kind, held, hits, off, quick, random_case, score_of, slow, usual }
+import ./helpers { flashes, frames_of }
+import ./samples { Kind, held, hits, off, quick, random_case, red, score_of, slow, usual }
 
 test "the quick pad goes to the part that needs it, whichever is more important" {
   score = score_of([each(0, 2), 1], hits(0, [0, 4]) + hits(1, [0, 1, 2, 3]))
@@ -60,6 +60,17 @@ test "a part that has to share joins the part that leaves it room" {
   score = score_of([3, 2, 1], hits(0, [0]) + hits(1, [2, 6]) + hits(2, [0, 4]))
   arrangement = arrange(score, [slow, slow])
   expect arrangement.part_pads == [0, 1, 1] and arrangement.omitted.is_empty()
+}
+
+test "steady sixteenths that only just blur are felt as steady eighths" {
+  score = Score { ..score_of([1], hits(0, [0, 1, 2, 3, 4, 5, 6, 7, 8])), beats_per_minute: 142 }
+  arrangement = arrange(score, [usual, usual])
+  expect arrangement.played.map(played => played.note) == [0, 2, 4, 6, 8]
+  expect arrangement.omitted.all(omitted => omitted.reason == :blurred(omitted.note - 1))
+  expect arrangement.note_counts == [5, 5]
+  expect flashes(arrangement, each(0, 1)) == [0, 422, 845].map(ms => (ms, red))
+
+  expect arrange(Score { ..score, beats_per_minute: 141 }, [usual]).played.size == 9
 }
 
 // The second pad is too hot for any note, and the last is off.

@@ -1,6 +1,6 @@
 // The ways in which the other tests drive a player and read its frames. Each works on a copy, so
 // the caller's own player stays as it was.
-import feel { Arrangement, Frame, Player, Refusal }
+import feel { Arrangement, Color, Frame, Player, Refusal }
 
 pub fn at(take player: Player, time_ms: Int) -> Player {
   while player.time_ms < time_ms { expect player.step() }
@@ -42,6 +42,18 @@ pub fn record(take player: Player) -> List<Recording> {
 // One pad's frames, from the next step to the end.
 pub fn frames_of(take player: Player, pad: Size = 0) -> List<Frame> {
   record(player)[pad].frames[1..]
+}
+
+// When a pad's lamp comes on, and in what color.
+pub fn flashes(arrangement: Arrangement, pad: Size) -> List<(Int, Color)> {
+  recording = record(Player(arrangement))[pad]
+  var found = List<(Int, Color)>(), was_dark = true
+  for ms, frame in recording.frames {
+    if was_dark and frame.lamp != Color {} { found.push((recording.start_ms + ms, frame.lamp)) }
+    was_dark = frame.lamp == Color {}
+  }
+
+  found
 }
 
 // What a new player would record, if everything were first off for some time.

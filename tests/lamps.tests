@@ -1,21 +1,8 @@
-import feel { Arrangement, Color, Loudness, Note, Part, Player, Score, arrange }
-import ./helpers { record }
-import ./samples { held, hits, quick, score_of, sixteenths, usual }
+import feel { Color, Loudness, Note, Part, Player, Score, arrange }
+import ./helpers { flashes }
+import ./samples { held, hits, quick, red, score_of, sixteenths, usual }
 
-const red = Color { red: 200 }
 const blue = Color { blue: 200 }
-
-// When a pad's lamp comes on, and in what color.
-fn flashes(arrangement: Arrangement, pad: Size) -> List<(Int, Color)> {
-  recording = record(Player(arrangement))[pad]
-  var found = List<(Int, Color)>(), was_dark = true
-  for ms, frame in recording.frames {
-    if was_dark and frame.lamp != Color {} { found.push((recording.start_ms + ms, frame.lamp)) }
-    was_dark = frame.lamp == Color {}
-  }
-
-  found
-}
 
 test "sixteenths light the lamp only on the beats, on their own pad and on a spare one" {
   arrangement = arrange(sixteenths(), [usual, quick])
@@ -55,17 +42,6 @@ test "steady beats light the lamp steadily, on their own pad and on a spare one"
   arrangement = arrange(score, [usual, usual])
   expect arrangement.played.size == 7
   expect flashes(arrangement, each(0, 1)) == times.map(ms => (ms, red))
-}
-
-test "steady sixteenths that only just blur are felt as steady eighths" {
-  score = Score { ..score_of([1], hits(0, [0, 1, 2, 3, 4, 5, 6, 7, 8])), beats_per_minute: 142 }
-  arrangement = arrange(score, [usual, usual])
-  expect arrangement.played.map(played => played.note) == [0, 2, 4, 6, 8]
-  expect arrangement.omitted.all(omitted => omitted.reason == :blurred(omitted.note - 1))
-  expect arrangement.note_counts == [5, 5]
-  expect flashes(arrangement, each(0, 1)) == [0, 422, 845].map(ms => (ms, red))
-
-  expect arrange(Score { ..score, beats_per_minute: 141 }, [usual]).played.size == 9
 }
 
 test "the more important part keeps its light, even off the beat" {

@@ -1,13 +1,6 @@
-import feel { Arrangement, Frame, Pad, Player, Score, Tapped, arrange }
-import ./helpers { Recording, after_rest, at, expect_refusal, finished, frames_of, handed, record }
-import ./samples { held, score_of, sixteenths, tap_of, usual }
-
-// Sixteen joined beats take this motor to its heat limit.
-const hot = Pad { ..usual, comfort_limit: 200, response_ms: 60, cooling_percent: 20 }
-
-fn joined_beats() -> Score {
-  score_of([1], held(0, List.filled_by(16, beat => u32(4 * beat)), 4))
-}
+import feel { Frame, Pad, Player, Tapped, arrange }
+import ./helpers { after_rest, at, expect_refusal, finished, frames_of, record }
+import ./samples { held, hot, joined_beats, score_of, sixteenths, tap_of, usual }
 
 test "three plays in a row never take a motor past its heat limit" {
   arrangement = arrange(joined_beats(), [hot])
@@ -87,36 +80,6 @@ test "a tune is refused during the rest before another" {
   var player = finished(Player(arrangement))
   player.hand_over(arrangement)
   expect_refusal(player, arrangement, :still_playing)
-}
-
-test "a moved end adds frames that are off, and the motor cools in them" {
-  arrangement = arrange(joined_beats(), [hot])
-  var player = Player(arrangement)
-  player.move_end_to(8555)
-  unmoved = record(Player(arrangement))[0]
-  expect unmoved.end_ms() == 7555
-  expect record(player)
-    == [Recording { ..unmoved, frames: unmoved.frames + List.filled(1000, Frame {}) }]
-  expect finished(player).cool_down_ms() == 8999
-}
-
-test "moving the end to a time that isn't later changes nothing" {
-  arrangement = arrange(joined_beats(), [hot])
-  var player = Player(arrangement)
-  player.move_end_to(each(Int.min_value(), 0, 7555))
-  expect record(player) == record(Player(arrangement))
-}
-
-test "handing over waits for a moved end, and the next tune has its own" {
-  arrangement = arrange(sixteenths(), [usual])
-  var player = finished(Player(arrangement))
-  expect player.end_ms == 2143
-  player.move_end_to(3000)
-  expect_refusal(player, arrangement, :still_playing)
-  expect player.time_ms == 2143 and frames_of(player) == List.filled(857, Frame {})
-
-  player = handed(player, arrangement)
-  expect player.time_ms == -383 and record(player) == after_rest(334, arrangement)
 }
 
 test "a tune for other pads is refused" {

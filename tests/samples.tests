@@ -17,6 +17,13 @@ pub const off = Pad { ..quick, comfort_limit: 0 }
 // This one can play sixteenths, and sheds heat faster than its strongest drive makes it.
 pub const usual = Pad { ..quick, response_ms: 30, heat_limit_ms: 2000, cooling_percent: 30 }
 
+// Sixteen joined beats take this motor to its heat limit.
+pub const hot = Pad { ..usual, comfort_limit: 200, response_ms: 60, cooling_percent: 20 }
+
+// The colors of score_of's first part, and of tap_of's taps.
+pub const red = Color { red: 200 }
+pub const green = Color { green: 255 }
+
 // A tick is a sixteenth note, of 125 ms.
 pub fn score_of(importances: [Int], notes: [Note]) -> Score {
   parts = List.filled_by(importances.size, part => Part {
@@ -38,7 +45,9 @@ pub fn sixteenths() -> Score {
   score_of([1], held(0, List.filled_by(17, tick => u32(tick)), 1))
 }
 
-pub const green = Color { green: 255 }
+pub fn joined_beats() -> Score {
+  score_of([1], held(0, List.filled_by(16, beat => u32(4 * beat)), 4))
+}
 
 pub fn tap_of(length_ms: TapMs = 0, loudness: Loudness = 100, pad: Int = 0) -> Tap {
   Tap { pad, loudness, color: green, length_ms }
