@@ -1,5 +1,5 @@
 import feel { Arrangement, Note, Omitted, Pad, Played, Player, Score, UnknownPart, arrange }
-import ./helpers { flashes, frames_of }
+import ./helpers { flashes, frames_of, record }
 import ./samples { Kind, held, hits, off, quick, random_case, red, score_of, slow, usual }
 
 test "the quick pad goes to the part that needs it, whichever is more important" {
@@ -71,6 +71,38 @@ test "steady sixteenths that only just blur are felt as steady eighths" {
   expect flashes(arrangement, each(0, 1)) == [0, 422, 845].map(ms => (ms, red))
 
   expect arrange(Score { ..score, beats_per_minute: 141 }, [usual]).played.size == 9
+}
+
+test "the gap after a held note goes by the rounded times, so a lesser part can be uneven" {
+  (beats_per_minute, ticks) = each<(u16, List<u32>)>(
+    (174, List.filled_by(16, beat => u32(4 * beat + 2))),
+    (176, [14, 18, 22, 58, 62]),
+    (177, []),
+  )
+
+  beats = List.filled_by(16, beat => u32(4 * beat))
+  notes = held(0, beats, 1) + hits(1, beats.map(tick => tick + 2))
+  arrangement = arrange(Score { ..score_of([2, 1], notes), beats_per_minute }, [usual])
+  expect arrangement.played.map(played => notes[played.note].start) == beats + ticks
+
+  // Note n of the lesser part is two ticks after note n - 16.
+  expect arrangement.omitted.all(omitted => omitted.reason == :outranked(omitted.note - 16))
+}
+
+test "notes of two parts go by their written gap, even if their beats are far enough apart" {
+  score = Score { ..score_of([2, 1], hits(0, [6]) + hits(1, [7])), beats_per_minute: 141 }
+  arrangement = arrange(score, [usual])
+  expect arrangement.played.size == 2
+
+  // The first frame at a note's level is on its beat.
+  recording = record(Player(arrangement))[0]
+  for beat_ms in [638, 744] {
+    expect recording.at(beat_ms - 1).drive != 13_107 and recording.at(beat_ms).drive == 13_107
+  }
+
+  // These beats would be 106 ms apart too, at 633 and 739, but their written gap is 105.
+  expect arrange(Score { ..score, beats_per_minute: 142 }, [usual]).omitted
+    == [Omitted { note: 1, reason: :outranked(0) }]
 }
 
 // The second pad is too hot for any note, and the last is off.

@@ -1,4 +1,4 @@
-import feel { Color, Loudness, Note, Part, Player, Score, arrange }
+import feel { Color, Loudness, Note, Omitted, Pad, Part, Player, Score, arrange }
 import ./helpers { flashes }
 import ./samples { held, hits, quick, red, score_of, sixteenths, usual }
 
@@ -71,4 +71,23 @@ test "a note that comes out black is felt, and leaves the lamp to a lesser part"
 
   lit = arrange(with_red_between(faint, 100), [usual])
   expect lit.played.size == 4 and flashes(lit, 0) == [(0, faint), (500, faint)]
+}
+
+test "a note that a black one crowds out isn't seen" {
+  score = Score {
+    ..score_of([], held(0, [0], 4) + hits(1, [2, 6])),
+    parts: [Part { importance: 2, color: Color {} }, Part { importance: 1, color: red }],
+  }
+
+  arrangement = arrange(score, [usual])
+  expect arrangement.omitted == [Omitted { note: 1, reason: :outranked(0) }]
+  expect flashes(arrangement, 0) == [(750, red)]
+}
+
+test "a spare pad chooses which notes to light from those that it plays itself" {
+  arrangement =
+    arrange(score_of([1], hits(0, [0, 3, 5])), [usual, Pad { ..usual, response_ms: 200 }])
+  expect arrangement.part_pads == [0] and arrangement.note_counts == [3, 2]
+  expect flashes(arrangement, 0) == [(0, red), (375, red)]
+  expect flashes(arrangement, 1) == [(0, red), (625, red)]
 }

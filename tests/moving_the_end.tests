@@ -1,6 +1,6 @@
-import feel { Frame, Player, arrange }
-import ./helpers { Recording, after_rest, expect_refusal, finished, frames_of, handed, record }
-import ./samples { hot, joined_beats, sixteenths, usual }
+import feel { Frame, Player, Tapped, arrange }
+import ./helpers { Recording, after_rest, at, expect_refusal, finished, frames_of, handed, record }
+import ./samples { hot, joined_beats, score_of, sixteenths, tap_of, usual }
 
 test "a moved end adds frames that are off, and the motor cools in them" {
   arrangement = arrange(joined_beats(), [hot])
@@ -30,4 +30,20 @@ test "handing over waits for a moved end, and the next tune has its own" {
 
   player = handed(player, arrangement)
   expect player.time_ms == -383 and record(player) == after_rest(334, arrangement)
+}
+
+test "moving the end doesn't lengthen a tap that has been answered" {
+  var player = Player(arrange(score_of([], []), [usual]))
+  player.move_end_to(1000)
+  player = at(player, 799)
+  expect player.tap(tap_of(500)) == Tapped { beat_ms: 848, held_ms: 134, is_lit: true }
+
+  player.move_end_to(3000)
+  recording = record(player)[0]
+  expect recording.at(848 + 133).drive > 0 and recording.at(848 + 134).drive < 0
+
+  player = at(player, 1018)
+  expect player.tap(tap_of()) fails :blurred
+  player = at(player, 1019)
+  expect player.tap(tap_of()) == Tapped { beat_ms: 1068, held_ms: 20, is_lit: false }
 }

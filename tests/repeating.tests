@@ -1,4 +1,4 @@
-import feel { Frame, Pad, Player, Tapped, arrange }
+import feel { Frame, Pad, Player, Refusal, Tapped, arrange }
 import ./helpers { after_rest, at, expect_refusal, finished, frames_of, record }
 import ./samples { held, hot, joined_beats, score_of, sixteenths, tap_of, usual }
 
@@ -97,6 +97,12 @@ test "a tune for other pads is refused" {
     arrange(sixteenths(), pads),
     :different_pads,
   )
+}
+
+test "a tune's refusal reads as a sentence" {
+  expect "{Refusal.still_playing}" == "the present tune hasn't finished"
+  expect "{Refusal.different_pads}" == "the new tune is arranged for different pads"
+  expect "{Refusal.never_cools}" == "a motor is warm, and never cools"
 }
 
 test "a motor that never cools stops the next tune only if it's warm" {

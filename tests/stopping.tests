@@ -1,6 +1,6 @@
-import feel { Arrangement, Color, Frame, Note, Pad, Player, Tapped, arrange }
-import ./helpers { at, frames_of, handed }
-import ./samples { held, off, score_of, tap_of, usual }
+import feel { Arrangement, Color, Frame, Note, Pad, Part, Player, Score, Tapped, arrange }
+import ./helpers { at, finished, frames_of, handed }
+import ./samples { held, hot, joined_beats, off, red, score_of, tap_of, usual }
 
 // Played whole on the usual pad, the beats are at 1000 and 2000, and the last frames at 2518.
 fn tune(pads: [Pad] = [usual]) -> Arrangement { arrange(score_of([1], held(0, [8, 16], 4)), pads) }
@@ -22,7 +22,7 @@ fn expect_braking(player: Player, ms: Int, end_ms: Int, pad: Size = 0) {
 test "a stop darkens the lamp and brakes the motor from the next frame, and drops later notes" {
   arrangement = tune()
   var player = stopped_at(Player(arrangement), 1100)
-  expect player.is_stopped and player.frames[0].lamp == Color { red: 200 }
+  expect player.is_stopped and player.frames[0].lamp == red
   expect_braking(player, 18, 1119)
   expect arrangement.played.map(played => played.note) == [0, 1]
 
@@ -160,6 +160,13 @@ test "a stopped tune is played again from the start" {
   expect frames_of(player).size == 482
 }
 
+test "the rest after a stop is for the heat of what was really played" {
+  arrangement = arrange(joined_beats(), [hot])
+  player = finished(stopped_at(Player(arrangement), 1100))
+  expect player.time_ms == 1136 and player.cool_down_ms() == 3288
+  expect handed(player, arrangement).time_ms == -3385
+}
+
 // In these, the last frames are at what becomes -335, and a tap's beat is 49 ms after it's given.
 test "a stopped note holds back a later tap only as far as it was felt and seen" {
   (time_ms, chances) = each(
@@ -174,6 +181,18 @@ test "a stopped note holds back a later tap only as far as it was felt and seen"
   )
 
   expect first_chances(stopped_and_handed(Player(tune()), time_ms)) == chances
+}
+
+test "a stopped black note holds back a later tap, but not its light" {
+  (color, is_lit) = each((Color {}, true), (red, false))
+  score = Score { ..score_of([], held(0, [0], 4)), parts: [Part { importance: 1, color }] }
+  stopped = finished(stopped_at(Player(arrange(score, [usual])), 100))
+  expect stopped.time_ms == 119
+
+  var player = at(handed(stopped, arrange(score_of([1], held(0, [8], 1)), [usual])), -317)
+  expect player.tap(tap_of()) fails :blurred
+  player = at(player, -316)
+  expect player.tap(tap_of()) == Tapped { beat_ms: -267, held_ms: 20, is_lit }
 }
 
 fn tapped_at(take player: Player, time_ms: Int) -> Player {

@@ -1,4 +1,6 @@
-import feel { Arrangement, Color, Frame, Note, Pad, Part, Player, Score, Tap, Tapped, arrange }
+import feel {
+  Arrangement, Color, Frame, Note, Pad, Part, Player, Score, Tap, TapRefusal, Tapped, arrange,
+}
 import ./helpers { at, handed, record }
 import ./samples { green, held, score_of, tap_of, usual }
 
@@ -245,4 +247,12 @@ test "a tap that warms a motor that never cools bars a tune that uses it" {
   _ = player.tap(tap_of())
   expect handed(player, tune_of([0], 0, uncooled)) fails :never_cools
   expect handed(player, tune_of([], 0, uncooled)).time_ms == -335
+}
+
+test "a tap's refusal reads as a sentence" {
+  expect "{TapRefusal.no_pad}" == "there's no such pad, or it's off"
+  expect "{TapRefusal.too_late}" == "the tap wouldn't be over by the end of the tune"
+  expect "{TapRefusal.outranked(3)}" == "the tap is too close to note 3"
+  expect "{TapRefusal.blurred}" == "the tap is too soon after an earlier tap or tune"
+  expect "{TapRefusal.too_hot}" == "the motor has no heat to spare for the tap"
 }
