@@ -9,8 +9,8 @@ data PlainPulse {
   start: Int,
   beat: Int,
   release: Int,
-  stop: Int,
-  // The drives in the last milliseconds before the beat and before the stop.
+  finish: Int,
+  // The drives in the last milliseconds before the beat and before the finish.
   last_drives: (Int, Int),
 }
 
@@ -69,29 +69,29 @@ fn plain_pulse(tune: Score, onto: Pad, note: Size) -> PlainPulse {
     start: beat - spin_up_ms,
     beat,
     release: beat + 20,
-    stop: beat + 20 + brake_ms,
+    finish: beat + 20 + brake_ms,
     last_drives: (last_start, last_brake),
   }
 }
 
 fn can_be_played(onto: Pad, plan: [PlainPulse]) -> Bool {
   ceiling = plain_ceiling(onto)
-  var heat = 0, last_stop = -1_000_000
+  var heat = 0, last_finish = -1_000_000
   for each in plan {
-    if each.start - last_stop < 20 { return false }
+    if each.start - last_finish < 20 { return false }
     for (drive, ms) in [
-      (0, each.start - last_stop),
+      (0, each.start - last_finish),
       (ceiling, each.beat - each.start - 1),
       (each.last_drives.0, 1),
       (each.level, each.release - each.beat),
-      (ceiling, each.stop - each.release - 1),
+      (ceiling, each.finish - each.release - 1),
       (each.last_drives.1, 1),
     ] {
       heat = max(heat + ms * (plain_heat(drive) - 32_767 * onto.cooling_percent / 100), 0)
       if heat > Int(onto.heat_limit_ms) * 32_767 { return false }
     }
 
-    last_stop = each.stop
+    last_finish = each.finish
   }
 
   true
@@ -104,7 +104,7 @@ data PlainPlan { pulses: List<PlainPulse> = [], omitted: List<Omitted> = [] }
 fn plain_reason(tune: Score, tried: [PlainPulse], note: Size) -> Reason {
   for at in 1..tried.size {
     (first, second) = (tried[at - 1], tried[at])
-    if second.start - first.stop >= 20 and not blur_as_written(tune, first, second) { continue }
+    if second.start - first.finish >= 20 and not blur_as_written(tune, first, second) { continue }
     winner = if first.note == note { second.note } else { first.note }
     is_own = tune.notes[winner].part == tune.notes[note].part
     return if is_own { :blurred(winner) } else { :outranked(winner) }
@@ -119,9 +119,9 @@ fn plain_written_gap(tune: Score, one: PlainPulse, other: PlainPulse) -> Int {
 
 // Whether two notes would leave too little stillness, held for 20 ms and their written gap apart.
 fn blur_as_written(tune: Score, first: PlainPulse, second: PlainPulse) -> Bool {
-  first_stop = 20 + (first.stop - first.release)
+  first_finish = 20 + (first.finish - first.release)
   second_start = plain_written_gap(tune, first, second) - (second.beat - second.start)
-  second_start - first_stop < 20
+  second_start - first_finish < 20
 }
 
 fn plain_weakness(tune: Score, tick: Int) -> Int {
@@ -157,7 +157,7 @@ fn lengthen_part(tune: Score, part: Int, onto: Pad, edit plan: [PlainPulse]) {
     note = tune.notes[plan[at].note]
     while note.part == part and plan[at].release < plain_ms(tune, note.start + note.length) {
       before = plan[at]
-      plan[at] = PlainPulse { ..before, release: before.release + 1, stop: before.stop + 1 }
+      plan[at] = PlainPulse { ..before, release: before.release + 1, finish: before.finish + 1 }
       if not can_be_played(onto, plan) {
         plan[at] = before
         break
@@ -275,7 +275,7 @@ test "the arranger agrees with the plain version" (seed: u64) {
       start: each.start(),
       beat: each.beat,
       release: each.release,
-      stop: each.stop(),
+      finish: each.finish(),
       last_drives: (each.shape.spin_up.last_drive, each.shape.brake.last_drive),
     })
 

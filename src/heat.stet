@@ -12,14 +12,14 @@ pub spec data Warmth { heat: Int, time: Int }
 // Before the earliest time that a pulse could start.
 pub spec fn cold_start() -> Warmth { Warmth { heat: 0, time: -65_535 } }
 
-// The heat at each corner of a pulse. `near_beat` and `near_stop` are a millisecond before those.
+// The heat at each corner of a pulse. `near_beat` and `near_finish` are a millisecond before those.
 pub spec data Course {
   at_start: Int,
   near_beat: Int,
   at_beat: Int,
   at_release: Int,
-  near_stop: Int,
-  at_stop: Int,
+  near_finish: Int,
+  at_finish: Int,
 }
 
 pub spec fn warmed(pad: Pad, heat: Int, drive: Int, ms: Int) -> Int {
@@ -31,17 +31,17 @@ pub spec fn course_of(pad: Pad, before: Warmth, pulse: Pulse) -> Course {
   near_beat = warmed(pad, at_start, ceiling_of(pad), pulse.shape.spin_up.ms - 1)
   at_beat = warmed(pad, near_beat, pulse.shape.spin_up.last_drive, 1)
   at_release = warmed(pad, at_beat, pulse.shape.level, pulse.release - pulse.beat)
-  near_stop = warmed(pad, at_release, ceiling_of(pad), pulse.shape.brake.ms - 1)
-  at_stop = warmed(pad, near_stop, pulse.shape.brake.last_drive, 1)
-  Course { at_start, near_beat, at_beat, at_release, near_stop, at_stop }
+  near_finish = warmed(pad, at_release, ceiling_of(pad), pulse.shape.brake.ms - 1)
+  at_finish = warmed(pad, near_finish, pulse.shape.brake.last_drive, 1)
+  Course { at_start, near_beat, at_beat, at_release, near_finish, at_finish }
 }
 
 pub spec fn Course.peak(self) -> Int {
-  max(max(max(@at_start, @near_beat), @at_beat), max(max(@at_release, @near_stop), @at_stop))
+  max(max(max(@at_start, @near_beat), @at_beat), max(max(@at_release, @near_finish), @at_finish))
 }
 
 pub spec fn warmth_after(pad: Pad, before: Warmth, pulse: Pulse) -> Warmth {
-  Warmth { heat: course_of(pad, before, pulse).at_stop, time: pulse.stop() }
+  Warmth { heat: course_of(pad, before, pulse).at_finish, time: pulse.finish() }
 }
 
 // Whether a motor could play these pulses in turn, and never be forecast to pass its heat limit.
@@ -105,7 +105,7 @@ pub inline fn Forecast.play(edit self, pulse: Pulse) -> Int {
   }
 
   @heat = heat
-  @time = pulse.stop()
+  @time = pulse.finish()
   peak
 }
 
@@ -133,7 +133,7 @@ pub fn Forecast.allowances(self, pulses: [Pulse]) -> List<Allowance> {
     }
 
     var heat = if allowances.get(at + 1) is some(next) {
-      min(next.heat + (next.time - pulse.stop()) * @cooling, @limit)
+      min(next.heat + (next.time - pulse.finish()) * @cooling, @limit)
     } else {
       @limit
     }

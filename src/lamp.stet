@@ -48,8 +48,12 @@ spec fn brightness(full: Int, pulse: Pulse, now: Int) -> Int {
   if not pulse.is_lit { return 0 }
   lit = full * pulse.shape.loudness / 100
   if pulse.beat <= now < pulse.release { return lit }
-  is_fading = pulse.beat <= now and pulse.release <= now < pulse.stop()
-  if is_fading { lit * (pulse.stop() - now) / (pulse.stop() - pulse.release) } else { 0 }
+  is_fading = pulse.beat <= now and pulse.release <= now < pulse.finish()
+  if is_fading {
+    lit * (pulse.finish() - now) / (pulse.finish() - pulse.release)
+  } else {
+    0
+  }
 }
 
 // Whether a note would be seen, and is written far enough from every lit pulse. The pulses are in
@@ -111,9 +115,13 @@ fn full_color(pulse: Pulse) -> Color { dimmed(pulse.color, pulse.shape.loudness,
 pub fn lamp_at(pulse: Pulse, now: Int) -> Color {
   claim shows(result, pulse, now)
 
-  if not pulse.is_lit or now < pulse.beat or now >= pulse.stop() { return Color {} }
+  if not pulse.is_lit or now < pulse.beat or now >= pulse.finish() { return Color {} }
   lit = full_color(pulse)
-  if now < pulse.release { lit } else { dimmed(lit, u16(pulse.stop() - now), pulse.shape.brake.ms) }
+  if now < pulse.release {
+    lit
+  } else {
+    dimmed(lit, u16(pulse.finish() - now), pulse.shape.brake.ms)
+  }
 }
 
 fn dimmed(color: Color, share: u16, whole: u16) -> Color {

@@ -29,7 +29,7 @@ pub spec fn is_spaced(pulses: [Pulse]) -> Bool {
 
 // Whether the pad is still for 20 ms between two pulses.
 pub spec fn is_clear_before(first: Pulse, second: Pulse) -> Bool {
-  first.stop() + 20 <= second.start()
+  first.finish() + 20 <= second.start()
 }
 
 // The written gap between two notes' pulses, of which the first is the earlier.

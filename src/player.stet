@@ -92,9 +92,9 @@ pub type Player {
     }
   }
   claim every channel in @channels { @is_stopped or channel.is_on_course(@time_ms + 1) }
-  claim every channel in @channels { channel.pulses.all(pulse => pulse.stop() <= @end_ms) }
+  claim every channel in @channels { channel.pulses.all(pulse => pulse.finish() <= @end_ms) }
   claim every channel in @channels {
-    if channel.tap is some(tap) { tap.stop() <= @end_ms }
+    if channel.tap is some(tap) { tap.finish() <= @end_ms }
   }
   claim earliest_ms <= @time_ms <= @end_ms
   claim if @is_stopped { ends_promptly(@channels, @time_ms, @end_ms) } else { @end_ms >= 0 }
@@ -109,10 +109,10 @@ spec fn follows(pad: Pad, pulses: [Pulse], tap: TapPulse?, now: Int, frame: Fram
   (if tap is some(due) and due.is_due(now) {
     plays(pad, due.pulse, now - due.start, frame)
   } else {
-    frame == Frame {} or pulses.any(pulse => pulse.start() <= now < pulse.stop())
+    frame == Frame {} or pulses.any(pulse => pulse.start() <= now < pulse.finish())
   })
     and every pulse in pulses {
-      if pulse.start() <= now < pulse.stop() { plays(pad, pulse, now, frame) }
+      if pulse.start() <= now < pulse.finish() { plays(pad, pulse, now, frame) }
     }
 }
 
@@ -123,7 +123,7 @@ pub spec fn plays(pad: Pad, pulse: Pulse, now: Int, frame: Frame) -> Bool {
   shows(frame.lamp, pulse, now)
     and frame.drive == planned_drive(pad, pulse, now)
     and frame.vibration == vibration_at(pad, planned_speed(pad, pulse, now + 1))
-    and (frame != Frame {} or now == pulse.stop() - 1)
+    and (frame != Frame {} or now == pulse.finish() - 1)
     and (is_held or not (pulse.beat <= now < pulse.release))
 }
 
@@ -315,7 +315,7 @@ fn player_of(arrangement: Arrangement, motors: [Motor], pasts: [Past], rest_ms: 
 
     proof first_and_last_bound_all(arrangement.pads[index], pulses)
     if pulses.first() is some(first) { start_ms = min(start_ms, first.start()) }
-    if pulses.last() is some(last) { end_ms = max(end_ms, last.stop()) }
+    if pulses.last() is some(last) { end_ms = max(end_ms, last.finish()) }
   }
 
   pads = arrangement.pads
@@ -418,7 +418,7 @@ fn Channel.step(edit self, now: Int) -> Frame {
   proved require @is_on_course(now)
   claim has_run(old self, self, result) and @has_played(now, result)
 
-  if @pulses.get(@next) is some(pulse) and now >= pulse.stop() {
+  if @pulses.get(@next) is some(pulse) and now >= pulse.finish() {
     proof finishing_keeps_course(
       @motor.pad, @pulses, @next, @before, now, @motor.speed, @motor.heat,
     )
@@ -430,7 +430,7 @@ fn Channel.step(edit self, now: Int) -> Frame {
   if @pulses.get(@next) is some(pulse) and now >= pulse.start() {
     wanted = drive_during(pulse, @motor.ceiling, now)
     color = lamp_at(pulse, now)
-  } else if @tap is some(tap) and now < tap.stop() {
+  } else if @tap is some(tap) and now < tap.finish() {
     wanted = drive_during(tap.pulse, @motor.ceiling, now - tap.start)
     color = lamp_at(tap.pulse, now - tap.start)
   }
@@ -447,5 +447,5 @@ fn drive_during(pulse: Pulse, ceiling: Level, now: Int) -> Drive {
   if now < pulse.beat - 1 { return ceiling }
   if now < pulse.beat { return pulse.shape.spin_up.last_drive }
   if now < pulse.release { return pulse.shape.level }
-  if now < pulse.stop() - 1 { -ceiling } else { pulse.shape.brake.last_drive }
+  if now < pulse.finish() - 1 { -ceiling } else { pulse.shape.brake.last_drive }
 }

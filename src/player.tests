@@ -16,10 +16,10 @@ data Burst {
 }
 
 fn Burst.beat(self) -> Int { @start + @shape.spin_up.ms }
-fn Burst.stop(self) -> Int { @cut_off else (@beat() + @held + @shape.brake.ms) }
+fn Burst.finish(self) -> Int { @cut_off else (@beat() + @held + @shape.brake.ms) }
 
 fn Burst.blurs(self, other: Burst) -> Bool {
-  other.start - @stop() < 20 and @start - other.stop() < 20
+  other.start - @finish() < 20 and @start - other.finish() < 20
 }
 
 // Each stretch's drive and length.
@@ -61,14 +61,14 @@ fn PlainPad.can_bear(self, tap: Burst) -> Bool {
       if heat > Int(@pad.heat_limit_ms) * 32_767 { return false }
     }
 
-    step = burst.stop()
+    step = burst.finish()
   }
 
   true
 }
 
 fn PlainPad.refusal(self, tap: Burst, last_step: Int) -> TapRefusal? {
-  if tap.stop() > last_step { return :too_late }
+  if tap.finish() > last_step { return :too_late }
   near = @bursts.filter(each => each.blurs(tap))
   if near.filter_map(each => each.note).first() is some(note) { return :outranked(note) }
   if not near.is_empty() { return :blurred }
@@ -89,13 +89,13 @@ fn PlainPad.stop(edit self, step: Int) {
   @bursts.retain(burst => burst.start < step)
   for edit burst in @bursts {
     if burst.beat() >= step { burst.is_lit = false }
-    if burst.stop() >= step and burst.cut_off is none { burst.cut_off = step + @brakes.size }
+    if burst.finish() >= step and burst.cut_off is none { burst.cut_off = step + @brakes.size }
   }
 }
 
 fn PlainPad.drive_and_lamp(edit self, step: Int) -> (Int, Color) {
   if not @brakes.is_empty() { return (@brakes.remove(0), Color {}) }
-  burst = @bursts.first_where(each => each.start <= step < each.stop()) else return (0, Color {})
+  burst = @bursts.first_where(each => each.start <= step < each.finish()) else return (0, Color {})
   var drive = 0, from = burst.start
   for (each, ms) in burst.stretches(@pad) {
     if step >= from { drive = each }
@@ -105,7 +105,7 @@ fn PlainPad.drive_and_lamp(edit self, step: Int) -> (Int, Color) {
   if not burst.is_lit or step < burst.beat() { return (drive, Color {}) }
   whole = Int(burst.shape.brake.ms)
   lamp = [burst.color.red, burst.color.green, burst.color.blue].map(
-    full => u8(Int(full) * burst.shape.loudness / 100 * min(burst.stop() - step, whole) / whole)
+    full => u8(Int(full) * burst.shape.loudness / 100 * min(burst.finish() - step, whole) / whole)
   )
 
   (drive, Color { red: lamp[0], green: lamp[1], blue: lamp[2] })
@@ -144,7 +144,7 @@ fn PlainBench.rest_before(self, tune: Arrangement) -> Int? {
 fn PlainBench.play(edit self, tune: Arrangement, rest_ms: Int) {
   pulses = tune.pulses.flat_map(each => each)
   @zero = @step + rest_ms - min(pulses.map(each => each.start()).min() else 0, 0)
-  @end_ms = pulses.map(each => each.stop()).max() else 0
+  @end_ms = pulses.map(each => each.finish()).max() else 0
   @is_stopped = false
   for at in 0..@pads.size {
     @pads[at].pad = tune.pads[at]

@@ -3,7 +3,9 @@
 //   level           ____________
 //                .-'            \
 //   still  _____/                \_____
-//             start  beat  release stop
+//             start  beat  release finish
+//
+// The finish is the first millisecond in which the motor is off again. A "stop" is the teacher's.
 import ./motor { Level, Motor, Ramp, ceiling_of, is_at, steered }
 import ./pad { Pad }
 import ./score { Color, Fraction, Loudness, Ms }
@@ -64,7 +66,7 @@ pub data Pulse {
 }
 
 pub fn Pulse.start(self) -> Int { @beat - @shape.spin_up.ms }
-pub fn Pulse.stop(self) -> Int { @release + @shape.brake.ms }
+pub fn Pulse.finish(self) -> Int { @release + @shape.brake.ms }
 
 // The ticks from one note's start to a later one's, in milliseconds and rounded down. The beats are
 // rounded one by one, so they can be a millisecond further apart, depending on where the notes are.

@@ -26,7 +26,7 @@ test "the loudest note starts 1.6 response times early, and brakes in 0.6" {
     written_end: 500,
   }
 
-  expect pulse.start() == -161 and pulse.stop() == 559
+  expect pulse.start() == -161 and pulse.finish() == 559
 }
 
 test "any motor reaches any level in time, and stops in time" (

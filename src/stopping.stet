@@ -64,17 +64,17 @@ fn clock_is_full(time_ms: Int) -> never {
 fn Channel.past_if_stopped(self, time_ms: Int, off_ms: Int) -> Past {
   proved require @is_on_course(time_ms + 1) and off_ms > time_ms
   claim result.remembers(self, time_ms)
-  claim if @is_busy(time_ms) { is_at_least(result.stop, off_ms) }
+  claim if @is_busy(time_ms) { is_at_least(result.finish, off_ms) }
 
   var past = @past
-  if @tap is some(tap) and time_ms < tap.stop() {
-    past.stop = if time_ms < tap.start { tap.earlier.stop } else { off_ms }
+  if @tap is some(tap) and time_ms < tap.finish() {
+    past.finish = if time_ms < tap.start { tap.earlier.finish } else { off_ms }
     if time_ms < tap.beat() { past.flash = tap.earlier.flash }
   }
 
   past = past.with_notes(@pulses[..@next], time_ms)
   if @pulses.get(@next) is some(pulse) and time_ms >= pulse.start() {
-    past.stop = off_ms
+    past.finish = off_ms
     if pulse.is_lit and time_ms >= pulse.beat { past.flash = later_of(past.flash, Int(pulse.beat)) }
   }
 

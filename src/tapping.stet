@@ -44,18 +44,18 @@ pub TapRefusal is Shown {
 // is the pad's past without this tap, in case a stop drops it.
 type TapPulse { start: Int, pulse: Pulse, earlier: Past, heat: ProofOnly<Int> }
   claim @pulse.start() == 0 and @pulse.beat <= @pulse.release
-  claim @start + @pulse.stop() <= Int.max_value()
+  claim @start + @pulse.finish() <= Int.max_value()
 
 fn TapPulse.beat(self) -> Int { @start + @pulse.beat }
-fn TapPulse.stop(self) -> Int { @start + @pulse.stop() }
+fn TapPulse.finish(self) -> Int { @start + @pulse.finish() }
 
-// Of a pad's taps and its notes of earlier tunes, the latest stop and the latest beat that's lit.
+// Of a pad's taps and its notes of earlier tunes, the latest finish and the latest beat that's lit.
 // A beat that's over 334 ms old may be missing.
-data Past { stop: Int? = none, flash: Int? = none }
+data Past { finish: Int? = none, flash: Int? = none }
 
 // The same past, on a clock that's ahead by some milliseconds.
 fn Past.moved_by(self, ms: Int) -> Past {
-  Past { stop: @stop.map(stop => stop + ms), flash: @flash.map(flash => flash + ms) }
+  Past { finish: @finish.map(finish => finish + ms), flash: @flash.map(flash => flash + ms) }
 }
 
 // The same past, with some notes that are over by now. It leaves out a flash of theirs that's too
@@ -65,7 +65,7 @@ fn Past.with_notes(self, pulses: [Pulse], now: Int) -> Past {
   claim result.covers(self, pulses, now, 0)
 
   Past {
-    stop: later_of(@stop, pulses.last().map(pulse => pulse.stop())),
+    finish: later_of(@finish, pulses.last().map(pulse => pulse.finish())),
     flash: later_of(@flash, flash_before(pulses, now).map(pulse => Int(pulse.beat))),
   }
 }
@@ -93,7 +93,7 @@ pub fn Player.tap(edit self, tap: Tap) -> Tapped fails TapRefusal {
 inline fn Channel.take_tap(edit self, tap: Tap, time_ms: Int, end_ms: Int) -> Tapped
     fails TapRefusal {
   proved require @motor.pad.is_on() and earliest_ms <= time_ms <= end_ms and end_ms >= 0
-  proved require @is_on_course(time_ms + 1) and @pulses.all(pulse => pulse.stop() <= end_ms)
+  proved require @is_on_course(time_ms + 1) and @pulses.all(pulse => pulse.finish() <= end_ms)
   claim if (old self).refusal_of(tap, time_ms + 1, end_ms) is some(reason) {
     fails reason
   } else {
@@ -103,25 +103,25 @@ inline fn Channel.take_tap(edit self, tap: Tap, time_ms: Int, end_ms: Int) -> Ta
   claim if fails { identical(self, old self) }
   claim if succeeds { has_taken(old self, self, tap, time_ms + 1, result) }
   claim if succeeds {
-    @is_on_course(time_ms + 1) and @tap is some(taken) and taken.stop() <= end_ms
+    @is_on_course(time_ms + 1) and @tap is some(taken) and taken.finish() <= end_ms
   }
 
   shortest = shortest_pulse(tap, @shapes[tap.loudness - 1])
-  if time_ms >= end_ms - shortest.stop() { fail :too_late }
+  if time_ms >= end_ms - shortest.finish() { fail :too_late }
   start = time_ms + 1
 
   (early, late) = (@pulses[..@next], @pulses[@next..])
-  if early.last() is some(before) and start < before.stop() + stillness_ms {
+  if early.last() is some(before) and start < before.finish() + stillness_ms {
     fail :outranked(before.note)
   }
 
-  var stop_by = end_ms
+  var finish_by = end_ms
   if late.first() is some(after) {
-    stop_by = after.start() - stillness_ms
-    if start + shortest.stop() > stop_by { fail :outranked(after.note) }
+    finish_by = after.start() - stillness_ms
+    if start + shortest.finish() > finish_by { fail :outranked(after.note) }
   }
 
-  if @past.stop is some(stop) and start - stillness_ms < stop { fail :blurred }
+  if @past.finish is some(finish) and start - stillness_ms < finish { fail :blurred }
 
   prove @motor.speed == 0
   forecast = Forecast.from_now(@motor)
@@ -130,7 +130,7 @@ inline fn Channel.take_tap(edit self, tap: Tap, time_ms: Int, end_ms: Int) -> Ta
   if not forecast.can_play(shortest, allowance) { fail :too_hot }
 
   // The end may be too far off for an Int to hold the time until then.
-  room = i128(stop_by) - start - shortest.shape.brake.ms
+  room = i128(finish_by) - start - shortest.shape.brake.ms
   latest = Int(min(room, max(shortest.release, shortest.written_end)))
   release = latest_cool_release(forecast, shortest, latest, allowance)
 
@@ -143,7 +143,7 @@ inline fn Channel.take_tap(edit self, tap: Tap, time_ms: Int, end_ms: Int) -> Ta
   taken = TapPulse { start, pulse, earlier: @past, heat: proof_only(@motor.heat) }
   @tap = taken
   @before = proof_only(warmth_after_tap(@motor.pad, @motor.heat, start, pulse))
-  @past = Past { stop: taken.stop(), flash: if is_lit { beat } else { @past.flash } }
+  @past = Past { finish: taken.finish(), flash: if is_lit { beat } else { @past.flash } }
   Tapped { beat_ms: beat, held_ms: release - shortest.beat, is_lit }
 }
 

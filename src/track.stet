@@ -224,7 +224,9 @@ fn would_blur(first: Pulse, second: Pulse) -> Bool {
 }
 
 // This is negative if there's too little stillness between the two.
-fn room_between(first: Pulse, second: Pulse) -> Int { second.start() - first.stop() - stillness_ms }
+fn room_between(first: Pulse, second: Pulse) -> Int {
+  second.start() - first.finish() - stillness_ms
+}
 
 fn crowded_out(loser: Pulse, winner: Pulse) -> Omitted {
   Omitted {

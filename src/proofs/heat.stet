@@ -57,7 +57,7 @@ proof fn resting_is_cooler(pad: Pad, before: Warmth, pulses: [Pulse]) {
     sheds_at_most(pad, course.near_beat, last.shape.spin_up.last_drive, 1)
     sheds_at_most(pad, course.at_beat, last.shape.level, last.release - last.beat)
     sheds_at_most(pad, course.at_release, ceiling, last.shape.brake.ms - 1)
-    sheds_at_most(pad, course.near_stop, last.shape.brake.last_drive, 1)
+    sheds_at_most(pad, course.near_finish, last.shape.brake.last_drive, 1)
   }
 }
 
@@ -87,9 +87,9 @@ pub proof fn cooler_without(
 spec fn allowance_for(pad: Pad, pulses: [Pulse]) -> Int {
   pulse = pulses.first() else return 0
   limit = heat_limit_of(pad)
-  at_stop = if pulses.size > 1 {
+  at_finish = if pulses.size > 1 {
     min(
-      allowance_for(pad, pulses[1..]) + (pulses[1].start() - pulse.stop()) * cooling_of(pad),
+      allowance_for(pad, pulses[1..]) + (pulses[1].start() - pulse.finish()) * cooling_of(pad),
       limit,
     )
   } else {
@@ -98,8 +98,8 @@ spec fn allowance_for(pad: Pad, pulses: [Pulse]) -> Int {
 
   shape = pulse.shape
   flat_out = net_heating(pad, ceiling_of(pad))
-  near_stop = min(at_stop - net_heating(pad, shape.brake.last_drive), limit)
-  at_release = min(near_stop - (shape.brake.ms - 1) * flat_out, limit)
+  near_finish = min(at_finish - net_heating(pad, shape.brake.last_drive), limit)
+  at_release = min(near_finish - (shape.brake.ms - 1) * flat_out, limit)
   at_beat = min(at_release - (pulse.release - pulse.beat) * net_heating(pad, shape.level), limit)
   near_beat = min(at_beat - net_heating(pad, shape.spin_up.last_drive), limit)
   min(near_beat - (shape.spin_up.ms - 1) * flat_out, limit)
@@ -143,7 +143,7 @@ pub spec fn allows(pad: Pad, before: Warmth, pulse: Pulse, next: Allowance?) -> 
   course = course_of(pad, before, pulse)
   if course.peak() > heat_limit_of(pad) { return false }
   allowance = next else return true
-  course.at_stop - (allowance.time - pulse.stop()) * cooling_of(pad) <= allowance.heat
+  course.at_finish - (allowance.time - pulse.finish()) * cooling_of(pad) <= allowance.heat
 }
 
 pub proof fn allows_what_stays_cool(

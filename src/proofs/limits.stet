@@ -30,10 +30,10 @@ spec fn Channel.is_still_for(self, now: Int, ms: Int) -> Bool {
   if ms <= 0 { return true }
   ms < 20
     and @motor.speed == 0
-    and @pulses.all(pulse => pulse.stop() <= now + 1 or now + ms < pulse.start())
-    and (if @tap is some(tap) { tap.stop() <= now + 1 or now + ms < tap.start })
-    and ((@past.stop is some(stop) and now + ms - 20 < stop)
-      or @pulses.any(pulse => now + ms - 20 < pulse.stop() <= now + 1))
+    and @pulses.all(pulse => pulse.finish() <= now + 1 or now + ms < pulse.start())
+    and (if @tap is some(tap) { tap.finish() <= now + 1 or now + ms < tap.start })
+    and ((@past.finish is some(finish) and now + ms - 20 < finish)
+      or @pulses.any(pulse => now + ms - 20 < pulse.finish() <= now + 1))
 }
 
 // Whether a pad's lamp can't get brighter in the next steps, whatever is tapped.
@@ -49,10 +49,10 @@ pub spec fn Player.is_still_for(self, index: Int, ms: Int) -> Bool {
 // Whether a past includes another and some notes, on a clock that's ahead by some time. Of the
 // notes' flashes, only those within 334 ms of `now` matter.
 spec fn Past.covers(self, earlier: Past, pulses: [Pulse], now: Int, ahead_ms: Int) -> Bool {
-  (if earlier.stop is some(stop) { is_at_least(@stop, stop + ahead_ms) })
+  (if earlier.finish is some(finish) { is_at_least(@finish, finish + ahead_ms) })
     and (if earlier.flash is some(flash) { is_at_least(@flash, flash + ahead_ms) })
     and every pulse in pulses {
-      is_at_least(@stop, pulse.stop() + ahead_ms)
+      is_at_least(@finish, pulse.finish() + ahead_ms)
         and if pulse.is_lit and now - 334 < pulse.beat {
           is_at_least(@flash, pulse.beat + ahead_ms)
         }
@@ -105,7 +105,8 @@ proof fn brightens_only_on_a_beat(channel: Channel, now: Int, before: Frame, fra
 
   if channel.tap is some(tap) and tap.is_due(now) {
     rises_only_on_its_beat(tap.pulse, now - tap.start, before.lamp, frame.lamp)
-  } else if channel.pulses.first_where(pulse => pulse.start() <= now < pulse.stop()) is some(note) {
+  } else if channel.pulses.first_where(pulse => pulse.start() <= now < pulse.finish())
+      is some(note) {
     rises_only_on_its_beat(note, now, before.lamp, frame.lamp)
   }
 }
@@ -128,7 +129,7 @@ pub proof fn flashes_are_apart(before: Player, after: Player, index: Int, ms: In
   }
 }
 
-// A pad goes off only as a note or a tap stops, and nothing can start for 19 more steps.
+// A pad goes off only as a note or a tap finishes, and nothing can start for 19 more steps.
 pub proof fn bursts_are_apart(before: Player, after: Player, index: Int, ms: Int) {
   require 0 <= index < before.pads.size, after.is_step_after(before)
   claim if before.is_still_for(index, ms) and ms > 0 {

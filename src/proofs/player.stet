@@ -18,8 +18,8 @@ import ../score { Score, time_of }
 // Whether a motor is as its plan expects at the start of millisecond `now`.
 spec fn Channel.is_on_course(self, now: Int) -> Bool {
   @next <= @pulses.size
-    and (@next == 0 or @pulses[@next - 1].stop() < now)
-    and (@next == @pulses.size or now <= @pulses[@next].stop())
+    and (@next == 0 or @pulses[@next - 1].finish() < now)
+    and (@next == @pulses.size or now <= @pulses[@next].finish())
     and is_moving_as_planned(self, now, @motor.speed, @motor.heat)
     and stays_cool(@motor.pad, @before, @pulses[@next..])
     and if @tap is some(tap) {
@@ -31,7 +31,7 @@ spec fn Channel.is_on_course(self, now: Int) -> Bool {
 
 spec fn is_moving_as_planned(channel: Channel, now: Int, speed: Int, heat: Int) -> Bool {
   pad = channel.motor.pad
-  if channel.tap is some(tap) and now < tap.stop() {
+  if channel.tap is some(tap) and now < tap.finish() {
     return is_expected(pad, tap.before(), tap.pulse, now - tap.start, speed, heat)
       and course_of(pad, tap.before(), tap.pulse).peak() <= heat_limit_of(pad)
       and channel.before == warmth_after_tap(pad, tap.heat, tap.start, tap.pulse)
@@ -56,7 +56,7 @@ spec fn is_expected(
   speed: Int,
   heat: Int,
 ) -> Bool {
-  before.time <= now <= pulse.stop()
+  before.time <= now <= pulse.finish()
     and has_speed(pad, pulse, now, speed)
     and speed == planned_speed(pad, pulse, now)
     and heat == forecast_at(pad, before, pulse, now)
@@ -85,17 +85,17 @@ spec fn forecast_at(pad: Pad, before: Warmth, pulse: Pulse, now: Int) -> Int {
     return warmed(pad, course.at_beat, pulse.shape.level, now - pulse.beat)
   }
 
-  if now < pulse.stop() {
+  if now < pulse.finish() {
     return warmed(pad, course.at_release, ceiling_of(pad), now - pulse.release)
   }
 
-  course.at_stop
+  course.at_finish
 }
 
 spec fn planned_drive(pad: Pad, pulse: Pulse, now: Int) -> Int {
   if now < pulse.start() { return 0 }
   if now == pulse.beat - 1 { return pulse.shape.spin_up.last_drive }
-  if now == pulse.stop() - 1 { return pulse.shape.brake.last_drive }
+  if now == pulse.finish() - 1 { return pulse.shape.brake.last_drive }
   if now < pulse.beat { return ceiling_of(pad) }
   if now < pulse.release { pulse.shape.level } else { -ceiling_of(pad) }
 }
@@ -128,13 +128,13 @@ spec fn Channel.has_played(self, now: Int, frame: Frame) -> Bool {
 }
 
 spec fn are_within(pulses: [Pulse], from: Int, to: Int) -> Bool {
-  every pulse in pulses { from <= pulse.start() and pulse.stop() <= to }
+  every pulse in pulses { from <= pulse.start() and pulse.finish() <= to }
 }
 
 proof fn first_and_last_bound_all(pad: Pad, pulses: [Pulse]) {
   require is_playable(pad, pulses)
   claim if pulses.size > 0 {
-    are_within(pulses, pulses[0].start(), pulses[pulses.size - 1].stop())
+    are_within(pulses, pulses[0].start(), pulses[pulses.size - 1].finish())
   }
 }
 
@@ -147,7 +147,7 @@ proof fn braking_slows(pad: Pad, level: Int, ms: Int) {
 }
 
 proof fn speed_keeps_course(pad: Pad, pulse: Pulse, now: Int, speed: Int) {
-  require is_felt_on(pad, pulse), now < pulse.stop(), has_speed(pad, pulse, now, speed)
+  require is_felt_on(pad, pulse), now < pulse.finish(), has_speed(pad, pulse, now, speed)
   claim has_speed(pad, pulse, now + 1, speed_after(pad, speed, planned_drive(pad, pulse, now)))
 
   if now >= pulse.release {
@@ -171,7 +171,7 @@ proof fn heat_keeps_course(pad: Pad, before: Warmth, pulse: Pulse, now: Int) {
   spec heat = forecast_at(pad, before, pulse, now)
   spec next_heat = heat_after(pad, heat, planned_drive(pad, pulse, now))
 
-  require is_felt_on(pad, pulse), now < pulse.stop()
+  require is_felt_on(pad, pulse), now < pulse.finish()
   require heat <= heat_limit_of(pad), course.peak() <= heat_limit_of(pad)
 
   claim next_heat == forecast_at(pad, before, pulse, now + 1) and next_heat <= heat_limit_of(pad)
@@ -184,7 +184,7 @@ proof fn heat_keeps_course(pad: Pad, before: Warmth, pulse: Pulse, now: Int) {
     warms_steadily(pad, course.at_start, ceiling, now - pulse.start(), shape.spin_up.ms - 1)
   } else if pulse.beat <= now < pulse.release {
     warms_steadily(pad, course.at_beat, shape.level, now - pulse.beat, pulse.release - pulse.beat)
-  } else if pulse.release <= now < pulse.stop() - 1 {
+  } else if pulse.release <= now < pulse.finish() - 1 {
     warms_steadily(pad, course.at_release, ceiling, now - pulse.release, shape.brake.ms - 1)
   }
 }
@@ -201,7 +201,7 @@ proof fn level_is_as_loud(pad: Pad, shape: Shape, speed: Int) {
     <= most * shape.loudness
 }
 
-// When one pulse stops, the motor is ready for the next.
+// When one pulse finishes, the motor is ready for the next.
 proof fn finishing_keeps_course(
   pad: Pad,
   pulses: [Pulse],
@@ -211,7 +211,7 @@ proof fn finishing_keeps_course(
   speed: Int,
   heat: Int,
 ) {
-  require is_playable(pad, pulses), 0 <= next < pulses.size, now == pulses[next].stop()
+  require is_playable(pad, pulses), 0 <= next < pulses.size, now == pulses[next].finish()
   require is_expected(pad, before, pulses[next], now, speed, heat),
     stays_cool(pad, before, pulses[next..])
 
@@ -236,7 +236,7 @@ proof fn pulse_keeps_course(
   heat: Int,
 ) {
   require is_felt_on(pad, pulse),
-    now < pulse.stop(),
+    now < pulse.finish(),
     is_expected(pad, before, pulse, now, speed, heat)
   require 0 <= heat <= heat_limit_of(pad),
     course_of(pad, before, pulse).peak() <= heat_limit_of(pad)
@@ -245,7 +245,7 @@ proof fn pulse_keeps_course(
   spec new_speed = speed_after(pad, speed, drive)
   claim drive.abs() <= ceiling_of(pad) and heat_after(pad, heat, drive) <= heat_limit_of(pad)
   claim is_expected(pad, before, pulse, now + 1, new_speed, heat_after(pad, heat, drive))
-  claim if now < pulse.start() or now == pulse.stop() - 1 { new_speed == 0 }
+  claim if now < pulse.start() or now == pulse.finish() - 1 { new_speed == 0 }
   claim if pulse.beat - 1 <= now < pulse.release {
     is_as_loud(pad, pulse.shape.loudness, vibration_at(pad, new_speed))
   }
@@ -258,13 +258,13 @@ proof fn pulse_keeps_course(
 // The pulse that a channel is playing, and the time on that pulse's clock.
 spec fn Channel.due_at(self, now: Int) -> (Pulse, Int)? {
   if @pulses.get(@next) is some(pulse) and now >= pulse.start() { return (pulse, now) }
-  if @tap is some(tap) and now < tap.stop() { (tap.pulse, now - tap.start) } else { none }
+  if @tap is some(tap) and now < tap.finish() { (tap.pulse, now - tap.start) } else { none }
 }
 
 spec fn Channel.is_up_to_date(self, now: Int) -> Bool {
   @next <= @pulses.size
-    and (@next == 0 or @pulses[@next - 1].stop() <= now)
-    and (@next == @pulses.size or now < @pulses[@next].stop())
+    and (@next == 0 or @pulses[@next - 1].finish() <= now)
+    and (@next == @pulses.size or now < @pulses[@next].finish())
     and if @tap is some(tap) { tap.start <= now }
 }
 
@@ -291,8 +291,8 @@ proof fn stepping_keeps_course(channel: Channel, now: Int, drive: Int) {
   }
 
   spec motor = channel.motor
-  if channel.tap is some(tap) and now < tap.stop() {
-    prove if channel.pulses.get(channel.next) is some(note) { tap.stop() < note.start() }
+  if channel.tap is some(tap) and now < tap.finish() {
+    prove if channel.pulses.get(channel.next) is some(note) { tap.finish() < note.start() }
     pulse_keeps_course(pad, tap.before(), tap.pulse, now - tap.start, motor.speed, motor.heat)
   } else if channel.pulses.get(channel.next) is some(pulse) {
     pulse_keeps_course(pad, channel.before, pulse, now, motor.speed, motor.heat)

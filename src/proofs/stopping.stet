@@ -12,7 +12,7 @@ spec fn Channel.is_stopping(self, time_ms: Int, end_ms: Int, frame: Frame) -> Bo
   off_ms = time_ms + 1 + @braking_ms()
   @pulses.is_empty()
     and @tap is none
-    and (frame == Frame {} or (off_ms <= end_ms and is_at_least(@past.stop, off_ms)))
+    and (frame == Frame {} or (off_ms <= end_ms and is_at_least(@past.finish, off_ms)))
 }
 
 // Whether the end is the next step, or the first in which some pad is off.
@@ -45,24 +45,25 @@ spec fn has_stopped(before: Channel, after: Channel, time_ms: Int) -> Bool {
     and after.pulses.is_empty()
     and after.tap is none
     and (if before.is_busy(time_ms) {
-      is_at_least(after.past.stop, time_ms + 1 + after.braking_ms())
+      is_at_least(after.past.finish, time_ms + 1 + after.braking_ms())
     })
     and after.past.remembers(before, time_ms)
 }
 
 spec fn Channel.is_busy(self, now: Int) -> Bool {
-  @pulses.any(pulse => pulse.start() <= now < pulse.stop())
+  @pulses.any(pulse => pulse.start() <= now < pulse.finish())
     or (@tap is some(tap) and tap.is_due(now))
 }
 
 // Whether a past includes all that a channel had played by some time, but for old flashes.
 spec fn Past.remembers(self, channel: Channel, now: Int) -> Bool {
   (if channel.flash_by(now) is some(flash) { is_at_least(@flash, flash) })
-    and (if channel.past.stop is some(stop) and not (channel.tap is some(tap) and now < tap.start) {
-      is_at_least(@stop, min(stop, now + 1))
-    })
+    and (if channel.past.finish is some(finish)
+        and not (channel.tap is some(tap) and now < tap.start) {
+          is_at_least(@finish, min(finish, now + 1))
+        })
     and every pulse in channel.pulses {
-      (if pulse.stop() <= now + 1 { is_at_least(@stop, pulse.stop()) })
+      (if pulse.finish() <= now + 1 { is_at_least(@finish, pulse.finish()) })
         and if pulse.is_lit and now - 334 < pulse.beat <= now { is_at_least(@flash, pulse.beat) }
     }
 }

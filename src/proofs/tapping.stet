@@ -4,18 +4,19 @@ part of player
 import ../heat { allowance_decides, allows, is_allowance_from }
 import ../lamp { has_color, has_flash_near }
 
-spec fn TapPulse.is_due(self, now: Int) -> Bool { @start <= now < @stop() }
+spec fn TapPulse.is_due(self, now: Int) -> Bool { @start <= now < @finish() }
 spec fn TapPulse.before(self) -> Warmth { Warmth { heat: @heat, time: 0 } }
 
-// The motor's warmth once a tap has stopped, on the player's clock.
+// The motor's warmth once a tap has finished, on the player's clock.
 spec fn warmth_after_tap(pad: Pad, heat: Int, start: Int, pulse: Pulse) -> Warmth {
-  at_stop = course_of(pad, Warmth { heat, time: 0 }, pulse).at_stop
-  Warmth { heat: at_stop, time: start + pulse.stop() }
+  at_finish = course_of(pad, Warmth { heat, time: 0 }, pulse).at_finish
+  Warmth { heat: at_finish, time: start + pulse.finish() }
 }
 
-// Whether something from `start` to `stop` would leave less than 20 ms of stillness around a note.
-spec fn crowds(start: Int, stop: Int, note: Pulse) -> Bool {
-  start < note.stop() + 20 and note.start() < stop + 20
+// Whether something from `start` to `finish` would leave less than 20 ms of stillness around a
+// note.
+spec fn crowds(start: Int, finish: Int, note: Pulse) -> Bool {
+  start < note.finish() + 20 and note.start() < finish + 20
 }
 
 // Whether a motor with this heat could play a tap and then some notes.
@@ -27,8 +28,8 @@ spec fn can_bear(pad: Pad, heat: Int, start: Int, pulse: Pulse, notes: [Pulse]) 
 // Whether a tap is timed for this motor, keeps away from the notes, and is the latest of the past.
 spec fn fits_in(pad: Pad, pulses: [Pulse], past: Past, tap: TapPulse) -> Bool {
   is_felt_on(pad, tap.pulse)
-    and pulses.all(note => not crowds(tap.start, tap.stop(), note))
-    and past.stop == tap.stop()
+    and pulses.all(note => not crowds(tap.start, tap.finish(), note))
+    and past.finish == tap.finish()
     and if tap.pulse.is_lit {
       past.flash == tap.beat()
         and not has_flash_near(pulses, tap.beat())
@@ -41,13 +42,13 @@ spec fn fits_in(pad: Pad, pulses: [Pulse], past: Past, tap: TapPulse) -> Bool {
 // The first reason for which a pad that's on can't start a tap, even at its shortest.
 spec fn Channel.refusal_of(self, tap: Tap, start: Int, end_ms: Int) -> TapRefusal? {
   shape = @shapes.get(tap.loudness - 1) else return :no_pad
-  stop = start + shape.spin_up.ms + 20 + shape.brake.ms
-  if stop > end_ms { return :too_late }
-  if @pulses.find_where(note => crowds(start, stop, note)) is some(at) {
+  finish = start + shape.spin_up.ms + 20 + shape.brake.ms
+  if finish > end_ms { return :too_late }
+  if @pulses.find_where(note => crowds(start, finish, note)) is some(at) {
     return :outranked(@pulses[at].note)
   }
 
-  if @past.stop is some(earlier) and start < earlier + 20 { return :blurred }
+  if @past.finish is some(earlier) and start < earlier + 20 { return :blurred }
   later = @pulses[min(@next, @pulses.size)..]
   if can_bear(@motor.pad, @motor.heat, start, shortest_pulse(tap, shape), later) { return none }
   :too_hot
@@ -74,7 +75,7 @@ spec fn has_taken(before: Channel, after: Channel, tap: Tap, start: Int, answer:
     and 20 <= answer.held_ms <= max(tap.length_ms, 20)
     and answer.is_lit == (has_color(taken.pulse) and not before.is_lamp_taken(answer.beat_ms))
     and (answer.is_lit or after.past.flash == before.past.flash)
-    and if before.past.stop is some(stop) { stop + 20 <= start }
+    and if before.past.finish is some(finish) { finish + 20 <= start }
 }
 
 // The same for a player, of which nothing else has changed.
