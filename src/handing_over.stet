@@ -33,7 +33,7 @@ pub fn Player.hand_over(edit self, arrangement: Arrangement) fails Refusal {
     fails :still_playing
   } else if not have_same_motors(old @pads, arrangement.pads) {
     fails :different_pads
-  } else if (old self).is_never_ready(arrangement) {
+  } else if (old self).any_used_motor_stays_warm(arrangement) {
     fails :never_cools
   } else {
     succeeds
@@ -52,7 +52,7 @@ pub fn Player.hand_over(edit self, arrangement: Arrangement) fails Refusal {
   // Nobody waits for longer than the lamps and this tune's motors need.
   claim if succeeds {
     every ms: Int {
-      if ms >= 334 and (old self).is_ready_after(ms, arrangement) { @begins_after(ms) }
+      if ms >= 334 and (old self).used_motors_cool_within(ms, arrangement) { @begins_after(ms) }
     }
   }
 
@@ -74,11 +74,11 @@ pub fn Player.hand_over(edit self, arrangement: Arrangement) fails Refusal {
 // keep their heat, which any tap or later tune has to allow for.
 fn Player.rest_before(self, tune: Arrangement) -> Int? {
   proved require tune.pads.size == @pads.size
-  claim (result is none) == @is_never_ready(tune)
+  claim (result is none) == @any_used_motor_stays_warm(tune)
   claim if result is some(ms) {
     334 <= ms <= 1 << 47
-      and @is_ready_after(ms, tune)
-      and (ms == 334 or not @is_ready_after(ms - 1, tune))
+      and @used_motors_cool_within(ms, tune)
+      and (ms == 334 or not @used_motors_cool_within(ms - 1, tune))
   }
 
   var longest = flash_gap_ms

@@ -177,10 +177,10 @@ pub fn Player.move_end_to(edit self, end_ms: Int) {
 // cools. `hand_over` does its own waiting, for just the motors that the next tune uses.
 pub fn Player.cool_down_ms(self) -> Int? {
   claim if result is some(ms) {
-    @is_cold_after(ms) and (ms == 0 or not @is_cold_after(ms - 1))
+    @all_motors_cool_within(ms) and (ms == 0 or not @all_motors_cool_within(ms - 1))
   }
 
-  claim (result is none) == @has_lasting_heat()
+  claim (result is none) == @any_motor_stays_warm()
 
   var longest = 0
   for channel in @channels { longest = max(longest, try channel.motor.cool_down_ms()) }

@@ -66,25 +66,30 @@ pub spec fn Player.is_step_after(self, before: Player) -> Bool {
 
 pub spec fn Player.heat_of(self, index: Int) -> Int { @channels.get(index)?.motor.heat else 0 }
 
-pub spec fn Player.is_cold_after(self, rest_ms: Int) -> Bool {
-  every index, pad in @pads { @heat_of(index) <= rest_ms * cooling_of(pad) }
+spec fn cools_within(pad: Pad, heat: Int, rest_ms: Int) -> Bool {
+  heat <= rest_ms * cooling_of(pad)
 }
 
-pub spec fn Player.has_lasting_heat(self) -> Bool {
-  any index, pad in @pads { pad.cooling_percent == 0 and @heat_of(index) > 0 }
+spec fn stays_warm(pad: Pad, heat: Int) -> Bool { pad.cooling_percent == 0 and heat > 0 }
+
+// `cool_down_ms` is about all the motors.
+pub spec fn Player.all_motors_cool_within(self, rest_ms: Int) -> Bool {
+  every index, pad in @pads { cools_within(pad, @heat_of(index), rest_ms) }
 }
 
-// Whether a rest would leave every motor on which a tune plays a note cold.
-pub spec fn Player.is_ready_after(self, rest_ms: Int, tune: Arrangement) -> Bool {
+pub spec fn Player.any_motor_stays_warm(self) -> Bool {
+  any index, pad in @pads { stays_warm(pad, @heat_of(index)) }
+}
+
+// `hand_over` is about just the motors that a tune uses, which are those where it plays a note.
+pub spec fn Player.used_motors_cool_within(self, rest_ms: Int, tune: Arrangement) -> Bool {
   every index, pad in @pads {
-    if tune.uses(index) { @heat_of(index) <= rest_ms * cooling_of(pad) }
+    if tune.uses(index) { cools_within(pad, @heat_of(index), rest_ms) }
   }
 }
 
-pub spec fn Player.is_never_ready(self, tune: Arrangement) -> Bool {
-  any index, pad in @pads {
-    tune.uses(index) and pad.cooling_percent == 0 and @heat_of(index) > 0
-  }
+pub spec fn Player.any_used_motor_stays_warm(self, tune: Arrangement) -> Bool {
+  any index, pad in @pads { tune.uses(index) and stays_warm(pad, @heat_of(index)) }
 }
 
 // Whether the step after a rest this long is at tick 0 or a motor's start, or is past one.
