@@ -5,7 +5,7 @@ import ./heat { Allowance, Forecast, is_allowance_for }
 import ./lamp { is_well_lit, lamp_at }
 import ./motor { Level }
 import ./plan { is_playable }
-import ./pulse { Pulse, Shape, are_shapes_for, shapes_of }
+import ./pulse { Burst, Pulse, Shape, are_shapes_for, shapes_of }
 
 type Channel {
   motor: Motor,
@@ -17,7 +17,7 @@ type Channel {
   shapes: List<Shape>,
   allowances: List<Allowance>,
   // The latest tap, which may be over.
-  tap: TapPulse? = none,
+  tap: TakenTap? = none,
   past: Past,
   // The motor's warmth at the end of whatever comes before the next pulse.
   before: ProofOnly<Warmth>,
@@ -58,17 +58,17 @@ fn Channel.step(edit self, now: Int) -> Frame {
     proof finishing_keeps_course(
       @motor.pad, @pulses, @next, @before, now, @motor.speed, @motor.heat,
     )
-    @before = proof_only(warmth_after(@motor.pad, @before, pulse))
+    @before = proof_only(warmth_after(@motor.pad, @before, pulse.burst()))
     @next += 1
   }
 
   var wanted: Drive = 0, color = Color {}
   if @pulses.get(@next) is some(pulse) and now >= pulse.start() {
-    wanted = drive_during(pulse, @motor.ceiling, now)
-    color = lamp_at(pulse, now)
-  } else if @tap is some(tap) and now < tap.finish() {
-    wanted = drive_during(tap.pulse, @motor.ceiling, now - tap.start)
-    color = lamp_at(tap.pulse, now - tap.start)
+    wanted = drive_during(pulse.burst(), @motor.ceiling, now)
+    color = lamp_at(pulse.burst(), now)
+  } else if @tap is some(tap) and now < tap.burst.finish() {
+    wanted = drive_during(tap.burst, @motor.ceiling, now)
+    color = lamp_at(tap.burst, now)
   }
 
   proof stepping_keeps_course(self, now, wanted)
@@ -79,9 +79,9 @@ fn Channel.step(edit self, now: Int) -> Frame {
 }
 
 // These are the very drives whose heat was forecast.
-fn drive_during(pulse: Pulse, ceiling: Level, now: Int) -> Drive {
-  if now < pulse.beat - 1 { return ceiling }
-  if now < pulse.beat { return pulse.shape.spin_up.last_drive }
-  if now < pulse.release { return pulse.shape.level }
-  if now < pulse.finish() - 1 { -ceiling } else { pulse.shape.brake.last_drive }
+fn drive_during(burst: Burst, ceiling: Level, now: Int) -> Drive {
+  if now < burst.beat - 1 { return ceiling }
+  if now < burst.beat { return burst.shape.spin_up.last_drive }
+  if now < burst.release { return burst.shape.level }
+  if now < burst.finish() - 1 { -ceiling } else { burst.shape.brake.last_drive }
 }

@@ -1,8 +1,8 @@
-// Forecasts a motor's heat over whole pulses, without running its model. A pulse is five stretches
+// Forecasts a motor's heat over whole bursts, without running its model. A burst is five stretches
 // of steady drive, so the forecast is exact.
 import ./motor { Drive, Motor, ceiling_of, cooling_of, heat_limit_of, heating, net_heating }
 import ./pad { Pad }
-import ./pulse { Pulse }
+import ./pulse { Burst, Pulse }
 
 part proofs/heat
 
@@ -12,7 +12,7 @@ pub spec data Warmth { heat: Int, time: Int }
 // Before the earliest time that a pulse could start.
 pub spec fn cold_start() -> Warmth { Warmth { heat: 0, time: -65_535 } }
 
-// The heat at each corner of a pulse. `near_beat` and `near_finish` are a millisecond before those.
+// The heat at each corner of a burst. `near_beat` and `near_finish` are a millisecond before those.
 pub spec data Course {
   at_start: Int,
   near_beat: Int,
@@ -26,13 +26,13 @@ pub spec fn warmed(pad: Pad, heat: Int, drive: Int, ms: Int) -> Int {
   max(heat + ms * net_heating(pad, drive), 0)
 }
 
-pub spec fn course_of(pad: Pad, before: Warmth, pulse: Pulse) -> Course {
-  at_start = max(before.heat - (pulse.start() - before.time) * cooling_of(pad), 0)
-  near_beat = warmed(pad, at_start, ceiling_of(pad), pulse.shape.spin_up.ms - 1)
-  at_beat = warmed(pad, near_beat, pulse.shape.spin_up.last_drive, 1)
-  at_release = warmed(pad, at_beat, pulse.shape.level, pulse.release - pulse.beat)
-  near_finish = warmed(pad, at_release, ceiling_of(pad), pulse.shape.brake.ms - 1)
-  at_finish = warmed(pad, near_finish, pulse.shape.brake.last_drive, 1)
+pub spec fn course_of(pad: Pad, before: Warmth, burst: Burst) -> Course {
+  at_start = max(before.heat - (burst.start() - before.time) * cooling_of(pad), 0)
+  near_beat = warmed(pad, at_start, ceiling_of(pad), burst.shape.spin_up.ms - 1)
+  at_beat = warmed(pad, near_beat, burst.shape.spin_up.last_drive, 1)
+  at_release = warmed(pad, at_beat, burst.shape.level, burst.release - burst.beat)
+  near_finish = warmed(pad, at_release, ceiling_of(pad), burst.shape.brake.ms - 1)
+  at_finish = warmed(pad, near_finish, burst.shape.brake.last_drive, 1)
   Course { at_start, near_beat, at_beat, at_release, near_finish, at_finish }
 }
 
@@ -40,15 +40,15 @@ pub spec fn Course.peak(self) -> Int {
   max(max(max(@at_start, @near_beat), @at_beat), max(max(@at_release, @near_finish), @at_finish))
 }
 
-pub spec fn warmth_after(pad: Pad, before: Warmth, pulse: Pulse) -> Warmth {
-  Warmth { heat: course_of(pad, before, pulse).at_finish, time: pulse.finish() }
+pub spec fn warmth_after(pad: Pad, before: Warmth, burst: Burst) -> Warmth {
+  Warmth { heat: course_of(pad, before, burst).at_finish, time: burst.finish() }
 }
 
 // Whether a motor could play these pulses in turn, and never be forecast to pass its heat limit.
 pub spec fn stays_cool(pad: Pad, before: Warmth, pulses: [Pulse]) -> Bool {
   first = pulses.first() else return true
-  course_of(pad, before, first).peak() <= heat_limit_of(pad)
-    and stays_cool(pad, warmth_after(pad, before, first), pulses[1..])
+  course_of(pad, before, first.burst()).peak() <= heat_limit_of(pad)
+    and stays_cool(pad, warmth_after(pad, before, first.burst()), pulses[1..])
 }
 
 // The rates are net of cooling, so they may be negative.
@@ -68,11 +68,6 @@ pub spec fn Forecast.warmth(self) -> Warmth { Warmth { heat: @heat, time: @time 
 // A pulse that's already planned can be played only if the motor is this cool when it starts.
 pub type Allowance { heat: Int, time: Int }
 
-// The same allowance, on a clock that starts at some time.
-pub fn Allowance.counted_from(self, start: Int) -> Allowance {
-  Allowance { heat: @heat, time: @time - start }
-}
-
 // Starts cold, before the earliest time that a pulse could start.
 pub fn Forecast.new(motor: Motor) -> Forecast {
   claim result.pad == motor.pad and result.warmth() == cold_start()
@@ -86,35 +81,35 @@ pub fn Forecast.new(motor: Motor) -> Forecast {
   }
 }
 
-// Starts as warm as the motor is, on a clock whose 0 is now.
-pub fn Forecast.from_now(motor: Motor) -> Forecast {
-  claim result.pad == motor.pad and result.warmth() == Warmth { heat: motor.heat, time: 0 }
+// Starts at some time, as warm as the motor is.
+pub fn Forecast.starting_at(motor: Motor, time: Int) -> Forecast {
+  claim result.pad == motor.pad and result.warmth() == Warmth { heat: motor.heat, time }
 
-  Forecast { ..Forecast(motor), heat: motor.heat, time: 0 }
+  Forecast { ..Forecast(motor), heat: motor.heat, time }
 }
 
-// Moves on to the end of a pulse, and returns the most heat on the way.
-pub inline fn Forecast.play(edit self, pulse: Pulse) -> Int {
-  claim @pad == old @pad and @warmth() == warmth_after(@pad, (old self).warmth(), pulse)
-  claim result == course_of(@pad, (old self).warmth(), pulse).peak()
+// Moves on to the end of a burst, and returns the most heat on the way.
+pub inline fn Forecast.play(edit self, burst: Burst) -> Int {
+  claim @pad == old @pad and @warmth() == warmth_after(@pad, (old self).warmth(), burst)
+  claim result == course_of(@pad, (old self).warmth(), burst).peak()
 
-  var heat = max(@heat - (pulse.start() - @time) * @cooling, 0), peak = heat
-  for added in @heat_by_stretch(pulse) {
+  var heat = max(@heat - (burst.start() - @time) * @cooling, 0), peak = heat
+  for added in @heat_by_stretch(burst) {
     heat = max(heat + added, 0)
     peak = max(peak, heat)
   }
 
   @heat = heat
-  @time = pulse.finish()
+  @time = burst.finish()
   peak
 }
 
-// Whether a pulse could come next, and leave the motor cool enough for those planned after it.
-pub inline fn Forecast.can_play(self, pulse: Pulse, next: Allowance?) -> Bool {
-  claim result == allows(@pad, @warmth(), pulse, next)
+// Whether a burst could come next, and leave the motor cool enough for those planned after it.
+pub inline fn Forecast.can_play(self, burst: Burst, next: Allowance?) -> Bool {
+  claim result == allows(@pad, @warmth(), burst, next)
 
   var ahead = copy self
-  if ahead.play(pulse) > @limit { return false }
+  if ahead.play(burst) > @limit { return false }
   allowance = next else return true
   ahead.heat - i128(allowance.time - ahead.time) * @cooling <= allowance.heat
 }
@@ -138,20 +133,20 @@ pub fn Forecast.allowances(self, pulses: [Pulse]) -> List<Allowance> {
       @limit
     }
 
-    for added in reverse @heat_by_stretch(pulse) { heat = min(heat - added, @limit) }
+    for added in reverse @heat_by_stretch(pulse.burst()) { heat = min(heat - added, @limit) }
     allowances[at] = Allowance { heat, time: pulse.start() }
   }
 
   allowances
 }
 
-// The heat that each of a pulse's stretches adds, in order.
-inline fn Forecast.heat_by_stretch(self, pulse: Pulse) -> [Int; 5] {
-  shape = pulse.shape
+// The heat that each of a burst's stretches adds, in order.
+inline fn Forecast.heat_by_stretch(self, burst: Burst) -> [Int; 5] {
+  shape = burst.shape
   [
     (shape.spin_up.ms - 1) * @ceiling_rate,
     @rate(shape.spin_up.last_drive),
-    (pulse.release - pulse.beat) * @rate(shape.level),
+    (burst.release - burst.beat) * @rate(shape.level),
     (shape.brake.ms - 1) * @ceiling_rate,
     @rate(shape.brake.last_drive),
   ]

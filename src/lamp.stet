@@ -1,7 +1,7 @@
 // The lamp beside each pad. Light has no lag, so it comes on at the beat and not with the motor. It
 // fades while the motor brakes, so that both are off together.
 import ./plan { gap_between, is_spaced }
-import ./pulse { Pulse, written_gap_ms }
+import ./pulse { Burst, Pulse, written_gap_ms }
 import ./score { Color }
 
 // The least time between the beats of two notes that light one lamp. This keeps it under 3 flashes
@@ -23,34 +23,34 @@ pub spec fn is_outshone(pulses: [Pulse], note: Pulse) -> Bool {
   }
 }
 
-// Whether any color is left once a pulse's is scaled by its loudness.
-pub spec fn has_color(pulse: Pulse) -> Bool {
-  pulse.color.red * pulse.shape.loudness >= 100
-    or pulse.color.green * pulse.shape.loudness >= 100
-    or pulse.color.blue * pulse.shape.loudness >= 100
+// Whether any color is left once a burst's is scaled by its loudness.
+pub spec fn has_color(burst: Burst) -> Bool {
+  burst.color.red * burst.shape.loudness >= 100
+    or burst.color.green * burst.shape.loudness >= 100
+    or burst.color.blue * burst.shape.loudness >= 100
 }
 
 // Whether each pulse is lit just if it has some color, and isn't too near a lit one.
 pub spec fn is_well_lit(pulses: [Pulse]) -> Bool {
   every pulse in pulses {
-    pulse.is_lit == (has_color(pulse) and not is_outshone(pulses, pulse))
+    pulse.is_lit == (has_color(pulse.burst()) and not is_outshone(pulses, pulse))
   }
 }
 
-// Whether a lamp shows a pulse as it should at some time.
-pub spec fn shows(lamp: Color, pulse: Pulse, now: Int) -> Bool {
-  lamp.red == brightness(pulse.color.red, pulse, now)
-    and lamp.green == brightness(pulse.color.green, pulse, now)
-    and lamp.blue == brightness(pulse.color.blue, pulse, now)
+// Whether a lamp shows a burst as it should at some time.
+pub spec fn shows(lamp: Color, burst: Burst, now: Int) -> Bool {
+  lamp.red == brightness(burst.color.red, burst, now)
+    and lamp.green == brightness(burst.color.green, burst, now)
+    and lamp.blue == brightness(burst.color.blue, burst, now)
 }
 
-spec fn brightness(full: Int, pulse: Pulse, now: Int) -> Int {
-  if not pulse.is_lit { return 0 }
-  lit = full * pulse.shape.loudness / 100
-  if pulse.beat <= now < pulse.release { return lit }
-  is_fading = pulse.beat <= now and pulse.release <= now < pulse.finish()
+spec fn brightness(full: Int, burst: Burst, now: Int) -> Int {
+  if not burst.is_lit { return 0 }
+  lit = full * burst.shape.loudness / 100
+  if burst.beat <= now < burst.release { return lit }
+  is_fading = burst.beat <= now and burst.release <= now < burst.finish()
   if is_fading {
-    lit * (pulse.finish() - now) / (pulse.finish() - pulse.release)
+    lit * (burst.finish() - now) / (burst.finish() - burst.release)
   } else {
     0
   }
@@ -60,9 +60,10 @@ spec fn brightness(full: Int, pulse: Pulse, now: Int) -> Int {
 // order of time, and `early` and `late` are those on either side of it.
 pub fn can_light_note(early: [Pulse], note: Pulse, late: [Pulse]) -> Bool {
   proved require are_around(early, note.beat, late)
-  claim result == (has_color(note) and not (is_outshone(early, note) or is_outshone(late, note)))
+  claim result
+    == (has_color(note.burst()) and not (is_outshone(early, note) or is_outshone(late, note)))
 
-  if is_black(note) { return false }
+  if is_black(note.burst()) { return false }
   if flash_before(early, note.beat) is some(lit) and written_gap_ms(lit, note) < flash_gap_ms {
     return false
   }
@@ -71,14 +72,17 @@ pub fn can_light_note(early: [Pulse], note: Pulse, late: [Pulse]) -> Bool {
 }
 
 // The same for a tap, which isn't written anywhere, and so goes by its beat on the player's clock.
-pub fn can_light_tap(early: [Pulse], tap: Pulse, beat: Int, late: [Pulse]) -> Bool {
-  proved require are_around(early, beat, late)
+pub fn can_light_tap(early: [Pulse], tap: Burst, late: [Pulse]) -> Bool {
+  proved require are_around(early, tap.beat, late)
   claim result
-    == (has_color(tap) and not (has_flash_near(early, beat) or has_flash_near(late, beat)))
+    == (has_color(tap) and not (has_flash_near(early, tap.beat) or has_flash_near(late, tap.beat)))
 
   if is_black(tap) { return false }
-  if flash_before(early, beat) is some(lit) and beat - lit.beat < flash_gap_ms { return false }
-  not (flash_after(late, beat) is some(lit) and lit.beat - beat < flash_gap_ms)
+  if flash_before(early, tap.beat) is some(lit) and tap.beat - lit.beat < flash_gap_ms {
+    return false
+  }
+
+  not (flash_after(late, tap.beat) is some(lit) and lit.beat - tap.beat < flash_gap_ms)
 }
 
 spec fn are_around(early: [Pulse], beat: Int, late: [Pulse]) -> Bool {
@@ -109,18 +113,18 @@ fn flash_after(late: [Pulse], time: Int) -> read Pulse? {
   none
 }
 
-fn is_black(pulse: Pulse) -> Bool { full_color(pulse) == Color {} }
-fn full_color(pulse: Pulse) -> Color { dimmed(pulse.color, pulse.shape.loudness, 100) }
+fn is_black(burst: Burst) -> Bool { full_color(burst) == Color {} }
+fn full_color(burst: Burst) -> Color { dimmed(burst.color, burst.shape.loudness, 100) }
 
-pub fn lamp_at(pulse: Pulse, now: Int) -> Color {
-  claim shows(result, pulse, now)
+pub fn lamp_at(burst: Burst, now: Int) -> Color {
+  claim shows(result, burst, now)
 
-  if not pulse.is_lit or now < pulse.beat or now >= pulse.finish() { return Color {} }
-  lit = full_color(pulse)
-  if now < pulse.release {
+  if not burst.is_lit or now < burst.beat or now >= burst.finish() { return Color {} }
+  lit = full_color(burst)
+  if now < burst.release {
     lit
   } else {
-    dimmed(lit, u16(pulse.finish() - now), pulse.shape.brake.ms)
+    dimmed(lit, u16(burst.finish() - now), burst.shape.brake.ms)
   }
 }
 

@@ -2,7 +2,7 @@
 // spell out their own numbers, so that a slip in the arranger's can't change them too.
 import ./heat { cold_start, stays_cool }
 import ./pad { Pad }
-import ./pulse { Pulse }
+import ./pulse { Burst, Pulse }
 import ./score { Score, TimedNote, Voice, is_timed_from, written_gap }
 
 part proofs/plan
@@ -10,13 +10,13 @@ part proofs/plan
 // Each pulse is timed for this motor and held for long enough, none blurs into another, and the
 // motor is never too hot.
 pub spec fn is_playable(pad: Pad, pulses: [Pulse]) -> Bool {
-  pulses.all(pulse => is_felt_on(pad, pulse))
+  pulses.all(pulse => is_felt_on(pad, pulse.burst()))
     and is_spaced(pulses)
     and stays_cool(pad, cold_start(), pulses)
 }
 
-pub spec fn is_felt_on(pad: Pad, pulse: Pulse) -> Bool {
-  pulse.shape.is_for(pad) and pulse.release >= pulse.beat + 20
+pub spec fn is_felt_on(pad: Pad, burst: Burst) -> Bool {
+  burst.shape.is_for(pad) and burst.release >= burst.beat + 20
 }
 
 pub spec fn is_spaced(pulses: [Pulse]) -> Bool {

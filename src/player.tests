@@ -5,7 +5,7 @@ import ../tests/samples { Lesson }
 
 // A note or a tap. `note` is an index only for a note of the present tune. `cut_off` is the pad's
 // first step that's off, if a stop cut this short.
-data Burst {
+data PlainBurst {
   note: Size?,
   shape: Shape,
   color: Color,
@@ -15,15 +15,15 @@ data Burst {
   cut_off: Int? = none,
 }
 
-fn Burst.beat(self) -> Int { @start + @shape.spin_up.ms }
-fn Burst.finish(self) -> Int { @cut_off else (@beat() + @held + @shape.brake.ms) }
+fn PlainBurst.beat(self) -> Int { @start + @shape.spin_up.ms }
+fn PlainBurst.finish(self) -> Int { @cut_off else (@beat() + @held + @shape.brake.ms) }
 
-fn Burst.blurs(self, other: Burst) -> Bool {
+fn PlainBurst.blurs(self, other: PlainBurst) -> Bool {
   other.start - @finish() < 20 and @start - other.finish() < 20
 }
 
 // Each stretch's drive and length.
-fn Burst.stretches(self, pad: Pad) -> [(Int, Int); 5] {
+fn PlainBurst.stretches(self, pad: Pad) -> [(Int, Int); 5] {
   ceiling = 32_767 * min(pad.comfort_limit, pad.strength) / pad.strength
   [
     (ceiling, Int(@shape.spin_up.ms) - 1),
@@ -39,7 +39,7 @@ fn Burst.stretches(self, pad: Pad) -> [(Int, Int); 5] {
 data PlainPad {
   pad: Pad,
   motor: Motor,
-  bursts: List<Burst> = [],
+  bursts: List<PlainBurst> = [],
   heat: Int = 0,
   brakes: List<Int> = [],
 }
@@ -52,7 +52,7 @@ fn PlainPad.heated(self, heat: Int, drive: Int, ms: Int) -> Int {
 }
 
 // Whether the motor could play a tap that starts now, and then every later note.
-fn PlainPad.can_bear(self, tap: Burst) -> Bool {
+fn PlainPad.can_bear(self, tap: PlainBurst) -> Bool {
   var heat = @heat, step = tap.start
   for burst in [tap] + @bursts.filter(each => each.start > tap.start) {
     heat = @heated(heat, 0, burst.start - step)
@@ -67,7 +67,7 @@ fn PlainPad.can_bear(self, tap: Burst) -> Bool {
   true
 }
 
-fn PlainPad.refusal(self, tap: Burst, last_step: Int) -> TapRefusal? {
+fn PlainPad.refusal(self, tap: PlainBurst, last_step: Int) -> TapRefusal? {
   if tap.finish() > last_step { return :too_late }
   near = @bursts.filter(each => each.blurs(tap))
   if near.filter_map(each => each.note).first() is some(note) { return :outranked(note) }
@@ -151,7 +151,7 @@ fn PlainBench.play(edit self, tune: Arrangement, rest_ms: Int) {
     @pads[at].motor = motor_of(tune.pads[at])
     for edit burst in @pads[at].bursts { burst.note = none }
     for each in tune.pulses[at] {
-      @pads[at].bursts.push(Burst {
+      @pads[at].bursts.push(PlainBurst {
         note: each.note,
         shape: each.shape,
         color: each.color,
@@ -171,11 +171,19 @@ fn PlainBench.answer(edit self, tap: Tap) -> Answer {
   if @is_stopped { return :refused(:too_late) }
 
   shape = Shape(Motor(plain.pad), tap.loudness)
-  var burst = Burst { note: none, shape, color: tap.color, is_lit: false, start: @step, held: 20 }
+  var burst = PlainBurst {
+    note: none,
+    shape,
+    color: tap.color,
+    is_lit: false,
+    start: @step,
+    held: 20,
+  }
+
   last_step = @zero + @end_ms
   if plain.refusal(burst, last_step) is some(reason) { return :refused(reason) }
   while burst.held < tap.length_ms
-      and plain.refusal(Burst { ..burst, held: burst.held + 1 }, last_step) is none {
+      and plain.refusal(PlainBurst { ..burst, held: burst.held + 1 }, last_step) is none {
     burst.held += 1
   }
 

@@ -10,26 +10,26 @@ pub spec fn suits(pad: Pad, frame: Frame) -> Bool {
 }
 
 // Whether a frame plays the note or the tap that's due, and is off if there is none.
-spec fn follows(pad: Pad, pulses: [Pulse], tap: TapPulse?, now: Int, frame: Frame) -> Bool {
-  (if tap is some(due) and due.is_due(now) {
-    plays(pad, due.pulse, now - due.start, frame)
+spec fn follows(pad: Pad, pulses: [Pulse], tap: TakenTap?, now: Int, frame: Frame) -> Bool {
+  (if tap is some(due) and is_due(due.burst, now) {
+    plays(pad, due.burst, now, frame)
   } else {
     frame == Frame {} or pulses.any(pulse => pulse.start() <= now < pulse.finish())
   })
     and every pulse in pulses {
-      if pulse.start() <= now < pulse.finish() { plays(pad, pulse, now, frame) }
+      if pulse.start() <= now < pulse.finish() { plays(pad, pulse.burst(), now, frame) }
     }
 }
 
 // This leaves a frame no choice, so a note is the same whatever was tapped before it.
-pub spec fn plays(pad: Pad, pulse: Pulse, now: Int, frame: Frame) -> Bool {
+pub spec fn plays(pad: Pad, burst: Burst, now: Int, frame: Frame) -> Bool {
   is_held =
-    frame.drive == pulse.shape.level and is_as_loud(pad, pulse.shape.loudness, frame.vibration)
-  shows(frame.lamp, pulse, now)
-    and frame.drive == planned_drive(pad, pulse, now)
-    and frame.vibration == vibration_at(pad, planned_speed(pad, pulse, now + 1))
-    and (frame != Frame {} or now == pulse.finish() - 1)
-    and (is_held or not (pulse.beat <= now < pulse.release))
+    frame.drive == burst.shape.level and is_as_loud(pad, burst.shape.loudness, frame.vibration)
+  shows(frame.lamp, burst, now)
+    and frame.drive == planned_drive(pad, burst, now)
+    and frame.vibration == vibration_at(pad, planned_speed(pad, burst, now + 1))
+    and (frame != Frame {} or now == burst.finish() - 1)
+    and (is_held or not (burst.beat <= now < burst.release))
 }
 
 // Loudness 100 is 80% of the comfort limit or the strength. This allows 0.012 g for rounding.

@@ -1,4 +1,4 @@
-// How a motor plays one note: it's started early, held at the note's level, and then braked.
+// How a motor plays one note or tap: it's started early, held at its level, and then braked.
 //
 //   level           ____________
 //                .-'            \
@@ -14,7 +14,7 @@ import ./score { Color, Fraction, Loudness, Ms }
 // get there quickly, without ever passing the comfort limit.
 const loudest_percent = 80
 
-// How one motor plays the notes of one loudness.
+// How one motor plays the notes and taps of one loudness.
 pub data Shape { loudness: Loudness, level: Level, spin_up: Ramp, brake: Ramp }
 
 // Whether a pad's motor gets from rest to the shape's level, and back to rest, in just the time and
@@ -50,12 +50,25 @@ pub spec fn are_shapes_for(pad: Pad, shapes: [Shape]) -> Bool {
     and every index, shape in shapes { shape.loudness == index + 1 and shape.is_for(pad) }
 }
 
-// `note` and `part` are indexes into the score.
+// All that a motor and a lamp need in order to play a note or a tap. Its times are on the player's
+// clock, where a tap can come before tick 0, or later than any note could.
+pub data Burst {
+  shape: Shape,
+  color: Color,
+  // If not, the lamp stays dark, and the burst is only felt.
+  is_lit: Bool,
+  beat: Int,
+  release: Int,
+} where Int.min_value() + shape.spin_up.ms <= beat and release <= Int.max_value() - shape.brake.ms
+
+pub fn Burst.start(self) -> Int { @beat - @shape.spin_up.ms }
+pub fn Burst.finish(self) -> Int { @release + @shape.brake.ms }
+
+// A note of the score, as one pad plays it. `note` and `part` are indexes into the score.
 pub data Pulse {
   note: Size,
   part: Size,
   color: Color,
-  // If not, the lamp stays dark, and the note is only felt.
   is_lit: Bool,
   shape: Shape,
   beat: Ms,
@@ -63,6 +76,10 @@ pub data Pulse {
   release: Ms,
   // Where the score would have the release.
   written_end: Ms,
+}
+
+pub inline fn Pulse.burst(self) -> Burst {
+  Burst { shape: @shape, color: @color, is_lit: @is_lit, beat: @beat, release: @release }
 }
 
 pub fn Pulse.start(self) -> Int { @beat - @shape.spin_up.ms }

@@ -67,9 +67,9 @@ fn Channel.past_if_stopped(self, time_ms: Int, off_ms: Int) -> Past {
   claim if @is_busy(time_ms) { is_at_least(result.finish, off_ms) }
 
   var past = @past
-  if @tap is some(tap) and time_ms < tap.finish() {
-    past.finish = if time_ms < tap.start { tap.earlier.finish } else { off_ms }
-    if time_ms < tap.beat() { past.flash = tap.earlier.flash }
+  if @tap is some(tap) and time_ms < tap.burst.finish() {
+    past.finish = if time_ms < tap.burst.start() { tap.earlier.finish } else { off_ms }
+    if time_ms < tap.burst.beat { past.flash = tap.earlier.flash }
   }
 
   past = past.with_notes(@pulses[..@next], time_ms)

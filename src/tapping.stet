@@ -39,15 +39,9 @@ pub TapRefusal is Shown {
   }
 }
 
-// A tap can come before tick 0, or later than any note could. So its pulse has a clock of its own,
-// which is at 0 when the player's is at `start`. `heat` is the motor's at that time, and `earlier`
-// is the pad's past without this tap, in case a stop drops it.
-type TapPulse { start: Int, pulse: Pulse, earlier: Past, heat: ProofOnly<Int> }
-  claim @pulse.start() == 0 and @pulse.beat <= @pulse.release
-  claim @start + @pulse.finish() <= Int.max_value()
-
-fn TapPulse.beat(self) -> Int { @start + @pulse.beat }
-fn TapPulse.finish(self) -> Int { @start + @pulse.finish() }
+// `before` is the motor's warmth at the tap's start, and `earlier` is the pad's past without this
+// tap, in case a stop drops it.
+type TakenTap { burst: Burst, earlier: Past, before: ProofOnly<Warmth> }
 
 // Of a pad's taps and its notes of earlier tunes, the latest finish and the latest beat that's lit.
 // A beat that's over 334 ms old may be missing.
@@ -103,12 +97,20 @@ inline fn Channel.take_tap(edit self, tap: Tap, time_ms: Int, end_ms: Int) -> Ta
   claim if fails { identical(self, old self) }
   claim if succeeds { has_taken(old self, self, tap, time_ms + 1, result) }
   claim if succeeds {
-    @is_on_course(time_ms + 1) and @tap is some(taken) and taken.finish() <= end_ms
+    @is_on_course(time_ms + 1) and @tap is some(taken) and taken.burst.finish() <= end_ms
   }
 
-  shortest = shortest_pulse(tap, @shapes[tap.loudness - 1])
-  if time_ms >= end_ms - shortest.finish() { fail :too_late }
+  shape = @shapes[tap.loudness - 1]
+  if time_ms >= end_ms - shape.spin_up.ms - shortest_hold_ms - shape.brake.ms { fail :too_late }
   start = time_ms + 1
+  beat = start + shape.spin_up.ms
+  shortest = Burst {
+    shape,
+    color: tap.color,
+    is_lit: false,
+    beat,
+    release: beat + shortest_hold_ms,
+  }
 
   (early, late) = (@pulses[..@next], @pulses[@next..])
   if early.last() is some(before) and start < before.finish() + stillness_ms {
@@ -118,47 +120,28 @@ inline fn Channel.take_tap(edit self, tap: Tap, time_ms: Int, end_ms: Int) -> Ta
   var finish_by = end_ms
   if late.first() is some(after) {
     finish_by = after.start() - stillness_ms
-    if start + shortest.finish() > finish_by { fail :outranked(after.note) }
+    if shortest.finish() > finish_by { fail :outranked(after.note) }
   }
 
   if @past.finish is some(finish) and start - stillness_ms < finish { fail :blurred }
 
   prove @motor.speed == 0
-  forecast = Forecast.from_now(@motor)
-  allowance = @allowances.get(@next).map(found => found.counted_from(start))
-  proof tap_heat_decides(@motor.pad, @before, @motor.heat, start, shortest, allowance, late)
-  if not forecast.can_play(shortest, allowance) { fail :too_hot }
+  forecast = Forecast.starting_at(@motor, start)
+  proof tap_heat_decides(self, shortest)
+  if not forecast.can_play(shortest, @allowances.get(@next)) { fail :too_hot }
 
-  // The end may be too far off for an Int to hold the time until then.
-  room = i128(finish_by) - start - shortest.shape.brake.ms
-  latest = Int(min(room, max(shortest.release, shortest.written_end)))
-  release = latest_cool_release(forecast, shortest, latest, allowance)
+  // The tap's whole length could take it past the last time that an Int holds.
+  wanted = i128(beat) + max(tap.length_ms, shortest_hold_ms)
+  latest = Int(min(wanted, finish_by - shape.brake.ms))
+  release = latest_cool_release(forecast, shortest, latest, @allowances.get(@next))
 
-  beat = start + shortest.beat
   is_too_soon = @past.flash is some(flash) and beat - flash_gap_ms < flash
-  is_lit = not is_too_soon and can_light_tap(early, shortest, beat, late)
+  is_lit = not is_too_soon and can_light_tap(early, shortest, late)
 
-  pulse = Pulse { ..shortest, release, is_lit }
-  proof tap_heat_decides(@motor.pad, @before, @motor.heat, start, pulse, allowance, late)
-  taken = TapPulse { start, pulse, earlier: @past, heat: proof_only(@motor.heat) }
-  @tap = taken
-  @before = proof_only(warmth_after_tap(@motor.pad, @motor.heat, start, pulse))
-  @past = Past { finish: taken.finish(), flash: if is_lit { beat } else { @past.flash } }
-  Tapped { beat_ms: beat, held_ms: release - shortest.beat, is_lit }
-}
-
-// A tap is no note of the score, so nothing reads this pulse's `note`, `part` or `beat_fraction`.
-fn shortest_pulse(tap: Tap, shape: Shape) -> Pulse {
-  beat = Int(shape.spin_up.ms)
-  Pulse {
-    note: 0,
-    part: 0,
-    color: tap.color,
-    is_lit: false,
-    shape,
-    beat,
-    beat_fraction: 0,
-    release: beat + shortest_hold_ms,
-    written_end: beat + tap.length_ms,
-  }
+  burst = Burst { ..shortest, release, is_lit }
+  proof tap_heat_decides(self, burst)
+  @tap = TakenTap { burst, earlier: @past, before: proof_only(forecast.warmth()) }
+  @before = proof_only(warmth_after(@motor.pad, forecast.warmth(), burst))
+  @past = Past { finish: burst.finish(), flash: if is_lit { beat } else { @past.flash } }
+  Tapped { beat_ms: beat, held_ms: release - beat, is_lit }
 }

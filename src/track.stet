@@ -6,8 +6,8 @@ import ./motor { Motor }
 import ./pad { Pad }
 import ./plan { comes_from, has_note, is_added, is_lengthened, is_playable, is_spaced_as_written }
 import ./priority { are_short, are_explained, is_shortest }
-import ./pulse { Pulse, Shape, are_shapes_for, shapes_of, written_gap_ms }
-import ./score { Ms, TimedNote, Voice, is_in_time_order }
+import ./pulse { Burst, Pulse, Shape, are_shapes_for, shapes_of, written_gap_ms }
+import ./score { TimedNote, Voice, is_in_time_order }
 
 part proofs/track
 
@@ -102,7 +102,7 @@ fn Track.add_layer(edit self, voice: Voice, notes: [TimedNote], edit omitted: Li
     invariant at == notes.size or merged.all(pulse => pulse.beat <= notes[at].start)
 
     while next < @pulses.size and @pulses[next].beat <= note.start {
-      _ = forecast.play(@pulses[next])
+      _ = forecast.play(@pulses[next].burst())
       merged.push(@pulses[next])
       next += 1
     }
@@ -122,7 +122,7 @@ fn Track.add_layer(edit self, voice: Voice, notes: [TimedNote], edit omitted: Li
       omitted.push(crowded_out(pulse, before))
     } else if @pulses.get(next) is some(after) and would_blur(pulse, after) {
       omitted.push(crowded_out(pulse, after))
-    } else if not forecast.can_play(pulse, allowances.get(next)) {
+    } else if not forecast.can_play(pulse.burst(), allowances.get(next)) {
       omitted.push(Omitted { note: note.index, reason: :too_hot })
     } else {
       // Notes get the lamp in the same order as they get the motor.
@@ -137,7 +137,7 @@ fn Track.add_layer(edit self, voice: Voice, notes: [TimedNote], edit omitted: Li
         allowances.get(next),
         omitted,
       )
-      _ = forecast.play(pulse)
+      _ = forecast.play(pulse.burst())
       merged.push(Pulse { ..pulse, is_lit })
     }
   }
@@ -159,13 +159,13 @@ pub fn Track.lengthen(edit self, part: Size) -> Int {
     pulse = @pulses[at]
     if pulse.part == part {
       latest = latest_release(pulse, @pulses.get(at + 1))
-      release = latest_cool_release(forecast, pulse, latest, allowances.get(at + 1))
+      release = latest_cool_release(forecast, pulse.burst(), latest, allowances.get(at + 1))
       proof can_be_held(@pad, @pulses, at, Pulse { ..pulse, release }, allowances.get(at + 1))
       @pulses[at].release = release
       cut_ms += latest - release
     }
 
-    _ = forecast.play(@pulses[at])
+    _ = forecast.play(@pulses[at].burst())
   }
 
   cut_ms
@@ -194,23 +194,23 @@ fn latest_release(pulse: Pulse, next: Pulse?) -> Int {
   min(wanted, pulse.release + room_between(pulse, after))
 }
 
-// The pulse can be played as it is. If one length is too hot then so is every longer one, so this
+// The burst can be played as it is. If one length is too hot then so is every longer one, so this
 // can search by halves.
 pub inline fn latest_cool_release(
   forecast: Forecast,
-  pulse: Pulse,
+  burst: Burst,
   latest: Int,
   next: Allowance?,
-) -> Ms {
-  claim min(pulse.release, latest) <= result <= max(pulse.release, latest)
-  claim result == pulse.release
-    or allows(forecast.pad, forecast.warmth(), Pulse { ..pulse, release: result }, next)
+) -> Int {
+  claim min(burst.release, latest) <= result <= max(burst.release, latest)
+  claim result == burst.release
+    or allows(forecast.pad, forecast.warmth(), Burst { ..burst, release: result }, next)
 
-  if forecast.can_play(Pulse { ..pulse, release: latest }, next) { return latest }
-  var cool = pulse.release, hot = latest
+  if forecast.can_play(Burst { ..burst, release: latest }, next) { return latest }
+  var cool = burst.release, hot = latest
   while hot - cool > 1 {
-    release = (cool + hot) / 2
-    if forecast.can_play(Pulse { ..pulse, release }, next) { cool = release } else { hot = release }
+    release = cool + (hot - cool) / 2
+    if forecast.can_play(Burst { ..burst, release }, next) { cool = release } else { hot = release }
   }
 
   cool

@@ -3,7 +3,7 @@ part of heat
 
 pub spec fn warmth_after_all(pad: Pad, before: Warmth, pulses: [Pulse]) -> Warmth {
   last = pulses.last() else return before
-  warmth_after(pad, warmth_after_all(pad, before, pulses[..pulses.size - 1]), last)
+  warmth_after(pad, warmth_after_all(pad, before, pulses[..pulses.size - 1]), last.burst())
 }
 
 pub proof fn cool_in_two_parts(pad: Pad, before: Warmth, early: [Pulse], late: [Pulse]) {
@@ -34,8 +34,8 @@ pub proof fn cooler_stays_cool(pad: Pad, cooler: Warmth, warmer: Warmth, pulses:
   if pulses.first() is some(first) {
     cooler_stays_cool(
       pad,
-      warmth_after(pad, cooler, first),
-      warmth_after(pad, warmer, first),
+      warmth_after(pad, cooler, first.burst()),
+      warmth_after(pad, warmer, first.burst()),
       pulses[1..],
     )
   }
@@ -49,7 +49,7 @@ proof fn resting_is_cooler(pad: Pad, before: Warmth, pulses: [Pulse]) {
   if pulses.last() is some(last) {
     resting_is_cooler(pad, before, pulses[..pulses.size - 1])
     spec earlier = warmth_after_all(pad, before, pulses[..pulses.size - 1])
-    spec course = course_of(pad, earlier, last)
+    spec course = course_of(pad, earlier, last.burst())
     spec ceiling = ceiling_of(pad)
 
     // None of the five stretches sheds more heat than resting would.
@@ -106,20 +106,8 @@ spec fn allowance_for(pad: Pad, pulses: [Pulse]) -> Int {
 }
 
 pub spec fn is_allowance_for(pad: Pad, allowance: Allowance?, pulses: [Pulse]) -> Bool {
-  is_allowance_from(pad, 0, allowance, pulses)
-}
-
-// The same, on a clock that starts at some time.
-pub spec fn is_allowance_from(
-  pad: Pad,
-  start: Int,
-  allowance: Allowance?,
-  pulses: [Pulse],
-) -> Bool {
   found = allowance else return pulses.is_empty()
-  pulses.size > 0
-    and found.time == pulses[0].start() - start
-    and found.heat == allowance_for(pad, pulses)
+  pulses.size > 0 and found.time == pulses[0].start() and found.heat == allowance_for(pad, pulses)
 }
 
 // An allowance is exact, provided that the pulses can be played from some state.
@@ -132,18 +120,18 @@ pub proof fn allowance_decides(pad: Pad, known: Warmth, tried: Warmth, pulses: [
   decreases pulses.size
 
   if pulses.size > 1 {
-    spec known_next = warmth_after(pad, known, pulses[0])
+    spec known_next = warmth_after(pad, known, pulses[0].burst())
     allowance_decides(pad, known_next, known_next, pulses[1..])
-    allowance_decides(pad, known_next, warmth_after(pad, tried, pulses[0]), pulses[1..])
+    allowance_decides(pad, known_next, warmth_after(pad, tried, pulses[0].burst()), pulses[1..])
   }
 }
 
 // What `can_play` looks at.
-pub spec fn allows(pad: Pad, before: Warmth, pulse: Pulse, next: Allowance?) -> Bool {
-  course = course_of(pad, before, pulse)
+pub spec fn allows(pad: Pad, before: Warmth, burst: Burst, next: Allowance?) -> Bool {
+  course = course_of(pad, before, burst)
   if course.peak() > heat_limit_of(pad) { return false }
   allowance = next else return true
-  course.at_finish - (allowance.time - pulse.finish()) * cooling_of(pad) <= allowance.heat
+  course.at_finish - (allowance.time - burst.finish()) * cooling_of(pad) <= allowance.heat
 }
 
 pub proof fn allows_what_stays_cool(
@@ -155,9 +143,9 @@ pub proof fn allows_what_stays_cool(
   rest: [Pulse],
 ) {
   require is_allowance_for(pad, next, rest), stays_cool(pad, known, rest)
-  claim allows(pad, before, pulse, next) == stays_cool(pad, before, [pulse] + rest)
+  claim allows(pad, before, pulse.burst(), next) == stays_cool(pad, before, [pulse] + rest)
 
   if rest.size > 0 {
-    allowance_decides(pad, known, warmth_after(pad, before, pulse), rest)
+    allowance_decides(pad, known, warmth_after(pad, before, pulse.burst()), rest)
   }
 }

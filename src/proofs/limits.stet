@@ -8,12 +8,12 @@ pub spec fn is_brighter(lamp: Color, before: Color) -> Bool {
 
 spec fn Channel.flashes_between(self, after: Int, until: Int) -> Bool {
   @pulses.any(pulse => pulse.is_lit and after < pulse.beat <= until)
-    or (@tap is some(tap) and tap.pulse.is_lit and after < tap.beat() <= until)
+    or (@tap is some(tap) and tap.burst.is_lit and after < tap.burst.beat <= until)
 }
 
 // The past's latest flash, leaving out one that a stop could still drop.
 spec fn Channel.flash_by(self, now: Int) -> Int? {
-  if @tap is some(tap) and now < tap.beat() { tap.earlier.flash } else { @past.flash }
+  if @tap is some(tap) and now < tap.burst.beat { tap.earlier.flash } else { @past.flash }
 }
 
 // No lit beat is due in the next steps, and a tap with its beat in them would be dark.
@@ -31,7 +31,9 @@ spec fn Channel.is_still_for(self, now: Int, ms: Int) -> Bool {
   ms < 20
     and @motor.speed == 0
     and @pulses.all(pulse => pulse.finish() <= now + 1 or now + ms < pulse.start())
-    and (if @tap is some(tap) { tap.finish() <= now + 1 or now + ms < tap.start })
+    and (if @tap is some(tap) {
+      tap.burst.finish() <= now + 1 or now + ms < tap.burst.start()
+    })
     and ((@past.finish is some(finish) and now + ms - 20 < finish)
       or @pulses.any(pulse => now + ms - 20 < pulse.finish() <= now + 1))
 }
@@ -88,10 +90,10 @@ pub proof fn tapping_keeps_waits(
   claim if before.is_still_for(index, ms) { after.is_still_for(index, ms) }
 }
 
-proof fn rises_only_on_its_beat(pulse: Pulse, now: Int, before: Color, lamp: Color) {
-  require shows(lamp, pulse, now), now == pulse.start() or shows(before, pulse, now - 1)
-  require is_brighter(lamp, before), pulse.beat < pulse.release
-  claim pulse.is_lit and pulse.beat == now
+proof fn rises_only_on_its_beat(burst: Burst, now: Int, before: Color, lamp: Color) {
+  require shows(lamp, burst, now), now == burst.start() or shows(before, burst, now - 1)
+  require is_brighter(lamp, before), burst.beat < burst.release
+  claim burst.is_lit and burst.beat == now
 }
 
 proof fn brightens_only_on_a_beat(channel: Channel, now: Int, before: Frame, frame: Frame) {
@@ -103,11 +105,11 @@ proof fn brightens_only_on_a_beat(channel: Channel, now: Int, before: Frame, fra
 
   claim channel.flashes_between(now - 1, now)
 
-  if channel.tap is some(tap) and tap.is_due(now) {
-    rises_only_on_its_beat(tap.pulse, now - tap.start, before.lamp, frame.lamp)
+  if channel.tap is some(tap) and is_due(tap.burst, now) {
+    rises_only_on_its_beat(tap.burst, now, before.lamp, frame.lamp)
   } else if channel.pulses.first_where(pulse => pulse.start() <= now < pulse.finish())
       is some(note) {
-    rises_only_on_its_beat(note, now, before.lamp, frame.lamp)
+    rises_only_on_its_beat(note.burst(), now, before.lamp, frame.lamp)
   }
 }
 

@@ -23,7 +23,7 @@ spec fn Channel.is_on_course(self, now: Int) -> Bool {
     and is_moving_as_planned(self, now, @motor.speed, @motor.heat)
     and stays_cool(@motor.pad, @before, @pulses[@next..])
     and if @tap is some(tap) {
-      tap.start <= now
+      tap.burst.start() <= now
     } else {
       is_as_arranged(@motor.pad, @pulses, @next, @before)
     }
@@ -31,80 +31,80 @@ spec fn Channel.is_on_course(self, now: Int) -> Bool {
 
 spec fn is_moving_as_planned(channel: Channel, now: Int, speed: Int, heat: Int) -> Bool {
   pad = channel.motor.pad
-  if channel.tap is some(tap) and now < tap.finish() {
-    return is_expected(pad, tap.before(), tap.pulse, now - tap.start, speed, heat)
-      and course_of(pad, tap.before(), tap.pulse).peak() <= heat_limit_of(pad)
-      and channel.before == warmth_after_tap(pad, tap.heat, tap.start, tap.pulse)
+  if channel.tap is some(tap) and now < tap.burst.finish() {
+    return is_expected(pad, tap.before, tap.burst, now, speed, heat)
+      and course_of(pad, tap.before, tap.burst).peak() <= heat_limit_of(pad)
+      and channel.before == warmth_after(pad, tap.before, tap.burst)
   }
 
   pulse = channel.pulses.get(channel.next) else return speed == 0
-  is_expected(pad, channel.before, pulse, now, speed, heat)
+  is_expected(pad, channel.before, pulse.burst(), now, speed, heat)
 }
 
 // Until there's a tap, each note has the very heat that the arranger forecast for it.
 spec fn is_as_arranged(pad: Pad, pulses: [Pulse], next: Int, before: Warmth) -> Bool {
   pulse = pulses.get(next) else return true
-  course_of(pad, before, pulse)
-    == course_of(pad, warmth_after_all(pad, cold_start(), pulses[..next]), pulse)
+  course_of(pad, before, pulse.burst())
+    == course_of(pad, warmth_after_all(pad, cold_start(), pulses[..next]), pulse.burst())
 }
 
 spec fn is_expected(
   pad: Pad,
   before: Warmth,
-  pulse: Pulse,
+  burst: Burst,
   now: Int,
   speed: Int,
   heat: Int,
 ) -> Bool {
-  before.time <= now <= pulse.finish()
-    and has_speed(pad, pulse, now, speed)
-    and speed == planned_speed(pad, pulse, now)
-    and heat == forecast_at(pad, before, pulse, now)
+  before.time <= now <= burst.finish()
+    and has_speed(pad, burst, now, speed)
+    and speed == planned_speed(pad, burst, now)
+    and heat == forecast_at(pad, before, burst, now)
 }
 
-spec fn has_speed(pad: Pad, pulse: Pulse, now: Int, speed: Int) -> Bool {
-  if now < pulse.beat {
-    return speed == steered(pad, 0, pulse.shape.level, now - pulse.start())
+spec fn has_speed(pad: Pad, burst: Burst, now: Int, speed: Int) -> Bool {
+  if now < burst.beat {
+    return speed == steered(pad, 0, burst.shape.level, now - burst.start())
   }
 
-  if now <= pulse.release { return is_at(speed, pulse.shape.level) }
-  0 <= speed <= steered(pad, pulse.shape.level, 0, now - pulse.release)
+  if now <= burst.release { return is_at(speed, burst.shape.level) }
+  0 <= speed <= steered(pad, burst.shape.level, 0, now - burst.release)
 }
 
-spec fn forecast_at(pad: Pad, before: Warmth, pulse: Pulse, now: Int) -> Int {
-  course = course_of(pad, before, pulse)
-  if now < pulse.start() {
+spec fn forecast_at(pad: Pad, before: Warmth, burst: Burst, now: Int) -> Int {
+  course = course_of(pad, before, burst)
+  if now < burst.start() {
     return max(before.heat - (now - before.time) * cooling_of(pad), 0)
   }
 
-  if now < pulse.beat {
-    return warmed(pad, course.at_start, ceiling_of(pad), now - pulse.start())
+  if now < burst.beat {
+    return warmed(pad, course.at_start, ceiling_of(pad), now - burst.start())
   }
 
-  if now < pulse.release {
-    return warmed(pad, course.at_beat, pulse.shape.level, now - pulse.beat)
+  if now < burst.release {
+    return warmed(pad, course.at_beat, burst.shape.level, now - burst.beat)
   }
 
-  if now < pulse.finish() {
-    return warmed(pad, course.at_release, ceiling_of(pad), now - pulse.release)
+  if now < burst.finish() {
+    return warmed(pad, course.at_release, ceiling_of(pad), now - burst.release)
   }
 
   course.at_finish
 }
 
-spec fn planned_drive(pad: Pad, pulse: Pulse, now: Int) -> Int {
-  if now < pulse.start() { return 0 }
-  if now == pulse.beat - 1 { return pulse.shape.spin_up.last_drive }
-  if now == pulse.finish() - 1 { return pulse.shape.brake.last_drive }
-  if now < pulse.beat { return ceiling_of(pad) }
-  if now < pulse.release { pulse.shape.level } else { -ceiling_of(pad) }
+spec fn planned_drive(pad: Pad, burst: Burst, now: Int) -> Int {
+  if now < burst.start() { return 0 }
+  if now == burst.beat - 1 { return burst.shape.spin_up.last_drive }
+  if now == burst.finish() - 1 { return burst.shape.brake.last_drive }
+  if now < burst.beat { return ceiling_of(pad) }
+  if now < burst.release { burst.shape.level } else { -ceiling_of(pad) }
 }
 
-spec fn planned_speed(pad: Pad, pulse: Pulse, now: Int) -> Int {
-  decreases max(now - pulse.start(), 0)
+spec fn planned_speed(pad: Pad, burst: Burst, now: Int) -> Int {
+  decreases max(now - burst.start(), 0)
 
-  if now <= pulse.start() { return 0 }
-  speed_after(pad, planned_speed(pad, pulse, now - 1), planned_drive(pad, pulse, now - 1))
+  if now <= burst.start() { return 0 }
+  speed_after(pad, planned_speed(pad, burst, now - 1), planned_drive(pad, burst, now - 1))
 }
 
 spec fn has_same_plan(channel: Channel, other: Channel) -> Bool {
@@ -146,16 +146,16 @@ proof fn braking_slows(pad: Pad, level: Int, ms: Int) {
   if ms > 0 { braking_slows(pad, level, ms - 1) }
 }
 
-proof fn speed_keeps_course(pad: Pad, pulse: Pulse, now: Int, speed: Int) {
-  require is_felt_on(pad, pulse), now < pulse.finish(), has_speed(pad, pulse, now, speed)
-  claim has_speed(pad, pulse, now + 1, speed_after(pad, speed, planned_drive(pad, pulse, now)))
+proof fn speed_keeps_course(pad: Pad, burst: Burst, now: Int, speed: Int) {
+  require is_felt_on(pad, burst), now < burst.finish(), has_speed(pad, burst, now, speed)
+  claim has_speed(pad, burst, now + 1, speed_after(pad, speed, planned_drive(pad, burst, now)))
 
-  if now >= pulse.release {
-    braking_slows(pad, pulse.shape.level, now - pulse.release)
-    slower_stays_slower(pad, speed, steered(pad, pulse.shape.level, 0, now - pulse.release))
-  } else if now >= pulse.beat {
+  if now >= burst.release {
+    braking_slows(pad, burst.shape.level, now - burst.release)
+    slower_stays_slower(pad, speed, steered(pad, burst.shape.level, 0, now - burst.release))
+  } else if now >= burst.beat {
     // Holding only closes what's left of the gap.
-    holding_stays_at(pad, speed, pulse.shape.level)
+    holding_stays_at(pad, speed, burst.shape.level)
   }
 }
 
@@ -166,26 +166,26 @@ proof fn warms_steadily(pad: Pad, from: Int, drive: Int, ms: Int, length: Int) {
   claim warmed(pad, from, drive, ms + 1) <= max(from, warmed(pad, from, drive, length))
 }
 
-proof fn heat_keeps_course(pad: Pad, before: Warmth, pulse: Pulse, now: Int) {
-  spec course = course_of(pad, before, pulse)
-  spec heat = forecast_at(pad, before, pulse, now)
-  spec next_heat = heat_after(pad, heat, planned_drive(pad, pulse, now))
+proof fn heat_keeps_course(pad: Pad, before: Warmth, burst: Burst, now: Int) {
+  spec course = course_of(pad, before, burst)
+  spec heat = forecast_at(pad, before, burst, now)
+  spec next_heat = heat_after(pad, heat, planned_drive(pad, burst, now))
 
-  require is_felt_on(pad, pulse), now < pulse.finish()
+  require is_felt_on(pad, burst), now < burst.finish()
   require heat <= heat_limit_of(pad), course.peak() <= heat_limit_of(pad)
 
-  claim next_heat == forecast_at(pad, before, pulse, now + 1) and next_heat <= heat_limit_of(pad)
+  claim next_heat == forecast_at(pad, before, burst, now + 1) and next_heat <= heat_limit_of(pad)
 
   spec ceiling = ceiling_of(pad)
-  spec shape = pulse.shape
+  spec shape = burst.shape
 
   // The other two stretches last a millisecond, and so end at a corner of the course.
-  if pulse.start() <= now < pulse.beat - 1 {
-    warms_steadily(pad, course.at_start, ceiling, now - pulse.start(), shape.spin_up.ms - 1)
-  } else if pulse.beat <= now < pulse.release {
-    warms_steadily(pad, course.at_beat, shape.level, now - pulse.beat, pulse.release - pulse.beat)
-  } else if pulse.release <= now < pulse.finish() - 1 {
-    warms_steadily(pad, course.at_release, ceiling, now - pulse.release, shape.brake.ms - 1)
+  if burst.start() <= now < burst.beat - 1 {
+    warms_steadily(pad, course.at_start, ceiling, now - burst.start(), shape.spin_up.ms - 1)
+  } else if burst.beat <= now < burst.release {
+    warms_steadily(pad, course.at_beat, shape.level, now - burst.beat, burst.release - burst.beat)
+  } else if burst.release <= now < burst.finish() - 1 {
+    warms_steadily(pad, course.at_release, ceiling, now - burst.release, shape.brake.ms - 1)
   }
 }
 
@@ -212,60 +212,60 @@ proof fn finishing_keeps_course(
   heat: Int,
 ) {
   require is_playable(pad, pulses), 0 <= next < pulses.size, now == pulses[next].finish()
-  require is_expected(pad, before, pulses[next], now, speed, heat),
+  require is_expected(pad, before, pulses[next].burst(), now, speed, heat),
     stays_cool(pad, before, pulses[next..])
 
-  spec after = warmth_after(pad, before, pulses[next])
+  spec after = warmth_after(pad, before, pulses[next].burst())
   claim speed == 0 and stays_cool(pad, after, pulses[next + 1..])
   claim if is_as_arranged(pad, pulses, next, before) {
     is_as_arranged(pad, pulses, next + 1, after)
   }
 
   claim if pulses.get(next + 1) is some(pulse) {
-    now < pulse.start() and is_expected(pad, after, pulse, now, speed, heat)
+    now < pulse.start() and is_expected(pad, after, pulse.burst(), now, speed, heat)
   }
 }
 
 // This is the same for a note and for a tap. The motor's cutout never trips.
-proof fn pulse_keeps_course(
+proof fn burst_keeps_course(
   pad: Pad,
   before: Warmth,
-  pulse: Pulse,
+  burst: Burst,
   now: Int,
   speed: Int,
   heat: Int,
 ) {
-  require is_felt_on(pad, pulse),
-    now < pulse.finish(),
-    is_expected(pad, before, pulse, now, speed, heat)
+  require is_felt_on(pad, burst),
+    now < burst.finish(),
+    is_expected(pad, before, burst, now, speed, heat)
   require 0 <= heat <= heat_limit_of(pad),
-    course_of(pad, before, pulse).peak() <= heat_limit_of(pad)
+    course_of(pad, before, burst).peak() <= heat_limit_of(pad)
 
-  spec drive = planned_drive(pad, pulse, now)
+  spec drive = planned_drive(pad, burst, now)
   spec new_speed = speed_after(pad, speed, drive)
   claim drive.abs() <= ceiling_of(pad) and heat_after(pad, heat, drive) <= heat_limit_of(pad)
-  claim is_expected(pad, before, pulse, now + 1, new_speed, heat_after(pad, heat, drive))
-  claim if now < pulse.start() or now == pulse.finish() - 1 { new_speed == 0 }
-  claim if pulse.beat - 1 <= now < pulse.release {
-    is_as_loud(pad, pulse.shape.loudness, vibration_at(pad, new_speed))
+  claim is_expected(pad, before, burst, now + 1, new_speed, heat_after(pad, heat, drive))
+  claim if now < burst.start() or now == burst.finish() - 1 { new_speed == 0 }
+  claim if burst.beat - 1 <= now < burst.release {
+    is_as_loud(pad, burst.shape.loudness, vibration_at(pad, new_speed))
   }
 
-  speed_keeps_course(pad, pulse, now, speed)
-  heat_keeps_course(pad, before, pulse, now)
-  if pulse.beat - 1 <= now < pulse.release { level_is_as_loud(pad, pulse.shape, new_speed) }
+  speed_keeps_course(pad, burst, now, speed)
+  heat_keeps_course(pad, before, burst, now)
+  if burst.beat - 1 <= now < burst.release { level_is_as_loud(pad, burst.shape, new_speed) }
 }
 
-// The pulse that a channel is playing, and the time on that pulse's clock.
-spec fn Channel.due_at(self, now: Int) -> (Pulse, Int)? {
-  if @pulses.get(@next) is some(pulse) and now >= pulse.start() { return (pulse, now) }
-  if @tap is some(tap) and now < tap.finish() { (tap.pulse, now - tap.start) } else { none }
+// The note or the tap that a channel is playing.
+spec fn Channel.due_at(self, now: Int) -> Burst? {
+  if @pulses.get(@next) is some(pulse) and now >= pulse.start() { return pulse.burst() }
+  if @tap is some(tap) and now < tap.burst.finish() { tap.burst } else { none }
 }
 
 spec fn Channel.is_up_to_date(self, now: Int) -> Bool {
   @next <= @pulses.size
     and (@next == 0 or @pulses[@next - 1].finish() <= now)
     and (@next == @pulses.size or now < @pulses[@next].finish())
-    and if @tap is some(tap) { tap.start <= now }
+    and if @tap is some(tap) { tap.burst.start() <= now }
 }
 
 proof fn stepping_keeps_course(channel: Channel, now: Int, drive: Int) {
@@ -274,35 +274,34 @@ proof fn stepping_keeps_course(channel: Channel, now: Int, drive: Int) {
   require channel.is_up_to_date(now),
     stays_cool(pad, channel.before, channel.pulses[channel.next..])
   require is_moving_as_planned(channel, now, channel.motor.speed, channel.motor.heat)
-  require drive
-    == if channel.due_at(now) is some((pulse, at)) { planned_drive(pad, pulse, at) } else { 0 }
+  require drive == if channel.due_at(now) is some(due) { planned_drive(pad, due, now) } else { 0 }
 
   spec speed = speed_after(pad, channel.motor.speed, drive)
   spec heat = heat_after(pad, channel.motor.heat, drive)
   claim drive.abs() <= ceiling_of(pad) and heat <= heat_limit_of(pad)
   claim is_moving_as_planned(channel, now + 1, speed, heat)
-  claim if channel.due_at(now) is some((pulse, at)) {
-    speed == planned_speed(pad, pulse, at + 1)
-      and if pulse.beat - 1 <= at < pulse.release {
-        is_as_loud(pad, pulse.shape.loudness, vibration_at(pad, speed))
+  claim if channel.due_at(now) is some(due) {
+    speed == planned_speed(pad, due, now + 1)
+      and if due.beat - 1 <= now < due.release {
+        is_as_loud(pad, due.shape.loudness, vibration_at(pad, speed))
       }
   } else {
     speed == 0
   }
 
   spec motor = channel.motor
-  if channel.tap is some(tap) and now < tap.finish() {
-    prove if channel.pulses.get(channel.next) is some(note) { tap.finish() < note.start() }
-    pulse_keeps_course(pad, tap.before(), tap.pulse, now - tap.start, motor.speed, motor.heat)
+  if channel.tap is some(tap) and now < tap.burst.finish() {
+    prove if channel.pulses.get(channel.next) is some(note) { tap.burst.finish() < note.start() }
+    burst_keeps_course(pad, tap.before, tap.burst, now, motor.speed, motor.heat)
   } else if channel.pulses.get(channel.next) is some(pulse) {
-    pulse_keeps_course(pad, channel.before, pulse, now, motor.speed, motor.heat)
+    burst_keeps_course(pad, channel.before, pulse.burst(), now, motor.speed, motor.heat)
   }
 }
 
 proof fn only_one_is_due(channel: Channel, now: Int, frame: Frame) {
   require channel.is_up_to_date(now)
-  require if channel.due_at(now) is some((pulse, at)) {
-    plays(channel.motor.pad, pulse, at, frame)
+  require if channel.due_at(now) is some(due) {
+    plays(channel.motor.pad, due, now, frame)
   } else {
     frame == Frame {}
   }
@@ -333,7 +332,7 @@ pub proof fn listed_note_is_held(
   }
 
   if arrangement.pulses[played.pad].first_where(pulse => pulse.note == played.note) is some(pulse) {
-    prove is_note_of(score, pulse) and is_felt_on(player.pads[played.pad], pulse)
+    prove is_note_of(score, pulse) and is_felt_on(player.pads[played.pad], pulse.burst())
     gaps_are_as_written(score, arrangement.pulses[played.pad])
     prove is_taken == is_outshone(arrangement.pulses[played.pad], pulse)
     prove follows(

@@ -52,14 +52,14 @@ spec fn has_stopped(before: Channel, after: Channel, time_ms: Int) -> Bool {
 
 spec fn Channel.is_busy(self, now: Int) -> Bool {
   @pulses.any(pulse => pulse.start() <= now < pulse.finish())
-    or (@tap is some(tap) and tap.is_due(now))
+    or (@tap is some(tap) and is_due(tap.burst, now))
 }
 
 // Whether a past includes all that a channel had played by some time, but for old flashes.
 spec fn Past.remembers(self, channel: Channel, now: Int) -> Bool {
   (if channel.flash_by(now) is some(flash) { is_at_least(@flash, flash) })
     and (if channel.past.finish is some(finish)
-        and not (channel.tap is some(tap) and now < tap.start) {
+        and not (channel.tap is some(tap) and now < tap.burst.start()) {
           is_at_least(@finish, min(finish, now + 1))
         })
     and every pulse in channel.pulses {

@@ -1,17 +1,10 @@
 // Why a tap leaves the tune as it was, and keeps the rules on heat, light and stillness.
 part of player
 
-import ../heat { allowance_decides, allows, is_allowance_from }
+import ../heat { allowance_decides, allows }
 import ../lamp { has_color, has_flash_near }
 
-spec fn TapPulse.is_due(self, now: Int) -> Bool { @start <= now < @finish() }
-spec fn TapPulse.before(self) -> Warmth { Warmth { heat: @heat, time: 0 } }
-
-// The motor's warmth once a tap has finished, on the player's clock.
-spec fn warmth_after_tap(pad: Pad, heat: Int, start: Int, pulse: Pulse) -> Warmth {
-  at_finish = course_of(pad, Warmth { heat, time: 0 }, pulse).at_finish
-  Warmth { heat: at_finish, time: start + pulse.finish() }
-}
+spec fn is_due(burst: Burst, now: Int) -> Bool { burst.start() <= now < burst.finish() }
 
 // Whether something from `start` to `finish` would leave less than 20 ms of stillness around a
 // note.
@@ -19,21 +12,21 @@ spec fn crowds(start: Int, finish: Int, note: Pulse) -> Bool {
   start < note.finish() + 20 and note.start() < finish + 20
 }
 
-// Whether a motor with this heat could play a tap and then some notes.
-spec fn can_bear(pad: Pad, heat: Int, start: Int, pulse: Pulse, notes: [Pulse]) -> Bool {
-  course_of(pad, Warmth { heat, time: 0 }, pulse).peak() <= heat_limit_of(pad)
-    and stays_cool(pad, warmth_after_tap(pad, heat, start, pulse), notes)
+// Whether a motor that's this warm could play a tap and then some notes.
+spec fn can_bear(pad: Pad, before: Warmth, tap: Burst, notes: [Pulse]) -> Bool {
+  course_of(pad, before, tap).peak() <= heat_limit_of(pad)
+    and stays_cool(pad, warmth_after(pad, before, tap), notes)
 }
 
 // Whether a tap is timed for this motor, keeps away from the notes, and is the latest of the past.
-spec fn fits_in(pad: Pad, pulses: [Pulse], past: Past, tap: TapPulse) -> Bool {
-  is_felt_on(pad, tap.pulse)
-    and pulses.all(note => not crowds(tap.start, tap.finish(), note))
-    and past.finish == tap.finish()
-    and if tap.pulse.is_lit {
-      past.flash == tap.beat()
-        and not has_flash_near(pulses, tap.beat())
-        and if tap.earlier.flash is some(flash) { flash < tap.beat() }
+spec fn fits_in(pad: Pad, pulses: [Pulse], past: Past, tap: TakenTap) -> Bool {
+  is_felt_on(pad, tap.burst)
+    and pulses.all(note => not crowds(tap.burst.start(), tap.burst.finish(), note))
+    and past.finish == tap.burst.finish()
+    and if tap.burst.is_lit {
+      past.flash == tap.burst.beat
+        and not has_flash_near(pulses, tap.burst.beat)
+        and if tap.earlier.flash is some(flash) { flash < tap.burst.beat }
     } else {
       past.flash == tap.earlier.flash
     }
@@ -42,7 +35,8 @@ spec fn fits_in(pad: Pad, pulses: [Pulse], past: Past, tap: TapPulse) -> Bool {
 // The first reason for which a pad that's on can't start a tap, even at its shortest.
 spec fn Channel.refusal_of(self, tap: Tap, start: Int, end_ms: Int) -> TapRefusal? {
   shape = @shapes.get(tap.loudness - 1) else return :no_pad
-  finish = start + shape.spin_up.ms + 20 + shape.brake.ms
+  beat = start + shape.spin_up.ms
+  finish = beat + 20 + shape.brake.ms
   if finish > end_ms { return :too_late }
   if @pulses.find_where(note => crowds(start, finish, note)) is some(at) {
     return :outranked(@pulses[at].note)
@@ -50,7 +44,11 @@ spec fn Channel.refusal_of(self, tap: Tap, start: Int, end_ms: Int) -> TapRefusa
 
   if @past.finish is some(earlier) and start < earlier + 20 { return :blurred }
   later = @pulses[min(@next, @pulses.size)..]
-  if can_bear(@motor.pad, @motor.heat, start, shortest_pulse(tap, shape), later) { return none }
+  shortest = Burst { shape, color: tap.color, is_lit: false, beat, release: beat + 20 }
+  if can_bear(@motor.pad, Warmth { heat: @motor.heat, time: start }, shortest, later) {
+    return none
+  }
+
   :too_hot
 }
 
@@ -69,11 +67,11 @@ spec fn has_taken(before: Channel, after: Channel, tap: Tap, start: Int, answer:
   taken = after.tap else return false
   identical(after.motor, before.motor)
     and after.pulses == before.pulses
-    and taken.start == start
+    and taken.burst.start() == start
     and taken.earlier == before.past
     and is_as_answered(taken, tap, answer)
     and 20 <= answer.held_ms <= max(tap.length_ms, 20)
-    and answer.is_lit == (has_color(taken.pulse) and not before.is_lamp_taken(answer.beat_ms))
+    and answer.is_lit == (has_color(taken.burst) and not before.is_lamp_taken(answer.beat_ms))
     and (answer.is_lit or after.past.flash == before.past.flash)
     and if before.past.finish is some(finish) { finish + 20 <= start }
 }
@@ -92,31 +90,31 @@ pub spec fn Player.has_taken(self, before: Player, tap: Tap, answer: Tapped) -> 
     }
 }
 
-spec fn is_as_answered(taken: TapPulse, tap: Tap, answer: Tapped) -> Bool {
-  taken.pulse.shape.loudness == tap.loudness
-    and taken.pulse.color == tap.color
-    and taken.beat() == answer.beat_ms
-    and taken.pulse.release - taken.pulse.beat == answer.held_ms
-    and taken.pulse.is_lit == answer.is_lit
-    and if answer.is_lit { has_color(taken.pulse) }
+spec fn is_as_answered(taken: TakenTap, tap: Tap, answer: Tapped) -> Bool {
+  taken.burst.shape.loudness == tap.loudness
+    and taken.burst.color == tap.color
+    and taken.burst.beat == answer.beat_ms
+    and taken.burst.release - taken.burst.beat == answer.held_ms
+    and taken.burst.is_lit == answer.is_lit
+    and if answer.is_lit { has_color(taken.burst) }
 }
 
 // One allowance settles whether a tap and the whole rest of the tune would stay cool.
-proof fn tap_heat_decides(
-  pad: Pad,
-  known: Warmth,
-  heat: Int,
-  start: Int,
-  pulse: Pulse,
-  next: Allowance?,
-  notes: [Pulse],
-) {
-  require stays_cool(pad, known, notes), is_allowance_from(pad, start, next, notes)
-  claim allows(pad, Warmth { heat, time: 0 }, pulse, next)
-    == can_bear(pad, heat, start, pulse, notes)
+proof fn tap_heat_decides(channel: Channel, tap: Burst) {
+  spec pad = channel.motor.pad
+  spec before = Warmth { heat: channel.motor.heat, time: tap.start() }
+
+  require channel.next <= channel.pulses.size
+
+  spec notes = channel.pulses[channel.next..]
+
+  require stays_cool(pad, channel.before, notes)
+
+  claim allows(pad, before, tap, channel.allowances.get(channel.next))
+    == can_bear(pad, before, tap, notes)
 
   if notes.size > 0 {
-    allowance_decides(pad, known, warmth_after_tap(pad, heat, start, pulse), notes)
+    allowance_decides(pad, channel.before, warmth_after(pad, before, tap), notes)
   }
 }
 

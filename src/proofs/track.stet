@@ -13,8 +13,9 @@ spec fn has_played(forecast: Forecast, pad: Pad, pulses: [Pulse]) -> Bool {
 // The forecast so far and the next allowance settle whether the whole tune would stay cool.
 proof fn heat_decides(pad: Pad, early: [Pulse], pulse: Pulse, late: [Pulse], next: Allowance?) {
   require stays_cool(pad, cold_start(), early + late), is_allowance_for(pad, next, late)
-  require is_felt_on(pad, pulse), early.is_empty() or is_clear_before(early[early.size - 1], pulse)
-  claim allows(pad, warmth_after_all(pad, cold_start(), early), pulse, next)
+  require is_felt_on(pad, pulse.burst()),
+    early.is_empty() or is_clear_before(early[early.size - 1], pulse)
+  claim allows(pad, warmth_after_all(pad, cold_start(), early), pulse.burst(), next)
     == stays_cool(pad, cold_start(), early + [pulse] + late)
 
   spec before = warmth_after_all(pad, cold_start(), early)
@@ -25,7 +26,7 @@ proof fn heat_decides(pad: Pad, early: [Pulse], pulse: Pulse, late: [Pulse], nex
 
 // A pulse that's clear of its two neighbors is clear of them all.
 proof fn clear_of_all(pad: Pad, early: [Pulse], pulse: Pulse, late: [Pulse]) {
-  require is_playable(pad, early + late), is_felt_on(pad, pulse)
+  require is_playable(pad, early + late), is_felt_on(pad, pulse.burst())
   require early.is_empty() or is_clear_before(early[early.size - 1], pulse)
   require late.is_empty() or is_clear_before(pulse, late[0])
   claim early.all(each => is_clear_before(each, pulse) and not is_clear_before(pulse, each))
@@ -33,10 +34,12 @@ proof fn clear_of_all(pad: Pad, early: [Pulse], pulse: Pulse, late: [Pulse]) {
 }
 
 proof fn fits_between(pad: Pad, early: [Pulse], pulse: Pulse, late: [Pulse], next: Allowance?) {
-  require is_playable(pad, early + late), is_allowance_for(pad, next, late), is_felt_on(pad, pulse)
+  require is_playable(pad, early + late),
+    is_allowance_for(pad, next, late),
+    is_felt_on(pad, pulse.burst())
   require early.is_empty() or is_clear_before(early[early.size - 1], pulse)
   require late.is_empty() or is_clear_before(pulse, late[0])
-  require allows(pad, warmth_after_all(pad, cold_start(), early), pulse, next)
+  require allows(pad, warmth_after_all(pad, cold_start(), early), pulse.burst(), next)
   claim is_playable(pad, early + [pulse] + late)
 
   heat_decides(pad, early, pulse, late, next)
@@ -76,7 +79,7 @@ proof fn offering(
     is_explained(pad, early + late, voice, crowded_out(pulse, before))
   } else if late.first() is some(after) and not can_precede(pulse, after) {
     is_explained(pad, early + late, voice, crowded_out(pulse, after))
-  } else if not allows(pad, warmth_after_all(pad, cold_start(), early), pulse, next) {
+  } else if not allows(pad, warmth_after_all(pad, cold_start(), early), pulse.burst(), next) {
     is_explained(pad, early + late, voice, Omitted { note: pulse.note, reason: :too_hot })
   } else {
     early.all(each => each.beat < pulse.beat) and late.all(each => pulse.beat < each.beat)
@@ -86,7 +89,7 @@ proof fn offering(
     explain(pad, early + late, voice, pulse, crowded_out(pulse, before))
   } else if late.first() is some(after) and not can_precede(pulse, after) {
     explain(pad, early + late, voice, pulse, crowded_out(pulse, after))
-  } else if not allows(pad, warmth_after_all(pad, cold_start(), early), pulse, next) {
+  } else if not allows(pad, warmth_after_all(pad, cold_start(), early), pulse.burst(), next) {
     heat_decides(pad, early, pulse, late, next)
     clear_of_all(pad, early, pulse, late)
     too_hot_between(pad, early, pulse, late)
@@ -110,9 +113,9 @@ proof fn accepting(
   require is_shortest(pad, pulse), comes_from(voice, pulse)
   require early.is_empty() or can_precede(early[early.size - 1], pulse)
   require late.is_empty() or can_precede(pulse, late[0])
-  require allows(pad, warmth_after_all(pad, cold_start(), early), pulse, next)
+  require allows(pad, warmth_after_all(pad, cold_start(), early), pulse.burst(), next)
   require pulse.is_lit
-    == (has_color(pulse) and not (is_outshone(early, pulse) or is_outshone(late, pulse)))
+    == (has_color(pulse.burst()) and not (is_outshone(early, pulse) or is_outshone(late, pulse)))
   claim is_sound(pad, voice, others, early + [pulse] + late, omitted)
 
   fits_between(pad, early, pulse, late, next)
@@ -123,7 +126,7 @@ proof fn accepting(
 proof fn lights_between(early: [Pulse], pulse: Pulse, late: [Pulse]) {
   require is_well_lit(early + late)
   require pulse.is_lit
-    == (has_color(pulse) and not (is_outshone(early, pulse) or is_outshone(late, pulse)))
+    == (has_color(pulse.burst()) and not (is_outshone(early, pulse) or is_outshone(late, pulse)))
   claim is_well_lit(early + [pulse] + late)
 }
 
@@ -134,7 +137,7 @@ proof fn can_be_held(pad: Pad, pulses: [Pulse], at: Int, longer: Pulse, next: Al
   require longer.release >= pulses[at].release
   require at + 1 == pulses.size or is_clear_before(longer, pulses[at + 1])
   require longer == pulses[at]
-    or allows(pad, warmth_after_all(pad, cold_start(), pulses[..at]), longer, next)
+    or allows(pad, warmth_after_all(pad, cold_start(), pulses[..at]), longer.burst(), next)
   claim is_playable(pad, pulses.with_item_at(at, longer))
 
   spec early = pulses[..at]
