@@ -17,11 +17,13 @@ type Channel {
   shapes: List<Shape>,
   allowances: List<Allowance>,
   // The latest tap, which may be over.
-  tap: TakenTap? = none,
+  tap: Burst? = none,
   past: Past,
-  // The motor's warmth at the end of whatever comes before the next pulse.
+  // The motor's warmth at the end of whatever comes before the next pulse, and at the tap's start.
   before: ProofOnly<Warmth>,
+  before_tap: ProofOnly<Warmth>,
 }
+  claim @next <= @pulses.size
   claim is_playable(@motor.pad, @pulses) and is_well_lit(@pulses)
   claim if @motor.pad.is_on() { are_shapes_for(@motor.pad, @shapes) }
   claim every at in 0..=@pulses.size {
@@ -40,13 +42,15 @@ fn Channel.new(motor: Motor, pulses: [Pulse], past: Past, now: Int) -> Channel {
   claim identical(result.motor, motor) and result.pulses == pulses and result.past == past
   claim result.tap is none and result.is_on_course(now)
 
+  spec warmth = Warmth { heat: motor.heat, time: now }
   Channel {
     motor,
     pulses,
     shapes: if motor.pad.is_on() { shapes_of(motor) } else { [] },
     allowances: Forecast(motor).allowances(pulses),
     past,
-    before: proof_only(Warmth { heat: motor.heat, time: now }),
+    before: proof_only(warmth),
+    before_tap: proof_only(warmth),
   }
 }
 
@@ -66,9 +70,9 @@ fn Channel.step(edit self, now: Int) -> Frame {
   if @pulses.get(@next) is some(pulse) and now >= pulse.start() {
     wanted = drive_during(pulse.burst(), @motor.ceiling, now)
     color = lamp_at(pulse.burst(), now)
-  } else if @tap is some(tap) and now < tap.burst.finish() {
-    wanted = drive_during(tap.burst, @motor.ceiling, now)
-    color = lamp_at(tap.burst, now)
+  } else if @tap is some(tap) and now < tap.finish() {
+    wanted = drive_during(tap, @motor.ceiling, now)
+    color = lamp_at(tap, now)
   }
 
   proof stepping_keeps_course(self, now, wanted)

@@ -1,7 +1,6 @@
 // Gives a player its next tune, after a rest for the motors and the lamps.
 part of player
 
-import ./lamp { flash_gap_ms }
 import ./pad { differ_only_in_settings, have_same_motors }
 
 // Why a player won't take its next tune. The first that applies is given.
@@ -64,7 +63,7 @@ pub fn Player.hand_over(edit self, arrangement: Arrangement) fails Refusal {
   })
 
   pasts = @channels.map(channel => {
-    channel.past.with_notes(channel.pulses, @time_ms).moved_by(-@time_ms)
+    channel.past_if_dropped(@time_ms, off_ms: @time_ms).moved_by(-@time_ms)
   })
 
   self = player_of(arrangement, motors, pasts, rest_ms)

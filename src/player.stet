@@ -4,7 +4,7 @@ import ./motor { Drive, Motor, heat_after }
 import ./pad { Pad, Vibration }
 import ./score { Color }
 
-part channel, tapping, stopping, handing_over, player_terms
+part channel, past, tapping, stopping, handing_over, player_terms
 part proofs/player, proofs/tapping, proofs/stopping, proofs/limits
 
 // What one pad does during one millisecond.
@@ -48,7 +48,7 @@ pub type Player {
   claim every channel in @channels { @is_stopped or channel.is_on_course(@time_ms + 1) }
   claim every channel in @channels { channel.pulses.all(pulse => pulse.finish() <= @end_ms) }
   claim every channel in @channels {
-    if channel.tap is some(tap) { tap.burst.finish() <= @end_ms }
+    if channel.tap is some(tap) { tap.finish() <= @end_ms }
   }
   claim earliest_ms <= @time_ms <= @end_ms
   claim if @is_stopped { ends_promptly(@channels, @time_ms, @end_ms) } else { @end_ms >= 0 }

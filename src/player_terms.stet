@@ -10,9 +10,9 @@ pub spec fn suits(pad: Pad, frame: Frame) -> Bool {
 }
 
 // Whether a frame plays the note or the tap that's due, and is off if there is none.
-spec fn follows(pad: Pad, pulses: [Pulse], tap: TakenTap?, now: Int, frame: Frame) -> Bool {
-  (if tap is some(due) and is_due(due.burst, now) {
-    plays(pad, due.burst, now, frame)
+spec fn follows(pad: Pad, pulses: [Pulse], tap: Burst?, now: Int, frame: Frame) -> Bool {
+  (if tap is some(due) and is_due(due, now) {
+    plays(pad, due, now, frame)
   } else {
     frame == Frame {} or pulses.any(pulse => pulse.start() <= now < pulse.finish())
   })

@@ -38,7 +38,7 @@ fn Channel.stop(edit self, time_ms: Int) -> Int {
   claim has_stopped(old self, self, time_ms) and result == @braking_ms()
 
   braking_ms = @motor.braking_ms()
-  @past = @past_if_stopped(time_ms, first_off_ms(time_ms, braking_ms))
+  @past = @past_if_dropped(time_ms, first_off_ms(time_ms, braking_ms))
   @pulses.clear()
   @allowances.clear()
   @next = 0
@@ -57,28 +57,6 @@ fn clock_is_full(time_ms: Int) -> never {
   proved require time_ms > Int.max_value() - (1 << 32)
 
   panic("the player's clock is full")
-}
-
-// What a stop leaves for the next tune to inherit. A note or a tap counts only if it has begun, and
-// its flash only if its beat has come. One that's under way is over at `off_ms`.
-fn Channel.past_if_stopped(self, time_ms: Int, off_ms: Int) -> Past {
-  proved require @is_on_course(time_ms + 1) and off_ms > time_ms
-  claim result.remembers(self, time_ms)
-  claim if @is_busy(time_ms) { is_at_least(result.finish, off_ms) }
-
-  var past = @past
-  if @tap is some(tap) and time_ms < tap.burst.finish() {
-    past.finish = if time_ms < tap.burst.start() { tap.earlier.finish } else { off_ms }
-    if time_ms < tap.burst.beat { past.flash = tap.earlier.flash }
-  }
-
-  past = past.with_notes(@pulses[..@next], time_ms)
-  if @pulses.get(@next) is some(pulse) and time_ms >= pulse.start() {
-    past.finish = off_ms
-    if pulse.is_lit and time_ms >= pulse.beat { past.flash = later_of(past.flash, Int(pulse.beat)) }
-  }
-
-  past
 }
 
 fn Channel.brake(edit self) -> Frame {

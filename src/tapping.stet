@@ -1,8 +1,7 @@
 // Fits a child's taps around the notes that a pad is playing.
 part of player
 
-import ./lamp { can_light_tap, flash_before }
-import ./plan { is_spaced }
+import ./lamp { can_light_tap }
 import ./score { Loudness }
 import ./track { latest_cool_release, shortest_hold_ms, stillness_ms }
 
@@ -39,35 +38,6 @@ pub TapRefusal is Shown {
   }
 }
 
-// `before` is the motor's warmth at the tap's start, and `earlier` is the pad's past without this
-// tap, in case a stop drops it.
-type TakenTap { burst: Burst, earlier: Past, before: ProofOnly<Warmth> }
-
-// Of a pad's taps and its notes of earlier tunes, the latest finish and the latest beat that's lit.
-// A beat that's over 334 ms old may be missing.
-data Past { finish: Int? = none, flash: Int? = none }
-
-// The same past, on a clock that's ahead by some milliseconds.
-fn Past.moved_by(self, ms: Int) -> Past {
-  Past { finish: @finish.map(finish => finish + ms), flash: @flash.map(flash => flash + ms) }
-}
-
-// The same past, with some notes that are over by now. It leaves out a flash of theirs that's too
-// old to hold back a tap.
-fn Past.with_notes(self, pulses: [Pulse], now: Int) -> Past {
-  proved require is_spaced(pulses) and pulses.all(pulse => pulse.beat <= pulse.release)
-  claim result.covers(self, pulses, now, 0)
-
-  Past {
-    finish: later_of(@finish, pulses.last().map(pulse => pulse.finish())),
-    flash: later_of(@flash, flash_before(pulses, now).map(pulse => Int(pulse.beat))),
-  }
-}
-
-fn later_of(time: Int?, other: Int?) -> Int? {
-  if time is some(one) and other is some(another) { max(one, another) } else { time else other }
-}
-
 // Plays a tap on its pad, starting in the very next frame. It's held for at least 20 ms, and for as
 // much of its length as heat, the next note and the tune's end allow. A refusal changes nothing.
 pub fn Player.tap(edit self, tap: Tap) -> Tapped fails TapRefusal {
@@ -97,7 +67,7 @@ inline fn Channel.take_tap(edit self, tap: Tap, time_ms: Int, end_ms: Int) -> Ta
   claim if fails { identical(self, old self) }
   claim if succeeds { has_taken(old self, self, tap, time_ms + 1, result) }
   claim if succeeds {
-    @is_on_course(time_ms + 1) and @tap is some(taken) and taken.burst.finish() <= end_ms
+    @is_on_course(time_ms + 1) and @tap is some(taken) and taken.finish() <= end_ms
   }
 
   shape = @shapes[tap.loudness - 1]
@@ -123,7 +93,8 @@ inline fn Channel.take_tap(edit self, tap: Tap, time_ms: Int, end_ms: Int) -> Ta
     if shortest.finish() > finish_by { fail :outranked(after.note) }
   }
 
-  if @past.finish is some(finish) and start - stillness_ms < finish { fail :blurred }
+  past = @past_with_tap()
+  if past.finish is some(finish) and start - stillness_ms < finish { fail :blurred }
 
   prove @motor.speed == 0
   forecast = Forecast.starting_at(@motor, start)
@@ -135,13 +106,14 @@ inline fn Channel.take_tap(edit self, tap: Tap, time_ms: Int, end_ms: Int) -> Ta
   latest = Int(min(wanted, finish_by - shape.brake.ms))
   release = latest_cool_release(forecast, shortest, latest, @allowances.get(@next))
 
-  is_too_soon = @past.flash is some(flash) and beat - flash_gap_ms < flash
+  is_too_soon = past.flash is some(flash) and beat - flash_gap_ms < flash
   is_lit = not is_too_soon and can_light_tap(early, shortest, late)
 
   burst = Burst { ..shortest, release, is_lit }
   proof tap_heat_decides(self, burst)
-  @tap = TakenTap { burst, earlier: @past, before: proof_only(forecast.warmth()) }
+  @past = past
+  @tap = burst
+  @before_tap = proof_only(forecast.warmth())
   @before = proof_only(warmth_after(@motor.pad, forecast.warmth(), burst))
-  @past = Past { finish: burst.finish(), flash: if is_lit { beat } else { @past.flash } }
   Tapped { beat_ms: beat, held_ms: release - beat, is_lit }
 }

@@ -8,12 +8,7 @@ pub spec fn is_brighter(lamp: Color, before: Color) -> Bool {
 
 spec fn Channel.flashes_between(self, after: Int, until: Int) -> Bool {
   @pulses.any(pulse => pulse.is_lit and after < pulse.beat <= until)
-    or (@tap is some(tap) and tap.burst.is_lit and after < tap.burst.beat <= until)
-}
-
-// The past's latest flash, leaving out one that a stop could still drop.
-spec fn Channel.flash_by(self, now: Int) -> Int? {
-  if @tap is some(tap) and now < tap.burst.beat { tap.earlier.flash } else { @past.flash }
+    or (@tap is some(tap) and tap.is_lit and after < tap.beat <= until)
 }
 
 // No lit beat is due in the next steps, and a tap with its beat in them would be dark.
@@ -21,8 +16,8 @@ spec fn Channel.has_no_flash_for(self, now: Int, ms: Int) -> Bool {
   if ms <= 0 { return true }
   ms < 334
     and not @flashes_between(now, now + ms)
-    and ((@flash_by(now) is some(flash) and now + ms - 334 < flash)
-      or @pulses.any(pulse => pulse.is_lit and now + ms - 334 < pulse.beat <= now))
+    and ((@past.flash is some(flash) and now + ms - 334 < flash)
+      or @flashes_between(now + ms - 334, now))
 }
 
 // Nothing is due in the next steps, and a tap that started in them would be refused.
@@ -31,10 +26,9 @@ spec fn Channel.is_still_for(self, now: Int, ms: Int) -> Bool {
   ms < 20
     and @motor.speed == 0
     and @pulses.all(pulse => pulse.finish() <= now + 1 or now + ms < pulse.start())
-    and (if @tap is some(tap) {
-      tap.burst.finish() <= now + 1 or now + ms < tap.burst.start()
-    })
+    and (if @tap is some(tap) { tap.finish() <= now + 1 or now + ms < tap.start() })
     and ((@past.finish is some(finish) and now + ms - 20 < finish)
+      or (@tap is some(tap) and now + ms - 20 < tap.finish() <= now + 1)
       or @pulses.any(pulse => now + ms - 20 < pulse.finish() <= now + 1))
 }
 
@@ -48,26 +42,10 @@ pub spec fn Player.is_still_for(self, index: Int, ms: Int) -> Bool {
   0 <= index < @channels.size and @channels[index].is_still_for(@time_ms, ms)
 }
 
-// Whether a past includes another and some notes, on a clock that's ahead by some time. Of the
-// notes' flashes, only those within 334 ms of `now` matter.
-spec fn Past.covers(self, earlier: Past, pulses: [Pulse], now: Int, ahead_ms: Int) -> Bool {
-  (if earlier.finish is some(finish) { is_at_least(@finish, finish + ahead_ms) })
-    and (if earlier.flash is some(flash) { is_at_least(@flash, flash + ahead_ms) })
-    and every pulse in pulses {
-      is_at_least(@finish, pulse.finish() + ahead_ms)
-        and if pulse.is_lit and now - 334 < pulse.beat {
-          is_at_least(@flash, pulse.beat + ahead_ms)
-        }
-    }
-}
-
-spec fn is_at_least(time: Int?, least: Int) -> Bool { time is some(ms) and ms >= least }
-
 // Whether a player is at the start of a rest, and remembers all that another has played.
 pub spec fn Player.carries_on_from(self, before: Player) -> Bool {
   @pads.size == before.pads.size and @rests_for(334) and every index, channel in @channels {
-    played = before.channels[index]
-    channel.past.covers(played.past, played.pulses, before.time_ms, @time_ms - before.time_ms)
+    channel.past.remembers(before.channels[index], before.time_ms, @time_ms - before.time_ms)
   }
 }
 
@@ -105,8 +83,8 @@ proof fn brightens_only_on_a_beat(channel: Channel, now: Int, before: Frame, fra
 
   claim channel.flashes_between(now - 1, now)
 
-  if channel.tap is some(tap) and is_due(tap.burst, now) {
-    rises_only_on_its_beat(tap.burst, now, before.lamp, frame.lamp)
+  if channel.tap is some(tap) and is_due(tap, now) {
+    rises_only_on_its_beat(tap, now, before.lamp, frame.lamp)
   } else if channel.pulses.first_where(pulse => pulse.start() <= now < pulse.finish())
       is some(note) {
     rises_only_on_its_beat(note.burst(), now, before.lamp, frame.lamp)

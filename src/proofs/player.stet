@@ -17,13 +17,12 @@ import ../score { Score, time_of }
 
 // Whether a motor is as its plan expects at the start of millisecond `now`.
 spec fn Channel.is_on_course(self, now: Int) -> Bool {
-  @next <= @pulses.size
-    and (@next == 0 or @pulses[@next - 1].finish() < now)
+  (@next == 0 or @pulses[@next - 1].finish() < now)
     and (@next == @pulses.size or now <= @pulses[@next].finish())
     and is_moving_as_planned(self, now, @motor.speed, @motor.heat)
     and stays_cool(@motor.pad, @before, @pulses[@next..])
     and if @tap is some(tap) {
-      tap.burst.start() <= now
+      tap.start() <= now
     } else {
       is_as_arranged(@motor.pad, @pulses, @next, @before)
     }
@@ -31,10 +30,10 @@ spec fn Channel.is_on_course(self, now: Int) -> Bool {
 
 spec fn is_moving_as_planned(channel: Channel, now: Int, speed: Int, heat: Int) -> Bool {
   pad = channel.motor.pad
-  if channel.tap is some(tap) and now < tap.burst.finish() {
-    return is_expected(pad, tap.before, tap.burst, now, speed, heat)
-      and course_of(pad, tap.before, tap.burst).peak() <= heat_limit_of(pad)
-      and channel.before == warmth_after(pad, tap.before, tap.burst)
+  if channel.tap is some(tap) and now < tap.finish() {
+    return is_expected(pad, channel.before_tap, tap, now, speed, heat)
+      and course_of(pad, channel.before_tap, tap).peak() <= heat_limit_of(pad)
+      and channel.before == warmth_after(pad, channel.before_tap, tap)
   }
 
   pulse = channel.pulses.get(channel.next) else return speed == 0
@@ -258,14 +257,13 @@ proof fn burst_keeps_course(
 // The note or the tap that a channel is playing.
 spec fn Channel.due_at(self, now: Int) -> Burst? {
   if @pulses.get(@next) is some(pulse) and now >= pulse.start() { return pulse.burst() }
-  if @tap is some(tap) and now < tap.burst.finish() { tap.burst } else { none }
+  if @tap is some(tap) and now < tap.finish() { tap } else { none }
 }
 
 spec fn Channel.is_up_to_date(self, now: Int) -> Bool {
-  @next <= @pulses.size
-    and (@next == 0 or @pulses[@next - 1].finish() <= now)
+  (@next == 0 or @pulses[@next - 1].finish() <= now)
     and (@next == @pulses.size or now < @pulses[@next].finish())
-    and if @tap is some(tap) { tap.burst.start() <= now }
+    and if @tap is some(tap) { tap.start() <= now }
 }
 
 proof fn stepping_keeps_course(channel: Channel, now: Int, drive: Int) {
@@ -290,9 +288,9 @@ proof fn stepping_keeps_course(channel: Channel, now: Int, drive: Int) {
   }
 
   spec motor = channel.motor
-  if channel.tap is some(tap) and now < tap.burst.finish() {
-    prove if channel.pulses.get(channel.next) is some(note) { tap.burst.finish() < note.start() }
-    burst_keeps_course(pad, tap.before, tap.burst, now, motor.speed, motor.heat)
+  if channel.tap is some(tap) and now < tap.finish() {
+    prove if channel.pulses.get(channel.next) is some(note) { tap.finish() < note.start() }
+    burst_keeps_course(pad, channel.before_tap, tap, now, motor.speed, motor.heat)
   } else if channel.pulses.get(channel.next) is some(pulse) {
     burst_keeps_course(pad, channel.before, pulse.burst(), now, motor.speed, motor.heat)
   }

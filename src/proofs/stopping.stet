@@ -47,25 +47,12 @@ spec fn has_stopped(before: Channel, after: Channel, time_ms: Int) -> Bool {
     and (if before.is_busy(time_ms) {
       is_at_least(after.past.finish, time_ms + 1 + after.braking_ms())
     })
-    and after.past.remembers(before, time_ms)
+    and after.past.remembers(before, time_ms, 0)
 }
 
 spec fn Channel.is_busy(self, now: Int) -> Bool {
   @pulses.any(pulse => pulse.start() <= now < pulse.finish())
-    or (@tap is some(tap) and is_due(tap.burst, now))
-}
-
-// Whether a past includes all that a channel had played by some time, but for old flashes.
-spec fn Past.remembers(self, channel: Channel, now: Int) -> Bool {
-  (if channel.flash_by(now) is some(flash) { is_at_least(@flash, flash) })
-    and (if channel.past.finish is some(finish)
-        and not (channel.tap is some(tap) and now < tap.burst.start()) {
-          is_at_least(@finish, min(finish, now + 1))
-        })
-    and every pulse in channel.pulses {
-      (if pulse.finish() <= now + 1 { is_at_least(@finish, pulse.finish()) })
-        and if pulse.is_lit and now - 334 < pulse.beat <= now { is_at_least(@flash, pulse.beat) }
-    }
+    or (@tap is some(tap) and is_due(tap, now))
 }
 
 // Whether a player is another that has just been stopped.

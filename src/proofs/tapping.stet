@@ -18,17 +18,14 @@ spec fn can_bear(pad: Pad, before: Warmth, tap: Burst, notes: [Pulse]) -> Bool {
     and stays_cool(pad, warmth_after(pad, before, tap), notes)
 }
 
-// Whether a tap is timed for this motor, keeps away from the notes, and is the latest of the past.
-spec fn fits_in(pad: Pad, pulses: [Pulse], past: Past, tap: TakenTap) -> Bool {
-  is_felt_on(pad, tap.burst)
-    and pulses.all(note => not crowds(tap.burst.start(), tap.burst.finish(), note))
-    and past.finish == tap.burst.finish()
-    and if tap.burst.is_lit {
-      past.flash == tap.burst.beat
-        and not has_flash_near(pulses, tap.burst.beat)
-        and if tap.earlier.flash is some(flash) { flash < tap.burst.beat }
-    } else {
-      past.flash == tap.earlier.flash
+// Whether a tap is timed for this motor, and keeps away from the notes and from the past.
+spec fn fits_in(pad: Pad, pulses: [Pulse], past: Past, tap: Burst) -> Bool {
+  is_felt_on(pad, tap)
+    and pulses.all(note => not crowds(tap.start(), tap.finish(), note))
+    and (if past.finish is some(finish) { finish + 20 <= tap.start() })
+    and if tap.is_lit {
+      not has_flash_near(pulses, tap.beat)
+        and if past.flash is some(flash) { flash + 334 <= tap.beat }
     }
 }
 
@@ -43,6 +40,7 @@ spec fn Channel.refusal_of(self, tap: Tap, start: Int, end_ms: Int) -> TapRefusa
   }
 
   if @past.finish is some(earlier) and start < earlier + 20 { return :blurred }
+  if @tap is some(earlier) and start < earlier.finish() + 20 { return :blurred }
   later = @pulses[min(@next, @pulses.size)..]
   shortest = Burst { shape, color: tap.color, is_lit: false, beat, release: beat + 20 }
   if can_bear(@motor.pad, Warmth { heat: @motor.heat, time: start }, shortest, later) {
@@ -59,7 +57,9 @@ spec fn Player.refusal_of(self, tap: Tap) -> TapRefusal? {
 }
 
 spec fn Channel.is_lamp_taken(self, beat: Int) -> Bool {
-  has_flash_near(@pulses, beat) or (@past.flash is some(flash) and beat < flash + 334)
+  has_flash_near(@pulses, beat)
+    or (@past.flash is some(flash) and beat < flash + 334)
+    or (@tap is some(earlier) and earlier.is_lit and beat < earlier.beat + 334)
 }
 
 // Whether a channel has been given a tap that starts at some time, just as its answer says.
@@ -67,13 +67,16 @@ spec fn has_taken(before: Channel, after: Channel, tap: Tap, start: Int, answer:
   taken = after.tap else return false
   identical(after.motor, before.motor)
     and after.pulses == before.pulses
-    and taken.burst.start() == start
-    and taken.earlier == before.past
+    and taken.start() == start
     and is_as_answered(taken, tap, answer)
     and 20 <= answer.held_ms <= max(tap.length_ms, 20)
-    and answer.is_lit == (has_color(taken.burst) and not before.is_lamp_taken(answer.beat_ms))
-    and (answer.is_lit or after.past.flash == before.past.flash)
-    and if before.past.finish is some(finish) { finish + 20 <= start }
+    and answer.is_lit == (has_color(taken) and not before.is_lamp_taken(answer.beat_ms))
+    and if before.tap is some(earlier) {
+      after.past.finish == earlier.finish()
+        and after.past.flash == if earlier.is_lit { earlier.beat } else { before.past.flash }
+    } else {
+      after.past == before.past
+    }
 }
 
 // The same for a player, of which nothing else has changed.
@@ -90,13 +93,13 @@ pub spec fn Player.has_taken(self, before: Player, tap: Tap, answer: Tapped) -> 
     }
 }
 
-spec fn is_as_answered(taken: TakenTap, tap: Tap, answer: Tapped) -> Bool {
-  taken.burst.shape.loudness == tap.loudness
-    and taken.burst.color == tap.color
-    and taken.burst.beat == answer.beat_ms
-    and taken.burst.release - taken.burst.beat == answer.held_ms
-    and taken.burst.is_lit == answer.is_lit
-    and if answer.is_lit { has_color(taken.burst) }
+spec fn is_as_answered(taken: Burst, tap: Tap, answer: Tapped) -> Bool {
+  taken.shape.loudness == tap.loudness
+    and taken.color == tap.color
+    and taken.beat == answer.beat_ms
+    and taken.release - taken.beat == answer.held_ms
+    and taken.is_lit == answer.is_lit
+    and if answer.is_lit { has_color(taken) }
 }
 
 // One allowance settles whether a tap and the whole rest of the tune would stay cool.
