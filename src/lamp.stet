@@ -56,33 +56,32 @@ spec fn brightness(full: Int, burst: Burst, now: Int) -> Int {
   }
 }
 
-// Whether a note would be seen, and is written far enough from every lit pulse. The pulses are in
-// order of time, and `early` and `late` are those on either side of it.
+// A note goes by its written gap from the lit notes. The pulses are in order of time, and `early`
+// and `late` are those on either side of it.
 pub fn can_light_note(early: [Pulse], note: Pulse, late: [Pulse]) -> Bool {
   proved require are_around(early, note.beat, late)
   claim result
     == (has_color(note.burst()) and not (is_outshone(early, note) or is_outshone(late, note)))
 
-  if is_black(note.burst()) { return false }
-  if flash_before(early, note.beat) is some(lit) and written_gap_ms(lit, note) < flash_gap_ms {
-    return false
-  }
-
-  not (flash_after(late, note.beat) is some(lit) and written_gap_ms(note, lit) < flash_gap_ms)
+  can_light(early, note.burst(), late, lit => {
+    if lit.beat < note.beat { written_gap_ms(lit, note) } else { written_gap_ms(note, lit) }
+  })
 }
 
-// The same for a tap, which isn't written anywhere, and so goes by its beat on the player's clock.
+// A tap isn't written anywhere, and so goes by the time between its beat and theirs.
 pub fn can_light_tap(early: [Pulse], tap: Burst, late: [Pulse]) -> Bool {
   proved require are_around(early, tap.beat, late)
   claim result
     == (has_color(tap) and not (has_flash_near(early, tap.beat) or has_flash_near(late, tap.beat)))
 
-  if is_black(tap) { return false }
-  if flash_before(early, tap.beat) is some(lit) and tap.beat - lit.beat < flash_gap_ms {
-    return false
-  }
+  can_light(early, tap, late, lit => (lit.beat - tap.beat).abs())
+}
 
-  not (flash_after(late, tap.beat) is some(lit) and lit.beat - tap.beat < flash_gap_ms)
+// Whether a burst would be seen, and is far enough from the nearest lit note on each side.
+inline fn can_light(early: [Pulse], burst: Burst, late: [Pulse], gap_to: fn(Pulse) -> Int) -> Bool {
+  if is_black(burst) { return false }
+  if flash_before(early, burst.beat) is some(lit) and gap_to(lit) < flash_gap_ms { return false }
+  not (flash_after(late, burst.beat) is some(lit) and gap_to(lit) < flash_gap_ms)
 }
 
 spec fn are_around(early: [Pulse], beat: Int, late: [Pulse]) -> Bool {

@@ -70,50 +70,58 @@ inline fn Channel.take_tap(edit self, tap: Tap, time_ms: Int, end_ms: Int) -> Ta
     @is_on_course(time_ms + 1) and @tap is some(taken) and taken.finish() <= end_ms
   }
 
+  shortest = @fit_shortest(tap, time_ms, end_ms)
+  release = @latest_release(shortest, tap.length_ms, end_ms)
+  burst = Burst { ..shortest, release, is_lit: @can_light(shortest) }
+  proof tap_heat_decides(self, burst)
+
+  @past = @past_with_tap()
+  @tap = burst
+  @before_tap = proof_only(Warmth { heat: @motor.heat, time: burst.start() })
+  @before = proof_only(warmth_after(@motor.pad, @before_tap, burst))
+  Tapped { beat_ms: burst.beat, held_ms: burst.release - burst.beat, is_lit: burst.is_lit }
+}
+
+// Returns a tap's shortest burst, unlit and starting in the next frame, or fails if that won't fit.
+inline fn Channel.fit_shortest(self, tap: Tap, time_ms: Int, end_ms: Int) -> Burst
+    fails TapRefusal {
   shape = @shapes[tap.loudness - 1]
   if time_ms >= end_ms - shape.spin_up.ms - shortest_hold_ms - shape.brake.ms { fail :too_late }
   start = time_ms + 1
   beat = start + shape.spin_up.ms
-  shortest = Burst {
-    shape,
-    color: tap.color,
-    is_lit: false,
-    beat,
-    release: beat + shortest_hold_ms,
-  }
+  burst = Burst { shape, color: tap.color, is_lit: false, beat, release: beat + shortest_hold_ms }
 
-  (early, late) = (@pulses[..@next], @pulses[@next..])
-  if early.last() is some(before) and start < before.finish() + stillness_ms {
+  if @pulses[..@next].last() is some(before) and start < before.finish() + stillness_ms {
     fail :outranked(before.note)
   }
 
-  var finish_by = end_ms
-  if late.first() is some(after) {
-    finish_by = after.start() - stillness_ms
-    if shortest.finish() > finish_by { fail :outranked(after.note) }
+  if @pulses.get(@next) is some(after) and burst.finish() > after.start() - stillness_ms {
+    fail :outranked(after.note)
   }
 
-  past = @past_with_tap()
-  if past.finish is some(finish) and start - stillness_ms < finish { fail :blurred }
+  if @past_with_tap().finish is some(finish) and start - stillness_ms < finish { fail :blurred }
 
   prove @motor.speed == 0
-  forecast = Forecast.starting_at(@motor, start)
-  proof tap_heat_decides(self, shortest)
-  if not forecast.can_play(shortest, @allowances.get(@next)) { fail :too_hot }
+  proof tap_heat_decides(self, burst)
+  if not Forecast.starting_at(@motor, start).can_play(burst, @allowances.get(@next)) {
+    fail :too_hot
+  }
+
+  burst
+}
+
+// Holds a tap that fits for as much of its length as the next note, the end and heat allow.
+inline fn Channel.latest_release(self, shortest: Burst, length_ms: TapMs, end_ms: Int) -> Int {
+  finish_by = if @pulses.get(@next) is some(after) { after.start() - stillness_ms } else { end_ms }
 
   // The tap's whole length could take it past the last time that an Int holds.
-  wanted = i128(beat) + max(tap.length_ms, shortest_hold_ms)
-  latest = Int(min(wanted, finish_by - shape.brake.ms))
-  release = latest_cool_release(forecast, shortest, latest, @allowances.get(@next))
+  wanted = i128(shortest.beat) + max(length_ms, shortest_hold_ms)
+  latest = Int(min(wanted, finish_by - shortest.shape.brake.ms))
+  forecast = Forecast.starting_at(@motor, shortest.start())
+  latest_cool_release(forecast, shortest, latest, @allowances.get(@next))
+}
 
-  is_too_soon = past.flash is some(flash) and beat - flash_gap_ms < flash
-  is_lit = not is_too_soon and can_light_tap(early, shortest, late)
-
-  burst = Burst { ..shortest, release, is_lit }
-  proof tap_heat_decides(self, burst)
-  @past = past
-  @tap = burst
-  @before_tap = proof_only(forecast.warmth())
-  @before = proof_only(warmth_after(@motor.pad, forecast.warmth(), burst))
-  Tapped { beat_ms: beat, held_ms: release - beat, is_lit }
+inline fn Channel.can_light(self, tap: Burst) -> Bool {
+  if @past_with_tap().flash is some(flash) and tap.beat - flash_gap_ms < flash { return false }
+  can_light_tap(@pulses[..@next], tap, @pulses[@next..])
 }
