@@ -1,6 +1,8 @@
 // Forecasts a motor's heat over whole bursts, without running its model. A burst is five stretches
 // of steady drive, so the forecast is exact.
-import ./motor { Drive, Motor, ceiling_of, cooling_of, heat_limit_of, heating, net_heating }
+import ./motor {
+  Drive, Motor, ceiling_of, cooling_of, full_drive, heat_limit_of, heating, net_heating,
+}
 import ./pad { Pad }
 import ./pulse { Burst, Pulse }
 
@@ -51,12 +53,14 @@ pub spec fn stays_cool(pad: Pad, before: Warmth, pulses: [Pulse]) -> Bool {
     and stays_cool(pad, warmth_after(pad, before, first.burst()), pulses[1..])
 }
 
-// The rates are net of cooling, so they may be negative.
+// The heat that a millisecond adds. It's net of cooling, so it may be negative.
+type NetRate = Int where -full_drive <= it <= full_drive
+
 pub type Forecast {
   pub readonly pad: ProofOnly<Pad>,
   limit: Int,
   cooling: Int,
-  ceiling_rate: Int,
+  ceiling_rate: NetRate,
   heat: Int = 0,
   time: Int,
 }
@@ -94,6 +98,7 @@ pub inline fn Forecast.play(edit self, burst: Burst) -> Int {
   claim result == course_of(@pad, (old self).warmth(), burst).peak()
 
   var heat = max(@heat - (burst.start() - @time) * @cooling, 0), peak = heat
+  prove if burst.start() == @time { heat == max(@heat, 0) }
   for added in @heat_by_stretch(burst) {
     heat = max(heat + added, 0)
     peak = max(peak, heat)
@@ -152,7 +157,7 @@ inline fn Forecast.heat_by_stretch(self, burst: Burst) -> [Int; 5] {
   ]
 }
 
-fn Forecast.rate(self, drive: Drive) -> Int {
+fn Forecast.rate(self, drive: Drive) -> NetRate {
   claim result == net_heating(@pad, drive)
 
   heating(drive) - @cooling

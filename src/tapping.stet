@@ -85,6 +85,8 @@ inline fn Channel.take_tap(edit self, tap: Tap, time_ms: Int, end_ms: Int) -> Ta
 // Returns a tap's shortest burst, unlit and starting in the next frame, or fails if that won't fit.
 inline fn Channel.fit_shortest(self, tap: Tap, time_ms: Int, end_ms: Int) -> Burst
     fails TapRefusal {
+  proved require @is_on_course(time_ms + 1)
+
   shape = @shapes[tap.loudness - 1]
   if time_ms >= end_ms - shape.spin_up.ms - shortest_hold_ms - shape.brake.ms { fail :too_late }
   start = time_ms + 1
@@ -112,11 +114,15 @@ inline fn Channel.fit_shortest(self, tap: Tap, time_ms: Int, end_ms: Int) -> Bur
 
 // Holds a tap that fits for as much of its length as the next note, the end and heat allow.
 inline fn Channel.latest_release(self, shortest: Burst, length_ms: TapMs, end_ms: Int) -> Int {
+  proved require shortest.release == shortest.beat + 20 and shortest.finish() <= end_ms
+  proved require if @pulses.get(@next) is some(after) { shortest.finish() + 20 <= after.start() }
+
   finish_by = if @pulses.get(@next) is some(after) { after.start() - stillness_ms } else { end_ms }
 
   // The tap's whole length could take it past the last time that an Int holds.
   wanted = i128(shortest.beat) + max(length_ms, shortest_hold_ms)
   latest = Int(min(wanted, finish_by - shortest.shape.brake.ms))
+  prove 20 <= latest - shortest.beat <= 60_000
   forecast = Forecast.starting_at(@motor, shortest.start())
   latest_cool_release(forecast, shortest, latest, @allowances.get(@next))
 }

@@ -202,13 +202,16 @@ pub inline fn latest_cool_release(
   latest: Int,
   next: Allowance?,
 ) -> Int {
-  claim min(burst.release, latest) <= result <= max(burst.release, latest)
+  proved require burst.release <= latest
+  claim burst.release <= result <= latest
   claim result == burst.release
     or allows(forecast.pad, forecast.warmth(), Burst { ..burst, release: result }, next)
 
   if forecast.can_play(Burst { ..burst, release: latest }, next) { return latest }
   var cool = burst.release, hot = latest
   while hot - cool > 1 {
+    invariant burst.release <= cool <= hot <= latest
+
     release = cool + (hot - cool) / 2
     if forecast.can_play(Burst { ..burst, release }, next) { cool = release } else { hot = release }
   }
