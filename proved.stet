@@ -320,8 +320,8 @@ spec fn is_in_full(
   note = score.notes.get(played.note) else return false
   part = score.parts.get(note.part) else return false
   wanted = 8 * min(pad.comfort_limit, pad.strength) * note.loudness
-  is_taken = arrangement.is_lamp_taken(score, played.pad, played.note)
-  percent = if is_taken { 0 } else { note.loudness }
+  is_outshone = arrangement.is_note_outshone_in_score(score, played.pad, played.note)
+  percent = if is_outshone { 0 } else { note.loudness }
   frame.vibration > 0
     and (1000 * frame.vibration - wanted).abs() < 1200
     and frame.lamp.red == part.color.red * percent / 100

@@ -1,11 +1,12 @@
 // Assigns a score's parts to a bench's pads, and accounts for every note.
 import ./lamp { is_well_lit }
 import ./pad { Pad, are_all_off_or_kept }
-import ./plan { comes_from, has_note, is_added, is_note_of, is_playable, keeps_written_gaps }
+import ./plan { comes_from, has_note, is_added, is_note_of, is_playable }
 import ./priority { are_explained, are_short, gives_way, shortened, shortening_undoes_lengthening }
 import ./pulse { Pulse }
-import ./score { Score, Voice, is_voice_of, outranks, voices_of, written_gap }
+import ./score { Score, Voice, is_voice_of, outranks, voices_of }
 import ./track { Omitted, Reason, Track }
+import ./written_gap { keeps_written_gaps_in_score, written_gap_in_score }
 
 part proofs/arrangement, proofs/independence
 
@@ -147,16 +148,16 @@ spec fn has_cause(
 }
 
 pub spec fn Arrangement.keeps_written_gaps(self, score: Score) -> Bool {
-  every pulses in @pulses { keeps_written_gaps(score, pulses) }
+  every pulses in @pulses { keeps_written_gaps_in_score(score, pulses) }
 }
 
 // Whether a pad plays any note, even one that it only doubles.
 pub spec fn Arrangement.uses(self, pad: Int) -> Bool { (@note_counts.get(pad) else 0) > 0 }
 
 // Whether a pad's lamp lights for another note whose written gap from this one is under 334 ms.
-pub spec fn Arrangement.is_lamp_taken(self, score: Score, pad: Int, note: Int) -> Bool {
+pub spec fn Arrangement.is_note_outshone_in_score(self, score: Score, pad: Int, note: Int) -> Bool {
   0 <= pad < @pulses.size and any pulse in @pulses[pad] {
-    pulse.is_lit and pulse.note != note and written_gap(score, pulse.note, note) < 334
+    pulse.is_lit and pulse.note != note and written_gap_in_score(score, pulse.note, note) < 334
   }
 }
 

@@ -1,26 +1,36 @@
 // The lamp beside each pad. Light has no lag, so it comes on at the beat and not with the motor. It
 // fades while the motor brakes, so that both are off together.
-import ./plan { gap_between, is_spaced }
-import ./pulse { Burst, Pulse, written_gap_ms }
+//
+// A note or a tap is outshone if the lamp lights for another that's less than 334 ms away. What
+// runs is `can_light_note` and `can_light_tap`. The terms with "outshone" in their names are for
+// claims, and each says whether it's about a note or a tap.
+import ./plan { is_spaced }
+import ./pulse { Burst, Pulse }
 import ./score { Color }
+import ./written_gap { written_gap_in_pulses, written_gap_ms }
 
 // The least time between the beats of two notes that light one lamp. This keeps it under 3 flashes
 // a second, which is the usual limit for people with photosensitive epilepsy.
 pub const flash_gap_ms = 334
 
-// Whether the lamp lights for another beat that's less than 334 ms from this one.
-pub spec fn has_flash_near(pulses: [Pulse], beat: Int) -> Bool {
-  any pulse in pulses { pulse.is_lit and 0 < (pulse.beat - beat).abs() < 334 }
-}
-
 // Whether the lamp lights for another note whose written gap from this one is less than 334 ms.
-pub spec fn is_outshone(pulses: [Pulse], note: Pulse) -> Bool {
+// `Arrangement.is_note_outshone_in_score` says the same from the score.
+pub spec fn is_note_outshone_in_pulses(pulses: [Pulse], note: Pulse) -> Bool {
   any pulse in pulses {
     pulse.is_lit
       and pulse.beat != note.beat
-      and (if pulse.beat < note.beat { gap_between(pulse, note) } else { gap_between(note, pulse) })
-        < 334
+      and (if pulse.beat < note.beat {
+        written_gap_in_pulses(pulse, note)
+      } else {
+        written_gap_in_pulses(note, pulse)
+      }) < 334
   }
+}
+
+// Whether the lamp lights for a note whose beat is less than 334 ms from a tap's.
+// `Channel.is_tap_outshone` adds the earlier taps and tunes.
+pub spec fn is_tap_outshone_by_notes(pulses: [Pulse], tap: Burst) -> Bool {
+  any pulse in pulses { pulse.is_lit and 0 < (pulse.beat - tap.beat).abs() < 334 }
 }
 
 // Whether any color is left once a burst's is scaled by its loudness.
@@ -33,7 +43,7 @@ pub spec fn has_color(burst: Burst) -> Bool {
 // Whether each pulse is lit just if it has some color, and isn't too near a lit one.
 pub spec fn is_well_lit(pulses: [Pulse]) -> Bool {
   every pulse in pulses {
-    pulse.is_lit == (has_color(pulse.burst()) and not is_outshone(pulses, pulse))
+    pulse.is_lit == (has_color(pulse.burst()) and not is_note_outshone_in_pulses(pulses, pulse))
   }
 }
 
@@ -61,7 +71,8 @@ spec fn brightness(full: Int, burst: Burst, now: Int) -> Int {
 pub fn can_light_note(early: [Pulse], note: Pulse, late: [Pulse]) -> Bool {
   proved require are_around(early, note.beat, late)
   claim result
-    == (has_color(note.burst()) and not (is_outshone(early, note) or is_outshone(late, note)))
+    == (has_color(note.burst())
+      and not (is_note_outshone_in_pulses(early, note) or is_note_outshone_in_pulses(late, note)))
 
   can_light(early, note.burst(), late, lit => {
     if lit.beat < note.beat { written_gap_ms(lit, note) } else { written_gap_ms(note, lit) }
@@ -72,7 +83,8 @@ pub fn can_light_note(early: [Pulse], note: Pulse, late: [Pulse]) -> Bool {
 pub fn can_light_tap(early: [Pulse], tap: Burst, late: [Pulse]) -> Bool {
   proved require are_around(early, tap.beat, late)
   claim result
-    == (has_color(tap) and not (has_flash_near(early, tap.beat) or has_flash_near(late, tap.beat)))
+    == (has_color(tap)
+      and not (is_tap_outshone_by_notes(early, tap) or is_tap_outshone_by_notes(late, tap)))
 
   can_light(early, tap, late, lit => (lit.beat - tap.beat).abs())
 }

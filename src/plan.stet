@@ -3,9 +3,8 @@
 import ./heat { cold_start, stays_cool }
 import ./pad { Pad }
 import ./pulse { Burst, Pulse }
-import ./score { Score, TimedNote, Voice, is_timed_from, written_gap }
-
-part proofs/plan
+import ./score { Score, TimedNote, Voice, is_timed_from }
+import ./written_gap { leaves_stillness, written_gap_in_pulses }
 
 // Each pulse is timed for this motor and held for long enough, none blurs into another, and the
 // motor is never too hot.
@@ -32,44 +31,10 @@ pub spec fn is_clear_before(first: Pulse, second: Pulse) -> Bool {
   first.finish() + 20 <= second.start()
 }
 
-// The written gap between two notes' pulses, of which the first is the earlier.
-pub spec fn gap_between(first: Pulse, second: Pulse) -> Int {
-  apart = second.beat - first.beat
-  if first.beat_fraction <= second.beat_fraction { apart } else { apart - 1 }
-}
-
-pub spec fn is_spaced_as_written(pulses: [Pulse]) -> Bool {
-  every i, first in pulses {
-    every j, second in pulses {
-      if i < j { is_clear_as_written(first, second) }
-    }
-  }
-}
-
-// Whether the pad would be still for 20 ms between two notes, if the first were held for 20 ms and
-// their beats were their written gap apart.
-pub spec fn is_clear_as_written(first: Pulse, second: Pulse) -> Bool {
-  20 + first.shape.brake.ms + 20 + second.shape.spin_up.ms <= gap_between(first, second)
-}
-
-// Whether one note can be played before another.
+// Whether one note can be played before another, both by their times and by their written gap.
 pub spec fn can_precede(first: Pulse, second: Pulse) -> Bool {
-  is_clear_before(first, second) and is_clear_as_written(first, second)
-}
-
-// Whether any two pulses would keep the limits on stillness and on flashing with their beats just
-// their written gap apart, so that neither is there only because of how its beat was rounded.
-pub spec fn keeps_written_gaps(score: Score, pulses: [Pulse]) -> Bool {
-  opaque
-  every i, first in pulses {
-    every j, second in pulses {
-      gap = written_gap(score, first.note, second.note)
-      if i < j {
-        20 + first.shape.brake.ms + 20 + second.shape.spin_up.ms <= gap
-          and if first.is_lit and second.is_lit { gap >= 334 }
-      }
-    }
-  }
+  is_clear_before(first, second)
+    and leaves_stillness(first, second, written_gap_in_pulses(first, second))
 }
 
 // Whether a pulse has the time, loudness and color of the note that it names, and is held for no

@@ -84,9 +84,3 @@ pub inline fn Pulse.burst(self) -> Burst {
 
 pub fn Pulse.start(self) -> Int { @beat - @shape.spin_up.ms }
 pub fn Pulse.finish(self) -> Int { @release + @shape.brake.ms }
-
-// The ticks from one note's start to a later one's, in milliseconds and rounded down. The beats are
-// rounded one by one, so they can be a millisecond further apart, depending on where the notes are.
-pub fn written_gap_ms(first: Pulse, second: Pulse) -> Int {
-  second.beat - first.beat - if second.beat_fraction < first.beat_fraction { 1 } else { 0 }
-}

@@ -80,13 +80,6 @@ spec fn fraction_of(score: Score, tick: Int) -> Int {
   tick * 60_000 % (score.beats_per_minute * score.ticks_per_beat)
 }
 
-// The ticks between two notes' starts, in milliseconds and rounded down.
-pub spec fn written_gap(score: Score, note: Int, other: Int) -> Int {
-  one = score.notes.get(note) else return 0
-  another = score.notes.get(other) else return 0
-  time_of(score, (Int(one.start) - another.start).abs())
-}
-
 pub spec fn is_timed_from(score: Score, part: Int, timed: TimedNote) -> Bool {
   note = score.notes.get(timed.index) else return false
   note.part == part

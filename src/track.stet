@@ -4,10 +4,11 @@ import ./heat { Allowance, Forecast, allows, cold_start, is_allowance_for, warmt
 import ./lamp { can_light_note, is_well_lit }
 import ./motor { Motor }
 import ./pad { Pad }
-import ./plan { comes_from, has_note, is_added, is_lengthened, is_playable, is_spaced_as_written }
+import ./plan { comes_from, has_note, is_added, is_lengthened, is_playable }
 import ./priority { are_short, are_explained, is_shortest }
-import ./pulse { Burst, Pulse, Shape, are_shapes_for, shapes_of, written_gap_ms }
+import ./pulse { Burst, Pulse, Shape, are_shapes_for, shapes_of }
 import ./score { TimedNote, Voice, is_in_time_order }
+import ./written_gap { keeps_written_gaps_in_pulses, written_gap_ms }
 
 part proofs/track
 
@@ -37,7 +38,9 @@ pub type Track {
   // These are in order of time.
   pub readonly pulses: List<Pulse> = [],
 }
-  claim is_playable(@pad, @pulses) and is_spaced_as_written(@pulses) and is_well_lit(@pulses)
+  claim is_playable(@pad, @pulses)
+    and keeps_written_gaps_in_pulses(@pulses)
+    and is_well_lit(@pulses)
   claim @cold.pad == @pad and @cold.warmth() == cold_start()
   claim are_shapes_for(@pad, @shapes)
 

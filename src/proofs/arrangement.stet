@@ -1,8 +1,8 @@
 // Why an arrangement's lists tell the truth about what its pads play.
 part of arrangement
 
-import ../plan { gaps_are_as_written }
 import ../priority { gives_way_despite_lesser, gives_way_to_anything, latest_gives_way }
+import ../written_gap { gaps_are_as_written }
 
 spec fn are_seats_of(pads: [Pad], seats: [Seat]) -> Bool {
   seats.all(
@@ -341,7 +341,7 @@ proof fn pulses_are_played_notes(
 
 proof fn track_keeps_written_gaps(score: Score, track: Track) {
   require track.pulses.all(pulse => is_note_of(score, pulse))
-  claim keeps_written_gaps(score, track.pulses)
+  claim keeps_written_gaps_in_score(score, track.pulses)
 
   gaps_are_as_written(score, track.pulses)
 }
@@ -349,9 +349,9 @@ proof fn track_keeps_written_gaps(score: Score, track: Track) {
 proof fn seats_keep_written_gaps(score: Score, seats: [Seat], pulses: [List<Pulse>]) {
   require are_laid_out(seats, pulses)
   require every found in pulses { found.all(pulse => is_note_of(score, pulse)) }
-  claim every found in pulses { keeps_written_gaps(score, found) }
+  claim every found in pulses { keeps_written_gaps_in_score(score, found) }
 
-  prove every seat in seats { keeps_written_gaps(score, seat.track.pulses) } by {
+  prove every seat in seats { keeps_written_gaps_in_score(score, seat.track.pulses) } by {
     track_keeps_written_gaps(score, seat.track)
   }
 }

@@ -7,13 +7,14 @@ import ../arrangement { Played }
 import ../heat {
   Course, Warmth, cold_start, course_of, stays_cool, warmed, warmth_after, warmth_after_all,
 }
-import ../lamp { is_outshone }
+import ../lamp { is_note_outshone_in_pulses }
 import ../motor {
   ceiling_of, full_drive, heat_limit_of, holding_stays_at, is_at, net_heating, slower_stays_slower,
   speed_after, speed_scale, steered, steering, vibration_at,
 }
-import ../plan { gaps_are_as_written, is_felt_on, is_note_of }
+import ../plan { is_felt_on, is_note_of }
 import ../score { Score, time_of }
+import ../written_gap { gaps_are_as_written }
 
 // Whether a motor is as its plan expects at the start of millisecond `now`.
 spec fn Channel.is_on_course(self, now: Int) -> Bool {
@@ -319,8 +320,8 @@ pub proof fn listed_note_is_held(
 
   spec note = score.notes[played.note]
   spec frame = player.frames[played.pad]
-  spec is_taken = arrangement.is_lamp_taken(score, played.pad, played.note)
-  spec percent = if is_taken { 0 } else { note.loudness }
+  spec is_outshone = arrangement.is_note_outshone_in_score(score, played.pad, played.note)
+  spec percent = if is_outshone { 0 } else { note.loudness }
   claim if arrangement.played.has(played)
       and 0 <= player.time_ms - time_of(score, note.start) < 20 {
     is_as_loud(player.pads[played.pad], note.loudness, frame.vibration)
@@ -332,7 +333,7 @@ pub proof fn listed_note_is_held(
   if arrangement.pulses[played.pad].first_where(pulse => pulse.note == played.note) is some(pulse) {
     prove is_note_of(score, pulse) and is_felt_on(player.pads[played.pad], pulse.burst())
     gaps_are_as_written(score, arrangement.pulses[played.pad])
-    prove is_taken == is_outshone(arrangement.pulses[played.pad], pulse)
+    prove is_outshone == is_note_outshone_in_pulses(arrangement.pulses[played.pad], pulse)
     prove follows(
       player.pads[played.pad],
       arrangement.pulses[played.pad],

@@ -2,7 +2,7 @@
 part of player
 
 import ../heat { allowance_decides, allows }
-import ../lamp { has_color, has_flash_near }
+import ../lamp { has_color, is_tap_outshone_by_notes }
 
 spec fn is_due(burst: Burst, now: Int) -> Bool { burst.start() <= now < burst.finish() }
 
@@ -24,7 +24,7 @@ spec fn fits_in(pad: Pad, pulses: [Pulse], past: Past, tap: Burst) -> Bool {
     and pulses.all(note => not crowds(tap.start(), tap.finish(), note))
     and (if past.finish is some(finish) { finish + 20 <= tap.start() })
     and if tap.is_lit {
-      not has_flash_near(pulses, tap.beat)
+      not is_tap_outshone_by_notes(pulses, tap)
         and if past.flash is some(flash) { flash + 334 <= tap.beat }
     }
 }
@@ -56,10 +56,11 @@ spec fn Player.refusal_of(self, tap: Tap) -> TapRefusal? {
   @channels[tap.pad].refusal_of(tap, @time_ms + 1, @end_ms)
 }
 
-spec fn Channel.is_lamp_taken(self, beat: Int) -> Bool {
-  has_flash_near(@pulses, beat)
-    or (@past.flash is some(flash) and beat < flash + 334)
-    or (@tap is some(earlier) and earlier.is_lit and beat < earlier.beat + 334)
+// Whether a new tap's beat is less than 334 ms from that of any lit note or tap, past or to come.
+spec fn Channel.is_tap_outshone(self, tap: Burst) -> Bool {
+  is_tap_outshone_by_notes(@pulses, tap)
+    or (@past.flash is some(flash) and tap.beat < flash + 334)
+    or (@tap is some(earlier) and earlier.is_lit and tap.beat < earlier.beat + 334)
 }
 
 // Whether a channel has been given a tap that starts at some time, just as its answer says.
@@ -70,7 +71,7 @@ spec fn has_taken(before: Channel, after: Channel, tap: Tap, start: Int, answer:
     and taken.start() == start
     and is_as_answered(taken, tap, answer)
     and 20 <= answer.held_ms <= max(tap.length_ms, 20)
-    and answer.is_lit == (has_color(taken) and not before.is_lamp_taken(answer.beat_ms))
+    and answer.is_lit == (has_color(taken) and not before.is_tap_outshone(taken))
     and if before.tap is some(earlier) {
       after.past.finish == earlier.finish()
         and after.past.flash == if earlier.is_lit { earlier.beat } else { before.past.flash }

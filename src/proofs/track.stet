@@ -2,7 +2,7 @@
 part of track
 
 import ../heat { allows_what_stays_cool, cool_in_two_parts, cooler_without, stays_cool }
-import ../lamp { has_color, is_outshone }
+import ../lamp { has_color, is_note_outshone_in_pulses }
 import ../plan { can_precede, is_clear_before, is_felt_on, is_spaced }
 import ../priority { explain, explained_by_more, is_explained, too_hot_between }
 
@@ -54,7 +54,7 @@ spec fn is_sound(
   omitted: [Omitted],
 ) -> Bool {
   is_playable(pad, pulses)
-    and is_spaced_as_written(pulses)
+    and keeps_written_gaps_in_pulses(pulses)
     and is_well_lit(pulses)
     and is_added(voice, others, pulses)
     and are_short(voice.part, pulses)
@@ -115,7 +115,8 @@ proof fn accepting(
   require late.is_empty() or can_precede(pulse, late[0])
   require allows(pad, warmth_after_all(pad, cold_start(), early), pulse.burst(), next)
   require pulse.is_lit
-    == (has_color(pulse.burst()) and not (is_outshone(early, pulse) or is_outshone(late, pulse)))
+    == (has_color(pulse.burst())
+      and not (is_note_outshone_in_pulses(early, pulse) or is_note_outshone_in_pulses(late, pulse)))
   claim is_sound(pad, voice, others, early + [pulse] + late, omitted)
 
   fits_between(pad, early, pulse, late, next)
@@ -126,7 +127,8 @@ proof fn accepting(
 proof fn lights_between(early: [Pulse], pulse: Pulse, late: [Pulse]) {
   require is_well_lit(early + late)
   require pulse.is_lit
-    == (has_color(pulse.burst()) and not (is_outshone(early, pulse) or is_outshone(late, pulse)))
+    == (has_color(pulse.burst())
+      and not (is_note_outshone_in_pulses(early, pulse) or is_note_outshone_in_pulses(late, pulse)))
   claim is_well_lit(early + [pulse] + late)
 }
 

@@ -1,5 +1,7 @@
 // Why two pulses know their written gap without the score.
-part of plan
+part of written_gap
+
+import ../plan { is_note_of }
 
 proof fn difference_rounds_down(first: Int, second: Int, unit: Int) {
   require unit > 0, 0 <= first, 0 <= second, first / unit < second / unit
@@ -10,8 +12,8 @@ proof fn difference_rounds_down(first: Int, second: Int, unit: Int) {
 
 proof fn gap_is_as_written(score: Score, first: Pulse, second: Pulse) {
   require is_note_of(score, first), is_note_of(score, second), first.beat < second.beat
-  claim gap_between(first, second) == written_gap(score, first.note, second.note)
-  claim gap_between(first, second) == written_gap(score, second.note, first.note)
+  claim written_gap_in_pulses(first, second) == written_gap_in_score(score, first.note, second.note)
+  claim written_gap_in_pulses(first, second) == written_gap_in_score(score, second.note, first.note)
 
   difference_rounds_down(
     score.notes[first.note].start * 60_000,
@@ -25,8 +27,9 @@ pub proof fn gaps_are_as_written(score: Score, pulses: [Pulse]) {
   claim every first in pulses {
     every second in pulses {
       if first.beat < second.beat {
-        gap_between(first, second) == written_gap(score, first.note, second.note)
-          and gap_between(first, second) == written_gap(score, second.note, first.note)
+        written_gap_in_pulses(first, second) == written_gap_in_score(score, first.note, second.note)
+          and written_gap_in_pulses(first, second)
+            == written_gap_in_score(score, second.note, first.note)
       }
     }
   } by {
