@@ -2,10 +2,10 @@
 import ./lamp { is_well_lit }
 import ./pad { Pad, are_all_off_or_kept }
 import ./plan { comes_from, has_note, is_added, is_note_of, is_playable }
-import ./priority { are_explained, are_short, gives_way, shortened, shortening_undoes_lengthening }
+import ./priority { gives_way }
 import ./pulse { Pulse }
 import ./score { Score, Voice, is_voice_of, outranks, voices_of }
-import ./track { Omitted, Reason, Track }
+import ./track { Losses, Omitted, Reason, Track }
 import ./written_gap { keeps_written_gaps_in_score, written_gap_in_score }
 
 part proofs/arrangement, proofs/independence
@@ -37,8 +37,8 @@ pub type Arrangement {
 // A pad that's on and isn't kept for taps, and what it has been given so far.
 data Seat { pad: Size, track: Track }
 
-// A track with one more part on it. `cut_ms` is the time that heat took from that part's notes.
-data Trial { track: Track, omitted: List<Omitted>, cut_ms: Int }
+// A seat's track with one more part on it. `seat` is an index into the seats.
+data Trial { seat: Size, track: Track, losses: Losses }
 
 type Outcome = played(Size) | omitted(Reason)
 
@@ -209,41 +209,36 @@ fn assign(edit seats: [Seat], voice: Voice) -> List<Omitted> {
 
   var order = List.filled_by(seats.size, index => index)
   order.sort_by_int(index => seats[index].track.pulses.size)
-  first = order.first() else return without_a_pad(voice)
 
-  var best = first
-  var best_trial = try_out(seats[first].track, voice, Int.max_value())
-    else panic("a part can't lose that many notes")
-  for index in order[1..] {
+  var best: Trial? = none
+  for tried, seat in order {
     // The best trial so far could take its seat's place.
-    invariant 0 <= best < seats.size and is_trial_of(seats[best].track, voice, best_trial)
+    invariant if best is some(trial) { is_trial_of(seats, voice, trial) } else { tried == 0 }
 
     // No later pad is less busy, so once one has no way to win, nor have the rest.
-    is_as_busy = seats[index].track.pulses.size == seats[best].track.pulses.size
-    can_win_tie = is_as_busy and best_trial.cut_ms > 0
-    too_many = best_trial.omitted.size + if can_win_tie { 1 } else { 0 }
+    too_many = best.map(trial => too_many_to_beat(trial, seats, seat))
     if too_many == 0 { break }
-    trial = try_out(seats[index].track, voice, too_many) else continue
-    if (trial.omitted.size, trial.cut_ms) < (best_trial.omitted.size, best_trial.cut_ms) {
-      (best, best_trial) = (index, trial)
-    }
+
+    var track = copy seats[seat].track
+    losses = track.add(voice, too_many) else continue
+    if best is some(trial) and not is_less(losses, trial.losses) { continue }
+    best = Trial { seat, track, losses }
   }
 
-  seats[best].track = best_trial.track
-  best_trial.omitted
+  Trial { seat, track, losses } = take best else return without_a_pad(voice)
+  seats[seat].track = track
+  losses.omitted
 }
 
-// Adds a voice to a copy of a track, or returns none if that would lose too many of its notes.
-fn try_out(take track: Track, voice: Voice, too_many: Int) -> Trial? {
-  proved require track.pulses.all(pulse => pulse.part != voice.part) and voice.is_in_order()
-  claim if result is some(trial) { is_trial_of(old track, voice, trial) }
+// The fewest lost notes with which a seat couldn't beat the best trial so far.
+fn too_many_to_beat(best: Trial, seats: [Seat], seat: Size) -> Int {
+  is_as_busy = seats[seat].track.pulses.size == seats[best.seat].track.pulses.size
+  can_win_tie = is_as_busy and best.losses.cut_ms > 0
+  best.losses.omitted.size + if can_win_tie { 1 } else { 0 }
+}
 
-  omitted = track.add_shortest(voice, too_many)
-  if omitted.size >= too_many { return none }
-  spec shortest = track.pulses
-  cut_ms = track.lengthen(voice.part)
-  proof shortening_undoes_lengthening(voice.part, shortest, track.pulses)
-  Trial { track, omitted, cut_ms }
+fn is_less(losses: Losses, other: Losses) -> Bool {
+  (losses.omitted.size, losses.cut_ms) < (other.omitted.size, other.cut_ms)
 }
 
 fn without_a_pad(voice: Voice) -> List<Omitted> {

@@ -5,7 +5,7 @@ import ./lamp { can_light_note, is_well_lit }
 import ./motor { Motor }
 import ./pad { Pad }
 import ./plan { comes_from, has_note, is_added, is_lengthened, is_playable }
-import ./priority { are_short, are_explained, is_shortest }
+import ./priority { are_short, are_explained, is_shortest, shortening_undoes_lengthening }
 import ./pulse { Burst, Pulse, Shape, are_shapes_for, shapes_of }
 import ./score { TimedNote, Voice, is_in_time_order }
 import ./written_gap { keeps_written_gaps_in_pulses, written_gap_ms }
@@ -30,6 +30,9 @@ pub type Reason =
 
 pub data Omitted { note: Size, reason: Reason }
 
+// What a part loses on a track. `cut_ms` is the time that heat takes from the notes that it plays.
+pub data Losses { omitted: List<Omitted>, cut_ms: Int }
+
 pub type Track {
   pub readonly pad: Pad,
   // There's one for each loudness, in order.
@@ -52,37 +55,32 @@ pub fn Track.new(pad: Pad) -> Track {
   Track { pad, shapes: shapes_of(motor), cold: Forecast(motor) }
 }
 
-// Adds the notes that fit, and returns the rest. Rhythm comes before length, so each note goes in
-// as its shortest pulse, and is lengthened only when all have had their chance.
-pub fn Track.add(edit self, voice: Voice) -> List<Omitted> {
+// Adds the notes that fit. Rhythm comes before length, so each note goes in as its shortest pulse,
+// and is lengthened only when all have had their chance. A caller that's trying several pads can
+// have this give up once `too_many` notes are lost. It then returns none, and the track is half
+// done.
+pub fn Track.add(edit self, voice: Voice, too_many: Int? = none) -> Losses? {
   proved require @pulses.all(pulse => pulse.part != voice.part) and voice.is_in_order()
   claim @pad == old @pad and is_added(voice, old @pulses, @pulses)
-
-  omitted = @add_shortest(voice)
-  _ = @lengthen(voice.part)
-  omitted
-}
-
-// The first half of `add`, which is enough to know which notes are lost. A caller that's trying
-// several pads can have it give up once too many are, and then has to discard the track.
-pub fn Track.add_shortest(
-  edit self,
-  voice: Voice,
-  too_many: Int = Int.max_value(),
-) -> List<Omitted> {
-  proved require @pulses.all(pulse => pulse.part != voice.part) and voice.is_in_order()
-  claim @pad == old @pad and is_added(voice, old @pulses, @pulses)
-  claim are_short(voice.part, @pulses) and are_explained(@pad, @pulses, voice, result)
+  claim if result is some(losses) {
+    accounts_for(self, voice, losses.omitted)
+  } else {
+    too_many is not none
+  }
 
   var omitted = List<Omitted>()
   for layer in voice.layers {
     invariant @pad == old @pad and is_added(voice, old @pulses, @pulses)
+    invariant are_short(voice.part, @pulses) and are_explained(@pad, @pulses, voice, omitted)
 
-    if omitted.size >= too_many { break }
     if not layer.is_empty() { @add_layer(voice, layer, edit omitted) }
+    if too_many is some(count) and omitted.size >= count { return none }
   }
 
-  omitted
+  spec shortest = @pulses
+  cut_ms = @lengthen(voice.part)
+  proof shortening_undoes_lengthening(voice.part, shortest, @pulses)
+  Losses { omitted, cut_ms }
 }
 
 // Merges the notes into the pulses in one pass, since both are in order of time.
@@ -151,7 +149,7 @@ fn Track.add_layer(edit self, voice: Voice, notes: [TimedNote], edit omitted: Li
 
 // Holds each of a part's pulses for as much of its written length as time and heat allow. Returns
 // how many milliseconds longer they would be held, in all, if there were no heat limit.
-pub fn Track.lengthen(edit self, part: Size) -> Int {
+fn Track.lengthen(edit self, part: Size) -> Int {
   claim @pad == old @pad and is_lengthened(part, old @pulses, @pulses)
 
   allowances = @cold.allowances(@pulses)

@@ -11,16 +11,23 @@ const slow = Pad {
 
 // Each note is a part, a start and a length. A tick is a millisecond, a beat is 500 of them, and
 // part 0 is the more important.
-fn fit(onto: Pad, written: [(Size, u32, u32)]) -> (List<(Int, Int)>, List<Omitted>) {
-  score = Score {
+fn voices_from(written: [(Size, u32, u32)]) -> List<Voice> {
+  voices_of(Score {
     beats_per_minute: 120,
     ticks_per_beat: 500,
     parts: List.filled(2, Part { importance: 1, color: Color {} }),
     notes: written.map(((part, start, length)) => Note { part, start, length }),
+  })
+}
+
+// Returns the beat and release of each note that's played, and the notes that aren't.
+fn fit(onto: Pad, written: [(Size, u32, u32)]) -> (List<(Int, Int)>, List<Omitted>) {
+  var track = Track(onto), omitted = List<Omitted>()
+  for voice in voices_from(written) {
+    losses = track.add(voice) else panic("it gives up only at a limit")
+    omitted.append(losses.omitted)
   }
 
-  var track = Track(onto), omitted = List<Omitted>()
-  for voice in voices_of(score) { omitted.append(track.add(voice)) }
   (track.pulses.map(pulse => (pulse.beat, pulse.release)), omitted)
 }
 
@@ -75,4 +82,14 @@ test "a lesser part can't use up heat that the greater will need much later" {
   written: List<(Size, u32, u32)> = [(1, 0, 0), (0, 60_000, 0), (0, 61_000, 0)]
   expect fit(fragile, written).1 == [Omitted { note: 0, reason: :too_hot }]
   expect fit(Pad { ..fragile, cooling_percent: 1 }, written).1.is_empty()
+}
+
+test "adding a part says what it loses, or gives up once that's too many notes" {
+  voice = voices_from([(0, 0, 900), (0, 1000, 900), (0, 2000, 900)])[0]
+  var track = Track(fragile), spoiled = Track(fragile)
+  omitted = [Omitted { note: 2, reason: :too_hot }]
+
+  // With no heat limit, the two notes that are played would be held for 870 ms and 900.
+  expect track.add(voice, too_many: 2) == Losses { omitted, cut_ms: (870 - 108) + (900 - 20) }
+  expect spoiled.add(voice, too_many: 1) is none
 }

@@ -2,6 +2,7 @@
 part of arrangement
 
 import ../priority { gives_way_despite_lesser, gives_way_to_anything, latest_gives_way }
+import ../track { accounts_for }
 import ../written_gap { gaps_are_as_written }
 
 spec fn are_seats_of(pads: [Pad], seats: [Seat]) -> Bool {
@@ -35,14 +36,11 @@ spec fn is_assigned(voice: Voice, before: [Seat], after: [Seat], at: Int) -> Boo
     }
 }
 
-spec fn accounts_for(track: Track, voice: Voice, omitted: [Omitted]) -> Bool {
-  are_explained(track.pad, shortened(voice.part, track.pulses), voice, omitted)
-}
-
-spec fn is_trial_of(track: Track, voice: Voice, trial: Trial) -> Bool {
-  trial.track.pad == track.pad
-    and is_added(voice, track.pulses, trial.track.pulses)
-    and accounts_for(trial.track, voice, trial.omitted)
+spec fn is_trial_of(seats: [Seat], voice: Voice, trial: Trial) -> Bool {
+  seat = seats.get(trial.seat) else return false
+  trial.track.pad == seat.track.pad
+    and is_added(voice, seat.track.pulses, trial.track.pulses)
+    and accounts_for(trial.track, voice, trial.losses.omitted)
 }
 
 // Whether a voice went to one seat, which has a true reason for each note that it omitted.

@@ -4,10 +4,15 @@ part of track
 import ../heat { allows_what_stays_cool, cool_in_two_parts, cooler_without, stays_cool }
 import ../lamp { has_color, is_note_outshone_in_pulses }
 import ../plan { can_precede, is_clear_before, is_felt_on, is_spaced }
-import ../priority { explain, explained_by_more, is_explained, too_hot_between }
+import ../priority { explain, explained_by_more, is_explained, shortened, too_hot_between }
 
 spec fn has_played(forecast: Forecast, pad: Pad, pulses: [Pulse]) -> Bool {
   forecast.pad == pad and forecast.warmth() == warmth_after_all(pad, cold_start(), pulses)
+}
+
+// Whether each omitted note has a true reason, when a voice is the last to have been added.
+pub spec fn accounts_for(track: Track, voice: Voice, omitted: [Omitted]) -> Bool {
+  are_explained(track.pad, shortened(voice.part, track.pulses), voice, omitted)
 }
 
 // The forecast so far and the next allowance settle whether the whole tune would stay cool.
