@@ -10,24 +10,6 @@ import ./src/player {
 }
 import ./src/score { differ_only_below, time_of }
 
-// Plays a whole tune, and returns the strongest drive and vibration of one pad.
-pub fn peaks(score: Score, pads: [Pad], index: Size) -> (Int, Int) {
-  require index < pads.size
-  claim if succeeds {
-    result.0 * pads[index].strength <= pads[index].comfort_limit * 32_767
-  }
-
-  claim if succeeds { result.1 <= pads[index].comfort_limit }
-
-  var player = Player(arrange(score, pads)), drive = 0, vibration = 0
-  while player.step() {
-    drive = max(drive, player.frames[index].drive.abs())
-    vibration = max(vibration, player.frames[index].vibration)
-  }
-
-  (drive, vibration)
-}
-
 // What a caller can ask of a player, in any order and any number of times.
 pub type Call = step | play(Arrangement) | tap(Tap) | move_end_to(Int) | stop
 
@@ -35,6 +17,7 @@ pub type Call = step | play(Arrangement) | tap(Tap) | move_end_to(Int) | stop
 fn make(edit player: Player, call: Call) -> Bool {
   spec before = old player
   claim have_same_motors(before.pads, player.pads)
+  claim player.pads == before.pads or (call is :play(next) and player.pads == next.pads)
   claim if before.is_stopped and call is not :play(_) {
     player.is_stopped and player.end_ms == before.end_ms
   }
@@ -88,15 +71,19 @@ spec fn keeps_wait(before: Player, after: Player, index: Int, ms: Int) -> Bool {
     and if before.is_still_for(index, ms) { after.is_still_for(index, ms) }
 }
 
-// Returns whether one pad's every drive and vibration is within the comfort limit of its tune.
+// Returns whether one pad's every drive and vibration is within the comfort limit that the caller
+// gave, at first or with the latest tune that was taken.
 pub fn is_always_comfortable(score: Score, pads: [Pad], calls: [Call], index: Size) -> Bool {
   require index < pads.size
   claim if succeeds { result }
 
-  var player = Player(arrange(score, pads))
+  var player = Player(arrange(score, pads)), pad = pads[index]
   for call in calls {
+    invariant player.pads.size == pads.size and pad == player.pads[index]
+
     _ = make(edit player, call)
-    (frame, pad) = (player.frames[index], player.pads[index])
+    if call is :play(next) and player.pads == next.pads { pad = next.pads[index] }
+    frame = player.frames[index]
     if frame.drive.abs() * pad.strength > pad.comfort_limit * 32_767 { return false }
     if frame.vibration > pad.comfort_limit { return false }
   }
@@ -283,8 +270,9 @@ pub fn ends_once_off(take player: Player) -> Bool {
 pub fn frame_of_note(score: Score, pads: [Pad], played: Played, ms: Size) -> Frame? {
   require played.note < score.notes.size and played.pad < pads.size
 
-  // A note that's listed as played is felt, from its beat and for at least 20 ms. It's seen too,
-  // unless the lamp lights for another note whose written gap from it is under 334 ms.
+  // A note that's listed as played is felt, from its beat and for at least 20 ms. The lamp has its
+  // color, which may come out black, unless it lights for another note whose written gap from this
+  // one is under 334 ms.
   claim if ms < 20 and arrange(score, pads) returns arrangement and arrangement.played.has(played) {
     succeeds
       and result is some(frame)

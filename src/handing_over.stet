@@ -75,7 +75,7 @@ fn Player.rest_before(self, tune: Arrangement) -> Int? {
   proved require tune.pads.size == @pads.size
   claim (result is none) == @any_used_motor_stays_warm(tune)
   claim if result is some(ms) {
-    334 <= ms <= 1 << 47
+    334 <= ms <= longest_rest_ms
       and @used_motors_cool_within(ms, tune)
       and (ms == 334 or not @used_motors_cool_within(ms - 1, tune))
   }

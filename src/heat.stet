@@ -1,7 +1,8 @@
 // Forecasts a motor's heat over whole bursts, without running its model. A burst is five stretches
 // of steady drive, so the forecast is exact.
 import ./motor {
-  Drive, Motor, ceiling_of, cooling_of, full_drive, heat_limit_of, heating, net_heating,
+  Drive, Motor, ceiling_of, cooling_of, earliest_start_ms, full_drive, heat_limit_of, heating,
+  net_heating,
 }
 import ./pad { Pad }
 import ./pulse { Burst, Pulse }
@@ -11,7 +12,7 @@ part proofs/heat
 // A motor's heat at some time.
 pub spec data Warmth { heat: Int, time: Int }
 
-// Before the earliest time that a pulse could start.
+// The earliest time that a pulse could start, since a ramp's length is a u16.
 pub spec fn cold_start() -> Warmth { Warmth { heat: 0, time: -65_535 } }
 
 // The heat at each corner of a burst. `near_beat` and `near_finish` are a millisecond before those.
@@ -81,7 +82,7 @@ pub fn Forecast.new(motor: Motor) -> Forecast {
     limit: motor.heat_limit,
     cooling: motor.cooling,
     ceiling_rate: heating(motor.ceiling) - motor.cooling,
-    time: -Int(u16.max_value()),
+    time: earliest_start_ms,
   }
 }
 

@@ -26,8 +26,11 @@ const stall_speed = speed_scale / 2
 const gain_bits = 30
 type Gain = Int where 0 <= it <= 1 << gain_bits
 
+// The highest heat limit is under 2^32 ms, and each of those is under 2^15 units.
+pub const most_heat = (1 << 47) - 1
+
 // A millisecond of full drive makes full_drive units of heat.
-pub type Heat = Int where 0 <= it < 1 << 47
+pub type Heat = Int where 0 <= it <= most_heat
 pub type HeatPerMs = Int where 0 <= it <= full_drive
 
 // A change of speed. Every millisecond but the last takes the strongest comfortable drive, and the
@@ -37,6 +40,9 @@ pub data Ramp { ms: RampMs, last_drive: SmallDrive }
 // These are small because each of a tune's notes holds two ramps.
 type RampMs = u16 where it >= 1
 type SmallDrive = i16 where it >= -full_drive
+
+// A note's beat is at 0 or later, and its motor starts one ramp before that.
+pub const earliest_start_ms = -Int(u16.max_value())
 
 pub type Motor {
   pub readonly pad: Pad,

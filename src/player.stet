@@ -1,6 +1,6 @@
 // Plays an arrangement on models of the motors, a millisecond at a time.
 import ./arrangement { Arrangement }
-import ./motor { Drive, Motor, heat_after }
+import ./motor { Drive, Motor, earliest_start_ms, heat_after, most_heat }
 import ./pad { Pad, Vibration }
 import ./score { Color }
 
@@ -16,8 +16,11 @@ pub data Frame {
   lamp: Color = Color {},
 }
 
-// No rest is long enough to begin before this.
-const earliest_ms = -(1 << 48)
+// A motor that cools at all sheds at least a unit of heat in each millisecond.
+const longest_rest_ms = most_heat
+
+// A player's clock begins one step before the rest that leads up to its first motor's start.
+const earliest_ms = earliest_start_ms - longest_rest_ms - 1
 
 pub type Player {
   pub readonly pads: List<Pad>,
@@ -71,7 +74,8 @@ pub fn Player.new(arrangement: Arrangement) -> Player {
 // Every tune is planned for cold motors, so the rest has to be long enough to cool those that it
 // uses. The pasts are on a clock whose 0 is now.
 fn player_of(arrangement: Arrangement, motors: [Motor], pasts: [Past], rest_ms: Int) -> Player {
-  proved require motors.size == pasts.size == arrangement.pads.size and 0 <= rest_ms <= 1 << 47
+  proved require motors.size == pasts.size == arrangement.pads.size
+    and 0 <= rest_ms <= longest_rest_ms
   proved require every index, motor in motors {
     motor.pad == arrangement.pads[index]
       and motor.speed == 0
@@ -86,7 +90,7 @@ fn player_of(arrangement: Arrangement, motors: [Motor], pasts: [Past], rest_ms: 
 
   var start_ms = 0, end_ms = 0
   for index, pulses in arrangement.pulses {
-    invariant -65_535 <= start_ms <= 0 <= end_ms
+    invariant earliest_start_ms <= start_ms <= 0 <= end_ms
     invariant every done in 0..index { are_within(arrangement.pulses[done], start_ms, end_ms) }
     invariant start_ms == 0 or any done in 0..index {
       arrangement.pulses[done].any(pulse => pulse.start() == start_ms)

@@ -46,6 +46,7 @@ fn Channel.stop(edit self, time_ms: Int) -> Int {
   braking_ms
 }
 
+// Braking slows a motor in every millisecond, so it takes fewer of them than the 2^31 speeds.
 fn first_off_ms(time_ms: Int, braking_ms: Int) -> Int {
   proved require 0 <= braking_ms < 1 << 31
 

@@ -1,7 +1,7 @@
 // Why nothing that a less important part does can change what a more important one plays.
 part of arrangement
 
-import ../score { are_voices_of, differ_only_below, voices_differ_only_below }
+import ../score { are_voices_of, differ_only_below, longest_list, voices_differ_only_below }
 
 // Only proofs call this. They know that it always gives the same answer for the same arguments.
 fn assigned(seats: [Seat], voice: Voice) -> List<Seat>? {
@@ -28,7 +28,7 @@ spec fn is_extended(voice: Voice, before: [Seat], after: [Seat]) -> Bool {
 spec fn seated(empty: [Seat], voices: [Voice]) -> [Seat]? {
   last = voices.last() else return empty
   seats = try seated(empty, voices[..voices.size - 1])
-  if seats.size <= 1 << 48 and can_assign(seats, last) { assigned(seats, last) } else { none }
+  if seats.size <= longest_list and can_assign(seats, last) { assigned(seats, last) } else { none }
 }
 
 // Whether each part that a seat plays has that seat's pad, and no other part has a pad.
@@ -57,7 +57,7 @@ fn found_voices(score: Score) -> List<Voice>? {
 fn found_seats(pads: [Pad]) -> List<Seat>? { seats_of(pads) }
 
 spec fn is_seated_as(score: Score, pads: [Pad], part_pads: [Size?], pulses: [List<Pulse>]) -> Bool {
-  if pads.size > 1 << 48 { return false }
+  if pads.size > longest_list { return false }
   voices = found_voices(score) else return false
   empty = found_seats(pads) else return false
   part_pads.size == voices.size

@@ -27,8 +27,13 @@ spec fn has_gathered(score: Score, voice: Voice, count: Int) -> Bool {
     and every stress, layer in voice.layers { layer == gathered(score, voice.part, stress, count) }
 }
 
+// Stet's code can't have a longer list than this, but a proof's lists have no limit. So a spec
+// function has to rule out a longer one before it passes a list to code. That leaves out no real
+// call.
+pub const longest_list = 1 << 48
+
 spec fn in_turn(notes: [TimedNote]) -> [TimedNote] {
-  if notes.size > 1 << 48 { [] } else { sorted_layer(notes) else [] }
+  if notes.size > longest_list { [] } else { sorted_layer(notes) else [] }
 }
 
 // Only proofs call this. They know that it always gives the same answer for the same notes.
