@@ -1,8 +1,8 @@
 // Forecasts a motor's heat over whole bursts, without running its model. A burst is five stretches
 // of steady drive, so the forecast is exact.
 import ./motor {
-  Drive, Motor, ceiling_of, cooling_of, earliest_start_ms, full_drive, heat_limit_of, heating,
-  net_heating,
+  Drive, Heat, HeatPerMs, Motor, ceiling_of, cooling_of, earliest_start_ms, full_drive,
+  heat_limit_of, heating, net_heating,
 }
 import ./pad { Pad }
 import ./pulse { Burst, Pulse }
@@ -59,8 +59,8 @@ type NetRate = Int where -full_drive <= it <= full_drive
 
 pub type Forecast {
   pub readonly pad: ProofOnly<Pad>,
-  limit: Int,
-  cooling: Int,
+  limit: Heat,
+  cooling: HeatPerMs,
   ceiling_rate: NetRate,
   heat: Int = 0,
   time: Int,
