@@ -99,8 +99,15 @@ pub inline fn Forecast.play(edit self, burst: Burst) -> Int {
   claim result == course_of(@pad, (old self).warmth(), burst).peak()
 
   var heat = max(@heat - (burst.start() - @time) * @cooling, 0), peak = heat
+  stretches = @heat_by_stretch(burst)
+
+  // A tap starts now and is held for a minute at most, so its forecast can't overflow.
   prove if burst.start() == @time { heat == max(@heat, 0) }
-  for added in @heat_by_stretch(burst) {
+  prove if 0 <= burst.release - burst.beat <= 60_000 {
+    stretches.all(added => added.abs() <= u16.max_value() * full_drive)
+  }
+
+  for added in stretches {
     heat = max(heat + added, 0)
     peak = max(peak, heat)
   }
