@@ -71,6 +71,8 @@ pub fn Track.add(edit self, voice: Voice, too_many: Int? = none) -> Losses? {
   var omitted = List<Omitted>()
   for layer in voice.layers {
     invariant @pad == old @pad and is_added(voice, old @pulses, @pulses)
+
+    // Each reason for omitting a note is judged while the part's notes are at their shortest.
     invariant are_short(voice.part, @pulses) and are_explained(@pad, @pulses, voice, omitted)
 
     if not layer.is_empty() { @add_layer(voice, layer, edit omitted) }

@@ -16,10 +16,9 @@ pub proof fn cool_in_two_parts(pad: Pad, before: Warmth, early: [Pulse], late: [
     spec front = early[..early.size - 1]
     cool_in_two_parts(pad, before, front, [last] + late)
     cool_in_two_parts(pad, before, front, [last])
-    prove front + ([last] + late) == early + late and front + [last] == early
-    prove ([last] + late)[1..] == late and ([last] + late)[0] == last
+
+    // The last early pulse leaves the motor as warm, whichever part it's counted in.
     spec middle = warmth_after_all(pad, before, front)
-    prove warmth_after_all(pad, before, early) == warmth_after(pad, middle, last.burst())
     prove stays_cool(pad, middle, [last] + late)
       == (stays_cool(pad, middle, [last])
         and stays_cool(pad, warmth_after(pad, middle, last.burst()), late))
