@@ -1,5 +1,5 @@
 #!/bin/sh
-# Runs README.md's examples as they're printed, with a teacher who may stop the bench.
+# Runs README.md's examples as a newcomer would, and then with a teacher who may stop the bench.
 set -eu
 folder=tmp/readme
 mkdir -p $folder
@@ -9,9 +9,28 @@ fail() {
   exit 1
 }
 
+# Prints README.md's nth block of some language.
+block() {
+  awk -v fence="\`\`\`$1" -v wanted="$2" \
+    '/^```/ { inside = $0 == fence && ++count == wanted; next } inside' README.md
+}
+
+examples=$(seq "$(grep -c '^```stet' README.md)")
+
+# In a project that README.md's own commands make, each example prints just what's shown below it.
+scratch=$(mktemp -d)
+trap 'rm -rf "$scratch"' EXIT
+block sh 1 | sed 's|PATH/TO/THIS/FOLDER|"$PACKAGE"|' > "$scratch/setup.sh"
+(export PACKAGE="$PWD" && cd "$scratch" && sh -e setup.sh > /dev/null)
+for example in $examples; do
+  block stet $example > "$scratch/bench/src/main.stet"
+  (cd "$scratch/bench" && echo | stet run) > $folder/printed
+  block text $example | diff - $folder/printed || fail "example $example prints something else"
+done
+
 # Builds an example so that it reports each frame, and is stopped at the time in STOP_MS.
 build() {
-  awk -v wanted="$1" '/^```/ { inside = /stet/ && ++count == wanted; next } inside' README.md |
+  block stet $1 |
     sed 's|school/feel|feel|; s|player\.step()|watched_step(edit player)|' > $folder/example_$1.stet
   cat >> $folder/example_$1.stet <<'STET'
 
@@ -37,7 +56,7 @@ run() {
 
 # Callers copy the examples, so none may go on by itself after a stop, whenever that comes.
 status=0
-for example in $(seq "$(grep -c '^```stet' README.md)"); do
+for example in $examples; do
   build $example
   run $example never
   for time in $(awk '/^frame/ && NR % 97 == 1 { print $2 } END { print $2 }' $folder/frames); do
@@ -52,9 +71,12 @@ done
 
 [ $status = 0 ] || exit 1
 
-run 1 never
-[ "$(grep -c '^frame 500 playing' $folder/frames)" = 2 ] || fail "example 1 should play twice"
+run 2 never
+[ "$(grep -c '^frame 500 playing' $folder/frames)" = 2 ] ||
+  fail "example 2 should play twice before it waits for the teacher"
 
-run 1 100
-[ "$(sed -n '/^frame 131 /,$p' $folder/frames)" = "frame 131 stopped" ] ||
-  fail "example 1, stopped at 100, should give its last frames at 131 and none after them"
+for example in 1 2; do
+  run $example 100
+  [ "$(sed -n '/^frame 131 /,$p' $folder/frames)" = "frame 131 stopped" ] ||
+    fail "example $example, stopped at 100, should give its last frames at 131 and none after them"
+done
